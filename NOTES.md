@@ -1,0 +1,16 @@
+# Notes
+
+## Open questions
+- **What is "an overflow stream"?** SPEC.md doesn't say whether the other labels survive. Here they do: only the value that's over the limit is dropped, so `level=error request=981` still lands apart from `level=info request=982`. Each service also has one catch-all stream, for when even that won't fit.
+- **Which limits are there?** SPEC.md names none exactly. Each service has two, which the caller sets: values for each label, and streams. The second is needed because labels that each stay under the first can still multiply.
+- **Which label is responsible when a service runs out of streams?** No single label need be. The alert names the service's label with the most values.
+- **Should streams expire, or limits change while running?** SPEC.md asks for neither, so neither happens. A label that has filled up stays full for the life of the registry.
+
+## Rules that must always hold
+1. The order of an entry's labels never changes its stream number.
+2. A stream keeps its number, whatever arrives later and whichever limit is reached. Different label sets share a number only in an overflow stream.
+3. Every entry is counted in exactly one stream.
+4. One service can't use up another's allowance.
+5. A runaway label can't push a service past its limits, and what's turned away takes no memory.
+6. When values are folded, the operators are told which label did it, once.
+7. Recognizing a known stream allocates nothing.
