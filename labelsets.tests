@@ -1,0 +1,65 @@
+// Reads labels such as "level=info pod=a".
+fn parse(line: Str) -> List<Label> {
+  line.words().map(word => {
+    (name, value) = word.cut('=')
+    Label { name, value: value else panic("a label needs an =") }
+  })
+}
+
+fn Registry.log(edit self, service: ServiceId, line: Str) -> StreamId {
+  @record(service, parse(line))
+}
+
+fn Registry.show(self, stream: StreamId) -> Text {
+  @labels_of(stream).map(label => "{label.name}={label.value}").join(" ")
+}
+
+test "label order never affects the stream number" {
+  orders = [
+    "a=1 b=2 c=3", "a=1 c=3 b=2", "b=2 a=1 c=3", "b=2 c=3 a=1", "c=3 a=1 b=2", "c=3 b=2 a=1",
+  ]
+  var registry = Registry.new(1)
+  shop = registry.add_service("shop")
+  stream = registry.log(shop, orders[each(0..6)])
+  for order in orders { expect registry.log(shop, order) == stream }
+  expect registry.show(stream) == "a=1 b=2 c=3" and registry.entry_count(stream) == 7
+}
+
+test "different sets get different numbers, with no gaps" {
+  var registry = Registry.new(1)
+  shop = registry.add_service("shop")
+  first = Int(registry.log(shop, "a=1 b=2"))
+  for at, line in ["a=2 b=1", "a=1", "a=1 b=2 c=3", "a=1 b=", "=1", "A=1", "a=é", ""] {
+    stream = registry.log(shop, line)
+    expect Int(stream) == first + at + 1 and registry.show(stream) == line
+    expect registry.log(shop, line) == stream
+  }
+
+  expect registry.stream_count() == first + 9
+}
+
+test "a label that's repeated exactly counts once" {
+  var registry = Registry.new(1)
+  shop = registry.add_service("shop")
+  stream = registry.log(shop, "a=1 b=2 a=1")
+  expect registry.log(shop, "a=1 b=2") == stream and registry.log(shop, "b=2 b=2 a=1") == stream
+  expect registry.show(stream) == "a=1 b=2" and registry.value_count(shop, "a") == 1
+}
+
+test "each service has its own streams, and its own count of a label's values" {
+  var registry = Registry.new(1)
+  shop = registry.add_service("shop")
+  mail = registry.add_service("mail")
+  for line in ["pod=a", "pod=b", "pod=a level=info"] { _ = registry.log(shop, line) }
+  stream = registry.log(mail, "pod=a")
+  expect stream != registry.log(shop, "pod=a") and registry.service_of(stream) == mail
+  expect registry.value_count(shop, "pod") == 2 and registry.value_count(mail, "pod") == 1
+  expect registry.value_count(mail, "level") == 0
+}
+
+test "a service is found by its name, which can't be taken twice" {
+  var registry = Registry.new(1)
+  shop = registry.add_service("shop")
+  expect registry.find_service("shop") == shop and registry.find_service("mail") is none
+  expect registry.add_service("shop") fails :name_taken
+}
