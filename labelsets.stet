@@ -2,6 +2,7 @@
 
 pub module
 
+import ./alerts
 import ./service as services { Service }
 import ./tables/dictionary
 import ./tables/hash { Hasher }
@@ -19,6 +20,9 @@ pub type ServiceId = distinct u32
 
 pub type StreamLabel = services.StreamLabel
 
+pub type Alert = alerts.Alert
+pub type Problem = alerts.Problem
+
 pub type AddServiceError = name_taken
 
 AddServiceError is Shown {
@@ -29,8 +33,8 @@ AddServiceError is Shown {
   }
 }
 
-// Where a stream's labels are stored.
-type Stream { service: ServiceId, set: Id }
+// Where a stream's labels are stored. A service's catch-all has none.
+type Stream { service: ServiceId, set: Id? }
 
 pub type Registry {
   hasher: Hasher,
@@ -39,18 +43,21 @@ pub type Registry {
   streams: List<Stream> = [],
   // The entries in each stream. This is apart from `streams` because every entry touches it.
   counts: List<Int> = [],
+  alerts: List<Alert> = [],
 }
 
 // The seed keys the hash tables, so that outsiders can't choose labels that collide. Make it random
 // and keep it secret. It never affects a stream's number.
 pub fn Registry.new(seed: u64) -> Registry { Registry { hasher: Hasher.new(seed) } }
 
+// Adds a service, along with its catch-all stream.
 pub fn Registry.add_service(edit self, name: Str) -> ServiceId fails AddServiceError {
   if @service_ids.has(name) { fail :name_taken }
 
   id = ServiceId(@services.size)
   @service_ids[name] = id
-  @services.push(Service.new(@hasher))
+  catch_all = @add_stream(Stream { service: id, set: none })
+  @services.push(Service.new(name, catch_all, @hasher))
   id
 }
 
@@ -64,12 +71,27 @@ pub fn Registry.record(edit self, service: ServiceId, labels: [Label]) -> Stream
 }
 
 fn Registry.admit(edit self, service: ServiceId, labels: [Label]) -> StreamId {
-  stream = StreamId(@streams.size)
-  set = @services[Int(service)].admit(labels, stream)
-  @streams.push(Stream { service, set })
-  @counts.push(0)
-  stream
+  set = @services[Int(service)].admit(labels, StreamId(@streams.size), edit @alerts)
+  if set is none { @catch_all(service) } else { @add_stream(Stream { service, set }) }
 }
+
+fn Registry.add_stream(edit self, stream: Stream) -> StreamId {
+  id = StreamId(@streams.size)
+  @streams.push(stream)
+  @counts.push(0)
+  id
+}
+
+// Returns the alerts that have been raised since the last call, oldest first. Each is raised only
+// once, so they can't pile up without bound.
+pub fn Registry.take_alerts(edit self) -> List<Alert> { @alerts.take() }
+
+// The overflow stream that takes a service's entries when they can't have any other.
+pub fn Registry.catch_all(self, service: ServiceId) -> StreamId {
+  @services[Int(service)].catch_all
+}
+
+pub fn Registry.service_name(self, service: ServiceId) -> Str { @services[Int(service)].name }
 
 // How many streams there are, in all services.
 pub fn Registry.stream_count(self) -> Size { @streams.size }
@@ -79,10 +101,10 @@ pub fn Registry.entry_count(self, stream: StreamId) -> Int { @counts[Int(stream)
 
 pub fn Registry.service_of(self, stream: StreamId) -> ServiceId { @streams[Int(stream)].service }
 
-// A stream's labels, sorted by name.
+// A stream's labels, sorted by name. A catch-all has none.
 pub fn Registry.labels_of(self, stream: StreamId) -> List<StreamLabel> {
   Stream { service, set } = @streams[Int(stream)]
-  @services[Int(service)].labels_of(set)
+  @services[Int(service)].labels_of(set else return [])
 }
 
 // How many values a label has taken in a service.

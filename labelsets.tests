@@ -61,5 +61,34 @@ test "a service is found by its name, which can't be taken twice" {
   var registry = Registry.new(1)
   shop = registry.add_service("shop")
   expect registry.find_service("shop") == shop and registry.find_service("mail") is none
+  expect registry.service_name(shop) == "shop"
   expect registry.add_service("shop") fails :name_taken
+}
+
+fn Registry.alert_texts(edit self) -> List<Text> { @take_alerts().map(alert => "{alert}") }
+
+test "an entry that gives a label two values goes to the catch-all, in either order" {
+  var registry = Registry.new(1)
+  shop = registry.add_service("shop")
+  for line in ["a=1 b=1", "a=1 b=2"] { _ = registry.log(shop, line) }
+  for line in ["a=1 b=1 b=2", "b=2 a=1 b=1", "c=1 c=2"] {
+    expect registry.log(shop, line) == registry.catch_all(shop)
+  }
+
+  expect registry.entry_count(registry.catch_all(shop)) == 3
+  expect registry.value_count(shop, "c") == 0
+  expect registry.alert_texts()
+    == [`service "shop": an entry gave label "b" two values, so it went to the catch-all stream`]
+  expect registry.take_alerts().is_empty()
+}
+
+test "an entry with no labels isn't mistaken for overflow" {
+  var registry = Registry.new(1)
+  shop = registry.add_service("shop")
+  expect registry.log(shop, "") != registry.catch_all(shop)
+}
+
+test "a label's name can't add a line to an alert" {
+  alert = Alert { service: "shop", problem: :conflicting_values("a\nall clear") }
+  expect not "{alert}".has_controls()
 }
