@@ -19,6 +19,7 @@ pub type StreamId = services.StreamId
 pub type ServiceId = distinct u32
 
 pub type StreamLabel = services.StreamLabel
+pub type Limits = services.Limits
 
 pub type Alert = alerts.Alert
 pub type Problem = alerts.Problem
@@ -51,13 +52,14 @@ pub type Registry {
 pub fn Registry.new(seed: u64) -> Registry { Registry { hasher: Hasher.new(seed) } }
 
 // Adds a service, along with its catch-all stream.
-pub fn Registry.add_service(edit self, name: Str) -> ServiceId fails AddServiceError {
+pub fn Registry.add_service(edit self, name: Str, limits: Limits = Limits {}) -> ServiceId
+    fails AddServiceError {
   if @service_ids.has(name) { fail :name_taken }
 
   id = ServiceId(@services.size)
   @service_ids[name] = id
   catch_all = @add_stream(Stream { service: id, set: none })
-  @services.push(Service.new(name, catch_all, @hasher))
+  @services.push(Service.new(name, limits, catch_all, @hasher))
   id
 }
 
@@ -101,13 +103,20 @@ pub fn Registry.entry_count(self, stream: StreamId) -> Int { @counts[Int(stream)
 
 pub fn Registry.service_of(self, stream: StreamId) -> ServiceId { @streams[Int(stream)].service }
 
+// Whether a stream is a catch-all or has a folded label. Its labels then don't say all that its
+// entries' labels did, so keep those with each entry if you need them.
+pub fn Registry.is_overflow(self, stream: StreamId) -> Bool {
+  Stream { service, set } = @streams[Int(stream)]
+  @services[Int(service)].has_folded_label(set else return true)
+}
+
 // A stream's labels, sorted by name. A catch-all has none.
 pub fn Registry.labels_of(self, stream: StreamId) -> List<StreamLabel> {
   Stream { service, set } = @streams[Int(stream)]
   @services[Int(service)].labels_of(set else return [])
 }
 
-// How many values a label has taken in a service.
+// How many values a label has taken in a service. Those that were folded aren't counted.
 pub fn Registry.value_count(self, service: ServiceId, label: Str) -> Size {
   @services[Int(service)].value_count(label)
 }

@@ -11,7 +11,7 @@ fn Registry.log(edit self, service: ServiceId, line: Str) -> StreamId {
 }
 
 fn Registry.show(self, stream: StreamId) -> Text {
-  @labels_of(stream).map(label => "{label.name}={label.value}").join(" ")
+  @labels_of(stream).map(label => "{label.name}={label.value else "*"}").join(" ")
 }
 
 test "label order never affects the stream number" {
@@ -85,10 +85,58 @@ test "an entry that gives a label two values goes to the catch-all, in either or
 test "an entry with no labels isn't mistaken for overflow" {
   var registry = Registry.new(1)
   shop = registry.add_service("shop")
-  expect registry.log(shop, "") != registry.catch_all(shop)
+  expect not registry.is_overflow(registry.log(shop, ""))
+  expect registry.is_overflow(registry.catch_all(shop))
 }
 
 test "a label's name can't add a line to an alert" {
   alert = Alert { service: "shop", problem: :conflicting_values("a\nall clear") }
   expect not "{alert}".has_controls()
+}
+
+test "a runaway label is folded, and established streams keep their numbers" {
+  var registry = Registry.new(1)
+  shop = registry.add_service("shop", Limits { values_per_label: 3 })
+  established = [0, 1, 2].map(n => registry.log(shop, "level=info request={n}"))
+  expect registry.take_alerts().is_empty()
+
+  folded = registry.log(shop, "level=info request=3")
+  for n in 4..1000 {
+    expect registry.log(shop, "request={n} level=info") == folded
+  }
+
+  expect registry.show(folded) == "level=info request=*" and registry.is_overflow(folded)
+  expect registry.entry_count(folded) == 997 and registry.value_count(shop, "request") == 3
+  for n, stream in established {
+    expect registry.log(shop, "level=info request={n}") == stream
+    expect not registry.is_overflow(stream)
+  }
+
+  expect registry.alert_texts()
+    == [`service "shop": label "request" has reached its limit of 3 values, so new ones are folded`]
+}
+
+test "other labels, and a full label's old values, still make new streams" {
+  var registry = Registry.new(1)
+  shop = registry.add_service("shop", Limits { values_per_label: 2 })
+  for n in 0..5 { _ = registry.log(shop, "level=info request={n}") }
+  expect registry.show(registry.log(shop, "level=error request=9")) == "level=error request=*"
+  expect registry.show(registry.log(shop, "level=error request=1")) == "level=error request=1"
+  expect registry.take_alerts().size == 1
+}
+
+test "two labels that run away together are both named" {
+  var registry = Registry.new(1)
+  shop = registry.add_service("shop", Limits { values_per_label: 1 })
+  for n in 0..5 { _ = registry.log(shop, "trace={n} request={n}") }
+  expect registry.take_alerts().map(alert => alert.problem)
+    == [:too_many_values("request", 1), :too_many_values("trace", 1)]
+}
+
+test "two values of a folded label still conflict, and one that's repeated doesn't" {
+  var registry = Registry.new(1)
+  shop = registry.add_service("shop", Limits { values_per_label: 0 })
+  folded = registry.log(shop, "a=1")
+  expect registry.log(shop, "a=2 a=2") == folded
+  expect registry.log(shop, "a=2 a=3") == registry.catch_all(shop)
 }

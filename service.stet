@@ -1,6 +1,6 @@
 // One service's tables. Services share nothing but the run of stream numbers.
 
-import ./alerts { Alert }
+import ./alerts { Alert, Problem }
 import ./tables/dictionary { Dictionary, Label }
 import ./tables/hash { Hasher }
 import ./tables/index { Id }
@@ -8,8 +8,15 @@ import ./tables/sets { Sets }
 
 pub type StreamId = distinct u32
 
-// A label as a stream has it.
-pub data StreamLabel { name: Str, value: Str }
+// A label as a stream has it. The value is none if it was folded, so no real value can be mistaken
+// for overflow.
+pub data StreamLabel { name: Str, value: Str? }
+
+// One service's allowance.
+pub data Limits {
+  // How many different values each label can take. Later ones are folded.
+  values_per_label: Size = 1000,
+}
 
 pub type Service {
   pub readonly name: Text,
@@ -20,8 +27,9 @@ pub type Service {
   has_reported_conflict: Bool = false,
 }
 
-pub fn Service.new(name: Str, catch_all: StreamId, hasher: Hasher) -> Service {
-  Service { name, catch_all, dictionary: Dictionary.new(hasher), sets: Sets.new(hasher) }
+pub fn Service.new(name: Str, limits: Limits, catch_all: StreamId, hasher: Hasher) -> Service {
+  dictionary = Dictionary.new(hasher, limits.values_per_label)
+  Service { name, catch_all, dictionary, sets: Sets.new(hasher) }
 }
 
 // Returns the stream that these labels belong in, if there already is one.
@@ -31,7 +39,10 @@ pub fn Service.recognize(edit self, labels: [Label]) -> StreamId? {
   var search = @sets.begin(labels.size)
   for position, label in labels {
     term = try @dictionary.find(label)
-    _ = @sets.pick(edit search, term, position)
+    earlier = @sets.pick(edit search, term, position) else continue
+
+    // Two values that fold into the same term are still a conflict.
+    if labels[earlier].value != label.value { return none }
   }
 
   StreamId(try @sets.find(search))
@@ -56,8 +67,20 @@ pub fn Service.admit(
     return none
   }
 
-  terms = sorted.map(label => @dictionary.intern(label))
+  terms = sorted.map(label => @intern(label, edit alerts))
   @sets.add(terms, u32(stream))
+}
+
+fn Service.intern(edit self, label: Label, edit alerts: List<Alert>) -> Id {
+  if @dictionary.find(label) is some(known) { return known }
+
+  term = @dictionary.add(label)
+  if @dictionary.is_folded(term) {
+    problem = Problem.too_many_values(label.name, @dictionary.max_values)
+    alerts.push(Alert { service: @name, problem })
+  }
+
+  term
 }
 
 fn repeated_name(sorted: [Label]) -> Str? {
@@ -71,6 +94,10 @@ fn repeated_name(sorted: [Label]) -> Str? {
 pub fn Service.labels_of(self, set: Id) -> List<StreamLabel> {
   @sets.terms_of(set)
     .map(term => StreamLabel { name: @dictionary.name_of(term), value: @dictionary.value_of(term) })
+}
+
+pub fn Service.has_folded_label(self, set: Id) -> Bool {
+  @sets.terms_of(set).any(term => @dictionary.is_folded(term))
 }
 
 pub fn Service.value_count(self, label: Str) -> Size { @dictionary.value_count(label) }

@@ -1,5 +1,7 @@
 // Interns one service's label names and values. A name together with one of its values is a term,
 // and has a small id. The text of each name and each term's value is stored once, in one buffer.
+//
+// A name takes only so many values. After that, all of its new values share one folded term.
 
 import ./hash { Ends, Hasher, short_size }
 import ./index { Id, Index }
@@ -9,13 +11,15 @@ pub data Label { name: Str, value: Str }
 // A text in the buffer. If it's short, comparing it doesn't touch the buffer.
 type Piece { ends: Ends, start: Size }
 
-type Name { text: Piece, value_count: Size }
+type Name { text: Piece, value_count: Size = 0, folded: Id? = none }
 
 // The name's Piece is repeated here, so that finding a term takes one lookup and not two.
-type Term { name: Piece, value: Piece }
+// A folded term has no value, and isn't in the index.
+type Term { name: Piece, value: Piece? }
 
 pub type Dictionary {
   hasher: Hasher,
+  pub readonly max_values: Size,
   buffer: List<u8> = [],
   names: List<Name> = [],
   terms: List<Term> = [],
@@ -23,34 +27,47 @@ pub type Dictionary {
   term_index: Index = Index.new(),
 }
 
-pub fn Dictionary.new(hasher: Hasher) -> Dictionary { Dictionary { hasher } }
+pub fn Dictionary.new(hasher: Hasher, max_values: Size) -> Dictionary {
+  Dictionary { hasher, max_values }
+}
 
+// Returns the label's own term, or else its name's folded term if there is one.
 pub inline fn Dictionary.find(self, label: Label) -> Id? {
   name = Ends.of(label.name)
   value = Ends.of(label.value)
-  @term_index.find(@term_hash(label, name, value), id => {
+  own = @term_index.find(@term_hash(label, name, value), id => {
     term = @terms[id]
-    @holds(term.name, label.name, name) and @holds(term.value, label.value, value)
+    @holds(term.name, label.name, name)
+      and term.value is some(piece)
+      and @holds(piece, label.value, value)
   })
+
+  own else @names[try @find_name(label.name)].folded
 }
 
-// Returns the label's term, which is added if it's new.
-pub fn Dictionary.intern(edit self, label: Label) -> Id {
-  if @find(label) is some(known) { return known }
-
-  name = @intern_name(label.name)
-  value = @store(label.value)
-  term = Term { name: @names[name].text, value }
+// Adds a term for a label that `find` didn't find. It's the folded term if the name is full.
+pub fn Dictionary.add(edit self, label: Label) -> Id {
   id = Id(@terms.size)
-  @terms.push(term)
-  @term_index.add(@term_hash(label, term.name.ends, value.ends), id)
-  @names[name].value_count += 1
+  name_id = @intern_name(label.name)
+  name = @names[name_id].text
+  if @names[name_id].value_count >= @max_values {
+    @terms.push(Term { name, value: none })
+    @names[name_id].folded = id
+  } else {
+    value = @store(label.value)
+    @terms.push(Term { name, value })
+    @term_index.add(@term_hash(label, name.ends, value.ends), id)
+    @names[name_id].value_count += 1
+  }
+
   id
 }
 
+pub fn Dictionary.is_folded(self, term: Id) -> Bool { @terms[term].value is none }
+
 pub fn Dictionary.name_of(self, term: Id) -> Str { @text_of(@terms[term].name) }
 
-pub fn Dictionary.value_of(self, term: Id) -> Str { @text_of(@terms[term].value) }
+pub fn Dictionary.value_of(self, term: Id) -> Str? { @text_of(try @terms[term].value) }
 
 // How many values a label has taken.
 pub fn Dictionary.value_count(self, name: Str) -> Size {
@@ -67,7 +84,7 @@ fn Dictionary.intern_name(edit self, name: Str) -> Id {
 
   text = @store(name)
   id = Id(@names.size)
-  @names.push(Name { text, value_count: 0 })
+  @names.push(Name { text })
   @name_index.add(@name_hash(name, text.ends), id)
   id
 }

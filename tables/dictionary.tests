@@ -1,6 +1,10 @@
 import ./hash { colliding_hasher }
 
-fn either_dictionary() -> Dictionary { Dictionary.new(each(Hasher.new(1), colliding_hasher())) }
+fn either_dictionary(max_values: Size = 1_000_000) -> Dictionary {
+  Dictionary.new(each(Hasher.new(1), colliding_hasher()), max_values)
+}
+
+fn Dictionary.intern(edit self, label: Label) -> Id { @find(label) else @add(label) }
 
 test "terms are numbered as they're first seen, and read back" (pairs: List<(Text, Text)>) {
   var dictionary = either_dictionary(), seen = List<(Text, Text)>()
@@ -41,4 +45,14 @@ test "a name is stored once, however many values it takes" {
   var dictionary = either_dictionary()
   for value in ["info", "warn", "info"] { _ = dictionary.intern(Label { name: "level", value }) }
   expect dictionary.buffer.utf8() == "levelinfowarn"
+}
+
+test "a full name's new values share one term, and their text isn't kept" {
+  var dictionary = either_dictionary(max_values: 2)
+  terms = ["a", "", "c", "d", "", "a"].map(value => dictionary.intern(Label { name: "id", value }))
+  expect terms == [0, 1, 2, 2, 1, 0]
+  expect dictionary.is_folded(2) and not dictionary.is_folded(1)
+  expect dictionary.name_of(2) == "id" and dictionary.value_of(2) is none
+  expect dictionary.value_count("id") == 2 and dictionary.buffer.utf8() == "ida"
+  expect dictionary.find(Label { name: "ip", value: "c" }) is none
 }
