@@ -5,6 +5,10 @@ import codec
 pub type Problem =
   // This label was given one value more than its limit. From now on, its new values are folded.
   | too_many_values(label: Text, limit: Size)
+  // The service needed one stream more than its limit. From now on, new label sets go to its
+  // catch-all. `label` is the one with the most values, if it has any labels. If label_count is
+  // huge, it's the names that ran away.
+  | too_many_streams(label: Text?, limit: Size, label_count: Size)
   // An entry gave this label two different values, and went to the service's catch-all stream.
   | conflicting_values(label: Text)
 
@@ -15,6 +19,14 @@ Alert is Shown {
     what = match @problem {
       :too_many_values(label, limit) =>
         "label {quoted(label)} has reached its limit of {limit} values, so new ones are folded"
+      :too_many_streams(
+        label, limit, label_count,
+      ) => "it has reached its limit of {limit} streams, so new ones go to the catch-all stream"
+        + if label is some(widest) {
+          "; of its {label_count} labels, {quoted(widest)} has the most values"
+        } else {
+          ""
+        }
       :conflicting_values(label) =>
         "an entry gave label {quoted(label)} two values, so it went to the catch-all stream"
     }

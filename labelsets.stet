@@ -24,15 +24,18 @@ pub type Limits = services.Limits
 pub type Alert = alerts.Alert
 pub type Problem = alerts.Problem
 
-pub type AddServiceError = name_taken
+pub type AddServiceError = name_taken | out_of_stream_numbers
 
 AddServiceError is Shown {
   fn text(self) -> Text {
     match self {
       :name_taken => "there's already a service with that name"
+      :out_of_stream_numbers => "the services' stream limits add up to more than 32 bits can number"
     }
   }
 }
+
+const stream_numbers = 1 << 32
 
 // Where a stream's labels are stored. A service's catch-all has none.
 type Stream { service: ServiceId, set: Id? }
@@ -41,6 +44,8 @@ pub type Registry {
   hasher: Hasher,
   service_ids: Map<Text, ServiceId> = Map(),
   services: List<Service> = [],
+  // How many streams there would be if every service used all of its allowance.
+  promised_streams: Size = 0,
   streams: List<Stream> = [],
   // The entries in each stream. This is apart from `streams` because every entry touches it.
   counts: List<Int> = [],
@@ -51,11 +56,15 @@ pub type Registry {
 // and keep it secret. It never affects a stream's number.
 pub fn Registry.new(seed: u64) -> Registry { Registry { hasher: Hasher.new(seed) } }
 
-// Adds a service, along with its catch-all stream.
+// Adds a service, along with its catch-all stream. Its whole allowance of stream numbers is set
+// aside now, so that no other service can take them. That uses no memory.
 pub fn Registry.add_service(edit self, name: Str, limits: Limits = Limits {}) -> ServiceId
     fails AddServiceError {
   if @service_ids.has(name) { fail :name_taken }
+  promised = @promised_streams + limits.streams + 1
+  if promised > stream_numbers { fail :out_of_stream_numbers }
 
+  @promised_streams = promised
   id = ServiceId(@services.size)
   @service_ids[name] = id
   catch_all = @add_stream(Stream { service: id, set: none })

@@ -140,3 +140,63 @@ test "two values of a folded label still conflict, and one that's repeated doesn
   expect registry.log(shop, "a=2 a=2") == folded
   expect registry.log(shop, "a=2 a=3") == registry.catch_all(shop)
 }
+
+test "labels that multiply past the stream limit go to the catch-all" {
+  var registry = Registry.new(1)
+  shop = registry.add_service("shop", Limits { streams: 6 })
+  lines = List.filled_by(6, n => "level={n % 2} user={n / 2}")
+  established = lines.map(line => registry.log(shop, line))
+  expect registry.take_alerts().is_empty()
+
+  // The entry that's turned away doesn't even have the label that's named.
+  for line in ["level=0", "level=2 user=0", "pod=a", ""] {
+    expect registry.log(shop, line) == registry.catch_all(shop)
+  }
+
+  expect lines.map(line => registry.log(shop, line)) == established
+  expect registry.stream_count() == 7 and registry.value_count(shop, "level") == 2
+  expect registry.alert_texts() == [
+    `service "shop": it has reached its limit of 6 streams, so new ones go to the catch-all stream`
+      + `; of its 2 labels, "user" has the most values`,
+  ]
+}
+
+test "a request number in a label's name is contained too" {
+  var registry = Registry.new(1)
+  shop = registry.add_service("shop", Limits { streams: 50 })
+  for n in 0..1000 { _ = registry.log(shop, "request_{n}=yes") }
+  expect registry.stream_count() == 51
+  expect registry.take_alerts().map(alert => alert.problem)
+    == [:too_many_streams("request_0", 50, 50)]
+}
+
+test "a service with no allowance has only its catch-all" {
+  var registry = Registry.new(1)
+  shop = registry.add_service("shop", Limits { streams: 0 })
+  expect registry.log(shop, "a=1") == registry.catch_all(shop)
+  expect registry.alert_texts() == [
+    `service "shop": it has reached its limit of 0 streams, so new ones go to the catch-all stream`,
+  ]
+}
+
+test "a service that has used up its allowance leaves all of another's" {
+  var registry = Registry.new(1)
+  limits = Limits { values_per_label: 5, streams: 5 }
+  shop = registry.add_service("shop", limits)
+  mail = registry.add_service("mail", limits)
+  for n in 0..100 { _ = registry.log(shop, "request={n}") }
+  for n in 50..55 {
+    expect registry.show(registry.log(mail, "request={n}")) == "request={n}"
+  }
+
+  expect registry.take_alerts().map(alert => alert.service) == ["shop"]
+}
+
+test "a service is refused unless there are numbers for all of its allowance" {
+  var registry = Registry.new(1)
+  _ = registry.add_service("shop", Limits { streams: (1 << 32) - 11 })
+  expect registry.add_service("mail", Limits { streams: 10 }) fails :out_of_stream_numbers
+  expect registry.find_service("mail") is none and registry.stream_count() == 1
+  expect registry.add_service("mail", Limits { streams: 9 }) succeeds
+  expect registry.add_service("post", Limits { streams: 0 }) fails :out_of_stream_numbers
+}

@@ -16,6 +16,8 @@ pub data StreamLabel { name: Str, value: Str? }
 pub data Limits {
   // How many different values each label can take. Later ones are folded.
   values_per_label: Size = 1000,
+  // How many streams it can have, besides its catch-all. Streams with folded labels count too.
+  streams: Size = 10_000,
 }
 
 pub type Service {
@@ -24,12 +26,15 @@ pub type Service {
   pub readonly catch_all: StreamId,
   dictionary: Dictionary,
   sets: Sets,
+  max_streams: Size,
+  stream_count: Size = 0,
+  has_reported_full: Bool = false,
   has_reported_conflict: Bool = false,
 }
 
 pub fn Service.new(name: Str, limits: Limits, catch_all: StreamId, hasher: Hasher) -> Service {
   dictionary = Dictionary.new(hasher, limits.values_per_label)
-  Service { name, catch_all, dictionary, sets: Sets.new(hasher) }
+  Service { name, catch_all, dictionary, sets: Sets.new(hasher), max_streams: limits.streams }
 }
 
 // Returns the stream that these labels belong in, if there already is one.
@@ -56,6 +61,11 @@ pub fn Service.admit(
   stream: StreamId,
   edit alerts: List<Alert>,
 ) -> Id? {
+  if @stream_count >= @max_streams {
+    if not replace(edit @has_reported_full, true) { alerts.push(@full_alert()) }
+    return none
+  }
+
   var sorted = labels.sorted_by(label => (label.name, label.value))
   sorted.dedup()
   if repeated_name(sorted) is some(name) {
@@ -68,7 +78,15 @@ pub fn Service.admit(
   }
 
   terms = sorted.map(label => @intern(label, edit alerts))
+  @stream_count += 1
   @sets.add(terms, u32(stream))
+}
+
+// The entry that found the service full may be innocent, so this looks at what filled it.
+fn Service.full_alert(self) -> Alert {
+  problem =
+    Problem.too_many_streams(@dictionary.widest_name(), @max_streams, @dictionary.name_count())
+  Alert { service: @name, problem }
 }
 
 fn Service.intern(edit self, label: Label, edit alerts: List<Alert>) -> Id {

@@ -74,6 +74,14 @@ pub fn Dictionary.value_count(self, name: Str) -> Size {
   if @find_name(name) is some(id) { @names[id].value_count } else { 0 }
 }
 
+pub fn Dictionary.name_count(self) -> Size { @names.size }
+
+// The name with the most values. A tie goes to the one that sorts first.
+pub fn Dictionary.widest_name(self) -> Str? {
+  widest = try @names.min_by(name => (-name.value_count, @bytes_of(name.text)))
+  @text_of(widest.text)
+}
+
 fn Dictionary.find_name(self, name: Str) -> Id? {
   ends = Ends.of(name)
   @name_index.find(@name_hash(name, ends), id => @holds(@names[id].text, name, ends))
