@@ -1,3 +1,7 @@
+import random
+import ./tables/hash { colliding_hasher }
+import ./tests/model { Model, Warning }
+
 // Reads labels such as "level=info pod=a".
 fn parse(line: Str) -> List<Label> {
   line.words().map(word => {
@@ -199,4 +203,108 @@ test "a service is refused unless there are numbers for all of its allowance" {
   expect registry.find_service("mail") is none and registry.stream_count() == 1
   expect registry.add_service("mail", Limits { streams: 9 }) succeeds
   expect registry.add_service("post", Limits { streams: 0 }) fails :out_of_stream_numbers
+}
+
+// There are few of these, so that entries often overlap. The long ones differ only in the middle.
+const sample_texts: List<Text> = [
+  "a", "", "é", "12345678-x-12345678", "12345678-y-12345678", "level",
+]
+
+data Entry { service: Int, labels: List<(Text, Text)> }
+
+fn random_entry(edit rng: random.Rng, service_count: Int) -> Entry {
+  var labels = List<(Text, Text)>()
+  for _ in 0..rng.below(4) {
+    labels.push((sample_texts[rng.below(5)], sample_texts[rng.below(1 + rng.below(6))]))
+  }
+
+  Entry { service: rng.below(service_count), labels }
+}
+
+fn Registry.record_entry(edit self, entry: Entry) -> StreamId {
+  @record(
+    ServiceId(entry.service),
+    entry.labels.map(label => Label { name: label.0, value: label.1 }),
+  )
+}
+
+fn as_warning(alert: Alert) -> (Int, Warning) {
+  warning: Warning = match alert.problem {
+    :too_many_values(label, _) => :values(label)
+    :too_many_streams(label, _, _) => :streams(label)
+    :conflicting_values(label) => :conflict(label)
+  }
+
+  (alert.service.to_int() else panic("these services are named by number"), warning)
+}
+
+fn expect_same_state(edit registry: Registry, plain: Model) {
+  expect registry.take_alerts().map(as_warning) == plain.warnings
+  expect registry.stream_count() == plain.streams.size
+  for number, expected in plain.streams {
+    stream = StreamId(number)
+    labels =
+      registry.labels_of(stream).map(label => (Text(label.name), label.value.map(v => Text(v))))
+    expect labels == (expected.labels else [])
+    expect registry.is_overflow(stream)
+      == (expected.labels is none or labels.any(label => label.1 is none))
+    expect registry.entry_count(stream) == expected.entries
+    expect Int(registry.service_of(stream)) == expected.service
+  }
+
+  for service in 0..plain.limits.size {
+    for name in sample_texts {
+      expect registry.value_count(ServiceId(service), name) == plain.values(service, name).size
+    }
+  }
+}
+
+test "it agrees with the plain model, even if every hash collides" (seed: u64, collides: Bool) {
+  var rng = random.new(seed), plain = Model {}
+  var registry = Registry { hasher: if collides { colliding_hasher() } else { Hasher.new(seed) } }
+  for step in 0..180 {
+    if step % 40 == 0 and step < 120 {
+      limits = Limits { values_per_label: rng.below(6), streams: rng.below(40) }
+      _ = registry.add_service("{plain.limits.size}", limits)
+      plain.add_service(limits.values_per_label, limits.streams)
+    }
+
+    entry = random_entry(edit rng, plain.limits.size)
+    expect Int(registry.record_entry(entry)) == plain.record(entry.service, entry.labels)
+  }
+
+  expect_same_state(edit registry, plain)
+}
+
+// The next two don't use the model, so they don't share its reading of the rules.
+
+test "an entry that's sent again, shuffled, gets its old number" (seed: u64) {
+  var rng = random.new(seed), registry = Registry.new(seed)
+  _ = registry.add_service("0", Limits { values_per_label: rng.below(6), streams: rng.below(60) })
+  var entries = List.filled_by(100, _ => random_entry(edit rng, 1))
+  streams = entries.map(entry => registry.record_entry(entry))
+  for at, edit entry in entries {
+    rng.shuffle(edit entry.labels)
+    expect registry.record_entry(entry) == streams[at]
+  }
+
+  expect List.filled_by(registry.stream_count(), n => registry.entry_count(StreamId(n))).sum()
+    == 200
+}
+
+test "a service's entries land as they would if it were alone" (seed: u64) {
+  var rng = random.new(seed), crowded = Registry.new(seed)
+  limits = Limits { values_per_label: rng.below(6), streams: rng.below(40) }
+  for name in ["0", "1", "2"] { _ = crowded.add_service(name, limits) }
+  var alone = Registry.new(0)
+  _ = alone.add_service("0", limits)
+  for _ in 0..150 {
+    entry = random_entry(edit rng, 3)
+    stream = crowded.record_entry(entry)
+    if entry.service == 0 {
+      twin = alone.record_entry(entry)
+      expect crowded.labels_of(stream) == alone.labels_of(twin)
+      expect crowded.entry_count(stream) == alone.entry_count(twin)
+    }
+  }
 }

@@ -1,0 +1,76 @@
+// A slow, plain registry to compare the real one with. It keeps one list of streams, works out
+// everything else by searching that, and uses none of the package's code.
+
+pub data Stream { service: Int, labels: List<(Text, Text?)>?, entries: Int = 0 }
+
+pub type Warning = values(Text) | streams(Text?) | conflict(Text)
+
+pub data Model {
+  // For each service, how many values a label can take and how many streams it can have.
+  limits: List<(Int, Int)> = [],
+  streams: List<Stream> = [],
+  warnings: List<(Int, Warning)> = [],
+}
+
+pub fn Model.add_service(edit self, max_values: Int, max_streams: Int) {
+  @streams.push(Stream { service: @limits.size, labels: none })
+  @limits.push((max_values, max_streams))
+}
+
+pub fn Model.record(edit self, service: Int, labels: [(Text, Text)]) -> Int {
+  number = @stream_for(service, Set.of(labels).keys().sorted())
+  @streams[number].entries += 1
+  number
+}
+
+pub fn Model.values(self, service: Int, name: Str) -> Set<Text> {
+  Set.of(@labels(service).filter_map(label => if label.0 == name { label.1 } else { none }))
+}
+
+fn Model.labels(self, service: Int) -> List<(Text, Text?)> {
+  @streams.filter(stream => stream.service == service).flat_map(stream => stream.labels else [])
+}
+
+fn Model.find(self, service: Int, labels: List<(Text, Text?)>?) -> Int? {
+  @streams.find_where(stream => stream.service == service and stream.labels == labels)
+}
+
+fn Model.stream_for(edit self, service: Int, labels: [(Text, Text)]) -> Int {
+  (max_values, max_streams) = @limits[service]
+  catch_all = @find(service, none) else panic("every service has one")
+  conflict = labels.first_where(label => labels.count(other => other.0 == label.0) > 1)
+
+  var kept = List<(Text, Text?)>()
+  for (name, value) in labels {
+    values = @values(service, name)
+    kept.push((name, if values.has(value) or values.size < max_values { value } else { none }))
+  }
+
+  if conflict is none and @find(service, kept) is some(known) { return known }
+
+  warned = @warnings.filter(warning => warning.0 == service).map(warning => warning.1)
+  if @streams.count(stream => stream.service == service) - 1 == max_streams {
+    names = @labels(service).map(label => label.0).sorted()
+    widest = names.min_by(name => -@values(service, name).size)
+    if not warned.any(old_one => old_one is :streams(_)) {
+      @warnings.push((service, :streams(widest)))
+    }
+
+    return catch_all
+  }
+
+  if conflict is some((name, _)) {
+    if not warned.any(old_one => old_one is :conflict(_)) {
+      @warnings.push((service, :conflict(name)))
+    }
+
+    return catch_all
+  }
+
+  for (name, value) in kept {
+    if value is none { @warnings.push_unique((service, :values(name))) }
+  }
+
+  @streams.push(Stream { service, labels: kept })
+  @streams.size - 1
+}
