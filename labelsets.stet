@@ -19,6 +19,7 @@ pub type StreamId = services.StreamId
 pub type ServiceId = distinct u32
 
 pub type StreamLabel = services.StreamLabel
+pub type LabelUsage = dictionary.LabelUsage
 pub type Limits = services.Limits
 
 pub type Alert = alerts.Alert
@@ -104,6 +105,9 @@ pub fn Registry.catch_all(self, service: ServiceId) -> StreamId {
 
 pub fn Registry.service_name(self, service: ServiceId) -> Str { @services[Int(service)].name }
 
+// How many services there are.
+pub fn Registry.service_count(self) -> Size { @services.size }
+
 // How many streams there are, in all services.
 pub fn Registry.stream_count(self) -> Size { @streams.size }
 
@@ -128,4 +132,14 @@ pub fn Registry.labels_of(self, stream: StreamId) -> List<StreamLabel> {
 // How many values a label has taken in a service. Those that were folded aren't counted.
 pub fn Registry.value_count(self, service: ServiceId, label: Str) -> Size {
   @services[Int(service)].value_count(label)
+}
+
+// Each of a service's labels, starting with the one that has the most values.
+pub fn Registry.label_usage(self, service: ServiceId) -> List<LabelUsage> {
+  @services[Int(service)].label_usage()
+}
+
+// How much of its stream limit a service has used.
+pub fn Registry.streams_used(self, service: ServiceId) -> Size {
+  @services[Int(service)].stream_count
 }

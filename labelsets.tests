@@ -205,6 +205,24 @@ test "a service is refused unless there are numbers for all of its allowance" {
   expect registry.add_service("post", Limits { streams: 0 }) fails :out_of_stream_numbers
 }
 
+test "operators can see how close each label and service is to its limit" {
+  var registry = Registry.new(1)
+  shop = registry.add_service("shop", Limits { values_per_label: 3 })
+  mail = registry.add_service("mail")
+  for n in 0..9 {
+    _ = registry.log(shop, "request={n} level={n % 2} pod={n % 3}")
+  }
+
+  expect registry.label_usage(shop) == [
+    LabelUsage { name: "pod", value_count: 3, is_folding: false },
+    LabelUsage { name: "request", value_count: 3, is_folding: true },
+    LabelUsage { name: "level", value_count: 2, is_folding: false },
+  ]
+
+  expect registry.streams_used(shop) == 9 and registry.streams_used(mail) == 0
+  expect registry.label_usage(mail).is_empty() and registry.service_count() == 2
+}
+
 // There are few of these, so that entries often overlap. The long ones differ only in the middle.
 const sample_texts: List<Text> = [
   "a", "", "é", "12345678-x-12345678", "12345678-y-12345678", "level",

@@ -1,7 +1,7 @@
 // One service's tables. Services share nothing but the run of stream numbers.
 
 import ./alerts { Alert, Problem }
-import ./tables/dictionary { Dictionary, Label }
+import ./tables/dictionary { Dictionary, Label, LabelUsage }
 import ./tables/hash { Hasher }
 import ./tables/index { Id }
 import ./tables/sets { Sets }
@@ -27,7 +27,7 @@ pub type Service {
   dictionary: Dictionary,
   sets: Sets,
   max_streams: Size,
-  stream_count: Size = 0,
+  pub readonly stream_count: Size = 0,
   has_reported_full: Bool = false,
   has_reported_conflict: Bool = false,
 }
@@ -84,8 +84,8 @@ pub fn Service.admit(
 
 // The entry that found the service full may be innocent, so this looks at what filled it.
 fn Service.full_alert(self) -> Alert {
-  problem =
-    Problem.too_many_streams(@dictionary.widest_name(), @max_streams, @dictionary.name_count())
+  usage = @label_usage()
+  problem = Problem.too_many_streams(usage.first()?.name, @max_streams, usage.size)
   Alert { service: @name, problem }
 }
 
@@ -119,3 +119,5 @@ pub fn Service.has_folded_label(self, set: Id) -> Bool {
 }
 
 pub fn Service.value_count(self, label: Str) -> Size { @dictionary.value_count(label) }
+
+pub fn Service.label_usage(self) -> List<LabelUsage> { @dictionary.usage() }

@@ -8,6 +8,8 @@ import ./index { Id, Index }
 
 pub data Label { name: Str, value: Str }
 
+pub data LabelUsage { name: Str, value_count: Size, is_folding: Bool }
+
 // A text in the buffer. If it's short, comparing it doesn't touch the buffer.
 type Piece { ends: Ends, start: Size }
 
@@ -74,12 +76,16 @@ pub fn Dictionary.value_count(self, name: Str) -> Size {
   if @find_name(name) is some(id) { @names[id].value_count } else { 0 }
 }
 
-pub fn Dictionary.name_count(self) -> Size { @names.size }
+// The names with the most values come first, and ties are in order of name.
+pub fn Dictionary.usage(self) -> List<LabelUsage> {
+  var usage = @names.map(name => LabelUsage {
+    name: @text_of(name.text),
+    value_count: name.value_count,
+    is_folding: name.folded is not none,
+  })
 
-// The name with the most values. A tie goes to the one that sorts first.
-pub fn Dictionary.widest_name(self) -> Str? {
-  widest = try @names.min_by(name => (-name.value_count, @bytes_of(name.text)))
-  @text_of(widest.text)
+  usage.sort_by(label => (-label.value_count, label.name))
+  usage
 }
 
 fn Dictionary.find_name(self, name: Str) -> Id? {
