@@ -52,6 +52,12 @@ pub type Registry {
   counts: List<Int> = [],
   alerts: List<Alert> = [],
 }
+  claim @counts.size == @streams.size
+  claim every stream in @streams { Int(stream.service) < @services.size }
+  // No service has more streams than its limit, besides its catch-all.
+  claim every number, service in @services {
+    @streams.count(stream => Int(stream.service) == number) <= service.stream_count + 1
+  }
 
 // The seed keys the hash tables, so that outsiders can't choose labels that collide. Make it random
 // and keep it secret. It never affects a stream's number.
@@ -61,6 +67,13 @@ pub fn Registry.new(seed: u64) -> Registry { Registry { hasher: Hasher.new(seed)
 // aside now, so that no other service can take them. That uses no memory.
 pub fn Registry.add_service(edit self, name: Str, limits: Limits = Limits {}) -> ServiceId
     fails AddServiceError {
+  claim fails
+    == ((old self).find_service(name) is not none
+      or old @promised_streams + limits.streams + 1 > stream_numbers)
+
+  claim @counts == if succeeds { old @counts + [0] } else { old @counts }
+  claim if succeeds { @services[Int(result)].max_streams == limits.streams }
+
   if @service_ids.has(name) { fail :name_taken }
   promised = @promised_streams + limits.streams + 1
   if promised > stream_numbers { fail :out_of_stream_numbers }
@@ -68,8 +81,9 @@ pub fn Registry.add_service(edit self, name: Str, limits: Limits = Limits {}) ->
   @promised_streams = promised
   id = ServiceId(@services.size)
   @service_ids[name] = id
-  catch_all = @add_stream(Stream { service: id, set: none })
-  @services.push(Service.new(name, limits, catch_all, @hasher))
+  @services.push(Service.new(name, limits, StreamId(@streams.size), @hasher))
+  @streams.push(Stream { service: id, set: none })
+  @counts.push(0)
   id
 }
 
@@ -77,21 +91,30 @@ pub fn Registry.find_service(self, name: Str) -> ServiceId? { @service_ids.get(n
 
 // Counts one log entry, and returns its stream. The labels can be in any order.
 pub fn Registry.record(edit self, service: ServiceId, labels: [Label]) -> StreamId {
+  // The entry is counted in the stream that's returned, and in no other.
+  claim Int(result) < @stream_count() and @stream_count() >= (old self).stream_count()
+  claim every number in 0..@stream_count() {
+    before = if number < (old self).stream_count() { (old @counts)[number] } else { 0 }
+    @counts[number] == before + Int(number == Int(result))
+  }
+
+  // No other service's tables or allowance change.
+  claim @services.size == old @services.size
+  claim every number, other in @services {
+    number == Int(service) or identical(other, (old @services)[number])
+  }
+
   stream = @services[Int(service)].recognize(labels) else @admit(service, labels)
   @counts[Int(stream)] += 1
   stream
 }
 
 fn Registry.admit(edit self, service: ServiceId, labels: [Label]) -> StreamId {
-  set = @services[Int(service)].admit(labels, StreamId(@streams.size), edit @alerts)
-  if set is none { @catch_all(service) } else { @add_stream(Stream { service, set }) }
-}
-
-fn Registry.add_stream(edit self, stream: Stream) -> StreamId {
-  id = StreamId(@streams.size)
-  @streams.push(stream)
+  stream = StreamId(@streams.size)
+  set = @services[Int(service)].admit(labels, stream, edit @alerts) else return @catch_all(service)
+  @streams.push(Stream { service, set })
   @counts.push(0)
-  id
+  stream
 }
 
 // Returns the alerts that have been raised since the last call, oldest first. Each is raised only

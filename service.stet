@@ -26,13 +26,20 @@ pub type Service {
   pub readonly catch_all: StreamId,
   dictionary: Dictionary,
   sets: Sets,
-  max_streams: Size,
+  pub readonly max_streams: Size,
   pub readonly stream_count: Size = 0,
   has_reported_full: Bool = false,
   has_reported_conflict: Bool = false,
 }
+  claim @stream_count <= @max_streams
+  claim every method {
+    @max_streams == old @max_streams and @dictionary.max_values == old @dictionary.max_values
+  }
 
 pub fn Service.new(name: Str, limits: Limits, catch_all: StreamId, hasher: Hasher) -> Service {
+  claim result.max_streams == limits.streams and result.stream_count == 0
+  claim result.dictionary.max_values == limits.values_per_label
+
   dictionary = Dictionary.new(hasher, limits.values_per_label)
   Service { name, catch_all, dictionary, sets: Sets.new(hasher), max_streams: limits.streams }
 }
@@ -61,6 +68,11 @@ pub fn Service.admit(
   stream: StreamId,
   edit alerts: List<Alert>,
 ) -> Id? {
+  claim @stream_count == old @stream_count + Int(result is not none)
+  claim if result is none {
+    identical(@dictionary, old @dictionary) and identical(@sets, old @sets)
+  }
+
   if @stream_count >= @max_streams {
     if not replace(edit @has_reported_full, true) { alerts.push(@full_alert()) }
     return none

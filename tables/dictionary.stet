@@ -28,6 +28,7 @@ pub type Dictionary {
   name_index: Index = Index.new(),
   term_index: Index = Index.new(),
 }
+  claim every name in @names { name.value_count <= @max_values }
 
 pub fn Dictionary.new(hasher: Hasher, max_values: Size) -> Dictionary {
   Dictionary { hasher, max_values }
@@ -73,6 +74,8 @@ pub fn Dictionary.value_of(self, term: Id) -> Str? { @text_of(try @terms[term].v
 
 // How many values a label has taken.
 pub fn Dictionary.value_count(self, name: Str) -> Size {
+  claim result <= @max_values
+
   if @find_name(name) is some(id) { @names[id].value_count } else { 0 }
 }
 
