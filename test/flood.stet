@@ -1,0 +1,74 @@
+// Runs the registry at the sizes of a real incident.
+
+import labelsets { Label, Limits, Registry, StreamId }
+
+fn main() {
+  millions_of_requests()
+  a_million_streams()
+  one_huge_entry()
+}
+
+fn check(holds: Bool, what: Str) {
+  if not holds { panic("expected that {what}") }
+}
+
+fn total_entries(registry: Registry) -> Int {
+  List.filled_by(registry.stream_count(), n => registry.entry_count(StreamId(n))).sum()
+}
+
+fn millions_of_requests() {
+  var registry = Registry.new(1)
+  shop = registry.add_service("shop")
+  level = Label { name: "level", value: "info" }
+  established = registry.record(shop, [level])
+  for n in 0..5_000_000 {
+    request = "{n}"
+    _ = registry.record(shop, [level, Label { name: "request", value: request }])
+  }
+
+  check(registry.streams_used(shop) == 1 + 1000 + 1, "the flood costs 1,001 streams")
+  check(registry.record(shop, [level]) == established, "the established stream keeps its number")
+  check(total_entries(registry) == 5_000_002, "every entry is counted")
+  problems = registry.take_alerts().map(alert => alert.problem)
+  check(problems == [:too_many_values("request", 1000)], "the label is named once")
+}
+
+// Each of 100 services asks for 10,100 streams, and may have 10,000.
+fn a_million_streams() {
+  var registry = Registry.new(2)
+  services = List.filled_by(100, n => registry.add_service("service-{n}"))
+  texts = List.filled_by(101, n => "{n}")
+  for is_again in [false, true] {
+    for n in 0..10_100 {
+      pod = Label { name: "pod", value: texts[n % 101] }
+      user = Label { name: "user", value: texts[n / 101] }
+      for at, service in services {
+        stream = registry.record(service, if is_again { [user, pod] } else { [pod, user] })
+        expected = if n < 10_000 {
+          StreamId(100 + n * 100 + at)
+        } else {
+          registry.catch_all(service)
+        }
+
+        check(stream == expected, "streams are numbered as they first arrive")
+      }
+    }
+  }
+
+  check(total_entries(registry) == 2_020_000, "every entry is counted")
+  check(registry.take_alerts().size == 100, "each service has one alert")
+}
+
+fn one_huge_entry() {
+  var registry = Registry.new(3)
+  shop = registry.add_service("shop", Limits { streams: 1 })
+  names = List.filled_by(200_000, n => "label-{n}")
+  long_value = "x".repeat(10_000_000)
+  var labels = names.map(name => Label { name, value: "1" })
+  labels.push(Label { name: "stack", value: long_value })
+
+  stream = registry.record(shop, labels)
+  labels.reverse()
+  check(registry.record(shop, labels) == stream, "order doesn't matter")
+  check(registry.labels_of(stream).size == 200_001, "every label is kept")
+}
