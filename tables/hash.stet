@@ -24,14 +24,14 @@ pub inline fn Ends.of(text: [u8]) -> Ends {
   }
 }
 
-pub data Hasher { start: u64, word_key: u64, size_key: u64, finish_key: u64 }
+pub data Hasher { start: u64, word_key: u64, second_key: u64, finish_key: u64 }
 
 pub fn Hasher.new(seed: u64) -> Hasher {
   var state = seed
   Hasher {
     start: splitmix.next(edit state),
     word_key: splitmix.next(edit state),
-    size_key: splitmix.next(edit state) | 1,
+    second_key: splitmix.next(edit state) | 1,
     finish_key: splitmix.next(edit state) | 1,
   }
 }
@@ -39,7 +39,7 @@ pub fn Hasher.new(seed: u64) -> Hasher {
 // Adds a text to a hash in progress, which begins as `start`.
 pub inline fn Hasher.absorb(self, state: u64, text: [u8], ends: Ends) -> u64 {
   inner = if text.size > short_size { @absorb_middle(state, text) } else { state }
-  fold(ends.head ^ @word_key, ends.tail ^ inner) +% u64(ends.size) *% @size_key
+  fold(ends.head ^ @word_key, ends.tail ^ inner) +% u64(ends.size) *% @second_key
 }
 
 // Covers the bytes between the two ends. The last step may overlap the tail.
@@ -53,8 +53,11 @@ fn Hasher.absorb_middle(self, state: u64, text: [u8]) -> u64 {
   mixed
 }
 
-// Scrambles a number. A sum of these hashes a set of numbers in any order.
-pub inline fn Hasher.scramble(self, number: u32) -> u64 { fold(u64(number) ^ @start, @word_key) }
+// Scrambles a number. A sum of these hashes a set of numbers in any order. One fold isn't enough:
+// it's so nearly linear that sets such as {1, 4} and {2, 3} sometimes get the same sum.
+pub inline fn Hasher.scramble(self, number: u32) -> u64 {
+  fold(fold(u64(number) ^ @start, @word_key), @second_key)
+}
 
 pub inline fn Hasher.finish(self, state: u64) -> u32 { u32.wrap(fold(state, @finish_key)) }
 

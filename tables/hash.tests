@@ -34,3 +34,14 @@ test "request numbers spread over a table as random numbers would" {
   slots = Set.of(List.filled_by(4096, n => hash_of(hasher, "{prefix}{n}") % 8192))
   expect slots.size > 3100
 }
+
+// Terms have small, consecutive ids, so many pairs have equal sums before they're scrambled.
+test "sets of neighboring numbers have different sums" {
+  hasher = Hasher.new(u64(each(0..20)))
+  var sums = Set<u64>()
+  for a in u32(0)..200 {
+    for b in u32(200)..400 { sums.add(hasher.scramble(a) +% hasher.scramble(b)) }
+  }
+
+  expect sums.size == 200 * 200
+}
