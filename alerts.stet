@@ -19,14 +19,14 @@ Alert is Shown {
     what = match @problem {
       :too_many_values(label, limit) =>
         "label {quoted(label)} has reached its limit of {limit} values, so new ones are folded"
-      :too_many_streams(
-        label, limit, label_count,
-      ) => "it has reached its limit of {limit} streams, so new ones go to the catch-all stream"
-        + if label is some(widest) {
-          "; of its {label_count} labels, {quoted(widest)} has the most values"
+      :too_many_streams(label, limit, label_count) => {
+        full = "it has reached its limit of {limit} streams, so new ones go to the catch-all stream"
+        if label is some(widest) {
+          "{full}; of its {label_count} labels, {quoted(widest)} has the most values"
         } else {
-          ""
+          full
         }
+      }
       :conflicting_values(label) =>
         "an entry gave label {quoted(label)} two values, so it went to the catch-all stream"
     }
