@@ -14,3 +14,13 @@
 5. A runaway label can't push a service past its limits, and what's turned away takes no memory.
 6. When values are folded, the operators are told which label did it, once.
 7. Recognizing a known stream allocates nothing.
+
+## Other rules
+- Names and values are compared byte for byte. Either can be empty, and an empty value isn't the same as a missing label.
+- An entry with no labels has an ordinary stream of its own.
+- A label that's repeated with the same value counts once.
+- A value counts toward its label's limit only when it becomes part of a stream, so an entry in the catch-all uses no allowance.
+- Streams with a folded label count toward the stream limit. Either limit can be 0.
+- An alert is raised by the first entry that's over a limit, not by the one that exactly fills it.
+- The value alert is raised once for each label of a service, and the other two once for each service. After a service has run out of streams, it raises only the stream alert.
+- If several labels could be named in one alert, it names the one that sorts first.
