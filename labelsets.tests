@@ -271,7 +271,8 @@ fn expect_same_state(edit registry: Registry, plain: Model) {
   }
 
   for service in 0..plain.limits.size {
-    for name in sample_texts {
+    used = registry.label_usage(ServiceId(service)).map(label => Text(label.name))
+    for name in sample_texts + used {
       expect registry.value_count(ServiceId(service), name) == plain.values(service, name).size
     }
   }
@@ -292,6 +293,65 @@ test "it agrees with the plain model, even if every hash collides" (seed: u64, c
   }
 
   expect_same_state(edit registry, plain)
+}
+
+// Texts of every size that a lookup might treat differently. Some differ only in one byte, or in a
+// zero at their end.
+fn awkward_text(edit rng: random.Rng) -> Text {
+  sizes = [0, 1, 2, 8, 31, 32, 33, 63, 64, 65, 100]
+  size = sizes[rng.below(sizes.size)]
+  at = rng.below(size + 1)
+  if at == size { return "\0".repeat(size) }
+  "a".repeat(at) + "b" + "a".repeat(size - at - 1)
+}
+
+// Changes a sender's entry for its next one. Most of it usually stays as it was.
+fn next_entry(edit rng: random.Rng, edit entry: Entry, values: [Text]) {
+  if entry.labels.is_empty() { return }
+  at = rng.below(entry.labels.size)
+  value = values[rng.below(values.size)]
+  match rng.below(12) {
+    0 => rng.shuffle(edit entry.labels)
+    1 => { _ = entry.labels.remove(at) }
+    2 => entry.labels.push(entry.labels[at])
+    3 => entry.labels.insert(at, (value, value))
+    4 => entry.labels[at].0 = value
+    5..=8 => entry.labels[at].1 = value
+    else => {}
+  }
+}
+
+fn expect_batches_agree(seed: u64, collides: Bool, max_labels: Int, batch_count: Int) {
+  var rng = random.new(seed), plain = Model {}
+  var registry = Registry { hasher: if collides { colliding_hasher() } else { Hasher.new(seed) } }
+  for name in ["0", "1"] {
+    limits = Limits { values_per_label: rng.below(9), streams: rng.below(50) }
+    _ = registry.add_service(name, limits)
+    plain.add_service(limits.values_per_label, limits.streams)
+  }
+
+  values = List.filled_by(6, _ => awkward_text(edit rng))
+  senders = List.filled_by(3, _ => {
+    List.filled_by(rng.below(max_labels + 1), n => ("label-{n}", values[rng.below(values.size)]))
+  })
+
+  for _ in 0..batch_count {
+    var entry = Entry { service: rng.below(2), labels: senders[rng.below(senders.size)] }
+    for _ in 0..rng.below(10) {
+      expect Int(registry.record_entry(entry)) == plain.record(entry.service, entry.labels)
+      next_entry(edit rng, edit entry, values)
+    }
+  }
+
+  expect_same_state(edit registry, plain)
+}
+
+test "it agrees with the plain model on batches of similar entries" (seed: u64, collides: Bool) {
+  expect_batches_agree(seed, collides, max_labels: 8, batch_count: 25)
+}
+
+test "it agrees with the plain model on entries with many labels" {
+  expect_batches_agree(u64(each(0..12)), each(false, true), max_labels: 140, batch_count: 7)
 }
 
 // The next two don't use the model, so they don't share its reading of the rules.
