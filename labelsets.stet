@@ -7,9 +7,10 @@ import ./service as services { Service }
 import ./tables/dictionary
 import ./tables/hash { Hasher }
 import ./tables/index { Id }
+import ./tables/rows
 
 // One label of a log entry, as in `Label { name: "level", value: "info" }`. It borrows its text.
-pub type Label = dictionary.Label
+pub type Label = rows.Label
 
 // Streams are numbered from 0, with no gaps, across all services. `u32(stream)` is the number, and
 // `StreamId(number)` goes back. Passing one that this registry never gave out is a panic.

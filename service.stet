@@ -1,10 +1,12 @@
 // One service's tables. Services share nothing but the run of stream numbers.
 
 import ./alerts { Alert, Problem }
-import ./tables/dictionary { Dictionary, Label, LabelUsage }
+import ./tables/dictionary { Dictionary, LabelUsage }
 import ./tables/hash { Hasher }
 import ./tables/index { Id }
+import ./tables/rows { Label }
 import ./tables/sets { Sets }
+import ./tables/terms { Term }
 
 pub type StreamId = distinct u32
 
@@ -45,19 +47,19 @@ pub fn Service.new(name: Str, limits: Limits, catch_all: StreamId, hasher: Hashe
 }
 
 // Returns the stream that these labels belong in, if there already is one.
-pub fn Service.recognize(edit self, labels: [Label]) -> StreamId? {
+pub simd fn Service.recognize(edit self, labels: [Label]) -> StreamId? {
   claim never allocates
 
   var search = @sets.begin(labels.size)
   for position, label in labels {
-    term = try @dictionary.find(label)
-    earlier = @sets.pick(edit search, term, position) else continue
+    term = try (@dictionary.terms.find_quickly(label) else @dictionary.find(label))
+    earlier = @sets.pick(edit search, @dictionary.terms.name_id(term), term, position) else continue
 
-    // Two values that fold into the same term are still a conflict.
+    // Two values are a conflict, even if they fold into the same term.
     if labels[earlier].value != label.value { return none }
   }
 
-  StreamId(try @sets.find(search))
+  StreamId(try @sets.find(search, term => @dictionary.terms.name_id(term)))
 }
 
 // Makes a stream for labels that weren't recognized, and returns where its set is stored. Returns
@@ -91,6 +93,7 @@ pub fn Service.admit(
 
   terms = sorted.map(label => @intern(label, edit alerts))
   @stream_count += 1
+  @sets.allow_names(@dictionary.name_count())
   @sets.add(terms, u32(stream))
 }
 
@@ -101,11 +104,11 @@ fn Service.full_alert(self) -> Alert {
   Alert { service: @name, problem }
 }
 
-fn Service.intern(edit self, label: Label, edit alerts: List<Alert>) -> Id {
+fn Service.intern(edit self, label: Label, edit alerts: List<Alert>) -> Term {
   if @dictionary.find(label) is some(known) { return known }
 
   term = @dictionary.add(label)
-  if @dictionary.is_folded(term) {
+  if @dictionary.terms.is_folded(term) {
     problem = Problem.too_many_values(label.name, @dictionary.max_values)
     alerts.push(Alert { service: @name, problem })
   }
@@ -122,12 +125,14 @@ fn repeated_name(sorted: [Label]) -> Str? {
 }
 
 pub fn Service.labels_of(self, set: Id) -> List<StreamLabel> {
-  @sets.terms_of(set)
-    .map(term => StreamLabel { name: @dictionary.name_of(term), value: @dictionary.value_of(term) })
+  @sets.terms_of(set).map(term => StreamLabel {
+    name: @dictionary.name_of(term),
+    value: @dictionary.terms.value_of(term),
+  })
 }
 
 pub fn Service.has_folded_label(self, set: Id) -> Bool {
-  @sets.terms_of(set).any(term => @dictionary.is_folded(term))
+  @sets.terms_of(set).any(term => @dictionary.terms.is_folded(term))
 }
 
 pub fn Service.value_count(self, label: Str) -> Size { @dictionary.value_count(label) }

@@ -5,13 +5,12 @@
 import splitmix
 
 // Text up to this long is told apart by its Ends alone.
-pub const short_size = 16
+const short_size = 16
 
-// The size of a text, and up to eight bytes from each of its ends. They're loaded once, and serve
-// both to hash the text and to compare it.
-pub data Ends { head: u64, tail: u64, size: Size }
+// The size of a text, and up to eight bytes from each of its ends.
+data Ends { head: u64, tail: u64, size: Size }
 
-pub inline fn Ends.of(text: [u8]) -> Ends {
+inline fn Ends.of(text: [u8]) -> Ends {
   size = text.size
   if size >= 8 {
     Ends { head: text.load_le64(0), tail: text.load_le64(size - 8), size }
@@ -37,7 +36,8 @@ pub fn Hasher.new(seed: u64) -> Hasher {
 }
 
 // Adds a text to a hash in progress, which begins as `start`.
-pub inline fn Hasher.absorb(self, state: u64, text: [u8], ends: Ends) -> u64 {
+pub inline fn Hasher.absorb(self, state: u64, text: [u8]) -> u64 {
+  ends = Ends.of(text)
   inner = if text.size > short_size { @absorb_middle(state, text) } else { state }
   fold(ends.head ^ @word_key, ends.tail ^ inner) +% u64(ends.size) *% @second_key
 }
@@ -55,8 +55,8 @@ fn Hasher.absorb_middle(self, state: u64, text: [u8]) -> u64 {
 
 // Scrambles a number. A sum of these hashes a set of numbers in any order. One fold isn't enough:
 // it's so nearly linear that sets such as {1, 4} and {2, 3} sometimes get the same sum.
-pub inline fn Hasher.scramble(self, number: u32) -> u64 {
-  fold(fold(u64(number) ^ @start, @word_key), @second_key)
+pub inline fn Hasher.scramble(self, number: u64) -> u64 {
+  fold(fold(number ^ @start, @word_key), @second_key)
 }
 
 pub inline fn Hasher.finish(self, state: u64) -> u32 { u32.wrap(fold(state, @finish_key)) }

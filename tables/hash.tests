@@ -1,6 +1,4 @@
-fn hash_of(hasher: Hasher, text: [u8]) -> u32 {
-  hasher.finish(hasher.absorb(hasher.start, text, Ends.of(text)))
-}
+fn hash_of(hasher: Hasher, text: [u8]) -> u32 { hasher.finish(hasher.absorb(hasher.start, text)) }
 
 test "every byte of a short text is in its ends" {
   for size in 1..=short_size {
@@ -35,12 +33,13 @@ test "request numbers spread over a table as random numbers would" {
   expect slots.size > 3100
 }
 
-// Terms have small, consecutive ids, so many pairs have equal sums before they're scrambled.
+// Terms are small numbers that are close together, so many pairs have equal sums before they're
+// scrambled.
 test "sets of neighboring numbers have different sums" {
   hasher = Hasher.new(u64(each(0..20)))
   var sums = Set<u64>()
-  for a in u32(0)..200 {
-    for b in u32(200)..400 { sums.add(hasher.scramble(a) +% hasher.scramble(b)) }
+  for a in u64(0)..200 {
+    for b in u64(200)..400 { sums.add(hasher.scramble(a) +% hasher.scramble(b)) }
   }
 
   expect sums.size == 200 * 200

@@ -1,22 +1,26 @@
 // Interns sets of terms, each with a number that the caller gives it.
 //
 // A set is looked up without sorting or copying it. The caller begins a Search and picks its terms
-// in any order. Each pick stamps the term and adds to a sum, which is the set's hash. A stored set
-// is the one that was picked if it has the right size and all of its terms have a fresh stamp.
+// in any order, at most one for each name. Each pick stamps the name and adds to a sum, which is
+// the set's hash. A stored set is the one that was picked if it has the right size and each of its
+// terms is its name's fresh pick.
 
 import ./hash { Hasher }
 import ./index { Id, Index }
+import ./terms { Term }
 
 // A set is stored as its number, its size and then its terms. Its Id is where it starts.
 const header_size = 2
 
+type Pick { stamp: Int = 0, term: Term = 0 }
+
 pub type Sets {
   hasher: Hasher,
-  words: List<u32> = [],
+  words: List<Size> = [],
   index: Index = Index.new(),
-  // For each term that's in some set, when it was last picked. Each search has its own stretch of
-  // the clock, so old stamps never need clearing.
-  stamps: List<Int> = [],
+  // For each name, its last pick. Each search has its own stretch of the clock, so old stamps never
+  // need clearing.
+  picks: List<Pick> = [],
   clock: Int = 0,
 }
 
@@ -25,6 +29,9 @@ pub type Search { start: Int, size: Size = 0, sum: u64 = 0 }
 
 pub fn Sets.new(hasher: Hasher) -> Sets { Sets { hasher } }
 
+// Makes room to pick terms of the names in 0..count.
+pub fn Sets.allow_names(edit self, count: Size) { @picks.grow_to(count, Pick {}) }
+
 // Begins a search whose picks will have positions in 0..count.
 pub inline fn Sets.begin(edit self, count: Size) -> Search {
   search = Search { start: @clock + 1 }
@@ -32,37 +39,45 @@ pub inline fn Sets.begin(edit self, count: Size) -> Search {
   search
 }
 
-// Adds a term to the search. It has to be in some stored set. If it was already picked, this
-// returns its earlier position and adds nothing.
-pub inline fn Sets.pick(edit self, edit search: Search, term: Id, position: Size) -> Int? {
-  edit stamp = @stamps[term]
-  if stamp >= search.start { return stamp - search.start }
+// Adds a term to the search. If its name already has a pick, this returns that one's position and
+// adds nothing.
+pub inline fn Sets.pick(
+  edit self,
+  edit search: Search,
+  name: Id,
+  term: Term,
+  position: Size,
+) -> Int? {
+  edit pick = @picks[name]
+  if pick.stamp >= search.start { return pick.stamp - search.start }
 
-  stamp = search.start + position
+  pick = Pick { stamp: search.start + position, term }
   search.size += 1
-  search.sum = search.sum +% @hasher.scramble(term)
+  search.sum = search.sum +% @hasher.scramble(u64(term))
   none
 }
 
 // Returns the number of the set that has exactly the picked terms.
-pub inline fn Sets.find(self, search: Search) -> u32? {
+pub inline fn Sets.find(self, search: Search, name_of: fn(Term) -> Id) -> u32? {
   set = try @index.find(@hasher.finish(search.sum), id => {
     terms = @terms_of(id)
-    terms.size == search.size and terms.all(term => @stamps[term] >= search.start)
+    terms.size == search.size and terms.all(term => {
+      pick = @picks[name_of(term)]
+      pick.stamp >= search.start and pick.term == term
+    })
   })
 
-  @words[set]
+  u32(@words[set])
 }
 
-// Stores a set that isn't here yet. No term may be given twice.
-pub fn Sets.add(edit self, terms: [Id], number: u32) -> Id {
-  set = Id.of(@words.size) else panic("one service's label sets take more than 16 GiB")
-  @words.extend([number, u32(terms.size)])
+// Stores a set that isn't here yet. No two of its terms may have the same name.
+pub fn Sets.add(edit self, terms: [Term], number: u32) -> Id {
+  set = Id.of(@words.size) else panic("one service's label sets have more than 2^32 labels")
+  @words.extend([Size(number), terms.size])
   var sum: u64 = 0
   for term in terms {
     @words.push(term)
-    @stamps.grow_to(Int(term) + 1, 0)
-    sum = sum +% @hasher.scramble(term)
+    sum = sum +% @hasher.scramble(u64(term))
   }
 
   @index.add(@hasher.finish(sum), set)
@@ -70,7 +85,7 @@ pub fn Sets.add(edit self, terms: [Id], number: u32) -> Id {
 }
 
 // The terms are in the order that they were given to `add`.
-pub inline fn Sets.terms_of(self, set: Id) -> [u32] {
+pub inline fn Sets.terms_of(self, set: Id) -> [Term] {
   start = Int(set) + header_size
   @words[start..start + @words[Int(set) + 1]]
 }

@@ -1,26 +1,35 @@
 import ./hash { colliding_hasher }
 
-fn Sets.look_up(edit self, terms: [Id]) -> u32? {
+// In these tests, the terms 0 and 5 have name 0, 1 and 6 have name 1, and so on.
+fn name_of(term: Term) -> Id { Id(term % 5) }
+
+fn sets_of_five_names(hasher: Hasher) -> Sets {
+  var sets = Sets.new(hasher)
+  sets.allow_names(5)
+  sets
+}
+
+fn Sets.look_up(edit self, terms: [Term]) -> u32? {
   var search = @begin(terms.size)
   for position, term in terms {
     first = terms.find(term) else panic("it's there")
-    expect (@pick(edit search, term, position) else position) == first
+    expect (@pick(edit search, name_of(term), term, position) else position) == first
   }
 
-  @find(search)
+  @find(search, name_of)
 }
 
 // The terms from 0 to 4 whose bits are set.
-fn subset(bits: Int) -> List<Id> {
-  List.filled_by(5, n => Id(n)).filter(term => ((bits >> Int(term)) & 1) == 1)
+fn subset(bits: Int) -> List<Term> {
+  List.filled_by(5, n => Term(n)).filter(term => ((bits >> term) & 1) == 1)
 }
 
 test "every subset of five terms is told from the others, in any order and with repeats" {
-  var sets = Sets.new(each(Hasher.new(1), colliding_hasher()))
+  var sets = sets_of_five_names(each(Hasher.new(1), colliding_hasher()))
   _ = sets.add(subset(31), 31)
   for bits in 0..31 {
     expect sets.look_up(subset(bits)) is none
-    expect sets.terms_of(sets.add(subset(bits), u32(bits))) == subset(bits).map(term => u32(term))
+    expect sets.terms_of(sets.add(subset(bits), u32(bits))) == subset(bits)
   }
 
   for bits in 0..32 {
@@ -32,8 +41,14 @@ test "every subset of five terms is told from the others, in any order and with 
 }
 
 test "a term that's picked twice doesn't stand in for one from the search before" {
-  var sets = Sets.new(colliding_hasher())
+  var sets = sets_of_five_names(colliding_hasher())
   _ = sets.add([0, 1], 7)
   expect sets.look_up([0, 1]) == 7
   expect sets.look_up([0, 0]) is none
+}
+
+test "a term doesn't stand in for another of the same name" {
+  var sets = sets_of_five_names(colliding_hasher())
+  _ = sets.add([0, 1], 7)
+  expect sets.look_up([0, 6]) is none
 }

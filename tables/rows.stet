@@ -1,0 +1,70 @@
+// A short label's name and value, each padded to fill a vector. With AVX-512, loading, hashing and
+// comparing these takes no branch that depends on the text's size.
+//
+// The compiler only makes an AVX-512 version of a function that mostly works on 64 bytes at a time.
+// That's why a name's row is twice as long as it needs to be. `stet build -v` lists those versions.
+
+import masks
+import splitmix
+import ./hash { Hasher }
+
+pub data Label { name: Str, value: Str }
+
+pub const max_name_size = 32
+pub const max_value_size = 64
+
+// No UTF-8 text has this byte, so different texts have different rows.
+const padding: u8 = 0xff
+
+pub type Row = [u8; 64]
+
+pub data Rows { name: Row, value: Row }
+
+pub inline fn Label.is_short(self) -> Bool {
+  @name.size <= max_name_size and @value.size <= max_value_size
+}
+
+pub inline fn Rows.of(label: Label) -> Rows {
+  require label.name.size <= max_name_size, label.value.size <= max_value_size
+
+  var half = [padding; max_name_size], name = [u8(0); 64], value = [padding; 64]
+  half[..label.name.size].copy_from(label.name)
+  for k in 0..max_name_size { name[k] = half[k] }
+  value[..label.value.size].copy_from(label.value)
+  Rows { name, value }
+}
+
+// Returns a bit for each of a row's first `size` bytes that isn't the same in `text`.
+pub inline fn differences(row: Row, text: [u8], size: Size) -> u64 {
+  require text.size >= 64, size <= 64
+
+  masks.bitmask_x64(k => row[k] != text[k])
+    & if size < 64 { (u64(1) << size) - 1 } else { u64.max_value() }
+}
+
+// The NH hash of UMAC: a sum of products of 32-bit words, each mixed with a secret key.
+pub type RowHasher { name_keys: [u64; 8], value_keys: [u64; 8], finish_key: u64 }
+
+pub fn RowHasher.new(hasher: Hasher) -> RowHasher {
+  var state = hasher.start, name_keys = [u64(0); 8], value_keys = [u64(0); 8]
+  for edit key in name_keys { key = splitmix.next(edit state) }
+  for edit key in value_keys { key = splitmix.next(edit state) }
+  RowHasher { name_keys, value_keys, finish_key: hasher.finish_key }
+}
+
+// The high bits are the well-mixed ones.
+pub inline fn RowHasher.hash(self, rows: Rows) -> u64 {
+  var name = [u64(0); 8], value = [u64(0); 8], products = [u64(0); 8], sum: u64 = 0
+  for k in 0..8 { name[k] = rows.name.load_le64(8 * k) ^ @name_keys[k] }
+  for k in 0..8 { value[k] = rows.value.load_le64(8 * k) ^ @value_keys[k] }
+  for k in 0..8 {
+    products[k] = multiply_halves(name[k]) +% multiply_halves(value[k])
+  }
+
+  for k in 0..8 { sum = sum +% products[k] }
+
+  // Without the shift, the hash is so nearly linear that numbered values bunch together.
+  (sum ^ (sum >> 32)) *% @finish_key
+}
+
+inline fn multiply_halves(word: u64) -> u64 { (word & 0xffff_ffff) * (word >> 32) }
