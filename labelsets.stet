@@ -3,10 +3,10 @@
 pub module
 
 import ./alerts
-import ./service as services { Service }
+import ./service as services { Bookmark, Service }
+import ./tables/codes { Code }
 import ./tables/dictionary
 import ./tables/hash { Hasher }
-import ./tables/index { Id }
 import ./tables/rows
 
 // One label of a log entry, as in `Label { name: "level", value: "info" }`. It borrows its text.
@@ -39,8 +39,8 @@ AddServiceError is Shown {
 
 const stream_numbers = 1 << 32
 
-// Where a stream's labels are stored. A service's catch-all has none.
-type Stream { service: ServiceId, set: Id? }
+// Where a stream's labels are stored. A catch-all has none, and its bookmark isn't used.
+type Stream { service: ServiceId, bookmark: Bookmark }
 
 pub type Registry {
   hasher: Hasher,
@@ -83,7 +83,7 @@ pub fn Registry.add_service(edit self, name: Str, limits: Limits = Limits {}) ->
   id = ServiceId(@services.size)
   @service_ids[name] = id
   @services.push(Service.new(name, limits, StreamId(@streams.size), @hasher))
-  @streams.push(Stream { service: id, set: none })
+  @streams.push(Stream { service: id, bookmark: 0 })
   @counts.push(0)
   id
 }
@@ -91,7 +91,7 @@ pub fn Registry.add_service(edit self, name: Str, limits: Limits = Limits {}) ->
 pub fn Registry.find_service(self, name: Str) -> ServiceId? { @service_ids.get(name) }
 
 // Counts one log entry, and returns its stream. The labels can be in any order.
-pub fn Registry.record(edit self, service: ServiceId, labels: [Label]) -> StreamId {
+pub simd fn Registry.record(edit self, service: ServiceId, labels: [Label]) -> StreamId {
   // The entry is counted in the stream that's returned, and in no other.
   claim Int(result) < @stream_count() and @stream_count() >= (old self).stream_count()
   claim every number in 0..@stream_count() {
@@ -105,15 +105,21 @@ pub fn Registry.record(edit self, service: ServiceId, labels: [Label]) -> Stream
     number == Int(service) or identical(other, (old @services)[number])
   }
 
-  stream = @services[Int(service)].recognize(labels) else @admit(service, labels)
+  stream = match @services[Int(service)].recognize(labels) {
+    :known(known) => known
+    :new_set(code) => @admit(service, labels, code)
+    :unknown => @admit(service, labels, none)
+  }
+
   @counts[Int(stream)] += 1
   stream
 }
 
-fn Registry.admit(edit self, service: ServiceId, labels: [Label]) -> StreamId {
+fn Registry.admit(edit self, service: ServiceId, labels: [Label], code: Code?) -> StreamId {
   stream = StreamId(@streams.size)
-  set = @services[Int(service)].admit(labels, stream, edit @alerts) else return @catch_all(service)
-  @streams.push(Stream { service, set })
+  bookmark = @services[Int(service)].admit(labels, code, stream, edit @alerts)
+    else return @catch_all(service)
+  @streams.push(Stream { service, bookmark })
   @counts.push(0)
   stream
 }
@@ -143,14 +149,14 @@ pub fn Registry.service_of(self, stream: StreamId) -> ServiceId { @streams[Int(s
 // Whether a stream is a catch-all or has a folded label. Its labels then don't say all that its
 // entries' labels did, so keep those with each entry if you need them.
 pub fn Registry.is_overflow(self, stream: StreamId) -> Bool {
-  Stream { service, set } = @streams[Int(stream)]
-  @services[Int(service)].has_folded_label(set else return true)
+  Stream { service, bookmark } = @streams[Int(stream)]
+  @services[Int(service)].is_overflow(stream, bookmark)
 }
 
 // A stream's labels, sorted by name. A catch-all has none.
 pub fn Registry.labels_of(self, stream: StreamId) -> List<StreamLabel> {
-  Stream { service, set } = @streams[Int(stream)]
-  @services[Int(service)].labels_of(set else return [])
+  Stream { service, bookmark } = @streams[Int(stream)]
+  @services[Int(service)].labels_of(stream, bookmark)
 }
 
 // How many values a label has taken in a service. Those that were folded aren't counted.

@@ -1,9 +1,11 @@
 // One service's tables. Services share nothing but the run of stream numbers.
 
+import hint
 import ./alerts { Alert, Problem }
+import ./tables/codes { Code }
 import ./tables/dictionary { Dictionary, LabelUsage }
 import ./tables/hash { Hasher }
-import ./tables/index { Id }
+import ./tables/packed_sets { PackedSets }
 import ./tables/rows { Label }
 import ./tables/sets { Sets }
 import ./tables/terms { Term }
@@ -27,6 +29,8 @@ pub type Service {
   // Takes the entries that can't have any other stream.
   pub readonly catch_all: StreamId,
   dictionary: Dictionary,
+  packed_sets: PackedSets,
+  // The sets that have a term with no bits.
   sets: Sets,
   pub readonly max_streams: Size,
   pub readonly stream_count: Size = 0,
@@ -43,41 +47,81 @@ pub fn Service.new(name: Str, limits: Limits, catch_all: StreamId, hasher: Hashe
   claim result.dictionary.max_values == limits.values_per_label
 
   dictionary = Dictionary.new(hasher, limits.values_per_label)
-  Service { name, catch_all, dictionary, sets: Sets.new(hasher), max_streams: limits.streams }
+  Service {
+    name,
+    catch_all,
+    dictionary,
+    packed_sets: PackedSets.new(hasher),
+    sets: Sets.new(hasher),
+    max_streams: limits.streams,
+  }
 }
 
-// Returns the stream that these labels belong in, if there already is one.
-pub simd fn Service.recognize(edit self, labels: [Label]) -> StreamId? {
+// - `known`: the labels belong in this stream.
+// - `new_set`: they have this Code and no stream has it. Each has a term, and no name is repeated.
+// - `unknown`: no stream has them, for some other reason.
+pub type Recognition = known(StreamId) | new_set(Code) | unknown
+
+// Finds the stream that these labels belong in, if there already is one.
+pub inline fn Service.recognize(edit self, labels: [Label]) -> Recognition {
   claim never allocates
 
-  var search = @sets.begin(labels.size)
+  var code = Code.start(labels.size)
+  for label in labels {
+    term = @dictionary.terms.find_quickly(label) else @dictionary.find(label) else return :unknown
+    code = code.plus(@dictionary.terms.code(term))
+  }
+
+  if @packed_sets.find(code) is some(number) { return :known(StreamId(number)) }
+  if code.is_packed() and @dictionary.count_names(code) == labels.size { return :new_set(code) }
+  :known(StreamId(@find_stream(labels) else return :unknown))
+}
+
+// The general lookup, which copes with repeated names and with sets that aren't packed.
+simd fn Service.find_stream(edit self, labels: [Label]) -> u32? {
+  hint.no_inline()
+  var search = @sets.begin(labels.size), code = Code {}
   for position, label in labels {
     term = try (@dictionary.terms.find_quickly(label) else @dictionary.find(label))
+    code = code.plus(@dictionary.terms.code(term))
     earlier = @sets.pick(edit search, @dictionary.terms.name_id(term), term, position) else continue
 
     // Two values are a conflict, even if they fold into the same term.
     if labels[earlier].value != label.value { return none }
   }
 
-  StreamId(try @sets.find(search, term => @dictionary.terms.name_id(term)))
+  if code.is_packed() { return @packed_sets.find(code.plus(Code.start(search.size))) }
+  @sets.find(search, term => @dictionary.terms.name_id(term))
 }
 
-// Makes a stream for labels that weren't recognized, and returns where its set is stored. Returns
-// none, and stores nothing, if they belong in the catch-all.
+// Finds a stream's set again, given its number too. It's the hash of a packed set, and the Id of
+// any other.
+pub type Bookmark = u32
+
+// Makes a stream for labels that weren't recognized, whose Code may be known. Returns none, and
+// stores nothing, if they belong in the catch-all.
 pub fn Service.admit(
   edit self,
   labels: [Label],
+  known_code: Code?,
   stream: StreamId,
   edit alerts: List<Alert>,
-) -> Id? {
+) -> Bookmark? {
   claim @stream_count == old @stream_count + Int(result is not none)
   claim if result is none {
-    identical(@dictionary, old @dictionary) and identical(@sets, old @sets)
+    identical(@dictionary, old @dictionary)
+      and identical(@packed_sets, old @packed_sets)
+      and identical(@sets, old @sets)
   }
 
   if @stream_count >= @max_streams {
     if not replace(edit @has_reported_full, true) { alerts.push(@full_alert()) }
     return none
+  }
+
+  if known_code is some(code) {
+    @stream_count += 1
+    return @packed_sets.add(code, u32(stream))
   }
 
   var sorted = labels.sorted_by(label => (label.name, label.value))
@@ -94,7 +138,9 @@ pub fn Service.admit(
   terms = sorted.map(label => @intern(label, edit alerts))
   @stream_count += 1
   @sets.allow_names(@dictionary.name_count())
-  @sets.add(terms, u32(stream))
+  var code = Code.start(terms.size)
+  for term in terms { code = code.plus(@dictionary.terms.code(term)) }
+  if code.is_packed() { @packed_sets.add(code, u32(stream)) } else { @sets.add(terms, u32(stream)) }
 }
 
 // The entry that found the service full may be innocent, so this looks at what filled it.
@@ -124,15 +170,32 @@ fn repeated_name(sorted: [Label]) -> Str? {
   none
 }
 
-pub fn Service.labels_of(self, set: Id) -> List<StreamLabel> {
-  @sets.terms_of(set).map(term => StreamLabel {
-    name: @dictionary.name_of(term),
-    value: @dictionary.terms.value_of(term),
+pub fn Service.labels_of(self, stream: StreamId, bookmark: Bookmark) -> List<StreamLabel> {
+  var labels = List<StreamLabel>()
+  @visit_terms(stream, bookmark, term => {
+    labels.push(StreamLabel {
+      name: @dictionary.name_of(term),
+      value: @dictionary.terms.value_of(term),
+    })
   })
+
+  labels
 }
 
-pub fn Service.has_folded_label(self, set: Id) -> Bool {
-  @sets.terms_of(set).any(term => @dictionary.terms.is_folded(term))
+pub fn Service.is_overflow(self, stream: StreamId, bookmark: Bookmark) -> Bool {
+  var is_overflow = stream == @catch_all
+  @visit_terms(stream, bookmark, term => { is_overflow |= @dictionary.terms.is_folded(term) })
+  is_overflow
+}
+
+// The terms come in order of name.
+inline fn Service.visit_terms(self, stream: StreamId, bookmark: Bookmark, visit: fn(Term)) {
+  if stream == @catch_all { return }
+  if @packed_sets.code_of(u32(stream), bookmark) is some(code) {
+    @dictionary.unpack(code, visit)
+  } else {
+    for term in @sets.terms_of(bookmark) { visit(term) }
+  }
 }
 
 pub fn Service.value_count(self, label: Str) -> Size { @dictionary.value_count(label) }

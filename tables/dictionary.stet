@@ -1,6 +1,7 @@
 // Interns one service's label names and values, and limits how many values each name takes. After
 // that, all of a name's new values share one folded term.
 
+import ./codes { Code, Field }
 import ./hash { Hasher }
 import ./index { Id, Index }
 import ./rows { Label }
@@ -8,7 +9,7 @@ import ./terms { Term, Terms }
 
 pub data LabelUsage { name: Str, value_count: Size, is_folding: Bool }
 
-type Name { text: Text, value_count: Size = 0, folded: Term? = none }
+type Name { text: Text, value_count: Size = 0, folded: Term? = none, field: Field = Field.new() }
 
 pub type Dictionary {
   pub readonly terms: Terms,
@@ -16,6 +17,9 @@ pub type Dictionary {
   pub readonly max_values: Size,
   names: List<Name> = [],
   name_index: Index = Index.new(),
+  // The names whose fields have bits, in order of their text.
+  packed_names: List<Id> = [],
+  free_bits: Code = codes.field_bits,
 }
   claim every name in @names { name.value_count <= @max_values }
 
@@ -30,15 +34,28 @@ pub fn Dictionary.find(self, label: Label) -> Term? {
 
 // Adds a term for a label that `find` didn't find. It's the folded term if the name is full.
 pub fn Dictionary.add(edit self, label: Label) -> Term {
-  name_id = @intern_name(label.name)
-  if @names[name_id].value_count >= @max_values {
-    folded = @terms.add_folded(name_id)
-    @names[name_id].folded = folded
+  id = @intern_name(label.name)
+  edit name = @names[id]
+  if name.value_count >= @max_values {
+    folded = name.field.add(edit @free_bits, code => @terms.add_folded(id, code))
+    name.folded = folded
     return folded
   }
 
-  @names[name_id].value_count += 1
-  @terms.add(name_id, label)
+  name.value_count += 1
+  name.field.add(edit @free_bits, code => @terms.add(id, code, label))
+}
+
+// How many names a packed Code has terms for.
+pub fn Dictionary.count_names(self, set: Code) -> Int {
+  @packed_names.count(id => @names[id].field.is_in(set))
+}
+
+// Calls `visit` with each term of a stored set's Code, in order of name.
+pub inline fn Dictionary.unpack(self, set: Code, visit: fn(Term)) {
+  for id in @packed_names {
+    if @names[id].field.term_in(set) is some(term) { visit(term) }
+  }
 }
 
 pub fn Dictionary.name_count(self) -> Size { @names.size }
@@ -74,6 +91,12 @@ fn Dictionary.intern_name(edit self, name: Str) -> Id {
   id = Id(@names.size)
   @names.push(Name { text: name })
   @name_index.add(@name_hash(name), id)
+
+  // Its first term is about to take a bit, if there's one left.
+  if not @free_bits.is_empty() {
+    @packed_names.insert(@packed_names.partition_point(other => @names[other].text < name), id)
+  }
+
   id
 }
 

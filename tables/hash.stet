@@ -59,6 +59,10 @@ pub inline fn Hasher.scramble(self, number: u64) -> u64 {
   fold(fold(number ^ @start, @word_key), @second_key)
 }
 
+pub inline fn Hasher.hash_pair(self, a: u64, b: u64) -> u32 {
+  u32((fold(a ^ @start, b ^ @word_key) *% @finish_key) >> 32)
+}
+
 pub inline fn Hasher.finish(self, state: u64) -> u32 { u32.wrap(fold(state, @finish_key)) }
 
 inline fn fold(a: u64, b: u64) -> u64 { (a *% b) ^ a.mul_high(b) }

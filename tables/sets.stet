@@ -25,7 +25,7 @@ pub type Sets {
 }
 
 // Only the latest search that was begun can be used.
-pub type Search { start: Int, size: Size = 0, sum: u64 = 0 }
+pub type Search { start: Int, pub readonly size: Size = 0, sum: u64 = 0 }
 
 pub fn Sets.new(hasher: Hasher) -> Sets { Sets { hasher } }
 

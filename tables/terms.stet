@@ -4,6 +4,7 @@
 // usually reads a single cache line. A table with linear probing says where the records start.
 
 import hint
+import ./codes { Code }
 import ./hash { Hasher }
 import ./index { Id }
 import ./rows { Label, RowHasher, Rows, differences, max_name_size, max_value_size }
@@ -11,11 +12,11 @@ import ./rows { Label, RowHasher, Rows, differences, max_name_size, max_value_si
 // Where a term's record starts.
 pub type Term = Size
 
-// A record's header has its name's id, and then the sizes of the name and the value that follow.
-const name_id_at = 0
-const name_size_at = 4
-const value_size_at = 5
-const header_size = 6
+// A record's header has its Code, its name's id, and the sizes of the name and value that follow.
+const name_id_at = 16
+const name_size_at = 20
+const value_size_at = 21
+const header_size = 22
 
 // These take the place of the name's size. A long label's header is followed by two 64-bit sizes.
 const long_mark: u8 = 254
@@ -86,8 +87,8 @@ inline fn Terms.has_rows(self, term: Term, label: Label, rows: Rows) -> Bool {
 }
 
 // Adds a label that isn't here yet.
-pub fn Terms.add(edit self, name_id: Id, label: Label) -> Term {
-  term = @append(name_id, (edit record) => {
+pub fn Terms.add(edit self, name_id: Id, code: Code, label: Label) -> Term {
+  term = @append(name_id, code, (edit record) => {
     if label.is_short() {
       record.extend([u8(label.name.size), u8(label.value.size)])
     } else {
@@ -107,13 +108,15 @@ pub fn Terms.add(edit self, name_id: Id, label: Label) -> Term {
 }
 
 // Adds a term that stands for all of a name's folded values. It has no text, so it's never found.
-pub fn Terms.add_folded(edit self, name_id: Id) -> Term {
-  @append(name_id, (edit record) => record.extend([folded_mark, 0]))
+pub fn Terms.add_folded(edit self, name_id: Id, code: Code) -> Term {
+  @append(name_id, code, (edit record) => record.extend([folded_mark, 0]))
 }
 
-fn Terms.append(edit self, name_id: Id, write_rest: fn(edit List<u8>)) -> Term {
+fn Terms.append(edit self, name_id: Id, code: Code, write_rest: fn(edit List<u8>)) -> Term {
   term = Term(@records.size - reach)
   @records.truncate(term)
+  @records.put_le64(code.low)
+  @records.put_le64(code.high)
   @records.put_le32(name_id)
   write_rest(edit @records)
   @records.grow_by(reach, 0)
@@ -147,6 +150,11 @@ inline fn Terms.home(self, hash: u64) -> Size { Size(hash.mul_high(u64(@slots.si
 
 inline fn Terms.after(self, at: Size) -> Size {
   if at + 1 < @slots.size { at + 1 } else { 0 }
+}
+
+pub inline fn Terms.code(self, term: Term) -> Code {
+  record = @records[term..term + reach]
+  Code { low: record.load_le64(0), high: record.load_le64(8) }
 }
 
 pub inline fn Terms.name_id(self, term: Term) -> Id { @records.load_le32(term + name_id_at) }
