@@ -8,6 +8,7 @@ import ./tables/codes { Code }
 import ./tables/dictionary
 import ./tables/hash { Hasher }
 import ./tables/rows
+import ./tables/steady { Steady }
 
 // One label of a log entry, as in `Label { name: "level", value: "info" }`. It borrows its text.
 pub type Label = rows.Label
@@ -38,6 +39,7 @@ AddServiceError is Shown {
 }
 
 const stream_numbers = 1 << 32
+const max_batch_size = 256
 
 // Where a stream's labels are stored. A catch-all has none, and its bookmark isn't used.
 type Stream { service: ServiceId, bookmark: Bookmark }
@@ -52,6 +54,11 @@ pub type Registry {
   // The entries in each stream. This is apart from `streams` because every entry touches it.
   counts: List<Int> = [],
   alerts: List<Alert> = [],
+  // A batch is a run of entries for one service. It's cut off after a while, in case the sender
+  // has changed.
+  batch_service: ServiceId = ServiceId(0),
+  batch_room: Size = 0,
+  steady: Box<Steady> = Box.of(Steady.new()),
 }
   claim @counts.size == @streams.size
   claim every stream in @streams { Int(stream.service) < @services.size }
@@ -105,7 +112,13 @@ pub simd fn Registry.record(edit self, service: ServiceId, labels: [Label]) -> S
     number == Int(service) or identical(other, (old @services)[number])
   }
 
-  stream = match @services[Int(service)].recognize(labels) {
+  if service != @batch_service or @batch_room == 0 {
+    @services[Int(service)].begin_batch(labels, edit @steady.value)
+    (@batch_service, @batch_room) = (service, max_batch_size)
+  }
+
+  @batch_room -= 1
+  stream = match @services[Int(service)].recognize(labels, edit @steady.value) {
     :known(known) => known
     :new_set(code) => @admit(service, labels, code)
     :unknown => @admit(service, labels, none)

@@ -8,6 +8,7 @@ import ./tables/hash { Hasher }
 import ./tables/packed_sets { PackedSets }
 import ./tables/rows { Label }
 import ./tables/sets { Sets }
+import ./tables/steady as steady_labels { Positions, Steady, all_positions, each_position }
 import ./tables/terms { Term }
 
 pub type StreamId = distinct u32
@@ -62,19 +63,60 @@ pub fn Service.new(name: Str, limits: Limits, catch_all: StreamId, hasher: Hashe
 // - `unknown`: no stream has them, for some other reason.
 pub type Recognition = known(StreamId) | new_set(Code) | unknown
 
-// Finds the stream that these labels belong in, if there already is one.
-pub inline fn Service.recognize(edit self, labels: [Label]) -> Recognition {
+// Has `steady` remember the labels of an entry that begins a batch.
+pub simd fn Service.begin_batch(self, labels: [Label], edit steady: Steady) {
   claim never allocates
 
-  var code = Code.start(labels.size)
-  for label in labels {
-    term = @dictionary.terms.find_quickly(label) else @dictionary.find(label) else return :unknown
-    code = code.plus(@dictionary.terms.code(term))
+  hint.no_inline()
+  terms = @dictionary.terms
+  steady.learn(
+    labels,
+    label => terms.code(try (terms.find_quickly(label) else @dictionary.find(label))),
+  )
+}
+
+// Finds the stream that these labels belong in, if there already is one. The last batch that
+// `steady` began has to be this service's.
+pub inline fn Service.recognize(edit self, labels: [Label], edit steady: Steady) -> Recognition {
+  claim never allocates
+
+  if labels.size > steady_labels.max_labels {
+    return :known(StreamId(@find_stream(labels) else return :unknown))
+  }
+
+  // The lookups come first, so that the processor can compare the steady labels while it waits.
+  terms = @dictionary.terms
+  all = all_positions(labels.size)
+  var code = Code.start(labels.size), missed: Positions = 0
+  each_position(all & ~steady.positions, at => {
+    if terms.find_quickly(labels[at]) is some(term) {
+      code = code.plus(terms.code(term))
+    } else {
+      missed |= u32(1) << at
+    }
+  })
+
+  missed |= steady.forget_changed(labels) & all
+  code = code.plus(steady.code)
+  if missed != 0 {
+    code = code.plus(@code_at(missed, labels) else return :unknown)
   }
 
   if @packed_sets.find(code) is some(number) { return :known(StreamId(number)) }
   if code.is_packed() and @dictionary.count_names(code) == labels.size { return :new_set(code) }
   :known(StreamId(@find_stream(labels) else return :unknown))
+}
+
+fn Service.code_at(self, positions: Positions, labels: [Label]) -> Code? {
+  hint.no_inline()
+  var code = Code {}
+  for at, label in labels {
+    if ((positions >> at) & 1) == 1 {
+      code = code.plus(@dictionary.terms.code(try @dictionary.find(label)))
+    }
+  }
+
+  code
 }
 
 // The general lookup, which copes with repeated names and with sets that aren't packed.

@@ -34,8 +34,20 @@ pub inline fn Rows.of(label: Label) -> Rows {
   Rows { name, value }
 }
 
+// Sets bits in `differences` if these aren't the same, so that many can be tested at once.
+pub inline fn Rows.add_differences(self, other: Rows, edit differences: Row) {
+  for k in 0..64 { differences[k] |= @name[k] ^ other.name[k] }
+  for k in 0..64 { differences[k] |= @value[k] ^ other.value[k] }
+}
+
+pub inline fn Rows.is_same(self, other: Rows) -> Bool {
+  var differences = [u8(0); 64]
+  @add_differences(other, edit differences)
+  masks.bitmask_x64(k => differences[k] != 0) == 0
+}
+
 // Returns a bit for each of a row's first `size` bytes that isn't the same in `text`.
-pub inline fn differences(row: Row, text: [u8], size: Size) -> u64 {
+pub inline fn differing_bytes(row: Row, text: [u8], size: Size) -> u64 {
   require text.size >= 64, size <= 64
 
   masks.bitmask_x64(k => row[k] != text[k])

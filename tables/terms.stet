@@ -7,7 +7,7 @@ import hint
 import ./codes { Code }
 import ./hash { Hasher }
 import ./index { Id }
-import ./rows { Label, RowHasher, Rows, differences, max_name_size, max_value_size }
+import ./rows { Label, RowHasher, Rows, differing_bytes, max_name_size, max_value_size }
 
 // Where a term's record starts.
 pub type Term = Size
@@ -81,8 +81,8 @@ inline fn Terms.has_rows(self, term: Term, label: Label, rows: Rows) -> Bool {
   record = @records[term..term + reach]
   record[name_size_at] == label.name.size
     and record[value_size_at] == label.value.size
-    and (differences(rows.name, record[header_size..], label.name.size)
-        | differences(rows.value, record[header_size + label.name.size..], label.value.size))
+    and (differing_bytes(rows.name, record[header_size..], label.name.size)
+        | differing_bytes(rows.value, record[header_size + label.name.size..], label.value.size))
       == 0
 }
 
