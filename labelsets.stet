@@ -2,6 +2,7 @@
 
 pub module
 
+import hint
 import ./alerts
 import ./service as services { Bookmark, Service }
 import ./tables/codes { Code }
@@ -113,6 +114,7 @@ pub simd fn Registry.record(edit self, service: ServiceId, labels: [Label]) -> S
   }
 
   if service != @batch_service or @batch_room == 0 {
+    hint.cold_path()
     @services[Int(service)].begin_batch(labels, edit @steady.value)
     (@batch_service, @batch_room) = (service, max_batch_size)
   }

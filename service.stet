@@ -71,7 +71,7 @@ pub simd fn Service.begin_batch(self, labels: [Label], edit steady: Steady) {
   terms = @dictionary.terms
   steady.learn(
     labels,
-    label => terms.code(try (terms.find_quickly(label) else @dictionary.find(label))),
+    label => terms.code(try (terms.find_near(label) else @dictionary.find(label))),
   )
 }
 
@@ -89,9 +89,10 @@ pub inline fn Service.recognize(edit self, labels: [Label], edit steady: Steady)
   all = all_positions(labels.size)
   var code = Code.start(labels.size), missed: Positions = 0
   each_position(all & ~steady.positions, at => {
-    if terms.find_quickly(labels[at]) is some(term) {
+    if terms.find_near(labels[at]) is some(term) {
       code = code.plus(terms.code(term))
     } else {
+      hint.cold_path()
       missed |= u32(1) << at
     }
   })
@@ -99,6 +100,7 @@ pub inline fn Service.recognize(edit self, labels: [Label], edit steady: Steady)
   missed |= steady.forget_changed(labels) & all
   code = code.plus(steady.code)
   if missed != 0 {
+    hint.cold_path()
     code = code.plus(@code_at(missed, labels) else return :unknown)
   }
 
@@ -124,7 +126,7 @@ simd fn Service.find_stream(edit self, labels: [Label]) -> u32? {
   hint.no_inline()
   var search = @sets.begin(labels.size), code = Code {}
   for position, label in labels {
-    term = try (@dictionary.terms.find_quickly(label) else @dictionary.find(label))
+    term = try (@dictionary.terms.find_near(label) else @dictionary.find(label))
     code = code.plus(@dictionary.terms.code(term))
     earlier = @sets.pick(edit search, @dictionary.terms.name_id(term), term, position) else continue
 

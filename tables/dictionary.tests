@@ -32,10 +32,10 @@ test "names and values that differ in one byte, or only in size, are told apart"
 
   for text in texts {
     for label in [Label { name: "-", value: text }, Label { name: text, value: "-" }] {
-      expect dictionary.find(label) is none and dictionary.terms.find_quickly(label) is none
+      expect dictionary.find(label) is none and dictionary.terms.find_near(label) is none
       term = dictionary.add(label)
       expect dictionary.find(label) == term and dictionary.terms.value_of(term) == label.value
-      expect (dictionary.terms.find_quickly(label) else term) == term
+      expect (dictionary.terms.find_near(label) else term) == term
     }
 
     expect dictionary.value_count(text) == 1

@@ -12,8 +12,8 @@ type Bucket = [u8; 64]
 
 type Place = Int where 0 <= it < bucket_size
 
-// On average, a bucket holds at most this many.
-const max_load = 4
+// The most of the places that can be in use. In a fuller table, more sets miss their own bucket.
+const max_load_percent = 70
 
 pub type PackedSets {
   hasher: Hasher,
@@ -50,7 +50,7 @@ pub inline fn PackedSets.find(self, code: Code) -> u32? {
 pub fn PackedSets.add(edit self, code: Code, number: u32) -> u32 {
   require code.low != 0
 
-  if @size >= @buckets.size * max_load { @grow() }
+  if 100 * (@size + 1) > max_load_percent * bucket_size * @buckets.size { @grow() }
   @insert(code, number)
   @size += 1
   @hash(code)

@@ -46,12 +46,17 @@ pub inline fn Rows.is_same(self, other: Rows) -> Bool {
   masks.bitmask_x64(k => differences[k] != 0) == 0
 }
 
-// Returns a bit for each of a row's first `size` bytes that isn't the same in `text`.
-pub inline fn differing_bytes(row: Row, text: [u8], size: Size) -> u64 {
-  require text.size >= 64, size <= 64
+// Whether `text` starts with the first `size` bytes of the name.
+pub inline fn Rows.has_name_of(self, text: [u8], size: Size) -> Bool {
+  require text.size >= max_name_size
 
-  masks.bitmask_x64(k => row[k] != text[k])
-    & if size < 64 { (u64(1) << size) - 1 } else { u64.max_value() }
+  masks.bitmask_x32(k => @name[k] != text[k]).trailing_zeros() >= size
+}
+
+pub inline fn Rows.has_value_of(self, text: [u8], size: Size) -> Bool {
+  require text.size >= max_value_size
+
+  masks.bitmask_x64(k => @value[k] != text[k]).trailing_zeros() >= size
 }
 
 // The NH hash of UMAC: a sum of products of 32-bit words, each mixed with a secret key.

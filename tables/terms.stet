@@ -1,13 +1,13 @@
 // Interns terms. A term is a label's name together with one of its values.
 //
 // Each term is one record in a buffer of bytes, with its text beside its header, so checking a term
-// usually reads a single cache line. A table with linear probing says where the records start.
+// usually reads a single cache line.
 
 import hint
 import ./codes { Code }
 import ./hash { Hasher }
-import ./index { Id }
-import ./rows { Label, RowHasher, Rows, differing_bytes, max_name_size, max_value_size }
+import ./index { Id, Index }
+import ./rows { Label, RowHasher, Rows, max_name_size, max_value_size }
 
 // Where a term's record starts.
 pub type Term = Size
@@ -25,54 +25,50 @@ const folded_mark: u8 = 255
 // Comparing rows reads this far from a record's start, so the buffer ends with as many spare bytes.
 const reach = header_size + max_name_size + max_value_size
 
-// The first record is a dummy that no label matches, so a vacant slot needs no test of its own.
-const vacant: Term = 0
+// The first record is a dummy that no label matches, so a slot needn't be tested before it's
+// compared.
+const vacant: u32 = 0
 
 // With this many slots for each term, nearly every term is in the first one that's tried.
-const slots_per_term = 3
+const slots_per_term = 6
 
 pub type Terms {
-  hasher: Hasher,
   row_hasher: RowHasher,
   records: List<u8> = List.filled(header_size + reach, folded_mark),
-  slots: List<Term> = List.filled(4, vacant),
-  size: Size = 0,
+  // A table with linear probing, of the short terms up to `last_near`.
+  slots: List<u32> = List.filled(8, vacant),
+  near_count: Size = 0,
+  last_near: u32 = u32.max_value(),
+  // The rest: long ones, and any whose place is too large for a slot.
+  others: List<Term> = [],
+  other_index: Index = Index.new(),
+  hasher: Hasher,
 }
 
 pub fn Terms.new(hasher: Hasher) -> Terms { Terms { hasher, row_hasher: RowHasher.new(hasher) } }
 
-// Tries only the likeliest slot, and only for a short label. It may miss a term, but it never
-// returns the wrong one.
-pub inline fn Terms.find_quickly(self, label: Label) -> Term? {
+pub simd fn Terms.find(self, label: Label) -> Term? { @find_near(label) else @find_other(label) }
+
+// Like `find`, but it only looks in the slots, so it makes no calls.
+pub inline fn Terms.find_near(self, label: Label) -> Term? {
   if not label.is_short() { return none }
 
   rows = Rows.of(label)
-  term = @slots[@home(@row_hasher.hash(rows))]
-  if @has_rows(term, label, rows) { term } else { none }
-}
-
-pub simd fn Terms.find(self, label: Label) -> Term? {
-  if not label.is_short() {
-    return @search(
-      @long_hash(label),
-      term => @text_of(term) == (label.name.bytes, label.value.bytes),
-    )
-  }
-
-  rows = Rows.of(label)
-  @search(@row_hasher.hash(rows), term => @has_rows(term, label, rows))
-}
-
-inline fn Terms.search(self, hash: u64, matches: fn(Term) -> Bool) -> Term? {
-  var at = @home(hash)
-  for _ in 0..@slots.size {
+  var at = @home(@row_hasher.hash(rows))
+  loop {
     term = @slots[at]
-    if term == vacant { break }
-    if matches(term) { return term }
+    if @has_rows(term, label, rows) { return term }
+    hint.cold_path()
+    if term == vacant { return none }
     at = @after(at)
   }
+}
 
-  none
+fn Terms.find_other(self, label: Label) -> Term? {
+  if @others.is_empty() { return none }
+
+  text = (label.name.bytes, label.value.bytes)
+  @others[try @other_index.find(@other_hash(label), id => @text_of(@others[id]) == text)]
 }
 
 inline fn Terms.has_rows(self, term: Term, label: Label, rows: Rows) -> Bool {
@@ -81,9 +77,8 @@ inline fn Terms.has_rows(self, term: Term, label: Label, rows: Rows) -> Bool {
   record = @records[term..term + reach]
   record[name_size_at] == label.name.size
     and record[value_size_at] == label.value.size
-    and (differing_bytes(rows.name, record[header_size..], label.name.size)
-        | differing_bytes(rows.value, record[header_size + label.name.size..], label.value.size))
-      == 0
+    and rows.has_name_of(record[header_size..], label.name.size)
+    and rows.has_value_of(record[header_size + label.name.size..], label.value.size)
 }
 
 // Adds a label that isn't here yet.
@@ -101,9 +96,15 @@ pub fn Terms.add(edit self, name_id: Id, code: Code, label: Label) -> Term {
     record.extend(label.value)
   })
 
-  @size += 1
-  if @size * slots_per_term > @slots.size { @grow() }
-  @place(term)
+  if label.is_short() and term <= @last_near {
+    @near_count += 1
+    if @near_count * slots_per_term > @slots.size { @grow() }
+    @place(u32(term))
+  } else {
+    @other_index.add(@other_hash(label), Id(@others.size))
+    @others.push(term)
+  }
+
   term
 }
 
@@ -130,20 +131,15 @@ fn Terms.grow(edit self) {
   for term in terms { @place(term) }
 }
 
-fn Terms.place(edit self, term: Term) {
+simd fn Terms.place(edit self, term: u32) {
   (name, value) = @text_of(term)
-  var at = @home(@hash(Label { name: as_text(name), value: as_text(value) }))
+  var at = @home(@row_hasher.hash(Rows.of(Label { name: as_text(name), value: as_text(value) })))
   while @slots[at] != vacant { at = @after(at) }
   @slots[at] = term
 }
 
-simd fn Terms.hash(self, label: Label) -> u64 {
-  if label.is_short() { @row_hasher.hash(Rows.of(label)) } else { @long_hash(label) }
-}
-
-fn Terms.long_hash(self, label: Label) -> u64 {
-  hint.no_inline()
-  @hasher.absorb(@hasher.absorb(@hasher.start, label.name), label.value) *% @hasher.finish_key
+fn Terms.other_hash(self, label: Label) -> u32 {
+  @hasher.finish(@hasher.absorb(@hasher.absorb(@hasher.start, label.name), label.value))
 }
 
 inline fn Terms.home(self, hash: u64) -> Size { Size(hash.mul_high(u64(@slots.size))) }
