@@ -6,6 +6,7 @@ import hint
 import ./alerts
 import ./service as services { Bookmark, Service }
 import ./tables/codes { Code }
+import ./tables/counts { Counts }
 import ./tables/dictionary
 import ./tables/hash { Hasher }
 import ./tables/rows
@@ -52,8 +53,7 @@ pub type Registry {
   // How many streams there would be if every service used all of its allowance.
   promised_streams: Size = 0,
   streams: List<Stream> = [],
-  // The entries in each stream. This is apart from `streams` because every entry touches it.
-  counts: List<Int> = [],
+  counts: Counts = Counts.new(),
   alerts: List<Alert> = [],
   // A batch is a run of entries for one service. It's cut off after a while, in case the sender
   // has changed.
@@ -61,7 +61,7 @@ pub type Registry {
   batch_room: Size = 0,
   steady: Box<Steady> = Box.of(Steady.new()),
 }
-  claim @counts.size == @streams.size
+  claim @counts.stream_count() == @streams.size
   claim every stream in @streams { Int(stream.service) < @services.size }
   // No service has more streams than its limit, besides its catch-all.
   claim every number, service in @services {
@@ -80,7 +80,11 @@ pub fn Registry.add_service(edit self, name: Str, limits: Limits = Limits {}) ->
     == ((old self).find_service(name) is not none
       or old @promised_streams + limits.streams + 1 > stream_numbers)
 
-  claim @counts == if succeeds { old @counts + [0] } else { old @counts }
+  tested claim @stream_count() == (old self).stream_count() + Int(succeeds)
+  tested claim every number in 0..@stream_count() {
+    @counts.exact(number) == (old @counts).exact(number)
+  }
+
   claim if succeeds { @services[Int(result)].max_streams == limits.streams }
 
   if @service_ids.has(name) { fail :name_taken }
@@ -92,7 +96,7 @@ pub fn Registry.add_service(edit self, name: Str, limits: Limits = Limits {}) ->
   @service_ids[name] = id
   @services.push(Service.new(name, limits, StreamId(@streams.size), @hasher))
   @streams.push(Stream { service: id, bookmark: 0 })
-  @counts.push(0)
+  @counts.add_stream()
   id
 }
 
@@ -102,9 +106,8 @@ pub fn Registry.find_service(self, name: Str) -> ServiceId? { @service_ids.get(n
 pub simd fn Registry.record(edit self, service: ServiceId, labels: [Label]) -> StreamId {
   // The entry is counted in the stream that's returned, and in no other.
   claim Int(result) < @stream_count() and @stream_count() >= (old self).stream_count()
-  claim every number in 0..@stream_count() {
-    before = if number < (old self).stream_count() { (old @counts)[number] } else { 0 }
-    @counts[number] == before + Int(number == Int(result))
+  tested claim every number in 0..@stream_count() {
+    @counts.exact(number) == (old @counts).exact(number) + Int(number == Int(result))
   }
 
   // No other service's tables or allowance change.
@@ -126,7 +129,7 @@ pub simd fn Registry.record(edit self, service: ServiceId, labels: [Label]) -> S
     :unknown => @admit(service, labels, none)
   }
 
-  @counts[Int(stream)] += 1
+  @counts.add_entry(u32(stream))
   stream
 }
 
@@ -135,7 +138,7 @@ fn Registry.admit(edit self, service: ServiceId, labels: [Label], code: Code?) -
   bookmark = @services[Int(service)].admit(labels, code, stream, edit @alerts)
     else return @catch_all(service)
   @streams.push(Stream { service, bookmark })
-  @counts.push(0)
+  @counts.add_stream()
   stream
 }
 
@@ -157,7 +160,7 @@ pub fn Registry.service_count(self) -> Size { @services.size }
 pub fn Registry.stream_count(self) -> Size { @streams.size }
 
 // How many entries have been counted in a stream.
-pub fn Registry.entry_count(self, stream: StreamId) -> Int { @counts[Int(stream)] }
+pub fn Registry.entry_count(self, stream: StreamId) -> Int { @counts.get(u32(stream)) }
 
 pub fn Registry.service_of(self, stream: StreamId) -> ServiceId { @streams[Int(stream)].service }
 

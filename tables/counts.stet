@@ -1,0 +1,40 @@
+// How many entries each stream has had.
+//
+// A quiet stream's count is seldom in the cache. So an entry only asks for it to be fetched, and
+// waits in a short queue. It's added a few entries later, when the count has arrived.
+
+const queue_size = 8
+
+pub type Counts {
+  totals: List<Int> = [],
+  queue: [u32?; queue_size] = [none; queue_size],
+  oldest: Int where 0 <= it < queue_size = 0,
+}
+  claim every waiting in @queue {
+    if waiting is some(stream) { stream < @totals.size }
+  }
+
+pub fn Counts.new() -> Counts { Counts {} }
+
+pub fn Counts.stream_count(self) -> Size { @totals.size }
+
+// A stream that doesn't exist yet has had no entries.
+pub spec fn Counts.exact(self, stream: Int) -> Int {
+  (@totals.get(stream) else 0) + @queue.count(waiting => waiting is some(own) and own == stream)
+}
+
+pub fn Counts.get(self, stream: u32) -> Int {
+  tested claim result == @exact(stream)
+
+  @totals[stream] + @queue.count(waiting => waiting == stream)
+}
+
+pub fn Counts.add_stream(edit self) { @totals.push(0) }
+
+pub inline fn Counts.add_entry(edit self, stream: u32) {
+  require stream < @totals.size
+
+  @totals.prefetch(stream)
+  if replace(edit @queue[@oldest], stream) is some(arrived) { @totals[arrived] += 1 }
+  @oldest = (@oldest + 1) % queue_size
+}
