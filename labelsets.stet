@@ -173,6 +173,11 @@ pub fn Registry.is_overflow(self, stream: StreamId) -> Bool {
 
 // A stream's labels, sorted by name. A catch-all has none.
 pub fn Registry.labels_of(self, stream: StreamId) -> List<StreamLabel> {
+  // Callers mostly read the streams in order.
+  if @streams.get(Int(stream) + 4) is some(later) {
+    @services[Int(later.service)].prefetch(later.bookmark)
+  }
+
   Stream { service, bookmark } = @streams[Int(stream)]
   @services[Int(service)].labels_of(stream, bookmark)
 }

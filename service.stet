@@ -216,6 +216,7 @@ fn repeated_name(sorted: [Label]) -> Str? {
 
 pub fn Service.labels_of(self, stream: StreamId, bookmark: Bookmark) -> List<StreamLabel> {
   var labels = List<StreamLabel>()
+  labels.reserve(min(@dictionary.name_count(), 16))
   @visit_terms(stream, bookmark, term => {
     labels.push(StreamLabel {
       name: @dictionary.name_of(term),
@@ -225,6 +226,9 @@ pub fn Service.labels_of(self, stream: StreamId, bookmark: Bookmark) -> List<Str
 
   labels
 }
+
+// Makes a later `labels_of` quicker.
+pub fn Service.prefetch(self, bookmark: Bookmark) { @packed_sets.prefetch(bookmark) }
 
 pub fn Service.is_overflow(self, stream: StreamId, bookmark: Bookmark) -> Bool {
   var is_overflow = stream == @catch_all

@@ -79,12 +79,12 @@ pub inline fn Field.term_in(self, set: Code) -> Term? {
 
 // Moves the bits of `word` that `mask` picks out together, to the low end.
 inline fn gather(word: u64, mask: u64) -> Int {
-  var number = 0, left = mask, place = 0
+  var number: u64 = 0, left = mask, place: u64 = 1
   while left != 0 {
-    number |= Int((word >> left.trailing_zeros()) & 1) << place
-    left &= left - 1
-    place += 1
+    rest = left & (left - 1)
+    number |= if (word & (left ^ rest)) != 0 { place } else { 0 }
+    (left, place) = (rest, place <<% 1)
   }
 
-  number
+  Int(number)
 }

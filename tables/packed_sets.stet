@@ -72,6 +72,8 @@ pub fn PackedSets.code_of(self, number: u32, hash: u32) -> Code? {
   none
 }
 
+pub fn PackedSets.prefetch(self, hash: u32) { @buckets.prefetch(@home(hash)) }
+
 fn PackedSets.grow(edit self) {
   count = @buckets.size + (@buckets.size + 1) / 2
   var larger = PackedSets { hasher: @hasher, buckets: List.filled(count, [0; 64]), size: @size }
