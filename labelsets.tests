@@ -350,6 +350,32 @@ test "it agrees with the plain model on batches of similar entries" (seed: u64, 
   expect_batches_agree(seed, collides, max_labels: 8, batch_count: 25)
 }
 
+// Each new value takes one of the bits that sets are packed into, so these run out of them.
+test "it agrees with the plain model on short entries from a service with many names" {
+  var rng = random.new(u64(each(0..4))), plain = Model {}
+  var registry = Registry { hasher: each(Hasher.new(1), colliding_hasher()) }
+  _ = registry.add_service("0", Limits { values_per_label: 2, streams: 90 })
+  plain.add_service(2, 90)
+  var entries = List<Entry>()
+  for _ in 0..100 {
+    labels = List.filled_by(3, _ => ("label-{rng.below(110)}", "{rng.below(4)}"))
+    entries.push(Entry { service: 0, labels })
+    var entry = entries[rng.below(entries.size)]
+    for _ in 0..2 {
+      expect Int(registry.record_entry(entry)) == plain.record(0, entry.labels)
+      entry = entries[entries.size - 1]
+    }
+  }
+
+  for edit entry in entries {
+    rng.shuffle(edit entry.labels)
+    entry.labels.push(entry.labels[0])
+    expect Int(registry.record_entry(entry)) == plain.record(0, entry.labels)
+  }
+
+  expect_same_state(edit registry, plain)
+}
+
 test "it agrees with the plain model on entries with many labels" {
   expect_batches_agree(u64(each(0..12)), each(false, true), max_labels: 140, batch_count: 7)
 }

@@ -35,6 +35,8 @@ pub type Service {
   sets: Sets,
   pub readonly max_streams: Size,
   pub readonly stream_count: Size = 0,
+  // An entry whose set isn't packed is usually followed by more, so they skip the packed lookup.
+  expects_unpacked: Bool = false,
   has_reported_full: Bool = false,
   has_reported_conflict: Bool = false,
 }
@@ -80,7 +82,7 @@ pub simd fn Service.begin_batch(self, labels: [Label], edit steady: Steady) {
 pub inline fn Service.recognize(edit self, labels: [Label], edit steady: Steady) -> Recognition {
   claim never allocates
 
-  if labels.size > steady_labels.max_labels {
+  if labels.size > steady_labels.max_labels or @expects_unpacked {
     return :known(StreamId(@find_stream(labels) else return :unknown))
   }
 
@@ -134,6 +136,7 @@ simd fn Service.find_stream(edit self, labels: [Label]) -> u32? {
     if labels[earlier].value != label.value { return none }
   }
 
+  @expects_unpacked = not code.is_packed()
   if code.is_packed() { return @packed_sets.find(code.plus(Code.start(search.size))) }
   @sets.find(search, term => @dictionary.terms.name_id(term))
 }
