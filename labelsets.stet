@@ -80,8 +80,8 @@ pub fn Registry.add_service(edit self, name: Str, limits: Limits = Limits {}) ->
     == ((old self).find_service(name) is not none
       or old @promised_streams + limits.streams + 1 > stream_numbers)
 
-  tested claim @stream_count() == (old self).stream_count() + Int(succeeds)
-  tested claim every number in 0..@stream_count() {
+  claim @stream_count() == (old self).stream_count() + Int(succeeds)
+  claim every number in 0..@stream_count() {
     @counts.exact(number) == (old @counts).exact(number)
   }
 
@@ -106,7 +106,7 @@ pub fn Registry.find_service(self, name: Str) -> ServiceId? { @service_ids.get(n
 pub simd fn Registry.record(edit self, service: ServiceId, labels: [Label]) -> StreamId {
   // The entry is counted in the stream that's returned, and in no other.
   claim Int(result) < @stream_count() and @stream_count() >= (old self).stream_count()
-  tested claim every number in 0..@stream_count() {
+  claim every number in 0..@stream_count() {
     @counts.exact(number) == (old @counts).exact(number) + Int(number == Int(result))
   }
 

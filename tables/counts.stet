@@ -24,7 +24,7 @@ pub spec fn Counts.exact(self, stream: Int) -> Int {
 }
 
 pub fn Counts.get(self, stream: u32) -> Int {
-  tested claim result == @exact(stream)
+  claim result == @exact(stream)
 
   @totals[stream] + @queue.count(waiting => waiting == stream)
 }
