@@ -81,9 +81,7 @@ pub fn Registry.add_service(edit self, name: Str, limits: Limits = Limits {}) ->
       or old @promised_streams + limits.streams + 1 > stream_numbers)
 
   claim @stream_count() == (old self).stream_count() + Int(succeeds)
-  claim every number in 0..@stream_count() {
-    @counts.exact(number) == (old @counts).exact(number)
-  }
+  claim every number in 0..@stream_count() { @counts.exact(number) == (old @counts).exact(number) }
 
   claim if succeeds { @services[Int(result)].max_streams == limits.streams }
 

@@ -2,7 +2,8 @@
 // comparing these takes no branch that depends on the text's size.
 //
 // The compiler only makes an AVX-512 version of a function that mostly works on 64 bytes at a time.
-// That's why a name's row is twice as long as it needs to be. `stet build -v` lists those versions.
+// That's why a name's row is twice as long as it needs to be. test/vectors.sh checks that it's
+// made.
 
 import masks
 import splitmix
@@ -20,8 +21,8 @@ pub type Row = [u8; 64]
 
 pub data Rows { name: Row, value: Row }
 
-pub inline fn Label.is_short(self) -> Bool {
-  @name.size <= max_name_size and @value.size <= max_value_size
+pub inline fn is_short(label: Label) -> Bool {
+  label.name.size <= max_name_size and label.value.size <= max_value_size
 }
 
 pub inline fn Rows.of(label: Label) -> Rows {

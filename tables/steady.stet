@@ -7,7 +7,7 @@
 import hint
 import masks
 import ./codes { Code }
-import ./rows { Label, Rows }
+import ./rows { Label, Rows, is_short }
 
 // Longer entries can't use this.
 pub const max_labels = 32
@@ -43,7 +43,7 @@ pub inline fn each_position(positions: Positions, visit: fn(masks.Lane32)) {
 pub inline fn Steady.learn(edit self, labels: [Label], code_of: fn(Label) -> Code?) {
   (@positions, @code) = (0, Code {})
   for at, label in labels.first_items(max_labels) {
-    if not label.is_short() { continue }
+    if not is_short(label) { continue }
     code = code_of(label) else continue
     @rows[at] = Rows.of(label)
     @codes[at] = code
@@ -63,7 +63,7 @@ inline fn Steady.are_all_in(self, labels: [Label]) -> Bool {
     at = left.trailing_zeros()
     left &= left - 1
     label = labels.get(at) else return false
-    if not label.is_short() { return false }
+    if not is_short(label) { return false }
     Rows.of(label).add_differences(@rows[at], edit differences)
   }
 
@@ -75,7 +75,7 @@ simd fn Steady.forget_each_changed(edit self, labels: [Label]) -> Positions {
   var changed: Positions = 0
   each_position(@positions, at => {
     is_same =
-      labels.get(at) is some(label) and label.is_short() and Rows.of(label).is_same(@rows[at])
+      labels.get(at) is some(label) and is_short(label) and Rows.of(label).is_same(@rows[at])
     changed |= u32(Int(not is_same)) << at
   })
 

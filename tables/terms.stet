@@ -7,7 +7,7 @@ import hint
 import ./codes { Code }
 import ./hash { Hasher }
 import ./index { Id, Index }
-import ./rows { Label, RowHasher, Rows, max_name_size, max_value_size }
+import ./rows { Label, RowHasher, Rows, is_short, max_name_size, max_value_size }
 
 // Where a term's record starts.
 pub type Term = Size
@@ -51,7 +51,7 @@ pub simd fn Terms.find(self, label: Label) -> Term? { @find_near(label) else @fi
 
 // Like `find`, but it only looks in the slots, so it makes no calls.
 pub inline fn Terms.find_near(self, label: Label) -> Term? {
-  if not label.is_short() { return none }
+  if not is_short(label) { return none }
 
   rows = Rows.of(label)
   var at = @home(@row_hasher.hash(rows))
@@ -84,7 +84,7 @@ inline fn Terms.has_rows(self, term: Term, label: Label, rows: Rows) -> Bool {
 // Adds a label that isn't here yet.
 pub fn Terms.add(edit self, name_id: Id, code: Code, label: Label) -> Term {
   term = @append(name_id, code, (edit record) => {
-    if label.is_short() {
+    if is_short(label) {
       record.extend([u8(label.name.size), u8(label.value.size)])
     } else {
       record.extend([long_mark, 0])
@@ -96,7 +96,7 @@ pub fn Terms.add(edit self, name_id: Id, code: Code, label: Label) -> Term {
     record.extend(label.value)
   })
 
-  if label.is_short() and term <= @last_near {
+  if is_short(label) and term <= @last_near {
     @near_count += 1
     if @near_count * slots_per_term > @slots.size { @grow() }
     @place(u32(term))
