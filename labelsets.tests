@@ -350,6 +350,50 @@ test "it agrees with the plain model on batches of similar entries" (seed: u64, 
   expect_batches_agree(seed, collides, max_labels: 8, batch_count: 25)
 }
 
+fn pod_entry(edit rng: random.Rng, pod: Int, request: Int?) -> Entry {
+  var labels: List<(Text, Text)> = [
+    ("cluster", "production"),
+    ("level", if rng.below(5) == 0 { "error" } else { "info" }),
+    ("pod", "checkout-7d9f8b6c5d-{pod.zero_pad(5)}"),
+    ("app_kubernetes_io_version", "1.{pod % 2}"),
+    ("status", "{200 + 300 * rng.below(2)}"),
+    ("filename", "/var/log/pods/shop_checkout-7d9f8b6c5d-{pod.zero_pad(5)}/server/0.log"),
+  ]
+
+  if request is some(number) { labels.push(("request", number.zero_pad(36))) }
+  if pod == 0 { rng.shuffle(edit labels) }
+  Entry { service: pod % 2, labels }
+}
+
+test "it agrees with the plain model on an ingester's traffic" {
+  var rng = random.new(1), plain = Model {}, registry = Registry.new(1)
+  for streams in [20, 40] {
+    _ = registry.add_service("{plain.limits.size}", Limits { values_per_label: 5, streams })
+    plain.add_service(5, streams)
+  }
+
+  // One batch is longer than the registry's own. The last ones have a runaway label.
+  for batch, size in [1, 30, 5, max_batch_size + 10, 20, 20, 2, 40, 40, 40, 40] {
+    for _ in 0..size {
+      entry = pod_entry(edit rng, batch % 5, if batch >= 7 { rng.below(1_000_000) } else { none })
+      expect Int(registry.record_entry(entry)) == plain.record(entry.service, entry.labels)
+    }
+  }
+
+  expect plain.warnings.size == 3
+  expect_same_state(edit registry, plain)
+}
+
+test "a copy of a registry goes its own way, even in the middle of a batch" {
+  var registry = Registry.new(1)
+  shop = registry.add_service("shop")
+  for _ in 0..2 { _ = registry.log(shop, "a=1 b=1") }
+  var twin = copy registry
+  stream = registry.log(shop, "a=1 b=2")
+  expect twin.log(shop, "a=2 b=1") == stream
+  expect registry.show(stream) == "a=1 b=2" and twin.show(stream) == "a=2 b=1"
+}
+
 // Each new value takes one of the bits that sets are packed into, so these run out of them.
 test "it agrees with the plain model on short entries from a service with many names" {
   var rng = random.new(u64(each(0..4))), plain = Model {}
