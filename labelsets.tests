@@ -384,10 +384,24 @@ test "it agrees with the plain model on an ingester's traffic" {
   expect_same_state(edit registry, plain)
 }
 
+test "what's remembered of one service's batch isn't used for another's" {
+  var registry = Registry.new(1)
+  shop = registry.add_service("shop")
+  mail = registry.add_service("mail")
+
+  // The two services meet the same values in opposite orders.
+  at_shop = ["pod=a", "pod=b"].map(line => registry.log(shop, line))
+  at_mail = ["pod=b", "pod=a"].map(line => registry.log(mail, line))
+  for _ in 0..max_batch_size {
+    expect registry.log(shop, "pod=a") == at_shop[0]
+    expect registry.log(mail, "pod=a") == at_mail[1]
+  }
+}
+
 test "a copy of a registry goes its own way, even in the middle of a batch" {
   var registry = Registry.new(1)
   shop = registry.add_service("shop")
-  for _ in 0..2 { _ = registry.log(shop, "a=1 b=1") }
+  for _ in 0..max_batch_size + 2 { _ = registry.log(shop, "a=1 b=1") }
   var twin = copy registry
   stream = registry.log(shop, "a=1 b=2")
   expect twin.log(shop, "a=2 b=1") == stream
