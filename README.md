@@ -57,16 +57,25 @@ The limits count values and streams, not bytes. If outsiders can send very long 
 `record` edits the registry, so cores need a lock around it, or a registry each for their own services.
 
 ## How it works
-Each service has its own flat tables (tables/). A name with one of its values is interned as a small number, and a set is a run of those numbers. A set's hash is a sum, so order doesn't affect it and a lookup needs no sorting. Every match is confirmed by comparison, so a collision costs time but can't merge two streams.
+Each service has its own flat tables (tables/).
+- A name with one of its values is a term. A name of up to 32 bytes and a value of up to 64 are hashed and compared as two vectors.
+- Each name owns some bits of a 128-bit code, where it says which of its terms a set has. So a set's code is exact, order doesn't affect it, and finding its stream usually reads one cache line. Twelve names always fit at the default limits. A set that doesn't fit is stored as a list of terms.
+- While entries keep coming for one service, the labels that haven't changed are only compared with a copy, and not looked up. So it's fastest to record a sender's entries together, with their labels in the same order.
 
-These are rough times for an entry of six labels, on one core of a shared Xeon. The Map is keyed by the sorted, joined labels, and has no limits. To repeat them: `stet build bench/main.stet -o tmp/bench && tmp/bench`.
+Every match is confirmed by comparison, so a collision costs time but can't merge two streams.
 
-| Traffic | Registry | Map |
-|-|-|-|
-| 2,000 known streams | 110 ns | 200 ns |
-| The same, with each entry's labels shuffled | 160 ns | 240 ns |
-| 865,000 known streams, in random order | 420 ns | 520 ns |
-| A runaway label with 2,000,000 values | 130 ns, 3,001 streams | 350 ns, 2,000,000 streams |
+## Speed
+These are rough times for an entry, on one core of a shared EPYC. They vary by a third with the machine's load. **The speed depends on AVX-512,** so the second column has the same code built with `--no-avx512`. The Map is keyed by the sorted, joined labels, and has no limits.
+
+| Traffic | Registry | Without AVX-512 | Map |
+|-|-|-|-|
+| An ingester's: 200 services, 310,000 streams, 5 to 12 labels | 60 ns | 180 ns | |
+| 2,000 known streams of six labels | 30 ns | 90 ns | 100 ns |
+| The same, with each entry's labels shuffled | 40 ns | 160 ns | 140 ns |
+| 865,000 known streams, in random order | 140 ns | 220 ns | 410 ns |
+| A runaway label with 2,000,000 values | 55 ns, 3,001 streams | 130 ns | 220 ns, 2,000,000 streams |
+
+The ingester's registry takes about 17 MB. To repeat the first row: `stet build bench/ingester.stet -o tmp/bench && tmp/bench`. bench/main.stet has the other rows, and bench/unusual.stet has traffic that misses the shortcuts, such as long values or dozens of labels.
 
 ## What's proved
 - Each `record` adds one to the count of the stream that it returns, and changes no other count. Adding a service changes no count.
@@ -79,6 +88,6 @@ These are rough times for an entry of six labels, on one core of a shared Xeon. 
 - Which stream an entry gets: label order doesn't matter, established streams keep their numbers, different sets stay apart, and nothing overflows before a limit is reached.
 - That the counts of values are right, that folded values aren't stored, and what the alerts say.
 
-The tests compare the registry with a plain model (tests/model.tests) on random traffic, also with a hash under which everything collides. test/flood.stet runs five million runaway values, a million streams, and an entry with 200,000 labels.
+The tests compare the registry with a plain model (tests/model.tests) on random traffic, on batches from pods and on sets too large to pack, also with a hash under which everything collides. test/flood.stet runs five million runaway values, a million streams, and an entry with 200,000 labels. test/vectors.sh checks that the compiler still makes the AVX-512 code.
 
-Indexes and arithmetic that aren't proved are checked at run time. An id that the registry never gave out is a panic, and so is a single service whose label sets take more than 16 GiB.
+Indexes and arithmetic that aren't proved are checked at run time. An id that the registry never gave out is a panic, and so is a single service whose unpacked label sets hold about four billion labels in all.
