@@ -2,7 +2,6 @@
 
 pub module
 
-import hint
 import ./alerts
 import ./service as services { Bookmark, Service }
 import ./tables/codes { Code }
@@ -114,11 +113,7 @@ pub simd fn Registry.record(edit self, service: ServiceId, labels: [Label]) -> S
     number == Int(service) or identical(other, (old @services)[number])
   }
 
-  if service != @batch_service or @batch_room == 0 {
-    hint.cold_path()
-    @services[Int(service)].begin_batch(labels, edit @steady.value)
-    (@batch_service, @batch_room) = (service, max_batch_size)
-  }
+  if service != @batch_service or @batch_room == 0 { @begin_batch(service, labels) }
 
   @batch_room -= 1
   stream = match @services[Int(service)].recognize(labels, edit @steady.value) {
@@ -129,6 +124,11 @@ pub simd fn Registry.record(edit self, service: ServiceId, labels: [Label]) -> S
 
   @counts.add_entry(u32(stream))
   stream
+}
+
+fn Registry.begin_batch(edit self, service: ServiceId, labels: [Label]) {
+  @services[Int(service)].begin_batch(labels, edit @steady.value)
+  (@batch_service, @batch_room) = (service, max_batch_size)
 }
 
 fn Registry.admit(edit self, service: ServiceId, labels: [Label], code: Code?) -> StreamId {

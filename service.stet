@@ -1,6 +1,5 @@
 // One service's tables. Services share nothing but the run of stream numbers.
 
-import hint
 import ./alerts { Alert, Problem }
 import ./tables/codes { Code }
 import ./tables/dictionary { Dictionary, LabelUsage }
@@ -69,7 +68,6 @@ pub type Recognition = known(StreamId) | new_set(Code) | unknown
 pub simd fn Service.begin_batch(self, labels: [Label], edit steady: Steady) {
   claim never allocates
 
-  hint.no_inline()
   terms = @dictionary.terms
   steady.learn(
     labels,
@@ -94,7 +92,6 @@ pub inline fn Service.recognize(edit self, labels: [Label], edit steady: Steady)
     if terms.find_near(labels[at]) is some(term) {
       code = code.plus(terms.code(term))
     } else {
-      hint.cold_path()
       missed |= u32(1) << at
     }
   })
@@ -102,7 +99,6 @@ pub inline fn Service.recognize(edit self, labels: [Label], edit steady: Steady)
   missed |= steady.forget_changed(labels) & all
   code = code.plus(steady.code)
   if missed != 0 {
-    hint.cold_path()
     code = code.plus(@code_at(missed, labels) else return :unknown)
   }
 
@@ -112,7 +108,6 @@ pub inline fn Service.recognize(edit self, labels: [Label], edit steady: Steady)
 }
 
 fn Service.code_at(self, positions: Positions, labels: [Label]) -> Code? {
-  hint.no_inline()
   var code = Code {}
   for at, label in labels {
     if ((positions >> at) & 1) == 1 {
@@ -125,7 +120,6 @@ fn Service.code_at(self, positions: Positions, labels: [Label]) -> Code? {
 
 // The general lookup, which copes with repeated names and with sets that aren't packed.
 simd fn Service.find_stream(edit self, labels: [Label]) -> u32? {
-  hint.no_inline()
   var search = @sets.begin(labels.size), code = Code {}
   for position, label in labels {
     term = try (@dictionary.terms.find_near(label) else @dictionary.find(label))

@@ -4,7 +4,6 @@
 //
 // Nothing is taken on trust: each of those labels is compared in full, in every entry.
 
-import hint
 import masks
 import ./codes { Code }
 import ./rows { Label, Rows, is_short }
@@ -71,7 +70,6 @@ inline fn Steady.are_all_in(self, labels: [Label]) -> Bool {
 }
 
 simd fn Steady.forget_each_changed(edit self, labels: [Label]) -> Positions {
-  hint.no_inline()
   var changed: Positions = 0
   each_position(@positions, at => {
     is_same =

@@ -3,7 +3,6 @@
 // Each term is one record in a buffer of bytes, with its text beside its header, so checking a term
 // usually reads a single cache line.
 
-import hint
 import ./codes { Code }
 import ./hash { Hasher }
 import ./index { Id, Index }
@@ -55,13 +54,13 @@ pub inline fn Terms.find_near(self, label: Label) -> Term? {
 
   rows = Rows.of(label)
   var at = @home(@row_hasher.hash(rows))
-  loop {
-    term = @slots[at]
-    if @has_rows(term, label, rows) { return term }
-    hint.cold_path()
-    if term == vacant { return none }
+  if @has_rows(@slots[at], label, rows) { return @slots[at] }
+  while @slots[at] != vacant {
     at = @after(at)
+    if @has_rows(@slots[at], label, rows) { return @slots[at] }
   }
+
+  none
 }
 
 fn Terms.find_other(self, label: Label) -> Term? {
