@@ -398,6 +398,33 @@ test "what's remembered of one service's batch isn't used for another's" {
   }
 }
 
+// Texts that a slip in comparing could mistake for `size` letters: those that differ in one byte,
+// and those with one more byte that might be taken for padding.
+fn near_misses(size: Int) -> List<Text> {
+  List.filled_by(size, at => "a".repeat(at) + "b" + "a".repeat(size - at - 1))
+    + ["\0", " ", "a", "ÿ"].map(extra => "a".repeat(size) + extra)
+}
+
+test "a label that changes by one byte in the middle of a batch gets its own stream" {
+  plain = "a".repeat(each(0, 1, 31, 32, 33, 63, 64, 65))
+  is_name = each(false, true)
+  var registry = Registry.new(1)
+  shop = registry.add_service("shop")
+  mail = registry.add_service("mail")
+  for other in near_misses(plain.size) {
+    labels = [plain, other].map(text => if is_name { (text, Text("-")) } else { (Text("-"), text) })
+    for (first, second) in [(labels[0], labels[1]), (labels[1], labels[0])] {
+      stream = registry.record(shop, [Label { name: first.0, value: first.1 }])
+
+      // The next batch begins with a label that's known, so it's remembered.
+      _ = registry.record(mail, [])
+      expect registry.record(shop, [Label { name: first.0, value: first.1 }]) == stream
+      changed = registry.record(shop, [Label { name: second.0, value: second.1 }])
+      expect registry.labels_of(changed) == [StreamLabel { name: second.0, value: second.1[..] }]
+    }
+  }
+}
+
 test "a copy of a registry goes its own way, even in the middle of a batch" {
   var registry = Registry.new(1)
   shop = registry.add_service("shop")
