@@ -3,7 +3,7 @@
 pub module
 
 import ./alerts
-import ./service as services { Bookmark, Service }
+import ./service as services { Bookmark, Recognition, Service }
 import ./tables/codes { Code }
 import ./tables/counts { Counts }
 import ./tables/dictionary
@@ -113,10 +113,7 @@ pub simd fn Registry.record(edit self, service: ServiceId, labels: [Label]) -> S
     number == Int(service) or identical(other, (old @services)[number])
   }
 
-  if service != @batch_service or @batch_room == 0 { @begin_batch(service, labels) }
-
-  @batch_room -= 1
-  stream = match @services[Int(service)].recognize(labels, edit @steady.value) {
+  stream = match @recognize(service, labels) {
     :known(known) => known
     :new_set(code) => @admit(service, labels, code)
     :unknown => @admit(service, labels, none)
@@ -124,6 +121,15 @@ pub simd fn Registry.record(edit self, service: ServiceId, labels: [Label]) -> S
 
   @counts.add_entry(u32(stream))
   stream
+}
+
+inline fn Registry.recognize(edit self, service: ServiceId, labels: [Label]) -> Recognition {
+  claim never allocates
+
+  if service != @batch_service or @batch_room == 0 { @begin_batch(service, labels) }
+
+  @batch_room -= 1
+  @services[Int(service)].recognize(labels, edit @steady.value)
 }
 
 fn Registry.begin_batch(edit self, service: ServiceId, labels: [Label]) {

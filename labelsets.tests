@@ -1,4 +1,5 @@
 import random
+import sim
 import ./tables/hash { colliding_hasher }
 import ./tests/model { Model, Warning }
 
@@ -433,6 +434,52 @@ test "a copy of a registry goes its own way, even in the middle of a batch" {
   stream = registry.log(shop, "a=1 b=2")
   expect twin.log(shop, "a=2 b=1") == stream
   expect registry.show(stream) == "a=1 b=2" and twin.show(stream) == "a=2 b=1"
+}
+
+// Counts the heap's use while known entries are sent again: enough of each in a row to fill a
+// batch, and then to two services in turn, so that each entry begins one.
+fn bytes_to_record_again(edit registry: Registry, line: Str) -> Int {
+  labels = parse(line)
+  reversed = labels.reversed()
+  streams = [0, 1].map(service => registry.record(ServiceId(service), labels))
+  var strays = 0
+  bytes = sim.bytes_allocated(() => {
+    for n in 0..max_batch_size + 20 {
+      service = if n < 10 { n % 2 } else { 0 }
+      stream = registry.record(ServiceId(service), if n % 100 < 3 { reversed } else { labels })
+      strays += Int(stream != streams[service])
+    }
+  })
+
+  expect strays == 0
+  bytes
+}
+
+fn numbered_labels(count: Int) -> Text { List.filled_by(count, n => "label-{n}=1").join(" ") }
+
+test "recording a known stream allocates nothing, however it's found" {
+  var registry = Registry.new(1)
+  for name in ["0", "1"] {
+    service = registry.add_service(name, Limits { values_per_label: 1, streams: 2 })
+    _ = registry.log(service, "request=1")
+  }
+
+  long = "x".repeat(100)
+  line = each(
+    "",
+    "level=info pod=a",
+    "level=info pod=a level=info",
+    "level=info request=folded",
+    "{long}=1 stack={long}",
+    numbered_labels(40)[..],   // Too many to remember in a batch.
+    numbered_labels(130)[..],  // Too many to pack.
+  )
+
+  expect bytes_to_record_again(edit registry, line) == 0
+
+  // The services are now full, so these go to their catch-alls.
+  expect bytes_to_record_again(edit registry, "new=1") == 0
+  expect bytes_to_record_again(edit registry, line) == 0
 }
 
 // Each new value takes one of the bits that sets are packed into, so these run out of them.

@@ -33,6 +33,7 @@ pub fn Counts.add_stream(edit self) { @totals.push(0) }
 
 pub inline fn Counts.add_entry(edit self, stream: u32) {
   require stream < @totals.size
+  claim never allocates
 
   @totals.prefetch(stream)
   if replace(edit @queue[@oldest], stream) is some(arrived) { @totals[arrived] += 1 }
