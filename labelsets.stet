@@ -64,8 +64,12 @@ pub type Registry {
   claim every stream in @streams { Int(stream.service) < @services.size }
   // No service has more streams than its limit, besides its catch-all.
   claim every number, service in @services {
-    @streams.count(stream => Int(stream.service) == number) <= service.stream_count + 1
+    @streams.count(stream => Int(stream.service) == number) == service.stream_count + 1
   }
+  // Each stream takes a number that was promised to its service, and all of those numbers exist.
+  claim @streams.size == @services.sum(service => service.stream_count + 1)
+  claim @promised_streams == @services.sum(service => service.max_streams + 1)
+  claim @streams.size <= @promised_streams <= stream_numbers
 
 // The seed keys the hash tables, so that outsiders can't choose labels that collide. Make it random
 // and keep it secret. It never affects a stream's number.
@@ -82,7 +86,7 @@ pub fn Registry.add_service(edit self, name: Str, limits: Limits = Limits {}) ->
   claim @stream_count() == (old self).stream_count() + Int(succeeds)
   claim every number in 0..@stream_count() { @counts.exact(number) == (old @counts).exact(number) }
 
-  claim if succeeds { @services[Int(result)].max_streams == limits.streams }
+  claim if succeeds { @services[Int(result)].limits() == limits }
 
   if @service_ids.has(name) { fail :name_taken }
   promised = @promised_streams + limits.streams + 1
@@ -138,12 +142,12 @@ fn Registry.begin_batch(edit self, service: ServiceId, labels: [Label]) {
 }
 
 fn Registry.admit(edit self, service: ServiceId, labels: [Label], code: Code?) -> StreamId {
-  stream = StreamId(@streams.size)
-  bookmark = @services[Int(service)].admit(labels, code, stream, edit @alerts)
+  number = @streams.size
+  bookmark = @services[Int(service)].admit(labels, code, number, edit @alerts)
     else return @catch_all(service)
   @streams.push(Stream { service, bookmark })
   @counts.add_stream()
-  stream
+  StreamId(number)
 }
 
 // Returns the alerts that have been raised since the last call, oldest first. Each is raised only
@@ -164,7 +168,11 @@ pub fn Registry.service_count(self) -> Size { @services.size }
 pub fn Registry.stream_count(self) -> Size { @streams.size }
 
 // How many entries have been counted in a stream.
-pub fn Registry.entry_count(self, stream: StreamId) -> Int { @counts.get(u32(stream)) }
+pub fn Registry.entry_count(self, stream: StreamId) -> Int {
+  claim result == @counts.exact(Int(stream))
+
+  @counts.get(u32(stream))
+}
 
 pub fn Registry.service_of(self, stream: StreamId) -> ServiceId { @streams[Int(stream)].service }
 

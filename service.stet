@@ -40,13 +40,14 @@ pub type Service {
   has_reported_conflict: Bool = false,
 }
   claim @stream_count <= @max_streams
-  claim every method {
-    @max_streams == old @max_streams and @dictionary.max_values == old @dictionary.max_values
-  }
+  claim every method { @limits() == (old self).limits() }
+
+pub spec fn Service.limits(self) -> Limits {
+  Limits { values_per_label: @dictionary.max_values, streams: @max_streams }
+}
 
 pub fn Service.new(name: Str, limits: Limits, catch_all: StreamId, hasher: Hasher) -> Service {
-  claim result.max_streams == limits.streams and result.stream_count == 0
-  claim result.dictionary.max_values == limits.values_per_label
+  claim result.limits() == limits and result.stream_count == 0
 
   dictionary = Dictionary.new(hasher, limits.values_per_label)
   Service {
@@ -145,9 +146,11 @@ pub fn Service.admit(
   edit self,
   labels: [Label],
   known_code: Code?,
-  stream: StreamId,
+  number: Size,
   edit alerts: List<Alert>,
 ) -> Bookmark? {
+  // Once every service is full, there may be no number left.
+  proved require @stream_count == @max_streams or number <= u32.max_value()
   claim @stream_count == old @stream_count + Int(result is not none)
   claim if result is none {
     identical(@dictionary, old @dictionary)
@@ -162,7 +165,7 @@ pub fn Service.admit(
 
   if known_code is some(code) {
     @stream_count += 1
-    return @packed_sets.add(code, u32(stream))
+    return @packed_sets.add(code, u32(number))
   }
 
   var sorted = labels.sorted_by(label => (label.name, label.value))
@@ -181,7 +184,7 @@ pub fn Service.admit(
   @sets.allow_names(@dictionary.name_count())
   var code = Code.start(terms.size)
   for term in terms { code = code.plus(@dictionary.terms.code(term)) }
-  if code.is_packed() { @packed_sets.add(code, u32(stream)) } else { @sets.add(terms, u32(stream)) }
+  if code.is_packed() { @packed_sets.add(code, u32(number)) } else { @sets.add(terms, u32(number)) }
 }
 
 // The entry that found the service full may be innocent, so this looks at what filled it.
