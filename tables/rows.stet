@@ -25,8 +25,42 @@ pub inline fn is_short(label: Label) -> Bool {
   label.name.size <= max_name_size and label.value.size <= max_value_size
 }
 
+// Whether these are the rows of this label. `rows_are_exact` says that they're no other's.
+pub spec fn Rows.are_of(self, label: Label) -> Bool {
+  opaque
+  is_short(label)
+    and (every k in 0..64 {
+      @name[k] == if k < max_name_size { label.name.get(k) else padding } else { 0 }
+    })
+    and every k in 0..64 { @value[k] == (label.value.get(k) else padding) }
+}
+
+pub proof fn rows_are_exact(a: Rows, first: Label, b: Rows, second: Label) {
+  require a.are_of(first), b.are_of(second)
+  claim (a == b) == (first == second)
+
+  if a == b {
+    padded_text_is_exact(first.name, second.name, max_name_size)
+    padded_text_is_exact(first.value, second.value, max_value_size)
+  }
+}
+
+proof fn padded_text_is_exact(a: Str, b: Str, size: Int) {
+  require a.size <= size, b.size <= size
+  require every k in 0..size { (a.get(k) else padding) == (b.get(k) else padding) }
+  claim a == b
+
+  prove is_utf8(a) and is_utf8(b)
+  prove every byte in a.bytes { byte != padding }
+  prove every byte in b.bytes { byte != padding }
+  prove a.size == size or (a.get(a.size) else padding) == (b.get(a.size) else padding)
+  prove b.size == size or (a.get(b.size) else padding) == (b.get(b.size) else padding)
+  prove a.size == b.size
+}
+
 pub inline fn Rows.of(label: Label) -> Rows {
   require label.name.size <= max_name_size, label.value.size <= max_value_size
+  claim result.are_of(label)
 
   var half = [padding; max_name_size], name = [u8(0); 64], value = [padding; 64]
   half[..label.name.size].copy_from(label.name)
@@ -35,13 +69,21 @@ pub inline fn Rows.of(label: Label) -> Rows {
   Rows { name, value }
 }
 
+pub spec fn is_blank(row: Row) -> Bool {
+  every k in 0..64 { row[k] == 0 }
+}
+
 // Sets bits in `differences` if these aren't the same, so that many can be tested at once.
 pub inline fn Rows.add_differences(self, other: Rows, edit differences: Row) {
+  claim is_blank(differences) == (is_blank(old differences) and self == other)
+
   for k in 0..64 { differences[k] |= @name[k] ^ other.name[k] }
   for k in 0..64 { differences[k] |= @value[k] ^ other.value[k] }
 }
 
 pub inline fn Rows.is_same(self, other: Rows) -> Bool {
+  claim result == (self == other)
+
   var differences = [u8(0); 64]
   @add_differences(other, edit differences)
   masks.bitmask_x64(k => differences[k] != 0) == 0
@@ -50,12 +92,14 @@ pub inline fn Rows.is_same(self, other: Rows) -> Bool {
 // Whether `text` starts with the first `size` bytes of the name.
 pub inline fn Rows.has_name_of(self, text: [u8], size: Size) -> Bool {
   require text.size >= max_name_size
+  claim if size <= max_name_size { result == every k in 0..size { @name[k] == text[k] } }
 
   masks.bitmask_x32(k => @name[k] != text[k]).trailing_zeros() >= size
 }
 
 pub inline fn Rows.has_value_of(self, text: [u8], size: Size) -> Bool {
   require text.size >= max_value_size
+  claim if size <= max_value_size { result == every k in 0..size { @value[k] == text[k] } }
 
   masks.bitmask_x64(k => @value[k] != text[k]).trailing_zeros() >= size
 }
