@@ -92,14 +92,18 @@ pub inline fn Rows.is_same(self, other: Rows) -> Bool {
 // Whether `text` starts with the first `size` bytes of the name.
 pub inline fn Rows.has_name_of(self, text: [u8], size: Size) -> Bool {
   require text.size >= max_name_size
-  claim if size <= max_name_size { result == every k in 0..size { @name[k] == text[k] } }
+  claim if size <= max_name_size {
+    result == every k in 0..size { @name[k] == text[k] }
+  }
 
   masks.bitmask_x32(k => @name[k] != text[k]).trailing_zeros() >= size
 }
 
 pub inline fn Rows.has_value_of(self, text: [u8], size: Size) -> Bool {
   require text.size >= max_value_size
-  claim if size <= max_value_size { result == every k in 0..size { @value[k] == text[k] } }
+  claim if size <= max_value_size {
+    result == every k in 0..size { @value[k] == text[k] }
+  }
 
   masks.bitmask_x64(k => @value[k] != text[k]).trailing_zeros() >= size
 }
