@@ -31,7 +31,12 @@ const vacant: u32 = 0
 // With this many slots for each term, nearly every term is in the first one that's tried.
 const slots_per_term = 6
 
+// What a record says. A folded term has no label.
+pub data Record { name_id: Id, code: Code, label: Label? }
+
 pub type Terms {
+  // What the records say, for claims to speak of.
+  pub readonly contents: ProofOnly<SpecMap<Term, Record>> = proof_only(SpecMap<Term, Record>()),
   row_hasher: RowHasher,
   records: List<u8> = List.filled(header_size + reach, folded_mark),
   // A table with linear probing, of the short terms up to `last_near`.
@@ -43,8 +48,47 @@ pub type Terms {
   other_index: Index = Index.new(),
   hasher: Hasher,
 }
+  claim @records.size >= header_size + reach and @records[name_size_at] == folded_mark
+  claim every term, record in @contents { is_written(@records, term, record) }
 
-pub fn Terms.new(hasher: Hasher) -> Terms { Terms { hasher, row_hasher: RowHasher.new(hasher) } }
+pub fn Terms.new(hasher: Hasher) -> Terms {
+  claim result.contents.is_empty()
+
+  Terms { hasher, row_hasher: RowHasher.new(hasher) }
+}
+
+pub spec fn Terms.label_of(self, term: Term) -> Label? { (try @contents.get(term)).label }
+
+spec fn is_written(records: [u8], term: Int, record: Record) -> Bool {
+  opaque
+  header_size <= term
+    and term + header_size + reach <= records.size
+    and records.load_le64(term) == record.code.low
+    and records.load_le64(term + 8) == record.code.high
+    and records.load_le32(term + name_id_at) == record.name_id
+    and if record.label is some(label) {
+      text_at = term + header_size + if is_short(label) { 0 } else { 16 }
+      text_at + label.name.size + label.value.size + reach <= records.size
+        and appears_at(records, label.name, text_at)
+        and appears_at(records, label.value, text_at + label.name.size)
+        and if is_short(label) {
+          records[term + name_size_at] == label.name.size
+            and records[term + value_size_at] == label.value.size
+        } else {
+          records[term + name_size_at] == long_mark
+            and records.load_le64(term + header_size) == label.name.size
+            and records.load_le64(term + header_size + 8) == label.value.size
+        }
+    } else {
+      records[term + name_size_at] == folded_mark
+    }
+}
+
+proof fn stays_written(before: [u8], after: [u8], term: Int, record: Record) {
+  require is_written(before, term, record), before.size <= after.size
+  require every at in 0..before.size - reach { after[at] == before[at] }
+  claim is_written(after, term, record)
+}
 
 pub simd fn Terms.find(self, label: Label) -> Term? { @find_near(label) else @find_other(label) }
 
@@ -72,6 +116,9 @@ fn Terms.find_other(self, label: Label) -> Term? {
 
 inline fn Terms.has_rows(self, term: Term, label: Label, rows: Rows) -> Bool {
   require label.name.size <= max_name_size, label.value.size <= max_value_size
+  claim if rows.are_of(label) and (term == vacant or @contents.has(term)) {
+    result == (@label_of(term) == label)
+  }
 
   record = @records[term..term + reach]
   record[name_size_at] == label.name.size
@@ -82,19 +129,8 @@ inline fn Terms.has_rows(self, term: Term, label: Label, rows: Rows) -> Bool {
 
 // Adds a label that isn't here yet.
 pub fn Terms.add(edit self, name_id: Id, code: Code, label: Label) -> Term {
-  term = @append(name_id, code, (edit record) => {
-    if is_short(label) {
-      record.extend([u8(label.name.size), u8(label.value.size)])
-    } else {
-      record.extend([long_mark, 0])
-      record.put_le64(u64(label.name.size))
-      record.put_le64(u64(label.value.size))
-    }
-
-    record.extend(label.name)
-    record.extend(label.value)
-  })
-
+  term = @append(Record { name_id, code, label })
+  @contents = proof_only(@contents.with_entry(term, Record { name_id, code, label }))
   if is_short(label) and term <= @last_near {
     @near_count += 1
     if @near_count * slots_per_term > @slots.size { @grow() }
@@ -109,18 +145,49 @@ pub fn Terms.add(edit self, name_id: Id, code: Code, label: Label) -> Term {
 
 // Adds a term that stands for all of a name's folded values. It has no text, so it's never found.
 pub fn Terms.add_folded(edit self, name_id: Id, code: Code) -> Term {
-  @append(name_id, code, (edit record) => record.extend([folded_mark, 0]))
+  term = @append(Record { name_id, code, label: none })
+  @contents = proof_only(@contents.with_entry(term, Record { name_id, code, label: none }))
+  term
 }
 
-fn Terms.append(edit self, name_id: Id, code: Code, write_rest: fn(edit List<u8>)) -> Term {
+fn Terms.append(edit self, record: Record) -> Term {
+  claim is_written(@records, result, record) and not @contents.has(result)
+  claim identical(self, Terms { ..old self, records: @records })
+
   term = Term(@records.size - reach)
-  @records.truncate(term)
-  @records.put_le64(code.low)
-  @records.put_le64(code.high)
-  @records.put_le32(name_id)
-  write_rest(edit @records)
-  @records.grow_by(reach, 0)
+  write_record(edit @records, record)
+  prove every other, its_record in @contents { is_written(@records, other, its_record) } by {
+    stays_written(old @records, @records, other, its_record)
+  }
+
   term
+}
+
+fn write_record(edit records: List<u8>, record: Record) {
+  proved require records.size >= header_size + reach
+  claim is_written(records, old records.size - reach, record) and records.size >= old records.size
+  claim every at in 0..old records.size - reach { records[at] == (old records)[at] }
+
+  records.truncate(records.size - reach)
+  records.put_le64(record.code.low)
+  records.put_le64(record.code.high)
+  records.put_le32(record.name_id)
+  if record.label is some(label) {
+    if is_short(label) {
+      records.extend([u8(label.name.size), u8(label.value.size)])
+    } else {
+      records.extend([long_mark, 0])
+      records.put_le64(u64(label.name.size))
+      records.put_le64(u64(label.value.size))
+    }
+
+    records.extend(label.name)
+    records.extend(label.value)
+  } else {
+    records.extend([folded_mark, 0])
+  }
+
+  records.grow_by(reach, 0)
 }
 
 // The oldest terms are placed first, since they tend to be the commonest.
@@ -148,20 +215,34 @@ inline fn Terms.after(self, at: Size) -> Size {
 }
 
 pub inline fn Terms.code(self, term: Term) -> Code {
+  claim if @contents.get(term) is some(own) { result == own.code }
+
   record = @records[term..term + reach]
   Code { low: record.load_le64(0), high: record.load_le64(8) }
 }
 
-pub inline fn Terms.name_id(self, term: Term) -> Id { @records.load_le32(term + name_id_at) }
+pub inline fn Terms.name_id(self, term: Term) -> Id {
+  claim if @contents.get(term) is some(own) { result == own.name_id }
 
-pub fn Terms.is_folded(self, term: Term) -> Bool { @records[term + name_size_at] == folded_mark }
+  @records.load_le32(term + name_id_at)
+}
+
+pub fn Terms.is_folded(self, term: Term) -> Bool {
+  claim if @contents.get(term) is some(own) { result == (own.label is none) }
+
+  @records[term + name_size_at] == folded_mark
+}
 
 pub fn Terms.value_of(self, term: Term) -> Str? {
+  claim if @contents.get(term) is some(own) { result == own.label?.value }
+
   if @is_folded(term) { none } else { as_text(@text_of(term).1) }
 }
 
 // The name and the value of a term that isn't folded.
 inline fn Terms.text_of(self, term: Term) -> ([u8], [u8]) {
+  claim if @label_of(term) is some(label) { result.0 == label.name and result.1 == label.value }
+
   record = @records[term..]
   rest = record[header_size..]
   (text, name_size, value_size) = if record[name_size_at] == long_mark {
