@@ -6,6 +6,7 @@
 import ./codes { Code }
 import ./hash { Hasher }
 import ./index { Id, Index }
+import ./probing { after, distance }
 import ./rows { Label, RowHasher, Rows, is_short, max_name_size, max_value_size }
 
 // Where a term's record starts.
@@ -50,6 +51,21 @@ pub type Terms {
 }
   claim @records.size >= header_size + reach and @records[name_size_at] == folded_mark
   claim every term, record in @contents { is_written(@records, term, record) }
+  // A search leads to each label's term, in one table or the other.
+  claim every term, record in @contents {
+    record.label is none or @others.has(term) or (term <= u32.max_value() and @slots.has(u32(term)))
+  }
+  claim @slots.size > 0 and can_reach_all(@slots, @contents, @row_hasher)
+  claim every id, term in @others {
+    @label_of(term) is some(label)
+      and id <= u32.max_value()
+      and @other_index.has(other_hash(@hasher, label), u32(id))
+  }
+  claim every hash: u32 {
+    every id: Id {
+      if @other_index.has(hash, id) { id < @others.size }
+    }
+  }
 
 pub fn Terms.new(hasher: Hasher) -> Terms {
   claim result.contents.is_empty()
@@ -58,6 +74,25 @@ pub fn Terms.new(hasher: Hasher) -> Terms {
 }
 
 pub spec fn Terms.label_of(self, term: Term) -> Label? { (try @contents.get(term)).label }
+
+// Each slot that's in use has a short label's term, and no vacant one comes before it in a search.
+spec fn can_reach_all(slots: [u32], contents: SpecMap<Term, Record>, hasher: RowHasher) -> Bool {
+  every at, term in slots {
+    term == vacant
+      or (contents.get(term) is some(record)
+        and record.label is some(label)
+        and is_short(label)
+        and reaches(slots, row_hash(hasher, label), at))
+  }
+}
+
+spec fn reaches(slots: [u32], hash: u64, at: Int) -> Bool {
+  opaque
+  home = home_of(hash, slots.size)
+  every passed, term in slots {
+    if distance(home, passed, slots.size) < distance(home, at, slots.size) { term != vacant }
+  }
+}
 
 spec fn is_written(records: [u8], term: Int, record: Record) -> Bool {
   opaque
@@ -84,23 +119,45 @@ spec fn is_written(records: [u8], term: Int, record: Record) -> Bool {
     }
 }
 
-proof fn stays_written(before: [u8], after: [u8], term: Int, record: Record) {
-  require is_written(before, term, record), before.size <= after.size
-  require every at in 0..before.size - reach { after[at] == before[at] }
-  claim is_written(after, term, record)
+proof fn stays_written(before: [u8], now: [u8], term: Int, record: Record) {
+  require is_written(before, term, record), before.size <= now.size
+  require every at in 0..before.size - reach { now[at] == before[at] }
+  claim is_written(now, term, record)
 }
 
-pub simd fn Terms.find(self, label: Label) -> Term? { @find_near(label) else @find_other(label) }
+// Finds the label's term, if it has one.
+pub simd fn Terms.find(self, label: Label) -> Term? {
+  claim if result is some(term) { @label_of(term) == label }
+  claim if result is none {
+    every term: Term { @label_of(term) != label }
+  }
+
+  @find_near(label) else @find_other(label)
+}
 
 // Like `find`, but it only looks in the slots, so it makes no calls.
 pub inline fn Terms.find_near(self, label: Label) -> Term? {
+  claim if result is some(term) { @label_of(term) == label }
+  claim if result is none {
+    every term in @slots { @label_of(term) != label }
+  }
+
   if not is_short(label) { return none }
 
   rows = Rows.of(label)
-  var at = @home(@row_hasher.hash(rows))
+  var at = home_of(@row_hasher.hash(rows), @slots.size)
+  spec home = at
+  prove home == home_of(row_hash(@row_hasher, label), @slots.size)
   if @has_rows(@slots[at], label, rows) { return @slots[at] }
   while @slots[at] != vacant {
-    at = @after(at)
+    invariant at < @slots.size
+    invariant every place, term in @slots {
+      if @label_of(term) == label {
+        distance(home, at, @slots.size) < distance(home, place, @slots.size)
+      }
+    }
+
+    at = after(at, @slots.size)
     if @has_rows(@slots[at], label, rows) { return @slots[at] }
   }
 
@@ -108,10 +165,19 @@ pub inline fn Terms.find_near(self, label: Label) -> Term? {
 }
 
 fn Terms.find_other(self, label: Label) -> Term? {
+  claim if result is some(term) { @label_of(term) == label }
+  claim if result is none {
+    every term in @others { @label_of(term) != label }
+  }
+
   if @others.is_empty() { return none }
 
+  prove every term in @others { @text_of(term) returns _ } by {
+    if @contents.get(term) is some(record) { unfold is_written(@records, term, record) }
+  }
+
   text = (label.name.bytes, label.value.bytes)
-  @others[try @other_index.find(@other_hash(label), id => @text_of(@others[id]) == text)]
+  @others[try @other_index.find(other_hash(@hasher, label), id => @text_of(@others[id]) == text)]
 }
 
 inline fn Terms.has_rows(self, term: Term, label: Label, rows: Rows) -> Bool {
@@ -129,22 +195,36 @@ inline fn Terms.has_rows(self, term: Term, label: Label, rows: Rows) -> Bool {
 
 // Adds a label that isn't here yet.
 pub fn Terms.add(edit self, name_id: Id, code: Code, label: Label) -> Term {
+  claim not (old @contents).has(result)
+  claim identical(@contents, (old @contents).with_entry(result, Record { name_id, code, label }))
+
   term = @append(Record { name_id, code, label })
-  @contents = proof_only(@contents.with_entry(term, Record { name_id, code, label }))
+  spec contents = @contents.with_entry(term, Record { name_id, code, label })
   if is_short(label) and term <= @last_near {
     @near_count += 1
     if @near_count * slots_per_term > @slots.size { @grow() }
-    @place(u32(term))
+    prove can_reach_all(@slots, contents, @row_hasher)
+    spec before = @slots
+    place(edit @slots, u32(term), row_hash(@row_hasher, label))
+    proof still_reaches_all(before, @slots, u32(term), label, contents, @row_hasher)
   } else {
-    @other_index.add(@other_hash(label), Id(@others.size))
+    @other_index.add(other_hash(@hasher, label), Id(@others.size))
     @others.push(term)
   }
 
+  @contents = proof_only(contents)
   term
 }
 
 // Adds a term that stands for all of a name's folded values. It has no text, so it's never found.
 pub fn Terms.add_folded(edit self, name_id: Id, code: Code) -> Term {
+  claim not (old @contents).has(result)
+  claim identical(@contents, (old @contents).with_entry(result, Record {
+    name_id,
+    code,
+    label: none,
+  }))
+
   term = @append(Record { name_id, code, label: none })
   @contents = proof_only(@contents.with_entry(term, Record { name_id, code, label: none }))
   term
@@ -192,26 +272,82 @@ fn write_record(edit records: List<u8>, record: Record) {
 
 // The oldest terms are placed first, since they tend to be the commonest.
 fn Terms.grow(edit self) {
+  claim identical(self, Terms { ..old self, slots: @slots })
+  claim every term: u32 { term == vacant or @slots.has(term) == (old @slots).has(term) }
+
   terms = @slots.filter(term => term != vacant).sorted()
-  @slots = List.filled(@slots.size * 2, vacant)
-  for term in terms { @place(term) }
+  var larger = List.filled(@slots.size * 2, vacant)
+  for done, term in terms {
+    invariant larger.size > 0 and can_reach_all(larger, @contents, @row_hasher)
+    invariant every other: u32 {
+      other == vacant or larger.has(other) == terms[..done].has(other)
+    }
+
+    (name, value) = @text_of(term)
+    label = Label { name: as_text(name), value: as_text(value) }
+    prove @slots.has(term)
+    prove @label_of(term) == label
+    spec before = larger
+    place(edit larger, term, row_hash(@row_hasher, label))
+    proof still_reaches_all(before, larger, term, label, @contents, @row_hasher)
+  }
+
+  @slots = larger
 }
 
-simd fn Terms.place(edit self, term: u32) {
-  (name, value) = @text_of(term)
-  var at = @home(@row_hasher.hash(Rows.of(Label { name: as_text(name), value: as_text(value) })))
-  while @slots[at] != vacant { at = @after(at) }
-  @slots[at] = term
+fn place(edit slots: [u32], term: u32, hash: u64) {
+  proved require slots.size > 0
+  claim is_placed(old slots, slots, term, hash)
+  claim every other: u32 {
+    other == vacant or slots.has(other) == ((old slots).has(other) or other == term)
+  }
+
+  var at = home_of(hash, slots.size)
+  while slots[at] != vacant {
+    invariant at < slots.size and reaches(slots, hash, at)
+
+    at = after(at, slots.size)
+  }
+
+  slots[at] = term
 }
 
-fn Terms.other_hash(self, label: Label) -> u32 {
-  @hasher.finish(@hasher.absorb(@hasher.absorb(@hasher.start, label.name), label.value))
+spec fn is_placed(before: [u32], now: [u32], term: u32, hash: u64) -> Bool {
+  any at, slot in before {
+    slot == vacant and reaches(before, hash, at) and now == before.with_item_at(at, term)
+  }
 }
 
-inline fn Terms.home(self, hash: u64) -> Size { Size(hash.mul_high(u64(@slots.size))) }
+proof fn still_reaches_all(
+  before: [u32],
+  now: [u32],
+  term: u32,
+  label: Label,
+  contents: SpecMap<Term, Record>,
+  hasher: RowHasher,
+) {
+  require is_short(label), contents.get(term) is some(record) and record.label == label
+  require can_reach_all(before, contents, hasher),
+    is_placed(before, now, term, row_hash(hasher, label))
+  claim can_reach_all(now, contents, hasher)
 
-inline fn Terms.after(self, at: Size) -> Size {
-  if at + 1 < @slots.size { at + 1 } else { 0 }
+  prove every hash: u64 {
+    every at in 0..before.size {
+      if reaches(before, hash, at) { reaches(now, hash, at) }
+    }
+  }
+}
+
+simd fn row_hash(hasher: RowHasher, label: Label) -> u64 { hasher.hash(Rows.of(label)) }
+
+fn other_hash(hasher: Hasher, label: Label) -> u32 {
+  hasher.finish(hasher.absorb(hasher.absorb(hasher.start, label.name), label.value))
+}
+
+inline fn home_of(hash: u64, slot_count: Size) -> Size {
+  claim slot_count == 0 or result < slot_count
+
+  Size(hash.mul_high(u64(slot_count)))
 }
 
 pub inline fn Terms.code(self, term: Term) -> Code {
