@@ -23,51 +23,271 @@ pub const field_bits = Code { low: ~(count_bits | unpacked_bit), high: u64.max_v
 // The most fields that there can be.
 pub const max_labels = 120
 
+pub const bit_count = 128
+
+// Claims treat a Code as a set of bits.
+pub spec fn Code.has(self, bit: Int) -> Bool {
+  opaque
+
+  claim if result { 0 <= bit < bit_count }
+
+  has_bit(@low, bit) or has_bit(@high, bit - 64)
+}
+
+pub spec fn Code.is_within(self, other: Code) -> Bool {
+  every bit in 0..bit_count {
+    if @has(bit) { other.has(bit) }
+  }
+}
+
+pub spec fn Code.is_apart_from(self, other: Code) -> Bool {
+  every bit in 0..bit_count { not (@has(bit) and other.has(bit)) }
+}
+
+// Whether all of these bits are lower than all of the other's.
+pub spec fn Code.is_below(self, other: Code) -> Bool {
+  every low in 0..bit_count {
+    every high in 0..bit_count {
+      if @has(low) and other.has(high) { low < high }
+    }
+  }
+}
+
+pub proof fn same_bits_are_equal(a: Code, b: Code) {
+  require every bit in 0..bit_count { a.has(bit) == b.has(bit) }
+  claim a == b
+
+  prove every bit in 0..64 { has_bit(a.low, bit) == has_bit(b.low, bit) } by {
+    prove a.has(bit) == b.has(bit)
+  }
+
+  prove every bit in 0..64 { has_bit(a.high, bit) == has_bit(b.high, bit) } by {
+    prove a.has(bit + 64) == b.has(bit + 64)
+  }
+
+  same_word(a.low, b.low)
+  same_word(a.high, b.high)
+}
+
+proof fn same_word(a: u64, b: u64) {
+  claim if every bit in 0..64 { has_bit(a, bit) == has_bit(b, bit) } { a == b } by bits
+}
+
 // The Code to which the terms of this many labels are added.
 pub inline fn Code.start(label_count: Size) -> Code {
   if label_count <= max_labels { Code { low: u64(label_count) + 1 } } else { unpacked }
 }
 
 pub inline fn Code.plus(self, other: Code) -> Code {
+  claim every bit in 0..bit_count { result.has(bit) == (@has(bit) or other.has(bit)) }
+
   Code { low: @low | other.low, high: @high | other.high }
 }
 
 pub inline fn Code.is_packed(self) -> Bool { (@low & unpacked_bit) == 0 }
 
-pub fn Code.is_empty(self) -> Bool { (@low | @high) == 0 }
+pub fn Code.is_empty(self) -> Bool {
+  claim result == every bit in 0..bit_count { not @has(bit) }
+
+  prove every bit in 0..bit_count { not Code {}.has(bit) }
+  proof if every bit in 0..bit_count { not @has(bit) } { same_bits_are_equal(self, Code {}) }
+  (@low | @high) == 0
+}
+
+spec fn Code.lowest_bit(self) -> Int {
+  opaque
+
+  claim self == Code {} or @has(result)
+  claim every bit in 0..bit_count {
+    if @has(bit) { result <= bit }
+  }
+
+  if @low != 0 { @low.trailing_zeros() } else { 64 + @high.trailing_zeros() }
+}
 
 // Clears the lowest bit that's set, and returns it.
 fn Code.take_bit(edit self) -> Code {
+  spec lowest = (old self).lowest_bit()
+  claim every bit in 0..bit_count { @has(bit) == ((old self).has(bit) and bit != lowest) }
+  claim every bit in 0..bit_count { result.has(bit) == ((old self).has(bit) and bit == lowest) }
+
+  proof clears_lowest_bit(@low)
+  proof clears_lowest_bit(@high)
   before = self
   if @low != 0 { @low &= @low - 1 } else { @high &= @high -% 1 }
   Code { low: before.low ^ @low, high: before.high ^ @high }
 }
 
+proof fn clears_lowest_bit(word: u64) {
+  claim every bit in 0..64 {
+    has_bit(word & (word -% 1), bit) == (has_bit(word, bit) and bit != word.trailing_zeros())
+  } by bits
+}
+
 // One name's bits, and the terms that the numbers from 1 up stand for.
-pub type Field { bits: Code = Code {}, terms: List<Term> = [] }
+pub type Field {
+  pub readonly bits: Code = Code {},
+  pub readonly terms: List<Term> = [],
+  // Each of those terms' Codes, and where the bits are, in order.
+  pub readonly codes: ProofOnly<List<Code>> = proof_only([]),
+  places: ProofOnly<List<Int>> = proof_only([]),
+}
+  claim @codes.size == @terms.size and @places.size == @terms.size.bit_width()
+  claim are_places_of(@places, @bits)
+  claim every at, code in @codes { spells(code, at + 1, @places) }
 
-pub fn Field.new() -> Field { Field {} }
+spec fn are_places_of(places: [Int], bits: Code) -> Bool {
+  (every j in 0..places.size {
+    every i in 0..j { places[i] < places[j] }
+  })
+    and (every place in places { bits.has(place) })
+    and every bit in 0..bit_count {
+      if bits.has(bit) { places.has(bit) }
+    }
+}
 
-// Chooses a Code for a new term, which `store` makes.
-pub fn Field.add(edit self, edit free_bits: Code, store: fn(Code) -> Term) -> Term {
+// Whether a Code is this number, with its binary digits in these places.
+spec fn spells(code: Code, number: Int, places: [Int]) -> Bool {
+  opaque
+  (every at, place in places { code.has(place) == has_digit(number, at) })
+    and every bit in 0..bit_count {
+      if code.has(bit) { places.has(bit) }
+    }
+}
+
+spec fn has_digit(number: Int, at: Int) -> Bool {
+  opaque
+  0 <= number <= u64.max_value() and has_bit(u64(number), at)
+}
+
+// A field's Codes use only its bits, aren't empty, and all differ.
+pub proof fn codes_differ(field: Field, a: Int, b: Int) {
+  require 0 <= a < field.codes.size, 0 <= b < field.codes.size
+  claim field.codes[a].is_within(field.bits)
+  claim field.codes[a] != Code {}
+  claim if field.codes[a] == field.codes[b] { a == b }
+
+  prove spells(field.codes[a], a + 1, field.places) and spells(field.codes[b], b + 1, field.places)
+  prove spells(Code {}, 0, field.places)
+
+  spelling_is_exact(field.codes[a], a + 1, Code {}, 0, field.places, field.terms.size)
+  spelling_is_exact(field.codes[a], a + 1, field.codes[b], b + 1, field.places, field.terms.size)
+}
+
+proof fn spelling_is_exact(a: Code, first: Size, b: Code, second: Size, places: [Int], most: Size) {
+  require first <= most, second <= most, places.size == most.bit_width()
+  require spells(a, first, places), spells(b, second, places)
+  claim if a == b { first == second }
+
+  if a == b {
+    no_digits_beyond(first, most)
+    no_digits_beyond(second, most)
+    prove every at in 0..places.size { has_digit(first, at) == has_digit(second, at) } by {
+      prove a.has(places[at]) == has_digit(first, at)
+    }
+
+    prove every at in 0..64 { has_bit(u64(first), at) == has_bit(u64(second), at) } by {
+      prove has_digit(first, at) == has_digit(second, at)
+    }
+
+    same_word(u64(first), u64(second))
+  }
+}
+
+proof fn no_digits_beyond(number: Size, most: Size) {
+  require number <= most
+  claim every at in 0..64 {
+    if at >= most.bit_width() { not has_digit(number, at) }
+  }
+
+  prove every at in 0..64 {
+    if at >= most.bit_width() { not has_bit(u64(number), at) }
+  } by bits
+}
+
+pub fn Field.new() -> Field {
+  claim result.terms.is_empty() and every bit in 0..bit_count { not result.bits.has(bit) }
+
+  Field {}
+}
+
+// Chooses a Code for a new term.
+pub fn Field.add(edit self, edit free_bits: Code, term: Term) -> Code {
+  proved require @bits.is_below(free_bits)
+  claim (result == unpacked and old free_bits == Code {} and identical(self, old self))
+    or (@terms == old @terms + [term] and @codes == old @codes + [result])
+
+  // A bit can only move from `free_bits` to the field.
+  claim @bits.is_below(free_bits)
+  claim every bit in 0..bit_count {
+    (@bits.has(bit) or free_bits.has(bit)) == ((old @bits).has(bit) or (old free_bits).has(bit))
+  }
+
+  claim free_bits.is_within(old free_bits)
+
   number = @terms.size + 1
+  proof next_width(@terms.size)
   if number.is_power_of_two() {
-    if free_bits.is_empty() { return store(unpacked) }
+    if free_bits.is_empty() { return unpacked }
+    spec place = free_bits.lowest_bit()
+    prove free_bits.has(place)
     @bits = @bits.plus(free_bits.take_bit())
+    prove every at, code in @codes { spells(code, at + 1, @places + [place]) } by {
+      no_digits_beyond(at + 1, @terms.size)
+      prove not (old @bits).has(place)
+      spells_with_zero(code, at + 1, @places, place)
+    }
+
+    @places = proof_only(@places + [place])
+    prove are_places_of(@places, @bits)
   }
 
-  var code = Code {}, bits = copy @bits
-  for place in 0..number.bit_width() {
-    bit = bits.take_bit()
-    if ((number >> place) & 1) == 1 { code = code.plus(bit) }
-  }
-
-  term = store(code)
+  code = spell(number, @bits, @places)
   @terms.push(term)
-  term
+  @codes = proof_only(@codes + [code])
+  code
+}
+
+proof fn next_width(number: Size) {
+  claim (number + 1).bit_width() == number.bit_width() + Int((number + 1).is_power_of_two()) by bits
+}
+
+proof fn spells_with_zero(code: Code, number: Int, places: [Int], place: Int) {
+  require spells(code, number, places), not has_digit(number, places.size), not places.has(place)
+  claim spells(code, number, places + [place])
+}
+
+fn spell(number: Size, own_bits: Code, places: ProofOnly<List<Int>>) -> Code {
+  proved require are_places_of(places, own_bits) and places.size == number.bit_width()
+  claim spells(result, number, places)
+
+  var code = Code {}, bits = own_bits
+  for at in 0..number.bit_width() {
+    invariant every i, place in places {
+      bits.has(place) == (i >= at) and code.has(place) == (i < at and has_digit(number, i))
+    }
+
+    invariant every bit in 0..bit_count {
+      if bits.has(bit) or code.has(bit) { places.has(bit) }
+    }
+
+    prove bits.has(places[at])
+    prove bits.lowest_bit() == places[at]
+    bit = bits.take_bit()
+    prove has_digit(number, at) == (((number >> at) & 1) == 1)
+    if ((number >> at) & 1) == 1 { code = code.plus(bit) }
+  }
+
+  code
 }
 
 pub inline fn Field.is_in(self, set: Code) -> Bool {
+  claim if result {
+    any bit in 0..bit_count { set.has(bit) and @bits.has(bit) }
+  }
+
+  spec both = Code { low: set.low & @bits.low, high: set.high & @bits.high }
+  prove both == Code {} or (set.has(both.lowest_bit()) and @bits.has(both.lowest_bit()))
   ((set.low & @bits.low) | (set.high & @bits.high)) != 0
 }
 

@@ -1,14 +1,5 @@
 // Gives a field its next term, which is numbered 100, 101 and so on, and returns its Code.
-fn Field.grow(edit self, edit free_bits: Code) -> Code {
-  var chosen = Code {}
-  term = 100 + @terms.size
-  _ = @add(edit free_bits, code => {
-    chosen = code
-    term
-  })
-
-  chosen
-}
+fn Field.grow(edit self, edit free_bits: Code) -> Code { @add(edit free_bits, 100 + @terms.size) }
 
 test "every term reads back from a set, however the fields' bits are interleaved" (
   turns: List<u8>,

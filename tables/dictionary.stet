@@ -22,6 +22,16 @@ pub type Dictionary {
   free_bits: Code = codes.field_bits,
 }
   claim every name in @names { name.value_count <= @max_values }
+  // Each of a Code's field bits is free, or belongs to one name.
+  claim @free_bits.is_within(codes.field_bits)
+  claim every name in @names {
+    name.field.bits.is_within(codes.field_bits) and name.field.bits.is_below(@free_bits)
+  }
+  claim every id, name in @names {
+    every other, its_name in @names {
+      id == other or name.field.bits.is_apart_from(its_name.field.bits)
+    }
+  }
 
 pub fn Dictionary.new(hasher: Hasher, max_values: Size) -> Dictionary {
   Dictionary { terms: Terms.new(hasher), hasher, max_values }
@@ -36,14 +46,15 @@ pub fn Dictionary.find(self, label: Label) -> Term? {
 pub fn Dictionary.add(edit self, label: Label) -> Term {
   id = @intern_name(label.name)
   edit name = @names[id]
+  code = name.field.add(edit @free_bits, @terms.next())
   if name.value_count >= @max_values {
-    folded = name.field.add(edit @free_bits, code => @terms.add_folded(id, code))
+    folded = @terms.add_folded(id, code)
     name.folded = folded
     return folded
   }
 
   name.value_count += 1
-  name.field.add(edit @free_bits, code => @terms.add(id, code, label))
+  @terms.add(id, code, label)
 }
 
 // How many names a packed Code has terms for.

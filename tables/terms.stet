@@ -193,9 +193,12 @@ inline fn Terms.has_rows(self, term: Term, label: Label, rows: Rows) -> Bool {
     and rows.has_value_of(record[header_size + label.name.size..], label.value.size)
 }
 
+// The term that the next one to be added will be.
+pub fn Terms.next(self) -> Term { @records.size - reach }
+
 // Adds a label that isn't here yet.
 pub fn Terms.add(edit self, name_id: Id, code: Code, label: Label) -> Term {
-  claim not (old @contents).has(result)
+  claim result == (old self).next() and not (old @contents).has(result)
   claim identical(@contents, (old @contents).with_entry(result, Record { name_id, code, label }))
 
   term = @append(Record { name_id, code, label })
@@ -218,7 +221,7 @@ pub fn Terms.add(edit self, name_id: Id, code: Code, label: Label) -> Term {
 
 // Adds a term that stands for all of a name's folded values. It has no text, so it's never found.
 pub fn Terms.add_folded(edit self, name_id: Id, code: Code) -> Term {
-  claim not (old @contents).has(result)
+  claim result == (old self).next() and not (old @contents).has(result)
   claim identical(@contents, (old @contents).with_entry(result, Record {
     name_id,
     code,
@@ -231,10 +234,11 @@ pub fn Terms.add_folded(edit self, name_id: Id, code: Code) -> Term {
 }
 
 fn Terms.append(edit self, record: Record) -> Term {
-  claim is_written(@records, result, record) and not @contents.has(result)
+  claim result == (old self).next() and not @contents.has(result)
+  claim is_written(@records, result, record)
   claim identical(self, Terms { ..old self, records: @records })
 
-  term = Term(@records.size - reach)
+  term = @next()
   write_record(edit @records, record)
   prove every other, its_record in @contents { is_written(@records, other, its_record) } by {
     stays_written(old @records, @records, other, its_record)
