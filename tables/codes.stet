@@ -160,6 +160,12 @@ spec fn has_digit(number: Int, at: Int) -> Bool {
   0 <= number <= u64.max_value() and has_bit(u64(number), at)
 }
 
+// Whether this term was given this Code.
+pub spec fn Field.has(self, term: Term, code: Code) -> Bool {
+  opaque
+  any at, own in @terms { own == term and @codes[at] == code }
+}
+
 // A field's Codes use only its bits, aren't empty, and all differ.
 pub proof fn codes_differ(field: Field, a: Int, b: Int) {
   require 0 <= a < field.codes.size, 0 <= b < field.codes.size
@@ -216,6 +222,13 @@ pub fn Field.add(edit self, edit free_bits: Code, term: Term) -> Code {
   proved require @bits.is_below(free_bits)
   claim (result == unpacked and old free_bits == Code {} and identical(self, old self))
     or (@terms == old @terms + [term] and @codes == old @codes + [result])
+
+  claim result == unpacked or @has(term, result)
+  claim every other: Term {
+    every code: Code {
+      if (old self).has(other, code) { @has(other, code) }
+    }
+  }
 
   // A bit can only move from `free_bits` to the field.
   claim @bits.is_below(free_bits)

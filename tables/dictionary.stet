@@ -5,7 +5,7 @@ import ./codes { Code, Field }
 import ./hash { Hasher }
 import ./index { Id, Index }
 import ./rows { Label }
-import ./terms { Term, Terms }
+import ./terms { Record, Term, Terms }
 
 pub data LabelUsage { name: Str, value_count: Size, is_folding: Bool }
 
@@ -32,29 +32,216 @@ pub type Dictionary {
       id == other or name.field.bits.is_apart_from(its_name.field.bits)
     }
   }
+  // Each name is here once, and the index leads to it.
+  claim every id, name in @names {
+    every other, its_name in @names { id == other or name.text != its_name.text }
+  }
+  claim every id, name in @names {
+    id <= u32.max_value() and @name_index.has(name_hash(@hasher, name.text), u32(id))
+  }
+  claim every hash: u32 {
+    every id: Id {
+      if @name_index.has(hash, id) { id < @names.size }
+    }
+  }
+  claim every j in 0..@packed_names.size {
+    @packed_names[j] < @names.size and every i in 0..j { @packed_names[i] != @packed_names[j] }
+  }
+  // The terms and their names agree, and no label has two terms.
+  claim every term, record in @terms.contents {
+    @names.get(record.name_id) is some(name) and name.owns(term, record)
+  }
+  claim every id, name in @names {
+    if name.folded is some(term) {
+      name.value_count == @max_values
+        and @terms.contents.get(term) is some(record)
+        and record.name_id == id
+        and record.label is none
+    }
+  }
+  claim every term: Term {
+    every other: Term {
+      if @terms.label_of(term) is not none and @terms.label_of(term) == @terms.label_of(other) {
+        term == other
+      }
+    }
+  }
+  // The counts of values are right.
+  claim every id, name in @names { name.value_count == count_values(@terms.contents, id) }
+
+spec fn count_values(contents: SpecMap<Term, Record>, name_id: Int) -> Int {
+  opaque
+  contents.entry_list()
+    .count(entry => entry.value.name_id == name_id and entry.value.label is not none)
+}
+
+proof fn counts_one_more(contents: SpecMap<Term, Record>, term: Term, record: Record) {
+  require not contents.has(term)
+  claim every id: Int {
+    count_values(contents.with_entry(term, record), id)
+      == count_values(contents, id) + Int(record.name_id == id and record.label is not none)
+  }
+}
+
+spec fn Name.owns(self, term: Term, record: Record) -> Bool {
+  (if record.label is some(label) { label.name == @text } else { @folded == term })
+    and (record.code == codes.unpacked or @field.has(term, record.code))
+}
+
+// A label stands for its own term, or if it has none, for its name's folded term.
+spec fn Dictionary.is_term_for(self, term: Term, label: Label) -> Bool {
+  @terms.label_of(term) == label
+    or (@terms.has(term)
+      and @terms.label_of(term) is none
+      and @name_text(term) == label.name
+      and not @has_value(label))
+}
+
+pub spec fn Dictionary.has_value(self, label: Label) -> Bool {
+  opaque
+  any term: Term { @terms.label_of(term) == label }
+}
+
+pub spec fn Dictionary.name_text(self, term: Term) -> Str {
+  if @names.get(@terms.name_id_of(term)) is some(name) { name.text } else { "" }
+}
+
+pub spec fn Dictionary.term_for(self, label: Label) -> Term? {
+  opaque
+
+  claim every term: Term { (result == term) == @is_term_for(term, label) }
+
+  found = @terms.contents.keys().first_where(term => @is_term_for(term, label))
+  prove every term: Term {
+    if @is_term_for(term, label) { found == term }
+  } by {
+    prove @terms.contents.keys().has(term)
+    if found is some(first) { one_term_for(self, label, term, first) }
+  }
+
+  found
+}
+
+proof fn one_term_for(dictionary: Dictionary, label: Label, a: Term, b: Term) {
+  require dictionary.is_term_for(a, label), dictionary.is_term_for(b, label)
+  claim a == b
+
+  cases dictionary.has_value(label)
+}
+
+// Whether this has all of an earlier one's terms, for the same labels.
+pub spec fn Dictionary.extends(self, before: Dictionary) -> Bool {
+  (every term, record in before.terms.contents {
+    @terms.contents.get(term) == record and @name_text(term) == before.name_text(term)
+  })
+    and every label: Label {
+      if before.term_for(label) is some(term) { @term_for(label) == term }
+    }
+}
 
 pub fn Dictionary.new(hasher: Hasher, max_values: Size) -> Dictionary {
+  claim result.max_values == max_values and result.terms.contents.is_empty()
+
   Dictionary { terms: Terms.new(hasher), hasher, max_values }
 }
 
 // Returns the label's own term, or else its name's folded term if there is one.
 pub fn Dictionary.find(self, label: Label) -> Term? {
-  @terms.find(label) else @names[try @find_name(label.name)].folded
+  claim result == @term_for(label)
+
+  if @terms.find(label) is some(own) {
+    prove @is_term_for(own, label)
+    return own
+  }
+
+  prove not @has_value(label)
+  prove if @term_for(label) is some(term) {
+    @terms.name_id_of(term) < @names.size
+      and @names[@terms.name_id_of(term)].text == label.name
+      and @names[@terms.name_id_of(term)].folded == term
+  }
+
+  folded = try @names[try @find_name(label.name)].folded
+  prove @is_term_for(folded, label)
+  folded
 }
 
 // Adds a term for a label that `find` didn't find. It's the folded term if the name is full.
 pub fn Dictionary.add(edit self, label: Label) -> Term {
+  proved require @term_for(label) is none
+  claim @term_for(label) == result and @extends(old self) and @max_values == old @max_values
+
+  prove not @has_value(label)
   id = @intern_name(label.name)
+  prove @names[id].folded is none by {
+    if @names[id].folded is some(folded) { prove (old self).is_term_for(folded, label) }
+  }
+
+  term = @add_term(id, label)
+  proof one_more_term(old self, self, term, label)
+  term
+}
+
+fn Dictionary.add_term(edit self, id: Id, label: Label) -> Term {
+  proved require @names.get(id) is some(name) and name.text == label.name and name.folded is none
+  proved require every term: Term { @terms.label_of(term) != label }
+  claim @max_values == old @max_values and @names.size == old @names.size
+  claim every at, name in @names { name.text == (old @names)[at].text }
+  claim not (old @terms).has(result) and @terms.has(result) and @terms.name_id_of(result) == id
+  claim every term: Term {
+    term == result or @terms.contents.get(term) == (old @terms).contents.get(term)
+  }
+
+  claim @terms.label_of(result)
+    == if (old @names)[id].value_count < @max_values { label } else { none }
+
   edit name = @names[id]
   code = name.field.add(edit @free_bits, @terms.next())
   if name.value_count >= @max_values {
+    proof counts_one_more(@terms.contents, @terms.next(), Record { name_id: id, code, label: none })
     folded = @terms.add_folded(id, code)
     name.folded = folded
     return folded
   }
 
+  proof counts_one_more(@terms.contents, @terms.next(), Record { name_id: id, code, label })
   name.value_count += 1
-  @terms.add(id, code, label)
+  term = @terms.add(id, code, label)
+  prove every other: Term {
+    @terms.label_of(other) == if other == term { label } else { (old @terms).label_of(other) }
+  }
+
+  term
+}
+
+proof fn one_more_term(before: Dictionary, now: Dictionary, added: Term, label: Label) {
+  require before.term_for(label) is none,
+    not before.terms.has(added),
+    now.terms.has(added),
+    now.name_text(added) == label.name
+  require before.names.size <= now.names.size,
+    every at, name in before.names { name.text == now.names[at].text }
+  require every term: Term {
+    term == added or now.terms.contents.get(term) == before.terms.contents.get(term)
+  }
+
+  require now.terms.label_of(added) is none or now.terms.label_of(added) == label
+  claim now.term_for(label) == added and now.extends(before)
+
+  prove not before.has_value(label)
+  prove every other: Label {
+    if now.terms.label_of(added) != other { now.has_value(other) == before.has_value(other) }
+  }
+
+  prove now.is_term_for(added, label)
+  prove every other: Label {
+    if before.term_for(other) is some(term) { now.term_for(other) == term }
+  } by {
+    if before.term_for(other) is some(term) {
+      prove before.is_term_for(term, other)
+      prove now.is_term_for(term, other)
+    }
+  }
 }
 
 // How many names a packed Code has terms for.
@@ -93,15 +280,25 @@ pub fn Dictionary.usage(self) -> List<LabelUsage> {
 }
 
 fn Dictionary.find_name(self, name: Str) -> Id? {
-  @name_index.find(@name_hash(name), id => @names[id].text == name)
+  claim if result is some(id) { id < @names.size and @names[id].text == name }
+  claim if result is none {
+    every known in @names { known.text != name }
+  }
+
+  @name_index.find(name_hash(@hasher, name), id => @names[id].text == name)
 }
 
 fn Dictionary.intern_name(edit self, name: Str) -> Id {
+  claim result < @names.size and @names[result].text == name
+  claim (old @names).is_prefix_of(@names)
+    and (result < old @names.size or @names[result].folded is none)
+  claim identical(@terms, old @terms) and @max_values == old @max_values
+
   if @find_name(name) is some(known) { return known }
 
   id = Id(@names.size)
   @names.push(Name { text: name })
-  @name_index.add(@name_hash(name), id)
+  @name_index.add(name_hash(@hasher, name), id)
 
   // Its first term is about to take a bit, if there's one left.
   if not @free_bits.is_empty() {
@@ -111,6 +308,4 @@ fn Dictionary.intern_name(edit self, name: Str) -> Id {
   id
 }
 
-fn Dictionary.name_hash(self, name: Str) -> u32 {
-  @hasher.finish(@hasher.absorb(@hasher.start, name))
-}
+fn name_hash(hasher: Hasher, name: Str) -> u32 { hasher.finish(hasher.absorb(hasher.start, name)) }

@@ -75,6 +75,12 @@ pub fn Terms.new(hasher: Hasher) -> Terms {
 
 pub spec fn Terms.label_of(self, term: Term) -> Label? { (try @contents.get(term)).label }
 
+pub spec fn Terms.has(self, term: Term) -> Bool { @contents.has(term) }
+
+pub spec fn Terms.name_id_of(self, term: Term) -> Id { @contents.get(term)?.name_id else 0 }
+
+pub spec fn Terms.code_of(self, term: Term) -> Code { @contents.get(term)?.code else Code {} }
+
 // Each slot that's in use has a short label's term, and no vacant one comes before it in a search.
 spec fn can_reach_all(slots: [u32], contents: SpecMap<Term, Record>, hasher: RowHasher) -> Bool {
   every at, term in slots {
