@@ -39,11 +39,6 @@ pub type Dictionary {
   claim every id, name in @names {
     id <= u32.max_value() and @name_index.has(name_hash(@hasher, name.text), u32(id))
   }
-  claim every hash: u32 {
-    every id: Id {
-      if @name_index.has(hash, id) { id < @names.size }
-    }
-  }
   claim every j in 0..@packed_names.size {
     @packed_names[j] < @names.size and every i in 0..j { @packed_names[i] != @packed_names[j] }
   }
@@ -285,7 +280,16 @@ fn Dictionary.find_name(self, name: Str) -> Id? {
     every known in @names { known.text != name }
   }
 
-  @name_index.find(name_hash(@hasher, name), id => @names[id].text == name)
+  var probe = @name_index.probe(name_hash(@hasher, name))
+  while @name_index.next(edit probe) is some(id) {
+    invariant every at, known in @names {
+      if known.text == name { @name_index.is_ahead(probe, u32(at)) }
+    }
+
+    if @names[id].text == name { return id }
+  }
+
+  none
 }
 
 fn Dictionary.intern_name(edit self, name: Str) -> Id {

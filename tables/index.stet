@@ -1,5 +1,5 @@
 // A flat hash table from a hash to an id, with linear probing. It holds no keys: its owner keeps
-// those, and says whether an id is the one that it's looking for.
+// those, and decides whether an id is the one that it's looking for.
 
 const vacant: u32 = 0xffff_ffff
 
@@ -42,22 +42,48 @@ pub fn Index.new() -> Index {
   Index { slots: vacant_slots(8), size: 0 }
 }
 
-pub inline fn Index.find(self, hash: u32, matches: fn(Id) -> Bool) -> Id? {
-  claim if result is some(id) { @has(hash, id) and matches(id) }
-  claim if result is none {
-    every id: Id { not @has(hash, id) or not matches(id) }
+// A search for the ids that were added with one hash.
+pub type Probe { pub readonly hash: u32, step: Size = 0 }
+
+// Whether the search has yet to return this id.
+pub spec fn Index.is_ahead(self, probe: Probe, id: u32) -> Bool {
+  opaque
+  id != vacant and any steps in probe.step..@slots.size {
+    reaches(@slots, Slot { hash: probe.hash, id }, steps)
+  }
+}
+
+pub inline fn Index.probe(self, hash: u32) -> Probe {
+  claim result.hash == hash and every id: u32 {
+    if @has(hash, id) { @is_ahead(result, id) }
   }
 
-  mask = @slots.size - 1
-  for step in 0..@slots.size {
-    invariant every earlier in 0..step {
-      passed = probed(@slots, hash, earlier)
-      passed.id != vacant and (passed.hash != hash or not matches(passed.id))
+  Probe { hash }
+}
+
+pub inline fn Index.next(self, edit probe: Probe) -> Id? {
+  claim probe.hash == old probe.hash
+  claim if result is some(id) { @has(probe.hash, id) }
+  claim every id: u32 {
+    if @is_ahead(old probe, id) {
+      result is some(found) and (found == id or @is_ahead(probe, id))
+    }
+  }
+
+  for step in probe.step..@slots.size {
+    invariant probe == old probe
+    invariant every earlier in probe.step..step {
+      passed = probed(@slots, probe.hash, earlier)
+      passed.id != vacant and passed.hash != probe.hash
     }
 
-    slot = @slots[(Int(hash) + step) & mask]
+    slot = @slots[(Int(probe.hash) + step) & (@slots.size - 1)]
+    prove slot == probed(@slots, probe.hash, step)
     if slot.id == vacant { break }
-    if slot.hash == hash and matches(slot.id) { return slot.id }
+    if slot.hash == probe.hash {
+      probe.step = step + 1
+      return slot.id
+    }
   }
 
   none

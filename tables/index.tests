@@ -1,3 +1,12 @@
+fn Index.find(self, hash: u32, matches: fn(Id) -> Bool) -> Id? {
+  var probe = @probe(hash)
+  while @next(edit probe) is some(id) {
+    if matches(id) { return id }
+  }
+
+  none
+}
+
 test "each id is found under its own hash, and no other" (hashes: List<u32>, other: u32) {
   var index = Index.new()
   for id, hash in hashes { index.add(hash, Id(id)) }

@@ -59,15 +59,18 @@ pub inline fn Sets.pick(
 
 // Returns the number of the set that has exactly the picked terms.
 pub inline fn Sets.find(self, search: Search, name_of: fn(Term) -> Id) -> u32? {
-  set = try @index.find(@hasher.finish(search.sum), id => {
-    terms = @terms_of(id)
-    terms.size == search.size and terms.all(term => {
+  var probe = @index.probe(@hasher.finish(search.sum))
+  while @index.next(edit probe) is some(set) {
+    terms = @terms_of(set)
+    is_picked = terms.size == search.size and terms.all(term => {
       pick = @picks[name_of(term)]
       pick.stamp >= search.start and pick.term == term
     })
-  })
 
-  u32(@words[set])
+    if is_picked { return u32(@words[set]) }
+  }
+
+  none
 }
 
 // Stores a set that isn't here yet. No two of its terms may have the same name.

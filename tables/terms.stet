@@ -61,11 +61,6 @@ pub type Terms {
       and id <= u32.max_value()
       and @other_index.has(other_hash(@hasher, label), u32(id))
   }
-  claim every hash: u32 {
-    every id: Id {
-      if @other_index.has(hash, id) { id < @others.size }
-    }
-  }
 
 pub fn Terms.new(hasher: Hasher) -> Terms {
   claim result.contents.is_empty()
@@ -178,12 +173,17 @@ fn Terms.find_other(self, label: Label) -> Term? {
 
   if @others.is_empty() { return none }
 
-  prove every term in @others { @text_of(term) returns _ } by {
-    if @contents.get(term) is some(record) { unfold is_written(@records, term, record) }
+  var probe = @other_index.probe(other_hash(@hasher, label))
+  while @other_index.next(edit probe) is some(id) {
+    invariant probe.hash == other_hash(@hasher, label)
+    invariant every at, term in @others {
+      if @label_of(term) == label { @other_index.is_ahead(probe, u32(at)) }
+    }
+
+    if @text_of(@others[id]) == (label.name.bytes, label.value.bytes) { return @others[id] }
   }
 
-  text = (label.name.bytes, label.value.bytes)
-  @others[try @other_index.find(other_hash(@hasher, label), id => @text_of(@others[id]) == text)]
+  none
 }
 
 inline fn Terms.has_rows(self, term: Term, label: Label, rows: Rows) -> Bool {
