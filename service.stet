@@ -5,9 +5,11 @@ import ./tables/codes { Code }
 import ./tables/dictionary { Dictionary, LabelUsage }
 import ./tables/hash { Hasher }
 import ./tables/packed_sets { PackedSets }
-import ./tables/rows { Label }
+import ./tables/rows { Label, is_short }
 import ./tables/sets { Sets }
-import ./tables/steady as steady_labels { Positions, Steady, all_positions, each_position }
+import ./tables/steady as steady_labels {
+  Positions, Steady, all_positions, has_position, take_position, with_position, without,
+}
 import ./tables/terms { Term }
 
 pub type StreamId = distinct u32
@@ -70,10 +72,16 @@ pub simd fn Service.begin_batch(self, labels: [Label], edit steady: Steady) {
   claim never allocates
 
   terms = @dictionary.terms
-  steady.learn(
-    labels,
-    label => terms.code(try (terms.find_near(label) else @dictionary.find(label))),
-  )
+  steady.forget_all()
+  for at, label in labels.first_items(steady_labels.max_labels) {
+    invariant every later in at..steady_labels.max_labels {
+      not has_position(steady.positions, later)
+    }
+
+    if not is_short(label) { continue }
+    term = terms.find_near(label) else @dictionary.find(label) else continue
+    steady.remember(at, label, terms.code(term))
+  }
 }
 
 // Finds the stream that these labels belong in, if there already is one. The last batch that
@@ -88,14 +96,15 @@ pub inline fn Service.recognize(edit self, labels: [Label], edit steady: Steady)
   // The lookups come first, so that the processor can compare the steady labels while it waits.
   terms = @dictionary.terms
   all = all_positions(labels.size)
-  var code = Code.start(labels.size), missed: Positions = 0
-  each_position(all & ~steady.positions, at => {
+  var code = Code.start(labels.size), missed: Positions = 0, left = without(all, steady.positions)
+  while left != 0 {
+    at = take_position(edit left)
     if terms.find_near(labels[at]) is some(term) {
       code = code.plus(terms.code(term))
     } else {
-      missed |= u32(1) << at
+      missed = with_position(missed, at)
     }
-  })
+  }
 
   missed |= steady.forget_changed(labels) & all
   code = code.plus(steady.code)

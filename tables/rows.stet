@@ -28,6 +28,9 @@ pub inline fn is_short(label: Label) -> Bool {
 // Whether these are the rows of this label. `rows_are_exact` says that they're no other's.
 pub spec fn Rows.are_of(self, label: Label) -> Bool {
   opaque
+
+  claim if result { is_short(label) }
+
   is_short(label)
     and (every k in 0..64 {
       @name[k] == if k < max_name_size { label.name.get(k) else padding } else { 0 }
@@ -43,6 +46,11 @@ pub proof fn rows_are_exact(a: Rows, first: Label, b: Rows, second: Label) {
     padded_text_is_exact(first.name, second.name, max_name_size)
     padded_text_is_exact(first.value, second.value, max_value_size)
   }
+}
+
+pub proof fn rows_are_fixed(a: Rows, b: Rows, label: Label) {
+  require a.are_of(label)
+  claim b.are_of(label) == (a == b)
 }
 
 proof fn padded_text_is_exact(a: Str, b: Str, size: Int) {

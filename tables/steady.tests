@@ -7,16 +7,9 @@ fn entry(values: [Str]) -> List<Label> {
 
 fn learned(values: [Str]) -> Steady {
   var steady = Steady.new()
-  steady.learn(entry(values), label => {
-    if label.value == "new" { none } else { Code { high: u64(1) << try label.name.to_int() } }
-  })
+  for at, label in entry(values) { steady.remember(at, label, Code { high: u64(1) << at }) }
 
   steady
-}
-
-test "only short labels that have a Code are learned" {
-  steady = learned(["a", "new", "b".repeat(65), "b".repeat(64)])
-  expect steady.positions == 0b1001 and steady.code == Code { high: 0b1001 }
 }
 
 test "a label that changes or goes missing is forgotten, and stays so" {
