@@ -15,7 +15,8 @@ pub data Code { low: u64 = 0, high: u64 = 0 }
 // The lowest seven bits hold one more than the number of labels, so a set's Code is never 0. An
 // entry that repeats a name has more labels than fields, so it can't match any set's Code.
 const count_bits: u64 = 0x7f
-const unpacked_bit: u64 = 0x80
+pub const unpacked_place = 7
+const unpacked_bit: u64 = 1 << unpacked_place
 
 pub const unpacked = Code { low: unpacked_bit }
 pub const field_bits = Code { low: ~(count_bits | unpacked_bit), high: u64.max_value() }
@@ -69,12 +70,26 @@ pub proof fn same_bits_are_equal(a: Code, b: Code) {
   same_word(a.high, b.high)
 }
 
+pub proof fn low_bits_stay(part: Code, whole: Code) {
+  require part.is_within(whole), part.low != 0
+  claim whole.low != 0
+
+  prove part.has(part.lowest_bit()) and whole.has(part.lowest_bit())
+}
+
+pub proof fn constants_have_bits() {
+  claim every bit in 0..bit_count { not Code {}.has(bit) }
+  claim unpacked.has(unpacked_place) and not field_bits.has(unpacked_place)
+}
+
 proof fn same_word(a: u64, b: u64) {
   claim if every bit in 0..64 { has_bit(a, bit) == has_bit(b, bit) } { a == b } by bits
 }
 
 // The Code to which the terms of this many labels are added.
 pub inline fn Code.start(label_count: Size) -> Code {
+  claim result.is_apart_from(field_bits) and result.low != 0
+
   if label_count <= max_labels { Code { low: u64(label_count) + 1 } } else { unpacked }
 }
 
@@ -84,7 +99,11 @@ pub inline fn Code.plus(self, other: Code) -> Code {
   Code { low: @low | other.low, high: @high | other.high }
 }
 
-pub inline fn Code.is_packed(self) -> Bool { (@low & unpacked_bit) == 0 }
+pub inline fn Code.is_packed(self) -> Bool {
+  claim result == not @has(unpacked_place)
+
+  (@low & unpacked_bit) == 0
+}
 
 pub fn Code.is_empty(self) -> Bool {
   claim result == every bit in 0..bit_count { not @has(bit) }
@@ -94,7 +113,7 @@ pub fn Code.is_empty(self) -> Bool {
   (@low | @high) == 0
 }
 
-spec fn Code.lowest_bit(self) -> Int {
+pub spec fn Code.lowest_bit(self) -> Int {
   opaque
 
   claim self == Code {} or @has(result)
@@ -167,7 +186,27 @@ pub spec fn Field.has(self, term: Term, code: Code) -> Bool {
 }
 
 // A field's Codes use only its bits, aren't empty, and all differ.
-pub proof fn codes_differ(field: Field, a: Int, b: Int) {
+pub proof fn codes_differ(field: Field, term: Term, code: Code, other: Term) {
+  require field.has(term, code)
+  claim code.is_within(field.bits) and code != Code {}
+  claim if field.has(other, code) { other == term }
+
+  prove every a in 0..field.codes.size {
+    field.codes[a].is_within(field.bits) and field.codes[a] != Code {}
+  } by {
+    codes_differ_at(field, a, a)
+  }
+
+  prove every a in 0..field.codes.size {
+    every b in 0..field.codes.size {
+      if field.codes[a] == field.codes[b] { a == b }
+    }
+  } by {
+    codes_differ_at(field, a, b)
+  }
+}
+
+proof fn codes_differ_at(field: Field, a: Int, b: Int) {
   require 0 <= a < field.codes.size, 0 <= b < field.codes.size
   claim field.codes[a].is_within(field.bits)
   claim field.codes[a] != Code {}

@@ -1,9 +1,10 @@
 // Interns one service's label names and values, and limits how many values each name takes. After
 // that, all of a name's new values share one folded term.
 
-import ./codes { Code, Field }
+import ./codes { Code, Field, bit_count }
 import ./hash { Hasher }
 import ./index { Id, Index }
+import ./members { has_no_repeats }
 import ./rows { Label }
 import ./terms { Record, Term, Terms }
 
@@ -105,6 +106,7 @@ pub spec fn Dictionary.term_for(self, label: Label) -> Term? {
   opaque
 
   claim every term: Term { (result == term) == @is_term_for(term, label) }
+  claim if result is some(term) { @terms.has(term) and @name_text(term) == label.name }
 
   found = @terms.contents.keys().first_where(term => @is_term_for(term, label))
   prove every term: Term {
@@ -239,8 +241,56 @@ proof fn one_more_term(before: Dictionary, now: Dictionary, added: Term, label: 
   }
 }
 
+pub spec fn Dictionary.bits_of(self, name_id: Int) -> Code {
+  opaque
+  @names.get(name_id)?.field.bits else Code {}
+}
+
+pub spec fn Dictionary.names_in(self, set: Code) -> [Id] {
+  opaque
+
+  claim has_no_repeats(result)
+  claim every id in result {
+    any bit in 0..bit_count { set.has(bit) and @bits_of(id).has(bit) }
+  }
+
+  @packed_names.filter(id => @names[id].field.is_in(set))
+}
+
+pub proof fn bits_have_one_owner(dictionary: Dictionary, a: Int, b: Int) {
+  claim dictionary.bits_of(a).is_within(codes.field_bits)
+  claim a == b or dictionary.bits_of(a).is_apart_from(dictionary.bits_of(b))
+
+  codes.constants_have_bits()
+}
+
+pub proof fn code_tells_the_term(dictionary: Dictionary, a: Term, b: Term) {
+  spec terms = dictionary.terms
+
+  require terms.has(a), terms.has(b), terms.code_of(a) != codes.unpacked
+
+  claim terms.code_of(a) != Code {}
+    and terms.code_of(a).is_within(dictionary.bits_of(terms.name_id_of(a)))
+  claim if terms.name_id_of(a) == terms.name_id_of(b) and terms.code_of(a) == terms.code_of(b) {
+    a == b
+  }
+
+  codes.codes_differ(dictionary.names[terms.name_id_of(a)].field, a, terms.code_of(a), b)
+}
+
+pub proof fn names_have_one_id(dictionary: Dictionary, a: Term, b: Term) {
+  spec terms = dictionary.terms
+
+  require terms.has(a), terms.has(b)
+
+  claim (terms.name_id_of(a) == terms.name_id_of(b))
+    == (dictionary.name_text(a) == dictionary.name_text(b))
+}
+
 // How many names a packed Code has terms for.
 pub fn Dictionary.count_names(self, set: Code) -> Int {
+  claim result == @names_in(set).size
+
   @packed_names.count(id => @names[id].field.is_in(set))
 }
 

@@ -5,7 +5,7 @@
 // Nothing is taken on trust: each of those labels is compared in full, in every entry.
 
 import masks
-import ./codes { Code, bit_count }
+import ./codes { Code, bit_count, constants_have_bits }
 import ./rows { Label, Rows, is_blank, is_short, rows_are_exact, rows_are_fixed }
 
 // Longer entries can't use this.
@@ -43,12 +43,8 @@ pub spec fn Steady.remembers(self, at: Int, label: Label) -> Bool {
 }
 
 pub fn Steady.new() -> Steady {
-  proof nothing_is_set()
+  proof constants_have_bits()
   Steady {}
-}
-
-proof fn nothing_is_set() {
-  claim every bit in 0..bit_count { not Code {}.has(bit) }
 }
 
 pub inline fn all_positions(count: Size) -> Positions {
@@ -94,7 +90,7 @@ pub inline fn take_position(edit positions: Positions) -> masks.Lane32 {
 pub inline fn Steady.forget_all(edit self) {
   claim @positions == 0
 
-  proof nothing_is_set()
+  proof constants_have_bits()
   (@positions, @code) = (0, Code {})
 }
 
@@ -204,7 +200,7 @@ simd fn Steady.forget_each_changed(edit self, labels: [Label]) -> Positions {
 inline fn sum_at(codes: [Code; max_labels], positions: Positions) -> Code {
   claim is_sum(result, codes, positions)
 
-  proof nothing_is_set()
+  proof constants_have_bits()
   var code = Code {}, left = positions
   while left != 0 {
     invariant every at in 0..max_labels {
