@@ -70,6 +70,22 @@ pub type Registry {
   claim @streams.size == @services.sum(service => service.stream_count + 1)
   claim @promised_streams == @services.sum(service => service.max_streams + 1)
   claim @streams.size <= @promised_streams <= stream_numbers
+  // Each number in a service's tables is that of one of its own streams.
+  claim every id, service in @services {
+    @streams.get(Int(service.catch_all)) is some(stream) and Int(stream.service) == id
+  }
+  claim every id, service in @services {
+    every number: u32 {
+      if service.has(number) {
+        number != u32(service.catch_all)
+          and @streams.get(number) is some(stream)
+          and Int(stream.service) == id
+      }
+    }
+  }
+  // The steady labels are those of the batch's service.
+  claim @batch_room == 0
+    or (@services.get(Int(@batch_service)) is some(service) and service.agrees_with(@steady.value))
 
 // The seed keys the hash tables, so that outsiders can't choose labels that collide. Make it random
 // and keep it secret. It never affects a stream's number.
@@ -111,6 +127,9 @@ pub simd fn Registry.record(edit self, service: ServiceId, labels: [Label]) -> S
     @counts.exact(number) == (old @counts).exact(number) + Int(number == Int(result))
   }
 
+  // The stream is one of this service's.
+  claim @service_of(result) == service
+
   // No other service's tables or allowance change.
   claim @services.size == old @services.size
   claim every number, other in @services {
@@ -127,8 +146,25 @@ pub simd fn Registry.record(edit self, service: ServiceId, labels: [Label]) -> S
   stream
 }
 
+spec fn Registry.changes_only(self, service: ServiceId, before: Registry) -> Bool {
+  Int(service) < @services.size
+    and @services.size == before.services.size
+    and every id, other in @services { id == Int(service) or identical(other, before.services[id]) }
+}
+
 inline fn Registry.recognize(edit self, service: ServiceId, labels: [Label]) -> Recognition {
   claim never allocates
+  claim identical(self, Registry {
+    ..old self,
+    services: @services,
+    batch_service: service,
+    batch_room: @batch_room,
+    steady: @steady,
+  })
+
+  claim @changes_only(service, old self)
+    and @services[Int(service)].stores_the_same((old @services)[Int(service)])
+  claim @services[Int(service)].bears_out(result, labels)
 
   if service != @batch_service or @batch_room == 0 { @begin_batch(service, labels) }
 
@@ -142,9 +178,18 @@ fn Registry.begin_batch(edit self, service: ServiceId, labels: [Label]) {
 }
 
 fn Registry.admit(edit self, service: ServiceId, labels: [Label], code: Code?) -> StreamId {
+  proved require @services.get(Int(service)) is some(own)
+    and own.bears_out(if code is some(known) { :new_set(known) } else { :unknown }, labels)
+  claim Int(result) < @stream_count()
+    and @service_of(result) == service
+    and @changes_only(service, old self)
+  claim @stream_count() >= (old self).stream_count()
+  claim every number in 0..@stream_count() { @counts.exact(number) == (old @counts).exact(number) }
+
   number = @streams.size
-  bookmark = @services[Int(service)].admit(labels, code, number, edit @alerts)
-    else return @catch_all(service)
+  admitted = @services[Int(service)].admit(labels, code, number, edit @alerts)
+  proof services.still_agrees((old @services)[Int(service)], @services[Int(service)], @steady.value)
+  bookmark = admitted else return @catch_all(service)
   @streams.push(Stream { service, bookmark })
   @counts.add_stream()
   StreamId(number)

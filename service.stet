@@ -1,14 +1,27 @@
 // One service's tables. Services share nothing but the run of stream numbers.
 
+import masks
 import ./alerts { Alert, Problem }
-import ./tables/codes { Code }
-import ./tables/dictionary { Dictionary, LabelUsage }
+import ./tables/codes { Code, bit_count, constants_have_bits, same_bits_are_equal }
+import ./tables/dictionary { Dictionary, LabelUsage, names_have_one_id }
+import ./tables/entries {
+  a_set_has_no_conflict, distinct_names_make_a_set, old_set_gains_nothing, has_conflict, is_set_for,
+  is_set_of_its_terms, knows_all, one_more_name, same_labels, same_labels_have_one_set,
+  set_never_changes, terms_for,
+}
 import ./tables/hash { Hasher }
+import ./tables/index { Id }
+import ./tables/members { fills_exactly, has_no_repeats, same_members }
 import ./tables/packed_sets { PackedSets }
 import ./tables/rows { Label, is_short }
-import ./tables/sets { Sets }
+import ./tables/set_codes {
+  any_has_bit, code_is_exact, code_never_changes, code_of, count_shows_a_set, has_all, is_set,
+  order_is_ignored, start_of,
+}
+import ./tables/sets { Search, Sets }
 import ./tables/steady as steady_labels {
-  Positions, Steady, all_positions, has_position, take_position, with_position, without,
+  Positions, Steady, all_positions, both, either, has_position, take_position, with_position,
+  without,
 }
 import ./tables/terms { Term }
 
@@ -26,7 +39,12 @@ pub data Limits {
   streams: Size = 10_000,
 }
 
+// A stream's terms, and where they're stored.
+data Stream { terms: List<Term>, bookmark: Bookmark }
+
 pub type Service {
+  // The streams that the tables hold, by number, for claims to speak of.
+  streams: ProofOnly<SpecMap<u32, Stream>> = proof_only(SpecMap<u32, Stream>()),
   pub readonly name: Text,
   // Takes the entries that can't have any other stream.
   pub readonly catch_all: StreamId,
@@ -42,14 +60,90 @@ pub type Service {
   has_reported_conflict: Bool = false,
 }
   claim @stream_count <= @max_streams
-  claim every method { @limits() == (old self).limits() }
+  claim every method {
+    @limits() == (old self).limits() and @catch_all == old @catch_all
+  }
+  // The tables hold those streams, and no others.
+  claim every _, stream in @streams { is_set(@dictionary, stream.terms) }
+  claim every number, stream in @streams {
+    code = code_of(@dictionary, stream.terms)
+    if code.is_packed() {
+      @packed_sets.has(code, number)
+    } else {
+      @sets.contents.get(stream.bookmark) is some(set)
+        and set.number == number
+        and set.terms == stream.terms
+    }
+  }
+  claim every code: Code {
+    every number: u32 {
+      if @packed_sets.has(code, number) {
+        code.is_packed()
+          and @streams.get(number) is some(stream)
+          and code_of(@dictionary, stream.terms) == code
+      }
+    }
+  }
+  claim every _, set in @sets.contents { @streams.get(set.number)?.terms == set.terms }
+  // No set has two streams.
+  claim every number, stream in @streams {
+    every other, its_stream in @streams {
+      number == other or not is_same_set(stream.terms, its_stream.terms)
+    }
+  }
+
+spec fn is_same_set(a: [Term], b: [Term]) -> Bool {
+  opaque
+  same_members(a, b)
+}
+
+// Whether this is one of the service's streams, other than its catch-all.
+pub spec fn Service.has(self, number: u32) -> Bool { @streams.has(number) }
+
+// Whether this stream has these labels, apart from any values that are folded.
+pub spec fn Service.holds(self, number: u32, labels: [Label]) -> Bool {
+  @streams.get(number) is some(stream) and is_set_for(@dictionary, stream.terms, labels)
+}
+
+pub spec fn Service.lacks(self, labels: [Label]) -> Bool {
+  every _, stream in @streams { not is_set_for(@dictionary, stream.terms, labels) }
+}
+
+// Whether nothing has changed but scratch space and what has been reported.
+pub spec fn Service.stores_the_same(self, before: Service) -> Bool {
+  identical(@streams, before.streams)
+    and identical(@dictionary, before.dictionary)
+    and @stream_count == before.stream_count
+}
+
+// Whether each label that `steady` remembers has the Code that this service gives it.
+pub spec fn Service.agrees_with(self, steady: Steady) -> Bool {
+  every at in 0..steady_labels.max_labels {
+    every label: Label {
+      if steady.remembers(at, label) {
+        @dictionary.term_for(label) is some(term)
+          and @dictionary.terms.code_of(term) == steady.codes[at]
+      }
+    }
+  }
+}
+
+// Whether these labels repeat no name, and have this packed Code.
+pub spec fn Service.have_code(self, labels: [Label], code: Code) -> Bool {
+  terms = terms_for(@dictionary, labels)
+  knows_all(@dictionary, labels)
+    and is_set(@dictionary, terms)
+    and code_of(@dictionary, terms) == code
+    and code.is_packed()
+}
 
 pub spec fn Service.limits(self) -> Limits {
   Limits { values_per_label: @dictionary.max_values, streams: @max_streams }
 }
 
 pub fn Service.new(name: Str, limits: Limits, catch_all: StreamId, hasher: Hasher) -> Service {
-  claim result.limits() == limits and result.stream_count == 0
+  claim result.limits() == limits and result.stream_count == 0 and result.catch_all == catch_all
+  claim every number: u32 { not result.has(number) }
 
   dictionary = Dictionary.new(hasher, limits.values_per_label)
   Service {
@@ -67,62 +161,256 @@ pub fn Service.new(name: Str, limits: Limits, catch_all: StreamId, hasher: Hashe
 // - `unknown`: no stream has them, for some other reason.
 pub type Recognition = known(StreamId) | new_set(Code) | unknown
 
+pub spec fn Service.bears_out(self, recognition: Recognition, labels: [Label]) -> Bool {
+  match recognition {
+    :known(stream) => @holds(u32(stream), labels)
+    :new_set(code) => @lacks(labels) and @have_code(labels, code)
+    :unknown => @lacks(labels)
+  }
+}
+
 // Has `steady` remember the labels of an entry that begins a batch.
 pub simd fn Service.begin_batch(self, labels: [Label], edit steady: Steady) {
   claim never allocates
+  claim @agrees_with(steady)
 
   terms = @dictionary.terms
   steady.forget_all()
   for at, label in labels.first_items(steady_labels.max_labels) {
+    invariant @agrees_with(steady)
     invariant every later in at..steady_labels.max_labels {
       not has_position(steady.positions, later)
     }
 
     if not is_short(label) { continue }
-    term = terms.find_near(label) else @dictionary.find(label) else continue
+    term = @find_term(label) else continue
     steady.remember(at, label, terms.code(term))
   }
 }
 
-// Finds the stream that these labels belong in, if there already is one. The last batch that
-// `steady` began has to be this service's.
-pub inline fn Service.recognize(edit self, labels: [Label], edit steady: Steady) -> Recognition {
-  claim never allocates
+inline fn Service.find_term(self, label: Label) -> Term? {
+  claim result == @dictionary.term_for(label)
 
-  if labels.size > steady_labels.max_labels or @expects_unpacked {
-    return :known(StreamId(@find_stream(labels) else return :unknown))
+  @dictionary.find_near(label) else @dictionary.find(label)
+}
+
+// Finds the stream that these labels belong in, if there already is one.
+pub inline fn Service.recognize(edit self, labels: [Label], edit steady: Steady) -> Recognition {
+  proved require @agrees_with(steady)
+  claim never allocates
+  claim @stores_the_same(old self) and @agrees_with(steady)
+  claim @bears_out(result, labels)
+
+  if labels.size <= steady_labels.max_labels and not @expects_unpacked {
+    code = @code_for(labels, edit steady) else return :unknown
+    proof packed_lookup_is_exact(self, labels, code)
+    if @packed_sets.find(code) is some(number) { return :known(StreamId(number)) }
+    if code.is_packed() and @dictionary.count_names(code) == labels.size { return :new_set(code) }
   }
 
+  :known(StreamId(@find_stream(labels) else return :unknown))
+}
+
+proof fn packed_lookup_is_exact(service: Service, labels: [Label], code: Code) {
+  spec dictionary = service.dictionary
+  spec terms = terms_for(dictionary, labels)
+
+  require knows_all(dictionary, labels), code == code_of(dictionary, terms)
+
+  claim every number: u32 {
+    if service.packed_sets.has(code, number) { service.holds(number, labels) }
+  }
+
+  claim if code.is_packed() and dictionary.names_in(code).size == labels.size {
+    service.have_code(labels, code)
+      and (service.lacks(labels) or any number: u32 { service.packed_sets.has(code, number) })
+  }
+
+  is_set_of_its_terms(dictionary, terms, labels)
+  prove every number, stream in service.streams {
+    if service.packed_sets.has(code, number) { is_set_for(dictionary, stream.terms, labels) }
+  } by {
+    if service.packed_sets.has(code, number) {
+      code_is_exact(dictionary, stream.terms, terms)
+      a_set_has_no_conflict(dictionary, labels)
+      is_set_of_its_terms(dictionary, stream.terms, labels)
+    }
+  }
+
+  if code.is_packed() and dictionary.names_in(code).size == labels.size {
+    count_shows_a_set(dictionary, terms)
+    prove every number, stream in service.streams {
+      if is_set_for(dictionary, stream.terms, labels) { service.packed_sets.has(code, number) }
+    } by {
+      is_set_of_its_terms(dictionary, stream.terms, labels)
+      if is_set_for(dictionary, stream.terms, labels) {
+        order_is_ignored(dictionary, stream.terms, terms)
+      }
+    }
+  }
+}
+
+// Whether `code` is `start` together with the Codes of the labels at these positions.
+spec fn Service.is_sum(
+  self,
+  code: Code,
+  start: Code,
+  positions: Positions,
+  labels: [Label],
+) -> Bool {
+  opaque
+  (every at in 0..steady_labels.max_labels {
+    if has_position(positions, at) {
+      at < labels.size and @dictionary.term_for(labels[at]) is not none
+    }
+  })
+    and every bit in 0..bit_count {
+      code.has(bit)
+        == (start.has(bit) or any at, label in labels {
+          has_position(positions, at) and @label_code(label).has(bit)
+        })
+    }
+}
+
+spec fn Service.label_code(self, label: Label) -> Code {
+  @dictionary.terms.code_of(@dictionary.term_for(label) else 0)
+}
+
+// Works out an entry's Code. It's none if some label has no term.
+inline fn Service.code_for(self, labels: [Label], edit steady: Steady) -> Code? {
+  require labels.size <= steady_labels.max_labels
+  proved require @agrees_with(steady)
+  claim @agrees_with(steady) and (result is not none) == knows_all(@dictionary, labels)
+  claim if result is some(code) { code == code_of(@dictionary, terms_for(@dictionary, labels)) }
+
   // The lookups come first, so that the processor can compare the steady labels while it waits.
-  terms = @dictionary.terms
   all = all_positions(labels.size)
   var code = Code.start(labels.size), missed: Positions = 0, left = without(all, steady.positions)
+  spec var found: Positions = 0
   while left != 0 {
+    invariant @is_sum(code, Code.start(labels.size), found, labels)
+    invariant every at in 0..steady_labels.max_labels {
+      (has_position(found, at) or has_position(missed, at) or has_position(left, at))
+        == (at < labels.size and not has_position(steady.positions, at))
+    }
+
     at = take_position(edit left)
-    if terms.find_near(labels[at]) is some(term) {
-      code = code.plus(terms.code(term))
+    if @dictionary.find_near(labels[at]) is some(term) {
+      proof sums_one_more(self, code, Code.start(labels.size), found, labels, at)
+      code = code.plus(@dictionary.terms.code(term))
+      spec found = with_position(found, at)
     } else {
       missed = with_position(missed, at)
     }
   }
 
-  missed |= steady.forget_changed(labels) & all
-  code = code.plus(steady.code)
-  if missed != 0 {
-    code = code.plus(@code_at(missed, labels) else return :unknown)
+  missed = either(missed, both(steady.forget_changed(labels), all))
+  proof steady_code_is_sum(self, steady, labels)
+  rest = if missed == 0 { Code {} } else { try @code_at(missed, labels) }
+  proof constants_have_bits()
+  prove @is_sum(rest, Code {}, missed, labels)
+  proof parts_make_the_code(self, labels, code, found, steady.code, steady.positions, rest, missed)
+  code.plus(steady.code).plus(rest)
+}
+
+proof fn sums_one_more(
+  service: Service,
+  code: Code,
+  start: Code,
+  positions: Positions,
+  labels: [Label],
+  at: masks.Lane32,
+) {
+  require service.is_sum(code, start, positions, labels),
+    at < labels.size,
+    service.dictionary.term_for(labels[at]) is not none
+  claim service.is_sum(
+    code.plus(service.label_code(labels[at])),
+    start,
+    with_position(positions, at),
+    labels,
+  )
+}
+
+proof fn steady_code_is_sum(service: Service, steady: Steady, labels: [Label]) {
+  require service.agrees_with(steady)
+  require every at in 0..steady_labels.max_labels {
+    if has_position(steady.positions, at) { at < labels.size and steady.remembers(at, labels[at]) }
   }
 
-  if @packed_sets.find(code) is some(number) { return :known(StreamId(number)) }
-  if code.is_packed() and @dictionary.count_names(code) == labels.size { return :new_set(code) }
-  :known(StreamId(@find_stream(labels) else return :unknown))
+  claim service.is_sum(steady.code, Code {}, steady.positions, labels)
+
+  constants_have_bits()
+  prove every at in 0..steady_labels.max_labels {
+    if has_position(steady.positions, at) { service.label_code(labels[at]) == steady.codes[at] }
+  }
+}
+
+proof fn parts_make_the_code(
+  service: Service,
+  labels: [Label],
+  a: Code,
+  in_a: Positions,
+  b: Code,
+  in_b: Positions,
+  c: Code,
+  in_c: Positions,
+) {
+  spec dictionary = service.dictionary
+  spec terms = terms_for(dictionary, labels)
+
+  require labels.size <= steady_labels.max_labels
+  require service.is_sum(a, Code.start(labels.size), in_a, labels),
+    service.is_sum(b, Code {}, in_b, labels),
+    service.is_sum(c, Code {}, in_c, labels)
+  require every at in 0..labels.size {
+    has_position(in_a, at) or has_position(in_b, at) or has_position(in_c, at)
+  }
+
+  claim knows_all(dictionary, labels) and a.plus(b).plus(c) == code_of(dictionary, terms)
+
+  constants_have_bits()
+  prove every bit in 0..bit_count {
+    any_has_bit(dictionary, terms, bit)
+      == any label in labels { service.label_code(label).has(bit) }
+  } by {
+    prove every at, term in terms {
+      dictionary.terms.code_of(term) == service.label_code(labels[at])
+    }
+
+    prove every at, label in labels {
+      dictionary.terms.code_of(terms[at]) == service.label_code(label)
+    }
+  }
+
+  prove start_of(terms) == Code.start(labels.size)
+  same_bits_are_equal(a.plus(b).plus(c), code_of(dictionary, terms))
 }
 
 fn Service.code_at(self, positions: Positions, labels: [Label]) -> Code? {
-  var code = Code {}
-  for at, label in labels {
-    if ((positions >> at) & 1) == 1 {
-      code = code.plus(@dictionary.terms.code(try @dictionary.find(label)))
+  proved require every at in 0..steady_labels.max_labels {
+    if has_position(positions, at) { at < labels.size }
+  }
+
+  claim if result is some(code) {
+    @is_sum(code, Code {}, positions, labels)
+  } else {
+    not knows_all(@dictionary, labels)
+  }
+
+  var code = Code {}, left = positions
+  spec var found: Positions = 0
+  while left != 0 {
+    invariant @is_sum(code, Code {}, found, labels)
+    invariant every at in 0..steady_labels.max_labels {
+      (has_position(found, at) or has_position(left, at)) == has_position(positions, at)
     }
+
+    at = take_position(edit left)
+    term = try @dictionary.find(labels[at])
+    proof sums_one_more(self, code, Code {}, found, labels, at)
+    code = code.plus(@dictionary.terms.code(term))
+    spec found = with_position(found, at)
   }
 
   code
@@ -130,19 +418,148 @@ fn Service.code_at(self, positions: Positions, labels: [Label]) -> Code? {
 
 // The general lookup, which copes with repeated names and with sets that aren't packed.
 simd fn Service.find_stream(edit self, labels: [Label]) -> u32? {
-  var search = @sets.begin(labels.size), code = Code {}
-  for position, label in labels {
-    term = try (@dictionary.terms.find_near(label) else @dictionary.find(label))
-    code = code.plus(@dictionary.terms.code(term))
-    earlier = @sets.pick(edit search, @dictionary.terms.name_id(term), term, position) else continue
+  claim @stores_the_same(old self)
+  claim if result is some(number) { @holds(number, labels) } else { @lacks(labels) }
 
-    // Two values are a conflict, even if they fold into the same term.
-    if labels[earlier].value != label.value { return none }
+  (search, terms_code) = try pick_all(@dictionary, edit @sets, labels)
+  @expects_unpacked = not terms_code.is_packed()
+  code = terms_code.plus(Code.start(search.size))
+  proof same_bits_are_equal(code, code_of(@dictionary, search.terms))
+  proof finds_its_set(self, search.terms, labels)
+  if code.is_packed() { return @packed_sets.find(code) }
+  proof list_lookup_is_exact(self, search, labels)
+  @sets.find(search, @dictionary.terms)
+}
+
+proof fn list_lookup_is_exact(service: Service, search: Search, labels: [Label]) {
+  spec dictionary = service.dictionary
+
+  require is_set(dictionary, search.terms), is_set_for(dictionary, search.terms, labels)
+  require has_picked(dictionary, service.sets, search),
+    not code_of(dictionary, search.terms).is_packed()
+
+  claim every _, set in service.sets.contents { has_all(dictionary, set.terms) }
+  claim every _, set in service.sets.contents {
+    if set.terms.size == search.size
+        and service.sets.are_picked(search, set.terms, dictionary.terms) {
+      service.holds(set.number, labels)
+    }
   }
 
-  @expects_unpacked = not code.is_packed()
-  if code.is_packed() { return @packed_sets.find(code.plus(Code.start(search.size))) }
-  @sets.find(search, term => @dictionary.terms.name_id(term))
+  claim service.lacks(labels) or any _, set in service.sets.contents {
+    has_no_repeats(set.terms) and same_members(set.terms, search.terms)
+  }
+
+  finds_its_set(service, search.terms, labels)
+  prove every _, set in service.sets.contents {
+    if set.terms.size == search.size
+        and service.sets.are_picked(search, set.terms, dictionary.terms) {
+      same_members(set.terms, search.terms)
+    }
+  } by {
+    if set.terms.size == search.size
+        and service.sets.are_picked(search, set.terms, dictionary.terms) {
+      fills_exactly(set.terms, search.terms)
+    }
+  }
+}
+
+proof fn finds_its_set(service: Service, set: [Term], labels: [Label]) {
+  spec dictionary = service.dictionary
+
+  require is_set(dictionary, set), is_set_for(dictionary, set, labels)
+
+  claim every _, stream in service.streams {
+    is_set_for(dictionary, stream.terms, labels) == same_members(stream.terms, set)
+  }
+
+  claim every _, stream in service.streams {
+    if is_set_for(dictionary, stream.terms, labels) {
+      code_of(dictionary, stream.terms) == code_of(dictionary, set)
+    }
+  }
+
+  claim every number: u32 {
+    if service.packed_sets.has(code_of(dictionary, set), number) { service.holds(number, labels) }
+  }
+
+  is_set_of_its_terms(dictionary, set, labels)
+  prove every _, stream in service.streams {
+    is_set_for(dictionary, stream.terms, labels) == same_members(stream.terms, set)
+  } by {
+    is_set_of_its_terms(dictionary, stream.terms, labels)
+  }
+
+  prove every _, stream in service.streams {
+    if same_members(stream.terms, set) {
+      code_of(dictionary, stream.terms) == code_of(dictionary, set)
+    }
+  } by {
+    if same_members(stream.terms, set) { order_is_ignored(dictionary, stream.terms, set) }
+  }
+
+  prove every number, stream in service.streams {
+    if service.packed_sets.has(code_of(dictionary, set), number) { same_members(stream.terms, set) }
+  } by {
+    if service.packed_sets.has(code_of(dictionary, set), number) {
+      code_is_exact(dictionary, stream.terms, set)
+    }
+  }
+}
+
+// Whether the search has picked just its terms, each for its name.
+spec fn has_picked(dictionary: Dictionary, sets: Sets, search: Search) -> Bool {
+  sets.are_picked(search, search.terms, dictionary.terms) and every name: Id {
+    if sets.picked_term(search, name) is some(term) {
+      search.terms.has(term) and dictionary.terms.name_id_of(term) == name
+    }
+  }
+}
+
+// Picks each label's term, and adds up their Codes. It's none if one has no term, or two conflict.
+inline fn pick_all(dictionary: Dictionary, edit sets: Sets, labels: [Label]) -> (Search, Code)? {
+  claim identical(sets.contents, old sets.contents)
+  claim if result is some((search, code)) {
+    sets.is_current(search, labels.size)
+      and has_picked(dictionary, sets, search)
+      and is_set(dictionary, search.terms)
+      and is_set_for(dictionary, search.terms, labels)
+      and every bit in 0..bit_count { code.has(bit) == any_has_bit(dictionary, search.terms, bit) }
+  } else {
+    has_conflict(labels) or not knows_all(dictionary, labels)
+  }
+
+  proof constants_have_bits()
+  var search = sets.begin(labels.size), code = Code {}
+  for position, label in labels {
+    invariant identical(sets.contents, old sets.contents) and sets.is_current(search, labels.size)
+    invariant has_picked(dictionary, sets, search) and is_set(dictionary, search.terms)
+    invariant is_set_for(dictionary, search.terms, labels[..position])
+    invariant every bit in 0..bit_count {
+      code.has(bit) == any_has_bit(dictionary, search.terms, bit)
+    }
+
+    invariant every name: Id {
+      if sets.picked_position(search, name) is some(at) {
+        0 <= at < position and dictionary.term_for(labels[at]) == sets.picked_term(search, name)
+      }
+    }
+
+    term = try (dictionary.find_near(label) else dictionary.find(label))
+    spec picked = search.terms
+    if sets.pick(edit search, dictionary.terms.name_id(term), term, position) is some(earlier) {
+      // Two values are a conflict, even if they fold into the same term.
+      proof names_have_one_id(dictionary, term, dictionary.term_for(labels[earlier]) else term)
+      if labels[earlier].value != label.value { return none }
+      proof same_labels_have_one_set(dictionary, picked, labels[..position], labels[..position + 1])
+    } else {
+      code = code.plus(dictionary.terms.code(term))
+      proof one_more_name(dictionary, picked, labels[..position], label, term)
+      prove labels[..position + 1] == labels[..position] + [label]
+    }
+  }
+
+  (search, code)
 }
 
 // Finds a stream's set again, given its number too. It's the hash of a packed set, and the Id of
@@ -160,7 +577,16 @@ pub fn Service.admit(
 ) -> Bookmark? {
   // Once every service is full, there may be no number left.
   proved require @stream_count == @max_streams or number <= u32.max_value()
+  proved require number > u32.max_value() or not @has(u32(number))
+  proved require @lacks(labels) and if known_code is some(code) { @have_code(labels, code) }
+  claim (result is none) == (old @stream_count == @max_streams or has_conflict(labels))
   claim @stream_count == old @stream_count + Int(result is not none)
+  claim @extends(old self)
+  claim if result is none { @stores_the_same(old self) } else { @holds(u32(number), labels) }
+  claim every other: u32 {
+    @has(other) == ((old self).has(other) or (result is not none and other == number))
+  }
+
   claim if result is none {
     identical(@dictionary, old @dictionary)
       and identical(@packed_sets, old @packed_sets)
@@ -173,12 +599,14 @@ pub fn Service.admit(
   }
 
   if known_code is some(code) {
-    @stream_count += 1
-    return @packed_sets.add(code, u32(number))
+    spec terms = terms_for(@dictionary, labels)
+    proof a_set_has_no_conflict(@dictionary, labels)
+    proof is_set_of_its_terms(@dictionary, terms, labels)
+    return @store_packed(code, u32(number), proof_only(terms), proof_only(labels))
   }
 
-  var sorted = labels.sorted_by(label => (label.name, label.value))
-  sorted.dedup()
+  sorted = sorted_labels(labels)
+  proof same_labels_have_one_set(@dictionary, [], labels, sorted)
   if repeated_name(sorted) is some(name) {
     // Keeping either the first value or the last would let the order of labels choose the stream.
     if not replace(edit @has_reported_conflict, true) {
@@ -188,12 +616,15 @@ pub fn Service.admit(
     return none
   }
 
-  terms = sorted.map(label => @intern(label, edit alerts))
-  @stream_count += 1
-  @sets.allow_names(@dictionary.name_count())
-  var code = Code.start(terms.size)
-  for term in terms { code = code.plus(@dictionary.terms.code(term)) }
-  if code.is_packed() { @packed_sets.add(code, u32(number)) } else { @sets.add(terms, u32(number)) }
+  terms = @intern_all(sorted, edit alerts)
+  proof same_labels_have_one_set(@dictionary, terms, labels, sorted)
+  proof still_lacks(old self, self, labels)
+  code = set_code(@dictionary, terms)
+  if code.is_packed() {
+    @store_packed(code, u32(number), proof_only(terms), proof_only(labels))
+  } else {
+    @store_unpacked(terms, u32(number), proof_only(labels))
+  }
 }
 
 // The entry that found the service full may be innocent, so this looks at what filled it.
@@ -203,10 +634,155 @@ fn Service.full_alert(self) -> Alert {
   Alert { service: @name, problem }
 }
 
+// Whether this has all of an earlier one's streams and terms.
+pub spec fn Service.extends(self, before: Service) -> Bool {
+  @dictionary.extends(before.dictionary)
+    and every number, stream in before.streams { @streams.get(number) == stream }
+}
+
+pub proof fn still_agrees(before: Service, now: Service, steady: Steady) {
+  require now.extends(before)
+  claim if before.agrees_with(steady) { now.agrees_with(steady) }
+
+  prove every term: Term {
+    if before.dictionary.terms.has(term) {
+      now.dictionary.terms.code_of(term) == before.dictionary.terms.code_of(term)
+    }
+  }
+}
+
+proof fn still_lacks(before: Service, now: Service, labels: [Label]) {
+  require now.dictionary.extends(before.dictionary),
+    identical(now.streams, before.streams),
+    before.lacks(labels)
+  claim now.lacks(labels)
+
+  prove every _, stream in now.streams { not is_set_for(now.dictionary, stream.terms, labels) } by {
+    if is_set_for(now.dictionary, stream.terms, labels) {
+      old_set_gains_nothing(before.dictionary, now.dictionary, stream.terms, labels)
+    }
+  }
+}
+
+// Whether a set is that of some labels that have no stream.
+spec fn Service.is_new(self, number: u32, terms: [Term], labels: [Label]) -> Bool {
+  @stream_count < @max_streams
+    and not @has(number)
+    and @lacks(labels)
+    and is_set(@dictionary, terms)
+    and is_set_for(@dictionary, terms, labels)
+}
+
+spec fn Service.adds(self, before: Service, number: u32, stream: Stream) -> Bool {
+  identical(@dictionary, before.dictionary)
+    and @stream_count == before.stream_count + 1
+    and identical(@streams, before.streams.with_entry(number, stream))
+}
+
+fn Service.store_packed(
+  edit self,
+  code: Code,
+  number: u32,
+  terms: ProofOnly<List<Term>>,
+  labels: ProofOnly<List<Label>>,
+) -> Bookmark {
+  proved require @is_new(number, terms, labels)
+    and code == code_of(@dictionary, terms)
+    and code.is_packed()
+  claim @adds(old self, number, Stream { terms, bookmark: result })
+
+  proof is_another_set(self, terms, labels)
+  bookmark = @packed_sets.add(code, number)
+  @stream_count += 1
+  @streams = proof_only(@streams.with_entry(number, Stream { terms, bookmark }))
+  bookmark
+}
+
+fn Service.store_unpacked(
+  edit self,
+  terms: [Term],
+  number: u32,
+  labels: ProofOnly<List<Label>>,
+) -> Bookmark {
+  proved require @is_new(number, terms, labels) and not code_of(@dictionary, terms).is_packed()
+  claim @adds(old self, number, Stream { terms, bookmark: result })
+
+  proof is_another_set(self, terms, labels)
+  bookmark = @sets.add(terms, number)
+  @stream_count += 1
+  @streams = proof_only(@streams.with_entry(number, Stream { terms, bookmark }))
+  bookmark
+}
+
+proof fn is_another_set(service: Service, set: [Term], labels: [Label]) {
+  require service.lacks(labels),
+    is_set(service.dictionary, set),
+    is_set_for(service.dictionary, set, labels)
+  claim every _, stream in service.streams {
+    not is_same_set(stream.terms, set) and not is_same_set(set, stream.terms)
+  }
+
+  finds_its_set(service, set, labels)
+}
+
+fn set_code(dictionary: Dictionary, terms: [Term]) -> Code {
+  proved require has_all(dictionary, terms)
+  claim result == code_of(dictionary, terms)
+
+  var code = Code.start(terms.size)
+  for done, term in terms {
+    invariant every bit in 0..bit_count {
+      code.has(bit) == (start_of(terms).has(bit) or any_has_bit(dictionary, terms[..done], bit))
+    }
+
+    code = code.plus(dictionary.terms.code(term))
+  }
+
+  proof same_bits_are_equal(code, code_of(dictionary, terms))
+  code
+}
+
+fn Service.intern_all(edit self, labels: [Label], edit alerts: List<Alert>) -> List<Term> {
+  proved require labels.all_distinct(label => label.name)
+  claim is_set(@dictionary, result) and is_set_for(@dictionary, result, labels)
+  claim @dictionary.extends(old @dictionary)
+    and identical(@streams, old @streams)
+    and @stream_count == old @stream_count
+
+  var terms = List<Term>()
+  terms.reserve(labels.size)
+  for done, label in labels {
+    invariant @dictionary.extends(old @dictionary)
+      and identical(@streams, old @streams)
+      and @stream_count == old @stream_count
+    invariant @limits() == (old self).limits() and @catch_all == old @catch_all
+    invariant terms.size == done
+      and every at in 0..done { @dictionary.term_for(labels[at]) == terms[at] }
+
+    terms.push(@intern(label, edit alerts))
+  }
+
+  @sets.allow_names(@dictionary.name_count())
+  proof distinct_names_make_a_set(@dictionary, terms, labels)
+  terms
+}
+
 fn Service.intern(edit self, label: Label, edit alerts: List<Alert>) -> Term {
+  claim @dictionary.term_for(label) == result
+  claim @dictionary.extends(old @dictionary)
+    and identical(@streams, old @streams)
+    and @stream_count == old @stream_count
+
   if @dictionary.find(label) is some(known) { return known }
 
   term = @dictionary.add(label)
+  prove every _, stream in @streams {
+    is_set(@dictionary, stream.terms)
+      and code_of(@dictionary, stream.terms) == code_of(old @dictionary, stream.terms)
+  } by {
+    code_never_changes(old @dictionary, @dictionary, stream.terms)
+  }
+
   if @dictionary.terms.is_folded(term) {
     problem = Problem.too_many_values(label.name, @dictionary.max_values)
     alerts.push(Alert { service: @name, problem })
@@ -215,8 +791,29 @@ fn Service.intern(edit self, label: Label, edit alerts: List<Alert>) -> Term {
   term
 }
 
+spec fn is_in_order(labels: [Label]) -> Bool {
+  every j in 0..labels.size {
+    every i in 0..j { labels[i].name <= labels[j].name and labels[i] != labels[j] }
+  }
+}
+
+fn sorted_labels(labels: [Label]) -> List<Label> {
+  claim same_labels(labels, result) and is_in_order(result)
+
+  var sorted = labels.sorted_by(label => (label.name, label.value))
+  sorted.dedup()
+  sorted
+}
+
 fn repeated_name(sorted: [Label]) -> Str? {
+  proved require is_in_order(sorted)
+  claim if result is none { sorted.all_distinct(label => label.name) } else { has_conflict(sorted) }
+
   for at in 1..sorted.size {
+    invariant every j in 0..min(at, sorted.size) {
+      every i in 0..j { sorted[i].name < sorted[j].name }
+    }
+
     if sorted[at].name == sorted[at - 1].name { return sorted[at].name }
   }
 

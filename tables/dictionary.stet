@@ -136,6 +136,19 @@ pub spec fn Dictionary.extends(self, before: Dictionary) -> Bool {
     }
 }
 
+pub proof fn old_term_gains_nothing(before: Dictionary, now: Dictionary, label: Label) {
+  require now.extends(before)
+  claim if now.term_for(label) is some(term) and before.terms.has(term) {
+    before.term_for(label) == term
+  }
+
+  if now.term_for(label) is some(term) and before.terms.has(term) {
+    prove now.is_term_for(term, label)
+    prove if before.has_value(label) { now.has_value(label) }
+    prove before.is_term_for(term, label)
+  }
+}
+
 pub fn Dictionary.new(hasher: Hasher, max_values: Size) -> Dictionary {
   claim result.max_values == max_values and result.terms.contents.is_empty()
 
@@ -161,6 +174,15 @@ pub fn Dictionary.find(self, label: Label) -> Term? {
   folded = try @names[try @find_name(label.name)].folded
   prove @is_term_for(folded, label)
   folded
+}
+
+// A quicker `find` that makes no calls, and may miss a term that's there.
+pub inline fn Dictionary.find_near(self, label: Label) -> Term? {
+  claim result is none or result == @term_for(label)
+
+  term = try @terms.find_near(label)
+  prove @is_term_for(term, label)
+  term
 }
 
 // Adds a term for a label that `find` didn't find. It's the folded term if the name is full.

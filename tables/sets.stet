@@ -8,7 +8,7 @@
 import ./hash { Hasher }
 import ./index { Id, Index }
 import ./members { are_reordered, has_no_repeats, same_members }
-import ./terms { Term }
+import ./terms { Term, Terms }
 
 // A set is stored as its number, its size and then its terms. Its Id is where it starts.
 const header_size = 2
@@ -152,16 +152,25 @@ pub inline fn Sets.pick(
   none
 }
 
+// Whether each of these terms is its name's pick.
+pub spec fn Sets.are_picked(self, search: Search, terms: [Term], known: Terms) -> Bool {
+  every term in terms { @picked_term(search, known.name_id_of(term)) == term }
+}
+
 // Returns the number of the set that has exactly the picked terms.
-pub inline fn Sets.find(self, search: Search, name_of: fn(Term) -> Id) -> u32? {
+pub inline fn Sets.find(self, search: Search, known: Terms) -> u32? {
   spec is_whole = search.sum == sum_of(@hasher, search.terms)
     and has_no_repeats(search.terms)
-    and every term in search.terms { @picked_term(search, name_of(term)) == term }
+    and @are_picked(search, search.terms, known)
+  proved require every _, set in @contents {
+    every term in set.terms { known.has(term) }
+  }
+
   claim if result is some(number) {
     any _, set in @contents {
       set.number == number
         and set.terms.size == search.size
-        and every term in set.terms { @picked_term(search, name_of(term)) == term }
+        and @are_picked(search, set.terms, known)
     }
   }
 
@@ -192,7 +201,7 @@ pub inline fn Sets.find(self, search: Search, name_of: fn(Term) -> Id) -> u32? {
 
     terms = @terms_of(id)
     is_picked = terms.size == search.size and terms.all(term => {
-      pick = @picks[name_of(term)]
+      pick = @picks[known.name_id(term)]
       pick.stamp >= search.start and pick.term == term
     })
 

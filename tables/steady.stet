@@ -66,6 +66,22 @@ pub inline fn with_position(
   positions | (u32(Int(is_wanted)) << at)
 }
 
+pub inline fn either(a: Positions, b: Positions) -> Positions {
+  claim every at in 0..max_labels {
+    has_position(result, at) == (has_position(a, at) or has_position(b, at))
+  }
+
+  a | b
+}
+
+pub inline fn both(a: Positions, b: Positions) -> Positions {
+  claim every at in 0..max_labels {
+    has_position(result, at) == (has_position(a, at) and has_position(b, at))
+  }
+
+  a & b
+}
+
 pub inline fn without(positions: Positions, others: Positions) -> Positions {
   claim every at in 0..max_labels {
     has_position(result, at) == (has_position(positions, at) and not has_position(others, at))
