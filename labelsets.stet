@@ -7,6 +7,7 @@ import ./service as services { Bookmark, Recognition, Service }
 import ./tables/codes { Code }
 import ./tables/counts { Counts }
 import ./tables/dictionary
+import ./tables/entries { same_labels }
 import ./tables/hash { Hasher }
 import ./tables/rows
 import ./tables/steady { Steady }
@@ -87,6 +88,38 @@ pub type Registry {
   claim @batch_room == 0
     or (@services.get(Int(@batch_service)) is some(service) and service.agrees_with(@steady.value))
 
+// Whether an entry with these labels belongs in this stream, and needs no new one.
+pub spec fn Registry.is_home(self, service: ServiceId, stream: StreamId, labels: [Label]) -> Bool {
+  @services.get(Int(service)) is some(own) and own.is_home(stream, labels)
+}
+
+// Whether every entry that belonged in a stream of an earlier registry still does.
+pub spec fn Registry.keeps_homes(self, before: Registry) -> Bool {
+  every service: ServiceId {
+    every stream: StreamId {
+      every labels: List<Label> {
+        if before.is_home(service, stream, labels) { @is_home(service, stream, labels) }
+      }
+    }
+  }
+}
+
+pub proof fn has_one_home(
+  registry: Registry,
+  service: ServiceId,
+  first: StreamId,
+  a: [Label],
+  second: StreamId,
+  b: [Label],
+) {
+  require registry.is_home(service, first, a)
+  claim if same_labels(a, b) { registry.is_home(service, second, b) == (first == second) }
+
+  if same_labels(a, b) {
+    services.has_one_home(registry.services[Int(service)], first, a, second, b)
+  }
+}
+
 // The seed keys the hash tables, so that outsiders can't choose labels that collide. Make it random
 // and keep it secret. It never affects a stream's number.
 pub fn Registry.new(seed: u64) -> Registry { Registry { hasher: Hasher.new(seed) } }
@@ -103,6 +136,7 @@ pub fn Registry.add_service(edit self, name: Str, limits: Limits = Limits {}) ->
   claim every number in 0..@stream_count() { @counts.exact(number) == (old @counts).exact(number) }
 
   claim if succeeds { @services[Int(result)].limits() == limits }
+  claim @keeps_homes(old self)
 
   if @service_ids.has(name) { fail :name_taken }
   promised = @promised_streams + limits.streams + 1
@@ -127,8 +161,11 @@ pub simd fn Registry.record(edit self, service: ServiceId, labels: [Label]) -> S
     @counts.exact(number) == (old @counts).exact(number) + Int(number == Int(result))
   }
 
-  // The stream is one of this service's.
+  // The stream is one of this service's. These labels belong in it, and whatever belonged in a
+  // stream before still does. proved.stet draws the conclusions.
   claim @service_of(result) == service
+    and @is_home(service, result, labels)
+    and @keeps_homes(old self)
 
   // No other service's tables or allowance change.
   claim @services.size == old @services.size
@@ -140,6 +177,10 @@ pub simd fn Registry.record(edit self, service: ServiceId, labels: [Label]) -> S
     :known(known) => known
     :new_set(code) => @admit(service, labels, code)
     :unknown => @admit(service, labels, none)
+  }
+
+  prove every id, before in old @services { @services[id].keeps_homes(before) } by {
+    services.homes_are_kept(before, @services[id])
   }
 
   @counts.add_entry(u32(stream))
@@ -164,6 +205,7 @@ inline fn Registry.recognize(edit self, service: ServiceId, labels: [Label]) -> 
 
   claim @changes_only(service, old self)
     and @services[Int(service)].stores_the_same((old @services)[Int(service)])
+  claim @services[Int(service)].follows((old @services)[Int(service)])
   claim @services[Int(service)].bears_out(result, labels)
 
   if service != @batch_service or @batch_room == 0 { @begin_batch(service, labels) }
@@ -185,6 +227,8 @@ fn Registry.admit(edit self, service: ServiceId, labels: [Label], code: Code?) -
     and @changes_only(service, old self)
   claim @stream_count() >= (old self).stream_count()
   claim every number in 0..@stream_count() { @counts.exact(number) == (old @counts).exact(number) }
+  claim @is_home(service, result, labels)
+    and @services[Int(service)].follows((old @services)[Int(service)])
 
   number = @streams.size
   admitted = @services[Int(service)].admit(labels, code, number, edit @alerts)
@@ -197,7 +241,11 @@ fn Registry.admit(edit self, service: ServiceId, labels: [Label], code: Code?) -
 
 // Returns the alerts that have been raised since the last call, oldest first. Each is raised only
 // once, so they can't pile up without bound.
-pub fn Registry.take_alerts(edit self) -> List<Alert> { @alerts.take() }
+pub fn Registry.take_alerts(edit self) -> List<Alert> {
+  claim result == old @alerts and identical(self, Registry { ..old self, alerts: [] })
+
+  @alerts.take()
+}
 
 // The overflow stream that takes a service's entries when they can't have any other.
 pub fn Registry.catch_all(self, service: ServiceId) -> StreamId {

@@ -109,6 +109,86 @@ pub spec fn Service.lacks(self, labels: [Label]) -> Bool {
   every _, stream in @streams { not is_set_for(@dictionary, stream.terms, labels) }
 }
 
+// Whether an entry with these labels belongs in this stream, and needs no new one.
+pub spec fn Service.is_home(self, stream: StreamId, labels: [Label]) -> Bool {
+  @holds(u32(stream), labels)
+    or (stream == @catch_all
+      and @lacks(labels)
+      and (@stream_count == @max_streams or has_conflict(labels)))
+}
+
+// Whether every entry that had a home in an earlier one has the same home here.
+pub spec fn Service.keeps_homes(self, before: Service) -> Bool {
+  opaque
+  every stream: StreamId {
+    every labels: List<Label> {
+      if before.is_home(stream, labels) { @is_home(stream, labels) }
+    }
+  }
+}
+
+// Whether this can be what an earlier one has become. It only grows while it has room.
+pub spec fn Service.follows(self, before: Service) -> Bool {
+  @catch_all == before.catch_all
+    and @limits() == before.limits()
+    and (@stores_the_same(before)
+      or (before.stream_count < before.max_streams and @extends(before)))
+}
+
+pub proof fn homes_are_kept(before: Service, now: Service) {
+  require now.follows(before)
+  claim now.keeps_homes(before)
+
+  prove every stream: StreamId {
+    every labels: List<Label> {
+      if before.is_home(stream, labels) { now.is_home(stream, labels) }
+    }
+  } by {
+    if not now.stores_the_same(before) {
+      if before.streams.get(u32(stream)) is some(own) and before.holds(u32(stream), labels) {
+        set_never_changes(before.dictionary, now.dictionary, own.terms, labels)
+      }
+
+      prove if has_conflict(labels) { now.lacks(labels) }
+    }
+  }
+}
+
+// Two entries with the same labels can't have different homes.
+pub proof fn has_one_home(
+  service: Service,
+  first: StreamId,
+  a: [Label],
+  second: StreamId,
+  b: [Label],
+) {
+  require same_labels(a, b), service.is_home(first, a)
+  claim service.is_home(second, b) == (first == second)
+
+  same_labels_have_one_set(service.dictionary, [], a, b)
+  prove every _, stream in service.streams {
+    is_set_for(service.dictionary, stream.terms, a)
+      == is_set_for(service.dictionary, stream.terms, b)
+  } by {
+    same_labels_have_one_set(service.dictionary, stream.terms, a, b)
+  }
+
+  if service.streams.get(u32(first)) is some(one)
+      and service.streams.get(u32(second)) is some(other)
+      and service.holds(u32(first), a)
+      and service.holds(u32(second), a) {
+    one_entry_has_one_set(service, one.terms, other.terms, a)
+  }
+}
+
+proof fn one_entry_has_one_set(service: Service, a: [Term], b: [Term], labels: [Label]) {
+  require is_set_for(service.dictionary, a, labels), is_set_for(service.dictionary, b, labels)
+  claim is_same_set(a, b)
+
+  is_set_of_its_terms(service.dictionary, a, labels)
+  is_set_of_its_terms(service.dictionary, b, labels)
+}
+
 // Whether nothing has changed but scratch space and what has been reported.
 pub spec fn Service.stores_the_same(self, before: Service) -> Bool {
   identical(@streams, before.streams)
