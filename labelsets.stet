@@ -84,6 +84,10 @@ pub type Registry {
       }
     }
   }
+  claim every number, stream in @streams {
+    @services.get(Int(stream.service)) is some(service)
+      and (Int(service.catch_all) == number or service.bookmark_of(u32(number)) == stream.bookmark)
+  }
   // The steady labels are those of the batch's service.
   claim @batch_room == 0
     or (@services.get(Int(@batch_service)) is some(service) and service.agrees_with(@steady.value))
@@ -91,6 +95,11 @@ pub type Registry {
 // Whether an entry with these labels belongs in this stream, and needs no new one.
 pub spec fn Registry.is_home(self, service: ServiceId, stream: StreamId, labels: [Label]) -> Bool {
   @services.get(Int(service)) is some(own) and own.is_home(stream, labels)
+}
+
+// Whether this value is one of those that its label has taken, so that it's never folded.
+pub spec fn Registry.has_value(self, service: ServiceId, label: Label) -> Bool {
+  @services.get(Int(service)) is some(own) and own.has_value(label)
 }
 
 // Whether every entry that belonged in a stream of an earlier registry still does.
@@ -272,12 +281,32 @@ pub fn Registry.service_of(self, stream: StreamId) -> ServiceId { @streams[Int(s
 // Whether a stream is a catch-all or has a folded label. Its labels then don't say all that its
 // entries' labels did, so keep those with each entry if you need them.
 pub fn Registry.is_overflow(self, stream: StreamId) -> Bool {
+  claim every id: ServiceId {
+    every entry: List<Label> {
+      if @is_home(id, stream, entry) {
+        result == (stream == @catch_all(id) or any label in entry { not @has_value(id, label) })
+      }
+    }
+  }
+
   Stream { service, bookmark } = @streams[Int(stream)]
   @services[Int(service)].is_overflow(stream, bookmark)
 }
 
 // A stream's labels, sorted by name. A catch-all has none.
 pub fn Registry.labels_of(self, stream: StreamId) -> List<StreamLabel> {
+  claim every id: ServiceId {
+    every entry: List<Label> {
+      if @is_home(id, stream, entry) {
+        if stream == @catch_all(id) {
+          result.is_empty()
+        } else {
+          @services[Int(id)].shows(result, entry)
+        }
+      }
+    }
+  }
+
   // Callers mostly read the streams in order.
   if @streams.get(Int(stream) + 4) is some(later) {
     @services[Int(later.service)].prefetch(later.bookmark)

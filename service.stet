@@ -3,7 +3,7 @@
 import masks
 import ./alerts { Alert, Problem }
 import ./tables/codes { Code, bit_count, constants_have_bits, same_bits_are_equal }
-import ./tables/dictionary { Dictionary, LabelUsage, names_have_one_id }
+import ./tables/dictionary as dictionaries { Dictionary, LabelUsage, names_have_one_id }
 import ./tables/entries {
   a_set_has_no_conflict, distinct_names_make_a_set, old_set_gains_nothing, has_conflict, is_set_for,
   is_set_of_its_terms, knows_all, one_more_name, same_labels, same_labels_have_one_set,
@@ -68,7 +68,7 @@ pub type Service {
   claim every number, stream in @streams {
     code = code_of(@dictionary, stream.terms)
     if code.is_packed() {
-      @packed_sets.has(code, number)
+      @packed_sets.has(code, number) and stream.bookmark == @packed_sets.hash_of(code)
     } else {
       @sets.contents.get(stream.bookmark) is some(set)
         and set.number == number
@@ -662,6 +662,7 @@ pub fn Service.admit(
   claim (result is none) == (old @stream_count == @max_streams or has_conflict(labels))
   claim @stream_count == old @stream_count + Int(result is not none)
   claim @extends(old self)
+  claim if result is not none { @bookmark_of(u32(number)) == result }
   claim if result is none { @stores_the_same(old self) } else { @holds(u32(number), labels) }
   claim every other: u32 {
     @has(other) == ((old self).has(other) or (result is not none and other == number))
@@ -900,36 +901,209 @@ fn repeated_name(sorted: [Label]) -> Str? {
   none
 }
 
+pub spec fn Service.bookmark_of(self, number: u32) -> Bookmark? { @streams.get(number)?.bookmark }
+
+spec fn Service.terms_of(self, stream: StreamId) -> [Term] {
+  @streams.get(u32(stream))?.terms else []
+}
+
+// Whether this value is one of those that its label has taken, so that it's never folded.
+pub spec fn Service.has_value(self, label: Label) -> Bool { @dictionary.has_value(label) }
+
+// Whether a stream's labels are an entry's, without the values that are folded.
+pub spec fn Service.shows(self, shown: [StreamLabel], entry: [Label]) -> Bool {
+  (every label in entry { shown.has(@as_shown(label)) }) and every label in shown {
+    any own in entry { @as_shown(own) == label }
+  }
+}
+
+pub spec fn Service.as_shown(self, label: Label) -> StreamLabel {
+  StreamLabel { name: label.name, value: if @has_value(label) { label.value } else { none } }
+}
+
+spec fn Service.term_as_shown(self, term: Term) -> StreamLabel {
+  opaque
+  StreamLabel { name: @dictionary.name_text(term), value: @dictionary.terms.label_of(term)?.value }
+}
+
+proof fn terms_show_the_entry(service: Service, stream: StreamId, entry: [Label]) {
+  spec terms = service.terms_of(stream)
+
+  require service.holds(u32(stream), entry)
+
+  claim every label in entry {
+    any term in terms { service.term_as_shown(term) == service.as_shown(label) }
+  }
+
+  claim every term in terms {
+    any label in entry { service.term_as_shown(term) == service.as_shown(label) }
+  }
+
+  prove every label in entry {
+    if service.dictionary.term_for(label) is some(term) {
+      service.term_as_shown(term) == service.as_shown(label)
+    }
+  } by {
+    dictionaries.term_tells_the_label(service.dictionary, label)
+  }
+
+  unfold is_set_for(service.dictionary, terms, entry)
+}
+
+// The labels come in order of name.
 pub fn Service.labels_of(self, stream: StreamId, bookmark: Bookmark) -> List<StreamLabel> {
+  proved require stream == @catch_all or @bookmark_of(u32(stream)) == bookmark
+  claim if stream == @catch_all {
+    result.is_empty()
+  } else {
+    every entry: List<Label> {
+      if @holds(u32(stream), entry) { @shows(result, entry) }
+    }
+  }
+
+  if stream == @catch_all { return [] }
+
+  spec terms = @terms_of(stream)
   var labels = List<StreamLabel>()
   labels.reserve(min(@dictionary.name_count(), 16))
-  @visit_terms(stream, bookmark, term => {
-    labels.push(StreamLabel {
-      name: @dictionary.name_of(term),
-      value: @dictionary.terms.value_of(term),
-    })
-  })
+  if @packed_code(stream, bookmark) is some(code) {
+    for done, name in @dictionary.packed_names {
+      invariant every label in labels {
+        any term in terms { @term_as_shown(term) == label }
+      }
 
+      invariant every term in terms {
+        if @dictionary.packed_names[..done].has(@dictionary.terms.name_id_of(term)) {
+          labels.has(@term_as_shown(term))
+        }
+      }
+
+      if term_in(@dictionary, code, name, proof_only(terms)) is some(term) {
+        labels.push(@label_of(term))
+      }
+    }
+  } else {
+    for done, term in @sets.terms_of(bookmark) {
+      invariant labels.size == done
+        and every at in 0..done { labels[at] == @term_as_shown(terms[at]) }
+
+      labels.push(@label_of(term))
+    }
+  }
+
+  proof shows_every_entry(self, stream, labels)
   labels
+}
+
+proof fn shows_every_entry(service: Service, stream: StreamId, shown: [StreamLabel]) {
+  spec terms = service.terms_of(stream)
+
+  require every label in shown {
+    any term in terms { service.term_as_shown(term) == label }
+  }
+
+  require every term in terms { shown.has(service.term_as_shown(term)) }
+
+  claim every entry: List<Label> {
+    if service.holds(u32(stream), entry) { service.shows(shown, entry) }
+  } by {
+    if service.holds(u32(stream), entry) { terms_show_the_entry(service, stream, entry) }
+  }
+}
+
+inline fn Service.label_of(self, term: Term) -> StreamLabel {
+  claim if @dictionary.terms.has(term) { result == @term_as_shown(term) }
+
+  StreamLabel { name: @dictionary.name_of(term), value: @dictionary.terms.value_of(term) }
 }
 
 // Makes a later `labels_of` quicker.
 pub fn Service.prefetch(self, bookmark: Bookmark) { @packed_sets.prefetch(bookmark) }
 
 pub fn Service.is_overflow(self, stream: StreamId, bookmark: Bookmark) -> Bool {
-  var is_overflow = stream == @catch_all
-  @visit_terms(stream, bookmark, term => { is_overflow |= @dictionary.terms.is_folded(term) })
-  is_overflow
+  proved require stream == @catch_all or @bookmark_of(u32(stream)) == bookmark
+  claim if stream == @catch_all {
+    result
+  } else {
+    every entry: List<Label> {
+      if @holds(u32(stream), entry) {
+        result == any label in entry { not @has_value(label) }
+      }
+    }
+  }
+
+  if stream == @catch_all { return true }
+  prove every entry: List<Label> {
+    if @holds(u32(stream), entry) {
+      (any label in entry { not @has_value(label) })
+        == any term in @terms_of(stream) { @term_as_shown(term).value is none }
+    }
+  } by {
+    if @holds(u32(stream), entry) { terms_show_the_entry(self, stream, entry) }
+  }
+
+  @has_folded_term(stream, bookmark)
 }
 
-// The terms come in order of name.
-inline fn Service.visit_terms(self, stream: StreamId, bookmark: Bookmark, visit: fn(Term)) {
-  if stream == @catch_all { return }
-  if @packed_sets.code_of(u32(stream), bookmark) is some(code) {
-    @dictionary.unpack(code, visit)
-  } else {
-    for term in @sets.terms_of(bookmark) { visit(term) }
+inline fn Service.has_folded_term(self, stream: StreamId, bookmark: Bookmark) -> Bool {
+  spec terms = @terms_of(stream)
+  proved require @bookmark_of(u32(stream)) == bookmark
+  claim result == any term in terms { @term_as_shown(term).value is none }
+
+  code = @packed_code(stream, bookmark)
+    else return @sets.terms_of(bookmark).any(term => @dictionary.terms.is_folded(term))
+
+  for done, name in @dictionary.packed_names {
+    invariant every term in terms {
+      if @dictionary.packed_names[..done].has(@dictionary.terms.name_id_of(term)) {
+        @term_as_shown(term).value is not none
+      }
+    }
+
+    if term_in(@dictionary, code, name, proof_only(terms)) is some(term)
+        and @dictionary.terms.is_folded(term) {
+      return true
+    }
   }
+
+  false
+}
+
+// Returns a stream's Code, or none if its set is stored as a list.
+inline fn Service.packed_code(self, stream: StreamId, bookmark: Bookmark) -> Code? {
+  spec terms = @terms_of(stream)
+  proved require @bookmark_of(u32(stream)) == bookmark
+  claim is_set(@dictionary, terms)
+  claim if result is some(code) {
+    code == code_of(@dictionary, terms) and code.is_packed() and every term in terms {
+      @dictionary.packed_names.has(@dictionary.terms.name_id_of(term))
+    }
+  } else {
+    @sets.contents.get(bookmark)?.terms == terms
+  }
+
+  proof if code_of(@dictionary, terms).is_packed() {
+    set_codes.names_are_packed(@dictionary, terms)
+  }
+
+  @packed_sets.code_of(u32(stream), bookmark)
+}
+
+// Returns the term that a packed set has for this name.
+inline fn term_in(
+  dictionary: Dictionary,
+  code: Code,
+  name: Id,
+  set: ProofOnly<List<Term>>,
+) -> Term? {
+  proved require is_set(dictionary, set) and code == code_of(dictionary, set) and code.is_packed()
+  claim if result is some(term) { set.has(term) }
+  claim every term in set {
+    if dictionary.terms.name_id_of(term) == name { result == term }
+  }
+
+  proof set_codes.field_tells_the_term(dictionary, set, name)
+  dictionary.term_in(code, name)
 }
 
 pub fn Service.value_count(self, label: Str) -> Size { @dictionary.value_count(label) }

@@ -113,6 +113,14 @@ pub fn Code.is_empty(self) -> Bool {
   (@low | @high) == 0
 }
 
+inline fn Code.overlaps(self, other: Code) -> Bool {
+  claim result == not @is_apart_from(other)
+
+  both = Code { low: @low & other.low, high: @high & other.high }
+  prove every bit in 0..bit_count { both.has(bit) == (@has(bit) and other.has(bit)) }
+  not both.is_empty()
+}
+
 pub spec fn Code.lowest_bit(self) -> Int {
   opaque
 
@@ -155,10 +163,14 @@ pub type Field {
   claim are_places_of(@places, @bits)
   claim every at, code in @codes { spells(code, at + 1, @places) }
 
-spec fn are_places_of(places: [Int], bits: Code) -> Bool {
-  (every j in 0..places.size {
+spec fn is_increasing(places: [Int]) -> Bool {
+  every j in 0..places.size {
     every i in 0..j { places[i] < places[j] }
-  })
+  }
+}
+
+spec fn are_places_of(places: [Int], bits: Code) -> Bool {
+  is_increasing(places)
     and (every place in places { bits.has(place) })
     and every bit in 0..bit_count {
       if bits.has(bit) { places.has(bit) }
@@ -269,6 +281,8 @@ pub fn Field.add(edit self, edit free_bits: Code, term: Term) -> Code {
     }
   }
 
+  claim old free_bits != Code {} or @bits == old @bits
+
   // A bit can only move from `free_bits` to the field.
   claim @bits.is_below(free_bits)
   claim every bit in 0..bit_count {
@@ -333,30 +347,137 @@ fn spell(number: Size, own_bits: Code, places: ProofOnly<List<Int>>) -> Code {
   code
 }
 
-pub inline fn Field.is_in(self, set: Code) -> Bool {
-  claim if result {
-    any bit in 0..bit_count { set.has(bit) and @bits.has(bit) }
-  }
+pub inline fn Field.is_in(self, set: Code) -> Bool { set.overlaps(@bits) }
 
-  spec both = Code { low: set.low & @bits.low, high: set.high & @bits.high }
-  prove both == Code {} or (set.has(both.lowest_bit()) and @bits.has(both.lowest_bit()))
-  ((set.low & @bits.low) | (set.high & @bits.high)) != 0
+// Whether this is the part of a set's Code that lies in these bits.
+pub spec fn Code.is_part(self, set: Code, bits: Code) -> Bool {
+  every bit in 0..bit_count { @has(bit) == (set.has(bit) and bits.has(bit)) }
 }
 
 // Returns the term that a stored set has for this name.
 pub inline fn Field.term_in(self, set: Code) -> Term? {
-  number = gather(set.low, @bits.low) | (gather(set.high, @bits.high) << @bits.low.count_ones())
+  claim if set.is_apart_from(@bits) { result is none }
+  claim every term: Term {
+    every code: Code {
+      if @has(term, code) and code.is_part(set, @bits) { result == term }
+    }
+  }
+
+  number = gather(set, @bits, @places)
+  prove every at, code in @codes {
+    if code.is_part(set, @bits) { number == at + 1 }
+  } by {
+    if code.is_part(set, @bits) { reads_back(self, set, number, code, at + 1) }
+  }
+
+  proof if set.is_apart_from(@bits) {
+    constants_have_bits()
+    reads_back(self, set, number, Code {}, 0)
+  }
+
   if number == 0 { none } else { @terms[number - 1] }
 }
 
-// Moves the bits of `word` that `mask` picks out together, to the low end.
-inline fn gather(word: u64, mask: u64) -> Int {
-  var number: u64 = 0, left = mask, place: u64 = 1
-  while left != 0 {
-    rest = left & (left - 1)
-    number |= if (word & (left ^ rest)) != 0 { place } else { 0 }
-    (left, place) = (rest, place <<% 1)
+spec fn is_gathered(number: u64, set: Code, places: [Int]) -> Bool {
+  every at in 0..64 {
+    has_bit(number, at) == (at < places.size and set.has(places[at]))
+  }
+}
+
+proof fn reads_back(field: Field, set: Code, number: u64, code: Code, spelled: Size) {
+  require is_gathered(number, set, field.places), code.is_part(set, field.bits)
+  require spells(code, spelled, field.places), spelled <= field.terms.size
+  claim number == spelled
+
+  no_digits_beyond(spelled, field.terms.size)
+  prove every at in 0..64 { has_bit(number, at) == has_bit(u64(spelled), at) } by {
+    prove has_bit(u64(spelled), at) == has_digit(spelled, at)
+    if at < field.places.size {
+      prove code.has(field.places[at]) == has_digit(spelled, at)
+        and field.bits.has(field.places[at])
+    }
   }
 
-  Int(number)
+  same_word(number, u64(spelled))
+}
+
+// Moves the bits of `set` that `mask` picks out together, to the low end.
+inline fn gather(set: Code, mask: Code, places: ProofOnly<List<Int>>) -> u64 {
+  proved require are_places_of(places, mask) and places.size < 64
+  claim is_gathered(result, set, places)
+
+  var gathered = Gathered {}
+  gathered.add(set.low, mask.low, proof_only(0), proof_only(set), places)
+  gathered.add(set.high, mask.high, proof_only(64), proof_only(set), places)
+  prove gathered.count == places.size by {
+    if gathered.count < places.size { prove mask.has(places[gathered.count]) }
+  }
+
+  gathered.number
+}
+
+type Gathered { number: u64 = 0, next_digit: u64 = 1, count: ProofOnly<Int> = proof_only(0) }
+
+spec fn Gathered.is_from(self, set: Code, places: [Int]) -> Bool {
+  0 <= @count <= places.size < 64
+    and is_gathered(@number, set, places[..@count])
+    and @next_digit == u64(1) <<% @count
+}
+
+// Adds the picked bits of one half of `set`, which starts at bit `base`.
+inline fn Gathered.add(
+  edit self,
+  word: u64,
+  mask: u64,
+  base: ProofOnly<Int>,
+  set: ProofOnly<Code>,
+  places: ProofOnly<List<Int>>,
+) {
+  proved require @is_from(set, places) and is_increasing(places)
+  proved require every i, place in places { (i < @count) == (place < base) }
+  proved require every bit in 0..64 {
+    has_bit(word, bit) == set.has(base + bit) and has_bit(mask, bit) == places.has(base + bit)
+  }
+
+  claim @is_from(set, places) and every i, place in places { (i < @count) == (place < base + 64) }
+
+  var left = mask
+  while left != 0 {
+    invariant @is_from(set, places)
+    invariant every i, place in places {
+      if i < @count { place < base + 64 } else { base <= place }
+    }
+
+    invariant every i, place in places {
+      if i >= @count and place < base + 64 { has_bit(left, place - base) }
+    }
+
+    invariant every bit in 0..64 {
+      if has_bit(left, bit) {
+        any i, place in places { i >= @count and place == base + bit }
+      }
+    }
+
+    proof finds_lowest_bit(left, word)
+    prove @count < places.size and places[@count] == base + left.trailing_zeros()
+    rest = left & (left - 1)
+    is_set = (word & (left ^ rest)) != 0
+    proof set_bit_if(@number, @count, is_set)
+    @number |= if is_set { @next_digit } else { 0 }
+    (left, @next_digit) = (rest, @next_digit <<% 1)
+    @count = proof_only(@count + 1)
+  }
+}
+
+proof fn finds_lowest_bit(mask: u64, word: u64) {
+  spec lowest = mask.trailing_zeros()
+  spec rest = mask & (mask - 1)
+
+  require mask != 0
+
+  claim has_bit(mask, lowest) and ((word & (mask ^ rest)) != 0) == has_bit(word, lowest) by bits
+  claim every bit in 0..64 { has_bit(rest, bit) == (has_bit(mask, bit) and bit > lowest) } by bits
+  claim every bit in 0..64 {
+    if has_bit(mask, bit) { lowest <= bit }
+  } by bits
 }

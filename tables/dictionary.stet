@@ -19,7 +19,7 @@ pub type Dictionary {
   names: List<Name> = [],
   name_index: Index = Index.new(),
   // The names whose fields have bits, in order of their text.
-  packed_names: List<Id> = [],
+  pub readonly packed_names: List<Id> = [],
   free_bits: Code = codes.field_bits,
 }
   claim every name in @names { name.value_count <= @max_values }
@@ -42,6 +42,10 @@ pub type Dictionary {
   }
   claim every j in 0..@packed_names.size {
     @packed_names[j] < @names.size and every i in 0..j { @packed_names[i] != @packed_names[j] }
+  }
+  claim every id, name in @names {
+    (any packed in @packed_names { packed == id })
+      or (@free_bits == Code {} and name.field.bits == Code {})
   }
   // The terms and their names agree, and no label has two terms.
   claim every term, record in @terms.contents {
@@ -134,6 +138,14 @@ pub spec fn Dictionary.extends(self, before: Dictionary) -> Bool {
     and every label: Label {
       if before.term_for(label) is some(term) { @term_for(label) == term }
     }
+}
+
+pub proof fn term_tells_the_label(dictionary: Dictionary, label: Label) {
+  claim if dictionary.term_for(label) is some(term) {
+    dictionary.terms.label_of(term) == if dictionary.has_value(label) { label } else { none }
+  }
+
+  if dictionary.term_for(label) is some(term) { prove dictionary.is_term_for(term, label) }
 }
 
 pub proof fn old_term_gains_nothing(before: Dictionary, now: Dictionary, label: Label) {
@@ -316,16 +328,37 @@ pub fn Dictionary.count_names(self, set: Code) -> Int {
   @packed_names.count(id => @names[id].field.is_in(set))
 }
 
-// Calls `visit` with each term of a stored set's Code, in order of name.
-pub inline fn Dictionary.unpack(self, set: Code, visit: fn(Term)) {
-  for id in @packed_names {
-    if @names[id].field.term_in(set) is some(term) { visit(term) }
+// Returns the term that a stored set's Code has for this name.
+pub inline fn Dictionary.term_in(self, set: Code, name_id: Id) -> Term? {
+  claim if set.is_apart_from(@bits_of(name_id)) { result is none }
+  claim every term, record in @terms.contents {
+    if record.name_id == name_id
+        and record.code != codes.unpacked
+        and record.code.is_part(set, @bits_of(name_id)) {
+      result == term
+    }
   }
+
+  @names[name_id].field.term_in(set)
+}
+
+pub proof fn name_is_packed(dictionary: Dictionary, term: Term) {
+  require dictionary.terms.has(term), dictionary.terms.code_of(term) != codes.unpacked
+  claim dictionary.packed_names.has(dictionary.terms.name_id_of(term))
+
+  code_tells_the_term(dictionary, term, term)
+  codes.constants_have_bits()
+  prove dictionary.bits_of(dictionary.terms.name_id_of(term))
+    .has(dictionary.terms.code_of(term).lowest_bit())
 }
 
 pub fn Dictionary.name_count(self) -> Size { @names.size }
 
-pub fn Dictionary.name_of(self, term: Term) -> Str { @names[@terms.name_id(term)].text }
+pub fn Dictionary.name_of(self, term: Term) -> Str {
+  claim if @terms.has(term) { result == @name_text(term) }
+
+  @names[@terms.name_id(term)].text
+}
 
 // How many values a label has taken.
 pub fn Dictionary.value_count(self, name: Str) -> Size {

@@ -35,6 +35,9 @@ pub type PackedSets {
       }
     }
   }
+  claim every method { @hasher == old @hasher }
+
+pub spec fn PackedSets.hash_of(self, code: Code) -> u32 { @hasher.hash_pair(code.low, code.high) }
 
 // Whether this Code was added with this number.
 pub spec fn PackedSets.has(self, code: Code, number: u32) -> Bool {
@@ -144,7 +147,7 @@ pub spec fn PackedSets.adds_to(self, before: PackedSets, code: Code, number: u32
 // Stores a set that isn't here yet. Returns its hash, with which `code_of` can find it again.
 pub fn PackedSets.add(edit self, code: Code, number: u32) -> u32 {
   require code.low != 0
-  claim @adds_to(old self, code, number)
+  claim @adds_to(old self, code, number) and result == @hash_of(code)
 
   if 100 * (@size + 1) > max_load_percent * bucket_size * @buckets.size { @grow() }
   @insert(code, number)
@@ -154,11 +157,30 @@ pub fn PackedSets.add(edit self, code: Code, number: u32) -> u32 {
 
 // Returns none if no set has this number.
 pub fn PackedSets.code_of(self, number: u32, hash: u32) -> Code? {
+  claim if result is some(code) { @has(code, number) }
+  claim if result is none {
+    every code: Code { @hash_of(code) != hash or not @has(code, number) }
+  }
+
   var at = @home(hash)
-  for _ in 0..@buckets.size {
+  spec home = at
+  for _step in 0..@buckets.size {
+    invariant at < @buckets.size
+      and (_step == @buckets.size or distance(home, at, @buckets.size) == _step)
+    invariant every passed in 0..@buckets.size {
+      every place in 0..bucket_size {
+        if distance(home, passed, @buckets.size) < _step {
+          number_in(@buckets[passed], place) != number
+        }
+      }
+    }
+
     for place in 0..bucket_size {
+      invariant every earlier in 0..place { number_in(@buckets[at], earlier) != number }
+
       low = low_at(@buckets[at], place)
       if low == 0 { return none }
+      prove @has_at(at, place, @code_at(at, place), number_in(@buckets[at], place))
       if number_at(@buckets[at], place) == number { return Code { low, high: @high_at(at, place) } }
     }
 

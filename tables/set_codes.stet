@@ -54,6 +54,7 @@ pub spec fn code_of(dictionary: Dictionary, terms: [Term]) -> Code {
   }
 
   claim result.low != 0
+  claim if result.is_packed() { terms.size <= codes.max_labels }
 
   code = sum_codes(dictionary, start_of(terms), terms)
   proof codes.low_bits_stay(start_of(terms), code)
@@ -241,6 +242,45 @@ pub proof fn field_is_the_terms(dictionary: Dictionary, set: [Term], term: Term)
   } by {
     if code_of(dictionary, set).has(bit) and bits.has(bit) {
       owner_is_there(dictionary, set, dictionary.terms.name_id_of(term), bit)
+    }
+  }
+}
+
+pub proof fn names_are_packed(dictionary: Dictionary, set: [Term]) {
+  require is_set(dictionary, set), code_of(dictionary, set).is_packed()
+  claim every term in set {
+    dictionary.packed_names.has(dictionary.terms.name_id_of(term))
+  } by {
+    bits_are_owned(dictionary, set, term)
+    dictionaries.name_is_packed(dictionary, term)
+  }
+}
+
+pub proof fn field_tells_the_term(dictionary: Dictionary, set: [Term], name: Int) {
+  spec code = code_of(dictionary, set)
+
+  require is_set(dictionary, set), code.is_packed()
+
+  claim every term in set {
+    if dictionary.terms.name_id_of(term) == name {
+      dictionary.terms.code_of(term) != unpacked
+        and dictionary.terms.code_of(term).is_part(code, dictionary.bits_of(name))
+    }
+  } by {
+    bits_are_owned(dictionary, set, term)
+    field_is_the_terms(dictionary, set, term)
+  }
+
+  claim code.is_apart_from(dictionary.bits_of(name))
+    or any term in set { dictionary.terms.name_id_of(term) == name }
+
+  prove every bit in 0..bit_count {
+    if code.has(bit) and dictionary.bits_of(name).has(bit) {
+      any term in set { dictionary.terms.name_id_of(term) == name }
+    }
+  } by {
+    if code.has(bit) and dictionary.bits_of(name).has(bit) {
+      owner_is_there(dictionary, set, name, bit)
     }
   }
 }
