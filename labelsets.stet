@@ -7,7 +7,7 @@ import ./service as services { Bookmark, Recognition, Service }
 import ./tables/codes { Code }
 import ./tables/counts { Counts }
 import ./tables/dictionary
-import ./tables/entries { same_labels }
+import ./tables/entries { has_conflict, same_labels }
 import ./tables/hash { Hasher }
 import ./tables/rows
 import ./tables/steady { Steady }
@@ -102,6 +102,40 @@ pub spec fn Registry.has_value(self, service: ServiceId, label: Label) -> Bool {
   @services.get(Int(service)) is some(own) and own.has_value(label)
 }
 
+// Whether a stream's labels are an entry's, without the values that are folded.
+pub spec fn Registry.shows(self, service: ServiceId, shown: [StreamLabel], entry: [Label]) -> Bool {
+  @services.get(Int(service)) is some(own) and own.shows(shown, entry)
+}
+
+// Whether this label has had a value folded.
+pub spec fn Registry.is_folding(self, service: ServiceId, label: Str) -> Bool {
+  @services.get(Int(service)) is some(own) and own.is_folding(label)
+}
+
+pub spec fn Registry.limits_of(self, service: ServiceId) -> Limits {
+  if @services.get(Int(service)) is some(own) { own.limits() } else { Limits {} }
+}
+
+pub proof fn overflows_for_a_reason(
+  registry: Registry,
+  service: ServiceId,
+  stream: StreamId,
+  entry: [Label],
+) {
+  require registry.is_home(service, stream, entry)
+  claim if stream == registry.catch_all(service) {
+    has_conflict(entry) or registry.streams_used(service) == registry.limits_of(service).streams
+  } else {
+    every label in entry {
+      registry.has_value(service, label) or registry.is_folding(service, label.name)
+    }
+  }
+
+  if stream != registry.catch_all(service) {
+    services.only_a_full_label_folds(registry.services[Int(service)], u32(stream), entry)
+  }
+}
+
 // Whether every entry that belonged in a stream of an earlier registry still does.
 pub spec fn Registry.keeps_homes(self, before: Registry) -> Bool {
   every service: ServiceId {
@@ -144,7 +178,7 @@ pub fn Registry.add_service(edit self, name: Str, limits: Limits = Limits {}) ->
   claim @stream_count() == (old self).stream_count() + Int(succeeds)
   claim every number in 0..@stream_count() { @counts.exact(number) == (old @counts).exact(number) }
 
-  claim if succeeds { @services[Int(result)].limits() == limits }
+  claim if succeeds { @limits_of(result) == limits }
   claim @keeps_homes(old self)
 
   if @service_ids.has(name) { fail :name_taken }
@@ -175,6 +209,7 @@ pub simd fn Registry.record(edit self, service: ServiceId, labels: [Label]) -> S
   claim @service_of(result) == service
     and @is_home(service, result, labels)
     and @keeps_homes(old self)
+  claim @limits_of(service) == (old self).limits_of(service)
 
   // No other service's tables or allowance change.
   claim @services.size == old @services.size
@@ -298,11 +333,7 @@ pub fn Registry.labels_of(self, stream: StreamId) -> List<StreamLabel> {
   claim every id: ServiceId {
     every entry: List<Label> {
       if @is_home(id, stream, entry) {
-        if stream == @catch_all(id) {
-          result.is_empty()
-        } else {
-          @services[Int(id)].shows(result, entry)
-        }
+        if stream == @catch_all(id) { result.is_empty() } else { @shows(id, result, entry) }
       }
     }
   }
@@ -318,6 +349,10 @@ pub fn Registry.labels_of(self, stream: StreamId) -> List<StreamLabel> {
 
 // How many values a label has taken in a service. Those that were folded aren't counted.
 pub fn Registry.value_count(self, service: ServiceId, label: Str) -> Size {
+  claim result == @services[Int(service)].values_taken(label)
+  claim result <= @limits_of(service).values_per_label
+  claim if @is_folding(service, label) { result == @limits_of(service).values_per_label }
+
   @services[Int(service)].value_count(label)
 }
 

@@ -1,8 +1,8 @@
 // The rules about several calls, each as a function that makes them. This file is only here for its
 // proofs, and the package's users can't import it.
 
-import ./labelsets { Label, Limits, Registry, ServiceId, StreamId }
-import ./tables/entries { same_labels }
+import ./labelsets { Label, Limits, Registry, ServiceId, StreamLabel }
+import ./tables/entries { has_conflict, same_labels }
 
 // Everything that can change a registry.
 pub type Call = add_service(Text, Limits) | record(ServiceId, List<Label>) | take_alerts
@@ -39,4 +39,60 @@ pub fn number_is_kept(
   prove registry.is_home(service, first, labels)
   proof labelsets.has_one_home(registry, service, first, labels, second, reordered)
   first == second
+}
+
+// Rules 2 and 4: a stream has the entries of one service, and unless it's an overflow stream, they
+// all have the same labels. Those are the ones that `labels_of` gives.
+pub fn streams_stay_apart(
+  edit registry: Registry,
+  service: ServiceId,
+  labels: [Label],
+  between: [Call],
+  other_service: ServiceId,
+  others: [Label],
+) -> ProofOnly<Bool> {
+  claim result
+
+  stream = registry.record(service, labels)
+  make_calls(edit registry, between)
+  if registry.record(other_service, others) != stream { return proof_only(true) }
+
+  prove registry.is_home(service, stream, labels)
+  if registry.is_overflow(stream) { return proof_only(service == other_service) }
+
+  shown = registry.labels_of(stream)
+  prove registry.shows(service, shown, labels) and registry.shows(other_service, shown, others)
+  proof_only(
+    service == other_service and same_labels(labels, others) and are_exactly(shown, labels)
+  )
+}
+
+spec fn are_exactly(shown: [StreamLabel], labels: [Label]) -> Bool {
+  (every label in labels {
+    shown.has(StreamLabel { name: label.name, value: label.value })
+  })
+    and every label in shown {
+      label.value is some(value) and labels.has(Label { name: label.name, value })
+    }
+}
+
+// A registry that sent everything to overflow would keep the rules above. This says that an entry
+// only goes there if it gives a label two values, or its service or one of its labels is full.
+pub fn overflow_has_a_reason(
+  edit registry: Registry,
+  service: ServiceId,
+  labels: [Label],
+) -> ProofOnly<Bool> {
+  claim result
+
+  stream = registry.record(service, labels)
+  spec limits = registry.limits_of(service)
+  proof labelsets.overflows_for_a_reason(registry, service, stream, labels)
+  if not registry.is_overflow(stream) { return proof_only(true) }
+  if stream == registry.catch_all(service) {
+    return proof_only(has_conflict(labels) or registry.streams_used(service) == limits.streams)
+  }
+
+  counts = labels.map(label => registry.value_count(service, label.name))
+  proof_only(counts.has(limits.values_per_label))
 }

@@ -1106,6 +1106,24 @@ inline fn term_in(
   dictionary.term_in(code, name)
 }
 
-pub fn Service.value_count(self, label: Str) -> Size { @dictionary.value_count(label) }
+pub spec fn Service.values_taken(self, label: Str) -> Int { @dictionary.values_taken(label) }
+
+// Whether this label has had a value folded.
+pub spec fn Service.is_folding(self, label: Str) -> Bool { @dictionary.is_folding(label) }
+
+pub proof fn only_a_full_label_folds(service: Service, number: u32, entry: [Label]) {
+  require service.holds(number, entry)
+  claim every label in entry { service.has_value(label) or service.is_folding(label.name) } by {
+    dictionaries.term_tells_the_label(service.dictionary, label)
+    prove service.dictionary.term_for(label) is not none
+  }
+}
+
+pub fn Service.value_count(self, label: Str) -> Size {
+  claim result == @values_taken(label) and result <= @limits().values_per_label
+  claim if @is_folding(label) { result == @limits().values_per_label }
+
+  @dictionary.value_count(label)
+}
 
 pub fn Service.label_usage(self) -> List<LabelUsage> { @dictionary.usage() }

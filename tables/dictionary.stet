@@ -102,6 +102,41 @@ pub spec fn Dictionary.has_value(self, label: Label) -> Bool {
   any term: Term { @terms.label_of(term) == label }
 }
 
+// How many different values a name has taken.
+pub spec fn Dictionary.values_taken(self, name: Str) -> Int {
+  opaque
+  @terms.contents.entry_list().count(entry => entry.value.label?.name == name)
+}
+
+// Whether a name has a folded term.
+pub spec fn Dictionary.is_folding(self, name: Str) -> Bool {
+  opaque
+  any term, record in @terms.contents { record.label is none and @name_text(term) == name }
+}
+
+proof fn counts_are_right(dictionary: Dictionary, name: Str) {
+  claim every known in dictionary.names {
+    if known.text == name { known.value_count == dictionary.values_taken(name) }
+  }
+
+  claim (any known in dictionary.names { known.text == name }) or dictionary.values_taken(name) == 0
+
+  entries = dictionary.terms.contents.entry_list()
+  prove every id, known in dictionary.names {
+    if known.text == name {
+      count_values(dictionary.terms.contents, id) == dictionary.values_taken(name)
+    }
+  } by {
+    if known.text == name {
+      count_same(
+        entries,
+        entry => entry.value.name_id == id and entry.value.label is not none,
+        entry => entry.value.label?.name == name,
+      )
+    }
+  }
+}
+
 pub spec fn Dictionary.name_text(self, term: Term) -> Str {
   if @names.get(@terms.name_id_of(term)) is some(name) { name.text } else { "" }
 }
@@ -362,8 +397,10 @@ pub fn Dictionary.name_of(self, term: Term) -> Str {
 
 // How many values a label has taken.
 pub fn Dictionary.value_count(self, name: Str) -> Size {
-  claim result <= @max_values
+  claim result == @values_taken(name) and result <= @max_values
+  claim if @is_folding(name) { result == @max_values }
 
+  proof counts_are_right(self, name)
   if @find_name(name) is some(id) { @names[id].value_count } else { 0 }
 }
 
