@@ -37,3 +37,12 @@ Alert is Shown {
 
 // Names come from log entries, so they mustn't be able to add a line to an alert.
 fn quoted(name: Str) -> Text { "\"{codec.escape_bytes(name)}\"" }
+
+// How many of these alerts say that this label of this service is being folded.
+pub spec fn count_folding(alerts: [Alert], service: Str, label: Str) -> Int {
+  alerts.count(
+    alert => alert.service == service
+      and alert.problem is :too_many_values(name, _)
+      and name == label
+  )
+}

@@ -112,6 +112,13 @@ pub spec fn Registry.is_folding(self, service: ServiceId, label: Str) -> Bool {
   @services.get(Int(service)) is some(own) and own.is_folding(label)
 }
 
+// Whether the waiting alerts name each of a service's folding labels once, and no other.
+pub spec fn Registry.has_reported(self, service: ServiceId) -> Bool {
+  @services.get(Int(service)) is some(own) and every label: Str {
+    alerts.count_folding(@alerts, own.name, label) == Int(own.is_folding(label))
+  }
+}
+
 pub spec fn Registry.limits_of(self, service: ServiceId) -> Limits {
   if @services.get(Int(service)) is some(own) { own.limits() } else { Limits {} }
 }
@@ -178,8 +185,17 @@ pub fn Registry.add_service(edit self, name: Str, limits: Limits = Limits {}) ->
   claim @stream_count() == (old self).stream_count() + Int(succeeds)
   claim every number in 0..@stream_count() { @counts.exact(number) == (old @counts).exact(number) }
 
-  claim if succeeds { @limits_of(result) == limits }
+  claim if succeeds {
+    @limits_of(result) == limits and @service_name(result) == name and @streams_used(result) == 0
+  }
+
+  claim if succeeds {
+    every label: Str { not @is_folding(result, label) }
+  }
+
   claim @keeps_homes(old self)
+    and (old @services).is_prefix_of(@services)
+    and @alerts == old @alerts
 
   if @service_ids.has(name) { fail :name_taken }
   promised = @promised_streams + limits.streams + 1
@@ -210,6 +226,10 @@ pub simd fn Registry.record(edit self, service: ServiceId, labels: [Label]) -> S
     and @is_home(service, result, labels)
     and @keeps_homes(old self)
   claim @limits_of(service) == (old self).limits_of(service)
+
+  // A label gets one alert when it begins to fold, and none at any other time.
+  claim @services[Int(service)].reports_folding((old @services)[Int(service)], @alerts, old @alerts)
+  claim @service_name(service) == (old self).service_name(service)
 
   // No other service's tables or allowance change.
   claim @services.size == old @services.size
@@ -271,6 +291,7 @@ fn Registry.admit(edit self, service: ServiceId, labels: [Label], code: Code?) -
     and @changes_only(service, old self)
   claim @stream_count() >= (old self).stream_count()
   claim every number in 0..@stream_count() { @counts.exact(number) == (old @counts).exact(number) }
+  claim @services[Int(service)].reports_folding((old @services)[Int(service)], @alerts, old @alerts)
   claim @is_home(service, result, labels)
     and @services[Int(service)].follows((old @services)[Int(service)])
 

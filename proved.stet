@@ -1,6 +1,7 @@
 // The rules about several calls, each as a function that makes them. This file is only here for its
 // proofs, and the package's users can't import it.
 
+import ./alerts { count_folding }
 import ./labelsets { Label, Limits, Registry, ServiceId, StreamLabel }
 import ./tables/entries { has_conflict, same_labels }
 
@@ -95,4 +96,32 @@ pub fn overflow_has_a_reason(
 
   counts = labels.map(label => registry.value_count(service, label.name))
   proof_only(counts.has(limits.values_per_label))
+}
+
+// Rule 6: however many entries came before, a label that a stream shows as folded has been named in
+// exactly one alert.
+pub fn folding_is_reported_once(
+  seed: u64,
+  limits: Limits,
+  earlier: [List<Label>],
+  labels: [Label],
+) -> ProofOnly<Bool> {
+  claim if succeeds { result }
+
+  var registry = Registry.new(seed)
+  shop = registry.add_service("shop", limits)
+  for entry in earlier {
+    invariant registry.has_reported(shop)
+    invariant Int(shop) < registry.service_count() and registry.service_name(shop) == "shop"
+
+    _ = registry.record(shop, entry)
+  }
+
+  stream = registry.record(shop, labels)
+  proof labelsets.overflows_for_a_reason(registry, shop, stream, labels)
+  folded =
+    registry.labels_of(stream).filter(label => label.value is none).map(label => Text(label.name))
+  prove every name in folded { registry.is_folding(shop, name) }
+  raised = registry.take_alerts()
+  proof_only(every name in folded { count_folding(raised, "shop", name) == 1 })
 }

@@ -1,7 +1,7 @@
 // One service's tables. Services share nothing but the run of stream numbers.
 
 import masks
-import ./alerts { Alert, Problem }
+import ./alerts { Alert, Problem, count_folding }
 import ./tables/codes { Code, bit_count, constants_have_bits, same_bits_are_equal }
 import ./tables/dictionary as dictionaries { Dictionary, LabelUsage, names_have_one_id }
 import ./tables/entries {
@@ -61,7 +61,7 @@ pub type Service {
 }
   claim @stream_count <= @max_streams
   claim every method {
-    @limits() == (old self).limits() and @catch_all == old @catch_all
+    @limits() == (old self).limits() and @catch_all == old @catch_all and @name == old @name
   }
   // The tables hold those streams, and no others.
   claim every _, stream in @streams { is_set(@dictionary, stream.terms) }
@@ -129,7 +129,8 @@ pub spec fn Service.keeps_homes(self, before: Service) -> Bool {
 
 // Whether this can be what an earlier one has become. It only grows while it has room.
 pub spec fn Service.follows(self, before: Service) -> Bool {
-  @catch_all == before.catch_all
+  @name == before.name
+    and @catch_all == before.catch_all
     and @limits() == before.limits()
     and (@stores_the_same(before)
       or (before.stream_count < before.max_streams and @extends(before)))
@@ -223,6 +224,7 @@ pub spec fn Service.limits(self) -> Limits {
 
 pub fn Service.new(name: Str, limits: Limits, catch_all: StreamId, hasher: Hasher) -> Service {
   claim result.limits() == limits and result.stream_count == 0 and result.catch_all == catch_all
+  claim result.name == name and every label: Str { not result.is_folding(label) }
   claim every number: u32 { not result.has(number) }
 
   dictionary = Dictionary.new(hasher, limits.values_per_label)
@@ -662,6 +664,7 @@ pub fn Service.admit(
   claim (result is none) == (old @stream_count == @max_streams or has_conflict(labels))
   claim @stream_count == old @stream_count + Int(result is not none)
   claim @extends(old self)
+  claim @reports_folding(old self, alerts, old alerts)
   claim if result is not none { @bookmark_of(u32(number)) == result }
   claim if result is none { @stores_the_same(old self) } else { @holds(u32(number), labels) }
   claim every other: u32 {
@@ -710,6 +713,8 @@ pub fn Service.admit(
 
 // The entry that found the service full may be innocent, so this looks at what filled it.
 fn Service.full_alert(self) -> Alert {
+  claim result.problem is :too_many_streams(_, _, _)
+
   usage = @label_usage()
   problem = Problem.too_many_streams(usage.first()?.name, @max_streams, usage.size)
   Alert { service: @name, problem }
@@ -826,6 +831,7 @@ fn set_code(dictionary: Dictionary, terms: [Term]) -> Code {
 fn Service.intern_all(edit self, labels: [Label], edit alerts: List<Alert>) -> List<Term> {
   proved require labels.all_distinct(label => label.name)
   claim is_set(@dictionary, result) and is_set_for(@dictionary, result, labels)
+  claim @reports_folding(old self, alerts, old alerts)
   claim @dictionary.extends(old @dictionary)
     and identical(@streams, old @streams)
     and @stream_count == old @stream_count
@@ -836,7 +842,10 @@ fn Service.intern_all(edit self, labels: [Label], edit alerts: List<Alert>) -> L
     invariant @dictionary.extends(old @dictionary)
       and identical(@streams, old @streams)
       and @stream_count == old @stream_count
-    invariant @limits() == (old self).limits() and @catch_all == old @catch_all
+    invariant @limits() == (old self).limits()
+      and @catch_all == old @catch_all
+      and @name == old @name
+    invariant @reports_folding(old self, alerts, old alerts)
     invariant terms.size == done
       and every at in 0..done { @dictionary.term_for(labels[at]) == terms[at] }
 
@@ -850,6 +859,7 @@ fn Service.intern_all(edit self, labels: [Label], edit alerts: List<Alert>) -> L
 
 fn Service.intern(edit self, label: Label, edit alerts: List<Alert>) -> Term {
   claim @dictionary.term_for(label) == result
+  claim @reports_folding(old self, alerts, old alerts)
   claim @dictionary.extends(old @dictionary)
     and identical(@streams, old @streams)
     and @stream_count == old @stream_count
@@ -1107,6 +1117,22 @@ inline fn term_in(
 }
 
 pub spec fn Service.values_taken(self, label: Str) -> Int { @dictionary.values_taken(label) }
+
+// Whether there's one more alert for each label that has begun to fold, and no more for any other.
+pub spec fn Service.reports_folding(
+  self,
+  before: Service,
+  alerts: [Alert],
+  earlier: [Alert],
+) -> Bool {
+  earlier.is_prefix_of(alerts) and every label: Str {
+    count_folding(alerts, @name, label)
+        == count_folding(earlier, @name, label)
+          + Int(@is_folding(label))
+          - Int(before.is_folding(label))
+      and (@is_folding(label) or not before.is_folding(label))
+  }
+}
 
 // Whether this label has had a value folded.
 pub spec fn Service.is_folding(self, label: Str) -> Bool { @dictionary.is_folding(label) }

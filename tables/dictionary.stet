@@ -114,6 +114,13 @@ pub spec fn Dictionary.is_folding(self, name: Str) -> Bool {
   any term, record in @terms.contents { record.label is none and @name_text(term) == name }
 }
 
+// Whether the names that are folding are an earlier one's, along with this one if it's given.
+pub spec fn Dictionary.starts_folding(self, before: Dictionary, added: Str?) -> Bool {
+  every name: Str {
+    @is_folding(name) == (before.is_folding(name) or added == name)
+  }
+}
+
 proof fn counts_are_right(dictionary: Dictionary, name: Str) {
   claim every known in dictionary.names {
     if known.text == name { known.value_count == dictionary.values_taken(name) }
@@ -236,6 +243,8 @@ pub inline fn Dictionary.find_near(self, label: Label) -> Term? {
 pub fn Dictionary.add(edit self, label: Label) -> Term {
   proved require @term_for(label) is none
   claim @term_for(label) == result and @extends(old self) and @max_values == old @max_values
+  claim not (old self).is_folding(label.name)
+    and @starts_folding(old self, if @terms.label_of(result) is none { label.name } else { none })
 
   prove not @has_value(label)
   id = @intern_name(label.name)
@@ -293,6 +302,11 @@ proof fn one_more_term(before: Dictionary, now: Dictionary, added: Term, label: 
 
   require now.terms.label_of(added) is none or now.terms.label_of(added) == label
   claim now.term_for(label) == added and now.extends(before)
+  claim not before.is_folding(label.name)
+    and now.starts_folding(
+      before,
+      if now.terms.label_of(added) is none { label.name } else { none },
+    )
 
   prove not before.has_value(label)
   prove every other: Label {
@@ -300,6 +314,10 @@ proof fn one_more_term(before: Dictionary, now: Dictionary, added: Term, label: 
   }
 
   prove now.is_term_for(added, label)
+  prove every term, _ in before.terms.contents {
+    not before.is_term_for(term, label) and now.name_text(term) == before.name_text(term)
+  }
+
   prove every other: Label {
     if before.term_for(other) is some(term) { now.term_for(other) == term }
   } by {
