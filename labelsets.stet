@@ -97,6 +97,11 @@ pub spec fn Registry.is_home(self, service: ServiceId, stream: StreamId, labels:
   @services.get(Int(service)) is some(own) and own.is_home(stream, labels)
 }
 
+// Whether these labels have a stream, other than the catch-all.
+pub spec fn Registry.has_stream_for(self, service: ServiceId, labels: [Label]) -> Bool {
+  @services.get(Int(service)) is some(own) and not own.lacks(labels)
+}
+
 // Whether this value is one of those that its label has taken, so that it's never folded.
 pub spec fn Registry.has_value(self, service: ServiceId, label: Label) -> Bool {
   @services.get(Int(service)) is some(own) and own.has_value(label)
@@ -230,6 +235,9 @@ pub simd fn Registry.record(edit self, service: ServiceId, labels: [Label]) -> S
   // A label gets one alert when it begins to fold, and none at any other time.
   claim @services[Int(service)].reports_folding((old @services)[Int(service)], @alerts, old @alerts)
   claim @service_name(service) == (old self).service_name(service)
+
+  // An entry that already has a stream never gets as far as the code that makes one.
+  claim if (old self).has_stream_for(service, labels) { Registry.admit never called }
 
   // No other service's tables or allowance change.
   claim @services.size == old @services.size
