@@ -2,6 +2,8 @@
 
 pub module
 
+part proofs/labelsets
+
 import ./alerts
 import ./service as services { Bookmark, Recognition, Service }
 import ./tables/codes { Code }
@@ -93,85 +95,59 @@ pub type Registry {
     or (@services.get(Int(@batch_service)) is some(service) and service.agrees_with(@steady.value))
 
 // Whether an entry with these labels belongs in this stream, and needs no new one.
-pub spec fn Registry.is_home(self, service: ServiceId, stream: StreamId, labels: [Label]) -> Bool {
+internal spec fn Registry.is_home(
+  self,
+  service: ServiceId,
+  stream: StreamId,
+  labels: [Label],
+) -> Bool {
   @services.get(Int(service)) is some(own) and own.is_home(stream, labels)
 }
 
 // Whether these labels have a stream, other than the catch-all.
-pub spec fn Registry.has_stream_for(self, service: ServiceId, labels: [Label]) -> Bool {
+internal spec fn Registry.has_stream_for(self, service: ServiceId, labels: [Label]) -> Bool {
   @services.get(Int(service)) is some(own) and not own.lacks(labels)
 }
 
 // Whether this value is one of those that its label has taken, so that it's never folded.
-pub spec fn Registry.has_value(self, service: ServiceId, label: Label) -> Bool {
+internal spec fn Registry.has_value(self, service: ServiceId, label: Label) -> Bool {
   @services.get(Int(service)) is some(own) and own.has_value(label)
 }
 
 // Whether a stream's labels are an entry's, without the values that are folded.
-pub spec fn Registry.shows(self, service: ServiceId, shown: [StreamLabel], entry: [Label]) -> Bool {
+internal spec fn Registry.shows(
+  self,
+  service: ServiceId,
+  shown: [StreamLabel],
+  entry: [Label],
+) -> Bool {
   @services.get(Int(service)) is some(own) and own.shows(shown, entry)
 }
 
 // Whether this label has had a value folded.
-pub spec fn Registry.is_folding(self, service: ServiceId, label: Str) -> Bool {
+internal spec fn Registry.is_folding(self, service: ServiceId, label: Str) -> Bool {
   @services.get(Int(service)) is some(own) and own.is_folding(label)
 }
 
 // Whether the waiting alerts name each of a service's folding labels once, and no other.
-pub spec fn Registry.has_reported(self, service: ServiceId) -> Bool {
+internal spec fn Registry.has_reported(self, service: ServiceId) -> Bool {
   @services.get(Int(service)) is some(own) and every label: Str {
     alerts.count_folding(@alerts, own.name, label) == Int(own.is_folding(label))
   }
 }
 
-pub spec fn Registry.limits_of(self, service: ServiceId) -> Limits {
+internal spec fn Registry.limits_of(self, service: ServiceId) -> Limits {
   if @services.get(Int(service)) is some(own) { own.limits() } else { Limits {} }
 }
 
-pub proof fn overflows_for_a_reason(
-  registry: Registry,
-  service: ServiceId,
-  stream: StreamId,
-  entry: [Label],
-) {
-  require registry.is_home(service, stream, entry)
-  claim if stream == registry.catch_all(service) {
-    has_conflict(entry) or registry.streams_used(service) == registry.limits_of(service).streams
-  } else {
-    every label in entry {
-      registry.has_value(service, label) or registry.is_folding(service, label.name)
-    }
-  }
-
-  if stream != registry.catch_all(service) {
-    services.only_a_full_label_folds(registry.services[Int(service)], u32(stream), entry)
-  }
-}
-
 // Whether every entry that belonged in a stream of an earlier registry still does.
-pub spec fn Registry.keeps_homes(self, before: Registry) -> Bool {
+internal spec fn Registry.keeps_homes(self, before: Registry) -> Bool {
   every service: ServiceId {
     every stream: StreamId {
       every labels: List<Label> {
         if before.is_home(service, stream, labels) { @is_home(service, stream, labels) }
       }
     }
-  }
-}
-
-pub proof fn has_one_home(
-  registry: Registry,
-  service: ServiceId,
-  first: StreamId,
-  a: [Label],
-  second: StreamId,
-  b: [Label],
-) {
-  require registry.is_home(service, first, a)
-  claim if same_labels(a, b) { registry.is_home(service, second, b) == (first == second) }
-
-  if same_labels(a, b) {
-    services.has_one_home(registry.services[Int(service)], first, a, second, b)
   }
 }
 
@@ -257,12 +233,6 @@ pub simd fn Registry.record(edit self, service: ServiceId, labels: [Label]) -> S
 
   @counts.add_entry(u32(stream))
   stream
-}
-
-spec fn Registry.changes_only(self, service: ServiceId, before: Registry) -> Bool {
-  Int(service) < @services.size
-    and @services.size == before.services.size
-    and every id, other in @services { id == Int(service) or identical(other, before.services[id]) }
 }
 
 inline fn Registry.recognize(edit self, service: ServiceId, labels: [Label]) -> Recognition {

@@ -5,6 +5,8 @@
 // the set's hash. A stored set is the one that was picked if it has the right size and each of its
 // terms is its name's fresh pick.
 
+part proofs/sets
+
 import ./hash { Hasher }
 import ./index { Id, Index }
 import ./members { are_reordered, has_no_repeats, same_members }
@@ -52,17 +54,6 @@ spec fn sum_of(hasher: Hasher, terms: [Term]) -> u64 {
 }
 
 spec fn hash_of(hasher: Hasher, terms: [Term]) -> u32 { hasher.finish(sum_of(hasher, terms)) }
-
-proof fn sums_one_more(hasher: Hasher, terms: [Term], term: Term) {
-  claim sum_of(hasher, terms + [term]) == sum_of(hasher, terms) +% hasher.scramble(u64(term))
-}
-
-proof fn sums_in_any_order(hasher: Hasher, a: [Term], b: [Term]) {
-  require has_no_repeats(a), has_no_repeats(b), same_members(a, b)
-  claim sum_of(hasher, a) == sum_of(hasher, b)
-
-  are_reordered(a, b)
-}
 
 // Only the latest search that was begun can be used.
 pub type Search {

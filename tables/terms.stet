@@ -3,6 +3,8 @@
 // Each term is one record in a buffer of bytes, with its text beside its header, so checking a term
 // usually reads a single cache line.
 
+part proofs/terms
+
 import ./codes { Code }
 import ./hash { Hasher }
 import ./index { Id, Index }
@@ -118,12 +120,6 @@ spec fn is_written(records: [u8], term: Int, record: Record) -> Bool {
     } else {
       records[term + name_size_at] == folded_mark
     }
-}
-
-proof fn stays_written(before: [u8], now: [u8], term: Int, record: Record) {
-  require is_written(before, term, record), before.size <= now.size
-  require every at in 0..before.size - reach { now[at] == before[at] }
-  claim is_written(now, term, record)
 }
 
 // Finds the label's term, if it has one.
@@ -325,26 +321,6 @@ fn place(edit slots: [u32], term: u32, hash: u64) {
 spec fn is_placed(before: [u32], now: [u32], term: u32, hash: u64) -> Bool {
   any at, slot in before {
     slot == vacant and reaches(before, hash, at) and now == before.with_item_at(at, term)
-  }
-}
-
-proof fn still_reaches_all(
-  before: [u32],
-  now: [u32],
-  term: u32,
-  label: Label,
-  contents: SpecMap<Term, Record>,
-  hasher: RowHasher,
-) {
-  require is_short(label), contents.get(term) is some(record) and record.label == label
-  require can_reach_all(before, contents, hasher),
-    is_placed(before, now, term, row_hash(hasher, label))
-  claim can_reach_all(now, contents, hasher)
-
-  prove every hash: u64 {
-    every at in 0..before.size {
-      if reaches(before, hash, at) { reaches(now, hash, at) }
-    }
   }
 }
 

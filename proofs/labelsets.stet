@@ -1,0 +1,43 @@
+part of labelsets
+
+internal proof fn overflows_for_a_reason(
+  registry: Registry,
+  service: ServiceId,
+  stream: StreamId,
+  entry: [Label],
+) {
+  require registry.is_home(service, stream, entry)
+  claim if stream == registry.catch_all(service) {
+    has_conflict(entry) or registry.streams_used(service) == registry.limits_of(service).streams
+  } else {
+    every label in entry {
+      registry.has_value(service, label) or registry.is_folding(service, label.name)
+    }
+  }
+
+  if stream != registry.catch_all(service) {
+    services.only_a_full_label_folds(registry.services[Int(service)], u32(stream), entry)
+  }
+}
+
+internal proof fn has_one_home(
+  registry: Registry,
+  service: ServiceId,
+  first: StreamId,
+  a: [Label],
+  second: StreamId,
+  b: [Label],
+) {
+  require registry.is_home(service, first, a)
+  claim if same_labels(a, b) { registry.is_home(service, second, b) == (first == second) }
+
+  if same_labels(a, b) {
+    services.has_one_home(registry.services[Int(service)], first, a, second, b)
+  }
+}
+
+spec fn Registry.changes_only(self, service: ServiceId, before: Registry) -> Bool {
+  Int(service) < @services.size
+    and @services.size == before.services.size
+    and every id, other in @services { id == Int(service) or identical(other, before.services[id]) }
+}

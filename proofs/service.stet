@@ -1,0 +1,397 @@
+part of service
+
+spec fn is_same_set(a: [Term], b: [Term]) -> Bool {
+  opaque
+  same_members(a, b)
+}
+
+pub proof fn homes_are_kept(before: Service, now: Service) {
+  require now.follows(before)
+  claim now.keeps_homes(before)
+
+  prove every stream: StreamId {
+    every labels: List<Label> {
+      if before.is_home(stream, labels) { now.is_home(stream, labels) }
+    }
+  } by {
+    if not now.stores_the_same(before) {
+      if before.streams.get(u32(stream)) is some(own) and before.holds(u32(stream), labels) {
+        set_never_changes(before.dictionary, now.dictionary, own.terms, labels)
+      }
+
+      prove if has_conflict(labels) { now.lacks(labels) }
+    }
+  }
+}
+
+// Two entries with the same labels can't have different homes.
+pub proof fn has_one_home(
+  service: Service,
+  first: StreamId,
+  a: [Label],
+  second: StreamId,
+  b: [Label],
+) {
+  require same_labels(a, b), service.is_home(first, a)
+  claim service.is_home(second, b) == (first == second)
+
+  same_labels_have_one_set(service.dictionary, [], a, b)
+  prove every _, stream in service.streams {
+    is_set_for(service.dictionary, stream.terms, a)
+      == is_set_for(service.dictionary, stream.terms, b)
+  } by {
+    same_labels_have_one_set(service.dictionary, stream.terms, a, b)
+  }
+
+  if service.streams.get(u32(first)) is some(one)
+      and service.streams.get(u32(second)) is some(other)
+      and service.holds(u32(first), a)
+      and service.holds(u32(second), a) {
+    one_entry_has_one_set(service, one.terms, other.terms, a)
+  }
+}
+
+proof fn one_entry_has_one_set(service: Service, a: [Term], b: [Term], labels: [Label]) {
+  require is_set_for(service.dictionary, a, labels), is_set_for(service.dictionary, b, labels)
+  claim is_same_set(a, b)
+
+  is_set_of_its_terms(service.dictionary, a, labels)
+  is_set_of_its_terms(service.dictionary, b, labels)
+}
+
+proof fn packed_lookup_is_exact(service: Service, labels: [Label], code: Code) {
+  spec dictionary = service.dictionary
+  spec terms = terms_for(dictionary, labels)
+
+  require knows_all(dictionary, labels), code == code_of(dictionary, terms)
+
+  claim every number: u32 {
+    if service.packed_sets.has(code, number) { service.holds(number, labels) }
+  }
+
+  claim if code.is_packed() and dictionary.names_in(code).size == labels.size {
+    service.have_code(labels, code)
+      and (service.lacks(labels) or any number: u32 { service.packed_sets.has(code, number) })
+  }
+
+  is_set_of_its_terms(dictionary, terms, labels)
+  prove every number, stream in service.streams {
+    if service.packed_sets.has(code, number) { is_set_for(dictionary, stream.terms, labels) }
+  } by {
+    if service.packed_sets.has(code, number) {
+      code_is_exact(dictionary, stream.terms, terms)
+      a_set_has_no_conflict(dictionary, labels)
+      is_set_of_its_terms(dictionary, stream.terms, labels)
+    }
+  }
+
+  if code.is_packed() and dictionary.names_in(code).size == labels.size {
+    count_shows_a_set(dictionary, terms)
+    prove every number, stream in service.streams {
+      if is_set_for(dictionary, stream.terms, labels) { service.packed_sets.has(code, number) }
+    } by {
+      is_set_of_its_terms(dictionary, stream.terms, labels)
+      if is_set_for(dictionary, stream.terms, labels) {
+        order_is_ignored(dictionary, stream.terms, terms)
+      }
+    }
+  }
+}
+
+// Whether `code` is `start` together with the Codes of the labels at these positions.
+spec fn Service.is_sum(
+  self,
+  code: Code,
+  start: Code,
+  positions: Positions,
+  labels: [Label],
+) -> Bool {
+  opaque
+  (every at in 0..steady_labels.max_labels {
+    if has_position(positions, at) {
+      at < labels.size and @dictionary.term_for(labels[at]) is not none
+    }
+  })
+    and every bit in 0..bit_count {
+      code.has(bit)
+        == (start.has(bit) or any at, label in labels {
+          has_position(positions, at) and @label_code(label).has(bit)
+        })
+    }
+}
+
+spec fn Service.label_code(self, label: Label) -> Code {
+  @dictionary.terms.code_of(@dictionary.term_for(label) else 0)
+}
+
+proof fn sums_one_more(
+  service: Service,
+  code: Code,
+  start: Code,
+  positions: Positions,
+  labels: [Label],
+  at: masks.Lane32,
+) {
+  require service.is_sum(code, start, positions, labels),
+    at < labels.size,
+    service.dictionary.term_for(labels[at]) is not none
+  claim service.is_sum(
+    code.plus(service.label_code(labels[at])),
+    start,
+    with_position(positions, at),
+    labels,
+  )
+}
+
+proof fn steady_code_is_sum(service: Service, steady: Steady, labels: [Label]) {
+  require service.agrees_with(steady)
+  require every at in 0..steady_labels.max_labels {
+    if has_position(steady.positions, at) { at < labels.size and steady.remembers(at, labels[at]) }
+  }
+
+  claim service.is_sum(steady.code, Code {}, steady.positions, labels)
+
+  constants_have_bits()
+  prove every at in 0..steady_labels.max_labels {
+    if has_position(steady.positions, at) { service.label_code(labels[at]) == steady.codes[at] }
+  }
+}
+
+proof fn parts_make_the_code(
+  service: Service,
+  labels: [Label],
+  a: Code,
+  in_a: Positions,
+  b: Code,
+  in_b: Positions,
+  c: Code,
+  in_c: Positions,
+) {
+  spec dictionary = service.dictionary
+  spec terms = terms_for(dictionary, labels)
+
+  require labels.size <= steady_labels.max_labels
+  require service.is_sum(a, Code.start(labels.size), in_a, labels),
+    service.is_sum(b, Code {}, in_b, labels),
+    service.is_sum(c, Code {}, in_c, labels)
+  require every at in 0..labels.size {
+    has_position(in_a, at) or has_position(in_b, at) or has_position(in_c, at)
+  }
+
+  claim knows_all(dictionary, labels) and a.plus(b).plus(c) == code_of(dictionary, terms)
+
+  constants_have_bits()
+  prove every bit in 0..bit_count {
+    any_has_bit(dictionary, terms, bit)
+      == any label in labels { service.label_code(label).has(bit) }
+  } by {
+    prove every at, term in terms {
+      dictionary.terms.code_of(term) == service.label_code(labels[at])
+    }
+
+    prove every at, label in labels {
+      dictionary.terms.code_of(terms[at]) == service.label_code(label)
+    }
+  }
+
+  prove start_of(terms) == Code.start(labels.size)
+  same_bits_are_equal(a.plus(b).plus(c), code_of(dictionary, terms))
+}
+
+proof fn list_lookup_is_exact(service: Service, search: Search, labels: [Label]) {
+  spec dictionary = service.dictionary
+
+  require is_set(dictionary, search.terms), is_set_for(dictionary, search.terms, labels)
+  require has_picked(dictionary, service.sets, search),
+    not code_of(dictionary, search.terms).is_packed()
+
+  claim every _, set in service.sets.contents { has_all(dictionary, set.terms) }
+  claim every _, set in service.sets.contents {
+    if set.terms.size == search.size
+        and service.sets.are_picked(search, set.terms, dictionary.terms) {
+      service.holds(set.number, labels)
+    }
+  }
+
+  claim service.lacks(labels) or any _, set in service.sets.contents {
+    has_no_repeats(set.terms) and same_members(set.terms, search.terms)
+  }
+
+  finds_its_set(service, search.terms, labels)
+  prove every _, set in service.sets.contents {
+    if set.terms.size == search.size
+        and service.sets.are_picked(search, set.terms, dictionary.terms) {
+      same_members(set.terms, search.terms)
+    }
+  } by {
+    if set.terms.size == search.size
+        and service.sets.are_picked(search, set.terms, dictionary.terms) {
+      fills_exactly(set.terms, search.terms)
+    }
+  }
+}
+
+proof fn finds_its_set(service: Service, set: [Term], labels: [Label]) {
+  spec dictionary = service.dictionary
+
+  require is_set(dictionary, set), is_set_for(dictionary, set, labels)
+
+  claim every _, stream in service.streams {
+    is_set_for(dictionary, stream.terms, labels) == same_members(stream.terms, set)
+  }
+
+  claim every _, stream in service.streams {
+    if is_set_for(dictionary, stream.terms, labels) {
+      code_of(dictionary, stream.terms) == code_of(dictionary, set)
+    }
+  }
+
+  claim every number: u32 {
+    if service.packed_sets.has(code_of(dictionary, set), number) { service.holds(number, labels) }
+  }
+
+  is_set_of_its_terms(dictionary, set, labels)
+  prove every _, stream in service.streams {
+    is_set_for(dictionary, stream.terms, labels) == same_members(stream.terms, set)
+  } by {
+    is_set_of_its_terms(dictionary, stream.terms, labels)
+  }
+
+  prove every _, stream in service.streams {
+    if same_members(stream.terms, set) {
+      code_of(dictionary, stream.terms) == code_of(dictionary, set)
+    }
+  } by {
+    if same_members(stream.terms, set) { order_is_ignored(dictionary, stream.terms, set) }
+  }
+
+  prove every number, stream in service.streams {
+    if service.packed_sets.has(code_of(dictionary, set), number) { same_members(stream.terms, set) }
+  } by {
+    if service.packed_sets.has(code_of(dictionary, set), number) {
+      code_is_exact(dictionary, stream.terms, set)
+    }
+  }
+}
+
+// Whether the search has picked just its terms, each for its name.
+spec fn has_picked(dictionary: Dictionary, sets: Sets, search: Search) -> Bool {
+  sets.are_picked(search, search.terms, dictionary.terms) and every name: Id {
+    if sets.picked_term(search, name) is some(term) {
+      search.terms.has(term) and dictionary.terms.name_id_of(term) == name
+    }
+  }
+}
+
+pub proof fn still_agrees(before: Service, now: Service, steady: Steady) {
+  require now.extends(before)
+  claim if before.agrees_with(steady) { now.agrees_with(steady) }
+
+  prove every term: Term {
+    if before.dictionary.terms.has(term) {
+      now.dictionary.terms.code_of(term) == before.dictionary.terms.code_of(term)
+    }
+  }
+}
+
+proof fn still_lacks(before: Service, now: Service, labels: [Label]) {
+  require now.dictionary.extends(before.dictionary),
+    identical(now.streams, before.streams),
+    before.lacks(labels)
+  claim now.lacks(labels)
+
+  prove every _, stream in now.streams { not is_set_for(now.dictionary, stream.terms, labels) } by {
+    if is_set_for(now.dictionary, stream.terms, labels) {
+      old_set_gains_nothing(before.dictionary, now.dictionary, stream.terms, labels)
+    }
+  }
+}
+
+// Whether a set is that of some labels that have no stream.
+spec fn Service.is_new(self, number: u32, terms: [Term], labels: [Label]) -> Bool {
+  @stream_count < @max_streams
+    and not @has(number)
+    and @lacks(labels)
+    and is_set(@dictionary, terms)
+    and is_set_for(@dictionary, terms, labels)
+}
+
+spec fn Service.adds(self, before: Service, number: u32, stream: Stream) -> Bool {
+  identical(@dictionary, before.dictionary)
+    and @stream_count == before.stream_count + 1
+    and identical(@streams, before.streams.with_entry(number, stream))
+}
+
+proof fn is_another_set(service: Service, set: [Term], labels: [Label]) {
+  require service.lacks(labels),
+    is_set(service.dictionary, set),
+    is_set_for(service.dictionary, set, labels)
+  claim every _, stream in service.streams {
+    not is_same_set(stream.terms, set) and not is_same_set(set, stream.terms)
+  }
+
+  finds_its_set(service, set, labels)
+}
+
+spec fn is_in_order(labels: [Label]) -> Bool {
+  every j in 0..labels.size {
+    every i in 0..j { labels[i].name <= labels[j].name and labels[i] != labels[j] }
+  }
+}
+
+spec fn Service.terms_of(self, stream: StreamId) -> [Term] {
+  @streams.get(u32(stream))?.terms else []
+}
+
+spec fn Service.term_as_shown(self, term: Term) -> StreamLabel {
+  opaque
+  StreamLabel { name: @dictionary.name_text(term), value: @dictionary.terms.label_of(term)?.value }
+}
+
+proof fn terms_show_the_entry(service: Service, stream: StreamId, entry: [Label]) {
+  spec terms = service.terms_of(stream)
+
+  require service.holds(u32(stream), entry)
+
+  claim every label in entry {
+    any term in terms { service.term_as_shown(term) == service.as_shown(label) }
+  }
+
+  claim every term in terms {
+    any label in entry { service.term_as_shown(term) == service.as_shown(label) }
+  }
+
+  prove every label in entry {
+    if service.dictionary.term_for(label) is some(term) {
+      service.term_as_shown(term) == service.as_shown(label)
+    }
+  } by {
+    dictionaries.term_tells_the_label(service.dictionary, label)
+  }
+
+  unfold is_set_for(service.dictionary, terms, entry)
+}
+
+proof fn shows_every_entry(service: Service, stream: StreamId, shown: [StreamLabel]) {
+  spec terms = service.terms_of(stream)
+
+  require every label in shown {
+    any term in terms { service.term_as_shown(term) == label }
+  }
+
+  require every term in terms { shown.has(service.term_as_shown(term)) }
+
+  claim every entry: List<Label> {
+    if service.holds(u32(stream), entry) { service.shows(shown, entry) }
+  } by {
+    if service.holds(u32(stream), entry) { terms_show_the_entry(service, stream, entry) }
+  }
+}
+
+pub proof fn only_a_full_label_folds(service: Service, number: u32, entry: [Label]) {
+  require service.holds(number, entry)
+  claim every label in entry { service.has_value(label) or service.is_folding(label.name) } by {
+    dictionaries.term_tells_the_label(service.dictionary, label)
+    prove service.dictionary.term_for(label) is not none
+  }
+}

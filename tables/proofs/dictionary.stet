@@ -1,0 +1,139 @@
+part of dictionary
+
+proof fn counts_one_more(contents: SpecMap<Term, Record>, term: Term, record: Record) {
+  require not contents.has(term)
+  claim every id: Int {
+    count_values(contents.with_entry(term, record), id)
+      == count_values(contents, id) + Int(record.name_id == id and record.label is not none)
+  }
+}
+
+proof fn counts_are_right(dictionary: Dictionary, name: Str) {
+  claim every known in dictionary.names {
+    if known.text == name { known.value_count == dictionary.values_taken(name) }
+  }
+
+  claim (any known in dictionary.names { known.text == name }) or dictionary.values_taken(name) == 0
+
+  entries = dictionary.terms.contents.entry_list()
+  prove every id, known in dictionary.names {
+    if known.text == name {
+      count_values(dictionary.terms.contents, id) == dictionary.values_taken(name)
+    }
+  } by {
+    if known.text == name {
+      count_same(
+        entries,
+        entry => entry.value.name_id == id and entry.value.label is not none,
+        entry => entry.value.label?.name == name,
+      )
+    }
+  }
+}
+
+proof fn one_term_for(dictionary: Dictionary, label: Label, a: Term, b: Term) {
+  require dictionary.is_term_for(a, label), dictionary.is_term_for(b, label)
+  claim a == b
+
+  cases dictionary.has_value(label)
+}
+
+pub proof fn term_tells_the_label(dictionary: Dictionary, label: Label) {
+  claim if dictionary.term_for(label) is some(term) {
+    dictionary.terms.label_of(term) == if dictionary.has_value(label) { label } else { none }
+  }
+
+  if dictionary.term_for(label) is some(term) { prove dictionary.is_term_for(term, label) }
+}
+
+pub proof fn old_term_gains_nothing(before: Dictionary, now: Dictionary, label: Label) {
+  require now.extends(before)
+  claim if now.term_for(label) is some(term) and before.terms.has(term) {
+    before.term_for(label) == term
+  }
+
+  if now.term_for(label) is some(term) and before.terms.has(term) {
+    prove now.is_term_for(term, label)
+    prove if before.has_value(label) { now.has_value(label) }
+    prove before.is_term_for(term, label)
+  }
+}
+
+proof fn one_more_term(before: Dictionary, now: Dictionary, added: Term, label: Label) {
+  require before.term_for(label) is none,
+    not before.terms.has(added),
+    now.terms.has(added),
+    now.name_text(added) == label.name
+  require before.names.size <= now.names.size,
+    every at, name in before.names { name.text == now.names[at].text }
+  require every term: Term {
+    term == added or now.terms.contents.get(term) == before.terms.contents.get(term)
+  }
+
+  require now.terms.label_of(added) is none or now.terms.label_of(added) == label
+  claim now.term_for(label) == added and now.extends(before)
+  claim not before.is_folding(label.name)
+    and now.starts_folding(
+      before,
+      if now.terms.label_of(added) is none { label.name } else { none },
+    )
+
+  prove not before.has_value(label)
+  prove every other: Label {
+    if now.terms.label_of(added) != other { now.has_value(other) == before.has_value(other) }
+  }
+
+  prove now.is_term_for(added, label)
+  prove every term, _ in before.terms.contents {
+    not before.is_term_for(term, label) and now.name_text(term) == before.name_text(term)
+  }
+
+  prove every other: Label {
+    if before.term_for(other) is some(term) { now.term_for(other) == term }
+  } by {
+    if before.term_for(other) is some(term) {
+      prove before.is_term_for(term, other)
+      prove now.is_term_for(term, other)
+    }
+  }
+}
+
+pub proof fn bits_have_one_owner(dictionary: Dictionary, a: Int, b: Int) {
+  claim dictionary.bits_of(a).is_within(codes.field_bits)
+  claim a == b or dictionary.bits_of(a).is_apart_from(dictionary.bits_of(b))
+
+  codes.constants_have_bits()
+}
+
+pub proof fn code_tells_the_term(dictionary: Dictionary, a: Term, b: Term) {
+  spec terms = dictionary.terms
+
+  require terms.has(a), terms.has(b), terms.code_of(a) != codes.unpacked
+
+  claim terms.code_of(a) != Code {}
+    and terms.code_of(a).is_within(dictionary.bits_of(terms.name_id_of(a)))
+  claim if terms.name_id_of(a) == terms.name_id_of(b) and terms.code_of(a) == terms.code_of(b) {
+    a == b
+  }
+
+  codes.codes_differ(dictionary.names[terms.name_id_of(a)].field, a, terms.code_of(a), b)
+}
+
+pub proof fn names_have_one_id(dictionary: Dictionary, a: Term, b: Term) {
+  spec terms = dictionary.terms
+
+  require terms.has(a), terms.has(b)
+
+  claim (terms.name_id_of(a) == terms.name_id_of(b))
+    == (dictionary.name_text(a) == dictionary.name_text(b))
+}
+
+pub proof fn name_is_packed(dictionary: Dictionary, term: Term) {
+  require dictionary.terms.has(term), dictionary.terms.code_of(term) != codes.unpacked
+  claim dictionary.packed_names.has(dictionary.terms.name_id_of(term))
+
+  code_tells_the_term(dictionary, term, term)
+  codes.constants_have_bits()
+  prove dictionary.bits_of(dictionary.terms.name_id_of(term))
+    .has(dictionary.terms.code_of(term).lowest_bit())
+}
