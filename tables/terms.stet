@@ -324,7 +324,12 @@ spec fn is_placed(before: [u32], now: [u32], term: u32, hash: u64) -> Bool {
   }
 }
 
-simd fn row_hash(hasher: RowHasher, label: Label) -> u64 { hasher.hash(Rows.of(label)) }
+simd fn row_hash(hasher: RowHasher, label: Label) -> u64 {
+  require label.name.size <= max_name_size, label.value.size <= max_value_size
+  claim never panics
+
+  hasher.hash(Rows.of(label))
+}
 
 fn other_hash(hasher: Hasher, label: Label) -> u32 {
   hasher.finish(hasher.absorb(hasher.absorb(hasher.start, label.name), label.value))
