@@ -277,6 +277,9 @@ fn Registry.admit(edit self, service: ServiceId, labels: [Label], code: Code?) -
   admitted = @services[Int(service)].admit(labels, code, number, edit @alerts)
   proof services.still_agrees((old @services)[Int(service)], @services[Int(service)], @steady.value)
   bookmark = admitted else return @catch_all(service)
+
+  // No service has used more than it was promised, so the new stream's number was promised too.
+  proof sum_le(@services, own => own.stream_count + 1, own => own.max_streams + 1)
   @streams.push(Stream { service, bookmark })
   @counts.add_stream()
   StreamId(number)

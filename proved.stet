@@ -12,6 +12,7 @@ fn make_calls(edit registry: Registry, calls: [Call]) {
   claim registry.keeps_homes(old registry)
 
   for call in calls {
+    // Each call keeps every entry's stream, so any number of them do.
     invariant registry.keeps_homes(old registry)
 
     match call {
@@ -37,7 +38,6 @@ pub fn number_is_kept(
   spec before = registry
   second = registry.record(service, reordered)
   prove before.is_home(service, first, labels)
-  prove registry.is_home(service, first, labels)
   proof labelsets.has_one_home(registry, service, first, labels, second, reordered)
   first == second
 }
@@ -111,6 +111,7 @@ pub fn folding_is_reported_once(
   var registry = Registry.new(seed)
   shop = registry.add_service("shop", limits)
   for entry in earlier {
+    // The alerts stay in step with the labels that are folding.
     invariant registry.has_reported(shop)
     invariant Int(shop) < registry.service_count() and registry.service_name(shop) == "shop"
 

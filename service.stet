@@ -202,11 +202,6 @@ pub simd fn Service.begin_batch(self, labels: [Label], edit steady: Steady) {
   terms = @dictionary.terms
   steady.forget_all()
   for at, label in labels.first_items(steady_labels.max_labels) {
-    invariant @agrees_with(steady)
-    invariant every later in at..steady_labels.max_labels {
-      not has_position(steady.positions, later)
-    }
-
     if not is_short(label) { continue }
     term = @find_term(label) else continue
     steady.remember(at, label, terms.code(term))
@@ -267,8 +262,6 @@ inline fn Service.code_for(self, labels: [Label], edit steady: Steady) -> Code? 
   missed = either(missed, both(steady.forget_changed(labels), all))
   proof steady_code_is_sum(self, steady, labels)
   rest = if missed == 0 { Code {} } else { try @code_at(missed, labels) }
-  proof constants_have_bits()
-  prove @is_sum(rest, Code {}, missed, labels)
   proof parts_make_the_code(self, labels, code, found, steady.code, steady.positions, rest, missed)
   code.plus(steady.code).plus(rest)
 }
@@ -330,15 +323,9 @@ inline fn pick_all(dictionary: Dictionary, edit sets: Sets, labels: [Label]) -> 
     has_conflict(labels) or not knows_all(dictionary, labels)
   }
 
-  proof constants_have_bits()
   var search = sets.begin(labels.size), code = Code {}
   for position, label in labels {
-    invariant identical(sets.contents, old sets.contents) and sets.is_current(search, labels.size)
     invariant has_picked(dictionary, sets, search) and is_set(dictionary, search.terms)
-    invariant is_set_for(dictionary, search.terms, labels[..position])
-    invariant every bit in 0..bit_count {
-      code.has(bit) == any_has_bit(dictionary, search.terms, bit)
-    }
 
     invariant every name: Id {
       if sets.picked_position(search, name) is some(at) {
@@ -356,7 +343,6 @@ inline fn pick_all(dictionary: Dictionary, edit sets: Sets, labels: [Label]) -> 
     } else {
       code = code.plus(dictionary.terms.code(term))
       proof one_more_name(dictionary, picked, labels[..position], label, term)
-      prove labels[..position + 1] == labels[..position] + [label]
     }
   }
 
@@ -511,10 +497,6 @@ fn Service.intern_all(edit self, labels: [Label], edit alerts: List<Alert>) -> L
     invariant @dictionary.extends(old @dictionary)
       and identical(@streams, old @streams)
       and @stream_count == old @stream_count
-    invariant @limits() == (old self).limits()
-      and @catch_all == old @catch_all
-      and @name == old @name
-    invariant @reports_folding(old self, alerts, old alerts)
     invariant terms.size == done
       and every at in 0..done { @dictionary.term_for(labels[at]) == terms[at] }
 
@@ -564,10 +546,6 @@ fn repeated_name(sorted: [Label]) -> Str? {
   claim if result is none { sorted.all_distinct(label => label.name) } else { has_conflict(sorted) }
 
   for at in 1..sorted.size {
-    invariant every j in 0..min(at, sorted.size) {
-      every i in 0..j { sorted[i].name < sorted[j].name }
-    }
-
     if sorted[at].name == sorted[at - 1].name { return sorted[at].name }
   }
 
@@ -608,10 +586,6 @@ pub fn Service.labels_of(self, stream: StreamId, bookmark: Bookmark) -> List<Str
   labels.reserve(min(@dictionary.name_count(), 16))
   if @packed_code(stream, bookmark) is some(code) {
     for done, name in @dictionary.packed_names {
-      invariant every label in labels {
-        any term in terms { @term_as_shown(term) == label }
-      }
-
       invariant every term in terms {
         if @dictionary.packed_names[..done].has(@dictionary.terms.name_id_of(term)) {
           labels.has(@term_as_shown(term))

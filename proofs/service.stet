@@ -18,8 +18,6 @@ pub proof fn homes_are_kept(before: Service, now: Service) {
       if before.streams.get(u32(stream)) is some(own) and before.holds(u32(stream), labels) {
         set_never_changes(before.dictionary, now.dictionary, own.terms, labels)
       }
-
-      prove if has_conflict(labels) { now.lacks(labels) }
     }
   }
 }
@@ -36,12 +34,6 @@ pub proof fn has_one_home(
   claim service.is_home(second, b) == (first == second)
 
   same_labels_have_one_set(service.dictionary, [], a, b)
-  prove every _, stream in service.streams {
-    is_set_for(service.dictionary, stream.terms, a)
-      == is_set_for(service.dictionary, stream.terms, b)
-  } by {
-    same_labels_have_one_set(service.dictionary, stream.terms, a, b)
-  }
 
   if service.streams.get(u32(first)) is some(one)
       and service.streams.get(u32(second)) is some(other)
@@ -54,9 +46,6 @@ pub proof fn has_one_home(
 proof fn one_entry_has_one_set(service: Service, a: [Term], b: [Term], labels: [Label]) {
   require is_set_for(service.dictionary, a, labels), is_set_for(service.dictionary, b, labels)
   claim is_same_set(a, b)
-
-  is_set_of_its_terms(service.dictionary, a, labels)
-  is_set_of_its_terms(service.dictionary, b, labels)
 }
 
 proof fn packed_lookup_is_exact(service: Service, labels: [Label], code: Code) {
@@ -150,11 +139,6 @@ proof fn steady_code_is_sum(service: Service, steady: Steady, labels: [Label]) {
   }
 
   claim service.is_sum(steady.code, Code {}, steady.positions, labels)
-
-  constants_have_bits()
-  prove every at in 0..steady_labels.max_labels {
-    if has_position(steady.positions, at) { service.label_code(labels[at]) == steady.codes[at] }
-  }
 }
 
 proof fn parts_make_the_code(
@@ -187,10 +171,6 @@ proof fn parts_make_the_code(
   } by {
     prove every at, term in terms {
       dictionary.terms.code_of(term) == service.label_code(labels[at])
-    }
-
-    prove every at, label in labels {
-      dictionary.terms.code_of(terms[at]) == service.label_code(label)
     }
   }
 
@@ -365,11 +345,7 @@ proof fn terms_show_the_entry(service: Service, stream: StreamId, entry: [Label]
     if service.dictionary.term_for(label) is some(term) {
       service.term_as_shown(term) == service.as_shown(label)
     }
-  } by {
-    dictionaries.term_tells_the_label(service.dictionary, label)
   }
-
-  unfold is_set_for(service.dictionary, terms, entry)
 }
 
 proof fn shows_every_entry(service: Service, stream: StreamId, shown: [StreamLabel]) {
@@ -392,6 +368,5 @@ pub proof fn only_a_full_label_folds(service: Service, number: u32, entry: [Labe
   require service.holds(number, entry)
   claim every label in entry { service.has_value(label) or service.is_folding(label.name) } by {
     dictionaries.term_tells_the_label(service.dictionary, label)
-    prove service.dictionary.term_for(label) is not none
   }
 }

@@ -78,8 +78,6 @@ pub inline fn Code.is_packed(self) -> Bool {
 pub fn Code.is_empty(self) -> Bool {
   claim result == every bit in 0..bit_count { not @has(bit) }
 
-  prove every bit in 0..bit_count { not Code {}.has(bit) }
-  proof if every bit in 0..bit_count { not @has(bit) } { same_bits_are_equal(self, Code {}) }
   (@low | @high) == 0
 }
 
@@ -87,7 +85,6 @@ inline fn Code.overlaps(self, other: Code) -> Bool {
   claim result == not @is_apart_from(other)
 
   both = Code { low: @low & other.low, high: @high & other.high }
-  prove every bit in 0..bit_count { both.has(bit) == (@has(bit) and other.has(bit)) }
   not both.is_empty()
 }
 
@@ -108,7 +105,6 @@ fn Code.take_bit(edit self) -> Code {
   claim every bit in 0..bit_count { @has(bit) == ((old self).has(bit) and bit != lowest) }
   claim every bit in 0..bit_count { result.has(bit) == ((old self).has(bit) and bit == lowest) }
 
-  proof clears_lowest_bit(@low)
   proof clears_lowest_bit(@high)
   before = self
   if @low != 0 { @low &= @low - 1 } else { @high &= @high -% 1 }
@@ -195,16 +191,13 @@ pub fn Field.add(edit self, edit free_bits: Code, term: Term) -> Code {
   if number.is_power_of_two() {
     if free_bits.is_empty() { return unpacked }
     spec place = free_bits.lowest_bit()
-    prove free_bits.has(place)
     @bits = @bits.plus(free_bits.take_bit())
     prove every at, code in @codes { spells(code, at + 1, @places + [place]) } by {
       no_digits_beyond(at + 1, @terms.size)
-      prove not (old @bits).has(place)
       spells_with_zero(code, at + 1, @places, place)
     }
 
     @places = proof_only(@places + [place])
-    prove are_places_of(@places, @bits)
   }
 
   code = spell(number, @bits, @places)
@@ -228,9 +221,7 @@ fn spell(number: Size, own_bits: Code, places: ProofOnly<List<Int>>) -> Code {
     }
 
     prove bits.has(places[at])
-    prove bits.lowest_bit() == places[at]
     bit = bits.take_bit()
-    prove has_digit(number, at) == (((number >> at) & 1) == 1)
     if ((number >> at) & 1) == 1 { code = code.plus(bit) }
   }
 
@@ -260,11 +251,6 @@ pub inline fn Field.term_in(self, set: Code) -> Term? {
     if code.is_part(set, @bits) { reads_back(self, set, number, code, at + 1) }
   }
 
-  proof if set.is_apart_from(@bits) {
-    constants_have_bits()
-    reads_back(self, set, number, Code {}, 0)
-  }
-
   if number == 0 { none } else { @terms[number - 1] }
 }
 
@@ -282,9 +268,6 @@ inline fn gather(set: Code, mask: Code, places: ProofOnly<List<Int>>) -> u64 {
   var gathered = Gathered {}
   gathered.add(set.low, mask.low, proof_only(0), proof_only(set), places)
   gathered.add(set.high, mask.high, proof_only(64), proof_only(set), places)
-  prove gathered.count == places.size by {
-    if gathered.count < places.size { prove mask.has(places[gathered.count]) }
-  }
 
   gathered.number
 }
@@ -335,7 +318,6 @@ inline fn Gathered.add(
     prove @count < places.size and places[@count] == base + left.trailing_zeros()
     rest = left & (left - 1)
     is_set = (word & (left ^ rest)) != 0
-    proof set_bit_if(@number, @count, is_set)
     @number |= if is_set { @next_digit } else { 0 }
     (left, @next_digit) = (rest, @next_digit <<% 1)
     @count = proof_only(@count + 1)

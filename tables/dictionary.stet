@@ -156,10 +156,7 @@ pub fn Dictionary.new(hasher: Hasher, max_values: Size) -> Dictionary {
 pub fn Dictionary.find(self, label: Label) -> Term? {
   claim result == @term_for(label)
 
-  if @terms.find(label) is some(own) {
-    prove @is_term_for(own, label)
-    return own
-  }
+  if @terms.find(label) is some(own) { return own }
 
   prove not @has_value(label)
   prove if @term_for(label) is some(term) {
@@ -178,7 +175,6 @@ pub inline fn Dictionary.find_near(self, label: Label) -> Term? {
   claim result is none or result == @term_for(label)
 
   term = try @terms.find_near(label)
-  prove @is_term_for(term, label)
   term
 }
 
@@ -189,7 +185,6 @@ pub fn Dictionary.add(edit self, label: Label) -> Term {
   claim not (old self).is_folding(label.name)
     and @starts_folding(old self, if @terms.label_of(result) is none { label.name } else { none })
 
-  prove not @has_value(label)
   id = @intern_name(label.name)
   prove @names[id].folded is none by {
     if @names[id].folded is some(folded) { prove (old self).is_term_for(folded, label) }

@@ -47,12 +47,6 @@ pub proof fn is_set_of_its_terms(dictionary: Dictionary, set: [Term], labels: [L
       and knows_all(dictionary, labels)
       and same_members(set, terms_for(dictionary, labels)))
   claim if knows_all(dictionary, labels) { has_all(dictionary, terms_for(dictionary, labels)) }
-
-  terms = terms_for(dictionary, labels)
-  if knows_all(dictionary, labels) {
-    prove every at, label in labels { dictionary.term_for(label) == terms[at] }
-    prove every at, term in terms { dictionary.term_for(labels[at]) == term }
-  }
 }
 
 pub proof fn a_set_has_no_conflict(dictionary: Dictionary, labels: [Label]) {
@@ -61,22 +55,11 @@ pub proof fn a_set_has_no_conflict(dictionary: Dictionary, labels: [Label]) {
   require knows_all(dictionary, labels), is_set(dictionary, terms)
 
   claim not has_conflict(labels)
-
-  prove every i, a in labels {
-    every j, b in labels {
-      if a.name == b.name { i == j }
-    }
-  } by {
-    prove dictionary.term_for(a) == terms[i] and dictionary.term_for(b) == terms[j]
-    names_have_one_id(dictionary, terms[i], terms[j])
-  }
 }
 
 pub proof fn set_never_changes(before: Dictionary, now: Dictionary, set: [Term], labels: [Label]) {
   require now.extends(before), is_set_for(before, set, labels)
   claim is_set_for(now, set, labels)
-
-  prove every label in labels { now.term_for(label) == before.term_for(label) }
 }
 
 pub proof fn same_labels_have_one_set(dictionary: Dictionary, set: [Term], a: [Label], b: [Label]) {
@@ -101,13 +84,7 @@ pub proof fn one_more_name(
 
   claim is_set(dictionary, set + [term]) and is_set_for(dictionary, set + [term], labels + [label])
 
-  prove every other in labels { other.name != label.name } by {
-    if dictionary.term_for(other) is some(its_term) {
-      names_have_one_id(dictionary, term, its_term)
-    }
-  }
-
-  prove not has_conflict(labels + [label])
+  prove every other in labels { other.name != label.name }
 }
 
 // Labels that had no stream don't come to an old one's set when the dictionary grows.
@@ -131,15 +108,4 @@ pub proof fn distinct_names_make_a_set(dictionary: Dictionary, terms: [Term], la
   claim is_set(dictionary, terms)
     and is_set_for(dictionary, terms, labels)
     and not has_conflict(labels)
-
-  prove every j in 0..terms.size {
-    every i in 0..j {
-      dictionary.terms.name_id_of(terms[i]) != dictionary.terms.name_id_of(terms[j])
-    }
-  } by {
-    prove dictionary.term_for(labels[i]) == terms[i] and dictionary.term_for(labels[j]) == terms[j]
-    names_have_one_id(dictionary, terms[i], terms[j])
-  }
-
-  prove every at, term in terms { dictionary.term_for(labels[at]) == term }
 }

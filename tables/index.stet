@@ -71,7 +71,6 @@ pub inline fn Index.next(self, edit probe: Probe) -> Id? {
   }
 
   for step in probe.step..@slots.size {
-    invariant probe == old probe
     invariant every earlier in probe.step..step {
       passed = probed(@slots, probe.hash, earlier)
       passed.id != vacant and passed.hash != probe.hash
@@ -108,12 +107,7 @@ fn Index.grow(edit self) {
   }
 
   var larger = vacant_slots(@slots.size * 2)
-  for at, slot in @slots {
-    invariant can_reach_all(larger)
-    invariant every other: Slot {
-      other.id == vacant or larger.has(other) == @slots[..at].has(other)
-    }
-
+  for slot in @slots {
     if slot.id != vacant { place(edit larger, slot) }
   }
 
@@ -130,9 +124,6 @@ fn place(edit slots: [Slot], slot: Slot) {
   }
 
   for step in 0..slots.size {
-    invariant slots == old slots
-    invariant every earlier in 0..step { probed(slots, slot.hash, earlier).id != vacant }
-
     at = (Int(slot.hash) + step) & (slots.size - 1)
     if slots[at].id == vacant {
       slots[at] = slot

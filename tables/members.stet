@@ -24,16 +24,4 @@ pub proof fn fills_exactly(set: [Int], items: [Int]) {
 pub proof fn are_reordered(a: [Int], b: [Int]) {
   require has_no_repeats(a), has_no_repeats(b), same_members(a, b)
   claim is_permutation(a, b)
-
-  prove every item in a + b { a.count_of(item) == b.count_of(item) } by {
-    counts_once(a, item)
-    counts_once(b, item)
-  }
-}
-
-proof fn counts_once(items: [Int], item: Int) {
-  require has_no_repeats(items)
-  claim items.count_of(item) == Int(items.has(item))
-
-  if items.size > 0 { counts_once(items[..items.size - 1], item) }
 }

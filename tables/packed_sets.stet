@@ -120,9 +120,6 @@ pub inline fn PackedSets.find(self, code: Code) -> u32? {
       }
 
       prove has_bit32(matches, place) by bits
-      prove every k in 0..bucket_size {
-        has_bit32(matches & (matches - 1), k) == (has_bit32(matches, k) and k != place)
-      } by bits
 
       if @high_at(at, place) == code.high { return number_at(bucket, place) }
       matches &= matches - 1

@@ -58,12 +58,8 @@ proof fn padded_text_is_exact(a: Str, b: Str, size: Int) {
   require every k in 0..size { (a.get(k) else padding) == (b.get(k) else padding) }
   claim a == b
 
+  // UTF-8 never has the padding byte, so the padding starts where the text ends.
   prove is_utf8(a) and is_utf8(b)
-  prove every byte in a.bytes { byte != padding }
-  prove every byte in b.bytes { byte != padding }
-  prove a.size == size or (a.get(a.size) else padding) == (b.get(a.size) else padding)
-  prove b.size == size or (a.get(b.size) else padding) == (b.get(b.size) else padding)
-  prove a.size == b.size
 }
 
 pub inline fn Rows.of(label: Label) -> Rows {

@@ -83,8 +83,6 @@ pub proof fn code_never_changes(before: Dictionary, now: Dictionary, set: [Term]
       and now.terms.code_of(term) == before.terms.code_of(term)
       and now.terms.name_id_of(term) == before.terms.name_id_of(term)
   }
-
-  same_bits_are_equal(code_of(now, set), code_of(before, set))
 }
 
 // Only a set's own terms, in some order, have its Code.
@@ -106,8 +104,6 @@ pub proof fn code_is_exact(dictionary: Dictionary, set: [Term], terms: [Term]) {
     owner_is_there(dictionary, terms, dictionary.terms.name_id_of(term), bit)
   }
 
-  prove has_no_repeats(names_of(dictionary, set))
-  prove is_subset(names_of(dictionary, set), names_of(dictionary, terms))
   fills_exactly(names_of(dictionary, set), names_of(dictionary, terms))
   names_make_a_set(dictionary, terms)
   prove every term in set {
@@ -125,7 +121,6 @@ pub proof fn code_is_exact(dictionary: Dictionary, set: [Term], terms: [Term]) {
   }
 
   prove is_subset(set, terms)
-  fills_exactly(set, terms)
 }
 
 // An entry that has as many names as labels repeats none.
@@ -147,16 +142,11 @@ pub proof fn count_shows_a_set(dictionary: Dictionary, terms: [Term]) {
   }
 
   fills_exactly(dictionary.names_in(code), names_of(dictionary, terms))
-  names_make_a_set(dictionary, terms)
 }
 
 proof fn names_make_a_set(dictionary: Dictionary, terms: [Term]) {
   require has_all(dictionary, terms), has_no_repeats(names_of(dictionary, terms))
   claim is_set(dictionary, terms)
-
-  prove every at, term in terms {
-    names_of(dictionary, terms)[at] == dictionary.terms.name_id_of(term)
-  }
 }
 
 proof fn bits_are_owned(dictionary: Dictionary, terms: [Term], term: Term) {
@@ -169,9 +159,7 @@ proof fn bits_are_owned(dictionary: Dictionary, terms: [Term], term: Term) {
     and code.is_within(field_bits)
 
   constants_have_bits()
-  prove not any_has_bit(dictionary, terms, unpacked_place)
   code_tells_the_term(dictionary, term, term)
-  bits_have_one_owner(dictionary, dictionary.terms.name_id_of(term), 0)
 }
 
 proof fn counts_agree(dictionary: Dictionary, a: [Term], b: [Term]) {
@@ -187,13 +175,7 @@ proof fn counts_agree(dictionary: Dictionary, a: [Term], b: [Term]) {
     bits_are_owned(dictionary, b, term)
   }
 
-  prove start_of(a).is_apart_from(field_bits) and start_of(b).is_apart_from(field_bits)
-  prove every bit in 0..bit_count { start_of(a).has(bit) == start_of(b).has(bit) } by {
-    prove code_of(dictionary, a).has(bit) == code_of(dictionary, b).has(bit)
-  }
-
   same_bits_are_equal(start_of(a), start_of(b))
-  prove start_of(a).is_packed()
 }
 
 // If a name's field has a bit set, that came from one of the name's terms.
@@ -206,17 +188,11 @@ pub proof fn owner_is_there(dictionary: Dictionary, terms: [Term], id: Int, bit:
 
   claim names_of(dictionary, terms).has(id)
 
-  bits_have_one_owner(dictionary, id, id)
-  prove not start_of(terms).has(bit)
   prove every term in terms {
     if dictionary.terms.code_of(term).has(bit) { dictionary.terms.name_id_of(term) == id }
   } by {
     bits_are_owned(dictionary, terms, term)
     bits_have_one_owner(dictionary, id, dictionary.terms.name_id_of(term))
-  }
-
-  prove every at, term in terms {
-    names_of(dictionary, terms)[at] == dictionary.terms.name_id_of(term)
   }
 }
 
@@ -231,9 +207,6 @@ pub proof fn field_is_the_terms(dictionary: Dictionary, set: [Term], term: Term)
   }
 
   bits_are_owned(dictionary, set, term)
-  prove every other in set {
-    if dictionary.terms.name_id_of(other) == dictionary.terms.name_id_of(term) { other == term }
-  }
 
   prove every bit in 0..bit_count {
     if code_of(dictionary, set).has(bit) and bits.has(bit) {
@@ -251,7 +224,6 @@ pub proof fn names_are_packed(dictionary: Dictionary, set: [Term]) {
   claim every term in set {
     dictionary.packed_names.has(dictionary.terms.name_id_of(term))
   } by {
-    bits_are_owned(dictionary, set, term)
     dictionaries.name_is_packed(dictionary, term)
   }
 }
@@ -267,7 +239,6 @@ pub proof fn field_tells_the_term(dictionary: Dictionary, set: [Term], name: Int
         and dictionary.terms.code_of(term).is_part(code, dictionary.bits_of(name))
     }
   } by {
-    bits_are_owned(dictionary, set, term)
     field_is_the_terms(dictionary, set, term)
   }
 

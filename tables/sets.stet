@@ -214,7 +214,6 @@ pub fn Sets.add(edit self, terms: [Term], number: u32) -> Id {
   for done, term in terms {
     invariant sum == sum_of(@hasher, terms[..done])
 
-    proof sums_one_more(@hasher, terms[..done], term)
     sum = sum +% @hasher.scramble(u64(term))
   }
 

@@ -42,10 +42,7 @@ pub spec fn Steady.remembers(self, at: Int, label: Label) -> Bool {
   has_position(@positions, at) and @rows[at].are_of(label)
 }
 
-pub fn Steady.new() -> Steady {
-  proof constants_have_bits()
-  Steady {}
-}
+pub fn Steady.new() -> Steady { Steady {} }
 
 pub inline fn all_positions(count: Size) -> Positions {
   require count <= max_labels
@@ -106,7 +103,6 @@ pub inline fn take_position(edit positions: Positions) -> masks.Lane32 {
 pub inline fn Steady.forget_all(edit self) {
   claim @positions == 0
 
-  proof constants_have_bits()
   (@positions, @code) = (0, Code {})
 }
 
@@ -216,7 +212,6 @@ simd fn Steady.forget_each_changed(edit self, labels: [Label]) -> Positions {
 inline fn sum_at(codes: [Code; max_labels], positions: Positions) -> Code {
   claim is_sum(result, codes, positions)
 
-  proof constants_have_bits()
   var code = Code {}, left = positions
   while left != 0 {
     invariant every at in 0..max_labels {

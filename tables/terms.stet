@@ -144,10 +144,8 @@ pub inline fn Terms.find_near(self, label: Label) -> Term? {
   rows = Rows.of(label)
   var at = home_of(@row_hasher.hash(rows), @slots.size)
   spec home = at
-  prove home == home_of(row_hash(@row_hasher, label), @slots.size)
   if @has_rows(@slots[at], label, rows) { return @slots[at] }
   while @slots[at] != vacant {
-    invariant at < @slots.size
     invariant every place, term in @slots {
       if @label_of(term) == label {
         distance(home, at, @slots.size) < distance(home, place, @slots.size)
@@ -171,7 +169,6 @@ fn Terms.find_other(self, label: Label) -> Term? {
 
   var probe = @other_index.probe(other_hash(@hasher, label))
   while @other_index.next(edit probe) is some(id) {
-    invariant probe.hash == other_hash(@hasher, label)
     invariant every at, term in @others {
       if @label_of(term) == label { @other_index.is_ahead(probe, u32(at)) }
     }
@@ -208,7 +205,6 @@ pub fn Terms.add(edit self, name_id: Id, code: Code, label: Label) -> Term {
   if is_short(label) and term <= @last_near {
     @near_count += 1
     if @near_count * slots_per_term > @slots.size { @grow() }
-    prove can_reach_all(@slots, contents, @row_hasher)
     spec before = @slots
     place(edit @slots, u32(term), row_hash(@row_hasher, label))
     proof still_reaches_all(before, @slots, u32(term), label, contents, @row_hasher)
@@ -291,8 +287,6 @@ fn Terms.grow(edit self) {
 
     (name, value) = @text_of(term)
     label = Label { name: as_text(name), value: as_text(value) }
-    prove @slots.has(term)
-    prove @label_of(term) == label
     spec before = larger
     place(edit larger, term, row_hash(@row_hasher, label))
     proof still_reaches_all(before, larger, term, label, @contents, @row_hasher)

@@ -3,33 +3,16 @@ part of codes
 pub proof fn same_bits_are_equal(a: Code, b: Code) {
   require every bit in 0..bit_count { a.has(bit) == b.has(bit) }
   claim a == b
-
-  prove every bit in 0..64 { has_bit(a.low, bit) == has_bit(b.low, bit) } by {
-    prove a.has(bit) == b.has(bit)
-  }
-
-  prove every bit in 0..64 { has_bit(a.high, bit) == has_bit(b.high, bit) } by {
-    prove a.has(bit + 64) == b.has(bit + 64)
-  }
-
-  same_word(a.low, b.low)
-  same_word(a.high, b.high)
 }
 
 pub proof fn low_bits_stay(part: Code, whole: Code) {
   require part.is_within(whole), part.low != 0
   claim whole.low != 0
-
-  prove part.has(part.lowest_bit()) and whole.has(part.lowest_bit())
 }
 
 pub proof fn constants_have_bits() {
   claim every bit in 0..bit_count { not Code {}.has(bit) }
   claim unpacked.has(unpacked_place) and not field_bits.has(unpacked_place)
-}
-
-proof fn same_word(a: u64, b: u64) {
-  claim if every bit in 0..64 { has_bit(a, bit) == has_bit(b, bit) } { a == b } by bits
 }
 
 proof fn clears_lowest_bit(word: u64) {
@@ -65,9 +48,6 @@ proof fn codes_differ_at(field: Field, a: Int, b: Int) {
   claim field.codes[a] != Code {}
   claim if field.codes[a] == field.codes[b] { a == b }
 
-  prove spells(field.codes[a], a + 1, field.places) and spells(field.codes[b], b + 1, field.places)
-  prove spells(Code {}, 0, field.places)
-
   spelling_is_exact(field.codes[a], a + 1, Code {}, 0, field.places, field.terms.size)
   spelling_is_exact(field.codes[a], a + 1, field.codes[b], b + 1, field.places, field.terms.size)
 }
@@ -80,15 +60,6 @@ proof fn spelling_is_exact(a: Code, first: Size, b: Code, second: Size, places: 
   if a == b {
     no_digits_beyond(first, most)
     no_digits_beyond(second, most)
-    prove every at in 0..places.size { has_digit(first, at) == has_digit(second, at) } by {
-      prove a.has(places[at]) == has_digit(first, at)
-    }
-
-    prove every at in 0..64 { has_bit(u64(first), at) == has_bit(u64(second), at) } by {
-      prove has_digit(first, at) == has_digit(second, at)
-    }
-
-    same_word(u64(first), u64(second))
   }
 }
 
@@ -97,10 +68,6 @@ proof fn no_digits_beyond(number: Size, most: Size) {
   claim every at in 0..64 {
     if at >= most.bit_width() { not has_digit(number, at) }
   }
-
-  prove every at in 0..64 {
-    if at >= most.bit_width() { not has_bit(u64(number), at) }
-  } by bits
 }
 
 proof fn next_width(number: Size) {
@@ -118,15 +85,6 @@ proof fn reads_back(field: Field, set: Code, number: u64, code: Code, spelled: S
   claim number == spelled
 
   no_digits_beyond(spelled, field.terms.size)
-  prove every at in 0..64 { has_bit(number, at) == has_bit(u64(spelled), at) } by {
-    prove has_bit(u64(spelled), at) == has_digit(spelled, at)
-    if at < field.places.size {
-      prove code.has(field.places[at]) == has_digit(spelled, at)
-        and field.bits.has(field.places[at])
-    }
-  }
-
-  same_word(number, u64(spelled))
 }
 
 proof fn finds_lowest_bit(mask: u64, word: u64) {

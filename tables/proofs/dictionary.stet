@@ -42,20 +42,12 @@ pub proof fn term_tells_the_label(dictionary: Dictionary, label: Label) {
   claim if dictionary.term_for(label) is some(term) {
     dictionary.terms.label_of(term) == if dictionary.has_value(label) { label } else { none }
   }
-
-  if dictionary.term_for(label) is some(term) { prove dictionary.is_term_for(term, label) }
 }
 
 pub proof fn old_term_gains_nothing(before: Dictionary, now: Dictionary, label: Label) {
   require now.extends(before)
   claim if now.term_for(label) is some(term) and before.terms.has(term) {
     before.term_for(label) == term
-  }
-
-  if now.term_for(label) is some(term) and before.terms.has(term) {
-    prove now.is_term_for(term, label)
-    prove if before.has_value(label) { now.has_value(label) }
-    prove before.is_term_for(term, label)
   }
 }
 
@@ -101,8 +93,6 @@ proof fn one_more_term(before: Dictionary, now: Dictionary, added: Term, label: 
 pub proof fn bits_have_one_owner(dictionary: Dictionary, a: Int, b: Int) {
   claim dictionary.bits_of(a).is_within(codes.field_bits)
   claim a == b or dictionary.bits_of(a).is_apart_from(dictionary.bits_of(b))
-
-  codes.constants_have_bits()
 }
 
 pub proof fn code_tells_the_term(dictionary: Dictionary, a: Term, b: Term) {
@@ -133,7 +123,6 @@ pub proof fn name_is_packed(dictionary: Dictionary, term: Term) {
   claim dictionary.packed_names.has(dictionary.terms.name_id_of(term))
 
   code_tells_the_term(dictionary, term, term)
-  codes.constants_have_bits()
   prove dictionary.bits_of(dictionary.terms.name_id_of(term))
     .has(dictionary.terms.code_of(term).lowest_bit())
 }

@@ -18,10 +18,4 @@ proof fn still_reaches_all(
   require can_reach_all(before, contents, hasher),
     is_placed(before, now, term, row_hash(hasher, label))
   claim can_reach_all(now, contents, hasher)
-
-  prove every hash: u64 {
-    every at in 0..before.size {
-      if reaches(before, hash, at) { reaches(now, hash, at) }
-    }
-  }
 }
