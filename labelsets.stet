@@ -90,6 +90,11 @@ pub type Registry {
     @services.get(Int(stream.service)) is some(service)
       and (Int(service.catch_all) == number or service.bookmark_of(u32(number)) == stream.bookmark)
   }
+  // A name leads to the service that has it.
+  claim every name, id in @service_ids { @services.get(Int(id))?.name == name }
+  claim every id, service in @services {
+    @service_ids.get(service.name) is some(own) and Int(own) == id
+  }
   // The steady labels are those of the batch's service.
   claim @batch_room == 0
     or (@services.get(Int(@batch_service)) is some(service) and service.agrees_with(@steady.value))
@@ -167,7 +172,10 @@ pub fn Registry.add_service(edit self, name: Str, limits: Limits = Limits {}) ->
   claim every number in 0..@stream_count() { @counts.exact(number) == (old @counts).exact(number) }
 
   claim if succeeds {
-    @limits_of(result) == limits and @service_name(result) == name and @streams_used(result) == 0
+    @services.get(Int(result)) is some(added)
+      and added.name == name
+      and added.limits() == limits
+      and added.stream_count == 0
   }
 
   claim if succeeds {
@@ -191,7 +199,15 @@ pub fn Registry.add_service(edit self, name: Str, limits: Limits = Limits {}) ->
   id
 }
 
-pub fn Registry.find_service(self, name: Str) -> ServiceId? { @service_ids.get(name) }
+pub fn Registry.find_service(self, name: Str) -> ServiceId? {
+  claim if result is some(id) {
+    @service_name(id) == name
+  } else {
+    every service in @services { service.name != name }
+  }
+
+  @service_ids.get(name)
+}
 
 // Counts one log entry, and returns its stream. The labels can be in any order.
 pub simd fn Registry.record(edit self, service: ServiceId, labels: [Label]) -> StreamId {
@@ -365,5 +381,8 @@ pub fn Registry.label_usage(self, service: ServiceId) -> List<LabelUsage> {
 
 // How much of its stream limit a service has used.
 pub fn Registry.streams_used(self, service: ServiceId) -> Size {
+  claim result + 1 == @streams.count(stream => Int(stream.service) == Int(service))
+  claim result <= @limits_of(service).streams
+
   @services[Int(service)].stream_count
 }

@@ -6,18 +6,19 @@ internal proof fn overflows_for_a_reason(
   stream: StreamId,
   entry: [Label],
 ) {
+  spec own = registry.services[Int(service)]
+
   require registry.is_home(service, stream, entry)
-  claim if stream == registry.catch_all(service) {
-    has_conflict(entry) or registry.streams_used(service) == registry.limits_of(service).streams
+
+  claim if stream == own.catch_all {
+    has_conflict(entry) or own.stream_count == own.max_streams
   } else {
     every label in entry {
       registry.has_value(service, label) or registry.is_folding(service, label.name)
     }
   }
 
-  if stream != registry.catch_all(service) {
-    services.only_a_full_label_folds(registry.services[Int(service)], u32(stream), entry)
-  }
+  if stream != own.catch_all { services.only_a_full_label_folds(own, u32(stream), entry) }
 }
 
 internal proof fn has_one_home(

@@ -91,7 +91,7 @@ spec fn can_reach_all(slots: [u32], contents: SpecMap<Term, Record>, hasher: Row
 
 spec fn reaches(slots: [u32], hash: u64, at: Int) -> Bool {
   opaque
-  home = home_of(hash, slots.size)
+  home = Int(hash) * slots.size / (1 << 64)
   every passed, term in slots {
     if distance(home, passed, slots.size) < distance(home, at, slots.size) { term != vacant }
   }
