@@ -215,7 +215,11 @@ inline fn Service.find_term(self, label: Label) -> Term? {
 }
 
 // Finds the stream that these labels belong in, if there already is one.
-pub inline fn Service.recognize(edit self, labels: [Label], edit steady: Steady) -> Recognition {
+internal inline fn Service.recognize(
+  edit self,
+  labels: [Label],
+  edit steady: Steady,
+) -> Recognition {
   proved require @agrees_with(steady)
   claim never allocates
   claim @stores_the_same(old self) and @agrees_with(steady)
@@ -355,7 +359,7 @@ pub type Bookmark = u32
 
 // Makes a stream for labels that weren't recognized, whose Code may be known. Returns none, and
 // stores nothing, if they belong in the catch-all.
-pub fn Service.admit(
+internal fn Service.admit(
   edit self,
   labels: [Label],
   known_code: Code?,
@@ -515,9 +519,9 @@ fn Service.intern(edit self, label: Label, edit alerts: List<Alert>) -> Term {
     and identical(@streams, old @streams)
     and @stream_count == old @stream_count
 
-  if @dictionary.find(label) is some(known) { return known }
+  (term, is_new) = @dictionary.find_or_add(label)
+  if not is_new { return term }
 
-  term = @dictionary.add(label)
   prove every _, stream in @streams {
     is_set(@dictionary, stream.terms)
       and code_of(@dictionary, stream.terms) == code_of(old @dictionary, stream.terms)
@@ -569,7 +573,7 @@ pub spec fn Service.as_shown(self, label: Label) -> StreamLabel {
 }
 
 // The labels come in order of name.
-pub fn Service.labels_of(self, stream: StreamId, bookmark: Bookmark) -> List<StreamLabel> {
+internal fn Service.labels_of(self, stream: StreamId, bookmark: Bookmark) -> List<StreamLabel> {
   proved require stream == @catch_all or @bookmark_of(u32(stream)) == bookmark
   claim if stream == @catch_all {
     result.is_empty()
@@ -618,7 +622,7 @@ inline fn Service.label_of(self, term: Term) -> StreamLabel {
 // Makes a later `labels_of` quicker.
 pub fn Service.prefetch(self, bookmark: Bookmark) { @packed_sets.prefetch(bookmark) }
 
-pub fn Service.is_overflow(self, stream: StreamId, bookmark: Bookmark) -> Bool {
+internal fn Service.is_overflow(self, stream: StreamId, bookmark: Bookmark) -> Bool {
   proved require stream == @catch_all or @bookmark_of(u32(stream)) == bookmark
   claim if stream == @catch_all {
     result

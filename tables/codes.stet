@@ -164,7 +164,7 @@ pub fn Field.new() -> Field {
 }
 
 // Chooses a Code for a new term.
-pub fn Field.add(edit self, edit free_bits: Code, term: Term) -> Code {
+internal fn Field.add(edit self, edit free_bits: Code, term: Term) -> Code {
   proved require @bits.is_below(free_bits)
   claim (result == unpacked and old free_bits == Code {} and identical(self, old self))
     or (@terms == old @terms + [term] and @codes == old @codes + [result])

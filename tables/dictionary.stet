@@ -178,8 +178,24 @@ pub inline fn Dictionary.find_near(self, label: Label) -> Term? {
   term
 }
 
-// Adds a term for a label that `find` didn't find. It's the folded term if the name is full.
-pub fn Dictionary.add(edit self, label: Label) -> Term {
+// Returns a label's term, and whether that's new. It's the folded term if the name is full.
+pub fn Dictionary.find_or_add(edit self, label: Label) -> (Term, Bool) {
+  claim @term_for(label) == result.0 and @max_values == old @max_values
+  claim if result.1 {
+    @extends(old self)
+      and not (old self).is_folding(label.name)
+      and @starts_folding(
+        old self,
+        if @terms.label_of(result.0) is none { label.name } else { none },
+      )
+  } else {
+    identical(self, old self)
+  }
+
+  if @find(label) is some(known) { (known, false) } else { (@add(label), true) }
+}
+
+fn Dictionary.add(edit self, label: Label) -> Term {
   proved require @term_for(label) is none
   claim @term_for(label) == result and @extends(old self) and @max_values == old @max_values
   claim not (old self).is_folding(label.name)

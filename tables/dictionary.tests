@@ -5,7 +5,7 @@ fn either_dictionary(max_values: Size = 1_000_000) -> Dictionary {
   Dictionary.new(each(Hasher.new(1), colliding_hasher()), max_values)
 }
 
-fn Dictionary.intern(edit self, label: Label) -> Term { @find(label) else @add(label) }
+fn Dictionary.intern(edit self, label: Label) -> Term { @find_or_add(label).0 }
 
 test "each label has a term of its own, which reads back" (pairs: List<(Text, Text)>) {
   var dictionary = either_dictionary(), seen = List<(Text, Text)>(), terms = List<Term>()

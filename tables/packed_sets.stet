@@ -95,8 +95,7 @@ pub fn PackedSets.new(hasher: Hasher) -> PackedSets {
 }
 
 pub inline fn PackedSets.find(self, code: Code) -> u32? {
-  proved require code.low != 0
-  claim if result is some(number) { @has(code, number) }
+  claim if result is some(number) and code.low != 0 { @has(code, number) }
   claim if result is none {
     every number: u32 { not @has(code, number) }
   }

@@ -115,7 +115,7 @@ pub inline fn Sets.pick(
   term: Term,
   position: Size,
 ) -> Int? {
-  proved require search.start + position <= @clock
+  require search.start + position <= @clock
   claim identical(@contents, old @contents)
   claim every count: Size {
     if (old self).is_current(old search, count) { @is_current(search, count) }
@@ -150,14 +150,16 @@ pub spec fn Sets.are_picked(self, search: Search, terms: [Term], known: Terms) -
 
 // Returns the number of the set that has exactly the picked terms.
 pub inline fn Sets.find(self, search: Search, known: Terms) -> u32? {
-  spec is_whole = search.sum == sum_of(@hasher, search.terms)
-    and has_no_repeats(search.terms)
-    and @are_picked(search, search.terms, known)
-  proved require every _, set in @contents {
+  spec are_known = every _, set in @contents {
     every term in set.terms { known.has(term) }
   }
 
-  claim if result is some(number) {
+  spec is_whole = are_known
+    and search.sum == sum_of(@hasher, search.terms)
+    and has_no_repeats(search.terms)
+    and @are_picked(search, search.terms, known)
+
+  claim if are_known and result is some(number) {
     any _, set in @contents {
       set.number == number
         and set.terms.size == search.size

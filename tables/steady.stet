@@ -108,7 +108,7 @@ pub inline fn Steady.forget_all(edit self) {
 
 pub inline fn Steady.remember(edit self, at: masks.Lane32, label: Label, code: Code) {
   require label.name.size <= rows.max_name_size, label.value.size <= rows.max_value_size
-  proved require not has_position(@positions, at)
+  require ((@positions >> at) & 1) == 0
   claim @positions == with_position(old @positions, at)
     and @codes == (old @codes).with_item_at(at, code)
   claim every other_at in 0..max_labels {
