@@ -78,16 +78,30 @@ These are rough times for an entry, on one core of a shared EPYC. They vary by a
 The ingester's registry takes about 17 MB. To repeat the first row: `stet build bench/ingester.stet -o tmp/bench && tmp/bench`. bench/main.stet has the other rows, and bench/unusual.stet has traffic that misses the shortcuts, such as long values or dozens of labels.
 
 ## What's proved
-- Each `record` adds one to the count of the stream that it returns, and changes no other count. Adding a service changes no count.
-- Recording for one service leaves every other service's tables and allowance exactly as they were.
-- A service never has more streams than its limit, besides its catch-all, and a label's count of values never passes its limit.
-- The lookup that `record` begins with never allocates. That it finds every known stream, folded ones included, is only tested.
-- When a new label set is turned away to the catch-all, nothing is added to the service's tables.
+These hold for every seed and any labels, however their hashes collide, and whichever of the three lookups an entry takes. The rules about several calls are in proved.stet, and the rest are claims in labelsets.stet and service.stet.
+- **The same labels get the same number** in a service, in any order and however often one is repeated, whatever calls come in between. That includes entries that are folded or go to the catch-all.
+- **Streams stay apart.** The stream that `record` returns belongs to the service that it was given. Two entries share a stream only if they have the same labels, or `is_overflow` is true of it.
+- **A stream has its entries' labels.** Apart from a catch-all's, `labels_of` gives each of an entry's labels, without the value if that was folded, and no others. `is_overflow` is true of just the catch-alls and the streams with a folded value.
+- **Nothing overflows early.** An entry goes to the catch-all only if it gives a label two values or its service is full. A value is folded only if its label has taken as many as its limit.
+- **Each entry is counted once.** `record` adds one to the `entry_count` of the stream that it returns, and changes no other. Adding a service changes no count.
+- **Allowances are separate.** Recording for one service, or adding one, leaves every other service's tables and allowance exactly as they were. Each stream takes a number that was set aside for its service, so the numbers can't run out. `find_service` finds the service that has the name.
+- **Limits hold.** A service never has more streams than its limit, besides its catch-all, and a label never takes more values than its limit. `streams_used` and `value_count` give the true numbers. An entry that's turned away to the catch-all adds nothing to the service's tables.
+- **A label that's folded is named in exactly one alert,** by the time that `record` returns. No label is said to be folding before it's full.
+- **An entry that has a stream never reaches the code that makes one.** The compiler checks that the lookups and the counting never allocate. That the few lines of `record` around them don't is only tested, by counting bytes. An entry with conflicting values isn't covered: while its service has room, its labels are sorted in a temporary list.
+
+**Where the proofs stop.** They're about calls that return. Indexes and arithmetic that aren't proved are checked at run time, and it's only tested that no such check fails and that every search ends. An id that the registry never gave out is a panic, and so is a single service whose unpacked label sets hold about four billion labels in all. The proofs say nothing about speed or memory.
 
 ## What's only tested
-- Which stream an entry gets: label order doesn't matter, established streams keep their numbers, different sets stay apart, and nothing overflows before a limit is reached.
-- That the counts of values are right, that folded values aren't stored, and what the alerts say.
+- The alerts for a full service and for conflicting values: when they're raised, that it's once, and which label they name. So are the limit that an alert quotes, and the text of all three.
+- That a label's alert waits for a value to be folded, and doesn't come when the label is only full.
+- `label_usage`, and that `labels_of` is in order of name, with no label twice.
+- That streams are numbered in the order that they arrive, so the seed affects no number.
+- That a folded value's text isn't kept, and that a value counts toward its limit only once a stream has it.
+- That twelve names fit in a code.
 
 The tests compare the registry with a plain model (tests/model.tests) on random traffic, on batches from pods and on sets too large to pack, also with a hash under which everything collides. test/flood.stet runs five million runaway values, a million streams, and an entry with 200,000 labels. test/vectors.sh checks that the compiler still makes the AVX-512 code.
 
-Indexes and arithmetic that aren't proved are checked at run time. An id that the registry never gave out is a panic, and so is a single service whose unpacked label sets hold about four billion labels in all.
+## Changing the proofs
+Each table claims that it finds what was added to it, and nothing else. tables/set_codes.stet proves that a set's code is exact, and service.stet that the lookups agree on the one stream that an entry belongs in, which the claims call its home. Most lemmas are in proofs/ and tables/proofs/. `stet doc FILE --code` prints a file without its proofs.
+
+Keep `proved require` off `pub` functions. With one, every program that imports the package has to prove it all again.
