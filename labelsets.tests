@@ -166,6 +166,17 @@ test "labels that multiply past the stream limit go to the catch-all" {
   ]
 }
 
+test "a conflict in a service that's exactly full isn't blamed on the stream limit" {
+  var registry = Registry.new(1)
+  shop = registry.add_service("shop", Limits { streams: 2 })
+  for line in ["pod=a", "pod=b", "pod=a level=info level=INFO"] { _ = registry.log(shop, line) }
+  expect registry.take_alerts().map(alert => alert.problem) == [:conflicting_values("level")]
+
+  // The stream alert is still there for the entry that does need another stream.
+  expect registry.log(shop, "pod=c") == registry.catch_all(shop)
+  expect registry.take_alerts().map(alert => alert.problem) == [:too_many_streams("pod", 2, 1)]
+}
+
 test "a request number in a label's name is contained too" {
   var registry = Registry.new(1)
   shop = registry.add_service("shop", Limits { streams: 50 })
