@@ -46,3 +46,11 @@ pub spec fn count_folding(alerts: [Alert], service: Str, label: Str) -> Int {
       and name == label
   )
 }
+
+pub spec fn count_full(alerts: [Alert]) -> Int {
+  alerts.count(alert => alert.problem is :too_many_streams(_, _, _))
+}
+
+pub spec fn count_conflicts(alerts: [Alert]) -> Int {
+  alerts.count(alert => alert.problem is :conflicting_values(_))
+}

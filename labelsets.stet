@@ -228,6 +228,15 @@ pub simd fn Registry.record(edit self, service: ServiceId, labels: [Label]) -> S
   claim @services[Int(service)].reports_folding((old @services)[Int(service)], @alerts, old @alerts)
   claim @service_name(service) == (old self).service_name(service)
 
+  // An entry in the catch-all raises the alert for its own reason, and no other entry raises one.
+  claim @services[Int(service)].reports_catch_all(
+    (old @services)[Int(service)],
+    labels,
+    result == @catch_all(service),
+    @alerts,
+    old @alerts,
+  )
+
   // An entry that already has a stream never gets as far as the code that makes one.
   claim if (old self).has_stream_for(service, labels) { Registry.admit never called }
 
@@ -264,6 +273,7 @@ inline fn Registry.recognize(edit self, service: ServiceId, labels: [Label]) -> 
   claim @changes_only(service, old self)
     and @services[Int(service)].stores_the_same((old @services)[Int(service)])
   claim @services[Int(service)].follows((old @services)[Int(service)])
+  claim @services[Int(service)].has_reported_the_same((old @services)[Int(service)])
   claim @services[Int(service)].bears_out(result, labels)
 
   if service != @batch_service or @batch_room == 0 { @begin_batch(service, labels) }
@@ -286,6 +296,13 @@ fn Registry.admit(edit self, service: ServiceId, labels: [Label], code: Code?) -
   claim @stream_count() >= (old self).stream_count()
   claim every number in 0..@stream_count() { @counts.exact(number) == (old @counts).exact(number) }
   claim @services[Int(service)].reports_folding((old @services)[Int(service)], @alerts, old @alerts)
+  claim @services[Int(service)].reports_catch_all(
+    (old @services)[Int(service)],
+    labels,
+    result == @catch_all(service),
+    @alerts,
+    old @alerts,
+  )
   claim @is_home(service, result, labels)
     and @services[Int(service)].follows((old @services)[Int(service)])
 

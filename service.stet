@@ -3,7 +3,7 @@
 part proofs/service
 
 import masks
-import ./alerts { Alert, Problem, count_folding }
+import ./alerts { Alert, Problem, count_conflicts, count_folding, count_full }
 import ./tables/codes { Code, bit_count, constants_have_bits, same_bits_are_equal }
 import ./tables/dictionary as dictionaries { Dictionary, LabelUsage, names_have_one_id }
 import ./tables/entries {
@@ -138,6 +138,11 @@ pub spec fn Service.stores_the_same(self, before: Service) -> Bool {
   identical(@streams, before.streams)
     and identical(@dictionary, before.dictionary)
     and @stream_count == before.stream_count
+}
+
+pub spec fn Service.has_reported_the_same(self, before: Service) -> Bool {
+  @has_reported_full == before.has_reported_full
+    and @has_reported_conflict == before.has_reported_conflict
 }
 
 // Whether each label that `steady` remembers has the Code that this service gives it.
@@ -374,6 +379,7 @@ internal fn Service.admit(
   claim @stream_count == old @stream_count + Int(result is not none)
   claim @extends(old self)
   claim @reports_folding(old self, alerts, old alerts)
+  claim @reports_catch_all(old self, labels, result is none, alerts, old alerts)
   claim if result is not none { @bookmark_of(u32(number)) == result }
   claim if result is none { @stores_the_same(old self) } else { @holds(u32(number), labels) }
   claim every other: u32 {
@@ -491,6 +497,8 @@ fn Service.intern_all(edit self, labels: [Label], edit alerts: List<Alert>) -> L
   proved require labels.all_distinct(label => label.name)
   claim is_set(@dictionary, result) and is_set_for(@dictionary, result, labels)
   claim @reports_folding(old self, alerts, old alerts)
+  claim count_full(alerts) == count_full(old alerts)
+    and count_conflicts(alerts) == count_conflicts(old alerts)
   claim @dictionary.extends(old @dictionary)
     and identical(@streams, old @streams)
     and @stream_count == old @stream_count
@@ -515,6 +523,8 @@ fn Service.intern_all(edit self, labels: [Label], edit alerts: List<Alert>) -> L
 fn Service.intern(edit self, label: Label, edit alerts: List<Alert>) -> Term {
   claim @dictionary.term_for(label) == result
   claim @reports_folding(old self, alerts, old alerts)
+  claim count_full(alerts) == count_full(old alerts)
+    and count_conflicts(alerts) == count_conflicts(old alerts)
   claim @dictionary.extends(old @dictionary)
     and identical(@streams, old @streams)
     and @stream_count == old @stream_count
@@ -724,6 +734,25 @@ pub spec fn Service.reports_folding(
           - Int(before.is_folding(label))
       and (@is_folding(label) or not before.is_folding(label))
   }
+}
+
+// Whether the operators hear why an entry was turned away to the catch-all, once for each reason.
+// The stream limit is never blamed for a conflict, since no limit would give that entry a stream.
+pub spec fn Service.reports_catch_all(
+  self,
+  before: Service,
+  labels: [Label],
+  is_turned_away: Bool,
+  alerts: [Alert],
+  earlier: [Alert],
+) -> Bool {
+  runs_out = is_turned_away and not has_conflict(labels) and not before.has_reported_full
+  conflicts =
+    has_conflict(labels) and not before.has_reported_conflict and not before.has_reported_full
+  count_full(alerts) == count_full(earlier) + Int(runs_out)
+    and count_conflicts(alerts) == count_conflicts(earlier) + Int(conflicts)
+    and @has_reported_full == (before.has_reported_full or runs_out)
+    and @has_reported_conflict == (before.has_reported_conflict or conflicts)
 }
 
 // Whether this label has had a value folded.

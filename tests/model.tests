@@ -49,19 +49,19 @@ fn Model.stream_for(edit self, service: Int, labels: [(Text, Text)]) -> Int {
   if conflict is none and @find(service, kept) is some(known) { return known }
 
   warned = @warnings.filter(warning => warning.0 == service).map(warning => warning.1)
-  if @streams.count(stream => stream.service == service) - 1 == max_streams {
-    names = @labels(service).map(label => label.0).sorted()
-    widest = names.min_by(name => -@values(service, name).size)
-    if not warned.any(old_one => old_one is :streams(_)) {
-      @warnings.push((service, :streams(widest)))
+  if conflict is some((name, _)) {
+    if not warned.any(old_one => old_one is :conflict(_) | :streams(_)) {
+      @warnings.push((service, :conflict(name)))
     }
 
     return catch_all
   }
 
-  if conflict is some((name, _)) {
-    if not warned.any(old_one => old_one is :conflict(_)) {
-      @warnings.push((service, :conflict(name)))
+  if @streams.count(stream => stream.service == service) - 1 == max_streams {
+    names = @labels(service).map(label => label.0).sorted()
+    widest = names.min_by(name => -@values(service, name).size)
+    if not warned.any(old_one => old_one is :streams(_)) {
+      @warnings.push((service, :streams(widest)))
     }
 
     return catch_all
