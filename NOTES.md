@@ -22,5 +22,6 @@
 - A value counts toward its label's limit only when it becomes part of a stream, so an entry in the catch-all uses no allowance.
 - Streams with a folded label count toward the stream limit. Either limit can be 0.
 - An alert is raised by the first entry that's over a limit, not by the one that exactly fills it.
-- The value alert is raised once for each label of a service, and the other two once for each service. After a service has run out of streams, it raises only the stream alert.
+- The value alert is raised once for each label of a service, and the other two once for each service. Once a service has raised the stream alert, it raises no more.
+- An entry with conflicting values needs no stream, so it never raises the stream alert, even if its service is full.
 - If several labels could be named in one alert, it names the one that sorts first.

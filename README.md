@@ -87,7 +87,7 @@ These hold for every seed and any labels, however their hashes collide, and whic
 - **Allowances are separate.** Recording for one service, or adding one, leaves every other service's tables and allowance exactly as they were. Each stream takes a number that was set aside for its service, so the numbers can't run out. `find_service` finds the service that has the name.
 - **Limits hold.** A service never has more streams than its limit, besides its catch-all, and a label never takes more values than its limit. `streams_used` and `value_count` give the true numbers. An entry that's turned away to the catch-all adds nothing to the service's tables.
 - **A label that's folded is named in exactly one alert,** by the time that `record` returns. No label is said to be folding before it's full.
-- **An entry that has a stream never reaches the code that makes one.** The compiler checks that the lookups and the counting never allocate. That the few lines of `record` around them don't is only tested, by counting bytes. An entry with conflicting values isn't covered: while its service has room, its labels are sorted in a temporary list.
+- **An entry that has a stream never reaches the code that makes one.** The compiler checks that the lookups and the counting never allocate. That the few lines of `record` around them don't is only tested, by counting bytes. An entry with conflicting values isn't covered: until its service raises the stream alert, its labels are sorted in a temporary list.
 
 **Where the proofs stop.** They're about calls that return. Indexes and arithmetic that aren't proved are checked at run time, and it's only tested that no such check fails and that every search ends. An id that the registry never gave out is a panic, and so is a single service whose unpacked label sets hold about four billion labels in all. The proofs say nothing about speed or memory.
 

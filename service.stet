@@ -62,6 +62,7 @@ pub type Service {
   has_reported_conflict: Bool = false,
 }
   claim @stream_count <= @max_streams
+  claim if @has_reported_full { @stream_count == @max_streams }
   claim every method {
     @limits() == (old self).limits() and @catch_all == old @catch_all and @name == old @name
   }
@@ -392,12 +393,11 @@ internal fn Service.admit(
       and identical(@sets, old @sets)
   }
 
-  if @stream_count >= @max_streams {
-    if not replace(edit @has_reported_full, true) { alerts.push(@full_alert()) }
-    return none
-  }
+  // A service that has run out has nothing more to report, so its entries needn't be sorted.
+  if @has_reported_full { return none }
 
-  if known_code is some(code) {
+  is_full = @stream_count >= @max_streams
+  if not is_full and known_code is some(code) {
     spec terms = terms_for(@dictionary, labels)
     proof a_set_has_no_conflict(@dictionary, labels)
     proof is_set_of_its_terms(@dictionary, terms, labels)
@@ -412,6 +412,12 @@ internal fn Service.admit(
       alerts.push(Alert { service: @name, problem: :conflicting_values(name) })
     }
 
+    return none
+  }
+
+  if is_full {
+    @has_reported_full = true
+    alerts.push(@full_alert())
     return none
   }
 
