@@ -99,6 +99,25 @@ test "a label's name can't add a line to an alert" {
   expect not "{alert}".has_controls()
 }
 
+test "an alert spells a name as its sender did" {
+  name = each("请求号", "größe", "it's")
+  problem: Problem =
+    each(:too_many_values(name, 1), :too_many_streams(name, 1, 1), :conflicting_values(name))
+
+  text = "{Alert { service: "café", problem }}"
+  expect text.starts_with(`service "café": `) and text.contains(" \"{name}\" ")
+}
+
+test "an alert or an error reads the same in a log as anywhere else" {
+  alert = Alert { service: "shop", problem: :too_many_values("request", 3) }
+  logged: LogLine = "{alert}"
+  expect "{logged}" == "{alert}"
+
+  error = each(AddServiceError.all)
+  logged_error: LogLine = "{error}"
+  expect "{logged_error}" == "{error}"
+}
+
 test "a runaway label is folded, and established streams keep their numbers" {
   var registry = Registry.new(1)
   shop = registry.add_service("shop", Limits { values_per_label: 3 })
