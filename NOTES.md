@@ -24,4 +24,5 @@
 - An alert is raised by the first entry that's over a limit, not by the one that exactly fills it.
 - The value alert is raised once for each label of a service, and the other two once for each service. Once a service has raised the stream alert, it raises no more.
 - An entry with conflicting values needs no stream, so it never raises the stream alert, even if its service is full.
+- An alert's text escapes quotes, backslashes and control characters in a name, and cuts it at 1,000 bytes. The alert's fields have the whole name.
 - If several labels could be named in one alert, it names the one that sorts first.

@@ -1,7 +1,5 @@
 // What the registry tells the operators.
 
-import codec
-
 pub type Problem =
   // This label was given one value more than its limit. From now on, its new values are folded.
   | too_many_values(label: Text, limit: Size)
@@ -15,12 +13,13 @@ pub type Problem =
 pub data Alert { service: Text, problem: Problem }
 
 Alert is Shown {
-  fn text(self) -> Text {
-    what = match @problem {
+  fn text(self) -> LogLine {
+    what: LogLine = match @problem {
       :too_many_values(label, limit) =>
         "label {quoted(label)} has reached its limit of {limit} values, so new ones are folded"
       :too_many_streams(label, limit, label_count) => {
-        full = "it has reached its limit of {limit} streams, so new ones go to the catch-all stream"
+        full: LogLine =
+          "it has reached its limit of {limit} streams, so new ones go to the catch-all stream"
         if label is some(widest) {
           "{full}; of its {label_count} labels, {quoted(widest)} has the most values"
         } else {
@@ -35,8 +34,9 @@ Alert is Shown {
   }
 }
 
-// Names come from log entries, so they mustn't be able to add a line to an alert.
-fn quoted(name: Str) -> Text { "\"{codec.escape_bytes(name)}\"" }
+// Names come from log entries, so they mustn't be able to add a line to an alert. A LogLine escapes
+// what's unsafe in a text, and always quotes one that comes first.
+fn quoted(name: Str) -> LogLine { "{name}" }
 
 // How many of these alerts say that this label of this service is being folded.
 pub spec fn count_folding(alerts: [Alert], service: Str, label: Str) -> Int {

@@ -34,7 +34,7 @@ pub type Problem = alerts.Problem
 pub type AddServiceError = name_taken | out_of_stream_numbers
 
 AddServiceError is Shown {
-  fn text(self) -> Text {
+  fn text(self) -> LogLine {
     match self {
       :name_taken => "there's already a service with that name"
       :out_of_stream_numbers => "the services' stream limits add up to more than 32 bits can number"

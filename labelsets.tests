@@ -99,8 +99,15 @@ test "a label's name can't add a line to an alert" {
   expect not "{alert}".has_controls()
 }
 
+test "a name can't close its quotes, turn the line around or make it huge" {
+  name = each(`a" b`, "a\u{202e}b", "请".repeat(100_000)[..])
+  text = "{Alert { service: name, problem: :conflicting_values(name) }}"
+  expect text.count(`"`) == 4 and text.size < 2200
+  expect not text.chars.any(c => c.is_unsafe_to_print())
+}
+
 test "an alert spells a name as its sender did" {
-  name = each("请求号", "größe", "it's")
+  name = each("请求号", "größe", "it's", "")
   problem: Problem =
     each(:too_many_values(name, 1), :too_many_streams(name, 1, 1), :conflicting_values(name))
 
