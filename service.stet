@@ -726,20 +726,23 @@ inline fn term_in(
 
 pub spec fn Service.values_taken(self, label: Str) -> Int { @dictionary.values_taken(label) }
 
-// Whether there's one more alert for each label that has begun to fold, and no more for any other.
+// Whether there's one more alert for each label that has begun to fold, and no more for any other
+// label or service.
 pub spec fn Service.reports_folding(
   self,
   before: Service,
   alerts: [Alert],
   earlier: [Alert],
 ) -> Bool {
-  earlier.is_prefix_of(alerts) and every label: Str {
-    count_folding(alerts, @name, label)
-        == count_folding(earlier, @name, label)
-          + Int(@is_folding(label))
-          - Int(before.is_folding(label))
-      and (@is_folding(label) or not before.is_folding(label))
-  }
+  earlier.is_prefix_of(alerts)
+    and (every at in earlier.size..alerts.size { alerts[at].service == @name })
+    and every label: Str {
+      count_folding(alerts, @name, label)
+          == count_folding(earlier, @name, label)
+            + Int(@is_folding(label))
+            - Int(before.is_folding(label))
+        and (@is_folding(label) or not before.is_folding(label))
+    }
 }
 
 // Whether the operators hear why an entry was turned away to the catch-all, once for each reason.
