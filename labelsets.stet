@@ -212,10 +212,16 @@ pub fn Registry.find_service(self, name: Str) -> ServiceId? {
 // Counts one log entry, and returns its stream. The labels can be in any order.
 pub simd fn Registry.record(edit self, service: ServiceId, labels: [Label]) -> StreamId {
   // The entry is counted in the stream that's returned, and in no other.
-  claim Int(result) < @stream_count() and @stream_count() >= (old self).stream_count()
+  claim Int(result) < @stream_count()
   claim every number in 0..@stream_count() {
     @counts.exact(number) == (old @counts).exact(number) + Int(number == Int(result))
   }
+
+  // Only the entry's own stream can be new, and it takes the next number. Any other entry stores
+  // no label or set.
+  spec is_new = Int(result) == (old self).stream_count()
+  claim @stream_count() == (old self).stream_count() + Int(is_new)
+  claim is_new or @services[Int(service)].stores_the_same((old @services)[Int(service)])
 
   // The stream is one of this service's. These labels belong in it, and whatever belonged in a
   // stream before still does. proved.stet draws the conclusions.
@@ -293,7 +299,13 @@ fn Registry.admit(edit self, service: ServiceId, labels: [Label], code: Code?) -
   claim Int(result) < @stream_count()
     and @service_of(result) == service
     and @changes_only(service, old self)
-  claim @stream_count() >= (old self).stream_count()
+  claim if result == @catch_all(service) {
+    @stream_count() == (old self).stream_count()
+      and @services[Int(service)].stores_the_same((old @services)[Int(service)])
+  } else {
+    Int(result) == (old self).stream_count() and @stream_count() == Int(result) + 1
+  }
+
   claim every number in 0..@stream_count() { @counts.exact(number) == (old @counts).exact(number) }
   claim @services[Int(service)].reports_folding((old @services)[Int(service)], @alerts, old @alerts)
   claim @services[Int(service)].reports_catch_all(
