@@ -1,9 +1,13 @@
 # Notes
 
 ## Open questions
+- **How should a runaway label be named when its service is nearly full?** SPEC.md promises the label that was responsible, and here that can fail. The stream alert names the label with the most values. With 600 pods and 16 routes at the default limits, a new `request` label gets the last 400 streams, the alert names `pod`, and a million more requests raise nothing. A service that's already full never names it either. There are two ways to do better:
+  - Keep counting values after the service is full, with a new kind of alert. That finds the runaway however full the service is, but entries that are turned away would take some memory, against rule 5.
+  - Also name the label that grew most lately. That changes the alert's fields, is still a guess, and doesn't help a service that's already full.
+- **Should an allowance count bytes too?** It doesn't, so one service can use up the memory that all of them need. At the default limits, 10,000 streams that each bring a 64 KB value under a new name take 630 MB. A limit would have to fold long values, which are kept today.
+- **Is the catch-all a "known stream", for which nothing may be allocated?** Here it isn't. Each entry with conflicting values sorts a temporary list, until its service raises the stream alert. With six labels, that takes about 90 ns in place of 15. Avoiding it needs a list that's kept, or a comparison of every pair of labels.
 - **What is "an overflow stream"?** SPEC.md doesn't say whether the other labels survive. Here they do: only the value that's over the limit is dropped, so `level=error request=981` still lands apart from `level=info request=982`. Each service also has one catch-all stream, for when even that won't fit.
 - **Which limits are there?** SPEC.md names none exactly. Each service has two, which the caller sets: values for each label, and streams. The second is needed because labels that each stay under the first can still multiply.
-- **Which label is responsible when a service runs out of streams?** No single label need be. The alert names the service's label with the most values.
 - **Should streams expire, or limits change while running?** SPEC.md asks for neither, so neither happens. A label that has filled up stays full for the life of the registry.
 
 ## Rules that must always hold

@@ -40,7 +40,9 @@ Each service has its own `Limits`. `record` never refuses an entry, and the same
 | The service has `streams` streams (10,000 by default), and needs another | The service's catch-all | `:too_many_streams` names its label with the most values |
 | An entry gives one label two different values | The service's catch-all | `:conflicting_values` names the label |
 
-The limits count values and streams, not bytes. If outsiders can send very long labels or very many in one entry, limit an entry's size where you read it. Nothing is ever removed, and the numbers last only as long as the registry does.
+**The stream alert can name an innocent label.** A runaway label gets its own alert only if the service has room for `values_per_label` of its values. If the streams run out first, the label with the most values may be an old one such as `pod`, and no later alert names the runaway. So keep `streams_used` well under the limit, and after a stream alert, look at the entries for which `record` returns the catch-all.
+
+The limits count values and streams, not bytes, and the services share the program's memory. If outsiders can send very long labels or very many in one entry, limit an entry's size where you read it. Nothing is ever removed, and the numbers last only as long as the registry does.
 
 ## Calls
 | Call | What it does |
@@ -85,17 +87,19 @@ These hold for every seed and any labels, however their hashes collide, and whic
 - **Nothing overflows early.** An entry goes to the catch-all only if it gives a label two values or its service is full. A value is folded only if its label has taken as many as its limit.
 - **Each entry is counted once.** `record` adds one to the `entry_count` of the stream that it returns, and changes no other. Adding a service changes no count.
 - **Allowances are separate.** Recording for one service, or adding one, leaves every other service's tables and allowance exactly as they were. Each stream takes a number that was set aside for its service, so the numbers can't run out. `find_service` finds the service that has the name.
-- **Limits hold.** A service never has more streams than its limit, besides its catch-all, and a label never takes more values than its limit. `streams_used` and `value_count` give the true numbers. An entry that's turned away to the catch-all adds nothing to the service's tables.
-- **A label that's folded is named in exactly one alert,** by the time that `record` returns. No label is said to be folding before it's full.
-- **An entry that has a stream never reaches the code that makes one.** The compiler checks that the lookups and the counting never allocate. That the few lines of `record` around them don't is only tested, by counting bytes. An entry with conflicting values isn't covered: until its service raises the stream alert, its labels are sorted in a temporary list.
+- **Limits hold.** A service never has more streams than its limit, besides its catch-all, and a label never takes more values than its limit. `streams_used` and `value_count` give the true numbers. An entry that makes no new stream, such as one that goes to the catch-all, stores no label or set.
+- **Streams are numbered as they arrive.** An entry makes at most one stream, its own, which takes the next number.
+- **A label that's folded is named in exactly one value alert,** by the time that `record` returns. No label is said to be folding before it's full.
+- **The catch-all's alerts give the right reason, once.** The first entry that's turned away for lack of streams raises the stream alert. The first with conflicting values raises the conflict alert, unless the stream alert came before. An entry never raises an alert about another service.
+- **An entry that has a stream never reaches the code that makes one.** The compiler checks that the lookups and the counting never allocate. That the few lines of `record` around them don't is only tested, by counting bytes. Entries in the catch-all aren't covered. Until a service raises the stream alert, each one has its labels sorted in a temporary list.
 
 **Where the proofs stop.** They're about calls that return. Indexes and arithmetic that aren't proved are checked at run time, and it's only tested that no such check fails and that every search ends. An id that the registry never gave out is a panic, and so is a single service whose unpacked label sets hold about four billion labels in all. The proofs say nothing about speed or memory.
 
 ## What's only tested
-- The alerts for a full service and for conflicting values: when they're raised, that it's once, and which label they name. So are the limit that an alert quotes, and the text of all three.
+- Which label the stream alert and the conflict alert name, the limit that an alert quotes, and the text of all three.
 - That a label's alert waits for a value to be folded, and doesn't come when the label is only full.
 - `label_usage`, and that `labels_of` is in order of name, with no label twice.
-- That streams are numbered in the order that they arrive, so the seed affects no number.
+- That the seed affects no number.
 - That a folded value's text isn't kept, and that a value counts toward its limit only once a stream has it.
 - That twelve names fit in a code.
 
