@@ -176,6 +176,7 @@ pub fn Registry.add_service(edit self, name: Str, limits: Limits = Limits {}) ->
       and added.name == name
       and added.limits() == limits
       and added.stream_count == 0
+      and not added.has_reported_catch_all()
   }
 
   claim if succeeds {

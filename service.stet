@@ -141,6 +141,10 @@ pub spec fn Service.stores_the_same(self, before: Service) -> Bool {
     and @stream_count == before.stream_count
 }
 
+pub spec fn Service.has_reported_catch_all(self) -> Bool {
+  @has_reported_full or @has_reported_conflict
+}
+
 pub spec fn Service.has_reported_the_same(self, before: Service) -> Bool {
   @has_reported_full == before.has_reported_full
     and @has_reported_conflict == before.has_reported_conflict
