@@ -203,6 +203,28 @@ test "a conflict in a service that's exactly full isn't blamed on the stream lim
   expect registry.take_alerts().map(alert => alert.problem) == [:too_many_streams("pod", 2, 1)]
 }
 
+test "a runaway label is named, though it only got the last of its service's streams" {
+  var registry = Registry.new(1)
+  shop = registry.add_service("shop")
+  for pod in 0..600 {
+    for route in 0..16 { _ = registry.log(shop, "pod={pod} route={route}") }
+  }
+
+  var raised = List<(Int, Text)>()
+  for n in 1..=100_000 {
+    _ = registry.log(shop, "pod=0 route=0 request={n}")
+    for text in registry.alert_texts() { raised.push((n, text)) }
+  }
+
+  full = `service "shop": it has reached its limit of 10000 streams, so new ones go to the`
+    + ` catch-all stream; of its 3 labels, "pod" has the most values`
+  runaway = `service "shop": label "request" has had more than 1000 values, and its new ones go to`
+    + " the catch-all stream"
+  expect raised == [(401, full), (1001, runaway)]
+  expect registry.streams_used(shop) == 10_000 and registry.value_count(shop, "request") == 400
+  expect registry.entry_count(registry.catch_all(shop)) == 99_600
+}
+
 test "a request number in a label's name is contained too" {
   var registry = Registry.new(1)
   shop = registry.add_service("shop", Limits { streams: 50 })
