@@ -9,6 +9,9 @@ pub type Problem =
   | too_many_streams(label: Text?, limit: Size, label_count: Size)
   // An entry gave this label two different values, and went to the service's catch-all stream.
   | conflicting_values(label: Text)
+  // This label has had more than `limit` values, in a full service's streams and its catch-all
+  // together. The limit is the smaller of the service's two.
+  | runaway_label(label: Text, limit: Size)
 
 pub data Alert { service: Text, problem: Problem }
 
@@ -28,6 +31,10 @@ Alert is Shown {
       }
       :conflicting_values(label) =>
         "an entry gave label {quoted(label)} two values, so it went to the catch-all stream"
+      :runaway_label(label, limit) => {
+        count: LogLine = "label {quoted(label)} has had more than {limit} values"
+        "{count}, and its new ones go to the catch-all stream"
+      }
     }
 
     "service {quoted(@service)}: {what}"

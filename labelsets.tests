@@ -101,15 +101,20 @@ test "a label's name can't add a line to an alert" {
 
 test "a name can't close its quotes, turn the line around or make it huge" {
   name = each(`a" b`, "a\u{202e}b", "请".repeat(100_000)[..])
-  text = "{Alert { service: name, problem: :conflicting_values(name) }}"
+  problem: Problem = each(:conflicting_values(name), :runaway_label(name, 1))
+  text = "{Alert { service: name, problem }}"
   expect text.count(`"`) == 4 and text.size < 2200
   expect not text.chars.any(c => c.is_unsafe_to_print())
 }
 
 test "an alert spells a name as its sender did" {
   name = each("请求号", "größe", "it's", "")
-  problem: Problem =
-    each(:too_many_values(name, 1), :too_many_streams(name, 1, 1), :conflicting_values(name))
+  problem: Problem = each(
+    :too_many_values(name, 1),
+    :too_many_streams(name, 1, 1),
+    :conflicting_values(name),
+    :runaway_label(name, 1),
+  )
 
   text = "{Alert { service: "café", problem }}"
   expect text.starts_with(`service "café": `) and text.contains(" \"{name}\" ")
@@ -311,9 +316,16 @@ fn as_warning(alert: Alert) -> (Int, Warning) {
     :too_many_values(label, _) => :values(label)
     :too_many_streams(label, _, _) => :streams(label)
     :conflicting_values(label) => :conflict(label)
+    :runaway_label(label, limit) => :runaway(label, limit)
   }
 
   (alert.service.to_int() else panic("these services are named by number"), warning)
+}
+
+// The alerts are compared at the end, so this checks that the right entry raised each.
+fn expect_same_answer(edit registry: Registry, edit plain: Model, entry: Entry) {
+  expect Int(registry.record_entry(entry)) == plain.record(entry.service, entry.labels)
+  expect registry.alerts.size == plain.warnings.size
 }
 
 fn expect_same_state(edit registry: Registry, plain: Model) {
@@ -349,7 +361,7 @@ test "it agrees with the plain model, even if every hash collides" (seed: u64, c
     }
 
     entry = random_entry(edit rng, plain.limits.size)
-    expect Int(registry.record_entry(entry)) == plain.record(entry.service, entry.labels)
+    expect_same_answer(edit registry, edit plain, entry)
   }
 
   expect_same_state(edit registry, plain)
@@ -398,7 +410,7 @@ fn expect_batches_agree(seed: u64, collides: Bool, max_labels: Int, batch_count:
   for _ in 0..batch_count {
     var entry = Entry { service: rng.below(2), labels: senders[rng.below(senders.size)] }
     for _ in 0..rng.below(10) {
-      expect Int(registry.record_entry(entry)) == plain.record(entry.service, entry.labels)
+      expect_same_answer(edit registry, edit plain, entry)
       next_entry(edit rng, edit entry, values)
     }
   }
@@ -436,7 +448,7 @@ test "it agrees with the plain model on an ingester's traffic" {
   for batch, size in [1, 30, 5, max_batch_size + 10, 20, 20, 2, 40, 40, 40, 40] {
     for _ in 0..size {
       entry = pod_entry(edit rng, batch % 5, if batch >= 7 { rng.below(1_000_000) } else { none })
-      expect Int(registry.record_entry(entry)) == plain.record(entry.service, entry.labels)
+      expect_same_answer(edit registry, edit plain, entry)
     }
   }
 
@@ -553,7 +565,7 @@ test "it agrees with the plain model on short entries from a service with many n
     entries.push(Entry { service: 0, labels })
     var entry = entries[rng.below(entries.size)]
     for _ in 0..2 {
-      expect Int(registry.record_entry(entry)) == plain.record(0, entry.labels)
+      expect_same_answer(edit registry, edit plain, entry)
       entry = entries[entries.size - 1]
     }
   }
@@ -561,7 +573,7 @@ test "it agrees with the plain model on short entries from a service with many n
   for edit entry in entries {
     rng.shuffle(edit entry.labels)
     entry.labels.push(entry.labels[0])
-    expect Int(registry.record_entry(entry)) == plain.record(0, entry.labels)
+    expect_same_answer(edit registry, edit plain, entry)
   }
 
   expect_same_state(edit registry, plain)
@@ -571,7 +583,50 @@ test "it agrees with the plain model on entries with many labels" {
   expect_batches_agree(u64(each(0..12)), each(false, true), max_labels: 140, batch_count: 7)
 }
 
-// The next two don't use the model, so they don't share its reading of the rules.
+test "it agrees with the plain model when there are more labels than places" (seed: u64) {
+  var rng = random.new(seed), plain = Model {}, registry = Registry.new(seed)
+  for name in ["0", "1"] {
+    limits = Limits { values_per_label: rng.below(4), streams: rng.below(6) }
+    _ = registry.add_service(name, limits)
+    plain.add_service(limits.values_per_label, limits.streams)
+  }
+
+  for _ in 0..70 {
+    labels = List.filled_by(rng.below(8), _ => ("label-{rng.below(45)}", "{rng.below(4)}"))
+    expect_same_answer(edit registry, edit plain, Entry { service: rng.below(2), labels })
+  }
+
+  expect_same_state(edit registry, plain)
+}
+
+// The rest don't use the model, so they don't share its reading of the rules.
+
+test "a label with endless values is named once, however full its service was" (seed: u64) {
+  var rng = random.new(seed), registry = Registry.new(seed)
+  limits = Limits { values_per_label: rng.below(12), streams: rng.below(25) }
+  _ = registry.add_service("0", limits)
+  var entries = List.filled_by(rng.below(40), _ => random_entry(edit rng, 1))
+  for n in 0..100 {
+    var entry = random_entry(edit rng, 1)
+    entry.labels.push(("request", "{n}"))
+    entries.push(entry)
+  }
+
+  for entry in entries { _ = registry.record_entry(entry) }
+  blamed = registry.take_alerts().filter_map(alert => match alert.problem {
+    :too_many_values(name, limit) | :runaway_label(name, limit) => (name, limit)
+    else => none
+  })
+
+  expect blamed.count(label => label.0 == "request") == 1
+
+  // No innocent label is named with it.
+  sent = Set.of(entries.flat_map(entry => entry.labels))
+  for (name, limit) in blamed {
+    expect sent.count(label => label.0 == name) > limit
+    expect limit == limits.values_per_label or limit == limits.streams
+  }
+}
 
 test "an entry that's sent again, shuffled, gets its old number" (seed: u64) {
   var rng = random.new(seed), registry = Registry.new(seed)

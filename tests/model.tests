@@ -3,13 +3,17 @@
 
 pub data Stream { service: Int, labels: List<(Text, Text?)>?, entries: Int = 0 }
 
-pub type Warning = values(Text) | streams(Text?) | conflict(Text)
+pub type Warning = values(Text) | streams(Text?) | conflict(Text) | runaway(Text, Int)
 
 pub data Model {
   // For each service, how many values a label can take and how many streams it can have.
   limits: List<(Int, Int)> = [],
   streams: List<Stream> = [],
   warnings: List<(Int, Warning)> = [],
+  // Every label that has gone to a service's catch-all since its stream alert.
+  turned_away: List<(Int, Text, Text)> = [],
+  // The labels that each service counts for.
+  places: List<(Int, Text)> = [],
 }
 
 pub fn Model.add_service(edit self, max_values: Int, max_streams: Int) {
@@ -18,9 +22,34 @@ pub fn Model.add_service(edit self, max_values: Int, max_streams: Int) {
 }
 
 pub fn Model.record(edit self, service: Int, labels: [(Text, Text)]) -> Int {
-  number = @stream_for(service, Set.of(labels).keys().sorted())
+  sorted = Set.of(labels).keys().sorted()
+  number = @stream_for(service, sorted)
   @streams[number].entries += 1
+  has_run_out = @warnings.any(warning => warning.0 == service and warning.1 is :streams(_))
+  if has_run_out and @streams[number].labels is none { @look_for_runaways(service, sorted) }
   number
+}
+
+fn Model.look_for_runaways(edit self, service: Int, labels: [(Text, Text)]) {
+  (max_values, max_streams) = @limits[service]
+  limit = min(max_values, max_streams)
+  for (name, value) in labels { @turned_away.push((service, name, value)) }
+
+  for (name, value) in labels {
+    if @warnings.has((service, :values(name))) { continue }
+
+    var values = @values(service, name)
+    if not values.has(value) and @places.count(place => place.0 == service) < 32 {
+      @places.push_unique((service, name))
+    }
+
+    if not @places.has((service, name)) { continue }
+    for other in @turned_away {
+      if other.0 == service and other.1 == name { values.add(other.2) }
+    }
+
+    if values.size > limit { @warnings.push_unique((service, :runaway(name, limit))) }
+  }
 }
 
 pub fn Model.values(self, service: Int, name: Str) -> Set<Text> {
