@@ -40,7 +40,20 @@ Each service has its own `Limits`. `record` never refuses an entry, and the same
 | The service has `streams` streams (10,000 by default), and needs another | The service's catch-all | `:too_many_streams` names its label with the most values |
 | An entry gives one label two different values | The service's catch-all | `:conflicting_values` names the label |
 
-**The stream alert can name an innocent label.** A runaway label gets its own alert only if the service has room for `values_per_label` of its values. If the streams run out first, the label with the most values may be an old one such as `pod`, and no later alert names the runaway. So keep `streams_used` well under the limit, and after a stream alert, look at the entries for which `record` returns the catch-all.
+### Runaway labels in a full service
+The stream alert can name an innocent label, such as `pod`, if the streams ran out before the runaway had many values. So a full service goes on counting, and raises `:runaway_label`:
+```text
+service "shop": label "request" has had more than 1000 values, and its new ones go to the catch-all stream
+```
+- Starting with the entry that raises the stream alert, each entry that goes to the catch-all has its values counted, even if they conflict. A label's count is the number of different values that it has had, in those entries and in the service's streams together.
+- The entry that takes a label's count above the smaller of the service's two limits raises the alert, once for each label. If an entry raises several, the stream alert comes first, and then these in order of name.
+- A label that has had its value alert isn't counted.
+- A service has places for 32 labels. They go, for good, to the first that bring a value which no stream has. Within one entry, those that sort first get them.
+
+**It can't name** a label that comes after the 32 places are taken, a request number in a label's name, or labels that only multiply, each staying within the limit. For those, look at the entries for which `record` returns the catch-all.
+
+### Memory
+Of the entries that it turns away, a service keeps at most 32 names, each with at most one more value than the smaller of its limits. That's 32,032 values at the default limits, and none before the stream alert.
 
 The limits count values and streams, not bytes, and the services share the program's memory. If outsiders can send very long labels or very many in one entry, limit an entry's size where you read it. Nothing is ever removed, and the numbers last only as long as the registry does.
 

@@ -322,7 +322,10 @@ fn Registry.admit(edit self, service: ServiceId, labels: [Label], code: Code?) -
   number = @streams.size
   admitted = @services[Int(service)].admit(labels, code, number, edit @alerts)
   proof services.still_agrees((old @services)[Int(service)], @services[Int(service)], @steady.value)
-  bookmark = admitted else return @catch_all(service)
+  bookmark = admitted else {
+    @services[Int(service)].look_for_runaways(labels, edit @alerts)
+    return @catch_all(service)
+  }
 
   // No service has used more than it was promised, so the new stream's number was promised too.
   proof sum_le(@services, own => own.stream_count + 1, own => own.max_streams + 1)

@@ -205,7 +205,8 @@ test "a conflict in a service that's exactly full isn't blamed on the stream lim
 
   // The stream alert is still there for the entry that does need another stream.
   expect registry.log(shop, "pod=c") == registry.catch_all(shop)
-  expect registry.take_alerts().map(alert => alert.problem) == [:too_many_streams("pod", 2, 1)]
+  expect registry.take_alerts().map(alert => alert.problem)
+    == [:too_many_streams("pod", 2, 1), :runaway_label("pod", 2)]
 }
 
 test "a runaway label is named, though it only got the last of its service's streams" {
@@ -230,6 +231,91 @@ test "a runaway label is named, though it only got the last of its service's str
   expect registry.entry_count(registry.catch_all(shop)) == 99_600
 }
 
+// Records some entries, and returns the alerts, each with the entry that raised it.
+fn Registry.raised_by(edit self, service: ServiceId, lines: [Text]) -> List<(Text, Problem)> {
+  var raised = List<(Text, Problem)>()
+  for line in lines {
+    _ = @log(service, line)
+    for alert in @take_alerts() {
+      expect alert.service == @service_name(service)
+      raised.push((line, alert.problem))
+    }
+  }
+
+  raised
+}
+
+test "a label runs away at the stream limit, if that's the smaller one" {
+  var registry = Registry.new(1)
+  shop = registry.add_service("shop", Limits { values_per_label: 1000, streams: 6 })
+  expect registry.raised_by(shop, ["pod=a", "pod=b", "pod=c", "pod=d"]).is_empty()
+  expect registry.raised_by(shop, List.filled_by(11, n => "pod=a request={n + 1}")) == [
+    ("pod=a request=3", :too_many_streams("pod", 6, 2)),
+    ("pod=a request=7", :runaway_label("request", 6)),
+  ]
+}
+
+test "a service that was already full counts each value once, and uses no allowance for it" {
+  var registry = Registry.new(1)
+  shop = registry.add_service("shop", Limits { values_per_label: 3, streams: 3 })
+  expect registry.raised_by(shop, ["pod=a", "pod=b", "pod=c"]).is_empty()
+  expect registry.raised_by(shop, [1, 1, 2, 3, 1, 3].map(n => "request={n}"))
+    == [("request=1", :too_many_streams("pod", 3, 1))]
+  expect registry.raised_by(shop, ["request=4"]) == [("request=4", :runaway_label("request", 3))]
+  expect registry.value_count(shop, "request") == 0 and registry.streams_used(shop) == 3
+  expect registry.label_usage(shop).map(label => label.name) == ["pod"]
+}
+
+test "values that streams have aren't counted again, and runaways come in order of name" {
+  var registry = Registry.new(1)
+  shop = registry.add_service("shop", Limits { values_per_label: 2, streams: 3 })
+  established: List<Text> = ["pod=a level=info", "pod=b level=info", "pod=a level=error"]
+  expect registry.raised_by(shop, established + List.filled(100, Text("pod=b level=error")))
+    == [("pod=b level=error", :too_many_streams("level", 3, 2))]
+
+  line = each("pod=c level=warn", "level=warn pod=c")
+  expect registry.raised_by(shop, [line])
+    == [(line, :runaway_label("level", 2)), (line, :runaway_label("pod", 2))]
+}
+
+test "a label that has had its value alert gets no runaway alert" {
+  var registry = Registry.new(1)
+  shop = registry.add_service("shop", Limits { values_per_label: 2, streams: 3 })
+  expect registry.raised_by(shop, ["request=1", "request=2", "request=3"])
+    == [("request=3", :too_many_values("request", 2))]
+  expect registry.raised_by(shop, List.filled_by(97, n => "pod=a request={n + 4}"))
+    == [("pod=a request=4", :too_many_streams("request", 3, 1))]
+}
+
+test "conflicting values are counted, but only after the stream alert" {
+  var registry = Registry.new(1)
+  shop = registry.add_service("shop", Limits { values_per_label: 2, streams: 2 })
+  expect registry.raised_by(shop, ["pod=a", "pod=b", "user=1 user=2", "user=3", "user=4 user=5"])
+    == [
+      ("user=1 user=2", :conflicting_values("user")),
+      ("user=3", :too_many_streams("pod", 2, 1)),
+      ("user=4 user=5", :runaway_label("user", 2)),
+    ]
+}
+
+test "each service has 32 places, and the last goes to the label that sorts first" {
+  var registry = Registry.new(1)
+  limits = Limits { values_per_label: 5, streams: 1 }
+  shop = registry.add_service("shop", limits)
+  expect registry.raised_by(shop, ["pod=a"]).is_empty()
+  expect registry.raised_by(shop, List.filled_by(31, n => "n{n + 1}=x"))
+    == [("n1=x", :too_many_streams("pod", 1, 1))]
+  expect registry.raised_by(shop, [each("z=1 y=1", "y=1 z=1"), "z=2", "y=2"])
+    == [("y=2", :runaway_label("y", 1))]
+
+  // The alert doesn't free y's place.
+  expect registry.raised_by(shop, ["z=3", "z=4", "y=3", "y=4"]).is_empty()
+
+  cart = registry.add_service("cart", limits)
+  expect registry.raised_by(cart, ["z=1", "z=2"])
+    == [("z=2", :too_many_streams("z", 1, 1)), ("z=2", :runaway_label("z", 1))]
+}
+
 test "a request number in a label's name is contained too" {
   var registry = Registry.new(1)
   shop = registry.add_service("shop", Limits { streams: 50 })
@@ -245,6 +331,8 @@ test "a service with no allowance has only its catch-all" {
   expect registry.log(shop, "a=1") == registry.catch_all(shop)
   expect registry.alert_texts() == [
     `service "shop": it has reached its limit of 0 streams, so new ones go to the catch-all stream`,
+    `service "shop": label "a" has had more than 0 values, and its new ones go to the catch-all`
+      + " stream",
   ]
 }
 
@@ -258,7 +346,7 @@ test "a service that has used up its allowance leaves all of another's" {
     expect registry.show(registry.log(mail, "request={n}")) == "request={n}"
   }
 
-  expect registry.take_alerts().map(alert => alert.service) == ["shop"]
+  expect registry.take_alerts().map(alert => alert.service) == ["shop", "shop"]
 }
 
 test "a service is refused unless there are numbers for all of its allowance" {

@@ -16,6 +16,7 @@ import ./tables/index { Id }
 import ./tables/members { fills_exactly, has_no_repeats, same_members }
 import ./tables/packed_sets { PackedSets }
 import ./tables/rows { Label, is_short }
+import ./tables/runaways { Runaways }
 import ./tables/set_codes {
   any_has_bit, code_is_exact, code_never_changes, code_of, count_shows_a_set, has_all, is_set,
   order_is_ignored, start_of,
@@ -60,6 +61,7 @@ pub type Service {
   expects_unpacked: Bool = false,
   has_reported_full: Bool = false,
   has_reported_conflict: Bool = false,
+  runaways: Runaways,
 }
   claim @stream_count <= @max_streams
   claim if @has_reported_full { @stream_count == @max_streams }
@@ -188,6 +190,7 @@ pub fn Service.new(name: Str, limits: Limits, catch_all: StreamId, hasher: Hashe
     packed_sets: PackedSets.new(hasher),
     sets: Sets.new(hasher),
     max_streams: limits.streams,
+    runaways: Runaways.new(min(limits.values_per_label, limits.streams)),
   }
 }
 
@@ -397,7 +400,7 @@ internal fn Service.admit(
       and identical(@sets, old @sets)
   }
 
-  // A service that has run out has nothing more to report, so its entries needn't be sorted.
+  // A service that has run out reports no conflicts, so its entries needn't be sorted.
   if @has_reported_full { return none }
 
   is_full = @stream_count >= @max_streams
@@ -443,6 +446,15 @@ fn Service.full_alert(self) -> Alert {
   usage = @label_usage()
   problem = Problem.too_many_streams(usage.first()?.name, @max_streams, usage.size)
   Alert { service: @name, problem }
+}
+
+// Counts the values of an entry that went to the catch-all, if the stream alert has been raised.
+internal fn Service.look_for_runaways(edit self, labels: [Label], edit alerts: List<Alert>) {
+  if not @has_reported_full { return }
+
+  for name in @runaways.count(labels, @dictionary) {
+    alerts.push(Alert { service: @name, problem: :runaway_label(name, @runaways.limit) })
+  }
 }
 
 // Whether this has all of an earlier one's streams and terms.
