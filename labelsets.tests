@@ -641,6 +641,25 @@ test "recording a known stream allocates nothing, however it's found" {
   expect bytes_to_record_again(edit registry, line) == 0
 }
 
+test "once a label has run away, or the places are taken, nothing more is kept" {
+  var registry = Registry.new(1)
+  shop = registry.add_service("shop", Limits { values_per_label: 4_000_000_000, streams: 100 })
+  texts = List.filled_by(20_000, n => "{n}")
+  requests = texts.map(value => Label { name: "request", value })
+  names = texts.map(name => Label { name, value: "x" })
+  for labels in [requests, names] {
+    early = sim.bytes_allocated(() => {
+      for label in labels[..1000] { _ = registry.record(shop, [label]) }
+    })
+
+    later = sim.bytes_allocated(() => {
+      for label in labels[1000..] { _ = registry.record(shop, [label]) }
+    })
+
+    expect early < 100_000 and later == 0
+  }
+}
+
 // Each new value takes one of the bits that sets are packed into, so these run out of them.
 test "it agrees with the plain model on short entries from a service with many names" {
   var rng = random.new(u64(each(0..4))), plain = Model {}

@@ -1,11 +1,13 @@
 // Runs the registry at the sizes of a real incident.
 
-import labelsets { Label, Limits, Registry, StreamId }
+import labelsets { Label, Limits, Problem, Registry, StreamId }
 
 fn main() {
   millions_of_requests()
   a_million_streams()
   one_huge_entry()
+  millions_turned_away()
+  huge_entries_turned_away()
 }
 
 fn check(holds: Bool, what: Str) {
@@ -14,6 +16,10 @@ fn check(holds: Bool, what: Str) {
 
 fn total_entries(registry: Registry) -> Int {
   List.filled_by(registry.stream_count(), n => registry.entry_count(StreamId(n))).sum()
+}
+
+fn take_problems(edit registry: Registry) -> List<Problem> {
+  registry.take_alerts().map(alert => alert.problem)
 }
 
 fn millions_of_requests() {
@@ -29,7 +35,7 @@ fn millions_of_requests() {
   check(registry.streams_used(shop) == 1 + 1000 + 1, "the flood costs 1,001 streams")
   check(registry.record(shop, [level]) == established, "the established stream keeps its number")
   check(total_entries(registry) == 5_000_002, "every entry is counted")
-  problems = registry.take_alerts().map(alert => alert.problem)
+  problems = take_problems(edit registry)
   check(problems == [:too_many_values("request", 1000)], "the label is named once")
 }
 
@@ -71,4 +77,43 @@ fn one_huge_entry() {
   labels.reverse()
   check(registry.record(shop, labels) == stream, "order doesn't matter")
   check(registry.labels_of(stream).size == 200_001, "every label is kept")
+}
+
+fn millions_turned_away() {
+  var registry = Registry.new(4)
+  shop = registry.add_service("shop", Limits { values_per_label: 4_000_000_000, streams: 100 })
+  for n in 1..=5_000_000 {
+    request = "{n}"
+    _ = registry.record(shop, [Label { name: "request", value: request }])
+    if n == 101 {
+      problems = take_problems(edit registry)
+      check(
+        problems == [:too_many_streams("request", 100, 1), :runaway_label("request", 100)],
+        "the first request that's turned away raises both alerts",
+      )
+    }
+  }
+
+  for n in 0..5_000_000 {
+    name = "name-{n}"
+    _ = registry.record(shop, [Label { name, value: "x" }])
+  }
+
+  check(registry.take_alerts().is_empty(), "there's no other alert")
+  check(total_entries(registry) == 10_000_000, "every entry is counted")
+}
+
+fn huge_entries_turned_away() {
+  var registry = Registry.new(5)
+  shop = registry.add_service("shop", Limits { streams: 0 })
+  texts = List.filled_by(200_000, n => n.zero_pad(6))
+  _ = registry.record(shop, [])
+  _ = registry.take_alerts()
+
+  _ = registry.record(shop, texts.map(value => Label { name: "user", value }))
+  check(take_problems(edit registry) == [:runaway_label("user", 0)], "the label is named once")
+
+  _ = registry.record(shop, texts.map(name => Label { name, value: "x" }).reversed())
+  expected = texts[..31].map(name => Problem.runaway_label(name, 0))
+  check(take_problems(edit registry) == expected, "the first names get the places that are left")
 }
