@@ -323,7 +323,11 @@ fn Registry.admit(edit self, service: ServiceId, labels: [Label], code: Code?) -
   admitted = @services[Int(service)].admit(labels, code, number, edit @alerts)
   proof services.still_agrees((old @services)[Int(service)], @services[Int(service)], @steady.value)
   bookmark = admitted else {
-    @services[Int(service)].look_for_runaways(labels, edit @alerts)
+    // Labels that have a Code bring no new value.
+    if code is none {
+      @services[Int(service)].look_for_runaways(labels, edit @alerts)
+    }
+
     return @catch_all(service)
   }
 
