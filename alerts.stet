@@ -61,3 +61,27 @@ pub spec fn count_full(alerts: [Alert]) -> Int {
 pub spec fn count_conflicts(alerts: [Alert]) -> Int {
   alerts.count(alert => alert.problem is :conflicting_values(_))
 }
+
+// How many of these alerts say that this label has run away.
+pub spec fn count_runaway(alerts: [Alert], label: Str) -> Int {
+  alerts.count(alert => alert.problem is :runaway_label(name, _) and name == label)
+}
+
+// Whether the runaway alerts from this position on give this limit, and come last, in order of
+// name.
+pub spec fn runaways_come_last(alerts: [Alert], from: Int, limit: Int) -> Bool {
+  every at, alert in alerts {
+    if at >= from and alert.problem is :runaway_label(name, given) {
+      given == limit and every later in at + 1..alerts.size {
+        alerts[later].problem is :runaway_label(other, _) and name < other
+      }
+    }
+  }
+}
+
+// Whether these have no runaway alerts besides those of some earlier ones.
+pub spec fn adds_no_runaway(alerts: [Alert], earlier: [Alert]) -> Bool {
+  (every label: Str {
+    count_runaway(alerts, label) == count_runaway(earlier, label)
+  }) and every at in earlier.size..alerts.size { alerts[at].problem is not :runaway_label(_, _) }
+}

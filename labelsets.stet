@@ -218,8 +218,8 @@ pub simd fn Registry.record(edit self, service: ServiceId, labels: [Label]) -> S
     @counts.exact(number) == (old @counts).exact(number) + Int(number == Int(result))
   }
 
-  // Only the entry's own stream can be new, and it takes the next number. Any other entry stores
-  // no label or set.
+  // Only the entry's own stream can be new, and it takes the next number. Any other entry adds
+  // no term or set.
   spec is_new = Int(result) == (old self).stream_count()
   claim @stream_count() == (old self).stream_count() + Int(is_new)
   claim is_new or @services[Int(service)].stores_the_same((old @services)[Int(service)])
@@ -237,6 +237,16 @@ pub simd fn Registry.record(edit self, service: ServiceId, labels: [Label]) -> S
 
   // An entry in the catch-all raises the alert for its own reason, and no other entry raises one.
   claim @services[Int(service)].reports_catch_all(
+    (old @services)[Int(service)],
+    labels,
+    result == @catch_all(service),
+    @alerts,
+    old @alerts,
+  )
+
+  // From the stream alert on, such an entry's new values are counted. A label gets one alert when
+  // they take it over the limit, and none at any other time.
+  claim @services[Int(service)].reports_runaways(
     (old @services)[Int(service)],
     labels,
     result == @catch_all(service),
@@ -316,6 +326,13 @@ fn Registry.admit(edit self, service: ServiceId, labels: [Label], code: Code?) -
     @alerts,
     old @alerts,
   )
+  claim @services[Int(service)].reports_runaways(
+    (old @services)[Int(service)],
+    labels,
+    result == @catch_all(service),
+    @alerts,
+    old @alerts,
+  )
   claim @is_home(service, result, labels)
     and @services[Int(service)].follows((old @services)[Int(service)])
 
@@ -324,6 +341,10 @@ fn Registry.admit(edit self, service: ServiceId, labels: [Label], code: Code?) -
   proof services.still_agrees((old @services)[Int(service)], @services[Int(service)], @steady.value)
   bookmark = admitted else {
     // Labels that have a Code bring no new value.
+    proof if code is some(known) {
+      services.known_code_adds_nothing(@services[Int(service)], labels, known)
+    }
+
     if code is none {
       @services[Int(service)].look_for_runaways(labels, edit @alerts)
     }

@@ -3,7 +3,10 @@
 part proofs/service
 
 import masks
-import ./alerts { Alert, Problem, count_conflicts, count_folding, count_full }
+import ./alerts {
+  Alert, Problem, adds_no_runaway, count_conflicts, count_folding, count_full, count_runaway,
+  runaways_come_last,
+}
 import ./tables/codes { Code, bit_count, constants_have_bits, same_bits_are_equal }
 import ./tables/dictionary as dictionaries { Dictionary, LabelUsage, names_have_one_id }
 import ./tables/entries {
@@ -16,7 +19,7 @@ import ./tables/index { Id }
 import ./tables/members { fills_exactly, has_no_repeats, same_members }
 import ./tables/packed_sets { PackedSets }
 import ./tables/rows { Label, is_short }
-import ./tables/runaways { Runaways }
+import ./tables/runaways { Runaways, is_new_value, known_labels_add_nothing }
 import ./tables/set_codes {
   any_has_bit, code_is_exact, code_never_changes, code_of, count_shows_a_set, has_all, is_set,
   order_is_ignored, start_of,
@@ -65,6 +68,12 @@ pub type Service {
 }
   claim @stream_count <= @max_streams
   claim if @has_reported_full { @stream_count == @max_streams }
+  // Nothing is counted before the stream alert, and no value is both counted and in a stream.
+  claim @runaways.limit == min(@dictionary.max_values, @max_streams)
+  claim @has_reported_full or @runaways.is_empty()
+  claim every label: Label {
+    if @runaways.has_counted(label) { is_new_value(label, @dictionary) }
+  }
   claim every method {
     @limits() == (old self).limits() and @catch_all == old @catch_all and @name == old @name
   }
@@ -136,7 +145,7 @@ pub spec fn Service.follows(self, before: Service) -> Bool {
       or (before.stream_count < before.max_streams and @extends(before)))
 }
 
-// Whether nothing has changed but scratch space and what has been reported.
+// Whether it has the same streams and terms.
 pub spec fn Service.stores_the_same(self, before: Service) -> Bool {
   identical(@streams, before.streams)
     and identical(@dictionary, before.dictionary)
@@ -150,6 +159,7 @@ pub spec fn Service.has_reported_catch_all(self) -> Bool {
 pub spec fn Service.has_reported_the_same(self, before: Service) -> Bool {
   @has_reported_full == before.has_reported_full
     and @has_reported_conflict == before.has_reported_conflict
+    and identical(@runaways, before.runaways)
 }
 
 // Whether each label that `steady` remembers has the Code that this service gives it.
@@ -388,6 +398,7 @@ internal fn Service.admit(
   claim @extends(old self)
   claim @reports_folding(old self, alerts, old alerts)
   claim @reports_catch_all(old self, labels, result is none, alerts, old alerts)
+  claim identical(@runaways, old @runaways) and adds_no_runaway(alerts, old alerts)
   claim if result is not none { @bookmark_of(u32(number)) == result }
   claim if result is none { @stores_the_same(old self) } else { @holds(u32(number), labels) }
   claim every other: u32 {
@@ -450,9 +461,28 @@ fn Service.full_alert(self) -> Alert {
 
 // Counts the values of an entry that went to the catch-all, if the stream alert has been raised.
 internal fn Service.look_for_runaways(edit self, labels: [Label], edit alerts: List<Alert>) {
+  claim identical(self, Service { ..old self, runaways: @runaways })
+  claim @reports_runaways(old self, labels, true, alerts, old alerts)
+  claim @reports_folding(old self, alerts, old alerts)
+  claim count_full(alerts) == count_full(old alerts)
+    and count_conflicts(alerts) == count_conflicts(old alerts)
+
   if not @has_reported_full { return }
 
-  for name in @runaways.count(labels, @dictionary) {
+  names = @runaways.count(labels, @dictionary)
+  for done, name in names {
+    invariant @reports_folding(old self, alerts, old alerts)
+    invariant alerts.size == old alerts.size + done and every at in old alerts.size..alerts.size {
+      alerts[at].problem is :runaway_label(label, limit)
+        and label == names[at - old alerts.size]
+        and limit == @runaways.limit
+    }
+
+    invariant every label: Str {
+      count_runaway(alerts, label)
+        == count_runaway(old alerts, label) + Int(names[..done].has(label))
+    }
+
     alerts.push(Alert { service: @name, problem: :runaway_label(name, @runaways.limit) })
   }
 }
@@ -516,11 +546,13 @@ fn set_code(dictionary: Dictionary, terms: [Term]) -> Code {
 }
 
 fn Service.intern_all(edit self, labels: [Label], edit alerts: List<Alert>) -> List<Term> {
+  proved require not @has_reported_full
   proved require labels.all_distinct(label => label.name)
   claim is_set(@dictionary, result) and is_set_for(@dictionary, result, labels)
   claim @reports_folding(old self, alerts, old alerts)
   claim count_full(alerts) == count_full(old alerts)
     and count_conflicts(alerts) == count_conflicts(old alerts)
+    and adds_no_runaway(alerts, old alerts)
   claim @dictionary.extends(old @dictionary)
     and identical(@streams, old @streams)
     and @stream_count == old @stream_count
@@ -543,10 +575,12 @@ fn Service.intern_all(edit self, labels: [Label], edit alerts: List<Alert>) -> L
 }
 
 fn Service.intern(edit self, label: Label, edit alerts: List<Alert>) -> Term {
+  proved require not @has_reported_full
   claim @dictionary.term_for(label) == result
   claim @reports_folding(old self, alerts, old alerts)
   claim count_full(alerts) == count_full(old alerts)
     and count_conflicts(alerts) == count_conflicts(old alerts)
+    and adds_no_runaway(alerts, old alerts)
   claim @dictionary.extends(old @dictionary)
     and identical(@streams, old @streams)
     and @stream_count == old @stream_count
@@ -778,6 +812,34 @@ pub spec fn Service.reports_catch_all(
     and count_conflicts(alerts) == count_conflicts(earlier) + Int(conflicts)
     and @has_reported_full == (before.has_reported_full or runs_out)
     and @has_reported_conflict == (before.has_reported_conflict or conflicts)
+}
+
+// Whether an entry's values are counted just if it's turned away to the catch-all with or after the
+// stream alert, and there's one more alert for each label that has run away, and none for any
+// other.
+pub spec fn Service.reports_runaways(
+  self,
+  before: Service,
+  labels: [Label],
+  is_turned_away: Bool,
+  alerts: [Alert],
+  earlier: [Alert],
+) -> Bool {
+  (if is_turned_away and @has_reported_full {
+    @runaways.adds(before.runaways, labels, @dictionary)
+  } else {
+    identical(@runaways, before.runaways)
+  })
+    and runaways_come_last(alerts, earlier.size, min(@limits().values_per_label, @limits().streams))
+    and every label: Str {
+      count_runaway(alerts, label)
+          == count_runaway(earlier, label) + Int(@is_runaway(label)) - Int(before.is_runaway(label))
+        and (@is_runaway(label) or not before.is_runaway(label))
+    }
+}
+
+pub spec fn Service.is_runaway(self, label: Str) -> Bool {
+  @runaways.is_runaway(label, @dictionary)
 }
 
 // Whether this label has had a value folded.

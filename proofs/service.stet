@@ -370,3 +370,10 @@ pub proof fn only_a_full_label_folds(service: Service, number: u32, entry: [Labe
     dictionaries.term_tells_the_label(service.dictionary, label)
   }
 }
+
+pub proof fn known_code_adds_nothing(service: Service, labels: [Label], code: Code) {
+  require service.have_code(labels, code)
+  claim service.reports_runaways(service, labels, true, [], [])
+
+  known_labels_add_nothing(service.runaways, labels, service.dictionary)
+}
