@@ -141,6 +141,13 @@ internal spec fn Registry.has_reported(self, service: ServiceId) -> Bool {
   }
 }
 
+// Whether the waiting runaway alerts name each of a service's runaway labels once, and no other.
+internal spec fn Registry.has_reported_runaways(self, service: ServiceId) -> Bool {
+  @services.get(Int(service)) is some(own) and every label: Str {
+    alerts.count_runaway(@alerts, label) == Int(own.is_runaway(label))
+  }
+}
+
 internal spec fn Registry.limits_of(self, service: ServiceId) -> Limits {
   if @services.get(Int(service)) is some(own) { own.limits() } else { Limits {} }
 }

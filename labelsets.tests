@@ -690,6 +690,11 @@ test "it agrees with the plain model on entries with many labels" {
   expect_batches_agree(u64(each(0..12)), each(false, true), max_labels: 140, batch_count: 7)
 }
 
+// These have more names than a service has places.
+fn crowded_labels(edit rng: random.Rng) -> List<(Text, Text)> {
+  List.filled_by(rng.below(8), _ => ("label-{rng.below(45)}", "{rng.below(4)}"))
+}
+
 test "it agrees with the plain model when there are more labels than places" (seed: u64) {
   var rng = random.new(seed), plain = Model {}, registry = Registry.new(seed)
   for name in ["0", "1"] {
@@ -699,7 +704,7 @@ test "it agrees with the plain model when there are more labels than places" (se
   }
 
   for _ in 0..70 {
-    labels = List.filled_by(rng.below(8), _ => ("label-{rng.below(45)}", "{rng.below(4)}"))
+    labels = crowded_labels(edit rng)
     expect_same_answer(edit registry, edit plain, Entry { service: rng.below(2), labels })
   }
 
@@ -747,6 +752,19 @@ test "an entry that's sent again, shuffled, gets its old number" (seed: u64) {
 
   expect List.filled_by(registry.stream_count(), n => registry.entry_count(StreamId(n))).sum()
     == 200
+}
+
+test "the order of an entry's labels changes no alert" (seed: u64) {
+  var rng = random.new(seed), registry = Registry.new(seed)
+  _ = registry.add_service("0", Limits { values_per_label: rng.below(4), streams: rng.below(6) })
+  var twin = copy registry
+  for _ in 0..40 {
+    var entry = Entry { service: 0, labels: crowded_labels(edit rng) }
+    _ = registry.record_entry(entry)
+    rng.shuffle(edit entry.labels)
+    _ = twin.record_entry(entry)
+    expect twin.take_alerts() == registry.take_alerts()
+  }
 }
 
 test "a service's entries land as they would if it were alone" (seed: u64) {

@@ -1,7 +1,7 @@
 // The rules about several calls, each as a function that makes them. This file is only here for its
 // proofs, and the package's users can't import it.
 
-import ./alerts { count_folding }
+import ./alerts { count_folding, count_runaway }
 import ./labelsets { Label, Limits, Registry, ServiceId, StreamLabel }
 import ./tables/entries { has_conflict, same_labels }
 
@@ -125,4 +125,29 @@ pub fn folding_is_reported_once(
   prove every name in folded { registry.is_folding(shop, name) }
   raised = registry.take_alerts()
   proof_only(every name in folded { count_folding(raised, "shop", name) == 1 })
+}
+
+// Rules 6 and 8: however long a flood lasts, the operators are never told twice that a label has
+// too many values, even by alerts of different kinds.
+pub fn no_label_is_blamed_twice(
+  seed: u64,
+  limits: Limits,
+  entries: [List<Label>],
+  name: Str,
+) -> ProofOnly<Bool> {
+  claim if succeeds { result }
+
+  var registry = Registry.new(seed)
+  shop = registry.add_service("shop", limits)
+  for entry in entries {
+    // The alerts stay in step with the labels that are folding or have run away.
+    invariant registry.has_reported(shop) and registry.has_reported_runaways(shop)
+    invariant Int(shop) < registry.service_count() and registry.service_name(shop) == "shop"
+
+    _ = registry.record(shop, entry)
+  }
+
+  proof labelsets.folding_is_no_runaway(registry, shop, name)
+  raised = registry.take_alerts()
+  proof_only(count_folding(raised, "shop", name) + count_runaway(raised, name) <= 1)
 }

@@ -23,4 +23,6 @@ test "the rules run through a folded label, a full service and a conflict" {
   }
 
   expect folding_is_reported_once(1, limits, [[level, requests[0]]], labels) succeeds
+  flood: List<List<Label>> = [[level], [], [requests[0]], labels, requests]
+  expect no_label_is_blamed_twice(1, limits, flood, "request") succeeds
 }

@@ -19,7 +19,7 @@ import ./tables/index { Id }
 import ./tables/members { fills_exactly, has_no_repeats, same_members }
 import ./tables/packed_sets { PackedSets }
 import ./tables/rows { Label, is_short }
-import ./tables/runaways { Runaways, is_new_value, known_labels_add_nothing }
+import ./tables/runaways { Runaways, a_place_has_a_value, is_new_value, known_labels_add_nothing }
 import ./tables/set_codes {
   any_has_bit, code_is_exact, code_never_changes, code_of, count_shows_a_set, has_all, is_set,
   order_is_ignored, start_of,

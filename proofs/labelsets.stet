@@ -37,6 +37,14 @@ internal proof fn has_one_home(
   }
 }
 
+internal proof fn folding_is_no_runaway(registry: Registry, service: ServiceId, name: Str) {
+  claim if registry.services.get(Int(service)) is some(own) {
+    not (own.is_folding(name) and own.is_runaway(name))
+  }
+
+  if registry.services.get(Int(service)) is some(own) { services.folding_is_no_runaway(own, name) }
+}
+
 spec fn Registry.changes_only(self, service: ServiceId, before: Registry) -> Bool {
   Int(service) < @services.size
     and @services.size == before.services.size

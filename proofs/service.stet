@@ -377,3 +377,9 @@ pub proof fn known_code_adds_nothing(service: Service, labels: [Label], code: Co
 
   known_labels_add_nothing(service.runaways, labels, service.dictionary)
 }
+
+pub proof fn folding_is_no_runaway(service: Service, name: Str) {
+  claim not (service.is_folding(name) and service.is_runaway(name))
+
+  a_place_has_a_value(service.runaways, name)
+}

@@ -1,6 +1,8 @@
 // Counts the values that a full service turns away, to find the labels that have run away. Its
 // dictionary has the values that its streams have, and no longer changes.
 
+part proofs/runaways
+
 import ./dictionary as dictionaries { Dictionary }
 import ./entries { knows_all }
 import ./rows { Label }
@@ -126,15 +128,6 @@ pub fn Runaways.count(edit self, labels: [Label], dictionary: Dictionary) -> Lis
 
   prove every label in sorted { labels.has(label) }
   names
-}
-
-pub proof fn known_labels_add_nothing(runaways: Runaways, labels: [Label], dictionary: Dictionary) {
-  require knows_all(dictionary, labels)
-  claim runaways.adds(runaways, labels, dictionary)
-
-  prove every label in labels { not is_new_value(label, dictionary) } by {
-    dictionaries.has_term_or_is_new(dictionary, label)
-  }
 }
 
 fn Runaways.add(edit self, label: Label) {
