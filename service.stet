@@ -471,7 +471,6 @@ internal fn Service.look_for_runaways(edit self, labels: [Label], edit alerts: L
 
   names = @runaways.count(labels, @dictionary)
   for done, name in names {
-    invariant @reports_folding(old self, alerts, old alerts)
     invariant alerts.size == old alerts.size + done and every at in old alerts.size..alerts.size {
       alerts[at].problem is :runaway_label(label, limit)
         and label == names[at - old alerts.size]

@@ -3,7 +3,7 @@
 
 part proofs/runaways
 
-import ./dictionary as dictionaries { Dictionary }
+import ./dictionary { Dictionary }
 import ./entries { knows_all }
 import ./rows { Label }
 
@@ -156,8 +156,6 @@ fn Runaways.would_count(self, label: Label, dictionary: Dictionary) -> Bool {
       and not @has_counted(label)
       and not @is_runaway(label.name, dictionary)
       and (@has_place(label.name) or @places.size < max_places))
-
-  proof dictionaries.has_term_or_is_new(dictionary, label)
 
   // A label has a term if a stream has its value, or if it has had its value alert.
   if dictionary.find(label) is not none { return false }

@@ -44,11 +44,6 @@ pub proof fn term_tells_the_label(dictionary: Dictionary, label: Label) {
   }
 }
 
-pub proof fn has_term_or_is_new(dictionary: Dictionary, label: Label) {
-  claim (dictionary.term_for(label) is not none)
-    == (dictionary.has_value(label) or dictionary.is_folding(label.name))
-}
-
 pub proof fn old_term_gains_nothing(before: Dictionary, now: Dictionary, label: Label) {
   require now.extends(before)
   claim if now.term_for(label) is some(term) and before.terms.has(term) {

@@ -3,10 +3,6 @@ part of runaways
 pub proof fn known_labels_add_nothing(runaways: Runaways, labels: [Label], dictionary: Dictionary) {
   require knows_all(dictionary, labels)
   claim runaways.adds(runaways, labels, dictionary)
-
-  prove every label in labels { not is_new_value(label, dictionary) } by {
-    dictionaries.has_term_or_is_new(dictionary, label)
-  }
 }
 
 pub proof fn a_place_has_a_value(runaways: Runaways, name: Str) {
