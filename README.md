@@ -39,6 +39,7 @@ Each service has its own `Limits`. `record` never refuses an entry, and the same
 | A label has `values_per_label` values (1,000 by default), and gets a new one | A stream with that value folded and the other labels kept, such as `level=info request=(folded)` | `:too_many_values` names the label |
 | The service has `streams` streams (10,000 by default), and needs another | The service's catch-all | `:too_many_streams` names its label with the most values |
 | An entry gives one label two different values | The service's catch-all | `:conflicting_values` names the label |
+| After the stream alert, a label goes on taking new values | The service's catch-all | `:runaway_label` names the label, as below |
 
 ### Runaway labels in a full service
 The stream alert can name an innocent label, such as `pod`, if the streams ran out before the runaway had many values. So a full service goes on counting, and raises `:runaway_label`:
@@ -53,7 +54,7 @@ service "shop": label "request" has had more than 1000 values, and its new ones 
 **It can't name** a label that comes after the 32 places are taken, a request number in a label's name, or labels that only multiply, each staying within the limit. For those, look at the entries for which `record` returns the catch-all.
 
 ### Memory
-Of the entries that it turns away, a service keeps at most 32 names, each with at most one more value than the smaller of its limits. That's 32,032 values at the default limits, and none before the stream alert.
+Of the entries that it turns away, a service keeps at most 32 names, each with at most one more value than the smaller of its limits. It keeps none before the stream alert. At the default limits that's 32,032 values, which take under 4 MB if each has 36 bytes.
 
 The limits count values and streams, not bytes, and the services share the program's memory. If outsiders can send very long labels or very many in one entry, limit an entry's size where you read it. Nothing is ever removed, and the numbers last only as long as the registry does.
 
@@ -76,6 +77,7 @@ Each service has its own flat tables (tables/).
 - A name with one of its values is a term. A name of up to 32 bytes and a value of up to 64 are hashed and compared as two vectors.
 - Each name owns some bits of a 128-bit code, where it says which of its terms a set has. So a set's code is exact, order doesn't affect it, and finding its stream usually reads one cache line. Twelve names always fit at the default limits. A set that doesn't fit is stored as a list of terms.
 - While entries keep coming for one service, the labels that haven't changed are only compared with a copy, and not looked up. So it's fastest to record a sender's entries together, with their labels in the same order.
+- Once it's full, a service keeps the new values from its catch-all apart from those tables, in a set for each label that has a place.
 
 Every match is confirmed by comparison, so a collision costs time but can't merge two streams.
 
@@ -90,33 +92,36 @@ These are rough times for an entry, on one core of a shared EPYC. They vary by a
 | 865,000 known streams, in random order | 140 ns | 220 ns | 410 ns |
 | A runaway label with 2,000,000 values | 55 ns, 3,001 streams | 130 ns | 220 ns, 2,000,000 streams |
 
-The ingester's registry takes about 17 MB. To repeat the first row: `stet build bench/ingester.stet -o tmp/bench && tmp/bench`. bench/main.stet has the other rows, and bench/unusual.stet has traffic that misses the shortcuts, such as long values or dozens of labels.
+In a full service's catch-all, an entry with an unknown value takes about three times as long as one in a known stream, since its labels are looked up again to be counted. The ingester's registry takes about 17 MB. To repeat the first row: `stet build bench/ingester.stet -o tmp/bench && tmp/bench`. bench/main.stet has the other rows, and bench/unusual.stet has traffic that misses the shortcuts, such as long values or dozens of labels.
 
 ## What's proved
-These hold for every seed and any labels, however their hashes collide, and whichever of the three lookups an entry takes. The rules about several calls are in proved.stet, and the rest are claims in labelsets.stet and service.stet.
+These hold for every seed and any labels, however their hashes collide, and whichever of the three lookups an entry takes. The rules about several calls are in proved.stet, and the rest are claims in labelsets.stet, service.stet and tables/runaways.stet.
 - **The same labels get the same number** in a service, in any order and however often one is repeated, whatever calls come in between. That includes entries that are folded or go to the catch-all.
 - **Streams stay apart.** The stream that `record` returns belongs to the service that it was given. Two entries share a stream only if they have the same labels, or `is_overflow` is true of it.
 - **A stream has its entries' labels.** Apart from a catch-all's, `labels_of` gives each of an entry's labels, without the value if that was folded, and no others. `is_overflow` is true of just the catch-alls and the streams with a folded value.
 - **Nothing overflows early.** An entry goes to the catch-all only if it gives a label two values or its service is full. A value is folded only if its label has taken as many as its limit.
 - **Each entry is counted once.** `record` adds one to the `entry_count` of the stream that it returns, and changes no other. Adding a service changes no count.
 - **Allowances are separate.** Recording for one service, or adding one, leaves every other service's tables and allowance exactly as they were. Each stream takes a number that was set aside for its service, so the numbers can't run out. `find_service` finds the service that has the name.
-- **Limits hold.** A service never has more streams than its limit, besides its catch-all, and a label never takes more values than its limit. `streams_used` and `value_count` give the true numbers. An entry that makes no new stream, such as one that goes to the catch-all, stores no label or set.
+- **Limits hold.** A service never has more streams than its limit, besides its catch-all, and a label never takes more values than its limit. `streams_used` and `value_count` give the true numbers. An entry that makes no new stream, such as one that goes to the catch-all, uses no allowance.
 - **Streams are numbered as they arrive.** An entry makes at most one stream, its own, which takes the next number.
 - **A label that's folded is named in exactly one value alert,** by the time that `record` returns. No label is said to be folding before it's full.
 - **The catch-all's alerts give the right reason, once.** The first entry that's turned away for lack of streams raises the stream alert. The first with conflicting values raises the conflict alert, unless the stream alert came before. An entry never raises an alert about another service.
-- **An entry that has a stream never reaches the code that makes one.** The compiler checks that the lookups and the counting never allocate. That the few lines of `record` around them don't is only tested, by counting bytes. Entries in the catch-all aren't covered. Until a service raises the stream alert, each one has its labels sorted in a temporary list.
+- **A runaway alert is never false, repeated or missed,** by the rule above: which entries and values are counted, which labels get the places, which entry raises the alert, the limit that it gives, and the order of an entry's alerts. No label gets both a value alert and a runaway alert. The count starts from `value_count`, and it's only tested that this has no value that the streams lack.
+- **What's turned away takes bounded memory.** A service counts for at most 32 names, and keeps at most one more value for each than the smaller of its limits. It keeps none before its stream alert, and an entry in the catch-all adds nothing to its other tables.
+- **An entry that has a stream never reaches the code that makes one.** The compiler checks that the lookups and the counting never allocate. That the few lines of `record` around them don't is only tested, by counting bytes. The catch-all isn't a known stream, and an entry that goes there may allocate.
 
-**Where the proofs stop.** They're about calls that return. Indexes and arithmetic that aren't proved are checked at run time, and it's only tested that no such check fails and that every search ends. An id that the registry never gave out is a panic, and so is a single service whose unpacked label sets hold about four billion labels in all. The proofs say nothing about speed or memory.
+**Where the proofs stop.** They're about calls that return. Indexes and arithmetic that aren't proved are checked at run time, and it's only tested that no such check fails and that every search ends. An id that the registry never gave out is a panic, and so is a single service whose unpacked label sets hold about four billion labels in all. The proofs say nothing about speed, and they count names and values, not bytes.
 
 ## What's only tested
-- Which label the stream alert and the conflict alert name, the limit that an alert quotes, and the text of all three.
+- Which label the stream alert and the conflict alert name, the limit that the value alert and the stream alert quote, and the text of all four.
+- That the order of an entry's labels changes no alert.
 - That a label's alert waits for a value to be folded, and doesn't come when the label is only full.
 - `label_usage`, and that `labels_of` is in order of name, with no label twice.
 - That the seed affects no number.
 - That a folded value's text isn't kept, and that a value counts toward its limit only once a stream has it.
 - That twelve names fit in a code.
 
-The tests compare the registry with a plain model (tests/model.tests) on random traffic, on batches from pods and on sets too large to pack, also with a hash under which everything collides. test/flood.stet runs five million runaway values, a million streams, and an entry with 200,000 labels. test/vectors.sh checks that the compiler still makes the AVX-512 code.
+The tests compare the registry with a plain model (tests/model.tests) on random traffic, on batches from pods, on sets too large to pack and on more labels than there are places, also with a hash under which everything collides. test/flood.stet runs five million runaway values, a million streams, ten million entries in a catch-all, and entries with 200,000 labels. test/vectors.sh checks that the compiler still makes the AVX-512 code.
 
 ## Changing the proofs
 Each table claims that it finds what was added to it, and nothing else. tables/set_codes.stet proves that a set's code is exact, and service.stet that the lookups agree on the one stream that an entry belongs in, which the claims call its home. Most lemmas are in proofs/ and tables/proofs/. `stet doc FILE --code` prints a file without its proofs.

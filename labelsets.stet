@@ -251,8 +251,8 @@ pub simd fn Registry.record(edit self, service: ServiceId, labels: [Label]) -> S
     old @alerts,
   )
 
-  // From the stream alert on, such an entry's new values are counted. A label gets one alert when
-  // they take it over the limit, and none at any other time.
+  // From the stream alert on, the catch-all's new values are counted. A label gets one runaway
+  // alert when they take it over the limit, and none at any other time.
   claim @services[Int(service)].reports_runaways(
     (old @services)[Int(service)],
     labels,
@@ -347,11 +347,11 @@ fn Registry.admit(edit self, service: ServiceId, labels: [Label], code: Code?) -
   admitted = @services[Int(service)].admit(labels, code, number, edit @alerts)
   proof services.still_agrees((old @services)[Int(service)], @services[Int(service)], @steady.value)
   bookmark = admitted else {
-    // Labels that have a Code bring no new value.
     proof if code is some(known) {
       services.known_code_adds_nothing(@services[Int(service)], labels, known)
     }
 
+    // Labels that have a Code bring no new value.
     if code is none {
       @services[Int(service)].look_for_runaways(labels, edit @alerts)
     }

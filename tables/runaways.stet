@@ -13,7 +13,7 @@ pub const max_places = 32
 pub type Runaways {
   // A label has run away once it has had more values than this.
   pub readonly limit: Size,
-  // For each label with a place, the values that no stream has, until it runs away.
+  // For each label with a place, the values that no stream has. None is added once it has run away.
   places: Map<Text, Set<Text>> = Map(),
 }
   // This is all that's kept, however many entries come.
