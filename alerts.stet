@@ -43,7 +43,7 @@ Alert is Shown {
 
 // Names come from log entries, so they mustn't be able to add a line to an alert. A LogLine escapes
 // what's unsafe in a text, and always quotes one that comes first.
-fn quoted(name: Str) -> LogLine { "{name}" }
+pub fn quoted(name: Str) -> LogLine { "{name}" }
 
 // How many of these alerts say that this label of this service is being folded.
 pub spec fn count_folding(alerts: [Alert], service: Str, label: Str) -> Int {

@@ -42,6 +42,23 @@ AddServiceError is Shown {
   }
 }
 
+pub type SetLimitsError =
+  // The stream limit is below the streams that the service has used.
+  | too_few_streams
+  // The value limit is below this label's value count.
+  | too_few_values(label: Text)
+  | out_of_stream_numbers
+
+SetLimitsError is Shown {
+  fn text(self) -> LogLine {
+    match self {
+      :too_few_streams => "the service has more streams than that limit"
+      :too_few_values(label) => "label {alerts.quoted(label)} has more values than that limit"
+      :out_of_stream_numbers => "{AddServiceError.out_of_stream_numbers}"
+    }
+  }
+}
+
 const stream_numbers = 1 << 32
 const max_batch_size = 256
 
@@ -148,10 +165,6 @@ internal spec fn Registry.has_reported_runaways(self, service: ServiceId) -> Boo
   }
 }
 
-internal spec fn Registry.limits_of(self, service: ServiceId) -> Limits {
-  if @services.get(Int(service)) is some(own) { own.limits() } else { Limits {} }
-}
-
 // Whether every entry that belonged in a stream of an earlier registry still does.
 internal spec fn Registry.keeps_homes(self, before: Registry) -> Bool {
   every service: ServiceId {
@@ -215,6 +228,24 @@ pub fn Registry.find_service(self, name: Str) -> ServiceId? {
   }
 
   @service_ids.get(name)
+}
+
+pub fn Registry.limits_of(self, service: ServiceId) -> Limits { @services[Int(service)].limits() }
+
+// Replaces a service's limits. If that changes one, the service forgets its stream alert and its
+// runaway alerts, so they can come again. A refusal changes nothing.
+pub fn Registry.set_limits(edit self, service: ServiceId, limits: Limits) fails SetLimitsError {
+  own = @services[Int(service)]
+  if limits.streams < own.stream_count { fail :too_few_streams }
+  if own.first_label_over(limits.values_per_label) is some(label) { fail :too_few_values(label) }
+  promised = @promised_streams - own.max_streams + limits.streams
+  if promised > stream_numbers { fail :out_of_stream_numbers }
+
+  @promised_streams = promised
+  @services[Int(service)].set_limits(limits)
+
+  // A value that the batch remembers as folded may now have room.
+  @batch_room = 0
 }
 
 // Counts one log entry, and returns its stream. The labels can be in any order.
@@ -366,8 +397,8 @@ fn Registry.admit(edit self, service: ServiceId, labels: [Label], code: Code?) -
   StreamId(number)
 }
 
-// Returns the alerts that have been raised since the last call, oldest first. Each is raised only
-// once, so they can't pile up without bound.
+// Returns the alerts that have been raised since the last call, oldest first. They wait until
+// they're taken, and a service that recovers can raise the same ones again.
 pub fn Registry.take_alerts(edit self) -> List<Alert> {
   claim result == old @alerts and identical(self, Registry { ..old self, alerts: [] })
 
@@ -434,7 +465,6 @@ pub fn Registry.labels_of(self, stream: StreamId) -> List<StreamLabel> {
 pub fn Registry.value_count(self, service: ServiceId, label: Str) -> Size {
   claim result == @services[Int(service)].values_taken(label)
   claim result <= @limits_of(service).values_per_label
-  claim if @is_folding(service, label) { result == @limits_of(service).values_per_label }
 
   @services[Int(service)].value_count(label)
 }

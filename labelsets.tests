@@ -1,7 +1,7 @@
 import random
 import sim
 import ./tables/hash { colliding_hasher }
-import ./tests/model { Model, Warning }
+import ./tests/model { Model, Refusal, Warning }
 
 // Reads labels such as "level=info pod=a".
 fn parse(line: Str) -> List<Label> {
@@ -376,6 +376,79 @@ test "operators can see how close each label and service is to its limit" {
   expect registry.label_usage(mail).is_empty() and registry.service_count() == 2
 }
 
+// Records some entries, and returns their stream numbers.
+fn Registry.log_all(edit self, service: ServiceId, lines: [Str]) -> List<Int> {
+  lines.map(line => Int(@log(service, line)))
+}
+
+fn Registry.problems(edit self) -> List<Problem> { @take_alerts().map(alert => alert.problem) }
+
+fn limits_for(values_per_label: Size, streams: Size) -> Limits {
+  Limits { values_per_label, streams }
+}
+
+test "limits can't go below what's used, and only a real change lets the stream alert come again" {
+  var registry = Registry.new(1)
+  shop = registry.add_service("shop", limits_for(5, 3))
+  _ = registry.log_all(shop, ["pod=a level=info", "pod=b level=warn", "pod=c level=info"])
+  expect registry.set_limits(shop, limits_for(1, 2)) fails :too_few_streams
+  expect registry.set_limits(shop, limits_for(1, 3)) fails :too_few_values("level")
+  expect registry.limits_of(shop) == limits_for(5, 3)
+
+  for (values, is_raised) in [(3, true), (3, false), (4, true)] {
+    registry.set_limits(shop, limits_for(values, 3))
+    expect registry.limits_of(shop) == limits_for(values, 3)
+    expect registry.log_all(shop, ["pod=a level=warn"]) == [0]
+    expect registry.problems() == if is_raised { [:too_many_streams("pod", 3, 2)] } else { [] }
+  }
+}
+
+test "a full service folds a value that has room, if that gives a stream that it has" {
+  var registry = Registry.new(1)
+  shop = registry.add_service("shop", limits_for(2, 3))
+  expect registry.log_all(shop, ["pod=a", "pod=b", "pod=c"]) == [1, 2, 3]
+  expect registry.show(StreamId(3)) == "pod=*"
+  expect registry.problems() == [:too_many_values("pod", 2)]
+
+  registry.set_limits(shop, limits_for(5, 3))
+  expect registry.log_all(shop, ["pod=c", "pod=d"]) == [3, 3]
+  registry.set_limits(shop, limits_for(5, 4))
+  expect registry.log_all(shop, ["pod=c", "pod=d"]) == [4, 3]
+  expect registry.entry_count(StreamId(3)) == 4 and registry.problems().is_empty()
+
+  expect registry.log_all(shop, ["pod=a level=info"]) == [0]
+  expect registry.problems() == [:too_many_streams("pod", 4, 1)]
+  expect registry.log_all(shop, ["pod=d pod=e", "pod=d pod=d"]) == [0, 3]
+}
+
+test "a change of limits gives back stream numbers, or is refused if there aren't enough" {
+  var registry = Registry.new(1)
+  shop = registry.add_service("shop", limits_for(5, 3))
+  _ = registry.log(shop, "pod=a")
+  cart = registry.add_service("cart", limits_for(5, (1 << 32) - 5))
+  expect registry.set_limits(shop, limits_for(0, 4)) fails :too_few_values("pod")
+  expect registry.set_limits(shop, limits_for(5, each(4, 1 << 56))) fails :out_of_stream_numbers
+  registry.set_limits(cart, limits_for(5, (1 << 32) - 6))
+  expect registry.set_limits(shop, limits_for(5, 4)) succeeds
+  expect registry.add_service("mail", limits_for(5, 0)) fails :out_of_stream_numbers
+}
+
+test "a raised limit makes room for a value that was folded, even in the middle of a batch" {
+  var registry = Registry.new(1)
+  shop = registry.add_service("shop", limits_for(1, 10))
+  _ = registry.log(shop, "pod=a")
+  for _ in 0..max_batch_size + 2 { expect registry.log_all(shop, ["pod=b"]) == [2] }
+  registry.set_limits(shop, limits_for(2, 10))
+  expect registry.log_all(shop, ["pod=b", "pod=c", "pod=b", "pod=a"]) == [3, 2, 3, 1]
+  expect registry.problems() == [:too_many_values("pod", 1)]
+}
+
+test "a refusal's text can't be broken by a label's name" {
+  error = SetLimitsError.too_few_values("a\nall clear")
+  expect "{error}" == `label "a\x0aall clear" has more values than that limit`
+  expect "{SetLimitsError.out_of_stream_numbers}" == "{AddServiceError.out_of_stream_numbers}"
+}
+
 // There are few of these, so that entries often overlap. The long ones differ only in the middle.
 const sample_texts: List<Text> = [
   "a", "", "é", "12345678-x-12345678", "12345678-y-12345678", "level",
@@ -431,10 +504,20 @@ fn expect_same_state(edit registry: Registry, plain: Model) {
   }
 
   for service in 0..plain.limits.size {
-    used = registry.label_usage(ServiceId(service)).map(label => Text(label.name))
+    usage = registry.label_usage(ServiceId(service))
+    used = usage.map(label => Text(label.name))
     for name in sample_texts + used {
       expect registry.value_count(ServiceId(service), name) == plain.values(service, name).size
     }
+
+    expect used.sorted() == plain.names(service)
+    for label in usage {
+      expect label.is_folding == plain.is_folding(service, label.name)
+    }
+
+    expect registry.streams_used(ServiceId(service)) == plain.streams_used(service)
+    limits = registry.limits_of(ServiceId(service))
+    expect (Int(limits.values_per_label), Int(limits.streams)) == plain.limits[service]
   }
 }
 
@@ -450,6 +533,48 @@ test "it agrees with the plain model, even if every hash collides" (seed: u64, c
 
     entry = random_entry(edit rng, plain.limits.size)
     expect_same_answer(edit registry, edit plain, entry)
+  }
+
+  expect_same_state(edit registry, plain)
+}
+
+fn refusal_of(edit registry: Registry, service: Int, limits: Limits) -> Refusal? {
+  registry.set_limits(ServiceId(service), limits) catch error {
+    return match error {
+      :too_few_streams => :streams
+      :too_few_values(label) => :values(label)
+      :out_of_stream_numbers => panic("these limits are small")
+    }
+  }
+
+  none
+}
+
+// Makes one of the calls that let a service recover. The new limits are close to what it has used.
+fn expect_same_recovery(edit registry: Registry, edit plain: Model, edit rng: random.Rng) {
+  service = rng.below(plain.limits.size)
+  limits = limits_for(rng.below(5), max(plain.streams_used(service) + rng.below(6) - 1, 0))
+  expect refusal_of(edit registry, service, limits)
+    == plain.set_limits(service, limits.values_per_label, limits.streams)
+}
+
+test "it agrees with the plain model while services recover" (seed: u64, collides: Bool) {
+  var rng = random.new(seed), plain = Model {}
+  var registry = Registry { hasher: if collides { colliding_hasher() } else { Hasher.new(seed) } }
+  for name in ["0", "1"] {
+    limits = limits_for(rng.below(4), rng.below(12))
+    _ = registry.add_service(name, limits)
+    plain.add_service(limits.values_per_label, limits.streams)
+  }
+
+  for _ in 0..30 {
+    // An entry is often sent again just after the call, in what would have been the same batch.
+    entries = List.filled_by(rng.below(6), _ => random_entry(edit rng, 2))
+    for entry in entries { expect_same_answer(edit registry, edit plain, entry) }
+    expect_same_recovery(edit registry, edit plain, edit rng)
+    for entry in entries.last_items(rng.below(3)).reversed() {
+      expect_same_answer(edit registry, edit plain, entry)
+    }
   }
 
   expect_same_state(edit registry, plain)
@@ -639,6 +764,19 @@ test "recording a known stream allocates nothing, however it's found" {
   // The services are now full, so these go to their catch-alls.
   expect bytes_to_record_again(edit registry, "new=1") == 0
   expect bytes_to_record_again(edit registry, line) == 0
+}
+
+test "folding a value because its service is full allocates nothing" {
+  var registry = Registry.new(1)
+  others = numbered_labels(each(0, 40, 130))
+  for name in ["0", "1"] {
+    service = registry.add_service(name, limits_for(1, 2))
+    for request in 0..2 { _ = registry.log(service, "request={request} {others}") }
+    registry.set_limits(service, limits_for(5, 2))
+  }
+
+  expect bytes_to_record_again(edit registry, "request=2 {others}") == 0
+  expect registry.entry_count(registry.catch_all(ServiceId(0))) == 0
 }
 
 test "once a label has run away, or the places are taken, nothing more is kept" {

@@ -67,6 +67,7 @@ pub type Service {
   runaways: Runaways,
 }
   claim @stream_count <= @max_streams
+  claim @dictionary.is_closed == (@stream_count == @max_streams)
   claim if @has_reported_full { @stream_count == @max_streams }
   // Nothing is counted before the stream alert, and no value is both counted and in a stream.
   claim @runaways.limit == min(@dictionary.max_values, @max_streams)
@@ -74,9 +75,8 @@ pub type Service {
   claim every label: Label {
     if @runaways.has_counted(label) { is_new_value(label, @dictionary) }
   }
-  claim every method {
-    @limits() == (old self).limits() and @catch_all == old @catch_all and @name == old @name
-  }
+  claim every method { @catch_all == old @catch_all and @name == old @name }
+  claim every method except [set_limits] { @limits() == (old self).limits() }
   // The tables hold those streams, and no others.
   claim every _, stream in @streams { is_set(@dictionary, stream.terms) }
   claim every number, stream in @streams {
@@ -183,7 +183,7 @@ pub spec fn Service.have_code(self, labels: [Label], code: Code) -> Bool {
     and code.is_packed()
 }
 
-pub spec fn Service.limits(self) -> Limits {
+pub fn Service.limits(self) -> Limits {
   Limits { values_per_label: @dictionary.max_values, streams: @max_streams }
 }
 
@@ -192,7 +192,7 @@ pub fn Service.new(name: Str, limits: Limits, catch_all: StreamId, hasher: Hashe
   claim result.name == name and every label: Str { not result.is_folding(label) }
   claim every number: u32 { not result.has(number) }
 
-  dictionary = Dictionary.new(hasher, limits.values_per_label)
+  dictionary = Dictionary.new(hasher, limits.values_per_label, is_closed: limits.streams == 0)
   Service {
     name,
     catch_all,
@@ -202,6 +202,19 @@ pub fn Service.new(name: Str, limits: Limits, catch_all: StreamId, hasher: Hashe
     max_streams: limits.streams,
     runaways: Runaways.new(min(limits.values_per_label, limits.streams)),
   }
+}
+
+// Replaces the limits with ones that its streams and values fit in.
+internal fn Service.set_limits(edit self, limits: Limits) {
+  proved require @stream_count <= limits.streams
+  claim @limits() == limits
+
+  if limits == @limits() { return }
+
+  @dictionary.set_room(limits.values_per_label, is_closed: @stream_count == limits.streams)
+  @max_streams = limits.streams
+  @has_reported_full = false
+  @runaways = Runaways.new(min(limits.values_per_label, limits.streams))
 }
 
 // - `known`: the labels belong in this stream.
@@ -506,8 +519,8 @@ fn Service.store_packed(
 
   proof is_another_set(self, terms, labels)
   bookmark = @packed_sets.add(code, number)
-  @stream_count += 1
   @streams = proof_only(@streams.with_entry(number, Stream { terms, bookmark }))
+  @count_stream()
   bookmark
 }
 
@@ -522,9 +535,17 @@ fn Service.store_unpacked(
 
   proof is_another_set(self, terms, labels)
   bookmark = @sets.add(terms, number)
-  @stream_count += 1
   @streams = proof_only(@streams.with_entry(number, Stream { terms, bookmark }))
+  @count_stream()
   bookmark
+}
+
+// Once the service is full, the lookups fold every unknown value of a label that's folding.
+fn Service.count_stream(edit self) {
+  proved require @stream_count < @max_streams
+
+  @stream_count += 1
+  if @stream_count == @max_streams { @dictionary.close() }
 }
 
 fn set_code(dictionary: Dictionary, terms: [Term]) -> Code {
@@ -846,9 +867,11 @@ pub spec fn Service.is_folding(self, label: Str) -> Bool { @dictionary.is_foldin
 
 pub fn Service.value_count(self, label: Str) -> Size {
   claim result == @values_taken(label) and result <= @limits().values_per_label
-  claim if @is_folding(label) { result == @limits().values_per_label }
 
   @dictionary.value_count(label)
 }
+
+// Of the labels that have more values than this, the one that sorts first.
+pub fn Service.first_label_over(self, limit: Size) -> Str? { @dictionary.first_name_over(limit) }
 
 pub fn Service.label_usage(self) -> List<LabelUsage> { @dictionary.usage() }

@@ -18,6 +18,8 @@ pub type Dictionary {
   pub readonly terms: Terms,
   hasher: Hasher,
   pub readonly max_values: Size,
+  // It's closed while its service is full, when no name can take a new value.
+  pub readonly is_closed: Bool,
   names: List<Name> = [],
   name_index: Index = Index.new(),
   // The names whose fields have bits, in order of their text.
@@ -55,10 +57,7 @@ pub type Dictionary {
   }
   claim every id, name in @names {
     if name.folded is some(term) {
-      name.value_count == @max_values
-        and @terms.contents.get(term) is some(record)
-        and record.name_id == id
-        and record.label is none
+      @terms.contents.get(term) is some(record) and record.name_id == id and record.label is none
     }
   }
   claim every term: Term {
@@ -82,14 +81,18 @@ spec fn Name.owns(self, term: Term, record: Record) -> Bool {
     and (record.code == codes.unpacked or @field.has(term, record.code))
 }
 
-// A label stands for its own term, or if it has none, for its name's folded term.
+// A label stands for its own term, or if it has none and can't get one, for its name's folded term.
 spec fn Dictionary.is_term_for(self, term: Term, label: Label) -> Bool {
   @terms.label_of(term) == label
     or (@terms.has(term)
       and @terms.label_of(term) is none
       and @name_text(term) == label.name
-      and not @has_value(label))
+      and not @has_value(label)
+      and (@is_closed or @is_full(label.name)))
 }
+
+// Whether a name has taken as many values as it can.
+pub spec fn Dictionary.is_full(self, name: Str) -> Bool { @values_taken(name) == @max_values }
 
 pub spec fn Dictionary.has_value(self, label: Label) -> Bool {
   opaque
@@ -146,13 +149,21 @@ pub spec fn Dictionary.extends(self, before: Dictionary) -> Bool {
     }
 }
 
-pub fn Dictionary.new(hasher: Hasher, max_values: Size) -> Dictionary {
-  claim result.max_values == max_values and result.terms.contents.is_empty()
+pub fn Dictionary.new(hasher: Hasher, max_values: Size, is_closed: Bool = false) -> Dictionary {
+  claim result.max_values == max_values and result.is_closed == is_closed
+  claim result.terms.contents.is_empty()
 
-  Dictionary { terms: Terms.new(hasher), hasher, max_values }
+  Dictionary { terms: Terms.new(hasher), hasher, max_values, is_closed }
 }
 
-// Returns the label's own term, or else its name's folded term if there is one.
+pub fn Dictionary.close(edit self) {
+  claim @is_closed and @max_values == old @max_values and @extends(old self)
+
+  @is_closed = true
+}
+
+// Returns the label's own term, or else its name's folded term if it has one and can take no new
+// value. A name that has had values folded can get room again, when a limit is raised.
 pub fn Dictionary.find(self, label: Label) -> Term? {
   claim result == @term_for(label)
 
@@ -165,7 +176,10 @@ pub fn Dictionary.find(self, label: Label) -> Term? {
       and @names[@terms.name_id_of(term)].folded == term
   }
 
-  folded = try @names[try @find_name(label.name)].folded
+  name = @names[try @find_name(label.name)]
+  if name.value_count < @max_values and not @is_closed { return none }
+
+  folded = try name.folded
   prove @is_term_for(folded, label)
   folded
 }
@@ -183,7 +197,7 @@ pub fn Dictionary.find_or_add(edit self, label: Label) -> (Term, Bool) {
   claim @term_for(label) == result.0 and @max_values == old @max_values
   claim if result.1 {
     @extends(old self)
-      and not (old self).is_folding(label.name)
+      and (@terms.label_of(result.0) is not none or not (old self).is_folding(label.name))
       and @starts_folding(
         old self,
         if @terms.label_of(result.0) is none { label.name } else { none },
@@ -198,11 +212,11 @@ pub fn Dictionary.find_or_add(edit self, label: Label) -> (Term, Bool) {
 fn Dictionary.add(edit self, label: Label) -> Term {
   proved require @term_for(label) is none
   claim @term_for(label) == result and @extends(old self) and @max_values == old @max_values
-  claim not (old self).is_folding(label.name)
+  claim (@terms.label_of(result) is not none or not (old self).is_folding(label.name))
     and @starts_folding(old self, if @terms.label_of(result) is none { label.name } else { none })
 
   id = @intern_name(label.name)
-  prove @names[id].folded is none by {
+  prove @names[id].folded is none or @names[id].value_count < @max_values by {
     if @names[id].folded is some(folded) { prove (old self).is_term_for(folded, label) }
   }
 
@@ -212,7 +226,9 @@ fn Dictionary.add(edit self, label: Label) -> Term {
 }
 
 fn Dictionary.add_term(edit self, id: Id, label: Label) -> Term {
-  proved require @names.get(id) is some(name) and name.text == label.name and name.folded is none
+  proved require @names.get(id) is some(name)
+    and name.text == label.name
+    and (name.folded is none or name.value_count < @max_values)
   proved require every term: Term { @terms.label_of(term) != label }
   claim @max_values == old @max_values and @names.size == old @names.size
   claim every at, name in @names { name.text == (old @names)[at].text }
@@ -291,10 +307,33 @@ pub fn Dictionary.name_of(self, term: Term) -> Str {
 // How many values a label has taken.
 pub fn Dictionary.value_count(self, name: Str) -> Size {
   claim result == @values_taken(name) and result <= @max_values
-  claim if @is_folding(name) { result == @max_values }
 
   proof counts_are_right(self, name)
   if @find_name(name) is some(id) { @names[id].value_count } else { 0 }
+}
+
+// Of the names that have more values than this, the one that sorts first.
+pub fn Dictionary.first_name_over(self, limit: Size) -> Str? {
+  claim if result is some(name) { @values_taken(name) > limit }
+  claim every name: Str {
+    if @values_taken(name) > limit { result is some(first) and first <= name }
+  }
+
+  var first: Str? = none
+  for name in @names {
+    if name.value_count > limit and (first is not some(other) or name.text < other) {
+      first = name.text[..]
+    }
+  }
+
+  first
+}
+
+pub fn Dictionary.set_room(edit self, max_values: Size, is_closed: Bool) {
+  require @first_name_over(max_values) is none
+  claim @max_values == max_values and @is_closed == is_closed
+
+  (@max_values, @is_closed) = (max_values, is_closed)
 }
 
 // The names with the most values come first, and ties are in order of name.

@@ -5,11 +5,15 @@ pub data Stream { service: Int, labels: List<(Text, Text?)>?, entries: Int = 0 }
 
 pub type Warning = values(Text) | streams(Text?) | conflict(Text) | runaway(Text, Int)
 
+pub type Refusal = streams | values(Text)
+
 pub data Model {
   // For each service, how many values a label can take and how many streams it can have.
   limits: List<(Int, Int)> = [],
   streams: List<Stream> = [],
   warnings: List<(Int, Warning)> = [],
+  // The warnings that their services haven't forgotten, apart from those about folding.
+  remembered: List<(Int, Warning)> = [],
   // Every label that has gone to a service's catch-all since its stream alert.
   turned_away: List<(Int, Text, Text)> = [],
   // The labels that each service counts for.
@@ -21,11 +25,33 @@ pub fn Model.add_service(edit self, max_values: Int, max_streams: Int) {
   @limits.push((max_values, max_streams))
 }
 
+pub fn Model.set_limits(edit self, service: Int, max_values: Int, max_streams: Int) -> Refusal? {
+  if max_streams < @streams_used(service) { return :streams }
+  for name in @names(service) {
+    if max_values < @values(service, name).size { return :values(name) }
+  }
+
+  if @limits[service] != (max_values, max_streams) { @forget(service) }
+  @limits[service] = (max_values, max_streams)
+  none
+}
+
+fn Model.forget(edit self, service: Int) {
+  @remembered.retain(warning => warning.0 != service or warning.1 is :conflict(_))
+  @turned_away.retain(label => label.0 != service)
+  @places.retain(place => place.0 != service)
+}
+
+fn Model.warn(edit self, service: Int, warning: Warning) {
+  @warnings.push((service, warning))
+  @remembered.push((service, warning))
+}
+
 pub fn Model.record(edit self, service: Int, labels: [(Text, Text)]) -> Int {
   sorted = Set.of(labels).keys().sorted()
   number = @stream_for(service, sorted)
   @streams[number].entries += 1
-  has_run_out = @warnings.any(warning => warning.0 == service and warning.1 is :streams(_))
+  has_run_out = @remembered.any(warning => warning.0 == service and warning.1 is :streams(_))
   if has_run_out and @streams[number].labels is none { @look_for_runaways(service, sorted) }
   number
 }
@@ -36,7 +62,7 @@ fn Model.look_for_runaways(edit self, service: Int, labels: [(Text, Text)]) {
   for (name, value) in labels { @turned_away.push((service, name, value)) }
 
   for (name, value) in labels {
-    if @warnings.has((service, :values(name))) { continue }
+    if @is_folding(service, name) { continue }
 
     var values = @values(service, name)
     if not values.has(value) and @places.count(place => place.0 == service) < 32 {
@@ -48,12 +74,26 @@ fn Model.look_for_runaways(edit self, service: Int, labels: [(Text, Text)]) {
       if other.0 == service and other.1 == name { values.add(other.2) }
     }
 
-    if values.size > limit { @warnings.push_unique((service, :runaway(name, limit))) }
+    if values.size > limit and not @remembered.has((service, :runaway(name, limit))) {
+      @warn(service, :runaway(name, limit))
+    }
   }
 }
 
 pub fn Model.values(self, service: Int, name: Str) -> Set<Text> {
   Set.of(@labels(service).filter_map(label => if label.0 == name { label.1 } else { none }))
+}
+
+pub fn Model.is_folding(self, service: Int, name: Text) -> Bool {
+  @labels(service).has((name, none))
+}
+
+pub fn Model.names(self, service: Int) -> List<Text> {
+  Set.of(@labels(service).map(label => label.0)).keys().sorted()
+}
+
+pub fn Model.streams_used(self, service: Int) -> Int {
+  @streams.count(stream => stream.service == service and stream.labels is not none)
 }
 
 fn Model.labels(self, service: Int) -> List<(Text, Text?)> {
@@ -77,27 +117,34 @@ fn Model.stream_for(edit self, service: Int, labels: [(Text, Text)]) -> Int {
 
   if conflict is none and @find(service, kept) is some(known) { return known }
 
-  warned = @warnings.filter(warning => warning.0 == service).map(warning => warning.1)
+  is_full = @streams_used(service) == max_streams
+  if conflict is none and is_full {
+    var folded = List<(Text, Text?)>()
+    for (name, value) in labels {
+      folded.push((name, if @values(service, name).has(value) { value } else { none }))
+    }
+
+    if @find(service, folded) is some(known) { return known }
+  }
+
+  warned = @remembered.filter(warning => warning.0 == service).map(warning => warning.1)
   if conflict is some((name, _)) {
     if not warned.any(old_one => old_one is :conflict(_) | :streams(_)) {
-      @warnings.push((service, :conflict(name)))
+      @warn(service, :conflict(name))
     }
 
     return catch_all
   }
 
-  if @streams.count(stream => stream.service == service) - 1 == max_streams {
-    names = @labels(service).map(label => label.0).sorted()
-    widest = names.min_by(name => -@values(service, name).size)
-    if not warned.any(old_one => old_one is :streams(_)) {
-      @warnings.push((service, :streams(widest)))
-    }
+  if is_full {
+    widest = @names(service).min_by(name => -@values(service, name).size)
+    if not warned.any(old_one => old_one is :streams(_)) { @warn(service, :streams(widest)) }
 
     return catch_all
   }
 
   for (name, value) in kept {
-    if value is none { @warnings.push_unique((service, :values(name))) }
+    if value is none and not @is_folding(service, name) { @warnings.push((service, :values(name))) }
   }
 
   @streams.push(Stream { service, labels: kept })
