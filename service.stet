@@ -48,6 +48,9 @@ pub data Limits {
 // A stream's terms, and where they're stored.
 data Stream { terms: List<Term>, bookmark: Bookmark }
 
+// One of a service's streams, other than its catch-all.
+pub data Member { number: u32, bookmark: Bookmark }
+
 pub type Service {
   // The streams that the tables hold, by number, for claims to speak of.
   streams: ProofOnly<SpecMap<u32, Stream>> = proof_only(SpecMap<u32, Stream>()),
@@ -60,6 +63,8 @@ pub type Service {
   sets: Sets,
   pub readonly max_streams: Size,
   pub readonly stream_count: Size = 0,
+  // The oldest come first, so that they keep their place in line for a Code's bits.
+  pub readonly members: List<Member> = [],
   // An entry whose set isn't packed is usually followed by more, so they skip the packed lookup.
   expects_unpacked: Bool = false,
   has_reported_full: Bool = false,
@@ -432,7 +437,8 @@ internal fn Service.admit(
     spec terms = terms_for(@dictionary, labels)
     proof a_set_has_no_conflict(@dictionary, labels)
     proof is_set_of_its_terms(@dictionary, terms, labels)
-    return @store_packed(code, u32(number), proof_only(terms), proof_only(labels))
+    proof is_another_set(self, terms, labels)
+    return @store(code, [], u32(number), proof_only(terms))
   }
 
   sorted = sorted_labels(labels)
@@ -455,12 +461,8 @@ internal fn Service.admit(
   terms = @intern_all(sorted, edit alerts)
   proof same_labels_have_one_set(@dictionary, terms, labels, sorted)
   proof still_lacks(old self, self, labels)
-  code = set_code(@dictionary, terms)
-  if code.is_packed() {
-    @store_packed(code, u32(number), proof_only(terms), proof_only(labels))
-  } else {
-    @store_unpacked(terms, u32(number), proof_only(labels))
-  }
+  proof is_another_set(self, terms, labels)
+  @store(set_code(@dictionary, terms), terms, u32(number), proof_only(terms))
 }
 
 // The entry that found the service full may be innocent, so this looks at what filled it.
@@ -505,47 +507,48 @@ pub spec fn Service.extends(self, before: Service) -> Bool {
     and every number, stream in before.streams { @streams.get(number) == stream }
 }
 
-fn Service.store_packed(
+// Stores a new set. One that isn't packed needs its terms in `listed`.
+fn Service.store(
   edit self,
   code: Code,
+  listed: [Term],
   number: u32,
   terms: ProofOnly<List<Term>>,
-  labels: ProofOnly<List<Label>>,
 ) -> Bookmark {
-  proved require @is_new(number, terms, labels)
-    and code == code_of(@dictionary, terms)
-    and code.is_packed()
+  proved require @is_new(number, terms) and code == code_of(@dictionary, terms)
+  proved require code.is_packed() or listed == terms
   claim @adds(old self, number, Stream { terms, bookmark: result })
 
-  proof is_another_set(self, terms, labels)
-  bookmark = @packed_sets.add(code, number)
+  bookmark = if code.is_packed() {
+    @packed_sets.add(code, number)
+  } else {
+    @sets.add(listed, number)
+  }
+
   @streams = proof_only(@streams.with_entry(number, Stream { terms, bookmark }))
-  @count_stream()
-  bookmark
-}
-
-fn Service.store_unpacked(
-  edit self,
-  terms: [Term],
-  number: u32,
-  labels: ProofOnly<List<Label>>,
-) -> Bookmark {
-  proved require @is_new(number, terms, labels) and not code_of(@dictionary, terms).is_packed()
-  claim @adds(old self, number, Stream { terms, bookmark: result })
-
-  proof is_another_set(self, terms, labels)
-  bookmark = @sets.add(terms, number)
-  @streams = proof_only(@streams.with_entry(number, Stream { terms, bookmark }))
-  @count_stream()
-  bookmark
-}
-
-// Once the service is full, the lookups fold every unknown value of a label that's folding.
-fn Service.count_stream(edit self) {
-  proved require @stream_count < @max_streams
-
+  @members.push(Member { number, bookmark })
   @stream_count += 1
+
+  // Once the service is full, the lookups fold every unknown value of a label that's folding.
   if @stream_count == @max_streams { @dictionary.close() }
+  bookmark
+}
+
+// Returns a service with just these of its streams. Its tables are made afresh, so they keep
+// nothing of the others: no value, no name, and none of the bits that sets are packed into.
+fn Service.with_only(self, members: [Member], hasher: Hasher) -> Service {
+  var kept = Service.new(@name, @limits(), @catch_all, hasher)
+  for member in members {
+    kept.restore(@labels_of(StreamId(member.number), member.bookmark), member.number)
+  }
+
+  kept
+}
+
+fn Service.restore(edit self, labels: [StreamLabel], number: u32) {
+  terms = labels.map(label => @dictionary.restore(label.name, label.value))
+  @sets.allow_names(@dictionary.name_count())
+  _ = @store(set_code(@dictionary, terms), terms, number, proof_only(terms))
 }
 
 fn set_code(dictionary: Dictionary, terms: [Term]) -> Code {

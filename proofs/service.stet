@@ -287,13 +287,14 @@ proof fn still_lacks(before: Service, now: Service, labels: [Label]) {
   }
 }
 
-// Whether a set is that of some labels that have no stream.
-spec fn Service.is_new(self, number: u32, terms: [Term], labels: [Label]) -> Bool {
+// Whether there's room for a stream with this number and this set, and none has either.
+spec fn Service.is_new(self, number: u32, terms: [Term]) -> Bool {
   @stream_count < @max_streams
     and not @has(number)
-    and @lacks(labels)
     and is_set(@dictionary, terms)
-    and is_set_for(@dictionary, terms, labels)
+    and every _, stream in @streams {
+      not is_same_set(stream.terms, terms) and not is_same_set(terms, stream.terms)
+    }
 }
 
 spec fn Service.adds(self, before: Service, number: u32, stream: Stream) -> Bool {

@@ -220,16 +220,33 @@ fn Dictionary.add(edit self, label: Label) -> Term {
     if @names[id].folded is some(folded) { prove (old self).is_term_for(folded, label) }
   }
 
-  term = @add_term(id, label)
+  term = @add_term(id, if @names[id].value_count < @max_values { label } else { none })
   proof one_more_term(old self, self, term, label)
   term
 }
 
-fn Dictionary.add_term(edit self, id: Id, label: Label) -> Term {
+// Returns the term for a label that a stream had in an earlier dictionary, and adds it if it's new.
+// It's folded just if it has no value, whatever room its name has.
+pub fn Dictionary.restore(edit self, name: Str, value: Str?) -> Term {
+  if value is some(text) {
+    label = Label { name, value: text }
+    return @terms.find(label) else @add_term(@intern_name(name), label)
+  }
+
+  id = @intern_name(name)
+  @names[id].folded else @add_term(id, none)
+}
+
+// Adds a label's term, or with no label, the name's folded term.
+fn Dictionary.add_term(edit self, id: Id, label: Label?) -> Term {
+  require label is none or @names[id].value_count < @max_values
   proved require @names.get(id) is some(name)
-    and name.text == label.name
-    and (name.folded is none or name.value_count < @max_values)
-  proved require every term: Term { @terms.label_of(term) != label }
+    and if label is some(own) {
+      name.text == own.name and every term: Term { @terms.label_of(term) != own }
+    } else {
+      name.folded is none
+    }
+
   claim @max_values == old @max_values and @names.size == old @names.size
   claim every at, name in @names { name.text == (old @names)[at].text }
   claim not (old @terms).has(result) and @terms.has(result) and @terms.name_id_of(result) == id
@@ -237,21 +254,19 @@ fn Dictionary.add_term(edit self, id: Id, label: Label) -> Term {
     term == result or @terms.contents.get(term) == (old @terms).contents.get(term)
   }
 
-  claim @terms.label_of(result)
-    == if (old @names)[id].value_count < @max_values { label } else { none }
+  claim @terms.label_of(result) == label
 
   edit name = @names[id]
   code = name.field.add(edit @free_bits, @terms.next())
-  if name.value_count >= @max_values {
-    proof counts_one_more(@terms.contents, @terms.next(), Record { name_id: id, code, label: none })
+  proof counts_one_more(@terms.contents, @terms.next(), Record { name_id: id, code, label })
+  own = label else {
     folded = @terms.add_folded(id, code)
     name.folded = folded
     return folded
   }
 
-  proof counts_one_more(@terms.contents, @terms.next(), Record { name_id: id, code, label })
   name.value_count += 1
-  term = @terms.add(id, code, label)
+  term = @terms.add(id, code, own)
   prove every other: Term {
     @terms.label_of(other) == if other == term { label } else { (old @terms).label_of(other) }
   }
