@@ -7,6 +7,9 @@ const queue_size = 8
 
 pub type Counts {
   totals: List<Int> = [],
+  // Each stream's count when it was last marked. Comparing with this tells which are idle, at no
+  // cost to an entry. It stays empty until the first mark.
+  marks: List<Int> = [],
   queue: [u32?; queue_size] = [none; queue_size],
   oldest: Int where 0 <= it < queue_size = 0,
 }
@@ -38,4 +41,18 @@ pub inline fn Counts.add_entry(edit self, stream: u32) {
   @totals.prefetch(stream)
   if replace(edit @queue[@oldest], stream) is some(arrived) { @totals[arrived] += 1 }
   @oldest = (@oldest + 1) % queue_size
+}
+
+// Whether a stream has had no entry since it was last marked.
+pub fn Counts.is_idle(self, stream: u32) -> Bool { @get(stream) == (@marks.get(stream) else 0) }
+
+pub fn Counts.mark(edit self, stream: u32) {
+  @marks.grow_to(@totals.size, 0)
+  @marks[stream] = @get(stream)
+}
+
+// Starts a stream's count afresh. Its total goes below 0 to cancel any entries that are queued.
+pub fn Counts.clear(edit self, stream: u32) {
+  @totals[stream] -= @get(stream)
+  @mark(stream)
 }

@@ -12,3 +12,22 @@ test "a count is exact after every entry, including those that are still queued"
     expect List.filled_by(counts.stream_count(), n => counts.get(u32(n))) == plain
   }
 }
+
+test "marking and clearing see the entries that are still queued" (steps: List<(u8, u8)>) {
+  var counts = Counts.new(), plain = [0; 3], is_idle = [true; 3]
+  for _ in 0..3 { counts.add_stream() }
+  for (kind, pick) in steps {
+    stream = u32(pick % 3)
+    match kind % 5 {
+      0 => counts.mark(stream)
+      1 => counts.clear(stream)
+      else => counts.add_entry(stream)
+    }
+
+    is_idle[stream] = kind % 5 <= 1
+    plain[stream] = if kind % 5 == 1 { 0 } else { plain[stream] + Int(not is_idle[stream]) }
+    for n in 0..3 {
+      expect counts.get(u32(n)) == plain[n] and counts.is_idle(u32(n)) == is_idle[n]
+    }
+  }
+}
