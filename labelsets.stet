@@ -5,7 +5,7 @@ pub module
 part proofs/labelsets
 
 import ./alerts
-import ./service as services { Bookmark, Recognition, Service }
+import ./service as services { Bookmark, Member, Recognition, Service }
 import ./tables/codes { Code }
 import ./tables/counts { Counts }
 import ./tables/dictionary
@@ -18,7 +18,8 @@ import ./tables/steady { Steady }
 pub type Label = rows.Label
 
 // Streams are numbered from 0, with no gaps, across all services. `u32(stream)` is the number, and
-// `StreamId(number)` goes back. Passing one that this registry never gave out is a panic.
+// `StreamId(number)` goes back. Passing one that this registry never gave out is a panic. Once a
+// stream is retired, its number is reused for another of the same service.
 pub type StreamId = services.StreamId
 
 // Services are numbered in the same way.
@@ -27,6 +28,12 @@ pub type ServiceId = distinct u32
 pub type StreamLabel = services.StreamLabel
 pub type LabelUsage = dictionary.LabelUsage
 pub type Limits = services.Limits
+
+// What a stream was when it was retired. It owns its text, so later calls don't affect it.
+pub data RetiredStream { stream: StreamId, labels: List<RetiredLabel>, entry_count: Int }
+
+// The value is none if it was folded.
+pub data RetiredLabel { name: Text, value: Text? }
 
 pub type Alert = alerts.Alert
 pub type Problem = alerts.Problem
@@ -62,14 +69,14 @@ SetLimitsError is Shown {
 const stream_numbers = 1 << 32
 const max_batch_size = 256
 
-// Where a stream's labels are stored. A catch-all has none, and its bookmark isn't used.
-type Stream { service: ServiceId, bookmark: Bookmark }
+// Where a stream's labels are stored. A catch-all has none, and nor does a vacant number.
+type Stream { service: ServiceId, bookmark: Bookmark? }
 
 pub type Registry {
   hasher: Hasher,
   service_ids: Map<Text, ServiceId> = Map(),
   services: List<Service> = [],
-  // How many streams there would be if every service used all of its allowance.
+  // How many stream numbers there would be if every service used all of its allowance.
   promised_streams: Size = 0,
   streams: List<Stream> = [],
   counts: Counts = Counts.new(),
@@ -215,7 +222,7 @@ pub fn Registry.add_service(edit self, name: Str, limits: Limits = Limits {}) ->
   id = ServiceId(@services.size)
   @service_ids[name] = id
   @services.push(Service.new(name, limits, StreamId(@streams.size), @hasher))
-  @streams.push(Stream { service: id, bookmark: 0 })
+  @streams.push(Stream { service: id, bookmark: none })
   @counts.add_stream()
   id
 }
@@ -238,13 +245,47 @@ pub fn Registry.set_limits(edit self, service: ServiceId, limits: Limits) fails 
   own = @services[Int(service)]
   if limits.streams < own.stream_count { fail :too_few_streams }
   if own.first_label_over(limits.values_per_label) is some(label) { fail :too_few_values(label) }
-  promised = @promised_streams - own.max_streams + limits.streams
+  promised =
+    @promised_streams - own.numbers_needed(own.max_streams) + own.numbers_needed(limits.streams)
   if promised > stream_numbers { fail :out_of_stream_numbers }
 
   @promised_streams = promised
   @services[Int(service)].set_limits(limits)
 
   // A value that the batch remembers as folded may now have room.
+  @batch_room = 0
+}
+
+// Retires each of a service's streams that has had no entry since the last such call, and returns
+// them in order of number. If there are any, the service forgets its stream alert and its runaway
+// alerts, and later streams will reuse their numbers.
+pub fn Registry.retire_idle(edit self, service: ServiceId) -> List<RetiredStream> {
+  idle = @services[Int(service)].idle_numbers(@counts)
+  retired = idle.map(number => @as_retired(StreamId(number)))
+  if not idle.is_empty() { @vacate(service, idle) }
+  for member in @services[Int(service)].members { @counts.mark(member.number) }
+  retired
+}
+
+fn Registry.as_retired(self, stream: StreamId) -> RetiredStream {
+  labels = @labels_of(stream)
+    .map(label => RetiredLabel { name: label.name, value: label.value.map(value => Text(value)) })
+
+  RetiredStream { stream, labels, entry_count: @entry_count(stream) }
+}
+
+fn Registry.vacate(edit self, service: ServiceId, idle: [u32]) {
+  @services[Int(service)].retire_idle(@counts, @hasher)
+  for member in @services[Int(service)].members {
+    @streams[member.number].bookmark = member.bookmark
+  }
+
+  for number in idle {
+    @streams[number].bookmark = none
+    @counts.clear(number)
+  }
+
+  // The Codes that the batch remembers are those of the old tables.
   @batch_room = 0
 }
 
@@ -374,7 +415,8 @@ fn Registry.admit(edit self, service: ServiceId, labels: [Label], code: Code?) -
   claim @is_home(service, result, labels)
     and @services[Int(service)].follows((old @services)[Int(service)])
 
-  number = @streams.size
+  vacant = @services[Int(service)].vacancies.lowest()
+  number = if vacant is some(lowest) { Size(lowest) } else { @streams.size }
   admitted = @services[Int(service)].admit(labels, code, number, edit @alerts)
   proof services.still_agrees((old @services)[Int(service)], @services[Int(service)], @steady.value)
   bookmark = admitted else {
@@ -388,6 +430,11 @@ fn Registry.admit(edit self, service: ServiceId, labels: [Label], code: Code?) -
     }
 
     return @catch_all(service)
+  }
+
+  if vacant is not none {
+    @streams[number].bookmark = bookmark
+    return StreamId(number)
   }
 
   // No service has used more than it was promised, so the new stream's number was promised too.
@@ -415,7 +462,7 @@ pub fn Registry.service_name(self, service: ServiceId) -> Str { @services[Int(se
 // How many services there are.
 pub fn Registry.service_count(self) -> Size { @services.size }
 
-// How many streams there are, in all services.
+// How many stream numbers there are, in all services. That includes the vacant ones.
 pub fn Registry.stream_count(self) -> Size { @streams.size }
 
 // How many entries have been counted in a stream.
@@ -426,6 +473,12 @@ pub fn Registry.entry_count(self, stream: StreamId) -> Int {
 }
 
 pub fn Registry.service_of(self, stream: StreamId) -> ServiceId { @streams[Int(stream)].service }
+
+// Whether a number's stream has been retired, and no other has taken it yet.
+pub fn Registry.is_vacant(self, stream: StreamId) -> Bool {
+  Stream { service, bookmark } = @streams[Int(stream)]
+  bookmark is none and stream != @catch_all(service)
+}
 
 // Whether a stream is a catch-all or has a folded label. Its labels then don't say all that its
 // entries' labels did, so keep those with each entry if you need them.
@@ -439,10 +492,10 @@ pub fn Registry.is_overflow(self, stream: StreamId) -> Bool {
   }
 
   Stream { service, bookmark } = @streams[Int(stream)]
-  @services[Int(service)].is_overflow(stream, bookmark)
+  @services[Int(service)].is_overflow(stream, bookmark else return stream == @catch_all(service))
 }
 
-// A stream's labels, sorted by name. A catch-all has none.
+// A stream's labels, sorted by name. A catch-all has none, and nor does a vacant number.
 pub fn Registry.labels_of(self, stream: StreamId) -> List<StreamLabel> {
   claim every id: ServiceId {
     every entry: List<Label> {
@@ -453,12 +506,12 @@ pub fn Registry.labels_of(self, stream: StreamId) -> List<StreamLabel> {
   }
 
   // Callers mostly read the streams in order.
-  if @streams.get(Int(stream) + 4) is some(later) {
-    @services[Int(later.service)].prefetch(later.bookmark)
+  if @streams.get(Int(stream) + 4) is some(later) and later.bookmark is some(ahead) {
+    @services[Int(later.service)].prefetch(ahead)
   }
 
   Stream { service, bookmark } = @streams[Int(stream)]
-  @services[Int(service)].labels_of(stream, bookmark)
+  @services[Int(service)].labels_of(stream, bookmark else return [])
 }
 
 // How many values a label has taken in a service. Those that were folded aren't counted.

@@ -449,6 +449,105 @@ test "a refusal's text can't be broken by a label's name" {
   expect "{SetLimitsError.out_of_stream_numbers}" == "{AddServiceError.out_of_stream_numbers}"
 }
 
+// Retires a service's idle streams, and returns each one's number, labels and entry count.
+fn Registry.retire(edit self, service: ServiceId) -> List<(Int, Text, Int)> {
+  @retire_idle(service).map(show_retired)
+}
+
+fn show_retired(retired: RetiredStream) -> (Int, Text, Int) {
+  labels = retired.labels.map(label => "{label.name}={label.value else "*"}").join(" ")
+  (Int(retired.stream), labels, retired.entry_count)
+}
+
+test "idle streams are retired, and only their own service reuses their numbers" {
+  var registry = Registry.new(1)
+  shop = registry.add_service("shop", limits_for(10, 10))
+  cart = registry.add_service("cart", limits_for(10, 10))
+  expect registry.log_all(shop, ["pod=a", "pod=a", "pod=b", "pod=c zone=x"]) == [2, 2, 3, 4]
+  expect registry.log_all(cart, ["pod=a"]) == [5]
+  expect registry.retire(shop).is_empty()
+
+  _ = registry.log(shop, "pod=b")
+  retired = registry.retire_idle(shop)
+  expected: List<(Int, Text, Int)> = [(2, "pod=a", 2), (4, "pod=c zone=x", 1)]
+  expect retired.map(show_retired) == expected
+  for number in 0..6 {
+    expect registry.is_vacant(StreamId(number)) == (number is 2 | 4)
+  }
+
+  for stream in [StreamId(2), StreamId(4)] {
+    expect registry.service_of(stream) == shop and not registry.is_overflow(stream)
+    expect registry.labels_of(stream).is_empty() and registry.entry_count(stream) == 0
+  }
+
+  expect registry.stream_count() == 6 and registry.streams_used(shop) == 1
+  expect registry.label_usage(shop)
+    == [LabelUsage { name: "pod", value_count: 1, is_folding: false }]
+
+  expect registry.log_all(cart, ["pod=z"]) == [6]
+  expect registry.log_all(shop, ["pod=c zone=x", "pod=d", "pod=e"]) == [2, 4, 7]
+  expect registry.entry_count(StreamId(2)) == 1 and not registry.is_vacant(StreamId(2))
+  expect retired.map(show_retired) == expected and registry.problems().is_empty()
+}
+
+test "a runaway that goes on raises no second value alert, but a later incident does" {
+  var registry = Registry.new(1)
+  shop = registry.add_service("shop", limits_for(2, 10))
+  expect registry.log_all(shop, ["request=1", "request=2", "request=3"]) == [1, 2, 3]
+  expect registry.problems() == [:too_many_values("request", 2)]
+  expect registry.retire(shop).is_empty()
+
+  expect registry.log_all(shop, ["request=4"]) == [3]
+  expect registry.retire(shop) == [(1, "request=1", 1), (2, "request=2", 1)]
+  expect registry.label_usage(shop)
+    == [LabelUsage { name: "request", value_count: 0, is_folding: true }]
+  expect registry.log_all(shop, ["request=4", "request=5", "request=6"]) == [1, 2, 3]
+  expect registry.retire(shop).is_empty()
+
+  expect registry.retire(shop) == [(1, "request=4", 1), (2, "request=5", 1), (3, "request=*", 3)]
+  expect registry.log_all(shop, ["request=7", "request=8"]) == [1, 2]
+  expect registry.problems().is_empty()
+  expect registry.log_all(shop, ["request=9"]) == [3] and registry.is_overflow(StreamId(3))
+  expect registry.problems() == [:too_many_values("request", 2)]
+}
+
+test "retiring a stream lets the stream and runaway alerts come again, but not the conflict alert" {
+  var registry = Registry.new(1)
+  shop = registry.add_service("shop", limits_for(1000, 2))
+  expect registry.log_all(shop, ["user=1 user=2", "request=1", "request=2"]) == [0, 1, 2]
+  expect registry.problems() == [:conflicting_values("user")]
+  expect registry.log_all(shop, ["request=3"]) == [0]
+  expect registry.retire(shop).is_empty()
+  expect registry.log_all(shop, ["request=1", "request=4"]) == [1, 0]
+  expect registry.retire(shop) == [(2, "request=2", 1)]
+
+  // These two were left waiting.
+  expect registry.problems() == [:too_many_streams("request", 2, 1), :runaway_label("request", 2)]
+
+  expect registry.log_all(shop, ["pod=a", "user=1 user=2"]) == [2, 0]
+  expect registry.problems().is_empty()
+  expect registry.log_all(shop, ["request=3"]) == [0]
+  expect registry.problems() == [:too_many_streams("pod", 2, 2)]
+  expect registry.log_all(shop, ["request=4"]) == [0]
+  expect registry.problems() == [:runaway_label("request", 2)]
+  expect registry.entry_count(StreamId(0)) == 6
+}
+
+test "vacant numbers count toward the 2^32, whatever their service's limit" {
+  var registry = Registry.new(1)
+  shop = registry.add_service("shop", limits_for(5, 3))
+  _ = registry.log_all(shop, ["pod=a", "pod=b", "pod=c"])
+  for _ in 0..2 { _ = registry.retire(shop) }
+  expect [1, 2, 3].all(number => registry.is_vacant(StreamId(number)))
+
+  registry.set_limits(shop, limits_for(5, 1))
+  expect registry.add_service("cart", limits_for(5, 4_294_967_292)) fails :out_of_stream_numbers
+  expect registry.add_service("cart", limits_for(5, 4_294_967_291)) succeeds
+  expect registry.set_limits(shop, limits_for(5, 4)) fails :out_of_stream_numbers
+  expect registry.set_limits(shop, limits_for(5, 3)) succeeds
+  expect registry.log_all(shop, ["pod=x"]) == [1] and registry.problems().is_empty()
+}
+
 // There are few of these, so that entries often overlap. The long ones differ only in the middle.
 const sample_texts: List<Text> = [
   "a", "", "é", "12345678-x-12345678", "12345678-y-12345678", "level",

@@ -8,6 +8,7 @@ import ./alerts {
   runaways_come_last,
 }
 import ./tables/codes { Code, bit_count, constants_have_bits, same_bits_are_equal }
+import ./tables/counts { Counts }
 import ./tables/dictionary as dictionaries { Dictionary, LabelUsage, names_have_one_id }
 import ./tables/entries {
   a_set_has_no_conflict, distinct_names_make_a_set, old_set_gains_nothing, has_conflict, is_set_for,
@@ -30,6 +31,7 @@ import ./tables/steady as steady_labels {
   without,
 }
 import ./tables/terms { Term }
+import ./tables/vacancies { Vacancies }
 
 pub type StreamId = distinct u32
 
@@ -65,6 +67,7 @@ pub type Service {
   pub readonly stream_count: Size = 0,
   // The oldest come first, so that they keep their place in line for a Code's bits.
   pub readonly members: List<Member> = [],
+  pub readonly vacancies: Vacancies = Vacancies.new(),
   // An entry whose set isn't packed is usually followed by more, so they skip the packed lookup.
   expects_unpacked: Bool = false,
   has_reported_full: Bool = false,
@@ -192,6 +195,14 @@ pub fn Service.limits(self) -> Limits {
   Limits { values_per_label: @dictionary.max_values, streams: @max_streams }
 }
 
+// How many stream numbers belong to it, besides its catch-all's.
+pub fn Service.number_count(self) -> Int { @stream_count + @vacancies.size() }
+
+// How many it could come to have under this stream limit, with its catch-all's.
+pub fn Service.numbers_needed(self, max_streams: Size) -> Int {
+  max(max_streams, @number_count()) + 1
+}
+
 pub fn Service.new(name: Str, limits: Limits, catch_all: StreamId, hasher: Hasher) -> Service {
   claim result.limits() == limits and result.stream_count == 0 and result.catch_all == catch_all
   claim result.name == name and every label: Str { not result.is_folding(label) }
@@ -220,6 +231,21 @@ internal fn Service.set_limits(edit self, limits: Limits) {
   @max_streams = limits.streams
   @has_reported_full = false
   @runaways = Runaways.new(min(limits.values_per_label, limits.streams))
+}
+
+// The numbers of the streams that `counts` says are idle, in order.
+pub fn Service.idle_numbers(self, counts: Counts) -> List<u32> {
+  @members.map(member => member.number).filter(number => counts.is_idle(number)).sorted()
+}
+
+// Drops the idle streams, and forgets the stream alert and the runaways. The other streams get new
+// bookmarks.
+internal fn Service.retire_idle(edit self, counts: Counts, hasher: Hasher) {
+  var kept = @with_only(@members.filter(member => not counts.is_idle(member.number)), hasher)
+  kept.has_reported_conflict = @has_reported_conflict
+  kept.vacancies = @vacancies
+  kept.vacancies.add_all(@idle_numbers(counts))
+  self = kept
 }
 
 // - `known`: the labels belong in this stream.
@@ -507,7 +533,8 @@ pub spec fn Service.extends(self, before: Service) -> Bool {
     and every number, stream in before.streams { @streams.get(number) == stream }
 }
 
-// Stores a new set. One that isn't packed needs its terms in `listed`.
+// Stores a new set, under the lowest vacant number if there is one. A set that isn't packed needs
+// its terms in `listed`.
 fn Service.store(
   edit self,
   code: Code,
@@ -527,6 +554,7 @@ fn Service.store(
 
   @streams = proof_only(@streams.with_entry(number, Stream { terms, bookmark }))
   @members.push(Member { number, bookmark })
+  @vacancies.fill_lowest()
   @stream_count += 1
 
   // Once the service is full, the lookups fold every unknown value of a label that's folding.
@@ -663,16 +691,10 @@ pub spec fn Service.as_shown(self, label: Label) -> StreamLabel {
 
 // The labels come in order of name.
 internal fn Service.labels_of(self, stream: StreamId, bookmark: Bookmark) -> List<StreamLabel> {
-  proved require stream == @catch_all or @bookmark_of(u32(stream)) == bookmark
-  claim if stream == @catch_all {
-    result.is_empty()
-  } else {
-    every entry: List<Label> {
-      if @holds(u32(stream), entry) { @shows(result, entry) }
-    }
+  proved require @bookmark_of(u32(stream)) == bookmark
+  claim every entry: List<Label> {
+    if @holds(u32(stream), entry) { @shows(result, entry) }
   }
-
-  if stream == @catch_all { return [] }
 
   spec terms = @terms_of(stream)
   var labels = List<StreamLabel>()
@@ -712,18 +734,13 @@ inline fn Service.label_of(self, term: Term) -> StreamLabel {
 pub fn Service.prefetch(self, bookmark: Bookmark) { @packed_sets.prefetch(bookmark) }
 
 internal fn Service.is_overflow(self, stream: StreamId, bookmark: Bookmark) -> Bool {
-  proved require stream == @catch_all or @bookmark_of(u32(stream)) == bookmark
-  claim if stream == @catch_all {
-    result
-  } else {
-    every entry: List<Label> {
-      if @holds(u32(stream), entry) {
-        result == any label in entry { not @has_value(label) }
-      }
+  proved require @bookmark_of(u32(stream)) == bookmark
+  claim every entry: List<Label> {
+    if @holds(u32(stream), entry) {
+      result == any label in entry { not @has_value(label) }
     }
   }
 
-  if stream == @catch_all { return true }
   prove every entry: List<Label> {
     if @holds(u32(stream), entry) {
       (any label in entry { not @has_value(label) })
