@@ -548,6 +548,28 @@ test "vacant numbers count toward the 2^32, whatever their service's limit" {
   expect registry.log_all(shop, ["pod=x"]) == [1] and registry.problems().is_empty()
 }
 
+test "a service that a bad release filled recovers once its streams are retired" {
+  var registry = Registry.new(1)
+  shop = registry.add_service("shop")
+  for request in 1..=2000 {
+    for pod in 0..12 { _ = registry.log(shop, "request={request} pod=bad-{pod}") }
+  }
+
+  expect registry.problems()
+    == [:too_many_streams("request", 10_000, 2), :runaway_label("request", 1000)]
+  expect registry.retire(shop).is_empty()
+
+  healthy = List.filled_by(12, pod => "pod=good-{pod}")
+  expect healthy.all(line => registry.log(shop, line) == StreamId(0))
+  expect registry.retire_idle(shop).size == 10_000
+  for at, line in healthy { expect registry.log(shop, line) == StreamId(at + 1) }
+
+  expect registry.entry_count(StreamId(0)) == 14_012 and registry.stream_count() == 10_001
+  expect registry.label_usage(shop)
+    == [LabelUsage { name: "pod", value_count: 12, is_folding: false }]
+  expect registry.problems().is_empty()
+}
+
 // There are few of these, so that entries often overlap. The long ones differ only in the middle.
 const sample_texts: List<Text> = [
   "a", "", "é", "12345678-x-12345678", "12345678-y-12345678", "level",
@@ -597,7 +619,9 @@ fn expect_same_state(edit registry: Registry, plain: Model) {
       registry.labels_of(stream).map(label => (Text(label.name), label.value.map(v => Text(v))))
     expect labels == (expected.labels else [])
     expect registry.is_overflow(stream)
-      == (expected.labels is none or labels.any(label => label.1 is none))
+      == ((expected.labels is none and not expected.is_vacant)
+        or labels.any(label => label.1 is none))
+    expect registry.is_vacant(stream) == expected.is_vacant
     expect registry.entry_count(stream) == expected.entries
     expect Int(registry.service_of(stream)) == expected.service
   }
@@ -649,9 +673,23 @@ fn refusal_of(edit registry: Registry, service: Int, limits: Limits) -> Refusal?
   none
 }
 
+fn expect_same_retired(edit registry: Registry, edit plain: Model, service: Int) {
+  retired = registry.retire_idle(ServiceId(service))
+  expected = plain.retire_idle(service)
+  expect retired.map(one => Int(one.stream)) == expected.map(one => one.0)
+  for at, (_, stream) in expected {
+    expect retired[at].labels.map(label => (label.name, label.value)) == stream.labels
+    expect retired[at].entry_count == stream.entries
+  }
+}
+
 // Makes one of the calls that let a service recover. The new limits are close to what it has used.
 fn expect_same_recovery(edit registry: Registry, edit plain: Model, edit rng: random.Rng) {
   service = rng.below(plain.limits.size)
+  if rng.below(2) == 0 {
+    return expect_same_retired(edit registry, edit plain, service)
+  }
+
   limits = limits_for(rng.below(5), max(plain.streams_used(service) + rng.below(6) - 1, 0))
   expect refusal_of(edit registry, service, limits)
     == plain.set_limits(service, limits.values_per_label, limits.streams)
@@ -705,7 +743,13 @@ fn next_entry(edit rng: random.Rng, edit entry: Entry, values: [Text]) {
   }
 }
 
-fn expect_batches_agree(seed: u64, collides: Bool, max_labels: Int, batch_count: Int) {
+fn expect_batches_agree(
+  seed: u64,
+  collides: Bool,
+  max_labels: Int,
+  batch_count: Int,
+  recovers: Bool = false,
+) {
   var rng = random.new(seed), plain = Model {}
   var registry = Registry { hasher: if collides { colliding_hasher() } else { Hasher.new(seed) } }
   for name in ["0", "1"] {
@@ -723,6 +767,10 @@ fn expect_batches_agree(seed: u64, collides: Bool, max_labels: Int, batch_count:
     var entry = Entry { service: rng.below(2), labels: senders[rng.below(senders.size)] }
     for _ in 0..rng.below(10) {
       expect_same_answer(edit registry, edit plain, entry)
+      if recovers and rng.below(4) == 0 {
+        expect_same_recovery(edit registry, edit plain, edit rng)
+      }
+
       next_entry(edit rng, edit entry, values)
     }
   }
@@ -732,6 +780,13 @@ fn expect_batches_agree(seed: u64, collides: Bool, max_labels: Int, batch_count:
 
 test "it agrees with the plain model on batches of similar entries" (seed: u64, collides: Bool) {
   expect_batches_agree(seed, collides, max_labels: 8, batch_count: 25)
+}
+
+test "it agrees with the plain model when calls interrupt those batches" (
+  seed: u64,
+  collides: Bool,
+) {
+  expect_batches_agree(seed, collides, max_labels: 8, batch_count: 15, recovers: true)
 }
 
 fn pod_entry(edit rng: random.Rng, pod: Int, request: Int?) -> Entry {
@@ -865,6 +920,47 @@ test "recording a known stream allocates nothing, however it's found" {
   expect bytes_to_record_again(edit registry, line) == 0
 }
 
+test "a stream that outlasts a retirement is still recognized without allocating" {
+  var registry = Registry.new(1)
+  line = "level=info request=folded {numbered_labels(each(0, 40, 130))}"
+  for name in ["0", "1"] {
+    service = registry.add_service(name, limits_for(1, 3))
+    _ = registry.log_all(service, ["request=1", "pod=gone"])
+    _ = registry.retire(service)
+    _ = registry.log_all(service, ["request=1", line])
+    expect registry.retire(service).size == 1
+  }
+
+  expect bytes_to_record_again(edit registry, line) == 0
+  expect registry.streams_used(ServiceId(0)) == 2
+}
+
+// A copy allocates as much as the registry holds.
+fn bytes_held(registry: Registry) -> Int {
+  var copies = List<Registry>()
+  bytes = sim.bytes_allocated(() => copies.push(registry))
+  expect copies[0].stream_count() == registry.stream_count()
+  bytes
+}
+
+test "streams that come and go leave no values, names or lists of terms behind" {
+  var registry = Registry.new(1), early = 0
+  shop = registry.add_service("shop", limits_for(20, 30))
+  (pod_count, extra) = (each(5, 40), numbered_labels(each(0, 130)))
+  for deploy in 0..60 {
+    for pod in 0..pod_count {
+      name = "{deploy.zero_pad(2)}-{pod.zero_pad(2)}"
+      _ = registry.log(shop, "pod={name} name-{name}=x {extra}")
+    }
+
+    _ = registry.retire_idle(shop)
+    _ = registry.take_alerts()
+    if deploy == 9 { early = bytes_held(registry) }
+  }
+
+  expect early > 0 and bytes_held(registry) == early
+}
+
 test "folding a value because its service is full allocates nothing" {
   var registry = Registry.new(1)
   others = numbered_labels(each(0, 40, 130))
@@ -925,6 +1021,11 @@ test "it agrees with the plain model on short entries from a service with many n
 
 test "it agrees with the plain model on entries with many labels" {
   expect_batches_agree(u64(each(0..12)), each(false, true), max_labels: 140, batch_count: 7)
+}
+
+test "it agrees with the plain model when streams with many labels come and go" {
+  seed = u64(each(0..8))
+  expect_batches_agree(seed, each(false, true), max_labels: 140, batch_count: 7, recovers: true)
 }
 
 // These have more names than a service has places.
@@ -1017,6 +1118,64 @@ test "a service's entries land as they would if it were alone" (seed: u64) {
       twin = alone.record_entry(entry)
       expect crowded.labels_of(stream) == alone.labels_of(twin)
       expect crowded.entry_count(stream) == alone.entry_count(twin)
+    }
+  }
+}
+
+// Retires a service's idle streams or changes its limits, and returns any that were retired.
+fn Registry.recover(edit self, service: ServiceId, edit rng: random.Rng) -> List<RetiredStream> {
+  if rng.below(2) == 0 { return @retire_idle(service) }
+
+  @set_limits(service, limits_for(rng.below(5), rng.below(12))) catch _ {}
+  []
+}
+
+test "no entry is lost, and no stream changes or is retired while it's in use" (seed: u64) {
+  var rng = random.new(seed), registry = Registry.new(seed)
+  shop = registry.add_service("0", limits_for(rng.below(5), rng.below(12)))
+  var live = Map<StreamId, Text>(), uncounted = 0
+  for _ in 0..20 {
+    var in_use = Set<StreamId>()
+    for _ in 0..rng.below(8) {
+      if rng.below(6) == 0 {
+        registry.set_limits(shop, limits_for(rng.below(5), rng.below(12))) catch _ {}
+      }
+
+      stream = registry.record_entry(random_entry(edit rng, 1))
+      expect live.get_or_insert(stream, registry.show(stream)) == registry.show(stream)
+      in_use.add(stream)
+      uncounted += 1
+    }
+
+    for retired in registry.retire_idle(shop) {
+      expect not in_use.has(retired.stream)
+      expect live.swap_remove(retired.stream) == show_retired(retired).1
+      uncounted -= retired.entry_count
+    }
+
+    for stream, labels in live { expect registry.show(stream) == labels }
+    expect live.keys().sum(stream => registry.entry_count(stream)) == uncounted
+    expect registry.stream_count() <= 12
+  }
+}
+
+test "after a service recovers, the same labels get the same number until its next call" (
+  seed: u64,
+) {
+  var rng = random.new(seed), registry = Registry.new(seed)
+  for name in ["0", "1"] {
+    _ = registry.add_service(name, limits_for(rng.below(5), rng.below(12)))
+  }
+
+  for _ in 0..10 {
+    _ = registry.recover(ServiceId(0), edit rng)
+    var entries = List.filled_by(rng.below(15), _ => random_entry(edit rng, 1))
+    streams = entries.map(entry => registry.record_entry(entry))
+    for at, edit entry in entries {
+      _ = registry.record_entry(Entry { ..entry, service: 1 })
+      _ = registry.recover(ServiceId(1), edit rng)
+      rng.shuffle(edit entry.labels)
+      expect registry.record_entry(entry) == streams[at]
     }
   }
 }

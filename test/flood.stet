@@ -8,6 +8,8 @@ fn main() {
   one_huge_entry()
   millions_turned_away()
   huge_entries_turned_away()
+  twenty_thousand_deploys()
+  a_million_streams_retired()
 }
 
 fn check(holds: Bool, what: Str) {
@@ -77,6 +79,15 @@ fn one_huge_entry() {
   labels.reverse()
   check(registry.record(shop, labels) == stream, "order doesn't matter")
   check(registry.labels_of(stream).size == 200_001, "every label is kept")
+
+  registry.set_limits(shop, Limits { streams: 2 })
+  _ = registry.record(shop, [])
+  _ = registry.retire_idle(shop)
+  _ = registry.record(shop, labels)
+  check(registry.retire_idle(shop).size == 1, "the other stream is retired")
+  check(registry.record(shop, labels) == stream, "the huge one outlasts it")
+  _ = registry.retire_idle(shop)
+  check(registry.retire_idle(shop)[0].labels.size == 200_001, "every label is returned")
 }
 
 fn millions_turned_away() {
@@ -116,4 +127,57 @@ fn huge_entries_turned_away() {
   _ = registry.record(shop, texts.map(name => Label { name, value: "x" }).reversed())
   expected = texts[..31].map(name => Problem.runaway_label(name, 0))
   check(take_problems(edit registry) == expected, "the first names get the places that are left")
+}
+
+fn twenty_thousand_deploys() {
+  var registry = Registry.new(6)
+  shop = registry.add_service("shop")
+  levels = ["debug", "info", "warn", "error"].map(value => Label { name: "level", value })
+  for deploy in 0..20_000 {
+    for n in 0..50 {
+      pod = "shop-{deploy.zero_pad(5)}-{n.zero_pad(2)}"
+      for level in levels {
+        stream = registry.record(shop, [Label { name: "pod", value: pod }, level])
+        check(not registry.is_overflow(stream), "no entry overflows")
+      }
+    }
+
+    retired = registry.retire_idle(shop)
+    check(retired.size == if deploy == 0 { 0 } else { 200 }, "the deploy before is retired")
+    check(retired.all(stream => stream.entry_count == 1), "each of its streams had one entry")
+  }
+
+  check(registry.stream_count() == 401, "two deploys' numbers are enough")
+  check(registry.streams_used(shop) == 200, "only the last deploy's streams are left")
+  check(registry.value_count(shop, "pod") == 50, "only its pods count")
+  check(registry.take_alerts().is_empty(), "there's no alert")
+}
+
+// Every other stream goes idle, in a service that has a million.
+fn a_million_streams_retired() {
+  var registry = Registry.new(7)
+  shop = registry.add_service("shop", Limits { values_per_label: 1_000_000, streams: 1_000_000 })
+  texts = List.filled_by(1_000_000, n => "{n}")
+  for value in texts { _ = registry.record(shop, [Label { name: "user", value }]) }
+  _ = registry.retire_idle(shop)
+  for n in 0..texts.size by 2 {
+    _ = registry.record(shop, [Label { name: "user", value: texts[n] }])
+  }
+
+  retired = registry.retire_idle(shop)
+  check(retired.size == 500_000, "half are retired")
+  check(
+    total_entries(registry) + retired.sum(stream => stream.entry_count) == 1_500_000,
+    "every entry is counted",
+  )
+
+  registry.set_limits(shop, Limits { values_per_label: 500_000, streams: 500_000 })
+  registry.set_limits(shop, Limits { values_per_label: 1 << 56, streams: (1 << 32) - 1 })
+  for n, value in texts {
+    stream = registry.record(shop, [Label { name: "user", value }])
+    check(
+      stream == StreamId(n + 1),
+      "the rest keep their numbers, and the gaps are filled in order",
+    )
+  }
 }

@@ -1,7 +1,14 @@
 // A slow, plain registry to compare the real one with. It keeps one list of streams, works out
 // everything else by searching that, and uses none of the package's code.
 
-pub data Stream { service: Int, labels: List<(Text, Text?)>?, entries: Int = 0 }
+// A catch-all's labels are none, and so are a vacant number's.
+pub data Stream {
+  service: Int,
+  labels: List<(Text, Text?)>?,
+  entries: Int = 0,
+  is_idle: Bool = false,
+  is_vacant: Bool = false,
+}
 
 pub type Warning = values(Text) | streams(Text?) | conflict(Text) | runaway(Text, Int)
 
@@ -36,6 +43,23 @@ pub fn Model.set_limits(edit self, service: Int, max_values: Int, max_streams: I
   none
 }
 
+// Returns the retired streams, each with its number.
+pub fn Model.retire_idle(edit self, service: Int) -> List<(Int, Stream)> {
+  var retired = List<(Int, Stream)>()
+  for number, edit stream in @streams {
+    if stream.service != service or stream.labels is none { continue }
+    if stream.is_idle {
+      retired.push((number, stream))
+      stream = Stream { service, labels: none, is_vacant: true }
+    } else {
+      stream.is_idle = true
+    }
+  }
+
+  if not retired.is_empty() { @forget(service) }
+  retired
+}
+
 fn Model.forget(edit self, service: Int) {
   @remembered.retain(warning => warning.0 != service or warning.1 is :conflict(_))
   @turned_away.retain(label => label.0 != service)
@@ -51,6 +75,7 @@ pub fn Model.record(edit self, service: Int, labels: [(Text, Text)]) -> Int {
   sorted = Set.of(labels).keys().sorted()
   number = @stream_for(service, sorted)
   @streams[number].entries += 1
+  @streams[number].is_idle = false
   has_run_out = @remembered.any(warning => warning.0 == service and warning.1 is :streams(_))
   if has_run_out and @streams[number].labels is none { @look_for_runaways(service, sorted) }
   number
@@ -101,7 +126,9 @@ fn Model.labels(self, service: Int) -> List<(Text, Text?)> {
 }
 
 fn Model.find(self, service: Int, labels: List<(Text, Text?)>?) -> Int? {
-  @streams.find_where(stream => stream.service == service and stream.labels == labels)
+  @streams.find_where(
+    stream => stream.service == service and stream.labels == labels and not stream.is_vacant
+  )
 }
 
 fn Model.stream_for(edit self, service: Int, labels: [(Text, Text)]) -> Int {
@@ -145,6 +172,11 @@ fn Model.stream_for(edit self, service: Int, labels: [(Text, Text)]) -> Int {
 
   for (name, value) in kept {
     if value is none and not @is_folding(service, name) { @warnings.push((service, :values(name))) }
+  }
+
+  if @streams.find_where(stream => stream.service == service and stream.is_vacant) is some(number) {
+    @streams[number] = Stream { service, labels: kept }
+    return number
   }
 
   @streams.push(Stream { service, labels: kept })
