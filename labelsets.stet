@@ -89,21 +89,21 @@ pub type Registry {
 }
   claim @counts.stream_count() == @streams.size
   claim every stream in @streams { Int(stream.service) < @services.size }
-  // No service has more streams than its limit, besides its catch-all.
+  // A service's numbers are its streams', its vacant ones and its catch-all's.
   claim every number, service in @services {
-    @streams.count(stream => Int(stream.service) == number) == service.stream_count + 1
+    @streams.count(stream => Int(stream.service) == number) == service.number_count() + 1
   }
   // Each stream takes a number that was promised to its service, and all of those numbers exist.
-  claim @streams.size == @services.sum(service => service.stream_count + 1)
-  claim @promised_streams == @services.sum(service => service.max_streams + 1)
+  claim @streams.size == @services.sum(service => service.number_count() + 1)
+  claim @promised_streams == @services.sum(service => service.numbers_needed(service.max_streams))
   claim @streams.size <= @promised_streams <= stream_numbers
-  // Each number in a service's tables is that of one of its own streams.
+  // Each number in a service's tables is one of its own.
   claim every id, service in @services {
     @streams.get(Int(service.catch_all)) is some(stream) and Int(stream.service) == id
   }
   claim every id, service in @services {
     every number: u32 {
-      if service.has(number) {
+      if service.has(number) or service.vacancies.has(number) {
         number != u32(service.catch_all)
           and @streams.get(number) is some(stream)
           and Int(stream.service) == id
@@ -112,7 +112,10 @@ pub type Registry {
   }
   claim every number, stream in @streams {
     @services.get(Int(stream.service)) is some(service)
-      and (Int(service.catch_all) == number or service.bookmark_of(u32(number)) == stream.bookmark)
+      and service.bookmark_of(u32(number)) == stream.bookmark
+      and (stream.bookmark is not none
+        or Int(service.catch_all) == number
+        or service.vacancies.has(u32(number)))
   }
   // A name leads to the service that has it.
   claim every name, id in @service_ids { @services.get(Int(id))?.name == name }
@@ -174,13 +177,83 @@ internal spec fn Registry.has_reported_runaways(self, service: ServiceId) -> Boo
 
 // Whether every entry that belonged in a stream of an earlier registry still does.
 internal spec fn Registry.keeps_homes(self, before: Registry) -> Bool {
-  every service: ServiceId {
-    every stream: StreamId {
-      every labels: List<Label> {
-        if before.is_home(service, stream, labels) { @is_home(service, stream, labels) }
-      }
+  every service: ServiceId { @keeps_homes_in(service, before) }
+}
+
+internal spec fn Registry.keeps_homes_in(self, service: ServiceId, before: Registry) -> Bool {
+  every stream: StreamId {
+    every labels: List<Label> {
+      if before.is_home(service, stream, labels) { @is_home(service, stream, labels) }
     }
   }
+}
+
+// Whether each number of an earlier registry's has the same service, and each of its streams but
+// these is still there, with the same labels.
+internal spec fn Registry.keeps_streams(self, before: Registry, retired: [StreamId]) -> Bool {
+  before.services.size <= @services.size
+    and (every number, stream in before.streams { @streams.get(number)?.service == stream.service })
+    and every id, service in before.services {
+      every number: u32 {
+        if service.has(number) and not retired.has(StreamId(number)) {
+          @services[id].keeps_stream(number, service)
+        }
+      }
+    }
+}
+
+// Whether a stream has just these labels, with none folded.
+internal spec fn Registry.has_exactly(
+  self,
+  service: ServiceId,
+  stream: StreamId,
+  labels: [Label],
+) -> Bool {
+  @services.get(Int(service)) is some(own) and own.has_exactly(u32(stream), labels)
+}
+
+// Whether a stream of this service's has these labels and this count.
+spec fn Registry.is_described_by(self, service: ServiceId, retired: RetiredStream) -> Bool {
+  retired.entry_count == @counts.exact(Int(retired.stream))
+    and @services.get(Int(service)) is some(own)
+    and every label: StreamLabel {
+      own.has_label(u32(retired.stream), label)
+        == any kept in retired.labels { kept.name == label.name and kept.value == label.value }
+    }
+}
+
+// The number that a service's next stream will take.
+spec fn Registry.next_number(self, service: ServiceId) -> Int {
+  if @services.get(Int(service)) is some(own) and own.vacancies.lowest() is some(lowest) {
+    lowest
+  } else {
+    @streams.size
+  }
+}
+
+// Whether a service has one more stream than it had, whose number is no longer vacant or is new.
+spec fn Registry.adds_stream(self, service: ServiceId, stream: StreamId, before: Registry) -> Bool {
+  @streams.size == max(before.streams.size, Int(stream) + 1)
+    and @services.get(Int(service)) is some(own)
+    and before.services.get(Int(service)) is some(was)
+    and own.stream_count == was.stream_count + 1
+    and own.fills_vacancy(was, u32(stream))
+}
+
+spec fn Registry.keeps_counts(self, before: Registry) -> Bool {
+  every number in 0..@streams.size {
+    @counts.exact(number) == before.counts.exact(number)
+      and @counts.recent(number) == before.counts.recent(number)
+  }
+}
+
+// Whether each of these values has been taken, unless its label is full.
+internal spec fn Registry.folds_only_full_labels(
+  self,
+  service: ServiceId,
+  labels: [Label],
+) -> Bool {
+  @services.get(Int(service)) is some(own) and own.folds_only_full_labels(labels)
 }
 
 // The seed keys the hash tables, so that outsiders can't choose labels that collide. Make it random
@@ -196,7 +269,7 @@ pub fn Registry.add_service(edit self, name: Str, limits: Limits = Limits {}) ->
       or old @promised_streams + limits.streams + 1 > stream_numbers)
 
   claim @stream_count() == (old self).stream_count() + Int(succeeds)
-  claim every number in 0..@stream_count() { @counts.exact(number) == (old @counts).exact(number) }
+  claim @keeps_counts(old self)
 
   claim if succeeds {
     @services.get(Int(result)) is some(added)
@@ -211,6 +284,7 @@ pub fn Registry.add_service(edit self, name: Str, limits: Limits = Limits {}) ->
   }
 
   claim @keeps_homes(old self)
+    and @keeps_streams(old self, [])
     and (old @services).is_prefix_of(@services)
     and @alerts == old @alerts
 
@@ -242,6 +316,38 @@ pub fn Registry.limits_of(self, service: ServiceId) -> Limits { @services[Int(se
 // Replaces a service's limits. If that changes one, the service forgets its stream alert and its
 // runaway alerts, so they can come again. A refusal changes nothing.
 pub fn Registry.set_limits(edit self, service: ServiceId, limits: Limits) fails SetLimitsError {
+  spec before = (old @services)[Int(service)]
+  spec has_streams = before.stream_count <= limits.streams
+  spec has_values = every label: Str { before.values_taken(label) <= limits.values_per_label }
+  spec has_numbers = (old @promised_streams)
+      - before.numbers_needed(before.max_streams)
+      + before.numbers_needed(limits.streams)
+    <= stream_numbers
+
+  // A refusal gives the first reason that applies, and changes nothing.
+  claim succeeds == (has_streams and has_values and has_numbers)
+  claim (fails :too_few_streams) == not has_streams
+  claim (fails :out_of_stream_numbers) == (has_streams and has_values and not has_numbers)
+  claim if fails :too_few_values(named) {
+    before.values_taken(named) > limits.values_per_label and every label: Str {
+      if label < named { before.values_taken(label) <= limits.values_per_label }
+    }
+  }
+
+  claim if succeeds { @limits_of(service) == limits } else { identical(self, old self) }
+
+  // The service forgets its alerts only if a limit changes. No stream, count or waiting alert does.
+  claim if succeeds and limits != before.limits() {
+    @services[Int(service)].forgets_being_full(before)
+  } else {
+    identical(@services, old @services)
+  }
+
+  claim @changes_only(service, old self) and @keeps_streams(old self, [])
+  claim identical(@streams, old @streams)
+    and identical(@counts, old @counts)
+    and @alerts == old @alerts
+
   own = @services[Int(service)]
   if limits.streams < own.stream_count { fail :too_few_streams }
   if own.first_label_over(limits.values_per_label) is some(label) { fail :too_few_values(label) }
@@ -260,14 +366,84 @@ pub fn Registry.set_limits(edit self, service: ServiceId, limits: Limits) fails 
 // them in order of number. If there are any, the service forgets its stream alert and its runaway
 // alerts, and later streams will reuse their numbers.
 pub fn Registry.retire_idle(edit self, service: ServiceId) -> List<RetiredStream> {
+  spec before = (old @services)[Int(service)]
+  spec numbers = result.map(retired => retired.stream)
+
+  // It returns just the streams that have had no entry since they were marked, in order of number,
+  // each with the labels and the count that it had.
+  claim every number: u32 {
+    numbers.has(StreamId(number)) == before.is_idle(number, old @counts)
+  }
+
+  claim every j in 0..result.size {
+    every i in 0..j { u32(result[i].stream) < u32(result[j].stream) }
+  }
+
+  claim every retired in result { (old self).is_described_by(service, retired) }
+
+  // Those numbers are vacant, with no entries. Every other stream keeps its labels and its count,
+  // and this service's are marked.
+  claim @services[Int(service)].retires(before, old @counts) and @keeps_streams(old self, numbers)
+  claim @stream_count() == (old self).stream_count()
+  claim every number: u32 {
+    @counts.exact(number)
+        == (if before.is_idle(number, old @counts) { 0 } else { (old @counts).exact(number) })
+      and @counts.recent(number)
+        == if before.has(number) { 0 } else { (old @counts).recent(number) }
+  }
+
+  // The service forgets its alerts only if a stream is retired, and then it keeps no value of
+  // theirs.
+  claim if result.is_empty() {
+    identical(@services, old @services)
+  } else {
+    @services[Int(service)].forgets_being_full(before)
+      and @services[Int(service)].has_no_leftovers()
+  }
+
+  claim @changes_only(service, old self)
+    and @alerts == old @alerts
+    and @promised_streams == old @promised_streams
+
   idle = @services[Int(service)].idle_numbers(@counts)
   retired = idle.map(number => @as_retired(StreamId(number)))
   if not idle.is_empty() { @vacate(service, idle) }
-  for member in @services[Int(service)].members { @counts.mark(member.number) }
+  proof services.members_are_its_streams(@services[Int(service)])
+  mark_all(edit @counts, @services[Int(service)].members)
   retired
 }
 
+fn mark_all(edit counts: Counts, members: [Member]) {
+  claim counts.stream_count() == (old counts).stream_count()
+  claim every number: u32 {
+    counts.exact(number) == (old counts).exact(number)
+      and counts.recent(number)
+        == if members.any(member => member.number == number) {
+          0
+        } else {
+          (old counts).recent(number)
+        }
+  }
+
+  for done, member in members {
+    invariant counts.stream_count() == (old counts).stream_count()
+    invariant every number: u32 {
+      counts.exact(number) == (old counts).exact(number)
+        and counts.recent(number)
+          == if members[..done].any(other => other.number == number) {
+            0
+          } else {
+            (old counts).recent(number)
+          }
+    }
+
+    counts.mark(member.number)
+  }
+}
+
 fn Registry.as_retired(self, stream: StreamId) -> RetiredStream {
+  claim result.stream == stream and @is_described_by(@service_of(stream), result)
+
   labels = @labels_of(stream)
     .map(label => RetiredLabel { name: label.name, value: label.value.map(value => Text(value)) })
 
@@ -275,18 +451,84 @@ fn Registry.as_retired(self, stream: StreamId) -> RetiredStream {
 }
 
 fn Registry.vacate(edit self, service: ServiceId, idle: [u32]) {
-  @services[Int(service)].retire_idle(@counts, @hasher)
-  for member in @services[Int(service)].members {
-    @streams[member.number].bookmark = member.bookmark
+  spec before = (old @services)[Int(service)]
+  proved require Int(service) < @services.size and every number: u32 {
+    idle.has(number) == @services[Int(service)].is_idle(number, @counts)
   }
 
-  for number in idle {
-    @streams[number].bookmark = none
-    @counts.clear(number)
-  }
+  claim @services[Int(service)].retires(before, old @counts)
+  claim @services[Int(service)].forgets_being_full(before)
+    and @services[Int(service)].has_no_leftovers()
+  claim @changes_only(service, old self)
+    and @alerts == old @alerts
+    and @promised_streams == old @promised_streams
+  claim have_same_services(@streams, old @streams) and are_cleared(@counts, old @counts, idle)
+
+  @services[Int(service)].retire_idle(@counts, @hasher)
+  proof services.members_are_its_streams(@services[Int(service)])
+  update_bookmarks(edit @streams, @services[Int(service)].members, idle)
+  clear_all(edit @counts, idle)
 
   // The Codes that the batch remembers are those of the old tables.
   @batch_room = 0
+}
+
+fn update_bookmarks(edit streams: [Stream], members: [Member], idle: [u32]) {
+  proved require members.all_distinct(member => member.number)
+  claim have_same_services(streams, old streams)
+  claim every member in members { streams.get(member.number)?.bookmark == member.bookmark }
+  claim every number, stream in streams {
+    (any member in members { member.number == number })
+      or stream.bookmark
+        == if any vacant in idle { vacant == number } {
+          none
+        } else {
+          (old streams)[number].bookmark
+        }
+  }
+
+  for done, number in idle {
+    invariant have_same_services(streams, old streams)
+    invariant every at, stream in streams {
+      stream.bookmark
+        == if any vacant in idle[..done] { vacant == at } {
+          none
+        } else {
+          (old streams)[at].bookmark
+        }
+    }
+
+    streams[number].bookmark = none
+  }
+
+  for done, member in members {
+    invariant have_same_services(streams, old streams)
+    invariant every other in members[..done] {
+      streams.get(other.number)?.bookmark == other.bookmark
+    }
+
+    invariant every number, stream in streams {
+      (any other in members { other.number == number })
+        or stream.bookmark
+          == if any vacant in idle { vacant == number } {
+            none
+          } else {
+            (old streams)[number].bookmark
+          }
+    }
+
+    streams[member.number].bookmark = member.bookmark
+  }
+}
+
+fn clear_all(edit counts: Counts, numbers: [u32]) {
+  claim are_cleared(counts, old counts, numbers)
+
+  for done, number in numbers {
+    invariant are_cleared(counts, old counts, numbers[..done])
+
+    counts.clear(number)
+  }
 }
 
 // Counts one log entry, and returns its stream. The labels can be in any order.
@@ -295,19 +537,31 @@ pub simd fn Registry.record(edit self, service: ServiceId, labels: [Label]) -> S
   claim Int(result) < @stream_count()
   claim every number in 0..@stream_count() {
     @counts.exact(number) == (old @counts).exact(number) + Int(number == Int(result))
+      and @counts.recent(number) == (old @counts).recent(number) + Int(number == Int(result))
   }
 
-  // Only the entry's own stream can be new, and it takes the next number. Any other entry adds
-  // no term or set.
-  spec is_new = Int(result) == (old self).stream_count()
-  claim @stream_count() == (old self).stream_count() + Int(is_new)
-  claim is_new or @services[Int(service)].stores_the_same((old @services)[Int(service)])
+  // Only the entry's own stream can be new, and it takes its service's lowest vacant number, or
+  // else the next. Any other entry adds no term or set.
+  claim if Int(result) == (old self).next_number(service) {
+    @adds_stream(service, result, old self)
+  } else {
+    @stream_count() == (old self).stream_count()
+      and @services[Int(service)].stores_the_same((old @services)[Int(service)])
+  }
+
+  // Unless the service was full, a value is only folded if its label is. None begins to fold
+  // sooner.
+  claim has_conflict(labels)
+    or (old @services)[Int(service)].stream_count == @services[Int(service)].max_streams
+    or @folds_only_full_labels(service, labels)
+  claim @services[Int(service)].fills_before_folding((old @services)[Int(service)])
 
   // The stream is one of this service's. These labels belong in it, and whatever belonged in a
   // stream before still does. proved.stet draws the conclusions.
   claim @service_of(result) == service
     and @is_home(service, result, labels)
     and @keeps_homes(old self)
+  claim @keeps_streams(old self, [])
   claim @limits_of(service) == (old self).limits_of(service)
 
   // A label gets one alert when it begins to fold, and none at any other time.
@@ -343,7 +597,10 @@ pub simd fn Registry.record(edit self, service: ServiceId, labels: [Label]) -> S
   }
 
   stream = match @recognize(service, labels) {
-    :known(known) => known
+    :known(known) => {
+      proof services.only_a_full_label_folds(@services[Int(service)], u32(known), labels)
+      known
+    }
     :new_set(code) => @admit(service, labels, code)
     :unknown => @admit(service, labels, none)
   }
@@ -352,6 +609,7 @@ pub simd fn Registry.record(edit self, service: ServiceId, labels: [Label]) -> S
     services.homes_are_kept(before, @services[id])
   }
 
+  proof services.labels_are_kept((old @services)[Int(service)], @services[Int(service)])
   @counts.add_entry(u32(stream))
   stream
 }
@@ -393,10 +651,14 @@ fn Registry.admit(edit self, service: ServiceId, labels: [Label], code: Code?) -
     @stream_count() == (old self).stream_count()
       and @services[Int(service)].stores_the_same((old @services)[Int(service)])
   } else {
-    Int(result) == (old self).stream_count() and @stream_count() == Int(result) + 1
+    Int(result) == (old self).next_number(service)
+      and @adds_stream(service, result, old self)
+      and @folds_only_full_labels(service, labels)
   }
 
-  claim every number in 0..@stream_count() { @counts.exact(number) == (old @counts).exact(number) }
+  claim @keeps_counts(old self)
+  claim every number, stream in old @streams { @streams.get(number)?.service == stream.service }
+  claim @services[Int(service)].fills_before_folding((old @services)[Int(service)])
   claim @services[Int(service)].reports_folding((old @services)[Int(service)], @alerts, old @alerts)
   claim @services[Int(service)].reports_catch_all(
     (old @services)[Int(service)],
@@ -438,7 +700,7 @@ fn Registry.admit(edit self, service: ServiceId, labels: [Label], code: Code?) -
   }
 
   // No service has used more than it was promised, so the new stream's number was promised too.
-  proof sum_le(@services, own => own.stream_count + 1, own => own.max_streams + 1)
+  proof sum_le(@services, own => own.number_count() + 1, own => own.numbers_needed(own.max_streams))
   @streams.push(Stream { service, bookmark })
   @counts.add_stream()
   StreamId(number)
@@ -476,6 +738,8 @@ pub fn Registry.service_of(self, stream: StreamId) -> ServiceId { @streams[Int(s
 
 // Whether a number's stream has been retired, and no other has taken it yet.
 pub fn Registry.is_vacant(self, stream: StreamId) -> Bool {
+  claim result == @services[Int(@service_of(stream))].vacancies.has(u32(stream))
+
   Stream { service, bookmark } = @streams[Int(stream)]
   bookmark is none and stream != @catch_all(service)
 }
@@ -483,6 +747,7 @@ pub fn Registry.is_vacant(self, stream: StreamId) -> Bool {
 // Whether a stream is a catch-all or has a folded label. Its labels then don't say all that its
 // entries' labels did, so keep those with each entry if you need them.
 pub fn Registry.is_overflow(self, stream: StreamId) -> Bool {
+  claim if @is_vacant(stream) { not result }
   claim every id: ServiceId {
     every entry: List<Label> {
       if @is_home(id, stream, entry) {
@@ -497,6 +762,8 @@ pub fn Registry.is_overflow(self, stream: StreamId) -> Bool {
 
 // A stream's labels, sorted by name. A catch-all has none, and nor does a vacant number.
 pub fn Registry.labels_of(self, stream: StreamId) -> List<StreamLabel> {
+  claim @services[Int(@service_of(stream))].has_just(u32(stream), result)
+  claim if @is_vacant(stream) { result.is_empty() }
   claim every id: ServiceId {
     every entry: List<Label> {
       if @is_home(id, stream, entry) {
@@ -529,7 +796,8 @@ pub fn Registry.label_usage(self, service: ServiceId) -> List<LabelUsage> {
 
 // How much of its stream limit a service has used.
 pub fn Registry.streams_used(self, service: ServiceId) -> Size {
-  claim result + 1 == @streams.count(stream => Int(stream.service) == Int(service))
+  claim result + @services[Int(service)].vacancies.size() + 1
+    == @streams.count(stream => Int(stream.service) == Int(service))
   claim result <= @limits_of(service).streams
 
   @services[Int(service)].stream_count

@@ -86,6 +86,7 @@ pub fn overflow_has_a_reason(
 ) -> ProofOnly<Bool> {
   claim result
 
+  used = registry.streams_used(service)
   stream = registry.record(service, labels)
   spec limits = registry.limits_of(service)
   proof labelsets.overflows_for_a_reason(registry, service, stream, labels)
@@ -95,7 +96,7 @@ pub fn overflow_has_a_reason(
   }
 
   counts = labels.map(label => registry.value_count(service, label.name))
-  proof_only(counts.has(limits.values_per_label))
+  proof_only(used == limits.streams or counts.has(limits.values_per_label))
 }
 
 // Rule 6: however many entries came before, a label that a stream shows as folded has been named in

@@ -11,9 +11,9 @@ import ./tables/codes { Code, bit_count, constants_have_bits, same_bits_are_equa
 import ./tables/counts { Counts }
 import ./tables/dictionary as dictionaries { Dictionary, LabelUsage, names_have_one_id }
 import ./tables/entries {
-  a_set_has_no_conflict, distinct_names_make_a_set, old_set_gains_nothing, has_conflict, is_set_for,
-  is_set_of_its_terms, knows_all, one_more_name, same_labels, same_labels_have_one_set,
-  set_never_changes, terms_for,
+  a_set_has_no_conflict, distinct_names_make_a_set, gain_no_old_term, old_set_gains_nothing,
+  has_conflict, is_set_for, is_set_of_its_terms, knows_all, one_more_name, same_labels,
+  same_labels_have_one_set, set_never_changes, terms_for,
 }
 import ./tables/hash { Hasher }
 import ./tables/index { Id }
@@ -31,7 +31,7 @@ import ./tables/steady as steady_labels {
   without,
 }
 import ./tables/terms { Term }
-import ./tables/vacancies { Vacancies }
+import ./vacancies { Vacancies }
 
 pub type StreamId = distinct u32
 
@@ -107,6 +107,8 @@ pub type Service {
     }
   }
   claim every _, set in @sets.contents { @streams.get(set.number)?.terms == set.terms }
+  claim @members.size == @stream_count and are_members(@members, @streams)
+  claim every number, _ in @streams { not @vacancies.has(number) }
   // No set has two streams.
   claim every number, stream in @streams {
     every other, its_stream in @streams {
@@ -114,8 +116,61 @@ pub type Service {
     }
   }
 
+// Whether these list each stream once, with its bookmark.
+spec fn are_members(members: [Member], streams: SpecMap<u32, Stream>) -> Bool {
+  opaque
+  members.all_distinct(member => member.number)
+    and (every member in members { streams.get(member.number)?.bookmark == member.bookmark })
+    and every number, stream in streams {
+      members.has(Member { number, bookmark: stream.bookmark })
+    }
+}
+
 // Whether this is one of the service's streams, other than its catch-all.
 pub spec fn Service.has(self, number: u32) -> Bool { @streams.has(number) }
+
+// Whether this is one of a stream's labels.
+pub spec fn Service.has_label(self, number: u32, label: StreamLabel) -> Bool {
+  opaque
+  @streams.get(number) is some(stream)
+    and any term in stream.terms { @term_as_shown(term) == label }
+}
+
+// Whether it has this stream of an earlier one's, with the same labels.
+pub spec fn Service.keeps_stream(self, number: u32, before: Service) -> Bool {
+  @has(number)
+    and every label: StreamLabel { @has_label(number, label) == before.has_label(number, label) }
+}
+
+pub spec fn Service.keeps_streams(self, before: Service) -> Bool {
+  every number: u32 {
+    if before.has(number) { @keeps_stream(number, before) }
+  }
+}
+
+// Whether a stream has just these labels, with none folded.
+pub spec fn Service.has_exactly(self, number: u32, labels: [Label]) -> Bool {
+  @has(number) and every label: StreamLabel {
+    @has_label(number, label)
+      == (label.value is some(value) and labels.has(Label { name: label.name, value }))
+  }
+}
+
+// Whether each value that counts, and each label that's folding, is in some stream.
+pub spec fn Service.has_no_leftovers(self) -> Bool {
+  (every label: Label {
+    if @has_value(label) {
+      any number: u32 {
+        @has_label(number, StreamLabel { name: label.name, value: label.value })
+      }
+    }
+  })
+    and every name: Str {
+      if @is_folding(name) {
+        any number: u32 { @has_label(number, StreamLabel { name, value: none }) }
+      }
+    }
+}
 
 // Whether this stream has these labels, apart from any values that are folded.
 pub spec fn Service.holds(self, number: u32, labels: [Label]) -> Bool {
@@ -158,6 +213,14 @@ pub spec fn Service.stores_the_same(self, before: Service) -> Bool {
   identical(@streams, before.streams)
     and identical(@dictionary, before.dictionary)
     and @stream_count == before.stream_count
+    and identical(@vacancies, before.vacancies)
+}
+
+// Whether it has no stream alert and no runaways, but remembers an earlier one's conflict alert.
+pub spec fn Service.forgets_being_full(self, before: Service) -> Bool {
+  not @has_reported_full
+    and @runaways.is_empty()
+    and @has_reported_conflict == before.has_reported_conflict
 }
 
 pub spec fn Service.has_reported_catch_all(self) -> Bool {
@@ -206,7 +269,8 @@ pub fn Service.numbers_needed(self, max_streams: Size) -> Int {
 pub fn Service.new(name: Str, limits: Limits, catch_all: StreamId, hasher: Hasher) -> Service {
   claim result.limits() == limits and result.stream_count == 0 and result.catch_all == catch_all
   claim result.name == name and every label: Str { not result.is_folding(label) }
-  claim every number: u32 { not result.has(number) }
+  claim every number: u32 { not result.has(number) and not result.vacancies.has(number) }
+  claim result.number_count() == 0
 
   dictionary = Dictionary.new(hasher, limits.values_per_label, is_closed: limits.streams == 0)
   Service {
@@ -224,27 +288,76 @@ pub fn Service.new(name: Str, limits: Limits, catch_all: StreamId, hasher: Hashe
 internal fn Service.set_limits(edit self, limits: Limits) {
   proved require @stream_count <= limits.streams
   claim @limits() == limits
+  claim if limits == (old self).limits() {
+    identical(self, old self)
+  } else {
+    @forgets_being_full(old self)
+  }
+
+  claim identical(@streams, old @streams)
+    and @stream_count == old @stream_count
+    and identical(@vacancies, old @vacancies)
+  claim @keeps_streams(old self) and @dictionary.has_same_terms(old @dictionary)
 
   if limits == @limits() { return }
 
+  // allow(slow-guard): it's one more pass over the names, in a call that's seldom made.
   @dictionary.set_room(limits.values_per_label, is_closed: @stream_count == limits.streams)
+  proof codes_are_kept(old self, @dictionary)
   @max_streams = limits.streams
   @has_reported_full = false
   @runaways = Runaways.new(min(limits.values_per_label, limits.streams))
+  proof labels_are_kept(old self, self)
+}
+
+pub spec fn Service.is_idle(self, number: u32, counts: Counts) -> Bool {
+  @has(number) and counts.recent(number) == 0
+}
+
+// Whether this is an earlier one without its idle streams, whose numbers are now vacant.
+pub spec fn Service.retires(self, before: Service, counts: Counts) -> Bool {
+  @name == before.name
+    and @catch_all == before.catch_all
+    and @limits() == before.limits()
+    and @number_count() == before.number_count()
+    and every number: u32 {
+      @has(number) == (before.has(number) and not before.is_idle(number, counts))
+        and @vacancies.has(number)
+          == (before.vacancies.has(number) or before.is_idle(number, counts))
+        and if @has(number) { @keeps_stream(number, before) }
+    }
 }
 
 // The numbers of the streams that `counts` says are idle, in order.
 pub fn Service.idle_numbers(self, counts: Counts) -> List<u32> {
-  @members.map(member => member.number).filter(number => counts.is_idle(number)).sorted()
+  claim every number: u32 { result.has(number) == @is_idle(number, counts) }
+  claim every j in 0..result.size {
+    every i in 0..j { result[i] < result[j] }
+  }
+
+  claim result.size == @members.count(member => counts.recent(member.number) == 0)
+
+  @members.filter(member => counts.is_idle(member.number)).map(member => member.number).sorted()
 }
 
 // Drops the idle streams, and forgets the stream alert and the runaways. The other streams get new
 // bookmarks.
 internal fn Service.retire_idle(edit self, counts: Counts, hasher: Hasher) {
-  var kept = @with_only(@members.filter(member => not counts.is_idle(member.number)), hasher)
+  claim @retires(old self, counts) and @forgets_being_full(old self) and @has_no_leftovers()
+
+  active = @members.filter(member => not counts.is_idle(member.number))
+  proof members_are_its_streams(self)
+  prove every number: u32 {
+    (any member in active { member.number == number })
+      == (@has(number) and not @is_idle(number, counts))
+  }
+
+  var kept = @with_only(active, hasher)
+  spec rebuilt = kept
   kept.has_reported_conflict = @has_reported_conflict
   kept.vacancies = @vacancies
   kept.vacancies.add_all(@idle_numbers(counts))
+  proof labels_are_kept(rebuilt, kept)
   self = kept
 }
 
@@ -436,10 +549,15 @@ internal fn Service.admit(
   // Once every service is full, there may be no number left.
   proved require @stream_count == @max_streams or number <= u32.max_value()
   proved require number > u32.max_value() or not @has(u32(number))
+  proved require @vacancies.lowest() is not some(lowest) or lowest == number
   proved require @lacks(labels) and if known_code is some(code) { @have_code(labels, code) }
   claim (result is none) == (old @stream_count == @max_streams or has_conflict(labels))
   claim @stream_count == old @stream_count + Int(result is not none)
-  claim @extends(old self)
+  claim @extends(old self) and @fills_before_folding(old self)
+  claim if result is not none {
+    @fills_vacancy(old self, u32(number)) and @folds_only_full_labels(labels)
+  }
+
   claim @reports_folding(old self, alerts, old alerts)
   claim @reports_catch_all(old self, labels, result is none, alerts, old alerts)
   claim identical(@runaways, old @runaways) and adds_no_runaway(alerts, old alerts)
@@ -464,6 +582,7 @@ internal fn Service.admit(
     proof a_set_has_no_conflict(@dictionary, labels)
     proof is_set_of_its_terms(@dictionary, terms, labels)
     proof is_another_set(self, terms, labels)
+    proof only_full_labels_fold(self, terms, labels)
     return @store(code, [], u32(number), proof_only(terms))
   }
 
@@ -487,6 +606,7 @@ internal fn Service.admit(
   terms = @intern_all(sorted, edit alerts)
   proof same_labels_have_one_set(@dictionary, terms, labels, sorted)
   proof still_lacks(old self, self, labels)
+  proof only_full_labels_fold(self, terms, labels)
   proof is_another_set(self, terms, labels)
   @store(set_code(@dictionary, terms), terms, u32(number), proof_only(terms))
 }
@@ -544,7 +664,10 @@ fn Service.store(
 ) -> Bookmark {
   proved require @is_new(number, terms) and code == code_of(@dictionary, terms)
   proved require code.is_packed() or listed == terms
+  proved require @vacancies.lowest() is not some(lowest) or lowest == number
   claim @adds(old self, number, Stream { terms, bookmark: result })
+    and @fills_vacancy(old self, number)
+  claim @has_reported_the_same(old self)
 
   bookmark = if code.is_packed() {
     @packed_sets.add(code, number)
@@ -559,24 +682,86 @@ fn Service.store(
 
   // Once the service is full, the lookups fold every unknown value of a label that's folding.
   if @stream_count == @max_streams { @dictionary.close() }
+  prove every _, stream in @streams {
+    is_set(@dictionary, stream.terms)
+      and code_of(@dictionary, stream.terms) == code_of(old @dictionary, stream.terms)
+  } by {
+    code_never_changes(old @dictionary, @dictionary, stream.terms)
+  }
+
   bookmark
 }
 
 // Returns a service with just these of its streams. Its tables are made afresh, so they keep
 // nothing of the others: no value, no name, and none of the bits that sets are packed into.
 fn Service.with_only(self, members: [Member], hasher: Hasher) -> Service {
+  proved require members.size <= @max_streams and members.all_distinct(member => member.number)
+  proved require every member in members { @bookmark_of(member.number) == member.bookmark }
+  claim result.has_only(members, self) and result.has_no_leftovers()
+
   var kept = Service.new(@name, @limits(), @catch_all, hasher)
-  for member in members {
-    kept.restore(@labels_of(StreamId(member.number), member.bookmark), member.number)
+  for done, member in members {
+    invariant kept.has_only(members[..done], self) and kept.uses_every_term()
+
+    labels = @labels_of(StreamId(member.number), member.bookmark)
+    proof streams_differ(self, member.number, labels)
+    kept.restore(labels, member.number)
   }
+
+  proof used_terms_are_no_leftovers(kept)
 
   kept
 }
 
 fn Service.restore(edit self, labels: [StreamLabel], number: u32) {
-  terms = labels.map(label => @dictionary.restore(label.name, label.value))
+  proved require @stream_count < @max_streams and not @has(number) and @vacancies.size() == 0
+  proved require labels.all_distinct(label => label.name)
+  proved require every other: u32 {
+    if @has(other) { not @has_just(other, labels) }
+  }
+
+  claim @stream_count == old @stream_count + 1
+    and @vacancies.size() == 0
+    and @has_reported_the_same(old self)
+  claim every other: u32 { @has(other) == ((old self).has(other) or other == number) }
+  claim @has_just(number, labels) and @keeps_streams(old self)
+  claim if (old self).uses_every_term() { @uses_every_term() }
+
+  terms = restore_terms(edit @dictionary, labels)
+  proof codes_are_kept(old self, @dictionary)
   @sets.allow_names(@dictionary.name_count())
+  proof labels_are_kept(old self, self)
+  proof other_labels_are_another_set(self, terms, labels)
+  spec before = self
   _ = @store(set_code(@dictionary, terms), terms, number, proof_only(terms))
+  proof labels_are_kept(before, self)
+}
+
+fn restore_terms(edit dictionary: Dictionary, labels: [StreamLabel]) -> List<Term> {
+  proved require labels.all_distinct(label => label.name)
+  claim is_set(dictionary, result) and are_terms_for(dictionary, result, labels)
+  claim dictionary.keeps_terms(old dictionary)
+    and dictionary.max_values == old dictionary.max_values
+    and dictionary.is_closed == old dictionary.is_closed
+  claim every term: Term {
+    dictionary.terms.has(term) == ((old dictionary).terms.has(term) or result.has(term))
+  }
+
+  var terms = List<Term>()
+  terms.reserve(labels.size)
+  for done, label in labels {
+    invariant are_terms_for(dictionary, terms, labels[..done])
+    invariant dictionary.keeps_terms(old dictionary)
+      and dictionary.max_values == old dictionary.max_values
+      and dictionary.is_closed == old dictionary.is_closed
+    invariant every term: Term {
+      dictionary.terms.has(term) == ((old dictionary).terms.has(term) or terms.has(term))
+    }
+
+    terms.push(dictionary.restore(label.name, label.value))
+  }
+
+  terms
 }
 
 fn set_code(dictionary: Dictionary, terms: [Term]) -> Code {
@@ -600,6 +785,7 @@ fn Service.intern_all(edit self, labels: [Label], edit alerts: List<Alert>) -> L
   proved require not @has_reported_full
   proved require labels.all_distinct(label => label.name)
   claim is_set(@dictionary, result) and is_set_for(@dictionary, result, labels)
+  claim gain_no_old_term(labels, old @dictionary, @dictionary) and @fills_before_folding(old self)
   claim @reports_folding(old self, alerts, old alerts)
   claim count_full(alerts) == count_full(old alerts)
     and count_conflicts(alerts) == count_conflicts(old alerts)
@@ -616,6 +802,16 @@ fn Service.intern_all(edit self, labels: [Label], edit alerts: List<Alert>) -> L
       and @stream_count == old @stream_count
     invariant terms.size == done
       and every at in 0..done { @dictionary.term_for(labels[at]) == terms[at] }
+    invariant every at in 0..done {
+      (old @dictionary).term_for(labels[at]) == terms[at]
+        or not (old @dictionary).terms.has(terms[at])
+    }
+
+    invariant every at in done..labels.size {
+      @dictionary.term_for(labels[at]) == (old @dictionary).term_for(labels[at])
+    }
+
+    invariant @fills_before_folding(old self)
 
     terms.push(@intern(label, edit alerts))
   }
@@ -628,6 +824,8 @@ fn Service.intern_all(edit self, labels: [Label], edit alerts: List<Alert>) -> L
 fn Service.intern(edit self, label: Label, edit alerts: List<Alert>) -> Term {
   proved require not @has_reported_full
   claim @dictionary.term_for(label) == result
+  claim (old @dictionary).term_for(label) == result or not (old @dictionary).terms.has(result)
+  claim @dictionary.changes_only(label.name, old @dictionary) and @fills_before_folding(old self)
   claim @reports_folding(old self, alerts, old alerts)
   claim count_full(alerts) == count_full(old alerts)
     and count_conflicts(alerts) == count_conflicts(old alerts)
@@ -639,13 +837,7 @@ fn Service.intern(edit self, label: Label, edit alerts: List<Alert>) -> Term {
   (term, is_new) = @dictionary.find_or_add(label)
   if not is_new { return term }
 
-  prove every _, stream in @streams {
-    is_set(@dictionary, stream.terms)
-      and code_of(@dictionary, stream.terms) == code_of(old @dictionary, stream.terms)
-  } by {
-    code_never_changes(old @dictionary, @dictionary, stream.terms)
-  }
-
+  proof codes_are_kept(old self, @dictionary)
   if @dictionary.terms.is_folded(term) {
     problem = Problem.too_many_values(label.name, @dictionary.max_values)
     alerts.push(Alert { service: @name, problem })
@@ -696,7 +888,10 @@ internal fn Service.labels_of(self, stream: StreamId, bookmark: Bookmark) -> Lis
     if @holds(u32(stream), entry) { @shows(result, entry) }
   }
 
+  claim @has_just(u32(stream), result) and result.all_distinct(label => label.name)
+
   spec terms = @terms_of(stream)
+  proof shown_names_differ(self, terms)
   var labels = List<StreamLabel>()
   labels.reserve(min(@dictionary.name_count(), 16))
   if @packed_code(stream, bookmark) is some(code) {
@@ -706,6 +901,15 @@ internal fn Service.labels_of(self, stream: StreamId, bookmark: Bookmark) -> Lis
           labels.has(@term_as_shown(term))
         }
       }
+
+      invariant every label in labels {
+        any term in terms {
+          @term_as_shown(term) == label
+            and @dictionary.packed_names[..done].has(@dictionary.terms.name_id_of(term))
+        }
+      }
+
+      invariant labels.all_distinct(label => label.name)
 
       if term_in(@dictionary, code, name, proof_only(terms)) is some(term) {
         labels.push(@label_of(term))
@@ -805,7 +1009,7 @@ inline fn term_in(
   set: ProofOnly<List<Term>>,
 ) -> Term? {
   proved require is_set(dictionary, set) and code == code_of(dictionary, set) and code.is_packed()
-  claim if result is some(term) { set.has(term) }
+  claim if result is some(term) { set.has(term) and dictionary.terms.name_id_of(term) == name }
   claim every term in set {
     if dictionary.terms.name_id_of(term) == name { result == term }
   }
@@ -815,6 +1019,28 @@ inline fn term_in(
 }
 
 pub spec fn Service.values_taken(self, label: Str) -> Int { @dictionary.values_taken(label) }
+
+// Whether each label that was full still is, and so is each that has begun to fold.
+pub spec fn Service.fills_before_folding(self, before: Service) -> Bool {
+  @dictionary.fills_before_folding(before.dictionary)
+}
+
+// Whether each of these values has been taken, unless its label is full.
+pub spec fn Service.folds_only_full_labels(self, labels: [Label]) -> Bool {
+  every label in labels { @has_value(label) or @dictionary.is_full(label.name) }
+}
+
+// Whether this number is no longer vacant, if it was, and the other vacant ones still are.
+pub spec fn Service.fills_vacancy(self, before: Service, number: u32) -> Bool {
+  @vacancies.size() == max(before.vacancies.size() - 1, 0) and every other: u32 {
+    @vacancies.has(other) == (before.vacancies.has(other) and other != number)
+  }
+}
+
+// Whether these are all of a stream's labels.
+pub spec fn Service.has_just(self, number: u32, labels: [StreamLabel]) -> Bool {
+  every label: StreamLabel { @has_label(number, label) == labels.has(label) }
+}
 
 // Whether there's one more alert for each label that has begun to fold, and no more for any other
 // label or service.
@@ -892,6 +1118,13 @@ pub fn Service.value_count(self, label: Str) -> Size {
 }
 
 // Of the labels that have more values than this, the one that sorts first.
-pub fn Service.first_label_over(self, limit: Size) -> Str? { @dictionary.first_name_over(limit) }
+pub fn Service.first_label_over(self, limit: Size) -> Str? {
+  claim if result is some(label) { @values_taken(label) > limit }
+  claim every label: Str {
+    if @values_taken(label) > limit { result is some(first) and first <= label }
+  }
+
+  @dictionary.first_name_over(limit)
+}
 
 pub fn Service.label_usage(self) -> List<LabelUsage> { @dictionary.usage() }

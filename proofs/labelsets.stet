@@ -50,3 +50,15 @@ spec fn Registry.changes_only(self, service: ServiceId, before: Registry) -> Boo
     and @services.size == before.services.size
     and every id, other in @services { id == Int(service) or identical(other, before.services[id]) }
 }
+
+spec fn have_same_services(streams: [Stream], earlier: [Stream]) -> Bool {
+  streams.size == earlier.size
+    and every number, stream in streams { stream.service == earlier[number].service }
+}
+
+spec fn are_cleared(counts: Counts, before: Counts, numbers: [u32]) -> Bool {
+  counts.stream_count() == before.stream_count() and every number: u32 {
+    counts.exact(number) == (if numbers.has(number) { 0 } else { before.exact(number) })
+      and counts.recent(number) == if numbers.has(number) { 0 } else { before.recent(number) }
+  }
+}

@@ -275,7 +275,7 @@ pub proof fn still_agrees(before: Service, now: Service, steady: Steady) {
 }
 
 proof fn still_lacks(before: Service, now: Service, labels: [Label]) {
-  require now.dictionary.extends(before.dictionary),
+  require gain_no_old_term(labels, before.dictionary, now.dictionary),
     identical(now.streams, before.streams),
     before.lacks(labels)
   claim now.lacks(labels)
@@ -298,7 +298,8 @@ spec fn Service.is_new(self, number: u32, terms: [Term]) -> Bool {
 }
 
 spec fn Service.adds(self, before: Service, number: u32, stream: Stream) -> Bool {
-  identical(@dictionary, before.dictionary)
+  @dictionary.extends(before.dictionary)
+    and @dictionary.has_same_terms(before.dictionary)
     and @stream_count == before.stream_count + 1
     and identical(@streams, before.streams.with_entry(number, stream))
 }
@@ -368,7 +369,24 @@ proof fn shows_every_entry(service: Service, stream: StreamId, shown: [StreamLab
 pub proof fn only_a_full_label_folds(service: Service, number: u32, entry: [Label]) {
   require service.holds(number, entry)
   claim every label in entry { service.has_value(label) or service.is_folding(label.name) } by {
-    dictionaries.term_tells_the_label(service.dictionary, label)
+    dictionaries.only_a_full_name_folds(service.dictionary, label)
+  }
+
+  claim service.stream_count == service.max_streams or service.folds_only_full_labels(entry)
+
+  only_full_labels_fold(service, service.terms_of(StreamId(number)), entry)
+}
+
+proof fn only_full_labels_fold(service: Service, set: [Term], entry: [Label]) {
+  require is_set_for(service.dictionary, set, entry)
+  claim service.stream_count == service.max_streams or service.folds_only_full_labels(entry)
+
+  prove every label in entry {
+    service.dictionary.is_closed
+      or service.has_value(label)
+      or service.dictionary.is_full(label.name)
+  } by {
+    dictionaries.only_a_full_name_folds(service.dictionary, label)
   }
 }
 
@@ -383,4 +401,173 @@ pub proof fn folding_is_no_runaway(service: Service, name: Str) {
   claim not (service.is_folding(name) and service.is_runaway(name))
 
   a_place_has_a_value(service.runaways, name)
+}
+
+proof fn codes_are_kept(before: Service, now: Dictionary) {
+  require now.keeps_terms(before.dictionary)
+  claim every _, stream in before.streams {
+    is_set(now, stream.terms)
+      and code_of(now, stream.terms) == code_of(before.dictionary, stream.terms)
+  } by {
+    code_never_changes(before.dictionary, now, stream.terms)
+  }
+}
+
+pub proof fn labels_are_kept(before: Service, now: Service) {
+  require now.dictionary.keeps_terms(before.dictionary)
+  require every number, stream in before.streams { now.streams.get(number) == stream }
+  claim now.keeps_streams(before)
+
+  prove every _, stream in before.streams {
+    every term in stream.terms { now.term_as_shown(term) == before.term_as_shown(term) }
+  }
+}
+
+pub proof fn members_are_its_streams(service: Service) {
+  claim service.members.all_distinct(member => member.number)
+  claim every member in service.members { service.bookmark_of(member.number) == member.bookmark }
+  claim every number: u32 {
+    if service.has(number) {
+      any member in service.members { member.number == number }
+    }
+  }
+}
+
+// Whether it has just these streams of another's, and nothing else but its name and limits.
+spec fn Service.has_only(self, members: [Member], other: Service) -> Bool {
+  @name == other.name
+    and @catch_all == other.catch_all
+    and @limits() == other.limits()
+    and @stream_count == members.size
+    and @vacancies.size() == 0
+    and not @has_reported_full
+    and (every number: u32 {
+      @has(number) == any member in members { member.number == number }
+    })
+    and every number: u32 {
+      if @has(number) { @keeps_stream(number, other) }
+    }
+}
+
+spec fn Service.uses_every_term(self) -> Bool {
+  every term: Term {
+    if @dictionary.terms.has(term) {
+      any _, stream in @streams { stream.terms.has(term) }
+    }
+  }
+}
+
+proof fn used_terms_are_no_leftovers(service: Service) {
+  require service.uses_every_term()
+  claim service.has_no_leftovers()
+
+  prove every number, stream in service.streams {
+    every term in stream.terms { service.has_label(number, service.term_as_shown(term)) }
+  }
+
+  prove every term: Term {
+    if service.dictionary.terms.has(term) {
+      any number: u32 { service.has_label(number, service.term_as_shown(term)) }
+    }
+  }
+}
+
+spec fn are_terms_for(dictionary: Dictionary, terms: [Term], labels: [StreamLabel]) -> Bool {
+  terms.size == labels.size and every at, term in terms {
+    dictionary.terms.has(term)
+      and dictionary.name_text(term) == labels[at].name
+      and dictionary.terms.label_of(term)?.value == labels[at].value
+  }
+}
+
+proof fn shown_names_differ(service: Service, terms: [Term]) {
+  spec known = service.dictionary.terms
+
+  require is_set(service.dictionary, terms)
+
+  claim every a in terms {
+    every b in terms {
+      (service.term_as_shown(a).name == service.term_as_shown(b).name)
+        == (known.name_id_of(a) == known.name_id_of(b))
+    }
+  } by {
+    names_have_one_id(service.dictionary, a, b)
+  }
+
+  claim terms.all_distinct(term => known.name_id_of(term))
+}
+
+// No other stream has the same labels as this one.
+proof fn streams_differ(service: Service, number: u32, labels: [StreamLabel]) {
+  require service.has(number), service.has_just(number, labels)
+  claim every other: u32 {
+    if service.has(other) and service.has_just(other, labels) { other == number }
+  } by {
+    if service.has(other) and service.has_just(other, labels) {
+      labels_tell_the_terms(service, number, other)
+      labels_tell_the_terms(service, other, number)
+      prove is_same_set(service.terms_of(StreamId(number)), service.terms_of(StreamId(other)))
+    }
+  }
+}
+
+proof fn labels_tell_the_terms(service: Service, a: u32, b: u32) {
+  spec some_terms = service.terms_of(StreamId(a))
+  spec more_terms = service.terms_of(StreamId(b))
+
+  require service.has(a), service.has(b)
+  require every label: StreamLabel {
+    if service.has_label(a, label) { service.has_label(b, label) }
+  }
+
+  claim every term in some_terms { more_terms.has(term) } by {
+    prove service.has_label(a, service.term_as_shown(term))
+    prove every other in more_terms {
+      if service.term_as_shown(other) == service.term_as_shown(term) { other == term }
+    } by {
+      dictionaries.text_tells_the_term(service.dictionary, term, other)
+    }
+  }
+}
+
+proof fn other_labels_are_another_set(service: Service, terms: [Term], labels: [StreamLabel]) {
+  require are_terms_for(service.dictionary, terms, labels)
+  require every other: u32 {
+    if service.has(other) { not service.has_just(other, labels) }
+  }
+
+  claim every number, stream in service.streams {
+    not is_same_set(stream.terms, terms) and not is_same_set(terms, stream.terms)
+  } by {
+    prove every at, term in terms { service.term_as_shown(term) == labels[at] }
+    if same_members(stream.terms, terms) { prove service.has_just(number, labels) }
+  }
+}
+
+// A stream has just an entry's labels if it holds the entry and none is folded, and only then.
+pub proof fn exact_labels_are_held(service: Service, number: u32, entry: [Label]) {
+  spec dictionary = service.dictionary
+  spec terms = service.terms_of(StreamId(number))
+
+  claim service.has_exactly(number, entry)
+    == (service.holds(number, entry) and every label in entry { service.has_value(label) })
+
+  if service.holds(number, entry) { terms_show_the_entry(service, StreamId(number), entry) }
+  if service.has_exactly(number, entry) {
+    prove every label in entry {
+      any term in terms { dictionary.terms.label_of(term) == label }
+    } by {
+      prove service.has_label(number, StreamLabel { name: label.name, value: label.value })
+    }
+
+    prove every term in terms {
+      any label in entry { dictionary.terms.label_of(term) == label }
+    } by {
+      prove service.has_label(number, service.term_as_shown(term))
+    }
+
+    shown_names_differ(service, terms)
+    prove not has_conflict(entry)
+    prove is_set_for(dictionary, terms, entry)
+  }
 }

@@ -16,6 +16,7 @@ pub type Counts {
   claim every waiting in @queue {
     if waiting is some(stream) { stream < @totals.size }
   }
+  claim @marks.size <= @totals.size
 
 pub fn Counts.new() -> Counts { Counts {} }
 
@@ -25,6 +26,9 @@ pub fn Counts.stream_count(self) -> Size { @totals.size }
 pub spec fn Counts.exact(self, stream: Int) -> Int {
   (@totals.get(stream) else 0) + @queue.count(waiting => waiting is some(own) and own == stream)
 }
+
+// How many entries a stream has had since it was last marked.
+pub spec fn Counts.recent(self, stream: Int) -> Int { @exact(stream) - (@marks.get(stream) else 0) }
 
 pub fn Counts.get(self, stream: u32) -> Int {
   claim result == @exact(stream)
@@ -44,15 +48,31 @@ pub inline fn Counts.add_entry(edit self, stream: u32) {
 }
 
 // Whether a stream has had no entry since it was last marked.
-pub fn Counts.is_idle(self, stream: u32) -> Bool { @get(stream) == (@marks.get(stream) else 0) }
+pub fn Counts.is_idle(self, stream: u32) -> Bool {
+  claim result == (@recent(stream) == 0)
+
+  @get(stream) == (@marks.get(stream) else 0)
+}
 
 pub fn Counts.mark(edit self, stream: u32) {
+  claim @stream_count() == (old self).stream_count()
+  claim every number: Int {
+    @exact(number) == (old self).exact(number)
+      and @recent(number) == if number == stream { 0 } else { (old self).recent(number) }
+  }
+
   @marks.grow_to(@totals.size, 0)
   @marks[stream] = @get(stream)
 }
 
 // Starts a stream's count afresh. Its total goes below 0 to cancel any entries that are queued.
 pub fn Counts.clear(edit self, stream: u32) {
+  claim @stream_count() == (old self).stream_count()
+  claim every number: Int {
+    @exact(number) == (if number == stream { 0 } else { (old self).exact(number) })
+      and @recent(number) == if number == stream { 0 } else { (old self).recent(number) }
+  }
+
   @totals[stream] -= @get(stream)
   @mark(stream)
 }

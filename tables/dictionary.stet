@@ -139,14 +139,42 @@ pub spec fn Dictionary.term_for(self, label: Label) -> Term? {
   found
 }
 
+pub spec fn Dictionary.keeps_terms(self, before: Dictionary) -> Bool {
+  every term, record in before.terms.contents {
+    @terms.contents.get(term) == record and @name_text(term) == before.name_text(term)
+  }
+}
+
 // Whether this has all of an earlier one's terms, for the same labels.
 pub spec fn Dictionary.extends(self, before: Dictionary) -> Bool {
-  (every term, record in before.terms.contents {
-    @terms.contents.get(term) == record and @name_text(term) == before.name_text(term)
-  })
-    and every label: Label {
-      if before.term_for(label) is some(term) { @term_for(label) == term }
+  @keeps_terms(before) and every label: Label {
+    if before.term_for(label) is some(term) { @term_for(label) == term }
+  }
+}
+
+// Whether it has the same terms, and so the same values, though its room may have changed.
+pub spec fn Dictionary.has_same_terms(self, before: Dictionary) -> Bool {
+  identical(@terms, before.terms)
+    and @keeps_terms(before)
+    and (every label: Label { @has_value(label) == before.has_value(label) })
+    and (every name: Str { @values_taken(name) == before.values_taken(name) })
+    and every name: Str { @is_folding(name) == before.is_folding(name) }
+}
+
+// Whether each name that was full still is, and so is each that has begun to fold.
+pub spec fn Dictionary.fills_before_folding(self, before: Dictionary) -> Bool {
+  every name: Str {
+    if before.is_full(name) or (@is_folding(name) and not before.is_folding(name)) {
+      @is_full(name)
     }
+  }
+}
+
+// Whether the labels with any other name have the terms that they had.
+pub spec fn Dictionary.changes_only(self, name: Str, before: Dictionary) -> Bool {
+  every label: Label {
+    label.name == name or @term_for(label) == before.term_for(label)
+  }
 }
 
 pub fn Dictionary.new(hasher: Hasher, max_values: Size, is_closed: Bool = false) -> Dictionary {
@@ -158,6 +186,7 @@ pub fn Dictionary.new(hasher: Hasher, max_values: Size, is_closed: Bool = false)
 
 pub fn Dictionary.close(edit self) {
   claim @is_closed and @max_values == old @max_values and @extends(old self)
+  claim @has_same_terms(old self)
 
   @is_closed = true
 }
@@ -169,6 +198,7 @@ pub fn Dictionary.find(self, label: Label) -> Term? {
 
   if @terms.find(label) is some(own) { return own }
 
+  proof counts_are_right(self, label.name)
   prove not @has_value(label)
   prove if @term_for(label) is some(term) {
     @terms.name_id_of(term) < @names.size
@@ -195,8 +225,11 @@ pub inline fn Dictionary.find_near(self, label: Label) -> Term? {
 // Returns a label's term, and whether that's new. It's the folded term if the name is full.
 pub fn Dictionary.find_or_add(edit self, label: Label) -> (Term, Bool) {
   claim @term_for(label) == result.0 and @max_values == old @max_values
+  claim @is_closed == old @is_closed
+  claim @changes_only(label.name, old self) and @fills_before_folding(old self)
   claim if result.1 {
     @extends(old self)
+      and not (old @terms).has(result.0)
       and (@terms.label_of(result.0) is not none or not (old self).is_folding(label.name))
       and @starts_folding(
         old self,
@@ -212,12 +245,17 @@ pub fn Dictionary.find_or_add(edit self, label: Label) -> (Term, Bool) {
 fn Dictionary.add(edit self, label: Label) -> Term {
   proved require @term_for(label) is none
   claim @term_for(label) == result and @extends(old self) and @max_values == old @max_values
+  claim @is_closed == old @is_closed and not (old @terms).has(result)
+  claim @changes_only(label.name, old self) and @fills_before_folding(old self)
   claim (@terms.label_of(result) is not none or not (old self).is_folding(label.name))
     and @starts_folding(old self, if @terms.label_of(result) is none { label.name } else { none })
 
   id = @intern_name(label.name)
+  proof counts_are_right(self, label.name)
   prove @names[id].folded is none or @names[id].value_count < @max_values by {
-    if @names[id].folded is some(folded) { prove (old self).is_term_for(folded, label) }
+    if @names[id].folded is some(folded) and @names[id].value_count == @max_values {
+      prove (old self).is_term_for(folded, label)
+    }
   }
 
   term = @add_term(id, if @names[id].value_count < @max_values { label } else { none })
@@ -228,6 +266,12 @@ fn Dictionary.add(edit self, label: Label) -> Term {
 // Returns the term for a label that a stream had in an earlier dictionary, and adds it if it's new.
 // It's folded just if it has no value, whatever room its name has.
 pub fn Dictionary.restore(edit self, name: Str, value: Str?) -> Term {
+  claim @terms.has(result)
+    and @name_text(result) == name
+    and @terms.label_of(result)?.value == value
+  claim @keeps_terms(old self) and @max_values == old @max_values and @is_closed == old @is_closed
+  claim every term: Term { term == result or @terms.has(term) == (old @terms).has(term) }
+
   if value is some(text) {
     label = Label { name, value: text }
     return @terms.find(label) else @add_term(@intern_name(name), label)
@@ -254,7 +298,15 @@ fn Dictionary.add_term(edit self, id: Id, label: Label?) -> Term {
     term == result or @terms.contents.get(term) == (old @terms).contents.get(term)
   }
 
-  claim @terms.label_of(result) == label
+  claim @terms.label_of(result) == label and @is_closed == old @is_closed
+  claim every name: Str {
+    @values_taken(name) == (old self).values_taken(name) + Int(label?.name == name)
+  } by {
+    takes_one_more(old self, self, result, name)
+  }
+
+  claim @terms.contents.get(result) is some(record)
+    and identical(@terms.contents, (old @terms).contents.with_entry(result, record))
 
   edit name = @names[id]
   code = name.field.add(edit @free_bits, @terms.next())
@@ -335,18 +387,38 @@ pub fn Dictionary.first_name_over(self, limit: Size) -> Str? {
   }
 
   var first: Str? = none
-  for name in @names {
+  for done, name in @names {
+    invariant if first is some(text) {
+      any own in @names { own.text == text and own.value_count > limit }
+    }
+
+    invariant every own in @names[..done] {
+      if own.value_count > limit { first is some(text) and text <= own.text }
+    }
+
     if name.value_count > limit and (first is not some(other) or name.text < other) {
       first = name.text[..]
     }
   }
 
+  prove every name: Str {
+    (any own in @names { own.text == name and own.value_count == @values_taken(name) })
+      or @values_taken(name) == 0
+  } by {
+    counts_are_right(self, name)
+  }
+
+  proof counts_are_right(self, first else "")
   first
 }
 
 pub fn Dictionary.set_room(edit self, max_values: Size, is_closed: Bool) {
   require @first_name_over(max_values) is none
-  claim @max_values == max_values and @is_closed == is_closed
+  claim @max_values == max_values and @is_closed == is_closed and @has_same_terms(old self)
+
+  prove every name in @names { name.value_count <= max_values } by {
+    counts_are_right(self, name.text)
+  }
 
   (@max_values, @is_closed) = (max_values, is_closed)
 }
@@ -386,6 +458,7 @@ fn Dictionary.intern_name(edit self, name: Str) -> Id {
   claim (old @names).is_prefix_of(@names)
     and (result < old @names.size or @names[result].folded is none)
   claim identical(@terms, old @terms) and @max_values == old @max_values
+  claim @is_closed == old @is_closed
 
   if @find_name(name) is some(known) { return known }
 

@@ -1,6 +1,6 @@
 // Says which set of terms an entry's labels come to. Nothing here runs.
 
-import ./dictionary as dictionaries { Dictionary, names_have_one_id }
+import ./dictionary { Dictionary, names_have_one_id }
 import ./members { same_members }
 import ./rows { Label }
 import ./set_codes { has_all, is_set }
@@ -87,19 +87,26 @@ pub proof fn one_more_name(
   prove every other in labels { other.name != label.name }
 }
 
-// Labels that had no stream don't come to an old one's set when the dictionary grows.
+// Whether each of these labels has the term that it had, or one that's new.
+pub spec fn gain_no_old_term(labels: [Label], before: Dictionary, now: Dictionary) -> Bool {
+  every label in labels {
+    if now.term_for(label) is some(term) and before.terms.has(term) {
+      before.term_for(label) == term
+    }
+  }
+}
+
+// Labels that had no stream don't come to an old one's set when they're added to the dictionary.
 pub proof fn old_set_gains_nothing(
   before: Dictionary,
   now: Dictionary,
   set: [Term],
   labels: [Label],
 ) {
-  require now.extends(before), has_all(before, set), is_set_for(now, set, labels)
+  require gain_no_old_term(labels, before, now), has_all(before, set), is_set_for(now, set, labels)
   claim is_set_for(before, set, labels)
 
-  prove every label in labels { before.term_for(label) == now.term_for(label) } by {
-    dictionaries.old_term_gains_nothing(before, now, label)
-  }
+  prove every label in labels { before.term_for(label) == now.term_for(label) }
 }
 
 pub proof fn distinct_names_make_a_set(dictionary: Dictionary, terms: [Term], labels: [Label]) {

@@ -1,5 +1,6 @@
 // Counts the values that a full service turns away, to find the labels that have run away. Its
-// dictionary has the values that its streams have, and no longer changes.
+// dictionary has the values that its streams have, and is closed. If that changes, the service
+// starts a new count.
 
 part proofs/runaways
 
@@ -72,6 +73,7 @@ pub fn Runaways.new(limit: Size) -> Runaways {
 
 // Counts an entry's values, and returns the labels that it makes run away, in order of name.
 pub fn Runaways.count(edit self, labels: [Label], dictionary: Dictionary) -> List<Text> {
+  require dictionary.is_closed
   claim @adds(old self, labels, dictionary)
   claim every name: Str {
     result.has(name)
@@ -151,11 +153,12 @@ fn Runaways.add(edit self, label: Label) {
 }
 
 fn Runaways.would_count(self, label: Label, dictionary: Dictionary) -> Bool {
-  claim result
-    == (is_new_value(label, dictionary)
-      and not @has_counted(label)
-      and not @is_runaway(label.name, dictionary)
-      and (@has_place(label.name) or @places.size < max_places))
+  claim not dictionary.is_closed
+    or result
+      == (is_new_value(label, dictionary)
+        and not @has_counted(label)
+        and not @is_runaway(label.name, dictionary)
+        and (@has_place(label.name) or @places.size < max_places))
 
   // A label has a term if a stream has its value, or if it has had its value alert.
   if dictionary.find(label) is not none { return false }

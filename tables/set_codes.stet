@@ -75,7 +75,7 @@ pub proof fn order_is_ignored(dictionary: Dictionary, a: [Term], b: [Term]) {
 }
 
 pub proof fn code_never_changes(before: Dictionary, now: Dictionary, set: [Term]) {
-  require now.extends(before), is_set(before, set)
+  require now.keeps_terms(before), is_set(before, set)
   claim is_set(now, set) and code_of(now, set) == code_of(before, set)
 
   prove every term in set {

@@ -44,11 +44,23 @@ pub proof fn term_tells_the_label(dictionary: Dictionary, label: Label) {
   }
 }
 
-pub proof fn old_term_gains_nothing(before: Dictionary, now: Dictionary, label: Label) {
-  require now.extends(before)
-  claim if now.term_for(label) is some(term) and before.terms.has(term) {
-    before.term_for(label) == term
+pub proof fn only_a_full_name_folds(dictionary: Dictionary, label: Label) {
+  claim if dictionary.term_for(label) is not none and not dictionary.has_value(label) {
+    dictionary.is_folding(label.name) and (dictionary.is_closed or dictionary.is_full(label.name))
   }
+}
+
+// A term stands for a name with a value, or for a folded name, and no other term does.
+pub proof fn text_tells_the_term(dictionary: Dictionary, a: Term, b: Term) {
+  spec terms = dictionary.terms
+
+  require terms.has(a), terms.has(b)
+
+  claim (a == b)
+    == (dictionary.name_text(a) == dictionary.name_text(b)
+      and terms.label_of(a)?.value == terms.label_of(b)?.value)
+
+  names_have_one_id(dictionary, a, b)
 }
 
 proof fn one_more_term(before: Dictionary, now: Dictionary, added: Term, label: Label) {
@@ -62,9 +74,16 @@ proof fn one_more_term(before: Dictionary, now: Dictionary, added: Term, label: 
     term == added or now.terms.contents.get(term) == before.terms.contents.get(term)
   }
 
-  require now.terms.label_of(added) is none or now.terms.label_of(added) == label
+  require now.max_values == before.max_values, now.is_closed == before.is_closed
+  require now.terms.label_of(added) == if before.is_full(label.name) { none } else { label }
+  require every name: Str {
+    now.values_taken(name)
+      == before.values_taken(name) + Int(now.terms.label_of(added)?.name == name)
+  }
+
   claim now.term_for(label) == added and now.extends(before)
-  claim not before.is_folding(label.name)
+  claim now.changes_only(label.name, before) and now.fills_before_folding(before)
+  claim (now.terms.label_of(added) is not none or not before.is_folding(label.name))
     and now.starts_folding(
       before,
       if now.terms.label_of(added) is none { label.name } else { none },
@@ -86,6 +105,17 @@ proof fn one_more_term(before: Dictionary, now: Dictionary, added: Term, label: 
     if before.term_for(other) is some(term) {
       prove before.is_term_for(term, other)
       prove now.is_term_for(term, other)
+    }
+  }
+
+  prove every other: Label {
+    if other.name != label.name and now.term_for(other) is some(term) {
+      before.term_for(other) == term
+    }
+  } by {
+    if other.name != label.name and now.term_for(other) is some(term) {
+      prove now.is_term_for(term, other)
+      prove before.is_term_for(term, other)
     }
   }
 }
@@ -125,4 +155,12 @@ pub proof fn name_is_packed(dictionary: Dictionary, term: Term) {
   code_tells_the_term(dictionary, term, term)
   prove dictionary.bits_of(dictionary.terms.name_id_of(term))
     .has(dictionary.terms.code_of(term).lowest_bit())
+}
+
+proof fn takes_one_more(before: Dictionary, now: Dictionary, term: Term, name: Str) {
+  require not before.terms.has(term)
+  require now.terms.contents.get(term) is some(record)
+    and identical(now.terms.contents, before.terms.contents.with_entry(term, record))
+  claim now.values_taken(name)
+    == before.values_taken(name) + Int(now.terms.label_of(term)?.name == name)
 }
