@@ -202,16 +202,6 @@ internal spec fn Registry.keeps_streams(self, before: Registry, retired: [Stream
     }
 }
 
-// Whether a stream has just these labels, with none folded.
-internal spec fn Registry.has_exactly(
-  self,
-  service: ServiceId,
-  stream: StreamId,
-  labels: [Label],
-) -> Bool {
-  @services.get(Int(service)) is some(own) and own.has_exactly(u32(stream), labels)
-}
-
 // Whether a stream of this service's has these labels and this count.
 spec fn Registry.is_described_by(self, service: ServiceId, retired: RetiredStream) -> Bool {
   retired.entry_count == @counts.exact(Int(retired.stream))

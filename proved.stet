@@ -2,29 +2,88 @@
 // proofs, and the package's users can't import it.
 
 import ./alerts { count_folding, count_runaway }
-import ./labelsets { Label, Limits, Registry, ServiceId, StreamLabel }
+import ./labelsets { Label, Limits, Registry, ServiceId, StreamId, StreamLabel }
 import ./tables/entries { has_conflict, same_labels }
 
 // Everything that can change a registry.
-pub type Call = add_service(Text, Limits) | record(ServiceId, List<Label>) | take_alerts
+pub type Call =
+  | add_service(Text, Limits)
+  | record(ServiceId, List<Label>)
+  | take_alerts
+  | retire_idle(ServiceId)
+  | set_limits(ServiceId, Limits)
 
-fn make_calls(edit registry: Registry, calls: [Call]) {
-  claim registry.keeps_homes(old registry)
-
-  for call in calls {
-    // Each call keeps every entry's stream, so any number of them do.
-    invariant registry.keeps_homes(old registry)
-
-    match call {
-      :add_service(name, limits) => _ = registry.add_service(name, limits) catch _ { continue }
-      :record(service, labels) => _ = registry.record(service, labels)
-      :take_alerts => _ = registry.take_alerts()
-    }
+// Whether none of these calls retires this service's streams or changes its limits.
+spec fn leave_alone(calls: [Call], service: ServiceId) -> Bool {
+  every call in calls {
+    call != :retire_idle(service) and not (call is :set_limits(own, _) and own == service)
   }
 }
 
-// Rules 1 and 2: the same labels get the same number, in any order, whatever happens in between.
+// Returns the streams that were retired.
+fn make_calls(edit registry: Registry, calls: [Call]) -> List<StreamId> {
+  claim registry.keeps_streams(old registry, result)
+  claim every service: ServiceId {
+    if leave_alone(calls, service) { registry.keeps_homes_in(service, old registry) }
+  }
+
+  var retired = List<StreamId>()
+  for done, call in calls {
+    // Each call keeps these, so any number of them do.
+    invariant registry.keeps_streams(old registry, retired)
+    invariant every service: ServiceId {
+      if leave_alone(calls[..done], service) { registry.keeps_homes_in(service, old registry) }
+    }
+
+    retired.append(make_call(edit registry, call))
+  }
+
+  retired
+}
+
+fn make_call(edit registry: Registry, call: Call) -> List<StreamId> {
+  claim registry.keeps_streams(old registry, result)
+  claim every service: ServiceId {
+    if leave_alone([call], service) { registry.keeps_homes_in(service, old registry) }
+  }
+
+  match call {
+    :add_service(name, limits) => _ = registry.add_service(name, limits) catch _ { return [] }
+    :record(service, labels) => _ = registry.record(service, labels)
+    :take_alerts => _ = registry.take_alerts()
+    :retire_idle(service) => return registry.retire_idle(service).map(retired => retired.stream)
+    :set_limits(service, limits) => registry.set_limits(service, limits) catch _ {}
+  }
+
+  []
+}
+
+// Rules 1 and 2: the same labels get the same number, in any order, whatever happens in between,
+// short of retiring this service's streams or changing its limits.
 pub fn number_is_kept(
+  edit registry: Registry,
+  service: ServiceId,
+  labels: [Label],
+  between: [Call],
+  reordered: [Label],
+) -> Bool {
+  claim if same_labels(labels, reordered) and leave_alone(between, service) { result }
+
+  first = registry.record(service, labels)
+  _ = make_calls(edit registry, between)
+  spec before = registry
+  second = registry.record(service, reordered)
+  proof if leave_alone(between, service) {
+    prove before.is_home(service, first, labels)
+    labelsets.has_one_home(registry, service, first, labels, second, reordered)
+  }
+
+  first == second
+}
+
+// Rule 2: labels that got a stream of their own go on getting it, through any calls at all, unless
+// one of those returned it as retired.
+pub fn stream_lasts_until_retired(
   edit registry: Registry,
   service: ServiceId,
   labels: [Label],
@@ -34,16 +93,19 @@ pub fn number_is_kept(
   claim if same_labels(labels, reordered) { result }
 
   first = registry.record(service, labels)
-  make_calls(edit registry, between)
+  if registry.is_overflow(first) { return true }
+
   spec before = registry
+  if make_calls(edit registry, between).has(first) { return true }
+
+  proof labelsets.own_stream_stays_home(before, registry, service, first, labels)
   second = registry.record(service, reordered)
-  prove before.is_home(service, first, labels)
   proof labelsets.has_one_home(registry, service, first, labels, second, reordered)
   first == second
 }
 
-// Rules 2 and 4: a stream has the entries of one service, and unless it's an overflow stream, they
-// all have the same labels. Those are the ones that `labels_of` gives.
+// Rules 2 and 4: a number has the entries of one service. Unless it's an overflow stream or is
+// retired in between, they all have the same labels. Those are the ones that `labels_of` gives.
 pub fn streams_stay_apart(
   edit registry: Registry,
   service: ServiceId,
@@ -55,12 +117,18 @@ pub fn streams_stay_apart(
   claim result
 
   stream = registry.record(service, labels)
-  make_calls(edit registry, between)
+  is_overflow = registry.is_overflow(stream)
+  spec before = registry
+  is_retired = make_calls(edit registry, between).has(stream)
+  proof if not is_overflow and not is_retired {
+    labelsets.own_stream_stays_home(before, registry, service, stream, labels)
+  }
+
+  spec after = registry
   if registry.record(other_service, others) != stream { return proof_only(true) }
+  if is_overflow or is_retired { return proof_only(service == other_service) }
 
-  prove registry.is_home(service, stream, labels)
-  if registry.is_overflow(stream) { return proof_only(service == other_service) }
-
+  proof labelsets.own_stream_stays_home(after, registry, service, stream, labels)
   shown = registry.labels_of(stream)
   prove registry.shows(service, shown, labels) and registry.shows(other_service, shown, others)
   proof_only(
@@ -99,8 +167,37 @@ pub fn overflow_has_a_reason(
   proof_only(used == limits.streams or counts.has(limits.values_per_label))
 }
 
-// Rule 6: however many entries came before, a label that a stream shows as folded has been named in
-// exactly one alert.
+// A full service doesn't turn an entry away if folding the values that no stream has gives one of
+// its streams.
+pub fn full_service_folds_if_it_can(
+  edit registry: Registry,
+  stream: StreamId,
+  labels: [Label],
+) -> ProofOnly<Bool> {
+  claim result
+
+  service = registry.service_of(stream)
+  if stream == registry.catch_all(service) or registry.is_vacant(stream) { return proof_only(true) }
+  if registry.streams_used(service) < registry.limits_of(service).streams {
+    return proof_only(true)
+  }
+
+  shown = registry.labels_of(stream)
+  spec fits = not has_conflict(labels) and registry.shows(service, shown, labels)
+  proof if fits {
+    labelsets.shown_entry_is_home(registry, stream, shown, labels)
+  }
+
+  given = registry.record(service, labels)
+  proof if fits {
+    labelsets.has_one_home(registry, service, stream, labels, given, labels)
+  }
+
+  proof_only(not fits or given == stream)
+}
+
+// Rule 6: however many entries came before in one incident, a label that a stream shows as folded
+// has been named in exactly one alert.
 pub fn folding_is_reported_once(
   seed: u64,
   limits: Limits,

@@ -26,3 +26,24 @@ test "the rules run through a folded label, a full service and a conflict" {
   flood: List<List<Label>> = [[level], [], [requests[0]], labels, requests]
   expect no_label_is_blamed_twice(1, limits, flood, "request") succeeds
 }
+
+test "the rules run through a service that recovers" {
+  var registry = Registry.new(1)
+  shop = registry.add_service("shop", Limits { values_per_label: 1, streams: 3 })
+  pods = ["a", "b", "c"].map(value => Label { name: "pod", value })
+  between: List<Call> = [
+    :record(shop, []),
+    :retire_idle(shop),
+    :record(shop, [pods[each(0, 1)]]),
+    :record(shop, [pods[2]]),
+    :retire_idle(shop),
+    :set_limits(shop, Limits { streams: 0 }),
+  ]
+
+  expect stream_lasts_until_retired(edit registry, shop, [pods[0]], between, [pods[0]])
+  _ = streams_stay_apart(edit registry, shop, [pods[0]], between, shop, [pods[0]])
+
+  folded = registry.record(shop, [pods[2]])
+  registry.set_limits(shop, Limits { streams: registry.streams_used(shop) })
+  _ = full_service_folds_if_it_can(edit registry, folded, [pods[2]])
+}

@@ -37,6 +37,48 @@ internal proof fn has_one_home(
   }
 }
 
+internal proof fn own_stream_stays_home(
+  before: Registry,
+  now: Registry,
+  service: ServiceId,
+  stream: StreamId,
+  entry: [Label],
+) {
+  spec was = before.services[Int(service)]
+
+  require before.is_home(service, stream, entry), stream != before.catch_all(service)
+  require every label in entry { before.has_value(service, label) }
+  require any retired: List<StreamId> {
+    now.keeps_streams(before, retired) and not retired.has(stream)
+  }
+
+  claim now.is_home(service, stream, entry) and stream != now.catch_all(service)
+  claim every label in entry { now.has_value(service, label) }
+
+  services.exact_labels_are_held(was, u32(stream), entry)
+  services.exact_labels_are_held(now.services[Int(service)], u32(stream), entry)
+}
+
+internal proof fn shown_entry_is_home(
+  registry: Registry,
+  stream: StreamId,
+  shown: [StreamLabel],
+  entry: [Label],
+) {
+  spec service = registry.service_of(stream)
+  spec own = registry.services[Int(service)]
+
+  require Int(stream) < registry.stream_count()
+  require own.stream_count == own.max_streams,
+    own.has(u32(stream)),
+    own.has_just(u32(stream), shown)
+  require not has_conflict(entry), own.shows(shown, entry)
+
+  claim registry.is_home(service, stream, entry)
+
+  services.shown_entry_is_held(own, u32(stream), shown, entry)
+}
+
 internal proof fn folding_is_no_runaway(registry: Registry, service: ServiceId, name: Str) {
   claim if registry.services.get(Int(service)) is some(own) {
     not (own.is_folding(name) and own.is_runaway(name))

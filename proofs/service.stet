@@ -571,3 +571,42 @@ pub proof fn exact_labels_are_held(service: Service, number: u32, entry: [Label]
     prove is_set_for(dictionary, terms, entry)
   }
 }
+
+pub proof fn shown_entry_is_held(
+  service: Service,
+  number: u32,
+  shown: [StreamLabel],
+  entry: [Label],
+) {
+  spec dictionary = service.dictionary
+  spec terms = service.terms_of(StreamId(number))
+
+  require service.stream_count == service.max_streams,
+    service.has(number),
+    service.has_just(number, shown)
+  require not has_conflict(entry), service.shows(shown, entry)
+
+  claim service.holds(number, entry)
+
+  prove every term in terms {
+    every label in entry {
+      if service.term_as_shown(term) == service.as_shown(label) {
+        dictionary.term_for(label) == term
+      }
+    }
+  } by {
+    dictionaries.closed_text_tells_the_term(dictionary, term, label)
+  }
+
+  prove every label in entry {
+    any term in terms { dictionary.term_for(label) == term }
+  } by {
+    prove service.has_label(number, service.as_shown(label))
+  }
+
+  prove every term in terms {
+    any label in entry { dictionary.term_for(label) == term }
+  } by {
+    prove service.has_label(number, service.term_as_shown(term))
+  }
+}

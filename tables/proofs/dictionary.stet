@@ -164,3 +164,12 @@ proof fn takes_one_more(before: Dictionary, now: Dictionary, term: Term, name: S
   claim now.values_taken(name)
     == before.values_taken(name) + Int(now.terms.label_of(term)?.name == name)
 }
+
+pub proof fn closed_text_tells_the_term(dictionary: Dictionary, term: Term, label: Label) {
+  require dictionary.is_closed, dictionary.terms.has(term)
+  claim if dictionary.name_text(term) == label.name
+      and dictionary.terms.label_of(term)?.value
+        == (if dictionary.has_value(label) { label.value } else { none }) {
+    dictionary.term_for(label) == term
+  }
+}
