@@ -399,36 +399,18 @@ pub fn Registry.retire_idle(edit self, service: ServiceId) -> List<RetiredStream
   retired = idle.map(number => @as_retired(StreamId(number)))
   if not idle.is_empty() { @vacate(service, idle) }
   proof services.members_are_its_streams(@services[Int(service)])
-  mark_all(edit @counts, @services[Int(service)].members)
-  retired
-}
-
-fn mark_all(edit counts: Counts, members: [Member]) {
-  claim counts.stream_count() == (old counts).stream_count()
-  claim every number: u32 {
-    counts.exact(number) == (old counts).exact(number)
-      and counts.recent(number)
-        == if members.any(member => member.number == number) {
-          0
-        } else {
-          (old counts).recent(number)
-        }
-  }
-
+  members = @services[Int(service)].members
+  spec unmarked = @counts
   for done, member in members {
-    invariant counts.stream_count() == (old counts).stream_count()
     invariant every number: u32 {
-      counts.exact(number) == (old counts).exact(number)
-        and counts.recent(number)
-          == if members[..done].any(other => other.number == number) {
-            0
-          } else {
-            (old counts).recent(number)
-          }
+      is_done = any other in members[..done] { other.number == number }
+      @counts.recent(number) == if is_done { 0 } else { unmarked.recent(number) }
     }
 
-    counts.mark(member.number)
+    @counts.mark(member.number)
   }
+
+  retired
 }
 
 fn Registry.as_retired(self, stream: StreamId) -> RetiredStream {
@@ -457,7 +439,7 @@ fn Registry.vacate(edit self, service: ServiceId, idle: [u32]) {
   @services[Int(service)].retire_idle(@counts, @hasher)
   proof services.members_are_its_streams(@services[Int(service)])
   update_bookmarks(edit @streams, @services[Int(service)].members, idle)
-  clear_all(edit @counts, idle)
+  for number in idle { @counts.clear(number) }
 
   // The Codes that the batch remembers are those of the old tables.
   @batch_room = 0
@@ -477,48 +459,8 @@ fn update_bookmarks(edit streams: [Stream], members: [Member], idle: [u32]) {
         }
   }
 
-  for done, number in idle {
-    invariant have_same_services(streams, old streams)
-    invariant every at, stream in streams {
-      stream.bookmark
-        == if any vacant in idle[..done] { vacant == at } {
-          none
-        } else {
-          (old streams)[at].bookmark
-        }
-    }
-
-    streams[number].bookmark = none
-  }
-
-  for done, member in members {
-    invariant have_same_services(streams, old streams)
-    invariant every other in members[..done] {
-      streams.get(other.number)?.bookmark == other.bookmark
-    }
-
-    invariant every number, stream in streams {
-      (any other in members { other.number == number })
-        or stream.bookmark
-          == if any vacant in idle { vacant == number } {
-            none
-          } else {
-            (old streams)[number].bookmark
-          }
-    }
-
-    streams[member.number].bookmark = member.bookmark
-  }
-}
-
-fn clear_all(edit counts: Counts, numbers: [u32]) {
-  claim are_cleared(counts, old counts, numbers)
-
-  for done, number in numbers {
-    invariant are_cleared(counts, old counts, numbers[..done])
-
-    counts.clear(number)
-  }
+  for number in idle { streams[number].bookmark = none }
+  for member in members { streams[member.number].bookmark = member.bookmark }
 }
 
 // Counts one log entry, and returns its stream. The labels can be in any order.

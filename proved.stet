@@ -28,12 +28,9 @@ fn make_calls(edit registry: Registry, calls: [Call]) -> List<StreamId> {
   }
 
   var retired = List<StreamId>()
-  for done, call in calls {
+  for call in calls {
     // Each call keeps these, so any number of them do.
     invariant registry.keeps_streams(old registry, retired)
-    invariant every service: ServiceId {
-      if leave_alone(calls[..done], service) { registry.keeps_homes_in(service, old registry) }
-    }
 
     retired.append(make_call(edit registry, call))
   }

@@ -303,7 +303,6 @@ internal fn Service.set_limits(edit self, limits: Limits) {
 
   // allow(slow-guard): it's one more pass over the names, in a call that's seldom made.
   @dictionary.set_room(limits.values_per_label, is_closed: @stream_count == limits.streams)
-  proof codes_are_kept(old self, @dictionary)
   @max_streams = limits.streams
   @has_reported_full = false
   @runaways = Runaways.new(min(limits.values_per_label, limits.streams))
@@ -754,9 +753,6 @@ fn restore_terms(edit dictionary: Dictionary, labels: [StreamLabel]) -> List<Ter
     invariant dictionary.keeps_terms(old dictionary)
       and dictionary.max_values == old dictionary.max_values
       and dictionary.is_closed == old dictionary.is_closed
-    invariant every term: Term {
-      dictionary.terms.has(term) == ((old dictionary).terms.has(term) or terms.has(term))
-    }
 
     terms.push(dictionary.restore(label.name, label.value))
   }
@@ -802,16 +798,11 @@ fn Service.intern_all(edit self, labels: [Label], edit alerts: List<Alert>) -> L
       and @stream_count == old @stream_count
     invariant terms.size == done
       and every at in 0..done { @dictionary.term_for(labels[at]) == terms[at] }
-    invariant every at in 0..done {
-      (old @dictionary).term_for(labels[at]) == terms[at]
-        or not (old @dictionary).terms.has(terms[at])
-    }
 
+    // The names differ, so filling one up can't make a later label fold into an old stream's term.
     invariant every at in done..labels.size {
       @dictionary.term_for(labels[at]) == (old @dictionary).term_for(labels[at])
     }
-
-    invariant @fills_before_folding(old self)
 
     terms.push(@intern(label, edit alerts))
   }

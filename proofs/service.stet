@@ -373,8 +373,6 @@ pub proof fn only_a_full_label_folds(service: Service, number: u32, entry: [Labe
   }
 
   claim service.stream_count == service.max_streams or service.folds_only_full_labels(entry)
-
-  only_full_labels_fold(service, service.terms_of(StreamId(number)), entry)
 }
 
 proof fn only_full_labels_fold(service: Service, set: [Term], entry: [Label]) {
@@ -385,8 +383,6 @@ proof fn only_full_labels_fold(service: Service, set: [Term], entry: [Label]) {
     service.dictionary.is_closed
       or service.has_value(label)
       or service.dictionary.is_full(label.name)
-  } by {
-    dictionaries.only_a_full_name_folds(service.dictionary, label)
   }
 }
 
@@ -490,8 +486,6 @@ proof fn shown_names_differ(service: Service, terms: [Term]) {
       (service.term_as_shown(a).name == service.term_as_shown(b).name)
         == (known.name_id_of(a) == known.name_id_of(b))
     }
-  } by {
-    names_have_one_id(service.dictionary, a, b)
   }
 
   claim terms.all_distinct(term => known.name_id_of(term))

@@ -199,7 +199,6 @@ pub fn Dictionary.find(self, label: Label) -> Term? {
   if @terms.find(label) is some(own) { return own }
 
   proof counts_are_right(self, label.name)
-  prove not @has_value(label)
   prove if @term_for(label) is some(term) {
     @terms.name_id_of(term) < @names.size
       and @names[@terms.name_id_of(term)].text == label.name

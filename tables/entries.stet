@@ -105,8 +105,6 @@ pub proof fn old_set_gains_nothing(
 ) {
   require gain_no_old_term(labels, before, now), has_all(before, set), is_set_for(now, set, labels)
   claim is_set_for(before, set, labels)
-
-  prove every label in labels { before.term_for(label) == now.term_for(label) }
 }
 
 pub proof fn distinct_names_make_a_set(dictionary: Dictionary, terms: [Term], labels: [Label]) {

@@ -59,8 +59,6 @@ pub proof fn text_tells_the_term(dictionary: Dictionary, a: Term, b: Term) {
   claim (a == b)
     == (dictionary.name_text(a) == dictionary.name_text(b)
       and terms.label_of(a)?.value == terms.label_of(b)?.value)
-
-  names_have_one_id(dictionary, a, b)
 }
 
 proof fn one_more_term(before: Dictionary, now: Dictionary, added: Term, label: Label) {
@@ -92,6 +90,16 @@ proof fn one_more_term(before: Dictionary, now: Dictionary, added: Term, label: 
   prove not before.has_value(label)
   prove every other: Label {
     if now.terms.label_of(added) != other { now.has_value(other) == before.has_value(other) }
+  }
+
+  // Only the new term can make a name fold, and stating that keeps the search short.
+  prove every name: Str {
+    now.is_folding(name)
+      == (before.is_folding(name) or (now.terms.label_of(added) is none and name == label.name))
+  } by {
+    prove every term, record in before.terms.contents {
+      now.terms.contents.get(term) == record and now.name_text(term) == before.name_text(term)
+    }
   }
 
   prove now.is_term_for(added, label)
