@@ -156,7 +156,7 @@ internal spec fn Registry.shows(
   @services.get(Int(service)) is some(own) and own.shows(shown, entry)
 }
 
-// Whether this label has had a value folded.
+// Whether some stream has this label folded.
 internal spec fn Registry.is_folding(self, service: ServiceId, label: Str) -> Bool {
   @services.get(Int(service)) is some(own) and own.is_folding(label)
 }

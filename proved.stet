@@ -222,7 +222,7 @@ pub fn folding_is_reported_once(
   proof_only(every name in folded { count_folding(raised, "shop", name) == 1 })
 }
 
-// Rules 6 and 8: however long a flood lasts, the operators are never told twice that a label has
+// Rules 6 and 8: however long one flood lasts, the operators are never told twice that a label has
 // too many values, even by alerts of different kinds.
 pub fn no_label_is_blamed_twice(
   seed: u64,

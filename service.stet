@@ -263,6 +263,9 @@ pub fn Service.number_count(self) -> Int { @stream_count + @vacancies.size() }
 
 // How many it could come to have under this stream limit, with its catch-all's.
 pub fn Service.numbers_needed(self, max_streams: Size) -> Int {
+  claim result > max_streams and result > @stream_count + @vacancies.size()
+  claim result - 1 == max_streams or result - 1 == @stream_count + @vacancies.size()
+
   max(max_streams, @number_count()) + 1
 }
 
@@ -1099,7 +1102,7 @@ pub spec fn Service.is_runaway(self, label: Str) -> Bool {
   @runaways.is_runaway(label, @dictionary)
 }
 
-// Whether this label has had a value folded.
+// Whether some stream has this label folded.
 pub spec fn Service.is_folding(self, label: Str) -> Bool { @dictionary.is_folding(label) }
 
 pub fn Service.value_count(self, label: Str) -> Size {

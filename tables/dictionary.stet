@@ -192,7 +192,7 @@ pub fn Dictionary.close(edit self) {
 }
 
 // Returns the label's own term, or else its name's folded term if it has one and can take no new
-// value. A name that has had values folded can get room again, when a limit is raised.
+// value. A name that has had values folded can get room again, when its service recovers.
 pub fn Dictionary.find(self, label: Label) -> Term? {
   claim result == @term_for(label)
 
