@@ -359,7 +359,7 @@ pub fn Registry.retire_idle(edit self, service: ServiceId) -> List<RetiredStream
   spec before = (old @services)[Int(service)]
   spec numbers = result.map(retired => retired.stream)
 
-  // It returns just the streams that have had no entry since they were marked, in order of number,
+  // It returns just the streams that have had no entry since their checkpoint, in order of number,
   // each with the labels and the count that it had.
   claim every number: u32 {
     numbers.has(StreamId(number)) == before.is_idle(number, old @counts)
@@ -372,7 +372,7 @@ pub fn Registry.retire_idle(edit self, service: ServiceId) -> List<RetiredStream
   claim every retired in result { (old self).is_described_by(service, retired) }
 
   // Those numbers are vacant, with no entries. Every other stream keeps its labels and its count,
-  // and this service's are marked.
+  // and this service's get a new checkpoint.
   claim @services[Int(service)].retires(before, old @counts) and @keeps_streams(old self, numbers)
   claim @stream_count() == (old self).stream_count()
   claim every number: u32 {
@@ -400,14 +400,14 @@ pub fn Registry.retire_idle(edit self, service: ServiceId) -> List<RetiredStream
   if not idle.is_empty() { @vacate(service, idle) }
   proof services.members_are_its_streams(@services[Int(service)])
   members = @services[Int(service)].members
-  spec unmarked = @counts
+  spec earlier = @counts
   for done, member in members {
     invariant every number: u32 {
       is_done = any other in members[..done] { other.number == number }
-      @counts.recent(number) == if is_done { 0 } else { unmarked.recent(number) }
+      @counts.recent(number) == if is_done { 0 } else { earlier.recent(number) }
     }
 
-    @counts.mark(member.number)
+    @counts.checkpoint(member.number)
   }
 
   retired

@@ -7,16 +7,16 @@ const queue_size = 8
 
 pub type Counts {
   totals: List<Int> = [],
-  // Each stream's count when it was last marked. Comparing with this tells which are idle, at no
-  // cost to an entry. It stays empty until the first mark.
-  marks: List<Int> = [],
+  // Each stream's count at its last checkpoint. Comparing with this tells which are idle, at no
+  // cost to an entry. It stays empty until the first checkpoint.
+  checkpoints: List<Int> = [],
   queue: [u32?; queue_size] = [none; queue_size],
   oldest: Int where 0 <= it < queue_size = 0,
 }
   claim every waiting in @queue {
     if waiting is some(stream) { stream < @totals.size }
   }
-  claim @marks.size <= @totals.size
+  claim @checkpoints.size <= @totals.size
 
 pub fn Counts.new() -> Counts { Counts {} }
 
@@ -27,8 +27,10 @@ pub spec fn Counts.exact(self, stream: Int) -> Int {
   (@totals.get(stream) else 0) + @queue.count(waiting => waiting is some(own) and own == stream)
 }
 
-// How many entries a stream has had since it was last marked.
-pub spec fn Counts.recent(self, stream: Int) -> Int { @exact(stream) - (@marks.get(stream) else 0) }
+// How many entries a stream has had since its last checkpoint.
+pub spec fn Counts.recent(self, stream: Int) -> Int {
+  @exact(stream) - (@checkpoints.get(stream) else 0)
+}
 
 pub fn Counts.get(self, stream: u32) -> Int {
   claim result == @exact(stream)
@@ -47,22 +49,22 @@ pub inline fn Counts.add_entry(edit self, stream: u32) {
   @oldest = (@oldest + 1) % queue_size
 }
 
-// Whether a stream has had no entry since it was last marked.
+// Whether a stream has had no entry since its last checkpoint.
 pub fn Counts.is_idle(self, stream: u32) -> Bool {
   claim result == (@recent(stream) == 0)
 
-  @get(stream) == (@marks.get(stream) else 0)
+  @get(stream) == (@checkpoints.get(stream) else 0)
 }
 
-pub fn Counts.mark(edit self, stream: u32) {
+pub fn Counts.checkpoint(edit self, stream: u32) {
   claim @stream_count() == (old self).stream_count()
   claim every number: Int {
     @exact(number) == (old self).exact(number)
       and @recent(number) == if number == stream { 0 } else { (old self).recent(number) }
   }
 
-  @marks.grow_to(@totals.size, 0)
-  @marks[stream] = @get(stream)
+  @checkpoints.grow_to(@totals.size, 0)
+  @checkpoints[stream] = @get(stream)
 }
 
 // Starts a stream's count afresh. Its total goes below 0 to cancel any entries that are queued.
@@ -74,5 +76,5 @@ pub fn Counts.clear(edit self, stream: u32) {
   }
 
   @totals[stream] -= @get(stream)
-  @mark(stream)
+  @checkpoint(stream)
 }

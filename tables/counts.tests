@@ -13,13 +13,15 @@ test "a count is exact after every entry, including those that are still queued"
   }
 }
 
-test "marking and clearing see the entries that are still queued" (steps: List<(u8, u8)>) {
+test "a checkpoint and clearing both see the entries that are still queued" (
+  steps: List<(u8, u8)>,
+) {
   var counts = Counts.new(), plain = [0; 3], is_idle = [true; 3]
   for _ in 0..3 { counts.add_stream() }
   for (kind, pick) in steps {
     stream = u32(pick % 3)
     match kind % 5 {
-      0 => counts.mark(stream)
+      0 => counts.checkpoint(stream)
       1 => counts.clear(stream)
       else => counts.add_entry(stream)
     }
