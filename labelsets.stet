@@ -352,6 +352,17 @@ pub fn Registry.set_limits(edit self, service: ServiceId, limits: Limits) fails 
   @batch_room = 0
 }
 
+// Folds a label's new values from now on, as if it had reached the value limit, but with no alert.
+// The values that its streams have are kept, so established streams keep their numbers.
+pub fn Registry.mark_label(edit self, service: ServiceId, label: Str) {
+  @services[Int(service)].mark_label(label)
+}
+
+// A service's marked labels, in order of name.
+pub fn Registry.marked_labels(self, service: ServiceId) -> List<Text> {
+  @services[Int(service)].marked_labels()
+}
+
 // Retires each of a service's streams that has had no entry since the last such call, and returns
 // them in order of number. If there are any, the service forgets its stream alert and its runaway
 // alerts, and later streams will reuse their numbers.

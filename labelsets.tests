@@ -570,6 +570,84 @@ test "a service that a bad release filled recovers once its streams are retired"
   expect registry.problems().is_empty()
 }
 
+test "a marked label is folded at once, with no alert, and only in its own service" {
+  var registry = Registry.new(1)
+  shop = registry.add_service("shop", limits_for(10, 10))
+  cart = registry.add_service("cart", limits_for(10, 10))
+  registry.mark_label(shop, "request")
+  expect registry.marked_labels(shop) == ["request"] and registry.marked_labels(cart).is_empty()
+  expect registry.label_usage(shop).is_empty()
+
+  expect registry.log_all(shop, ["pod=a request=1", "pod=a request=2"]) == [2, 2]
+  expect registry.show(StreamId(2)) == "pod=a request=*" and registry.is_overflow(StreamId(2))
+  expect registry.log_all(shop, ["pod=b request=3", "pod=a"]) == [3, 4]
+  expect registry.streams_used(shop) == 3
+    and registry.label_usage(shop) == [
+      LabelUsage { name: "pod", value_count: 2, is_folding: false },
+      LabelUsage { name: "request", value_count: 0, is_folding: true },
+    ]
+
+  expect registry.log_all(cart, ["pod=a request=1"]) == [5]
+  expect not registry.is_overflow(StreamId(5)) and registry.problems().is_empty()
+}
+
+test "a marked label takes no more values, and two of them still conflict" {
+  var registry = Registry.new(1)
+  shop = registry.add_service("shop", limits_for(10, 10))
+  expect registry.log_all(shop, ["request=1"]) == [1]
+  registry.mark_label(shop, "request")
+  expect registry.log_all(shop, ["request=2", "request=3"]) == [2, 2]
+  expect registry.raised_by(shop, ["request=4 request=5"])
+    == [("request=4 request=5", :conflicting_values("request"))]
+  expect registry.entry_count(StreamId(0)) == 1 and registry.value_count(shop, "request") == 1
+}
+
+test "a marked label keeps the values that its streams have, until they're retired" {
+  var registry = Registry.new(1)
+  shop = registry.add_service("shop", limits_for(10, 10))
+  expect registry.log_all(shop, ["request=1"]) == [1]
+  registry.mark_label(shop, "request")
+  expect registry.log_all(shop, ["request=2", "request=1", "pod=b request=1"]) == [2, 1, 3]
+  expect registry.show(StreamId(3)) == "pod=b request=1"
+
+  expect registry.retire(shop).is_empty()
+  expect registry.log_all(shop, ["request=1"]) == [1] and registry.retire(shop).size == 2
+  expect registry.log_all(shop, ["request=1", "request=3"]) == [1, 2]
+  expect registry.retire(shop).is_empty()
+  expect registry.log_all(shop, ["request=4"]) == [2]
+  expect registry.retire(shop) == [(1, "request=1", 4)]
+  expect registry.log_all(shop, ["request=1"]) == [2] and registry.value_count(shop, "request") == 0
+  expect registry.problems().is_empty()
+}
+
+test "a mark stops a bad release from refilling its service" {
+  var registry = Registry.new(1)
+  shop = registry.add_service("shop")
+  for request in 1..=2000 {
+    for pod in 0..12 { _ = registry.log(shop, "request={request} pod={pod}") }
+  }
+
+  expect registry.problems()
+    == [:too_many_streams("request", 10_000, 2), :runaway_label("request", 1000)]
+  registry.mark_label(shop, "request")
+  expect registry.retire(shop).is_empty()
+  for pod in 0..12 {
+    expect registry.log(shop, "request=2001 pod={pod}") == StreamId(0)
+  }
+
+  expect registry.retire_idle(shop).size == 10_000
+
+  for request in 2002..=4000 {
+    for pod in 0..12 {
+      expect registry.log(shop, "request={request} pod={pod}") == StreamId(pod + 1)
+    }
+  }
+
+  for number in 1..=12 { expect registry.entry_count(StreamId(number)) == 1999 }
+  expect registry.entry_count(StreamId(0)) == 14_012 and registry.problems().is_empty()
+  expect registry.value_count(shop, "pod") == 12 and registry.value_count(shop, "request") == 0
+}
+
 // There are few of these, so that entries often overlap. The long ones differ only in the middle.
 const sample_texts: List<Text> = [
   "a", "", "é", "12345678-x-12345678", "12345678-y-12345678", "level",
@@ -972,6 +1050,19 @@ test "folding a value because its service is full allocates nothing" {
 
   expect bytes_to_record_again(edit registry, "request=2 {others}") == 0
   expect registry.entry_count(registry.catch_all(ServiceId(0))) == 0
+}
+
+test "folding a marked label's value into a known stream allocates nothing" {
+  var registry = Registry.new(1)
+  (name, others) = ("r".repeat(each(1, 100)), numbered_labels(each(0, 40, 130)))
+  for service_name in ["0", "1"] {
+    service = registry.add_service(service_name)
+    registry.mark_label(service, name)
+    _ = registry.log(service, "{name}=1 {others}")
+  }
+
+  expect bytes_to_record_again(edit registry, "{name}=2 {others}") == 0
+  expect registry.streams_used(ServiceId(0)) == 1
 }
 
 test "once a label has run away, or the places are taken, nothing more is kept" {

@@ -269,13 +269,20 @@ pub fn Service.numbers_needed(self, max_streams: Size) -> Int {
   max(max_streams, @number_count()) + 1
 }
 
-pub fn Service.new(name: Str, limits: Limits, catch_all: StreamId, hasher: Hasher) -> Service {
+pub fn Service.new(
+  name: Str,
+  limits: Limits,
+  catch_all: StreamId,
+  hasher: Hasher,
+  take marks: Set<Text> = Set(),
+) -> Service {
   claim result.limits() == limits and result.stream_count == 0 and result.catch_all == catch_all
   claim result.name == name and every label: Str { not result.is_folding(label) }
   claim every number: u32 { not result.has(number) and not result.vacancies.has(number) }
   claim result.number_count() == 0
 
-  dictionary = Dictionary.new(hasher, limits.values_per_label, is_closed: limits.streams == 0)
+  dictionary =
+    Dictionary.new(hasher, limits.values_per_label, is_closed: limits.streams == 0, marks: marks)
   Service {
     name,
     catch_all,
@@ -311,6 +318,10 @@ internal fn Service.set_limits(edit self, limits: Limits) {
   @runaways = Runaways.new(min(limits.values_per_label, limits.streams))
   proof labels_are_kept(old self, self)
 }
+
+pub fn Service.marked_labels(self) -> List<Text> { @dictionary.marks.keys().sorted() }
+
+internal fn Service.mark_label(edit self, label: Str) { @dictionary.mark(label) }
 
 pub spec fn Service.is_idle(self, number: u32, counts: Counts) -> Bool {
   @has(number) and counts.recent(number) == 0
@@ -701,7 +712,7 @@ fn Service.with_only(self, members: [Member], hasher: Hasher) -> Service {
   proved require every member in members { @bookmark_of(member.number) == member.bookmark }
   claim result.has_only(members, self) and result.has_no_leftovers()
 
-  var kept = Service.new(@name, @limits(), @catch_all, hasher)
+  var kept = Service.new(@name, @limits(), @catch_all, hasher, @dictionary.marks)
   for done, member in members {
     invariant kept.has_only(members[..done], self) and kept.uses_every_term()
 
@@ -832,7 +843,7 @@ fn Service.intern(edit self, label: Label, edit alerts: List<Alert>) -> Term {
   if not is_new { return term }
 
   proof codes_are_kept(old self, @dictionary)
-  if @dictionary.terms.is_folded(term) {
+  if @dictionary.terms.is_folded(term) and not @dictionary.is_marked(label.name) {
     problem = Problem.too_many_values(label.name, @dictionary.max_values)
     alerts.push(Alert { service: @name, problem })
   }

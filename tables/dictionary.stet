@@ -1,5 +1,5 @@
 // Interns one service's label names and values, and limits how many values each name takes. After
-// that, all of a name's new values share one folded term.
+// that, or while the name is marked, all of its new values share one folded term.
 
 part proofs/dictionary
 
@@ -20,6 +20,8 @@ pub type Dictionary {
   pub readonly max_values: Size,
   // It's closed while its service is full, when no name can take a new value.
   pub readonly is_closed: Bool,
+  // The names that are folded by hand. One isn't among `names` until it has a term.
+  pub readonly marks: Set<Text>,
   names: List<Name> = [],
   name_index: Index = Index.new(),
   // The names whose fields have bits, in order of their text.
@@ -177,11 +179,16 @@ pub spec fn Dictionary.changes_only(self, name: Str, before: Dictionary) -> Bool
   }
 }
 
-pub fn Dictionary.new(hasher: Hasher, max_values: Size, is_closed: Bool = false) -> Dictionary {
+pub fn Dictionary.new(
+  hasher: Hasher,
+  max_values: Size,
+  is_closed: Bool = false,
+  take marks: Set<Text> = Set(),
+) -> Dictionary {
   claim result.max_values == max_values and result.is_closed == is_closed
   claim result.terms.contents.is_empty()
 
-  Dictionary { terms: Terms.new(hasher), hasher, max_values, is_closed }
+  Dictionary { terms: Terms.new(hasher), hasher, max_values, is_closed, marks }
 }
 
 pub fn Dictionary.close(edit self) {
@@ -189,6 +196,15 @@ pub fn Dictionary.close(edit self) {
   claim @has_same_terms(old self)
 
   @is_closed = true
+}
+
+pub fn Dictionary.is_marked(self, name: Str) -> Bool { @marks.has(name) }
+
+// Stops a name from taking new values. Those that it has keep their terms.
+pub fn Dictionary.mark(edit self, name: Str) { @marks.add(name) }
+
+inline fn Dictionary.has_room(self, name: Name) -> Bool {
+  name.value_count < @max_values and not @is_marked(name.text)
 }
 
 // Returns the label's own term, or else its name's folded term if it has one and can take no new
@@ -206,9 +222,9 @@ pub fn Dictionary.find(self, label: Label) -> Term? {
   }
 
   name = @names[try @find_name(label.name)]
-  if name.value_count < @max_values and not @is_closed { return none }
-
   folded = try name.folded
+  if not @is_closed and @has_room(name) { return none }
+
   prove @is_term_for(folded, label)
   folded
 }
@@ -221,7 +237,8 @@ pub inline fn Dictionary.find_near(self, label: Label) -> Term? {
   term
 }
 
-// Returns a label's term, and whether that's new. It's the folded term if the name is full.
+// Returns a label's term, and whether that's new. It's the folded term if the name is full or
+// marked.
 pub fn Dictionary.find_or_add(edit self, label: Label) -> (Term, Bool) {
   claim @term_for(label) == result.0 and @max_values == old @max_values
   claim @is_closed == old @is_closed
@@ -257,7 +274,7 @@ fn Dictionary.add(edit self, label: Label) -> Term {
     }
   }
 
-  term = @add_term(id, if @names[id].value_count < @max_values { label } else { none })
+  term = @add_term(id, if @has_room(@names[id]) { label } else { none })
   proof one_more_term(old self, self, term, label)
   term
 }
