@@ -620,6 +620,35 @@ test "a marked label keeps the values that its streams have, until they're retir
   expect registry.problems().is_empty()
 }
 
+test "a marked label isn't given a place, and raises no runaway alert" {
+  var registry = Registry.new(1)
+  shop = registry.add_service("shop", limits_for(5, 1))
+  registry.mark_label(shop, "a")
+  expect registry.raised_by(shop, ["pod=a"] + List.filled_by(31, n => "a={n} n{n}=x"))
+    == [("a=0 n0=x", :too_many_streams("pod", 1, 1))]
+  expect registry.raised_by(shop, ["a=x z=1", "a=y z=2"]) == [("a=y z=2", :runaway_label("z", 1))]
+}
+
+test "a label that's marked after it got a place keeps it, but is counted no further" {
+  var registry = Registry.new(1)
+  shop = registry.add_service("shop", limits_for(5, 1))
+  expect registry.raised_by(shop, ["pod=a"] + List.filled_by(32, n => "n{n}=x"))
+    == [("n0=x", :too_many_streams("pod", 1, 1))]
+  registry.mark_label(shop, "n0")
+  expect registry.raised_by(shop, ["n0=y", "n0=z", "z=1", "z=2", "n1=y"])
+    == [("n1=y", :runaway_label("n1", 1))]
+}
+
+test "marking leaves a label's waiting alerts, and lets none come again" {
+  var registry = Registry.new(1)
+  shop = registry.add_service("shop", limits_for(5, 1))
+  expect registry.log_all(shop, ["request=1", "request=2 user=1", "user=2"]) == [1, 0, 0]
+  registry.mark_label(shop, "request")
+  expect registry.log_all(shop, ["request=3", "user=3", "user=4"]) == [0, 0, 0]
+  expect registry.problems()
+    == [:too_many_streams("request", 1, 1), :runaway_label("request", 1), :runaway_label("user", 1)]
+}
+
 test "a mark stops a bad release from refilling its service" {
   var registry = Registry.new(1)
   shop = registry.add_service("shop")

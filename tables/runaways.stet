@@ -160,11 +160,16 @@ fn Runaways.would_count(self, label: Label, dictionary: Dictionary) -> Bool {
         and not @is_runaway(label.name, dictionary)
         and (@has_place(label.name) or @places.size < max_places))
 
-  // A label has a term if a stream has its value, or if it has had its value alert.
+  // A label has a term if a stream has its value, or has it folded.
   if dictionary.find(label) is not none { return false }
 
-  values = @places.get(label.name) else return @places.size < max_places
-  not @has_run_away(label.name, dictionary) and not values.has(label.value)
+  is_wanted = if @places.get(label.name) is some(values) {
+    not @has_run_away(label.name, dictionary) and not values.has(label.value)
+  } else {
+    @places.size < max_places
+  }
+
+  is_wanted and not dictionary.is_marked(label.name)
 }
 
 fn Runaways.has_run_away(self, name: Str, dictionary: Dictionary) -> Bool {
