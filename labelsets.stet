@@ -358,6 +358,15 @@ pub fn Registry.mark_label(edit self, service: ServiceId, label: Str) {
   @services[Int(service)].mark_label(label)
 }
 
+// Lets a marked label take new values again. That counts as changing the service's limits, so it
+// forgets its stream alert and its runaway alerts. If the label isn't marked, nothing changes.
+pub fn Registry.lift_mark(edit self, service: ServiceId, label: Str) {
+  @services[Int(service)].lift_mark(label)
+
+  // A value that the batch remembers as folded may now have room.
+  @batch_room = 0
+}
+
 // A service's marked labels, in order of name.
 pub fn Registry.marked_labels(self, service: ServiceId) -> List<Text> {
   @services[Int(service)].marked_labels()

@@ -649,6 +649,70 @@ test "marking leaves a label's waiting alerts, and lets none come again" {
     == [:too_many_streams("request", 1, 1), :runaway_label("request", 1), :runaway_label("user", 1)]
 }
 
+test "marks are listed in order, and last through retiring and changes of limits" {
+  var registry = Registry.new(1)
+  shop = registry.add_service("shop", limits_for(2, 10))
+  for label in ["user", "request", "user"] { registry.mark_label(shop, label) }
+  registry.lift_mark(shop, "zone")
+  expect registry.marked_labels(shop) == ["request", "user"]
+
+  expect registry.log_all(shop, ["pod=a user=1", "pod=b user=2"]) == [1, 2]
+  expect registry.problems().is_empty()
+  expect registry.log_all(shop, ["pod=c user=3"]) == [3]
+  expect registry.show(StreamId(3)) == "pod=* user=*"
+  expect registry.problems() == [:too_many_values("pod", 2)]
+
+  expect registry.retire(shop).is_empty()
+  expect registry.retire(shop).map(retired => retired.0) == [1, 2, 3]
+  registry.set_limits(shop, limits_for(5, 10))
+  expect registry.marked_labels(shop) == ["request", "user"]
+  expect registry.log_all(shop, ["user=4"]) == [1] and registry.show(StreamId(1)) == "user=*"
+  expect registry.problems().is_empty()
+}
+
+test "only lifting a mark that's there lets the stream alert come again" {
+  var registry = Registry.new(1)
+  shop = registry.add_service("shop", limits_for(1000, 2))
+  expect registry.log_all(shop, ["pod=a", "pod=b"]) == [1, 2]
+  registry.mark_label(shop, "request")
+  expect registry.raised_by(shop, [1, 2, 3].map(n => "pod=a request={n}"))
+    == [("pod=a request=1", :too_many_streams("pod", 2, 1))]
+
+  registry.mark_label(shop, "user")
+  registry.lift_mark(shop, "zone")
+  expect registry.raised_by(shop, ["pod=a request=4"]).is_empty()
+
+  registry.lift_mark(shop, "request")
+  expect registry.raised_by(shop, [5, 6, 7].map(n => "pod=a request={n}")) == [
+    ("pod=a request=5", :too_many_streams("pod", 2, 1)),
+    ("pod=a request=7", :runaway_label("request", 2)),
+  ]
+
+  expect registry.entry_count(StreamId(0)) == 7
+}
+
+test "after a mark is lifted, the value limit folds into the same stream, with no alert" {
+  var registry = Registry.new(1)
+  shop = registry.add_service("shop", limits_for(2, 10))
+  registry.mark_label(shop, "request")
+  expect registry.log_all(shop, ["request=1"]) == [1] and registry.show(StreamId(1)) == "request=*"
+  registry.lift_mark(shop, "request")
+  expect registry.marked_labels(shop).is_empty()
+
+  expect registry.log_all(shop, ["request=2", "request=3", "request=4"]) == [2, 3, 1]
+  expect not registry.is_overflow(StreamId(2)) and not registry.is_overflow(StreamId(3))
+  expect registry.entry_count(StreamId(1)) == 2 and registry.problems().is_empty()
+}
+
+test "lifting a mark makes room for a value that was folded, even in the middle of a batch" {
+  var registry = Registry.new(1)
+  shop = registry.add_service("shop")
+  registry.mark_label(shop, "pod")
+  for _ in 0..max_batch_size + 2 { expect registry.log_all(shop, ["pod=a"]) == [1] }
+  registry.lift_mark(shop, "pod")
+  expect registry.log_all(shop, ["pod=a"]) == [2]
+}
+
 test "a mark stops a bad release from refilling its service" {
   var registry = Registry.new(1)
   shop = registry.add_service("shop")

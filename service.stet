@@ -323,6 +323,15 @@ pub fn Service.marked_labels(self) -> List<Text> { @dictionary.marks.keys().sort
 
 internal fn Service.mark_label(edit self, label: Str) { @dictionary.mark(label) }
 
+// Lifts a mark if it's there, and then forgets what a change of limits does.
+internal fn Service.lift_mark(edit self, label: Str) {
+  if not @dictionary.is_marked(label) { return }
+
+  @dictionary.lift_mark(label)
+  @has_reported_full = false
+  @runaways = Runaways.new(@runaways.limit)
+}
+
 pub spec fn Service.is_idle(self, number: u32, counts: Counts) -> Bool {
   @has(number) and counts.recent(number) == 0
 }

@@ -203,6 +203,8 @@ pub fn Dictionary.is_marked(self, name: Str) -> Bool { @marks.has(name) }
 // Stops a name from taking new values. Those that it has keep their terms.
 pub fn Dictionary.mark(edit self, name: Str) { @marks.add(name) }
 
+pub fn Dictionary.lift_mark(edit self, name: Str) { @marks.swap_remove(name) }
+
 inline fn Dictionary.has_room(self, name: Name) -> Bool {
   name.value_count < @max_values and not @is_marked(name.text)
 }
