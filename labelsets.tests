@@ -810,6 +810,7 @@ fn expect_same_state(edit registry: Registry, plain: Model) {
     }
 
     expect registry.streams_used(ServiceId(service)) == plain.streams_used(service)
+    expect registry.marked_labels(ServiceId(service)) == plain.marked_labels(service)
     limits = registry.limits_of(ServiceId(service))
     expect (Int(limits.values_per_label), Int(limits.streams)) == plain.limits[service]
   }
@@ -888,6 +889,42 @@ test "it agrees with the plain model while services recover" (seed: u64, collide
   expect_same_state(edit registry, plain)
 }
 
+// Marks one of an entry's labels, or lifts its mark, whether or not it has one.
+fn mark_or_lift(edit registry: Registry, edit plain: Model, edit rng: random.Rng, entry: Entry) {
+  (name, _) = rng.choice(entry.labels) else return
+  if rng.below(2) == 0 {
+    registry.mark_label(ServiceId(entry.service), name)
+    plain.mark_label(entry.service, name)
+  } else {
+    registry.lift_mark(ServiceId(entry.service), name)
+    plain.lift_mark(entry.service, name)
+  }
+}
+
+test "it agrees with the plain model while marks come and go" (seed: u64, collides: Bool) {
+  var rng = random.new(seed), plain = Model {}
+  var registry = Registry { hasher: if collides { colliding_hasher() } else { Hasher.new(seed) } }
+  for name in ["0", "1"] {
+    limits = limits_for(rng.below(5), rng.below(12))
+    _ = registry.add_service(name, limits)
+    plain.add_service(limits.values_per_label, limits.streams)
+  }
+
+  for _ in 0..100 {
+    entry = random_entry(edit rng, 2)
+    if rng.below(2) == 0 { expect_same_answer(edit registry, edit plain, entry) }
+    match rng.below(8) {
+      0 => expect_same_recovery(edit registry, edit plain, edit rng)
+      1..=3 => mark_or_lift(edit registry, edit plain, edit rng, entry)
+      else => continue
+    }
+
+    expect_same_answer(edit registry, edit plain, entry)
+  }
+
+  expect_same_state(edit registry, plain)
+}
+
 // Texts of every size that a lookup might treat differently. Some differ only in one byte, or in a
 // zero at their end.
 fn awkward_text(edit rng: random.Rng) -> Text {
@@ -920,6 +957,7 @@ fn expect_batches_agree(
   max_labels: Int,
   batch_count: Int,
   recovers: Bool = false,
+  marks: Bool = false,
 ) {
   var rng = random.new(seed), plain = Model {}
   var registry = Registry { hasher: if collides { colliding_hasher() } else { Hasher.new(seed) } }
@@ -942,6 +980,7 @@ fn expect_batches_agree(
         expect_same_recovery(edit registry, edit plain, edit rng)
       }
 
+      if marks and rng.below(2) == 0 { mark_or_lift(edit registry, edit plain, edit rng, entry) }
       next_entry(edit rng, edit entry, values)
     }
   }
@@ -958,6 +997,10 @@ test "it agrees with the plain model when calls interrupt those batches" (
   collides: Bool,
 ) {
   expect_batches_agree(seed, collides, max_labels: 8, batch_count: 15, recovers: true)
+}
+
+test "it agrees with the plain model when marks interrupt those batches" (seed: u64) {
+  expect_batches_agree(seed, false, max_labels: 4, batch_count: 15, recovers: true, marks: true)
 }
 
 fn pod_entry(edit rng: random.Rng, pod: Int, request: Int?) -> Entry {
@@ -1212,12 +1255,25 @@ test "it agrees with the plain model when streams with many labels come and go" 
   expect_batches_agree(seed, each(false, true), max_labels: 140, batch_count: 7, recovers: true)
 }
 
+test "it agrees with the plain model when some of those many labels are marked" {
+  seed = u64(each(0..8))
+  expect_batches_agree(seed, false, max_labels: 140, batch_count: 7, recovers: true, marks: true)
+}
+
 // These have more names than a service has places.
 fn crowded_labels(edit rng: random.Rng) -> List<(Text, Text)> {
   List.filled_by(rng.below(8), _ => ("label-{rng.below(45)}", "{rng.below(4)}"))
 }
 
 test "it agrees with the plain model when there are more labels than places" (seed: u64) {
+  expect_crowds_agree(seed, marks: false)
+}
+
+test "it agrees with the plain model when some of those labels are marked" (seed: u64) {
+  expect_crowds_agree(seed, marks: true)
+}
+
+fn expect_crowds_agree(seed: u64, marks: Bool) {
   var rng = random.new(seed), plain = Model {}, registry = Registry.new(seed)
   for name in ["0", "1"] {
     limits = Limits { values_per_label: rng.below(4), streams: rng.below(6) }
@@ -1227,7 +1283,9 @@ test "it agrees with the plain model when there are more labels than places" (se
 
   for _ in 0..70 {
     labels = crowded_labels(edit rng)
-    expect_same_answer(edit registry, edit plain, Entry { service: rng.below(2), labels })
+    entry = Entry { service: rng.below(2), labels }
+    if marks and rng.below(4) == 0 { mark_or_lift(edit registry, edit plain, edit rng, entry) }
+    expect_same_answer(edit registry, edit plain, entry)
   }
 
   expect_same_state(edit registry, plain)
@@ -1361,5 +1419,43 @@ test "after a service recovers, the same labels get the same number until its ne
       rng.shuffle(edit entry.labels)
       expect registry.record_entry(entry) == streams[at]
     }
+  }
+}
+
+test "marking never moves labels that were sent before to another number" (seed: u64) {
+  var rng = random.new(seed), registry = Registry.new(seed), sent = List<(Entry, StreamId)>()
+  shop = registry.add_service("0", limits_for(rng.below(6), rng.below(30)))
+  for _ in 0..4 {
+    for _ in 0..rng.below(15) {
+      entry = random_entry(edit rng, 1)
+      sent.push((entry, registry.record_entry(entry)))
+    }
+
+    registry.mark_label(shop, sample_texts[rng.below(5)])
+    for (entry, stream) in sent { expect registry.record_entry(entry) == stream }
+  }
+}
+
+test "whatever else is done, a marked label gains no value and is never blamed" (seed: u64) {
+  var rng = random.new(seed), registry = Registry.new(seed)
+  shop = registry.add_service("0", limits_for(rng.below(5), rng.below(12)))
+  for _ in 0..rng.below(20) { _ = registry.record_entry(random_entry(edit rng, 1)) }
+  _ = registry.take_alerts()
+
+  registry.mark_label(shop, "a")
+  for _ in 0..100 {
+    count = registry.value_count(shop, "a")
+    match rng.below(10) {
+      0 => { _ = registry.recover(shop, edit rng) }
+      1 => registry.mark_label(shop, sample_texts[rng.below(5)])
+      2 => registry.lift_mark(shop, sample_texts[1 + rng.below(4)])
+      else => { _ = registry.record_entry(random_entry(edit rng, 1)) }
+    }
+
+    expect registry.value_count(shop, "a") <= count and registry.marked_labels(shop).has("a")
+  }
+
+  for problem in registry.problems() {
+    expect problem is not :too_many_values("a", _) | :runaway_label("a", _)
   }
 }

@@ -10,6 +10,8 @@ fn main() {
   huge_entries_turned_away()
   twenty_thousand_deploys()
   a_million_streams_retired()
+  a_bad_release_marked()
+  many_marks()
 }
 
 fn check(holds: Bool, what: Str) {
@@ -180,4 +182,43 @@ fn a_million_streams_retired() {
       "the rest keep their numbers, and the gaps are filled in order",
     )
   }
+}
+
+// A bad release stays out on 300 pods, and streams are retired on a timer.
+fn a_bad_release_marked() {
+  var registry = Registry.new(8), turned_away = 0
+  shop = registry.add_service("shop")
+  pods = List.filled_by(300, n => "shop-{n}")
+  for round in 0..50 {
+    if round == 1 { registry.mark_label(shop, "request") }
+    if round == 2 { turned_away = registry.entry_count(StreamId(0)) }
+    for n in 0..100_000 {
+      (pod, request) = (Label { name: "pod", value: pods[n % 300] }, "{round}-{n}")
+      _ = registry.record(shop, [pod, Label { name: "request", value: request }])
+    }
+
+    _ = registry.retire_idle(shop)
+    if round == 0 { _ = registry.take_alerts() }
+  }
+
+  check(registry.streams_used(shop) == 300, "each pod is left with one stream")
+  check(registry.value_count(shop, "request") == 0, "the label has no values left")
+  check(registry.entry_count(StreamId(0)) == turned_away, "no later entry is turned away")
+  check(registry.take_alerts().is_empty(), "there's no alert after the mark")
+}
+
+fn many_marks() {
+  var registry = Registry.new(9)
+  shop = registry.add_service("shop")
+  names = List.filled_by(200_000, n => n.zero_pad(6))
+  for name in names.reversed() { registry.mark_label(shop, name) }
+  stream = registry.record(shop, names.map(name => Label { name, value: "1" }))
+  check(registry.labels_of(stream).all(label => label.value is none), "every value is folded")
+  check(registry.take_alerts().is_empty(), "there's no alert")
+
+  _ = registry.retire_idle(shop)
+  check(registry.retire_idle(shop).size == 1, "the stream is retired")
+  check(registry.marked_labels(shop) == names, "every mark outlasts it, and they're in order")
+  for name in names { registry.lift_mark(shop, name) }
+  check(registry.marked_labels(shop).is_empty(), "every mark is lifted")
 }

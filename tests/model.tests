@@ -25,6 +25,7 @@ pub data Model {
   turned_away: List<(Int, Text, Text)> = [],
   // The labels that each service counts for.
   places: List<(Int, Text)> = [],
+  marks: List<(Int, Text)> = [],
 }
 
 pub fn Model.add_service(edit self, max_values: Int, max_streams: Int) {
@@ -41,6 +42,18 @@ pub fn Model.set_limits(edit self, service: Int, max_values: Int, max_streams: I
   if @limits[service] != (max_values, max_streams) { @forget(service) }
   @limits[service] = (max_values, max_streams)
   none
+}
+
+pub fn Model.mark_label(edit self, service: Int, name: Text) { @marks.push_unique((service, name)) }
+
+pub fn Model.lift_mark(edit self, service: Int, name: Text) {
+  at = @marks.find((service, name)) else return
+  _ = @marks.remove(at)
+  @forget(service)
+}
+
+pub fn Model.marked_labels(self, service: Int) -> List<Text> {
+  @marks.filter(mark => mark.0 == service).map(mark => mark.1).sorted()
 }
 
 // Returns the retired streams, each with its number.
@@ -87,7 +100,7 @@ fn Model.look_for_runaways(edit self, service: Int, labels: [(Text, Text)]) {
   for (name, value) in labels { @turned_away.push((service, name, value)) }
 
   for (name, value) in labels {
-    if @is_folding(service, name) { continue }
+    if @is_folding(service, name) or @marks.has((service, name)) { continue }
 
     var values = @values(service, name)
     if not values.has(value) and @places.count(place => place.0 == service) < 32 {
@@ -139,7 +152,8 @@ fn Model.stream_for(edit self, service: Int, labels: [(Text, Text)]) -> Int {
   var kept = List<(Text, Text?)>()
   for (name, value) in labels {
     values = @values(service, name)
-    kept.push((name, if values.has(value) or values.size < max_values { value } else { none }))
+    has_room = values.size < max_values and not @marks.has((service, name))
+    kept.push((name, if values.has(value) or has_room { value } else { none }))
   }
 
   if conflict is none and @find(service, kept) is some(known) { return known }
@@ -171,6 +185,7 @@ fn Model.stream_for(edit self, service: Int, labels: [(Text, Text)]) -> Int {
   }
 
   for (name, value) in kept {
+    if @marks.has((service, name)) { continue }
     if value is none and not @is_folding(service, name) { @warnings.push((service, :values(name))) }
   }
 
