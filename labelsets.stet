@@ -161,6 +161,10 @@ internal spec fn Registry.is_folding(self, service: ServiceId, label: Str) -> Bo
   @services.get(Int(service)) is some(own) and own.is_folding(label)
 }
 
+internal spec fn Registry.is_marked(self, service: ServiceId, label: Str) -> Bool {
+  @services.get(Int(service)) is some(own) and own.is_marked(label)
+}
+
 // Whether the waiting alerts name each of a service's folding labels once, and no other.
 internal spec fn Registry.has_reported(self, service: ServiceId) -> Bool {
   @services.get(Int(service)) is some(own) and every label: Str {
@@ -237,7 +241,7 @@ spec fn Registry.keeps_counts(self, before: Registry) -> Bool {
   }
 }
 
-// Whether each of these values has been taken, unless its label is full.
+// Whether each of these values has been taken, unless its label is full or marked.
 internal spec fn Registry.folds_only_full_labels(
   self,
   service: ServiceId,
@@ -270,7 +274,9 @@ pub fn Registry.add_service(edit self, name: Str, limits: Limits = Limits {}) ->
   }
 
   claim if succeeds {
-    every label: Str { not @is_folding(result, label) }
+    every label: Str {
+      not @is_folding(result, label) and not @is_marked(result, label)
+    }
   }
 
   claim @keeps_homes(old self)
@@ -337,6 +343,7 @@ pub fn Registry.set_limits(edit self, service: ServiceId, limits: Limits) fails 
   claim identical(@streams, old @streams)
     and identical(@counts, old @counts)
     and @alerts == old @alerts
+  claim @services[Int(service)].honors_marks(before)
 
   own = @services[Int(service)]
   if limits.streams < own.stream_count { fail :too_few_streams }
@@ -355,12 +362,36 @@ pub fn Registry.set_limits(edit self, service: ServiceId, limits: Limits) fails 
 // Folds a label's new values from now on, as if it had reached the value limit, but with no alert.
 // The values that its streams have are kept, so established streams keep their numbers.
 pub fn Registry.mark_label(edit self, service: ServiceId, label: Str) {
+  spec before = (old @services)[Int(service)]
+
+  // Only the mark changes. No alert is raised or forgotten, and no entry's stream changes.
+  claim @services[Int(service)].sets_mark(before, label, true)
+    and @services[Int(service)].has_reported_the_same(before)
+  claim identical(self, Registry { ..old self, services: @services })
+  claim @changes_only(service, old self) and @keeps_homes(old self) and @keeps_streams(old self, [])
+  claim if before.is_marked(label) { identical(@services, old @services) }
+
   @services[Int(service)].mark_label(label)
+  proof services.still_agrees(before, @services[Int(service)], @steady.value)
 }
 
 // Lets a marked label take new values again. That counts as changing the service's limits, so it
 // forgets its stream alert and its runaway alerts. If the label isn't marked, nothing changes.
 pub fn Registry.lift_mark(edit self, service: ServiceId, label: Str) {
+  spec before = (old @services)[Int(service)]
+
+  // The service forgets its alerts only if the mark was there. No stream, count or waiting alert
+  // changes.
+  claim @services[Int(service)].sets_mark(before, label, false)
+  claim if before.is_marked(label) {
+    @services[Int(service)].forgets_being_full(before)
+  } else {
+    identical(@services, old @services)
+  }
+
+  claim identical(self, Registry { ..old self, services: @services, batch_room: @batch_room })
+  claim @changes_only(service, old self) and @keeps_streams(old self, [])
+
   @services[Int(service)].lift_mark(label)
 
   // A value that the batch remembers as folded may now have room.
@@ -369,6 +400,11 @@ pub fn Registry.lift_mark(edit self, service: ServiceId, label: Str) {
 
 // A service's marked labels, in order of name.
 pub fn Registry.marked_labels(self, service: ServiceId) -> List<Text> {
+  claim every label: Str { result.has(label) == @is_marked(service, label) }
+  claim every j in 0..result.size {
+    every i in 0..j { result[i] < result[j] }
+  }
+
   @services[Int(service)].marked_labels()
 }
 
@@ -501,12 +537,15 @@ pub simd fn Registry.record(edit self, service: ServiceId, labels: [Label]) -> S
       and @services[Int(service)].stores_the_same((old @services)[Int(service)])
   }
 
-  // Unless the service was full, a value is only folded if its label is. None begins to fold
-  // sooner.
+  // Unless the service was full, a value is only folded if its label is full or marked. None
+  // begins to fold sooner.
   claim has_conflict(labels)
     or (old @services)[Int(service)].stream_count == @services[Int(service)].max_streams
     or @folds_only_full_labels(service, labels)
   claim @services[Int(service)].fills_before_folding((old @services)[Int(service)])
+
+  // A marked label takes no value, so its new ones can only be folded.
+  claim @services[Int(service)].honors_marks((old @services)[Int(service)])
 
   // The stream is one of this service's. These labels belong in it, and whatever belonged in a
   // stream before still does. proved.stet draws the conclusions.
@@ -516,7 +555,7 @@ pub simd fn Registry.record(edit self, service: ServiceId, labels: [Label]) -> S
   claim @keeps_streams(old self, [])
   claim @limits_of(service) == (old self).limits_of(service)
 
-  // A label gets one alert when it begins to fold, and none at any other time.
+  // A label gets one alert when it begins to fold, unless it's marked, and none at any other time.
   claim @services[Int(service)].reports_folding((old @services)[Int(service)], @alerts, old @alerts)
   claim @service_name(service) == (old self).service_name(service)
 
@@ -609,6 +648,7 @@ fn Registry.admit(edit self, service: ServiceId, labels: [Label], code: Code?) -
   }
 
   claim @keeps_counts(old self)
+    and @services[Int(service)].honors_marks((old @services)[Int(service)])
   claim every number, stream in old @streams { @streams.get(number)?.service == stream.service }
   claim @services[Int(service)].fills_before_folding((old @services)[Int(service)])
   claim @services[Int(service)].reports_folding((old @services)[Int(service)], @alerts, old @alerts)

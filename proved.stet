@@ -12,11 +12,16 @@ pub type Call =
   | take_alerts
   | retire_idle(ServiceId)
   | set_limits(ServiceId, Limits)
+  | mark_label(ServiceId, Text)
+  | lift_mark(ServiceId, Text)
 
-// Whether none of these calls retires this service's streams or changes its limits.
+// Whether none of these calls retires this service's streams, changes its limits or lifts one of
+// its marks.
 spec fn leave_alone(calls: [Call], service: ServiceId) -> Bool {
   every call in calls {
-    call != :retire_idle(service) and not (call is :set_limits(own, _) and own == service)
+    call != :retire_idle(service)
+      and not (call is :set_limits(own, _) and own == service)
+      and not (call is :lift_mark(lifted, _) and lifted == service)
   }
 }
 
@@ -50,13 +55,15 @@ fn make_call(edit registry: Registry, call: Call) -> List<StreamId> {
     :take_alerts => _ = registry.take_alerts()
     :retire_idle(service) => return registry.retire_idle(service).map(retired => retired.stream)
     :set_limits(service, limits) => registry.set_limits(service, limits) catch _ {}
+    :mark_label(service, label) => registry.mark_label(service, label)
+    :lift_mark(service, label) => registry.lift_mark(service, label)
   }
 
   []
 }
 
 // Rules 1 and 2: the same labels get the same number, in any order, whatever happens in between,
-// short of retiring this service's streams or changing its limits.
+// short of retiring this service's streams, changing its limits or lifting one of its marks.
 pub fn number_is_kept(
   edit registry: Registry,
   service: ServiceId,
@@ -143,7 +150,8 @@ spec fn are_exactly(shown: [StreamLabel], labels: [Label]) -> Bool {
 }
 
 // A registry that sent everything to overflow would keep the rules above. This says that an entry
-// only goes there if it gives a label two values, or its service or one of its labels is full.
+// only goes there if it gives a label two values, or its service is full, or one of its labels is
+// full or marked.
 pub fn overflow_has_a_reason(
   edit registry: Registry,
   service: ServiceId,
@@ -161,7 +169,8 @@ pub fn overflow_has_a_reason(
   }
 
   counts = labels.map(label => registry.value_count(service, label.name))
-  proof_only(used == limits.streams or counts.has(limits.values_per_label))
+  spec has_mark = any label in labels { registry.is_marked(service, label.name) }
+  proof_only(used == limits.streams or counts.has(limits.values_per_label) or has_mark)
 }
 
 // A full service doesn't turn an entry away if folding the values that no stream has gives one of
@@ -209,6 +218,7 @@ pub fn folding_is_reported_once(
     // The alerts stay in step with the labels that are folding.
     invariant registry.has_reported(shop)
     invariant Int(shop) < registry.service_count() and registry.service_name(shop) == "shop"
+    invariant every label: Str { not registry.is_marked(shop, label) }
 
     _ = registry.record(shop, entry)
   }
@@ -238,6 +248,7 @@ pub fn no_label_is_blamed_twice(
     // The alerts stay in step with the labels that are folding or have run away.
     invariant registry.has_reported(shop) and registry.has_reported_runaways(shop)
     invariant Int(shop) < registry.service_count() and registry.service_name(shop) == "shop"
+    invariant every label: Str { not registry.is_marked(shop, label) }
 
     _ = registry.record(shop, entry)
   }

@@ -85,6 +85,10 @@ pub type Service {
   }
   claim every method { @catch_all == old @catch_all and @name == old @name }
   claim every method except [set_limits] { @limits() == (old self).limits() }
+  claim every method except [mark_label, lift_mark] { @has_same_marks(old self) }
+  claim every method except [mark_label, lift_mark, retire_idle, restore] {
+    @honors_marks(old self)
+  }
   // The tables hold those streams, and no others.
   claim every _, stream in @streams { is_set(@dictionary, stream.terms) }
   claim every number, stream in @streams {
@@ -216,6 +220,31 @@ pub spec fn Service.stores_the_same(self, before: Service) -> Bool {
     and identical(@vacancies, before.vacancies)
 }
 
+pub spec fn Service.is_marked(self, label: Str) -> Bool { @dictionary.marks.has(label) }
+
+pub spec fn Service.has_same_marks(self, before: Service) -> Bool {
+  identical(@dictionary.marks, before.dictionary.marks)
+}
+
+// Whether it has an earlier one's marks, and each marked label has just the values that it had.
+pub spec fn Service.honors_marks(self, before: Service) -> Bool {
+  @dictionary.honors_marks(before.dictionary)
+}
+
+// Whether this label is marked or not, as given, and it has an earlier one's other marks, limits,
+// streams and values.
+pub spec fn Service.sets_mark(self, before: Service, label: Str, is_marked: Bool) -> Bool {
+  (every name: Str {
+    @is_marked(name) == if name == label { is_marked } else { before.is_marked(name) }
+  })
+    and @limits() == before.limits()
+    and identical(@streams, before.streams)
+    and @stream_count == before.stream_count
+    and identical(@vacancies, before.vacancies)
+    and @dictionary.has_same_terms(before.dictionary)
+    and @keeps_streams(before)
+}
+
 // Whether it has no stream alert and no runaways, but remembers an earlier one's conflict alert.
 pub spec fn Service.forgets_being_full(self, before: Service) -> Bool {
   not @has_reported_full
@@ -279,7 +308,7 @@ pub fn Service.new(
   claim result.limits() == limits and result.stream_count == 0 and result.catch_all == catch_all
   claim result.name == name and every label: Str { not result.is_folding(label) }
   claim every number: u32 { not result.has(number) and not result.vacancies.has(number) }
-  claim result.number_count() == 0
+  claim result.number_count() == 0 and identical(result.dictionary.marks, marks)
 
   dictionary =
     Dictionary.new(hasher, limits.values_per_label, is_closed: limits.streams == 0, marks: marks)
@@ -319,17 +348,42 @@ internal fn Service.set_limits(edit self, limits: Limits) {
   proof labels_are_kept(old self, self)
 }
 
-pub fn Service.marked_labels(self) -> List<Text> { @dictionary.marks.keys().sorted() }
+pub fn Service.marked_labels(self) -> List<Text> {
+  claim every label: Str { result.has(label) == @is_marked(label) }
+  claim every j in 0..result.size {
+    every i in 0..j { result[i] < result[j] }
+  }
 
-internal fn Service.mark_label(edit self, label: Str) { @dictionary.mark(label) }
+  @dictionary.marks.keys().sorted()
+}
+
+internal fn Service.mark_label(edit self, label: Str) {
+  claim @sets_mark(old self, label, true) and @has_reported_the_same(old self)
+  claim @extends(old self) and @keeps_homes(old self)
+  claim if (old self).is_marked(label) { identical(self, old self) }
+
+  @dictionary.mark(label)
+  proof codes_are_kept(old self, @dictionary)
+  proof labels_are_kept(old self, self)
+  proof marking_keeps_homes(old self, self)
+}
 
 // Lifts a mark if it's there, and then forgets what a change of limits does.
 internal fn Service.lift_mark(edit self, label: Str) {
+  claim @sets_mark(old self, label, false)
+  claim if (old self).is_marked(label) {
+    @forgets_being_full(old self)
+  } else {
+    identical(self, old self)
+  }
+
   if not @dictionary.is_marked(label) { return }
 
   @dictionary.lift_mark(label)
   @has_reported_full = false
   @runaways = Runaways.new(@runaways.limit)
+  proof codes_are_kept(old self, @dictionary)
+  proof labels_are_kept(old self, self)
 }
 
 pub spec fn Service.is_idle(self, number: u32, counts: Counts) -> Bool {
@@ -341,6 +395,7 @@ pub spec fn Service.retires(self, before: Service, counts: Counts) -> Bool {
   @name == before.name
     and @catch_all == before.catch_all
     and @limits() == before.limits()
+    and @has_same_marks(before)
     and @number_count() == before.number_count()
     and every number: u32 {
       @has(number) == (before.has(number) and not before.is_idle(number, counts))
@@ -765,6 +820,7 @@ fn restore_terms(edit dictionary: Dictionary, labels: [StreamLabel]) -> List<Ter
   claim dictionary.keeps_terms(old dictionary)
     and dictionary.max_values == old dictionary.max_values
     and dictionary.is_closed == old dictionary.is_closed
+    and identical(dictionary.marks, old dictionary.marks)
   claim every term: Term {
     dictionary.terms.has(term) == ((old dictionary).terms.has(term) or result.has(term))
   }
@@ -776,6 +832,7 @@ fn restore_terms(edit dictionary: Dictionary, labels: [StreamLabel]) -> List<Ter
     invariant dictionary.keeps_terms(old dictionary)
       and dictionary.max_values == old dictionary.max_values
       and dictionary.is_closed == old dictionary.is_closed
+      and identical(dictionary.marks, old dictionary.marks)
 
     terms.push(dictionary.restore(label.name, label.value))
   }
@@ -1034,14 +1091,16 @@ inline fn term_in(
 
 pub spec fn Service.values_taken(self, label: Str) -> Int { @dictionary.values_taken(label) }
 
-// Whether each label that was full still is, and so is each that has begun to fold.
+// Whether each label that was full still is, and so is each that has begun to fold without a mark.
 pub spec fn Service.fills_before_folding(self, before: Service) -> Bool {
   @dictionary.fills_before_folding(before.dictionary)
 }
 
-// Whether each of these values has been taken, unless its label is full.
+// Whether each of these values has been taken, unless its label is full or marked.
 pub spec fn Service.folds_only_full_labels(self, labels: [Label]) -> Bool {
-  every label in labels { @has_value(label) or @dictionary.is_full(label.name) }
+  every label in labels {
+    @has_value(label) or @dictionary.is_full_or_marked(label.name)
+  }
 }
 
 // Whether this number is no longer vacant, if it was, and the other vacant ones still are.
@@ -1056,8 +1115,8 @@ pub spec fn Service.has_just(self, number: u32, labels: [StreamLabel]) -> Bool {
   every label: StreamLabel { @has_label(number, label) == labels.has(label) }
 }
 
-// Whether there's one more alert for each label that has begun to fold, and no more for any other
-// label or service.
+// Whether there's one more alert for each label that has begun to fold without a mark, and no more
+// for any other label or service.
 pub spec fn Service.reports_folding(
   self,
   before: Service,
@@ -1069,8 +1128,7 @@ pub spec fn Service.reports_folding(
     and every label: Str {
       count_folding(alerts, @name, label)
           == count_folding(earlier, @name, label)
-            + Int(@is_folding(label))
-            - Int(before.is_folding(label))
+            + Int(@is_folding(label) and not before.is_folding(label) and not @is_marked(label))
         and (@is_folding(label) or not before.is_folding(label))
     }
 }

@@ -22,6 +22,26 @@ pub proof fn homes_are_kept(before: Service, now: Service) {
   }
 }
 
+// A full service already folds all that it can, so a mark takes no entry from its catch-all.
+proof fn marking_keeps_homes(before: Service, now: Service) {
+  require identical(now, Service { ..before, dictionary: now.dictionary })
+  require now.dictionary.extends(before.dictionary)
+  require if before.dictionary.is_closed { before.dictionary.extends(now.dictionary) }
+  claim now.keeps_homes(before)
+
+  prove every stream: StreamId {
+    every labels: List<Label> {
+      if before.is_home(stream, labels) { now.is_home(stream, labels) }
+    }
+  } by {
+    if before.streams.get(u32(stream)) is some(own) and before.holds(u32(stream), labels) {
+      set_never_changes(before.dictionary, now.dictionary, own.terms, labels)
+    } else if before.dictionary.is_closed and before.lacks(labels) {
+      still_lacks(before, now, labels)
+    }
+  }
+}
+
 // Two entries with the same labels can't have different homes.
 pub proof fn has_one_home(
   service: Service,
@@ -382,7 +402,7 @@ proof fn only_full_labels_fold(service: Service, set: [Term], entry: [Label]) {
   prove every label in entry {
     service.dictionary.is_closed
       or service.has_value(label)
-      or service.dictionary.is_full(label.name)
+      or service.dictionary.is_full_or_marked(label.name)
   }
 }
 
@@ -429,11 +449,13 @@ pub proof fn members_are_its_streams(service: Service) {
   }
 }
 
-// Whether it has just these streams of another's, and nothing else but its name and limits.
+// Whether it has just these streams of another's, and nothing else but its name, limits and
+// marks.
 spec fn Service.has_only(self, members: [Member], other: Service) -> Bool {
   @name == other.name
     and @catch_all == other.catch_all
     and @limits() == other.limits()
+    and @has_same_marks(other)
     and @stream_count == members.size
     and @vacancies.size() == 0
     and not @has_reported_full

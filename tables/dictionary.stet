@@ -71,6 +71,7 @@ pub type Dictionary {
   }
   // The counts of values are right.
   claim every id, name in @names { name.value_count == count_values(@terms.contents, id) }
+  claim every method except [mark, lift_mark] { identical(@marks, old @marks) }
 
 spec fn count_values(contents: SpecMap<Term, Record>, name_id: Int) -> Int {
   opaque
@@ -90,11 +91,15 @@ spec fn Dictionary.is_term_for(self, term: Term, label: Label) -> Bool {
       and @terms.label_of(term) is none
       and @name_text(term) == label.name
       and not @has_value(label)
-      and (@is_closed or @is_full(label.name)))
+      and (@is_closed or @is_full_or_marked(label.name)))
 }
 
 // Whether a name has taken as many values as it can.
 pub spec fn Dictionary.is_full(self, name: Str) -> Bool { @values_taken(name) == @max_values }
+
+pub spec fn Dictionary.is_full_or_marked(self, name: Str) -> Bool {
+  @is_full(name) or @marks.has(name)
+}
 
 pub spec fn Dictionary.has_value(self, label: Label) -> Bool {
   opaque
@@ -163,13 +168,25 @@ pub spec fn Dictionary.has_same_terms(self, before: Dictionary) -> Bool {
     and every name: Str { @is_folding(name) == before.is_folding(name) }
 }
 
-// Whether each name that was full still is, and so is each that has begun to fold.
+// Whether each name that was full still is, and so is each that has begun to fold without a mark.
 pub spec fn Dictionary.fills_before_folding(self, before: Dictionary) -> Bool {
   every name: Str {
-    if before.is_full(name) or (@is_folding(name) and not before.is_folding(name)) {
+    if before.is_full(name)
+        or (@is_folding(name) and not before.is_folding(name) and not @marks.has(name)) {
       @is_full(name)
     }
   }
+}
+
+// Whether it has an earlier one's marks, and each marked name has just the values that it had.
+pub spec fn Dictionary.honors_marks(self, before: Dictionary) -> Bool {
+  identical(@marks, before.marks)
+    and (every name: Str {
+      if @marks.has(name) { @values_taken(name) == before.values_taken(name) }
+    })
+    and every label: Label {
+      if @marks.has(label.name) { @has_value(label) == before.has_value(label) }
+    }
 }
 
 // Whether the labels with any other name have the terms that they had.
@@ -186,7 +203,7 @@ pub fn Dictionary.new(
   take marks: Set<Text> = Set(),
 ) -> Dictionary {
   claim result.max_values == max_values and result.is_closed == is_closed
-  claim result.terms.contents.is_empty()
+  claim result.terms.contents.is_empty() and identical(result.marks, marks)
 
   Dictionary { terms: Terms.new(hasher), hasher, max_values, is_closed, marks }
 }
@@ -201,9 +218,27 @@ pub fn Dictionary.close(edit self) {
 pub fn Dictionary.is_marked(self, name: Str) -> Bool { @marks.has(name) }
 
 // Stops a name from taking new values. Those that it has keep their terms.
-pub fn Dictionary.mark(edit self, name: Str) { @marks.add(name) }
+pub fn Dictionary.mark(edit self, name: Str) {
+  claim every other: Str {
+    @marks.has(other) == ((old @marks).has(other) or other == name)
+  }
 
-pub fn Dictionary.lift_mark(edit self, name: Str) { @marks.swap_remove(name) }
+  claim identical(self, Dictionary { ..old self, marks: @marks }) and @has_same_terms(old self)
+  claim if (old @marks).has(name) { identical(self, old self) }
+  claim @extends(old self) and if @is_closed { (old self).extends(self) }
+
+  @marks.add(name)
+}
+
+pub fn Dictionary.lift_mark(edit self, name: Str) {
+  claim every other: Str {
+    @marks.has(other) == ((old @marks).has(other) and other != name)
+  }
+
+  claim identical(self, Dictionary { ..old self, marks: @marks }) and @has_same_terms(old self)
+
+  @marks.swap_remove(name)
+}
 
 inline fn Dictionary.has_room(self, name: Name) -> Bool {
   name.value_count < @max_values and not @is_marked(name.text)
@@ -245,6 +280,7 @@ pub fn Dictionary.find_or_add(edit self, label: Label) -> (Term, Bool) {
   claim @term_for(label) == result.0 and @max_values == old @max_values
   claim @is_closed == old @is_closed
   claim @changes_only(label.name, old self) and @fills_before_folding(old self)
+  claim @honors_marks(old self)
   claim if result.1 {
     @extends(old self)
       and not (old @terms).has(result.0)
@@ -265,13 +301,14 @@ fn Dictionary.add(edit self, label: Label) -> Term {
   claim @term_for(label) == result and @extends(old self) and @max_values == old @max_values
   claim @is_closed == old @is_closed and not (old @terms).has(result)
   claim @changes_only(label.name, old self) and @fills_before_folding(old self)
+  claim @honors_marks(old self)
   claim (@terms.label_of(result) is not none or not (old self).is_folding(label.name))
     and @starts_folding(old self, if @terms.label_of(result) is none { label.name } else { none })
 
   id = @intern_name(label.name)
   proof counts_are_right(self, label.name)
-  prove @names[id].folded is none or @names[id].value_count < @max_values by {
-    if @names[id].folded is some(folded) and @names[id].value_count == @max_values {
+  prove @names[id].folded is none or @has_room(@names[id]) by {
+    if @names[id].folded is some(folded) and not @has_room(@names[id]) {
       prove (old self).is_term_for(folded, label)
     }
   }

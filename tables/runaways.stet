@@ -34,14 +34,16 @@ pub spec fn Runaways.is_runaway(self, name: Str, dictionary: Dictionary) -> Bool
   @places.get(name) is some(values) and dictionary.values_taken(name) + values.size > @limit
 }
 
-// Whether no stream has this value, and its label hasn't had the value alert.
+// Whether no stream has this value, and none has its label folded.
 pub spec fn is_new_value(label: Label, dictionary: Dictionary) -> Bool {
   not dictionary.has_value(label) and not dictionary.is_folding(label.name)
 }
 
-// Whether this is an earlier one that has counted an entry's new values, and no others.
+// Whether this is an earlier one that has counted an entry's new values, and no others. Those of a
+// marked label are left out.
 pub spec fn Runaways.adds(self, before: Runaways, labels: [Label], dictionary: Dictionary) -> Bool {
   @limit == before.limit
+    and @leaves_out_marks(before, dictionary)
     and (every label: Label {
       if @has_counted(label) != before.has_counted(label) {
         @has_counted(label) and labels.has(label) and is_new_value(label, dictionary)
@@ -52,10 +54,18 @@ pub spec fn Runaways.adds(self, before: Runaways, labels: [Label], dictionary: D
     })
     and every label in labels {
       not is_new_value(label, dictionary)
+        or dictionary.marks.has(label.name)
         or @has_counted(label)
         or @is_runaway(label.name, dictionary)
         or @has_no_place_for(label.name, before)
     }
+}
+
+// Whether each marked label has the place and the values that it had, if any.
+pub spec fn Runaways.leaves_out_marks(self, before: Runaways, dictionary: Dictionary) -> Bool {
+  every name: Str {
+    if dictionary.marks.has(name) { identical(@places.get(name), before.places.get(name)) }
+  }
 }
 
 // Whether the places are all taken, and any that were just taken went to names that sort earlier.
@@ -156,6 +166,7 @@ fn Runaways.would_count(self, label: Label, dictionary: Dictionary) -> Bool {
   claim not dictionary.is_closed
     or result
       == (is_new_value(label, dictionary)
+        and not dictionary.marks.has(label.name)
         and not @has_counted(label)
         and not @is_runaway(label.name, dictionary)
         and (@has_place(label.name) or @places.size < max_places))

@@ -46,7 +46,8 @@ pub proof fn term_tells_the_label(dictionary: Dictionary, label: Label) {
 
 pub proof fn only_a_full_name_folds(dictionary: Dictionary, label: Label) {
   claim if dictionary.term_for(label) is not none and not dictionary.has_value(label) {
-    dictionary.is_folding(label.name) and (dictionary.is_closed or dictionary.is_full(label.name))
+    dictionary.is_folding(label.name)
+      and (dictionary.is_closed or dictionary.is_full_or_marked(label.name))
   }
 }
 
@@ -72,8 +73,11 @@ proof fn one_more_term(before: Dictionary, now: Dictionary, added: Term, label: 
     term == added or now.terms.contents.get(term) == before.terms.contents.get(term)
   }
 
-  require now.max_values == before.max_values, now.is_closed == before.is_closed
-  require now.terms.label_of(added) == if before.is_full(label.name) { none } else { label }
+  require now.max_values == before.max_values,
+    now.is_closed == before.is_closed,
+    identical(now.marks, before.marks)
+  require now.terms.label_of(added)
+    == if before.is_full_or_marked(label.name) { none } else { label }
   require every name: Str {
     now.values_taken(name)
       == before.values_taken(name) + Int(now.terms.label_of(added)?.name == name)
@@ -81,6 +85,7 @@ proof fn one_more_term(before: Dictionary, now: Dictionary, added: Term, label: 
 
   claim now.term_for(label) == added and now.extends(before)
   claim now.changes_only(label.name, before) and now.fills_before_folding(before)
+  claim now.honors_marks(before)
   claim (now.terms.label_of(added) is not none or not before.is_folding(label.name))
     and now.starts_folding(
       before,
