@@ -165,6 +165,22 @@ internal spec fn Registry.is_marked(self, service: ServiceId, label: Str) -> Boo
   @services.get(Int(service)) is some(own) and own.is_marked(label)
 }
 
+// Whether a label that an earlier registry had marked still is, and has no more values than it had.
+internal spec fn Registry.keeps_mark(
+  self,
+  service: ServiceId,
+  label: Str,
+  before: Registry,
+) -> Bool {
+  if before.services.get(Int(service)) is some(was) and was.is_marked(label) {
+    @services.get(Int(service)) is some(own)
+      and own.is_marked(label)
+      and own.values_taken(label) <= was.values_taken(label)
+  } else {
+    true
+  }
+}
+
 // Whether the waiting alerts name each of a service's folding labels once, and no other.
 internal spec fn Registry.has_reported(self, service: ServiceId) -> Bool {
   @services.get(Int(service)) is some(own) and every label: Str {
@@ -447,13 +463,21 @@ pub fn Registry.retire_idle(edit self, service: ServiceId) -> List<RetiredStream
       and @services[Int(service)].has_no_leftovers()
   }
 
+  claim every label: Str {
+    @services[Int(service)].values_taken(label) <= before.values_taken(label)
+  }
+
   claim @changes_only(service, old self)
     and @alerts == old @alerts
     and @promised_streams == old @promised_streams
 
   idle = @services[Int(service)].idle_numbers(@counts)
   retired = idle.map(number => @as_retired(StreamId(number)))
-  if not idle.is_empty() { @vacate(service, idle) }
+  if not idle.is_empty() {
+    @vacate(service, idle)
+    proof services.retiring_adds_no_value(before, @services[Int(service)], old @counts)
+  }
+
   proof services.members_are_its_streams(@services[Int(service)])
   members = @services[Int(service)].members
   spec earlier = @counts

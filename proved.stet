@@ -25,9 +25,24 @@ spec fn leave_alone(calls: [Call], service: ServiceId) -> Bool {
   }
 }
 
+// Whether each mark that none of these calls lifts is still there, on a label with no more values.
+spec fn keep_marks(calls: [Call], registry: Registry, before: Registry) -> Bool {
+  every service: ServiceId {
+    every label: Str {
+      lift(calls, service, label) or registry.keeps_mark(service, label, before)
+    }
+  }
+}
+
+spec fn lift(calls: [Call], service: ServiceId, label: Str) -> Bool {
+  any call in calls {
+    call is :lift_mark(own, lifted) and own == service and lifted == label
+  }
+}
+
 // Returns the streams that were retired.
 fn make_calls(edit registry: Registry, calls: [Call]) -> List<StreamId> {
-  claim registry.keeps_streams(old registry, result)
+  claim registry.keeps_streams(old registry, result) and keep_marks(calls, registry, old registry)
   claim every service: ServiceId {
     if leave_alone(calls, service) { registry.keeps_homes_in(service, old registry) }
   }
@@ -36,6 +51,7 @@ fn make_calls(edit registry: Registry, calls: [Call]) -> List<StreamId> {
   for call in calls {
     // Each call keeps these, so any number of them do.
     invariant registry.keeps_streams(old registry, retired)
+    invariant keep_marks(calls, registry, old registry)
 
     retired.append(make_call(edit registry, call))
   }
@@ -44,7 +60,7 @@ fn make_calls(edit registry: Registry, calls: [Call]) -> List<StreamId> {
 }
 
 fn make_call(edit registry: Registry, call: Call) -> List<StreamId> {
-  claim registry.keeps_streams(old registry, result)
+  claim registry.keeps_streams(old registry, result) and keep_marks([call], registry, old registry)
   claim every service: ServiceId {
     if leave_alone([call], service) { registry.keeps_homes_in(service, old registry) }
   }
@@ -256,4 +272,45 @@ pub fn no_label_is_blamed_twice(
   proof labelsets.folding_is_no_runaway(registry, shop, name)
   raised = registry.take_alerts()
   proof_only(count_folding(raised, "shop", name) + count_runaway(raised, name) <= 1)
+}
+
+// Rule 12: through any calls but the one that lifts it, a mark lasts and its label's value count
+// never rises. The label may have been marked already, so this covers any stretch of that time.
+pub fn marked_label_gains_no_value(
+  edit registry: Registry,
+  service: ServiceId,
+  name: Str,
+  between: [Call],
+) -> Bool {
+  claim result or lift(between, service, name)
+
+  count = registry.value_count(service, name)
+  registry.mark_label(service, name)
+  _ = make_calls(edit registry, between)
+  registry.marked_labels(service).has(name) and registry.value_count(service, name) <= count
+}
+
+// Rules 6 and 8: a marked label's new value is folded, unless its entry goes to the catch-all, and
+// no value alert or runaway alert names it.
+pub fn marked_label_folds_quietly(
+  edit registry: Registry,
+  service: ServiceId,
+  labels: [Label],
+  label: Label,
+) -> ProofOnly<Bool> {
+  claim result
+
+  if not registry.marked_labels(service).has(label.name) { return proof_only(true) }
+
+  spec is_new = labels.has(label) and not registry.has_value(service, label)
+  _ = registry.take_alerts()
+  stream = registry.record(service, labels)
+  is_folded = registry.labels_of(stream).has(StreamLabel { name: label.name, value: none })
+  is_turned_away = stream == registry.catch_all(service)
+  raised = registry.take_alerts()
+  proof_only(
+    (is_folded or is_turned_away or not is_new)
+      and count_folding(raised, registry.service_name(service), label.name) == 0
+      and count_runaway(raised, label.name) == 0
+  )
 }

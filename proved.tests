@@ -47,3 +47,27 @@ test "the rules run through a service that recovers" {
   registry.set_limits(shop, Limits { streams: registry.streams_used(shop) })
   _ = full_service_folds_if_it_can(edit registry, folded, [pods[2]])
 }
+
+test "the rules run through a mark" {
+  var registry = Registry.new(1)
+  shop = registry.add_service("shop", Limits { streams: each(1, 3) })
+  requests = ["1", "2", "3"].map(value => Label { name: "request", value })
+  marking: List<Call> = [:mark_label(shop, "request"), :record(shop, [requests[1]])]
+  expect number_is_kept(edit registry, shop, [requests[0]], marking, [requests[0]])
+  _ = overflow_has_a_reason(edit registry, shop, [requests[2]])
+  _ = marked_label_folds_quietly(edit registry, shop, [requests[2]], requests[2])
+
+  between: List<Call> = [
+    :retire_idle(shop),
+    :record(shop, [requests[1]]),
+    :retire_idle(shop),
+    :set_limits(shop, Limits {}),
+    :lift_mark(shop, "zone"),
+    :record(shop, [requests[2]]),
+  ]
+
+  expect marked_label_gains_no_value(edit registry, shop, "request", between)
+  expect not marked_label_gains_no_value(edit registry, shop, "request", [
+    :lift_mark(shop, "request"),
+  ])
+}

@@ -429,6 +429,8 @@ internal fn Service.retire_idle(edit self, counts: Counts, hasher: Hasher) {
       == (@has(number) and not @is_idle(number, counts))
   }
 
+  prove active.size == @members.count(member => counts.recent(member.number) != 0)
+  prove active.size + @members.count(member => counts.recent(member.number) == 0) == @stream_count
   var kept = @with_only(active, hasher)
   spec rebuilt = kept
   kept.has_reported_conflict = @has_reported_conflict

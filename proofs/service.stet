@@ -490,6 +490,17 @@ proof fn used_terms_are_no_leftovers(service: Service) {
   }
 }
 
+pub proof fn retiring_adds_no_value(before: Service, now: Service, counts: Counts) {
+  require now.retires(before, counts), now.has_no_leftovers()
+  claim every name: Str { now.values_taken(name) <= before.values_taken(name) } by {
+    prove every label: Label {
+      if now.has_value(label) { before.has_value(label) }
+    }
+
+    dictionaries.fewer_values_count_less(before.dictionary, now.dictionary, name)
+  }
+}
+
 spec fn are_terms_for(dictionary: Dictionary, terms: [Term], labels: [StreamLabel]) -> Bool {
   terms.size == labels.size and every at, term in terms {
     dictionary.terms.has(term)

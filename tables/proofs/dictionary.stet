@@ -186,3 +186,52 @@ pub proof fn closed_text_tells_the_term(dictionary: Dictionary, term: Term, labe
     dictionary.term_for(label) == term
   }
 }
+
+// The terms of the values that a name has taken.
+spec fn Dictionary.terms_of(self, name: Str) -> [MapEntry<Term, Record>] {
+  @terms.contents.entry_list().filter(entry => entry.value.label?.name == name)
+}
+
+proof fn terms_are_listed(dictionary: Dictionary, name: Str) {
+  spec entries = dictionary.terms.contents.entry_list()
+  spec listed = dictionary.terms_of(name)
+
+  claim listed.size == dictionary.values_taken(name)
+  claim listed.all_distinct(entry => entry.value.label)
+  claim every entry in listed { dictionary.terms.label_of(entry.key) == entry.value.label }
+  claim every term: Term {
+    if dictionary.terms.label_of(term)?.name == name {
+      any entry in listed { entry.key == term }
+    }
+  }
+
+  prove every entry in entries { dictionary.terms.contents.get(entry.key) == entry.value }
+  prove entries.all_distinct(entry => entry.key)
+  prove listed.all_distinct(entry => entry.key)
+  prove every entry in listed { dictionary.terms.label_of(entry.key) == entry.value.label }
+  prove every term, record in dictionary.terms.contents {
+    entries.has(MapEntry { key: term, value: record })
+  }
+}
+
+pub proof fn fewer_values_count_less(before: Dictionary, now: Dictionary, name: Str) {
+  require every label: Label {
+    if now.has_value(label) { before.has_value(label) }
+  }
+
+  claim now.values_taken(name) <= before.values_taken(name)
+
+  terms_are_listed(before, name)
+  terms_are_listed(now, name)
+  earlier = before.terms_of(name).map(entry => entry.value.label)
+  prove every entry in now.terms_of(name) { earlier.has(entry.value.label) } by {
+    if entry.value.label is some(label) {
+      prove now.terms.label_of(entry.key) == label
+      prove now.has_value(label)
+      prove any term: Term { before.terms.label_of(term) == label }
+      prove any own in before.terms_of(name) { own.value.label == label }
+    }
+  }
+
+  pigeonhole(now.terms_of(name), entry => entry.value.label, earlier)
+}
