@@ -388,7 +388,6 @@ pub fn Registry.mark_label(edit self, service: ServiceId, label: Str) {
   claim if before.is_marked(label) { identical(@services, old @services) }
 
   @services[Int(service)].mark_label(label)
-  proof services.still_agrees(before, @services[Int(service)], @steady.value)
 }
 
 // Lets a marked label take new values again. That counts as changing the service's limits, so it

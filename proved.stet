@@ -51,7 +51,6 @@ fn make_calls(edit registry: Registry, calls: [Call]) -> List<StreamId> {
   for call in calls {
     // Each call keeps these, so any number of them do.
     invariant registry.keeps_streams(old registry, retired)
-    invariant keep_marks(calls, registry, old registry)
 
     retired.append(make_call(edit registry, call))
   }
@@ -234,7 +233,6 @@ pub fn folding_is_reported_once(
     // The alerts stay in step with the labels that are folding.
     invariant registry.has_reported(shop)
     invariant Int(shop) < registry.service_count() and registry.service_name(shop) == "shop"
-    invariant every label: Str { not registry.is_marked(shop, label) }
 
     _ = registry.record(shop, entry)
   }

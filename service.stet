@@ -363,7 +363,6 @@ internal fn Service.mark_label(edit self, label: Str) {
   claim if (old self).is_marked(label) { identical(self, old self) }
 
   @dictionary.mark(label)
-  proof codes_are_kept(old self, @dictionary)
   proof labels_are_kept(old self, self)
   proof marking_keeps_homes(old self, self)
 }

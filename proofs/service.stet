@@ -36,8 +36,6 @@ proof fn marking_keeps_homes(before: Service, now: Service) {
   } by {
     if before.streams.get(u32(stream)) is some(own) and before.holds(u32(stream), labels) {
       set_never_changes(before.dictionary, now.dictionary, own.terms, labels)
-    } else if before.dictionary.is_closed and before.lacks(labels) {
-      still_lacks(before, now, labels)
     }
   }
 }
@@ -398,12 +396,6 @@ pub proof fn only_a_full_label_folds(service: Service, number: u32, entry: [Labe
 proof fn only_full_labels_fold(service: Service, set: [Term], entry: [Label]) {
   require is_set_for(service.dictionary, set, entry)
   claim service.stream_count == service.max_streams or service.folds_only_full_labels(entry)
-
-  prove every label in entry {
-    service.dictionary.is_closed
-      or service.has_value(label)
-      or service.dictionary.is_full_or_marked(label.name)
-  }
 }
 
 pub proof fn known_code_adds_nothing(service: Service, labels: [Label], code: Code) {

@@ -193,7 +193,6 @@ spec fn Dictionary.terms_of(self, name: Str) -> [MapEntry<Term, Record>] {
 }
 
 proof fn terms_are_listed(dictionary: Dictionary, name: Str) {
-  spec entries = dictionary.terms.contents.entry_list()
   spec listed = dictionary.terms_of(name)
 
   claim listed.size == dictionary.values_taken(name)
@@ -205,13 +204,8 @@ proof fn terms_are_listed(dictionary: Dictionary, name: Str) {
     }
   }
 
-  prove every entry in entries { dictionary.terms.contents.get(entry.key) == entry.value }
-  prove entries.all_distinct(entry => entry.key)
   prove listed.all_distinct(entry => entry.key)
   prove every entry in listed { dictionary.terms.label_of(entry.key) == entry.value.label }
-  prove every term, record in dictionary.terms.contents {
-    entries.has(MapEntry { key: term, value: record })
-  }
 }
 
 pub proof fn fewer_values_count_less(before: Dictionary, now: Dictionary, name: Str) {
@@ -226,10 +220,7 @@ pub proof fn fewer_values_count_less(before: Dictionary, now: Dictionary, name: 
   earlier = before.terms_of(name).map(entry => entry.value.label)
   prove every entry in now.terms_of(name) { earlier.has(entry.value.label) } by {
     if entry.value.label is some(label) {
-      prove now.terms.label_of(entry.key) == label
-      prove now.has_value(label)
       prove any term: Term { before.terms.label_of(term) == label }
-      prove any own in before.terms_of(name) { own.value.label == label }
     }
   }
 
