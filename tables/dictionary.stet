@@ -215,7 +215,10 @@ pub fn Dictionary.close(edit self) {
   @is_closed = true
 }
 
-pub fn Dictionary.is_marked(self, name: Str) -> Bool { @marks.has(name) }
+// Most services have no marks, and the first test saves them a call.
+pub inline fn Dictionary.is_marked(self, name: Str) -> Bool {
+  not @marks.is_empty() and @marks.has(name)
+}
 
 // Stops a name from taking new values. Those that it has keep their terms.
 pub fn Dictionary.mark(edit self, name: Str) {
