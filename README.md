@@ -32,7 +32,7 @@ service "shop": label "request" has reached its limit of 2 values, so new ones a
 Stream 0 is the shop's catch-all. demo/main.stet is a longer example: `stet build demo/main.stet -o tmp/demo && tmp/demo`.
 
 ## Limits and overflow
-Each service has its own `Limits`. `record` never refuses an entry, and the same labels in the same service get the same number, until you retire its streams or change its limits (see Recovering).
+Each service has its own `Limits`. `record` never refuses an entry, and the same labels in the same service get the same number, until you retire its streams, change its limits or lift a mark (see Recovering, and Folding a label by hand).
 
 | When | The entry goes to | The alert, raised once for each incident |
 |-|-|-|
@@ -48,7 +48,7 @@ service "shop": label "request" has had more than 1000 values, and its new ones 
 ```
 - Starting with the entry that raises the stream alert, each entry that goes to the catch-all has its values counted, even if they conflict. A label's count is the number of different values that it has had, in those entries and in the service's streams together.
 - The entry that takes a label's count above the smaller of the service's two limits raises the alert, once for each label. If an entry raises several, the stream alert comes first, and then these in order of name.
-- A label that has had its value alert isn't counted.
+- A label that's marked, or that some stream has folded, isn't counted and is given no place.
 - A service has places for 32 labels. They go, until it recovers, to the first that bring a value which no stream has. Within one entry, those that sort first get them.
 
 **It can't name** a label that comes after the 32 places are taken, a request number in a label's name, or labels that only multiply, each staying within the limit. For those, look at the entries for which `record` returns the catch-all.
@@ -58,7 +58,7 @@ Of the entries that it turns away, a service keeps at most 32 names, each with a
 
 The limits count values and streams, not bytes, and the services share the program's memory. If outsiders can send very long labels or very many in one entry, limit an entry's size where you read it. The numbers last only as long as the registry does.
 
-Retiring a stream frees all that was kept for it, apart from its number and a few bytes for that. So a service's memory stays within a bound set by the largest limits that it has had, however long its streams come and go. Alerts wait until they're taken, and a service that recovers can raise them again, so keep calling `take_alerts`.
+Retiring a stream frees all that was kept for it, apart from its number and a few bytes for that. So a service's memory stays within a bound set by the largest limits that it has had, however long its streams come and go. Waiting alerts and marks are yours, and are outside that bound. Every alert is kept until it's taken, and a service that recovers can raise them again, so keep calling `take_alerts`.
 
 ## Recovering
 A service that fills up stays full until you make one of these two calls. Neither affects another service.
@@ -88,6 +88,19 @@ A vacant number has no labels or entries, and isn't overflow. A retired stream u
 - A label counts as folding, and as having had its value alert, for just as long as some stream has it folded. So a runaway that goes on raises no second value alert, but a later incident does.
 - A call that retires a stream or changes a limit makes the service forget its stream alert and its runaway alerts, counts and places, so those alerts can come again. A call that does neither forgets nothing. The conflict alert is only ever raised once, and waiting alerts stay waiting.
 
+## Folding a label by hand
+While a bad release is still out, its label refills the service however often you retire streams. To stop that, mark the label:
+```stet
+registry.mark_label(shop, "request")
+```
+- **While a label is marked, its new values are folded,** as if it had reached the value limit, so its `value_count` never rises. The entry's other labels are placed as usual. The folded stream counts toward the stream limit, so a full service also needs `retire_idle` to make room. Conflicting values still go to the catch-all.
+- **A value that some stream already has isn't folded,** until the last such stream is retired. So established streams keep their numbers, and that value can still be part of a new stream.
+- A marked label raises no value alert or runaway alert. Marking raises no alert and forgets none.
+- You can mark a label that the service hasn't seen. It's in `label_usage` only once a stream has it.
+- A mark lasts, through retiring and changes of limits, until you call `lift_mark(service, label)`. **That counts as changing the service's limits,** so all that's under Afterwards applies. In particular, the label raises no value alert or runaway alert while some stream still has it folded.
+
+`marked_labels(service)` lists the marks in order of name. Marking a marked label, or lifting a mark that isn't there, changes nothing. A mark affects no other service.
+
 ## Calls
 | Call | What it does |
 |-|-|
@@ -96,13 +109,14 @@ A vacant number has no labels or entries, and isn't overflow. A retired stream u
 | `record(service, labels)` | Counts one entry, and returns its `StreamId`. |
 | `retire_idle(service)` | Retires a service's idle streams, and returns them. |
 | `limits_of(service)`, `set_limits(service, limits)` | Read and replace a service's limits. |
+| `mark_label(service, label)`, `lift_mark(service, label)`, `marked_labels(service)` | Fold a label by hand, stop that, and list a service's marks. |
 | `take_alerts()` | Returns the alerts since the last call. Each prints as one line for the operators. |
 | `labels_of(stream)`, `service_of(stream)`, `entry_count(stream)`, `is_overflow(stream)`, `is_vacant(stream)` | Describe a stream. A folded label's value is none. |
 | `value_count(service, label)`, `label_usage(service)`, `streams_used(service)` | Say how much of its allowance a service has used. |
 | `find_service(name)`, `service_name(service)`, `catch_all(service)` | Look up a service. |
 | `stream_count()`, `service_count()` | Both kinds of id run from 0 with no gaps, so these let you list them. Vacant numbers are included. |
 
-`record`, `retire_idle` and `set_limits` edit the registry, so cores need a lock around it, or a registry each for their own services.
+`record`, `retire_idle`, `set_limits`, `mark_label` and `lift_mark` edit the registry, so cores need a lock around it, or a registry each for their own services.
 
 ## How it works
 Each service has its own flat tables (tables/).
@@ -110,6 +124,7 @@ Each service has its own flat tables (tables/).
 - Each name owns some bits of a 128-bit code, where it says which of its terms a set has. So a set's code is exact, order doesn't affect it, and finding its stream usually reads one cache line. Twelve names always fit at the default limits. A set that doesn't fit is stored as a list of terms.
 - While entries keep coming for one service, the labels that haven't changed are only compared with a copy, and not looked up. So it's fastest to record a sender's entries together, with their labels in the same order.
 - Once it's full, a service keeps the new values from its catch-all apart from those tables, in a set for each label that has a place.
+- Marks are a set of names beside the tables. It's only consulted for a value that no stream has.
 - A stream is idle if its count is what it was at the last `retire_idle`, so an entry does no work for that. When any is, the service's tables are made afresh from the rest, which also frees their bits of the code.
 
 Every match is confirmed by comparison, so a collision costs time but can't merge two streams.
@@ -131,21 +146,24 @@ In a full service's catch-all, an entry with an unknown value takes about three 
 
 ## What's proved
 These hold for every seed and any labels, however their hashes collide, and whichever of the three lookups an entry takes. The rules about several calls are in proved.stet, and the rest are claims in labelsets.stet, service.stet and tables/runaways.stet.
-- **The same labels get the same number** in a service, in any order and however often one is repeated, whatever calls come in between, short of retiring that service's streams or changing its limits. That includes entries that are folded or go to the catch-all.
+- **The same labels get the same number** in a service, in any order and however often one is repeated, whatever calls come in between, short of retiring that service's streams, changing its limits or lifting one of its marks. That includes entries that are folded or go to the catch-all, and those that came before a label was marked.
 - **A stream lasts until it's retired.** No call changes its labels or its service. Labels that got a stream of their own go on getting it, through any calls at all, unless one of those returned it as retired.
 - **Just the idle streams are retired.** `retire_idle` returns those that have had no entry since the last call, in order of number, with the labels and counts that they had. Their numbers become vacant, with no labels or entries. If there were any, each value that still counts and each label that's folding is in a remaining stream.
 - **A change of limits is refused just for the three reasons,** in their order, and then changes nothing. It never changes a stream or a count.
-- **Alerts are forgotten just when a stream is retired or a limit changes.** Neither call touches the conflict alert, or the alerts that are waiting.
+- **Alerts are forgotten just when a stream is retired, a limit changes or a mark is lifted.** None of those touches the conflict alert, or the alerts that are waiting.
+- **A mark lasts until it's lifted, and its label's value count never rises,** through any other calls. `marked_labels` gives just the marks, in order of name.
+- **A marked label's new values are folded,** unless the entry goes to the catch-all. It raises no value alert or runaway alert, and is given no place.
+- **Marking and lifting change no stream, count or other mark,** and raise no alert. Marking twice, or lifting a mark that isn't there, leaves the service as it was.
 - **Streams stay apart.** The stream that `record` returns belongs to the service that it was given. Two entries share a number only if they have the same labels, or `is_overflow` is true of it, or it was retired in between.
 - **A stream has its entries' labels.** Apart from a catch-all's, `labels_of` gives each of an entry's labels, without the value if that was folded, and no others. `is_overflow` is true of just the catch-alls and the streams with a folded value.
-- **Nothing overflows early.** An entry goes to the catch-all only if it gives a label two values or its service is full. A value is folded only if its label has taken as many as its limit, or its service was already full. A full service doesn't turn away an entry that it can fold into one of its streams.
+- **Nothing overflows early.** An entry goes to the catch-all only if it gives a label two values or its service is full. A value is folded only if its label is marked or has taken as many as its limit, or its service was already full. A full service doesn't turn away an entry that it can fold into one of its streams.
 - **Each entry is counted once.** `record` adds one to the `entry_count` of the stream that it returns, and changes no other. Retiring a stream moves its count to the list that's returned. Nothing else changes a count.
-- **Allowances are separate.** Recording for one service, adding one, retiring its streams or changing its limits leaves every other service's tables and allowance exactly as they were. Each stream takes a number that was set aside for its service, so the numbers can't run out. `find_service` finds the service that has the name.
+- **Allowances are separate.** Recording for one service, adding one, retiring its streams, changing its limits, or marking or lifting leaves every other service's tables, marks and allowance exactly as they were. Each stream takes a number that was set aside for its service, so the numbers can't run out. `find_service` finds the service that has the name.
 - **Limits hold.** A service never has more streams than its limit, besides its catch-all, and a label never takes more values than its limit. `streams_used` and `value_count` give the true numbers. An entry that makes no new stream, such as one that goes to the catch-all, uses no allowance.
 - **Streams are numbered as they arrive.** An entry makes at most one stream, its own, which takes its service's lowest vacant number, or else the next.
-- **A label is named in exactly one value alert each time that it begins to fold,** by the time that `record` returns. No label begins to fold before it's full.
+- **A label is named in exactly one value alert each time that it begins to fold,** by the time that `record` returns, unless it's marked. No other label begins to fold before it's full.
 - **The catch-all's alerts give the right reason, once** until they're forgotten. The first entry that's turned away for lack of streams raises the stream alert. The first with conflicting values raises the conflict alert, unless the stream alert came before. An entry never raises an alert about another service.
-- **A runaway alert is never false, repeated or missed,** by the rule above: which entries and values are counted, which labels get the places, which entry raises the alert, the limit that it gives, and the order of an entry's alerts. In a service that has had neither of the two calls, no label gets both a value alert and a runaway alert. The count starts from `value_count`, and it's only tested that this has no value that the streams lack.
+- **A runaway alert is never false, repeated or missed,** by the rule above: which entries and values are counted, which labels get the places, which entry raises the alert, the limit that it gives, and the order of an entry's alerts. In a service that has only recorded entries, no label gets both a value alert and a runaway alert. The count starts from `value_count`, and it's only tested that this has no value that the streams lack.
 - **What's turned away takes bounded memory.** A service counts for at most 32 names, and keeps at most one more value for each than the smaller of its limits. It keeps none before its stream alert, and an entry in the catch-all adds nothing to its other tables.
 - **An entry that has a stream never reaches the code that makes one.** The compiler checks that the lookups and the counting never allocate. That the few lines of `record` around them don't is only tested, by counting bytes. The catch-all isn't a known stream, and an entry that goes there may allocate.
 
@@ -155,13 +173,13 @@ These hold for every seed and any labels, however their hashes collide, and whic
 - Which label the stream alert and the conflict alert name, the limit that the value alert and the stream alert quote, and the text of all four.
 - That the order of an entry's labels changes no alert.
 - That a label's alert waits for a value to be folded, and doesn't come when the label is only full.
-- `label_usage`, and that `labels_of` is in order of name, with no label twice.
+- `label_usage`, including that a mark alone adds nothing to it, and that `labels_of` is in order of name, with no label twice.
 - That the seed affects no number.
 - That a folded value's text isn't kept, and that a value counts toward its limit only once a stream has it.
 - That twelve names fit in a code.
 - That memory stays level while streams come and go, and that a retired stream's labels are in order of name.
 
-The tests compare the registry with a plain model (tests/model.tests) on random traffic, on batches from pods, on sets too large to pack and on more labels than there are places, also with a hash under which everything collides, and with streams retired and limits changed along the way. test/flood.stet runs five million runaway values, a million streams, ten million entries in a catch-all, entries with 200,000 labels, 20,000 deploys, and half a million streams retired at once. test/vectors.sh checks that the compiler still makes the AVX-512 code.
+The tests compare the registry with a plain model (tests/model.tests) on random traffic, on batches from pods, on sets too large to pack and on more labels than there are places, also with a hash under which everything collides, and with streams retired, limits changed and labels marked along the way. test/flood.stet runs five million runaway values, a million streams, ten million entries in a catch-all, entries with 200,000 labels, 20,000 deploys, half a million streams retired at once, a marked runaway on 300 pods, and 200,000 marks. test/vectors.sh checks that the compiler still makes the AVX-512 code.
 
 ## Changing the proofs
 Each table claims that it finds what was added to it, and nothing else. tables/set_codes.stet proves that a set's code is exact, and service.stet that the lookups agree on the one stream that an entry belongs in, which the claims call its home. Most lemmas are in proofs/ and tables/proofs/. `stet doc FILE --code` prints a file without its proofs.
