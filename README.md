@@ -145,29 +145,32 @@ In a full service's catch-all, an entry with an unknown value takes about three 
 `retire_idle` takes time in proportion to its own service's streams. With 10,000 streams of six labels, that's 0.06 ms if none is idle, and 2 to 3 ms if any is. With a million, it's up to 0.4 s. It holds the service's old tables and its new ones together for that time.
 
 ## What's proved
-These hold for every seed and any labels, however their hashes collide, and whichever of the three lookups an entry takes. The rules about several calls are in proved.stet, and the rest are claims in labelsets.stet, service.stet and tables/runaways.stet.
+These hold for every seed and any labels, however their hashes collide, and however an entry is looked up. The rules about several calls are in proved.stet, and the rest are claims in labelsets.stet, service.stet and tables/runaways.stet.
 - **The same labels get the same number** in a service, in any order and however often one is repeated, whatever calls come in between, short of retiring that service's streams, changing its limits or lifting one of its marks. That includes entries that are folded or go to the catch-all, and those that came before a label was marked.
 - **A stream lasts until it's retired.** No call changes its labels or its service. Labels that got a stream of their own go on getting it, through any calls at all, unless one of those returned it as retired.
-- **Just the idle streams are retired.** `retire_idle` returns those that have had no entry since the last call, in order of number, with the labels and counts that they had. Their numbers become vacant, with no labels or entries. If there were any, each value that still counts and each label that's folding is in a remaining stream.
-- **A change of limits is refused just for the three reasons,** in their order, and then changes nothing. It never changes a stream or a count.
-- **Alerts are forgotten just when a stream is retired, a limit changes or a mark is lifted.** None of those touches the conflict alert, or the alerts that are waiting.
+- **Just the idle streams are retired.** `retire_idle` returns those that have had no entry since the last call, in order of number, with the labels and counts that they had. Their numbers become vacant, with no labels or entries. A value that only they had stops counting, and a label that only they had folded stops folding.
+- **A change of limits is refused just for the three reasons under Changing limits,** in that order, and then changes nothing. It never changes a stream or a count.
+- **A service forgets its stream alert and runaway alerts** just when a stream is retired, a limit changes or a mark is lifted. None of those touches the conflict alert, or the alerts that are waiting.
 - **A mark lasts until it's lifted, and its label's value count never rises,** through any other calls. `marked_labels` gives just the marks, in order of name.
-- **A marked label's new values are folded,** unless the entry goes to the catch-all. It raises no value alert or runaway alert, and is given no place.
+- **A marked label's new values are folded,** unless the entry goes to the catch-all. It raises no value alert or runaway alert, and isn't given one of the 32 places.
 - **Marking and lifting change no stream, count or other mark,** and raise no alert. Marking twice, or lifting a mark that isn't there, leaves the service as it was.
 - **Streams stay apart.** The stream that `record` returns belongs to the service that it was given. Two entries share a number only if they have the same labels, or `is_overflow` is true of it, or it was retired in between.
-- **A stream has its entries' labels.** Apart from a catch-all's, `labels_of` gives each of an entry's labels, without the value if that was folded, and no others. `is_overflow` is true of just the catch-alls and the streams with a folded value.
+- **A stream has its entries' labels.** Apart from a catch-all's, `labels_of` gives each of an entry's labels, without the value if that was folded, and no others.
+- **`is_overflow` is true of just the catch-alls and the streams with a folded value.** That's proved for the stream that `record` has just returned, and at any time for one with nothing folded. It's only tested that a folded stream stays overflow once its label has room again, as after a limit is raised.
 - **Nothing overflows early.** An entry goes to the catch-all only if it gives a label two values or its service is full. A value is folded only if its label is marked or has taken as many as its limit, or its service was already full. A full service doesn't turn away an entry that it can fold into one of its streams.
 - **Each entry is counted once.** `record` adds one to the `entry_count` of the stream that it returns, and changes no other. Retiring a stream moves its count to the list that's returned. Nothing else changes a count.
 - **Allowances are separate.** Recording for one service, adding one, retiring its streams, changing its limits, or marking or lifting leaves every other service's tables, marks and allowance exactly as they were. Each stream takes a number that was set aside for its service, so the numbers can't run out. `find_service` finds the service that has the name.
-- **Limits hold.** A service never has more streams than its limit, besides its catch-all, and a label never takes more values than its limit. `streams_used` and `value_count` give the true numbers. An entry that makes no new stream, such as one that goes to the catch-all, uses no allowance.
+- **Limits hold.** A service never has more streams than its limit, besides its catch-all, and a label never takes more values than its limit. `streams_used` gives the true number. An entry that makes no new stream, such as one that goes to the catch-all, uses no allowance.
 - **Streams are numbered as they arrive.** An entry makes at most one stream, its own, which takes its service's lowest vacant number, or else the next.
-- **A label is named in exactly one value alert each time that it begins to fold,** by the time that `record` returns, unless it's marked. No other label begins to fold before it's full.
-- **The catch-all's alerts give the right reason, once** until they're forgotten. The first entry that's turned away for lack of streams raises the stream alert. The first with conflicting values raises the conflict alert, unless the stream alert came before. An entry never raises an alert about another service.
-- **A runaway alert is never false, repeated or missed,** by the rule above: which entries and values are counted, which labels get the places, which entry raises the alert, the limit that it gives, and the order of an entry's alerts. In a service that has only recorded entries, no label gets both a value alert and a runaway alert. The count starts from `value_count`, and it's only tested that this has no value that the streams lack.
+- **An unmarked label gets exactly one value alert each time that it begins to fold,** by the time that `record` returns. It never begins to fold before it has reached the value limit.
+- **The catch-all's alerts give the right reason, once.** The first entry that's turned away for lack of streams raises the stream alert, and no other does until the service forgets it. The first with conflicting values raises the conflict alert, but none does between a stream alert and the call that forgets it. An entry never raises an alert about another service.
+- **A runaway alert is never false, repeated or missed,** by the rule under Runaway labels: which entries and values are counted, which labels get the places, which entry raises the alert, the limit that it gives, and the order of an entry's alerts. In a service that has only recorded entries, no label gets both a value alert and a runaway alert.
 - **What's turned away takes bounded memory.** A service counts for at most 32 names, and keeps at most one more value for each than the smaller of its limits. It keeps none before its stream alert, and an entry in the catch-all adds nothing to its other tables.
-- **An entry that has a stream never reaches the code that makes one.** The compiler checks that the lookups and the counting never allocate. That the few lines of `record` around them don't is only tested, by counting bytes. The catch-all isn't a known stream, and an entry that goes there may allocate.
+- **Finding a known stream and counting its entry allocate nothing,** and that entry never reaches the code that makes a stream. That the few other lines of `record` allocate nothing is only tested, by counting bytes. The catch-all isn't a known stream, and an entry that goes there may allocate.
 
-**Where the proofs stop.** They're about calls that return. Indexes and arithmetic that aren't proved are checked at run time, as is that the remaining streams' values fit in tables that are made afresh. It's only tested that no such check fails and that every search ends. An id that the registry never gave out is a panic, and so is a single service whose unpacked label sets hold about four billion labels in all. The proofs say nothing about speed, and they count names and values, not bytes.
+**Where the proofs stop.** The rules on value limits, folding and runaways go by `value_count`, which is proved to count the values in a service's tables. That some stream has each of those values is proved just after streams are retired, and otherwise only tested.
+
+The proofs are about calls that return. Indexes and arithmetic that aren't proved are checked at run time, as is that the remaining streams' values fit in tables that are made afresh. It's only tested that no such check fails and that every search ends. An id that the registry never gave out is a panic, and so is a single service whose unpacked label sets hold about four billion labels in all. The proofs say nothing about speed, and they count names and values, not bytes.
 
 ## What's only tested
 - Which label the stream alert and the conflict alert name, the limit that the value alert and the stream alert quote, and the text of all four.
@@ -175,7 +178,7 @@ These hold for every seed and any labels, however their hashes collide, and whic
 - That a label's alert waits for a value to be folded, and doesn't come when the label is only full.
 - `label_usage`, including that a mark alone adds nothing to it, and that `labels_of` is in order of name, with no label twice.
 - That the seed affects no number.
-- That a folded value's text isn't kept, and that a value counts toward its limit only once a stream has it.
+- That a folded value's text isn't kept.
 - That twelve names fit in a code.
 - That memory stays level while streams come and go, and that a retired stream's labels are in order of name.
 
