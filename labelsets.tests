@@ -741,6 +741,53 @@ test "a mark stops a bad release from refilling its service" {
   expect registry.value_count(shop, "pod") == 12 and registry.value_count(shop, "request") == 0
 }
 
+test "a mark folds a value that a stream has, and lifting it brings that stream back" {
+  var registry = Registry.new(1)
+  shop = registry.add_service("shop", limits_for(10, 3))
+  expect registry.log_all(shop, ["pod=a user=1"]) == [1]
+  registry.mark_label(shop, "user")
+  expect registry.log_all(shop, ["pod=b user=2", "pod=b user=1", "pod=a user=1"]) == [2, 2, 3]
+  expect [2, 3].map(number => registry.show(StreamId(number))) == ["pod=b user=*", "pod=a user=*"]
+  expect registry.problems().is_empty()
+
+  expect registry.log_all(shop, ["pod=c user=1"]) == [0]
+  expect registry.problems() == [:too_many_streams("pod", 3, 2)]
+  expect registry.show(StreamId(1)) == "pod=a user=1" and registry.entry_count(StreamId(1)) == 1
+  expect registry.value_count(shop, "user") == 1
+
+  registry.lift_mark(shop, "user")
+  expect registry.log_all(shop, ["pod=a user=1"]) == [1] and registry.entry_count(StreamId(1)) == 2
+  expect registry.problems().is_empty()
+}
+
+// Records each of 400 users with each of 300 pods, and returns how many went to the catch-all.
+fn Registry.log_returning_users(edit self, service: ServiceId) -> Int {
+  var turned_away = 0
+  for user in 0..400 {
+    for pod in 0..300 {
+      turned_away += Int(@log(service, "user={user} pod={pod}") == @catch_all(service))
+    }
+  }
+
+  turned_away
+}
+
+test "a mark lets a service recover, though the same users keep returning" {
+  var registry = Registry.new(1)
+  shop = registry.add_service("shop")
+  expect registry.log_returning_users(shop) == 110_000 and registry.streams_used(shop) == 10_000
+  expect registry.problems() == [:too_many_streams("pod", 10_000, 2)]
+  expect registry.retire_idle(shop).is_empty()
+
+  registry.mark_label(shop, "user")
+  expect registry.log_returning_users(shop) == 120_000
+  expect registry.retire_idle(shop).size == 10_000
+
+  expect registry.log_returning_users(shop) == 0 and registry.retire_idle(shop).is_empty()
+  for number in 1..=300 { expect registry.entry_count(StreamId(number)) == 400 }
+  expect registry.streams_used(shop) == 300 and registry.problems().is_empty()
+}
+
 // There are few of these, so that entries often overlap. The long ones differ only in the middle.
 const sample_texts: List<Text> = [
   "a", "", "é", "12345678-x-12345678", "12345678-y-12345678", "level",
