@@ -1506,3 +1506,38 @@ test "whatever else is done, a marked label gains no value and is never blamed" 
     expect problem is not :too_many_values("a", _) | :runaway_label("a", _)
   }
 }
+
+// Sometimes retires a service's streams, changes its limits, or adds or lifts a mark.
+fn Registry.meddle(edit self, service: ServiceId, edit rng: random.Rng) {
+  match rng.below(16) {
+    0..=2 => { _ = @recover(service, edit rng) }
+    3 => @mark_label(service, sample_texts[rng.below(5)])
+    4 | 5 => @lift_mark(service, sample_texts[rng.below(5)])
+    else => {}
+  }
+}
+
+// Half of the entries repeat the one before, so that values return, often within a batch.
+fn recurring_entries(edit rng: random.Rng, count: Int) -> List<Entry> {
+  var entries = List<Entry>()
+  for _ in 0..count {
+    is_repeated = rng.below(2) == 0
+    entries.push(
+      if is_repeated and entries.last() is some(last) { last } else { random_entry(edit rng, 1) }
+    )
+  }
+
+  entries
+}
+
+test "no entry goes to a stream that has a value for a marked label" (seed: u64) {
+  var rng = random.new(seed), registry = Registry.new(seed)
+  shop = registry.add_service("0", limits_for(rng.below(5), rng.below(12)))
+  for entry in recurring_entries(edit rng, 150) {
+    registry.meddle(shop, edit rng)
+    stream = registry.record_entry(entry)
+    for label in registry.labels_of(stream) {
+      expect label.value is none or not registry.marked_labels(shop).has(label.name)
+    }
+  }
+}
