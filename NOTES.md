@@ -1,11 +1,11 @@
 # Notes
 
 ## Open questions
-- **Should a mark also fold the values that streams already have?** The ticket on marks says that a marked label's values are folded, and none of its cases sends an old value again. Folding one would give an established stream's labels another number, against rule 2 and SPEC.md, and only lifting a mark counts as a change of limits. So a mark works as the value limit does, and folds only new values. If `request=1` had stream 1 before the mark, it still gets 1, and `pod=b request=1` gets a stream of its own. A value stops being kept once its last stream is retired.
+None.
 
 ## Rules that must always hold
 1. The order of an entry's labels never changes its stream number.
-2. A stream keeps its number and labels until it's retired, and only an idle one is retired. Between the calls that retire a service's streams or change its limits, the same labels get the same number, whatever arrives, whichever limit is reached and whichever label is marked. Lifting a mark counts as changing the limits, here and below. Different label sets share a stream only if it's an overflow stream.
+2. A stream keeps its number and labels until it's retired, and only an idle one is retired. Between the calls that retire a service's streams, change its limits, or add or lift its marks, the same labels get the same number, whatever arrives and whichever limit is reached. Different label sets share a stream only if it's an overflow stream.
 3. Every entry is counted exactly once: in a stream, or in one list of retired streams.
 4. One service can't use up another's allowance. Retiring its streams, changing its limits or marking its labels affects no other service.
 5. A runaway label can't push a service past its limits. What a service keeps of the entries that it turns away stays within a bound set by its limits, however many come, and affects no other service.
@@ -15,7 +15,7 @@
 9. The order of an entry's labels changes no alert.
 10. A service's memory stays within a bound set by the largest limits that it has had, however long its streams come and go. Waiting alerts and marks are the caller's, and are outside that bound.
 11. Every alert is kept until it's taken.
-12. While a label is marked, its value count never rises. A mark lasts until it's lifted.
+12. No entry goes to a stream that has a value for a marked label, so its value count never rises. A mark lasts until it's lifted.
 
 ## Other rules
 - Names and values are compared byte for byte. Either can be empty, and an empty value isn't the same as a missing label.

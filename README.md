@@ -32,7 +32,7 @@ service "shop": label "request" has reached its limit of 2 values, so new ones a
 Stream 0 is the shop's catch-all. demo/main.stet is a longer example: `stet build demo/main.stet -o tmp/demo && tmp/demo`.
 
 ## Limits and overflow
-Each service has its own `Limits`. `record` never refuses an entry, and the same labels in the same service get the same number, until you retire its streams, change its limits or lift a mark (see Recovering, and Folding a label by hand).
+Each service has its own `Limits`. `record` never refuses an entry, and the same labels in the same service get the same number, until you retire its streams, change its limits, or add or lift a mark (see Recovering, and Folding a label by hand).
 
 | When | The entry goes to | The alert, raised once for each incident |
 |-|-|-|
@@ -93,8 +93,9 @@ While a bad release is still out, its label refills the service however often yo
 ```stet
 registry.mark_label(shop, "request")
 ```
-- **While a label is marked, its new values are folded,** as if it had reached the value limit, so its `value_count` never rises. The entry's other labels are placed as usual. The folded stream counts toward the stream limit, so a full service also needs `retire_idle` to make room. Conflicting values still go to the catch-all.
-- **A value that some stream already has isn't folded,** until the last such stream is retired. So established streams keep their numbers, and that value can still be part of a new stream.
+- **While a label is marked, all of its values are folded,** even those that streams have, so its `value_count` never rises. The entry's other labels are placed as usual. Conflicting values still go to the catch-all.
+- **Older streams keep their numbers, labels and counts until they're retired,** but one that has a value for the label gets no entries while it's marked. So after marking, as after lifting, the same labels may get another number.
+- **In a full service, marking can send even established streams' labels to the catch-all,** since each folded stream counts toward the stream limit. That lasts until retiring or a higher stream limit makes room. The older streams are only retired once they've had no entry between two calls of `retire_idle`.
 - A marked label raises no value alert or runaway alert. Marking raises no alert and forgets none.
 - You can mark a label that the service hasn't seen. It's in `label_usage` only once a stream has it.
 - A mark lasts, through retiring and changes of limits, until you call `lift_mark(service, label)`. **That counts as changing the service's limits,** so all that's under Afterwards applies. In particular, the label raises no value alert or runaway alert while some stream still has it folded.
@@ -124,7 +125,7 @@ Each service has its own flat tables (tables/).
 - Each name owns some bits of a 128-bit code, where it says which of its terms a set has. So a set's code is exact, order doesn't affect it, and finding its stream usually reads one cache line. Twelve names always fit at the default limits. A set that doesn't fit is stored as a list of terms.
 - While entries keep coming for one service, the labels that haven't changed are only compared with a copy, and not looked up. So it's fastest to record a sender's entries together, with their labels in the same order.
 - Once it's full, a service keeps the new values from its catch-all apart from those tables, in a set for each label that has a place.
-- Marks are a set of names beside the tables. It's only consulted for a value that no stream has.
+- Marks are a set of names beside the tables. Each name in the tables also has a flag, which a lookup only reads if its service has marks.
 - A stream is idle if its count is what it was at the last `retire_idle`, so an entry does no work for that. When any is, the service's tables are made afresh from the rest, which also frees their bits of the code.
 
 Every match is confirmed by comparison, so a collision costs time but can't merge two streams.
@@ -182,7 +183,7 @@ The proofs are about calls that return. Indexes and arithmetic that aren't prove
 - That twelve names fit in a code.
 - That memory stays level while streams come and go, and that a retired stream's labels are in order of name.
 
-The tests compare the registry with a plain model (tests/model.tests) on random traffic, on batches from pods, on sets too large to pack and on more labels than there are places, also with a hash under which everything collides, and with streams retired, limits changed and labels marked along the way. test/flood.stet runs five million runaway values, a million streams, ten million entries in a catch-all, entries with 200,000 labels, 20,000 deploys, half a million streams retired at once, a marked runaway on 300 pods, and 200,000 marks. test/vectors.sh checks that the compiler still makes the AVX-512 code.
+The tests compare the registry with a plain model (tests/model.tests) on random traffic, on batches from pods, on sets too large to pack and on more labels than there are places, also with a hash under which everything collides, and with streams retired, limits changed and labels marked along the way. test/flood.stet runs five million runaway values, a million streams, ten million entries in a catch-all, entries with 200,000 labels, 20,000 deploys, half a million streams retired at once, a marked runaway and marked returning users on 300 pods, and 200,000 marks. test/vectors.sh checks that the compiler still makes the AVX-512 code.
 
 ## Changing the proofs
 Each table claims that it finds what was added to it, and nothing else. tables/set_codes.stet proves that a set's code is exact, and service.stet that the lookups agree on the one stream that an entry belongs in, which the claims call its home. Most lemmas are in proofs/ and tables/proofs/. `stet doc FILE --code` prints a file without its proofs.

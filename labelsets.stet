@@ -375,8 +375,8 @@ pub fn Registry.set_limits(edit self, service: ServiceId, limits: Limits) fails 
   @batch_room = 0
 }
 
-// Folds a label's new values from now on, as if it had reached the value limit, but with no alert.
-// The values that its streams have are kept, so established streams keep their numbers.
+// Folds every value of a label from now on, with no alert. A stream that has one of its values
+// stays until it's retired, but gets no entries while the label is marked.
 pub fn Registry.mark_label(edit self, service: ServiceId, label: Str) {
   spec before = (old @services)[Int(service)]
 
@@ -388,6 +388,9 @@ pub fn Registry.mark_label(edit self, service: ServiceId, label: Str) {
   claim if before.is_marked(label) { identical(@services, old @services) }
 
   @services[Int(service)].mark_label(label)
+
+  // A value that the batch remembers may now be folded.
+  @batch_room = 0
 }
 
 // Lets a marked label take new values again. That counts as changing the service's limits, so it

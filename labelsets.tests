@@ -602,22 +602,28 @@ test "a marked label takes no more values, and two of them still conflict" {
   expect registry.entry_count(StreamId(0)) == 1 and registry.value_count(shop, "request") == 1
 }
 
-test "a marked label keeps the values that its streams have, until they're retired" {
+test "a marked label's values count until their streams are retired, but get no entries" {
   var registry = Registry.new(1)
   shop = registry.add_service("shop", limits_for(10, 10))
   expect registry.log_all(shop, ["request=1"]) == [1]
   registry.mark_label(shop, "request")
-  expect registry.log_all(shop, ["request=2", "request=1", "pod=b request=1"]) == [2, 1, 3]
-  expect registry.show(StreamId(3)) == "pod=b request=1"
+  expect registry.log_all(shop, ["request=2", "request=1", "pod=b request=1"]) == [2, 2, 3]
+  expect registry.show(StreamId(3)) == "pod=b request=*"
 
-  expect registry.retire(shop).is_empty()
-  expect registry.log_all(shop, ["request=1"]) == [1] and registry.retire(shop).size == 2
-  expect registry.log_all(shop, ["request=1", "request=3"]) == [1, 2]
-  expect registry.retire(shop).is_empty()
-  expect registry.log_all(shop, ["request=4"]) == [2]
-  expect registry.retire(shop) == [(1, "request=1", 4)]
+  expect registry.retire(shop).is_empty() and registry.value_count(shop, "request") == 1
+  expect registry.log_all(shop, ["request=1"]) == [2]
+  expect registry.retire(shop) == [(1, "request=1", 1), (3, "pod=b request=*", 1)]
   expect registry.log_all(shop, ["request=1"]) == [2] and registry.value_count(shop, "request") == 0
   expect registry.problems().is_empty()
+}
+
+test "marking folds a value even in the middle of a batch, however it's looked up" {
+  var registry = Registry.new(1)
+  shop = registry.add_service("shop")
+  line = "pod={"a".repeat(each(1, 100))} {numbered_labels(each(0, 40, 130))}"
+  for _ in 0..max_batch_size + 2 { expect registry.log_all(shop, [line]) == [1] }
+  registry.mark_label(shop, "pod")
+  expect registry.log_all(shop, [line, line]) == [2, 2]
 }
 
 test "a marked label isn't given a place, and raises no runaway alert" {
@@ -1240,12 +1246,14 @@ test "folding a marked label's value into a known stream allocates nothing" {
   (name, others) = ("r".repeat(each(1, 100)), numbered_labels(each(0, 40, 130)))
   for service_name in ["0", "1"] {
     service = registry.add_service(service_name)
+    _ = registry.log(service, "{name}=old")
     registry.mark_label(service, name)
     _ = registry.log(service, "{name}=1 {others}")
   }
 
   expect bytes_to_record_again(edit registry, "{name}=2 {others}") == 0
-  expect registry.streams_used(ServiceId(0)) == 1
+  expect bytes_to_record_again(edit registry, "{name}=old {others}") == 0
+  expect registry.streams_used(ServiceId(0)) == 2
 }
 
 test "once a label has run away, or the places are taken, nothing more is kept" {
@@ -1469,7 +1477,7 @@ test "after a service recovers, the same labels get the same number until its ne
   }
 }
 
-test "marking never moves labels that were sent before to another number" (seed: u64) {
+test "marking only moves the entries that have its label" (seed: u64) {
   var rng = random.new(seed), registry = Registry.new(seed), sent = List<(Entry, StreamId)>()
   shop = registry.add_service("0", limits_for(rng.below(6), rng.below(30)))
   for _ in 0..4 {
@@ -1478,8 +1486,13 @@ test "marking never moves labels that were sent before to another number" (seed:
       sent.push((entry, registry.record_entry(entry)))
     }
 
-    registry.mark_label(shop, sample_texts[rng.below(5)])
-    for (entry, stream) in sent { expect registry.record_entry(entry) == stream }
+    name = sample_texts[rng.below(5)]
+    registry.mark_label(shop, name)
+    for edit (entry, stream) in sent {
+      given = registry.record_entry(entry)
+      expect given == stream or entry.labels.any(label => label.0 == name)
+      stream = given
+    }
   }
 }
 

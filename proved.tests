@@ -53,7 +53,8 @@ test "the rules run through a mark" {
   shop = registry.add_service("shop", Limits { streams: each(1, 3) })
   requests = ["1", "2", "3"].map(value => Label { name: "request", value })
   marking: List<Call> = [:mark_label(shop, "request"), :record(shop, [requests[1]])]
-  expect number_is_kept(edit registry, shop, [requests[0]], marking, [requests[0]])
+  expect not number_is_kept(edit registry, shop, [requests[0]], marking, [requests[0]])
+  expect number_is_kept(edit registry, shop, [requests[0]], marking[1..], [requests[0]])
   _ = overflow_has_a_reason(edit registry, shop, [requests[2]])
   _ = marked_label_folds_quietly(edit registry, shop, [requests[2]], requests[2])
 

@@ -1,5 +1,5 @@
 // Interns one service's label names and values, and limits how many values each name takes. After
-// that, or while the name is marked, all of its new values share one folded term.
+// that, its new values share one folded term. While the name is marked, all of its values do.
 
 part proofs/dictionary
 
@@ -12,7 +12,14 @@ import ./terms { Record, Term, Terms }
 
 pub data LabelUsage { name: Str, value_count: Size, is_folding: Bool }
 
-type Name { text: Text, value_count: Size = 0, folded: Term? = none, field: Field = Field.new() }
+type Name {
+  text: Text,
+  // Whether it's among the marks, which saves a lookup from searching them.
+  is_marked: Bool,
+  value_count: Size = 0,
+  folded: Term? = none,
+  field: Field = Field.new(),
+}
 
 pub type Dictionary {
   pub readonly terms: Terms,
@@ -29,6 +36,7 @@ pub type Dictionary {
   free_bits: Code = codes.field_bits,
 }
   claim every name in @names { name.value_count <= @max_values }
+  claim every name in @names { name.is_marked == @marks.has(name.text) }
   // Each of a Code's field bits is free, or belongs to one name.
   claim @free_bits.is_within(codes.field_bits)
   claim every name in @names {
@@ -220,7 +228,7 @@ pub inline fn Dictionary.is_marked(self, name: Str) -> Bool {
   not @marks.is_empty() and @marks.has(name)
 }
 
-// Stops a name from taking new values. Those that it has keep their terms.
+// Folds all of a name's values. Their own terms are kept, for the sets that have them.
 pub fn Dictionary.mark(edit self, name: Str) {
   claim every other: Str {
     @marks.has(other) == ((old @marks).has(other) or other == name)
@@ -231,6 +239,7 @@ pub fn Dictionary.mark(edit self, name: Str) {
   claim @extends(old self) and if @is_closed { (old self).extends(self) }
 
   @marks.add(name)
+  if @find_name(name) is some(id) { @names[id].is_marked = true }
 }
 
 pub fn Dictionary.lift_mark(edit self, name: Str) {
@@ -241,18 +250,28 @@ pub fn Dictionary.lift_mark(edit self, name: Str) {
   claim identical(self, Dictionary { ..old self, marks: @marks }) and @has_same_terms(old self)
 
   @marks.swap_remove(name)
+  if @find_name(name) is some(id) { @names[id].is_marked = false }
 }
 
 inline fn Dictionary.has_room(self, name: Name) -> Bool {
-  name.value_count < @max_values and not @is_marked(name.text)
+  name.value_count < @max_values and not name.is_marked
 }
 
-// Returns the label's own term, or else its name's folded term if it has one and can take no new
-// value. A name that has had values folded can get room again, when its service recovers.
+// The term that stands for a value which has its own.
+inline fn Dictionary.unless_marked(self, own: Term) -> Term? {
+  if @marks.is_empty() { return own }
+
+  name = @names[@terms.name_id(own)]
+  if name.is_marked { name.folded } else { own }
+}
+
+// Returns the label's own term unless it's marked, or else its name's folded term if it has one and
+// can take no new value. A name that has had values folded can get room again, when its service
+// recovers.
 pub fn Dictionary.find(self, label: Label) -> Term? {
   claim result == @term_for(label)
 
-  if @terms.find(label) is some(own) { return own }
+  if @terms.find(label) is some(own) { return @unless_marked(own) }
 
   proof counts_are_right(self, label.name)
   prove if @term_for(label) is some(term) {
@@ -273,8 +292,7 @@ pub fn Dictionary.find(self, label: Label) -> Term? {
 pub inline fn Dictionary.find_near(self, label: Label) -> Term? {
   claim result is none or result == @term_for(label)
 
-  term = try @terms.find_near(label)
-  term
+  @unless_marked(try @terms.find_near(label))
 }
 
 // Returns a label's term, and whether that's new. It's the folded term if the name is full or
@@ -521,7 +539,7 @@ fn Dictionary.intern_name(edit self, name: Str) -> Id {
   if @find_name(name) is some(known) { return known }
 
   id = Id(@names.size)
-  @names.push(Name { text: name })
+  @names.push(Name { text: name, is_marked: @is_marked(name) })
   @name_index.add(name_hash(@hasher, name), id)
 
   // Its first term is about to take a bit, if there's one left.

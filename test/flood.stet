@@ -1,6 +1,7 @@
 // Runs the registry at the sizes of a real incident.
 
 import labelsets { Label, Limits, Problem, Registry, StreamId }
+import random
 
 fn main() {
   millions_of_requests()
@@ -11,6 +12,7 @@ fn main() {
   twenty_thousand_deploys()
   a_million_streams_retired()
   a_bad_release_marked()
+  returning_users_marked()
   many_marks()
 }
 
@@ -205,6 +207,25 @@ fn a_bad_release_marked() {
   check(registry.value_count(shop, "request") == 0, "the label has no values left")
   check(registry.entry_count(StreamId(0)) == turned_away, "no later entry is turned away")
   check(registry.take_alerts().is_empty(), "there's no alert after the mark")
+}
+
+// The same 1,000 users keep coming back to 300 pods.
+fn returning_users_marked() {
+  var registry = Registry.new(10), rng = random.new(1)
+  shop = registry.add_service("shop")
+  texts = List.filled_by(1000, n => "{n}")
+  for round in 0..12 {
+    if round == 1 { registry.mark_label(shop, "user") }
+    for _ in 0..100_000 {
+      pod = Label { name: "pod", value: texts[rng.below(300)] }
+      stream = registry.record(shop, [pod, Label { name: "user", value: texts[rng.below(1000)] }])
+      check(round < 2 or stream != StreamId(0), "one retirement after the mark is enough")
+    }
+
+    _ = registry.retire_idle(shop)
+  }
+
+  check(registry.streams_used(shop) == 300, "each pod is left with one stream")
 }
 
 fn many_marks() {

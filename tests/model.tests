@@ -152,8 +152,8 @@ fn Model.stream_for(edit self, service: Int, labels: [(Text, Text)]) -> Int {
   var kept = List<(Text, Text?)>()
   for (name, value) in labels {
     values = @values(service, name)
-    has_room = values.size < max_values and not @marks.has((service, name))
-    kept.push((name, if values.has(value) or has_room { value } else { none }))
+    fits = values.has(value) or values.size < max_values
+    kept.push((name, if fits and not @marks.has((service, name)) { value } else { none }))
   }
 
   if conflict is none and @find(service, kept) is some(known) { return known }
@@ -161,8 +161,9 @@ fn Model.stream_for(edit self, service: Int, labels: [(Text, Text)]) -> Int {
   is_full = @streams_used(service) == max_streams
   if conflict is none and is_full {
     var folded = List<(Text, Text?)>()
-    for (name, value) in labels {
-      folded.push((name, if @values(service, name).has(value) { value } else { none }))
+    for (name, value) in kept {
+      is_known = value is some(text) and @values(service, name).has(text)
+      folded.push((name, if is_known { value } else { none }))
     }
 
     if @find(service, folded) is some(known) { return known }
