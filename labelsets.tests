@@ -697,7 +697,7 @@ test "only lifting a mark that's there lets the stream alert come again" {
   expect registry.entry_count(StreamId(0)) == 7
 }
 
-test "after a mark is lifted, the value limit folds into the same stream, with no alert" {
+test "after a mark is lifted, the value limit folds into the same stream, and raises its alert" {
   var registry = Registry.new(1)
   shop = registry.add_service("shop", limits_for(2, 10))
   registry.mark_label(shop, "request")
@@ -705,9 +705,11 @@ test "after a mark is lifted, the value limit folds into the same stream, with n
   registry.lift_mark(shop, "request")
   expect registry.marked_labels(shop).is_empty()
 
-  expect registry.log_all(shop, ["request=2", "request=3", "request=4"]) == [2, 3, 1]
+  expect registry.log_all(shop, ["request=2", "request=3"]) == [2, 3]
   expect not registry.is_overflow(StreamId(2)) and not registry.is_overflow(StreamId(3))
-  expect registry.entry_count(StreamId(1)) == 2 and registry.problems().is_empty()
+  expect registry.problems().is_empty()
+  expect registry.outcome(shop, "request=4") == (1, [:too_many_values("request", 2)])
+  expect registry.outcome(shop, "request=5") == (1, []) and registry.entry_count(StreamId(1)) == 3
 }
 
 test "lifting a mark makes room for a value that was folded, even in the middle of a batch" {
@@ -792,6 +794,30 @@ test "a mark lets a service recover, though the same users keep returning" {
   expect registry.log_returning_users(shop) == 0 and registry.retire_idle(shop).is_empty()
   for number in 1..=300 { expect registry.entry_count(StreamId(number)) == 400 }
   expect registry.streams_used(shop) == 300 and registry.problems().is_empty()
+}
+
+// Records an entry, and returns its stream number and the alerts that it raised.
+fn Registry.outcome(edit self, service: ServiceId, line: Str) -> (Int, List<Problem>) {
+  (Int(@log(service, line)), @problems())
+}
+
+test "a change of limits lets the value alert come again, but retiring other streams doesn't" {
+  var registry = Registry.new(1)
+  shop = registry.add_service("shop", limits_for(2, 10))
+  expect registry.log_all(shop, ["pod=a", "pod=b"]) == [1, 2] and registry.problems().is_empty()
+  expect registry.outcome(shop, "pod=c") == (3, [:too_many_values("pod", 2)])
+  registry.set_limits(shop, limits_for(2, 10))
+  expect registry.outcome(shop, "pod=d") == (3, [])
+
+  registry.set_limits(shop, limits_for(3, 10))
+  expect registry.outcome(shop, "pod=d") == (4, [])
+  expect registry.outcome(shop, "pod=e") == (3, [:too_many_values("pod", 3)])
+  expect registry.retire(shop).is_empty()
+
+  expect registry.log_all(shop, ["pod=d", "pod=e"]) == [4, 3]
+  expect registry.retire(shop).map(retired => retired.0) == [1, 2]
+  expect registry.log_all(shop, ["pod=f", "pod=g", "pod=h"]) == [1, 2, 3]
+  expect registry.problems().is_empty()
 }
 
 // There are few of these, so that entries often overlap. The long ones differ only in the middle.
