@@ -1580,3 +1580,30 @@ test "no entry goes to a stream that has a value for a marked label" (seed: u64)
     }
   }
 }
+
+// The unmarked labels that a stream has folded.
+fn Registry.folded_by_limits(self, stream: StreamId) -> List<Text> {
+  marks = @marked_labels(@service_of(stream))
+  @labels_of(stream)
+    .filter(label => label.value is none and not marks.has(label.name))
+    .map(label => Text(label.name))
+}
+
+test "when a limit folds a value, its alert has come since the limits last changed" (seed: u64) {
+  var rng = random.new(seed), registry = Registry.new(seed), heard = List<Problem>()
+  shop = registry.add_service("0", limits_for(rng.below(5), rng.below(12)))
+  for entry in recurring_entries(edit rng, 150) {
+    (earlier, mark_count) = (registry.limits_of(shop), registry.marked_labels(shop).size)
+    registry.meddle(shop, edit rng)
+    limits = registry.limits_of(shop)
+    if limits != earlier or registry.marked_labels(shop).size < mark_count { heard.clear() }
+
+    stream = registry.record_entry(entry)
+    heard.append(registry.problems())
+    for name in registry.folded_by_limits(stream) {
+      if registry.value_count(shop, name) == limits.values_per_label {
+        expect heard.has(:too_many_values(name, limits.values_per_label))
+      }
+    }
+  }
+}
