@@ -9,8 +9,8 @@ None.
 3. Every entry is counted exactly once: in a stream, or in one list of retired streams.
 4. One service can't use up another's allowance. Retiring its streams, changing its limits or marking its labels affects no other service.
 5. A runaway label can't push a service past its limits. What a service keeps of the entries that it turns away stays within a bound set by its limits, however many come, and affects no other service.
-6. When values are folded, the operators are told which label did it, once for as long as some stream has it folded. They aren't told if it began to fold while it was marked.
-7. Recognizing a known stream allocates nothing. The catch-all isn't a known stream, so an entry that goes there may allocate.
+6. When the value limit folds an unmarked label's value, that label's alert has been raised since the service's limits last changed or a mark was lifted. A marked label raises no value alert.
+7. Recognizing a known stream allocates nothing, unless the entry raises an alert. The catch-all isn't a known stream, so an entry that goes there may allocate.
 8. A runaway alert is never false, repeated or missed, by the rule in README.md. A marked label raises none.
 9. The order of an entry's labels changes no alert.
 10. A service's memory stays within a bound set by the largest limits that it has had, however long its streams come and go. Waiting alerts and marks are the caller's, and are outside that bound.
@@ -25,9 +25,10 @@ None.
 - Streams with a folded label count toward the stream limit. Either limit can be 0.
 - An alert is raised by the first entry that's over a limit, not by the one that exactly fills it.
 - The conflict alert is raised once for each service. The stream alert is raised once for each service, and the runaway alert once for each of its labels, until a call retires one of its streams, changes one of its limits or lifts one of its marks.
-- From its stream alert until it forgets that, a service raises only runaway alerts. A conflict in that time doesn't use up the conflict alert.
+- From its stream alert until it forgets that, a service raises only runaway alerts and value alerts. A conflict in that time doesn't use up the conflict alert.
 - An entry with conflicting values needs no stream, so it never raises the stream alert, even if its service is full.
-- An entry that a full service sends to a folded stream raises no alert, and isn't counted toward a runaway alert.
+- An entry that a full service sends to a folded stream isn't counted toward a runaway alert.
+- An entry that goes to the catch-all raises no value alert.
 - Changing limits, marking and lifting don't affect which streams are idle.
 - A label that had one of the 32 places before it was marked keeps it until the service forgets its places, but no more of its values are counted.
 - The stream alert and the conflict alert can name a marked label.

@@ -41,6 +41,8 @@ Each service has its own `Limits`. `record` never refuses an entry, and the same
 | An entry gives one label two different values | The service's catch-all | `:conflicting_values` names the label |
 | After the stream alert, a label goes on taking new values | The service's catch-all | `:runaway_label` names the label, as below |
 
+A label's value alert is raised by the first entry that goes to a stream, new or existing, with that label folded while it's unmarked and has as many values as its limit. That holds even in a full service, and after the stream alert. An entry's value alerts come in order of name.
+
 ### Runaway labels in a full service
 The stream alert can name an innocent label, such as `pod`, if the streams ran out before the runaway had many values. So a full service goes on counting, and raises `:runaway_label`:
 ```text
@@ -85,7 +87,7 @@ A vacant number has no labels or entries, and isn't overflow. A retired stream u
 ### Afterwards
 - An entry that used to be folded, or go to the catch-all, gets its own stream if there's now room. A folded stream keeps its number and count until it's retired.
 - In a full service, if folding all of an entry's values that no stream has gives an existing stream, the entry goes there and not to the catch-all, even if those labels have room. Conflicting values still go to the catch-all.
-- A label counts as folding, and as having had its value alert, for just as long as some stream has it folded. So a runaway that goes on raises no second value alert, but a later incident does.
+- A label counts as folding for just as long as some stream has it folded. The service remembers its value alert for that long too, unless a limit changes or any mark is lifted. So a runaway that goes on through retirements raises no second value alert, but a later incident does, and so does one that reaches a raised limit.
 - A call that retires a stream or changes a limit makes the service forget its stream alert and its runaway alerts, counts and places, so those alerts can come again. A call that does neither forgets nothing. The conflict alert is only ever raised once, and waiting alerts stay waiting.
 
 ## Folding a label by hand
@@ -98,7 +100,7 @@ registry.mark_label(shop, "request")
 - **In a full service, marking can send even established streams' labels to the catch-all,** since each folded stream counts toward the stream limit. That lasts until retiring or a higher stream limit makes room. The older streams are only retired once they've had no entry between two calls of `retire_idle`.
 - A marked label raises no value alert or runaway alert. Marking raises no alert and forgets none.
 - You can mark a label that the service hasn't seen. It's in `label_usage` only once a stream has it.
-- A mark lasts, through retiring and changes of limits, until you call `lift_mark(service, label)`. **That counts as changing the service's limits,** so all that's under Afterwards applies. In particular, the label raises no value alert or runaway alert while some stream still has it folded.
+- A mark lasts, through retiring and changes of limits, until you call `lift_mark(service, label)`. **That counts as changing the service's limits,** so all that's under Afterwards applies. In particular, the label raises its value alert when the limit next folds it, but no runaway alert while some stream still has it folded.
 
 `marked_labels(service)` lists the marks in order of name. Marking a marked label, or lifting a mark that isn't there, changes nothing. A mark affects no other service.
 

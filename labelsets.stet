@@ -325,7 +325,7 @@ pub fn Registry.find_service(self, name: Str) -> ServiceId? {
 
 pub fn Registry.limits_of(self, service: ServiceId) -> Limits { @services[Int(service)].limits() }
 
-// Replaces a service's limits. If that changes one, the service forgets its stream alert and its
+// Replaces a service's limits. If that changes one, the service forgets its value, stream and
 // runaway alerts, so they can come again. A refusal changes nothing.
 pub fn Registry.set_limits(edit self, service: ServiceId, limits: Limits) fails SetLimitsError {
   spec before = (old @services)[Int(service)]
@@ -393,8 +393,8 @@ pub fn Registry.mark_label(edit self, service: ServiceId, label: Str) {
   @batch_room = 0
 }
 
-// Lets a marked label take new values again. That counts as changing the service's limits, so it
-// forgets its stream alert and its runaway alerts. If the label isn't marked, nothing changes.
+// Lets a marked label take new values again. The service forgets the same alerts as when its
+// limits change. If the label isn't marked, nothing changes.
 pub fn Registry.lift_mark(edit self, service: ServiceId, label: Str) {
   spec before = (old @services)[Int(service)]
 
@@ -616,6 +616,10 @@ pub simd fn Registry.record(edit self, service: ServiceId, labels: [Label]) -> S
   stream = match @recognize(service, labels) {
     :known(known) => {
       proof services.only_a_full_label_folds(@services[Int(service)], u32(known), labels)
+      known
+    }
+    :due(known) => {
+      @services[Int(service)].report_folds(labels, edit @alerts)
       known
     }
     :new_set(code) => @admit(service, labels, code)

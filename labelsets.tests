@@ -440,7 +440,7 @@ test "a raised limit makes room for a value that was folded, even in the middle 
   for _ in 0..max_batch_size + 2 { expect registry.log_all(shop, ["pod=b"]) == [2] }
   registry.set_limits(shop, limits_for(2, 10))
   expect registry.log_all(shop, ["pod=b", "pod=c", "pod=b", "pod=a"]) == [3, 2, 3, 1]
-  expect registry.problems() == [:too_many_values("pod", 1)]
+  expect registry.problems() == [:too_many_values("pod", 1), :too_many_values("pod", 2)]
 }
 
 test "a refusal's text can't be broken by a label's name" {
@@ -818,6 +818,24 @@ test "a change of limits lets the value alert come again, but retiring other str
   expect registry.retire(shop).map(retired => retired.0) == [1, 2]
   expect registry.log_all(shop, ["pod=f", "pod=g", "pod=h"]) == [1, 2, 3]
   expect registry.problems().is_empty()
+}
+
+test "value alerts wait for an entry that goes to a stream, however that's looked up" {
+  var registry = Registry.new(1)
+  shop = registry.add_service("shop", limits_for(1, 2))
+  (name, others) = ("z".repeat(each(1, 100)), numbered_labels(each(0, 40, 130)))
+  expect registry.log_all(shop, ["{name}=1 a=1 {others}", "{name}=2 a=2 {others}"]) == [1, 2]
+  alerts: List<Problem> = [:too_many_values("a", 1), :too_many_values(name, 1)]
+  expect registry.problems() == alerts
+  registry.mark_label(shop, "zone")
+  registry.lift_mark(shop, "zone")
+
+  // The batch begins with the same labels in the catch-all, which raises only the stream alert.
+  line = "{name}=3 a=3 {others} {each("", "a=3")}"
+  expect registry.log_all(shop, ["{line} level=info"]) == [0]
+  expect registry.problems() is [:too_many_streams(_, _, _)]
+  expect registry.outcome(shop, line) == (2, alerts)
+  expect registry.outcome(shop, line) == (2, [])
 }
 
 // There are few of these, so that entries often overlap. The long ones differ only in the middle.

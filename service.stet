@@ -7,7 +7,8 @@ import ./alerts {
   Alert, Problem, adds_no_runaway, count_conflicts, count_folding, count_full, count_runaway,
   runaways_come_last,
 }
-import ./tables/codes { Code, bit_count, constants_have_bits, same_bits_are_equal }
+import ./reported { Reported }
+import ./tables/codes { Code, bit_count, constants_have_bits, same_bits_are_equal, unpacked }
 import ./tables/counts { Counts }
 import ./tables/dictionary as dictionaries { Dictionary, LabelUsage, names_have_one_id }
 import ./tables/entries {
@@ -70,16 +71,15 @@ pub type Service {
   pub readonly vacancies: Vacancies = Vacancies.new(),
   // An entry whose set isn't packed is usually followed by more, so they skip the packed lookup.
   expects_unpacked: Bool = false,
-  has_reported_full: Bool = false,
-  has_reported_conflict: Bool = false,
+  reported: Reported = Reported {},
   runaways: Runaways,
 }
   claim @stream_count <= @max_streams
   claim @dictionary.is_closed == (@stream_count == @max_streams)
-  claim if @has_reported_full { @stream_count == @max_streams }
+  claim if @reported.full { @stream_count == @max_streams }
   // Nothing is counted before the stream alert, and no value is both counted and in a stream.
   claim @runaways.limit == min(@dictionary.max_values, @max_streams)
-  claim @has_reported_full or @runaways.is_empty()
+  claim @reported.full or @runaways.is_empty()
   claim every label: Label {
     if @runaways.has_counted(label) { is_new_value(label, @dictionary) }
   }
@@ -247,19 +247,13 @@ pub spec fn Service.sets_mark(self, before: Service, label: Str, is_marked: Bool
 
 // Whether it has no stream alert and no runaways, but remembers an earlier one's conflict alert.
 pub spec fn Service.forgets_being_full(self, before: Service) -> Bool {
-  not @has_reported_full
-    and @runaways.is_empty()
-    and @has_reported_conflict == before.has_reported_conflict
+  not @reported.full and @runaways.is_empty() and @reported.conflict == before.reported.conflict
 }
 
-pub spec fn Service.has_reported_catch_all(self) -> Bool {
-  @has_reported_full or @has_reported_conflict
-}
+pub spec fn Service.has_reported_catch_all(self) -> Bool { @reported.full or @reported.conflict }
 
 pub spec fn Service.has_reported_the_same(self, before: Service) -> Bool {
-  @has_reported_full == before.has_reported_full
-    and @has_reported_conflict == before.has_reported_conflict
-    and identical(@runaways, before.runaways)
+  identical(@reported, before.reported) and identical(@runaways, before.runaways)
 }
 
 // Whether each label that `steady` remembers has the Code that this service gives it.
@@ -343,7 +337,7 @@ internal fn Service.set_limits(edit self, limits: Limits) {
   // allow(slow-guard): it's one more pass over the names, in a call that's seldom made.
   @dictionary.set_room(limits.values_per_label, is_closed: @stream_count == limits.streams)
   @max_streams = limits.streams
-  @has_reported_full = false
+  @reported = Reported { conflict: @reported.conflict }
   @runaways = Runaways.new(min(limits.values_per_label, limits.streams))
   proof labels_are_kept(old self, self)
 }
@@ -379,7 +373,7 @@ internal fn Service.lift_mark(edit self, label: Str) {
   if not @dictionary.is_marked(label) { return }
 
   @dictionary.lift_mark(label)
-  @has_reported_full = false
+  @reported = Reported { conflict: @reported.conflict }
   @runaways = Runaways.new(@runaways.limit)
   proof codes_are_kept(old self, @dictionary)
   proof labels_are_kept(old self, self)
@@ -432,27 +426,30 @@ internal fn Service.retire_idle(edit self, counts: Counts, hasher: Hasher) {
   prove active.size + @members.count(member => counts.recent(member.number) == 0) == @stream_count
   var kept = @with_only(active, hasher)
   spec rebuilt = kept
-  kept.has_reported_conflict = @has_reported_conflict
+  kept.reported = @reported.after_retiring(@dictionary, kept.dictionary)
   kept.vacancies = @vacancies
   kept.vacancies.add_all(@idle_numbers(counts))
   proof labels_are_kept(rebuilt, kept)
   self = kept
 }
 
-// - `known`: the labels belong in this stream.
-// - `new_set`: they have this Code and no stream has it. Each has a term, and no name is repeated.
+// - `known`: the labels belong in this stream, and raise no alert.
+// - `due`: they belong in this stream, but an alert is due for a value that it folds.
+// - `new_set`: they have this Code and no stream has it. Each has a term, no name is repeated, and
+//   no alert is due for any.
 // - `unknown`: no stream has them, for some other reason.
-pub type Recognition = known(StreamId) | new_set(Code) | unknown
+pub type Recognition = known(StreamId) | due(StreamId) | new_set(Code) | unknown
 
 pub spec fn Service.bears_out(self, recognition: Recognition, labels: [Label]) -> Bool {
   match recognition {
-    :known(stream) => @holds(u32(stream), labels)
+    :known(stream) | :due(stream) => @holds(u32(stream), labels)
     :new_set(code) => @lacks(labels) and @have_code(labels, code)
     :unknown => @lacks(labels)
   }
 }
 
-// Has `steady` remember the labels of an entry that begins a batch.
+// Has `steady` remember the labels of an entry that begins a batch, unless an alert is due for
+// them.
 pub simd fn Service.begin_batch(self, labels: [Label], edit steady: Steady) {
   claim never allocates
   claim @agrees_with(steady)
@@ -462,6 +459,7 @@ pub simd fn Service.begin_batch(self, labels: [Label], edit steady: Steady) {
   for at, label in labels.first_items(steady_labels.max_labels) {
     if not is_short(label) { continue }
     term = @find_term(label) else continue
+    if @reported.is_due(term, @dictionary) { continue }
     steady.remember(at, label, terms.code(term))
   }
 }
@@ -490,10 +488,12 @@ internal inline fn Service.recognize(
     if code.is_packed() and @dictionary.count_names(code) == labels.size { return :new_set(code) }
   }
 
-  :known(StreamId(@find_stream(labels) else return :unknown))
+  (number, is_due) = @find_stream(labels) else return :unknown
+  if is_due { :due(StreamId(number)) } else { :known(StreamId(number)) }
 }
 
-// Works out an entry's Code. It's none if some label has no term.
+// Works out an entry's Code. It's none if some label has no term. If an alert is due for one, the
+// Code isn't packed, which leaves the entry to the general lookup.
 inline fn Service.code_for(self, labels: [Label], edit steady: Steady) -> Code? {
   require labels.size <= steady_labels.max_labels
   proved require @agrees_with(steady)
@@ -523,12 +523,14 @@ inline fn Service.code_for(self, labels: [Label], edit steady: Steady) -> Code? 
 
   missed = either(missed, both(steady.forget_changed(labels), all))
   proof steady_code_is_sum(self, steady, labels)
+
+  // No alert is due for a steady label, or for one that `find_near` finds.
   rest = if missed == 0 { Code {} } else { try @code_at(missed, labels) }
   proof parts_make_the_code(self, labels, code, found, steady.code, steady.positions, rest, missed)
   code.plus(steady.code).plus(rest)
 }
 
-fn Service.code_at(self, positions: Positions, labels: [Label]) -> Code? {
+inline fn Service.code_at(self, positions: Positions, labels: [Label]) -> Code? {
   proved require every at in 0..steady_labels.max_labels {
     if has_position(positions, at) { at < labels.size }
   }
@@ -549,6 +551,8 @@ fn Service.code_at(self, positions: Positions, labels: [Label]) -> Code? {
 
     at = take_position(edit left)
     term = try @dictionary.find(labels[at])
+    if @reported.is_due(term, @dictionary) { return unpacked }
+
     proof sums_one_more(self, code, Code {}, found, labels, at)
     code = code.plus(@dictionary.terms.code(term))
     spec found = with_position(found, at)
@@ -557,25 +561,32 @@ fn Service.code_at(self, positions: Positions, labels: [Label]) -> Code? {
   code
 }
 
-// The general lookup, which copes with repeated names and with sets that aren't packed.
-simd fn Service.find_stream(edit self, labels: [Label]) -> u32? {
+// The general lookup, which copes with repeated names and with sets that aren't packed. It also
+// says whether an alert is due.
+simd fn Service.find_stream(edit self, labels: [Label]) -> (u32, Bool)? {
   claim @stores_the_same(old self)
-  claim if result is some(number) { @holds(number, labels) } else { @lacks(labels) }
+  claim if result is some((number, _)) { @holds(number, labels) } else { @lacks(labels) }
 
-  (search, terms_code) = try pick_all(@dictionary, edit @sets, labels)
+  (search, terms_code, is_due) = try pick_all(@dictionary, @reported, edit @sets, labels)
   @expects_unpacked = not terms_code.is_packed()
   code = terms_code.plus(Code.start(search.size))
   proof same_bits_are_equal(code, code_of(@dictionary, search.terms))
   proof finds_its_set(self, search.terms, labels)
-  if code.is_packed() { return @packed_sets.find(code) }
+  if code.is_packed() { return (try @packed_sets.find(code), is_due) }
   proof list_lookup_is_exact(self, search, labels)
-  @sets.find(search, @dictionary.terms)
+  (try @sets.find(search, @dictionary.terms), is_due)
 }
 
-// Picks each label's term, and adds up their Codes. It's none if one has no term, or two conflict.
-inline fn pick_all(dictionary: Dictionary, edit sets: Sets, labels: [Label]) -> (Search, Code)? {
+// Picks each label's term, adds up their Codes, and says whether an alert is due. It's none if one
+// has no term, or two conflict.
+inline fn pick_all(
+  dictionary: Dictionary,
+  reported: Reported,
+  edit sets: Sets,
+  labels: [Label],
+) -> (Search, Code, Bool)? {
   claim identical(sets.contents, old sets.contents)
-  claim if result is some((search, code)) {
+  claim if result is some((search, code, _)) {
     sets.is_current(search, labels.size)
       and has_picked(dictionary, sets, search)
       and is_set(dictionary, search.terms)
@@ -585,7 +596,7 @@ inline fn pick_all(dictionary: Dictionary, edit sets: Sets, labels: [Label]) -> 
     has_conflict(labels) or not knows_all(dictionary, labels)
   }
 
-  var search = sets.begin(labels.size), code = Code {}
+  var search = sets.begin(labels.size), code = Code {}, is_due = false
   for position, label in labels {
     invariant has_picked(dictionary, sets, search) and is_set(dictionary, search.terms)
 
@@ -595,7 +606,12 @@ inline fn pick_all(dictionary: Dictionary, edit sets: Sets, labels: [Label]) -> 
       }
     }
 
-    term = try (dictionary.find_near(label) else dictionary.find(label))
+    term = dictionary.find_near(label) else {
+      other = try dictionary.find(label)
+      if reported.is_due(other, dictionary) { is_due = true }
+      other
+    }
+
     spec picked = search.terms
     if sets.pick(edit search, dictionary.terms.name_id(term), term, position) is some(earlier) {
       // Two values are a conflict, even if they fold into the same term.
@@ -608,7 +624,7 @@ inline fn pick_all(dictionary: Dictionary, edit sets: Sets, labels: [Label]) -> 
     }
   }
 
-  (search, code)
+  (search, code, is_due)
 }
 
 // Finds a stream's set again, given its number too. It's the hash of a packed set, and the Id of
@@ -652,7 +668,7 @@ internal fn Service.admit(
   }
 
   // A service that has run out reports no conflicts, so its entries needn't be sorted.
-  if @has_reported_full { return none }
+  if @reported.full { return none }
 
   is_full = @stream_count >= @max_streams
   if not is_full and known_code is some(code) {
@@ -668,7 +684,7 @@ internal fn Service.admit(
   proof same_labels_have_one_set(@dictionary, [], labels, sorted)
   if repeated_name(sorted) is some(name) {
     // Keeping either the first value or the last would let the order of labels choose the stream.
-    if not replace(edit @has_reported_conflict, true) {
+    if not replace(edit @reported.conflict, true) {
       alerts.push(Alert { service: @name, problem: :conflicting_values(name) })
     }
 
@@ -676,17 +692,35 @@ internal fn Service.admit(
   }
 
   if is_full {
-    @has_reported_full = true
+    @reported.full = true
     alerts.push(@full_alert())
     return none
   }
 
-  terms = @intern_all(sorted, edit alerts)
+  terms = @intern_all(sorted)
+  @report_values(terms, edit alerts)
   proof same_labels_have_one_set(@dictionary, terms, labels, sorted)
   proof still_lacks(old self, self, labels)
   proof only_full_labels_fold(self, terms, labels)
   proof is_another_set(self, terms, labels)
   @store(set_code(@dictionary, terms), terms, u32(number), proof_only(terms))
+}
+
+// Raises the alerts that are due for an entry whose stream was already there.
+internal fn Service.report_folds(edit self, labels: [Label], edit alerts: List<Alert>) {
+  terms = sorted_labels(labels).filter_map(label => @dictionary.find(label))
+  @report_values(terms, edit alerts)
+}
+
+// Raises the value alerts that are due for an entry's terms, which are in order of name.
+fn Service.report_values(edit self, terms: [Term], edit alerts: List<Alert>) {
+  for term in terms {
+    if @dictionary.cause_of(term) != :value_limit or @reported.folds.has(term) { continue }
+
+    @reported.folds.add(term)
+    problem = Problem.too_many_values(@dictionary.name_of(term), @dictionary.max_values)
+    alerts.push(Alert { service: @name, problem })
+  }
 }
 
 // The entry that found the service full may be innocent, so this looks at what filled it.
@@ -706,7 +740,7 @@ internal fn Service.look_for_runaways(edit self, labels: [Label], edit alerts: L
   claim count_full(alerts) == count_full(old alerts)
     and count_conflicts(alerts) == count_conflicts(old alerts)
 
-  if not @has_reported_full { return }
+  if not @reported.full { return }
 
   names = @runaways.count(labels, @dictionary)
   for done, name in names {
@@ -858,15 +892,11 @@ fn set_code(dictionary: Dictionary, terms: [Term]) -> Code {
   code
 }
 
-fn Service.intern_all(edit self, labels: [Label], edit alerts: List<Alert>) -> List<Term> {
-  proved require not @has_reported_full
+fn Service.intern_all(edit self, labels: [Label]) -> List<Term> {
+  proved require not @reported.full
   proved require labels.all_distinct(label => label.name)
   claim is_set(@dictionary, result) and is_set_for(@dictionary, result, labels)
   claim gain_no_old_term(labels, old @dictionary, @dictionary) and @fills_before_folding(old self)
-  claim @reports_folding(old self, alerts, old alerts)
-  claim count_full(alerts) == count_full(old alerts)
-    and count_conflicts(alerts) == count_conflicts(old alerts)
-    and adds_no_runaway(alerts, old alerts)
   claim @dictionary.extends(old @dictionary)
     and identical(@streams, old @streams)
     and @stream_count == old @stream_count
@@ -885,7 +915,7 @@ fn Service.intern_all(edit self, labels: [Label], edit alerts: List<Alert>) -> L
       @dictionary.term_for(labels[at]) == (old @dictionary).term_for(labels[at])
     }
 
-    terms.push(@intern(label, edit alerts))
+    terms.push(@intern(label))
   }
 
   @sets.allow_names(@dictionary.name_count())
@@ -893,28 +923,17 @@ fn Service.intern_all(edit self, labels: [Label], edit alerts: List<Alert>) -> L
   terms
 }
 
-fn Service.intern(edit self, label: Label, edit alerts: List<Alert>) -> Term {
-  proved require not @has_reported_full
+fn Service.intern(edit self, label: Label) -> Term {
+  proved require not @reported.full
   claim @dictionary.term_for(label) == result
   claim (old @dictionary).term_for(label) == result or not (old @dictionary).terms.has(result)
   claim @dictionary.changes_only(label.name, old @dictionary) and @fills_before_folding(old self)
-  claim @reports_folding(old self, alerts, old alerts)
-  claim count_full(alerts) == count_full(old alerts)
-    and count_conflicts(alerts) == count_conflicts(old alerts)
-    and adds_no_runaway(alerts, old alerts)
   claim @dictionary.extends(old @dictionary)
     and identical(@streams, old @streams)
     and @stream_count == old @stream_count
 
-  (term, is_new) = @dictionary.find_or_add(label)
-  if not is_new { return term }
-
+  (term, _) = @dictionary.find_or_add(label)
   proof codes_are_kept(old self, @dictionary)
-  if @dictionary.terms.is_folded(term) and not @dictionary.is_marked(label.name) {
-    problem = Problem.too_many_values(label.name, @dictionary.max_values)
-    alerts.push(Alert { service: @name, problem })
-  }
-
   term
 }
 
@@ -1144,13 +1163,12 @@ pub spec fn Service.reports_catch_all(
   alerts: [Alert],
   earlier: [Alert],
 ) -> Bool {
-  runs_out = is_turned_away and not has_conflict(labels) and not before.has_reported_full
-  conflicts =
-    has_conflict(labels) and not before.has_reported_conflict and not before.has_reported_full
+  runs_out = is_turned_away and not has_conflict(labels) and not before.reported.full
+  conflicts = has_conflict(labels) and not before.reported.conflict and not before.reported.full
   count_full(alerts) == count_full(earlier) + Int(runs_out)
     and count_conflicts(alerts) == count_conflicts(earlier) + Int(conflicts)
-    and @has_reported_full == (before.has_reported_full or runs_out)
-    and @has_reported_conflict == (before.has_reported_conflict or conflicts)
+    and @reported.full == (before.reported.full or runs_out)
+    and @reported.conflict == (before.reported.conflict or conflicts)
 }
 
 // Whether an entry's values are counted just if it's turned away to the catch-all with or after the
@@ -1164,7 +1182,7 @@ pub spec fn Service.reports_runaways(
   alerts: [Alert],
   earlier: [Alert],
 ) -> Bool {
-  (if is_turned_away and @has_reported_full {
+  (if is_turned_away and @reported.full {
     @runaways.adds(before.runaways, labels, @dictionary)
   } else {
     identical(@runaways, before.runaways)

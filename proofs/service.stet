@@ -450,7 +450,7 @@ spec fn Service.has_only(self, members: [Member], other: Service) -> Bool {
     and @has_same_marks(other)
     and @stream_count == members.size
     and @vacancies.size() == 0
-    and not @has_reported_full
+    and not @reported.full
     and (every number: u32 {
       @has(number) == any member in members { member.number == number }
     })

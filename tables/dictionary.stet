@@ -12,6 +12,9 @@ import ./terms { Record, Term, Terms }
 
 pub data LabelUsage { name: Str, value_count: Size, is_folding: Bool }
 
+// Why a value is folded. It's the stream limit if its name has room, but the dictionary is closed.
+pub type Cause = mark | value_limit | stream_limit
+
 type Name {
   text: Text,
   // Whether it's among the marks, which saves a lookup from searching them.
@@ -268,7 +271,7 @@ inline fn Dictionary.unless_marked(self, own: Term) -> Term? {
 // Returns the label's own term unless it's marked, or else its name's folded term if it has one and
 // can take no new value. A name that has had values folded can get room again, when its service
 // recovers.
-pub fn Dictionary.find(self, label: Label) -> Term? {
+pub inline fn Dictionary.find(self, label: Label) -> Term? {
   claim result == @term_for(label)
 
   if @terms.find(label) is some(own) { return @unless_marked(own) }
@@ -294,6 +297,17 @@ pub inline fn Dictionary.find_near(self, label: Label) -> Term? {
 
   @unless_marked(try @terms.find_near(label))
 }
+
+// Why values are given this term, if it's a folded one.
+pub inline fn Dictionary.cause_of(self, term: Term) -> Cause? {
+  if not @terms.is_folded(term) { return none }
+
+  name = @names[@terms.name_id(term)]
+  if name.is_marked { return :mark }
+  if name.value_count == @max_values { :value_limit } else { :stream_limit }
+}
+
+pub fn Dictionary.folded_term(self, name: Str) -> Term? { @names[try @find_name(name)].folded }
 
 // Returns a label's term, and whether that's new. It's the folded term if the name is full or
 // marked.

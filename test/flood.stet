@@ -1,6 +1,6 @@
 // Runs the registry at the sizes of a real incident.
 
-import labelsets { Label, Limits, Problem, Registry, StreamId }
+import labelsets { Label, Limits, Problem, Registry, ServiceId, StreamId }
 import random
 
 fn main() {
@@ -13,6 +13,7 @@ fn main() {
   a_million_streams_retired()
   a_bad_release_marked()
   returning_users_marked()
+  runaways_after_a_fold()
   many_marks()
 }
 
@@ -226,6 +227,30 @@ fn returning_users_marked() {
   }
 
   check(registry.streams_used(shop) == 300, "each pod is left with one stream")
+}
+
+fn record_values(edit registry: Registry, service: ServiceId, name: Str, from: Int, count: Int) {
+  for n in from..from + count {
+    value = "{n}"
+    _ = registry.record(service, [Label { name, value }])
+  }
+}
+
+// Each of these labels runs away while a stream already has it folded.
+fn runaways_after_a_fold() {
+  var registry = Registry.new(11)
+  shop = registry.add_service("shop")
+  record_values(edit registry, shop, "pod", 0, 1001)
+  check(take_problems(edit registry) == [:too_many_values("pod", 1000)], "one too many is reported")
+  registry.set_limits(shop, Limits { values_per_label: 2000 })
+  record_values(edit registry, shop, "pod", 1001, 100_000)
+  check(take_problems(edit registry) == [:too_many_values("pod", 2000)], "so is the runaway")
+
+  registry.mark_label(shop, "request")
+  record_values(edit registry, shop, "request", 0, 1)
+  registry.lift_mark(shop, "request")
+  record_values(edit registry, shop, "request", 1, 100_000)
+  check(take_problems(edit registry) == [:too_many_values("request", 2000)], "a lift hides nothing")
 }
 
 fn many_marks() {

@@ -19,7 +19,7 @@ pub data Model {
   limits: List<(Int, Int)> = [],
   streams: List<Stream> = [],
   warnings: List<(Int, Warning)> = [],
-  // The warnings that their services haven't forgotten, apart from those about folding.
+  // The warnings that their services haven't forgotten.
   remembered: List<(Int, Warning)> = [],
   // Every label that has gone to a service's catch-all since its stream alert.
   turned_away: List<(Int, Text, Text)> = [],
@@ -69,7 +69,14 @@ pub fn Model.retire_idle(edit self, service: Int) -> List<(Int, Stream)> {
     }
   }
 
-  if not retired.is_empty() { @forget(service) }
+  if not retired.is_empty() {
+    lasting = @remembered.filter(
+      warning => warning.0 == service and warning.1 is :values(name) and @is_folding(service, name)
+    )
+    @forget(service)
+    @remembered.extend(lasting)
+  }
+
   retired
 }
 
@@ -89,9 +96,18 @@ pub fn Model.record(edit self, service: Int, labels: [(Text, Text)]) -> Int {
   number = @stream_for(service, sorted)
   @streams[number].entries += 1
   @streams[number].is_idle = false
+  @warn_of_folds(service, copy (@streams[number].labels else []))
   has_run_out = @remembered.any(warning => warning.0 == service and warning.1 is :streams(_))
   if has_run_out and @streams[number].labels is none { @look_for_runaways(service, sorted) }
   number
+}
+
+fn Model.warn_of_folds(edit self, service: Int, labels: [(Text, Text?)]) {
+  folded = labels.filter(label => label.1 is none and not @marks.has((service, label.0)))
+  for (name, _) in folded {
+    is_full = @values(service, name).size == @limits[service].0
+    if is_full and not @remembered.has((service, :values(name))) { @warn(service, :values(name)) }
+  }
 }
 
 fn Model.look_for_runaways(edit self, service: Int, labels: [(Text, Text)]) {
@@ -183,11 +199,6 @@ fn Model.stream_for(edit self, service: Int, labels: [(Text, Text)]) -> Int {
     if not warned.any(old_one => old_one is :streams(_)) { @warn(service, :streams(widest)) }
 
     return catch_all
-  }
-
-  for (name, value) in kept {
-    if @marks.has((service, name)) { continue }
-    if value is none and not @is_folding(service, name) { @warnings.push((service, :values(name))) }
   }
 
   if @streams.find_where(stream => stream.service == service and stream.is_vacant) is some(number) {
