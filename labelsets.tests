@@ -838,6 +838,18 @@ test "value alerts wait for an entry that goes to a stream, however that's looke
   expect registry.outcome(shop, line) == (2, [])
 }
 
+test "retiring, even of nothing, or a change of limits lets the conflict alert come again" {
+  var registry = Registry.new(1)
+  shop = registry.add_service("shop", limits_for(10, 10))
+  expect registry.outcome(shop, "a=1 a=2") == (0, [:conflicting_values("a")])
+  expect registry.outcome(shop, "tag=1 tag=2") == (0, [])
+  expect registry.retire(shop).is_empty()
+  expect registry.outcome(shop, "tag=1 tag=2") == (0, [:conflicting_values("tag")])
+  expect registry.outcome(shop, "tag=1 tag=2") == (0, [])
+  registry.set_limits(shop, limits_for(10, 20))
+  expect registry.outcome(shop, "a=1 a=2") == (0, [:conflicting_values("a")])
+}
+
 // There are few of these, so that entries often overlap. The long ones differ only in the middle.
 const sample_texts: List<Text> = [
   "a", "", "é", "12345678-x-12345678", "12345678-y-12345678", "level",
