@@ -1576,14 +1576,22 @@ test "whatever else is done, a marked label gains no value and is never blamed" 
   }
 }
 
+// What a call did. Lifting a mark counts as changing the limits.
+type Change = unchanged | retired_none | retired_some | new_limits
+
 // Sometimes retires a service's streams, changes its limits, or adds or lifts a mark.
-fn Registry.meddle(edit self, service: ServiceId, edit rng: random.Rng) {
-  match rng.below(16) {
-    0..=2 => { _ = @recover(service, edit rng) }
-    3 => @mark_label(service, sample_texts[rng.below(5)])
-    4 | 5 => @lift_mark(service, sample_texts[rng.below(5)])
+fn Registry.meddle(edit self, service: ServiceId, edit rng: random.Rng) -> Change {
+  (limits, mark_count) = (@limits_of(service), @marked_labels(service).size)
+  match rng.below(32) {
+    0..=2 => return if @retire_idle(service).is_empty() { :retired_none } else { :retired_some }
+    3..=5 => @set_limits(service, limits_for(rng.below(5), rng.below(12))) catch _ {}
+    6 | 7 => @mark_label(service, sample_texts[rng.below(5)])
+    8..=11 => @lift_mark(service, sample_texts[rng.below(5)])
     else => {}
   }
+
+  is_changed = @limits_of(service) != limits or @marked_labels(service).size < mark_count
+  if is_changed { :new_limits } else { :unchanged }
 }
 
 // Half of the entries repeat the one before, so that values return, often within a batch.
@@ -1603,7 +1611,7 @@ test "no entry goes to a stream that has a value for a marked label" (seed: u64)
   var rng = random.new(seed), registry = Registry.new(seed)
   shop = registry.add_service("0", limits_for(rng.below(5), rng.below(12)))
   for entry in recurring_entries(edit rng, 150) {
-    registry.meddle(shop, edit rng)
+    _ = registry.meddle(shop, edit rng)
     stream = registry.record_entry(entry)
     for label in registry.labels_of(stream) {
       expect label.value is none or not registry.marked_labels(shop).has(label.name)
@@ -1623,11 +1631,8 @@ test "when a limit folds a value, its alert has come since the limits last chang
   var rng = random.new(seed), registry = Registry.new(seed), heard = List<Problem>()
   shop = registry.add_service("0", limits_for(rng.below(5), rng.below(12)))
   for entry in recurring_entries(edit rng, 150) {
-    (earlier, mark_count) = (registry.limits_of(shop), registry.marked_labels(shop).size)
-    registry.meddle(shop, edit rng)
+    if registry.meddle(shop, edit rng) == :new_limits { heard.clear() }
     limits = registry.limits_of(shop)
-    if limits != earlier or registry.marked_labels(shop).size < mark_count { heard.clear() }
-
     stream = registry.record_entry(entry)
     heard.append(registry.problems())
     for name in registry.folded_by_limits(stream) {
@@ -1635,5 +1640,29 @@ test "when a limit folds a value, its alert has come since the limits last chang
         expect heard.has(:too_many_values(name, limits.values_per_label))
       }
     }
+  }
+}
+
+test "an entry in the catch-all is always explained by a recent alert, which comes once" (
+  seed: u64,
+) {
+  var rng = random.new(seed), registry = Registry.new(seed), conflicts = 0, stream_alerts = 0
+  shop = registry.add_service("0", limits_for(rng.below(5), rng.below(12)))
+  for entry in recurring_entries(edit rng, 150) {
+    change = registry.meddle(shop, edit rng)
+    if change != :unchanged { conflicts = 0 }
+    if change is :retired_some | :new_limits { stream_alerts = 0 }
+
+    stream = registry.record_entry(entry)
+    for problem in registry.problems() {
+      if problem is :too_many_streams(_, _, _) { stream_alerts += 1 }
+      if problem is :conflicting_values(_) {
+        expect stream_alerts == 0
+        conflicts += 1
+      }
+    }
+
+    expect conflicts <= 1 and stream_alerts <= 1
+    if stream == registry.catch_all(shop) { expect conflicts + stream_alerts > 0 }
   }
 }
