@@ -88,7 +88,8 @@ A vacant number has no labels or entries, and isn't overflow. A retired stream u
 - An entry that used to be folded, or go to the catch-all, gets its own stream if there's now room. A folded stream keeps its number and count until it's retired.
 - In a full service, if folding all of an entry's values that no stream has gives an existing stream, the entry goes there and not to the catch-all, even if those labels have room. Conflicting values still go to the catch-all.
 - A label counts as folding for just as long as some stream has it folded. The service remembers its value alert for that long too, unless a limit changes or any mark is lifted. So a runaway that goes on through retirements raises no second value alert, but a later incident does, and so does one that reaches a raised limit.
-- A call that retires a stream or changes a limit makes the service forget its stream alert and its runaway alerts, counts and places, so those alerts can come again. A call that does neither forgets nothing. The conflict alert is only ever raised once, and waiting alerts stay waiting.
+- A call that retires a stream or changes a limit makes the service forget its stream alert and its runaway alerts, counts and places, so those alerts can come again. Setting the same limits forgets nothing, and waiting alerts always stay waiting.
+- A change of limits also makes it forget its conflict alert, and so does every call of `retire_idle`, even one that retires nothing. No conflict alert is raised between a stream alert and the call that forgets the stream alert.
 
 ## Folding a label by hand
 While a bad release is still out, its label refills the service however often you retire streams. To stop that, mark the label:

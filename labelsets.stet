@@ -325,8 +325,8 @@ pub fn Registry.find_service(self, name: Str) -> ServiceId? {
 
 pub fn Registry.limits_of(self, service: ServiceId) -> Limits { @services[Int(service)].limits() }
 
-// Replaces a service's limits. If that changes one, the service forgets its value, stream and
-// runaway alerts, so they can come again. A refusal changes nothing.
+// Replaces a service's limits. If that changes one, the service forgets all of its alerts, so they
+// can come again. A refusal changes nothing.
 pub fn Registry.set_limits(edit self, service: ServiceId, limits: Limits) fails SetLimitsError {
   spec before = (old @services)[Int(service)]
   spec has_streams = before.stream_count <= limits.streams
@@ -393,7 +393,7 @@ pub fn Registry.mark_label(edit self, service: ServiceId, label: Str) {
   @batch_room = 0
 }
 
-// Lets a marked label take new values again. The service forgets the same alerts as when its
+// Lets a marked label take new values again. The service forgets all of its alerts, as when its
 // limits change. If the label isn't marked, nothing changes.
 pub fn Registry.lift_mark(edit self, service: ServiceId, label: Str) {
   spec before = (old @services)[Int(service)]
@@ -427,8 +427,8 @@ pub fn Registry.marked_labels(self, service: ServiceId) -> List<Text> {
 }
 
 // Retires each of a service's streams that has had no entry since the last such call, and returns
-// them in order of number. If there are any, the service forgets its stream alert and its runaway
-// alerts, and later streams will reuse their numbers.
+// them in order of number. The service forgets its conflict alert. If any stream is retired, it
+// also forgets its stream alert and its runaway alerts, and later streams will reuse those numbers.
 pub fn Registry.retire_idle(edit self, service: ServiceId) -> List<RetiredStream> {
   spec before = (old @services)[Int(service)]
   spec numbers = result.map(retired => retired.stream)
@@ -475,7 +475,9 @@ pub fn Registry.retire_idle(edit self, service: ServiceId) -> List<RetiredStream
 
   idle = @services[Int(service)].idle_numbers(@counts)
   retired = idle.map(number => @as_retired(StreamId(number)))
-  if not idle.is_empty() {
+  if idle.is_empty() {
+    @services[Int(service)].forget_conflict()
+  } else {
     @vacate(service, idle)
     proof services.retiring_adds_no_value(before, @services[Int(service)], old @counts)
   }

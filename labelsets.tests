@@ -511,7 +511,7 @@ test "a runaway that goes on raises no second value alert, but a later incident 
   expect registry.problems() == [:too_many_values("request", 2)]
 }
 
-test "retiring a stream lets the stream and runaway alerts come again, but not the conflict alert" {
+test "retiring a stream lets the stream, runaway and conflict alerts come again" {
   var registry = Registry.new(1)
   shop = registry.add_service("shop", limits_for(1000, 2))
   expect registry.log_all(shop, ["user=1 user=2", "request=1", "request=2"]) == [0, 1, 2]
@@ -525,7 +525,7 @@ test "retiring a stream lets the stream and runaway alerts come again, but not t
   expect registry.problems() == [:too_many_streams("request", 2, 1), :runaway_label("request", 2)]
 
   expect registry.log_all(shop, ["pod=a", "user=1 user=2"]) == [2, 0]
-  expect registry.problems().is_empty()
+  expect registry.problems() == [:conflicting_values("user")]
   expect registry.log_all(shop, ["request=3"]) == [0]
   expect registry.problems() == [:too_many_streams("pod", 2, 2)]
   expect registry.log_all(shop, ["request=4"]) == [0]

@@ -23,5 +23,5 @@ pub fn Reported.after_retiring(self, before: Dictionary, now: Dictionary) -> Rep
     if now.folded_term(before.name_of(term)) is some(kept) { folds.add(kept) }
   }
 
-  Reported { folds, conflict: @conflict }
+  Reported { folds }
 }

@@ -337,7 +337,7 @@ internal fn Service.set_limits(edit self, limits: Limits) {
   // allow(slow-guard): it's one more pass over the names, in a call that's seldom made.
   @dictionary.set_room(limits.values_per_label, is_closed: @stream_count == limits.streams)
   @max_streams = limits.streams
-  @reported = Reported { conflict: @reported.conflict }
+  @reported = Reported {}
   @runaways = Runaways.new(min(limits.values_per_label, limits.streams))
   proof labels_are_kept(old self, self)
 }
@@ -373,11 +373,13 @@ internal fn Service.lift_mark(edit self, label: Str) {
   if not @dictionary.is_marked(label) { return }
 
   @dictionary.lift_mark(label)
-  @reported = Reported { conflict: @reported.conflict }
+  @reported = Reported {}
   @runaways = Runaways.new(@runaways.limit)
   proof codes_are_kept(old self, @dictionary)
   proof labels_are_kept(old self, self)
 }
+
+internal fn Service.forget_conflict(edit self) { @reported.conflict = false }
 
 pub spec fn Service.is_idle(self, number: u32, counts: Counts) -> Bool {
   @has(number) and counts.recent(number) == 0
@@ -410,8 +412,8 @@ pub fn Service.idle_numbers(self, counts: Counts) -> List<u32> {
   @members.filter(member => counts.is_idle(member.number)).map(member => member.number).sorted()
 }
 
-// Drops the idle streams, and forgets the stream alert and the runaways. The other streams get new
-// bookmarks.
+// Drops the idle streams, and forgets its alerts, apart from the value alerts of labels that are
+// still folding. The other streams get new bookmarks.
 internal fn Service.retire_idle(edit self, counts: Counts, hasher: Hasher) {
   claim @retires(old self, counts) and @forgets_being_full(old self) and @has_no_leftovers()
 

@@ -69,6 +69,7 @@ pub fn Model.retire_idle(edit self, service: Int) -> List<(Int, Stream)> {
     }
   }
 
+  @remembered.retain(warning => warning.0 != service or warning.1 is not :conflict(_))
   if not retired.is_empty() {
     lasting = @remembered.filter(
       warning => warning.0 == service and warning.1 is :values(name) and @is_folding(service, name)
@@ -81,7 +82,7 @@ pub fn Model.retire_idle(edit self, service: Int) -> List<(Int, Stream)> {
 }
 
 fn Model.forget(edit self, service: Int) {
-  @remembered.retain(warning => warning.0 != service or warning.1 is :conflict(_))
+  @remembered.retain(warning => warning.0 != service)
   @turned_away.retain(label => label.0 != service)
   @places.retain(place => place.0 != service)
 }
