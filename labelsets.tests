@@ -403,21 +403,22 @@ test "limits can't go below what's used, and only a real change lets the stream 
   }
 }
 
-test "a full service folds a value that has room, if that gives a stream that it has" {
+test "a full service folds a value that has room, if that gives a stream that it has, and says why" {
   var registry = Registry.new(1)
   shop = registry.add_service("shop", limits_for(2, 3))
-  expect registry.log_all(shop, ["pod=a", "pod=b", "pod=c"]) == [1, 2, 3]
+  expect registry.log_all(shop, ["pod=a", "pod=b"]) == [1, 2] and registry.problems().is_empty()
+  expect registry.outcome(shop, "pod=c") == (3, [:too_many_values("pod", 2)])
   expect registry.show(StreamId(3)) == "pod=*"
-  expect registry.problems() == [:too_many_values("pod", 2)]
 
   registry.set_limits(shop, limits_for(5, 3))
-  expect registry.log_all(shop, ["pod=c", "pod=d"]) == [3, 3]
+  expect registry.outcome(shop, "pod=c") == (3, [:too_many_streams("pod", 3, 1)])
+  expect registry.outcome(shop, "pod=d") == (3, [])
   registry.set_limits(shop, limits_for(5, 4))
-  expect registry.log_all(shop, ["pod=c", "pod=d"]) == [4, 3]
-  expect registry.entry_count(StreamId(3)) == 4 and registry.problems().is_empty()
+  expect registry.outcome(shop, "pod=c") == (4, [])
+  expect registry.outcome(shop, "pod=d") == (3, [:too_many_streams("pod", 4, 1)])
+  expect registry.entry_count(StreamId(3)) == 4
 
-  expect registry.log_all(shop, ["pod=a level=info"]) == [0]
-  expect registry.problems() == [:too_many_streams("pod", 4, 1)]
+  expect registry.outcome(shop, "pod=a level=info") == (0, [])
   expect registry.log_all(shop, ["pod=d pod=e", "pod=d pod=d"]) == [0, 3]
 }
 
@@ -848,6 +849,26 @@ test "retiring, even of nothing, or a change of limits lets the conflict alert c
   expect registry.outcome(shop, "tag=1 tag=2") == (0, [])
   registry.set_limits(shop, limits_for(10, 20))
   expect registry.outcome(shop, "a=1 a=2") == (0, [:conflicting_values("a")])
+}
+
+test "after a lift, one entry can raise the stream alert and then a value alert" {
+  var registry = Registry.new(1)
+  shop = registry.add_service("shop", limits_for(1, 3))
+  (full, folded) = (Problem.too_many_streams("pod", 3, 2), Problem.too_many_values("pod", 1))
+  registry.mark_label(shop, "user")
+  expect registry.outcome(shop, "pod=a user=1") == (1, [])
+  expect registry.outcome(shop, "pod=b user=1") == (2, [folded])
+  expect registry.show(StreamId(2)) == "pod=* user=*"
+  expect registry.outcome(shop, "pod=a") == (3, [])
+
+  registry.lift_mark(shop, "user")
+  expect registry.outcome(shop, "pod=c user=1") == (2, [full, folded])
+  expect registry.outcome(shop, "pod=d user=2") == (2, [])
+
+  registry.mark_label(shop, "zone")
+  registry.lift_mark(shop, "zone")
+  expect registry.outcome(shop, "pod=a user=1") == (1, [full])
+  expect registry.outcome(shop, "pod=c user=1") == (2, [folded])
 }
 
 // There are few of these, so that entries often overlap. The long ones differ only in the middle.
