@@ -1659,6 +1659,10 @@ test "when a limit folds a value, its alert has come since the limits last chang
     for name in registry.folded_by_limits(stream) {
       if registry.value_count(shop, name) == limits.values_per_label {
         expect heard.has(:too_many_values(name, limits.values_per_label))
+      } else {
+        expect heard.any(
+          problem => problem is :too_many_streams(_, limit, _) and limit == limits.streams
+        )
       }
     }
   }
