@@ -9,7 +9,7 @@ None.
 3. Every entry is counted exactly once: in a stream, or in one list of retired streams.
 4. One service can't use up another's allowance. Retiring its streams, changing its limits or marking its labels affects no other service.
 5. A runaway label can't push a service past its limits. What a service keeps of the entries that it turns away stays within a bound set by its limits, however many come, and affects no other service.
-6. When the value limit folds an unmarked label's value, that label's alert has been raised since the service's limits last changed or a mark was lifted. A marked label raises no value alert.
+6. When a limit folds an unmarked label's value, that limit's alert has been raised since the service's limits last changed or a mark was lifted. A marked label raises no value alert.
 7. Recognizing a known stream allocates nothing, unless the entry raises an alert. The catch-all isn't a known stream, so an entry that goes there may allocate.
 8. A runaway alert is never false, repeated or missed, by the rule in README.md. A marked label raises none.
 9. The order of an entry's labels changes no alert.

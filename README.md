@@ -37,7 +37,7 @@ Each service has its own `Limits`. `record` never refuses an entry, and the same
 | When | The entry goes to | The alert, raised once for each incident |
 |-|-|-|
 | A label has `values_per_label` values (1,000 by default), and gets a new one | A stream with that value folded and the other labels kept, such as `level=info request=(folded)` | `:too_many_values` names the label |
-| The service has `streams` streams (10,000 by default), and needs another | The service's catch-all | `:too_many_streams` names its label with the most values |
+| The service has `streams` streams (10,000 by default), and needs another | The service's catch-all, or a folded stream that it already has (see Afterwards) | `:too_many_streams` names its label with the most values |
 | An entry gives one label two different values | The service's catch-all | `:conflicting_values` names the label |
 | After the stream alert, a label goes on taking new values | The service's catch-all | `:runaway_label` names the label, as below |
 
@@ -86,7 +86,7 @@ A vacant number has no labels or entries, and isn't overflow. A retired stream u
 
 ### Afterwards
 - An entry that used to be folded, or go to the catch-all, gets its own stream if there's now room. A folded stream keeps its number and count until it's retired.
-- In a full service, if folding all of an entry's values that no stream has gives an existing stream, the entry goes there and not to the catch-all, even if those labels have room. Conflicting values still go to the catch-all.
+- In a full service, if folding all of an entry's values that no stream has gives an existing stream, the entry goes there and not to the catch-all, even if those labels have room. If one that's unmarked has room, the stream limit is the cause, so that raises the stream alert, before any value alerts. It's the same alert, with the same text and effects, but the entry isn't counted toward a runaway alert. Conflicting values still go to the catch-all.
 - A label counts as folding for just as long as some stream has it folded. The service remembers its value alert for that long too, unless a limit changes or any mark is lifted. So a runaway that goes on through retirements raises no second value alert, but a later incident does, and so does one that reaches a raised limit.
 - A call that retires a stream or changes a limit makes the service forget its stream alert and its runaway alerts, counts and places, so those alerts can come again. Setting the same limits forgets nothing, and waiting alerts always stay waiting.
 - A change of limits also makes it forget its conflict alert, and so does every call of `retire_idle`, even one that retires nothing. No conflict alert is raised between a stream alert and the call that forgets the stream alert.
@@ -186,7 +186,7 @@ The proofs are about calls that return. Indexes and arithmetic that aren't prove
 - That twelve names fit in a code.
 - That memory stays level while streams come and go, and that a retired stream's labels are in order of name.
 
-The tests compare the registry with a plain model (tests/model.tests) on random traffic, on batches from pods, on sets too large to pack and on more labels than there are places, also with a hash under which everything collides, and with streams retired, limits changed and labels marked along the way. test/flood.stet runs five million runaway values, a million streams, ten million entries in a catch-all, entries with 200,000 labels, 20,000 deploys, half a million streams retired at once, a marked runaway and marked returning users on 300 pods, and 200,000 marks. test/vectors.sh checks that the compiler still makes the AVX-512 code.
+The tests compare the registry with a plain model (tests/model.tests) on random traffic, on batches from pods, on sets too large to pack and on more labels than there are places, also with a hash under which everything collides, and with streams retired, limits changed and labels marked along the way. test/flood.stet runs five million runaway values, a million streams, ten million entries in a catch-all, entries with 200,000 labels, 20,000 deploys, half a million streams retired at once, a marked runaway and marked returning users on 300 pods, runaways after a raised limit and a lift, 200,000 marks, and 200,000 value alerts from one entry. test/vectors.sh checks that the compiler still makes the AVX-512 code.
 
 ## Changing the proofs
 Each table claims that it finds what was added to it, and nothing else. tables/set_codes.stet proves that a set's code is exact, and service.stet that the lookups agree on the one stream that an entry belongs in, which the claims call its home. Most lemmas are in proofs/ and tables/proofs/. `stet doc FILE --code` prints a file without its proofs.

@@ -4,9 +4,9 @@ pub type Problem =
   // This label was given one value more than its limit. Its new values are folded while it stays
   // full.
   | too_many_values(label: Text, limit: Size)
-  // The service needed one stream more than its limit. While it stays full, new label sets go to
-  // its catch-all. `label` is the one with the most values, if it has any labels. If label_count is
-  // huge, it's the names that ran away.
+  // The service needed one stream more than its limit. While it stays full, new label sets are
+  // folded into a stream that it has, or else go to its catch-all. `label` is the one with the most
+  // values, if it has any labels. If label_count is huge, it's the names that ran away.
   | too_many_streams(label: Text?, limit: Size, label_count: Size)
   // An entry gave this label two different values, and went to the service's catch-all stream.
   | conflicting_values(label: Text)

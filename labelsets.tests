@@ -871,6 +871,21 @@ test "after a lift, one entry can raise the stream alert and then a value alert"
   expect registry.outcome(shop, "pod=c user=1") == (2, [folded])
 }
 
+test "a fold's stream alert starts the count for runaways, and silences conflicts" {
+  var registry = Registry.new(1)
+  shop = registry.add_service("shop", limits_for(1, 2))
+  others = numbered_labels(each(0, 40, 130))
+  expect registry.log_all(shop, ["pod=a {others}", "pod=b {others}"]) == [1, 2]
+  registry.set_limits(shop, limits_for(5, 2))
+  _ = registry.take_alerts()
+  expect registry.outcome(shop, "pod=c {others}") is (2, [:too_many_streams(_, 2, _)])
+
+  // No conflict alert follows a stream alert, and the conflicting values are counted.
+  expect registry.outcome(shop, "user=1 user=2") == (0, [])
+  expect registry.retire(shop).is_empty()
+  expect registry.outcome(shop, "user=3 user=1") == (0, [:runaway_label("user", 2)])
+}
+
 // There are few of these, so that entries often overlap. The long ones differ only in the middle.
 const sample_texts: List<Text> = [
   "a", "", "é", "12345678-x-12345678", "12345678-y-12345678", "level",

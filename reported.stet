@@ -12,7 +12,11 @@ pub data Reported {
 
 // Whether an entry that goes to a stream with this term has to raise an alert.
 pub inline fn Reported.is_due(self, term: Term, dictionary: Dictionary) -> Bool {
-  dictionary.cause_of(term) == :value_limit and not @folds.has(term)
+  match dictionary.cause_of(term) {
+    some(:value_limit) => not @folds.has(term)
+    some(:stream_limit) => not @full
+    some(:mark) | none => false
+  }
 }
 
 // What's remembered once some streams are retired and the dictionary is made afresh. A value alert

@@ -711,6 +711,11 @@ internal fn Service.admit(
 // Raises the alerts that are due for an entry whose stream was already there.
 internal fn Service.report_folds(edit self, labels: [Label], edit alerts: List<Alert>) {
   terms = sorted_labels(labels).filter_map(label => @dictionary.find(label))
+  if not @reported.full and terms.any(term => @dictionary.cause_of(term) == :stream_limit) {
+    @reported.full = true
+    alerts.push(@full_alert())
+  }
+
   @report_values(terms, edit alerts)
 }
 

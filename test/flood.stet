@@ -14,7 +14,9 @@ fn main() {
   a_bad_release_marked()
   returning_users_marked()
   runaways_after_a_fold()
+  a_raised_limit_in_a_full_service()
   many_marks()
+  many_value_alerts()
 }
 
 fn check(holds: Bool, what: Str) {
@@ -253,6 +255,21 @@ fn runaways_after_a_fold() {
   check(take_problems(edit registry) == [:too_many_values("request", 2000)], "a lift hides nothing")
 }
 
+fn a_raised_limit_in_a_full_service() {
+  var registry = Registry.new(12)
+  shop = registry.add_service("shop", Limits { values_per_label: 99, streams: 100 })
+  record_values(edit registry, shop, "pod", 0, 100)
+  _ = registry.take_alerts()
+  registry.set_limits(shop, Limits { values_per_label: 1000, streams: 100 })
+  for _ in 0..100 {
+    record_values(edit registry, shop, "pod", 0, 500)
+    _ = registry.retire_idle(shop)
+  }
+
+  problems = take_problems(edit registry)
+  check(problems == [:too_many_streams("pod", 100, 1)], "the stream limit is blamed, once")
+}
+
 fn many_marks() {
   var registry = Registry.new(9)
   shop = registry.add_service("shop")
@@ -267,4 +284,27 @@ fn many_marks() {
   check(registry.marked_labels(shop) == names, "every mark outlasts it, and they're in order")
   for name in names { registry.lift_mark(shop, name) }
   check(registry.marked_labels(shop).is_empty(), "every mark is lifted")
+}
+
+// One entry has 200,000 labels, which are each marked and lifted once a stream has them folded.
+fn many_value_alerts() {
+  var registry = Registry.new(13)
+  shop = registry.add_service("shop", Limits { values_per_label: 0 })
+  names = List.filled_by(200_000, n => n.zero_pad(6))
+  labels = names.reversed().map(name => Label { name, value: "1" })
+  expected = names.map(name => Problem.too_many_values(name, 0))
+  stream = registry.record(shop, labels)
+  check(take_problems(edit registry) == expected, "each label is named, in order")
+
+  for name in names { registry.mark_label(shop, name) }
+  for name in names { registry.lift_mark(shop, name) }
+  check(registry.record(shop, labels) == stream, "the entry goes to the same stream")
+  check(take_problems(edit registry) == expected, "each label is named again")
+
+  _ = registry.record(shop, [])
+  _ = registry.retire_idle(shop)
+  _ = registry.record(shop, labels)
+  check(registry.retire_idle(shop).size == 1, "the other stream is retired")
+  _ = registry.record(shop, labels)
+  check(registry.take_alerts().is_empty(), "every value alert is still remembered")
 }

@@ -98,17 +98,32 @@ pub fn Model.record(edit self, service: Int, labels: [(Text, Text)]) -> Int {
   @streams[number].entries += 1
   @streams[number].is_idle = false
   @warn_of_folds(service, copy (@streams[number].labels else []))
-  has_run_out = @remembered.any(warning => warning.0 == service and warning.1 is :streams(_))
-  if has_run_out and @streams[number].labels is none { @look_for_runaways(service, sorted) }
+  if @has_run_out(service) and @streams[number].labels is none {
+    @look_for_runaways(service, sorted)
+  }
+
   number
 }
 
 fn Model.warn_of_folds(edit self, service: Int, labels: [(Text, Text?)]) {
   folded = labels.filter(label => label.1 is none and not @marks.has((service, label.0)))
+  if folded.any(label => @values(service, label.0).size < @limits[service].0) {
+    @warn_of_streams(service)
+  }
+
   for (name, _) in folded {
     is_full = @values(service, name).size == @limits[service].0
     if is_full and not @remembered.has((service, :values(name))) { @warn(service, :values(name)) }
   }
+}
+
+fn Model.warn_of_streams(edit self, service: Int) {
+  widest = @names(service).min_by(name => -@values(service, name).size)
+  if not @has_run_out(service) { @warn(service, :streams(widest)) }
+}
+
+fn Model.has_run_out(self, service: Int) -> Bool {
+  @remembered.any(warning => warning.0 == service and warning.1 is :streams(_))
 }
 
 fn Model.look_for_runaways(edit self, service: Int, labels: [(Text, Text)]) {
@@ -196,9 +211,7 @@ fn Model.stream_for(edit self, service: Int, labels: [(Text, Text)]) -> Int {
   }
 
   if is_full {
-    widest = @names(service).min_by(name => -@values(service, name).size)
-    if not warned.any(old_one => old_one is :streams(_)) { @warn(service, :streams(widest)) }
-
+    @warn_of_streams(service)
     return catch_all
   }
 
