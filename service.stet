@@ -28,8 +28,8 @@ import ./tables/set_codes {
 }
 import ./tables/sets { Search, Sets }
 import ./tables/steady as steady_labels {
-  Positions, Steady, all_positions, both, either, has_position, take_position, with_position,
-  without,
+  Positions, Steady, all_positions, both, either, has_position, is_among, take_position,
+  with_position, without,
 }
 import ./tables/terms { Term }
 import ./vacancies { Vacancies }
@@ -469,7 +469,7 @@ pub simd fn Service.begin_batch(self, labels: [Label], edit steady: Steady) {
 inline fn Service.find_term(self, label: Label) -> Term? {
   claim result == @dictionary.term_for(label)
 
-  @dictionary.find_near(label) else @dictionary.find(label)
+  @dictionary.find_near(label) else @dictionary.find_far(label)
 }
 
 // Finds the stream that these labels belong in, if there already is one.
@@ -523,16 +523,18 @@ inline fn Service.code_for(self, labels: [Label], edit steady: Steady) -> Code? 
     }
   }
 
+  far = missed
   missed = either(missed, both(steady.forget_changed(labels), all))
   proof steady_code_is_sum(self, steady, labels)
 
   // No alert is due for a steady label, or for one that `find_near` finds.
-  rest = if missed == 0 { Code {} } else { try @code_at(missed, labels) }
+  rest = if missed == 0 { Code {} } else { try @code_at(missed, far, labels) }
   proof parts_make_the_code(self, labels, code, found, steady.code, steady.positions, rest, missed)
   code.plus(steady.code).plus(rest)
 }
 
-inline fn Service.code_at(self, positions: Positions, labels: [Label]) -> Code? {
+// `far` has those of the positions that `find_near` has already missed.
+inline fn Service.code_at(self, positions: Positions, far: Positions, labels: [Label]) -> Code? {
   proved require every at in 0..steady_labels.max_labels {
     if has_position(positions, at) { at < labels.size }
   }
@@ -552,7 +554,8 @@ inline fn Service.code_at(self, positions: Positions, labels: [Label]) -> Code? 
     }
 
     at = take_position(edit left)
-    term = try @dictionary.find(labels[at])
+    label = labels[at]
+    term = try if is_among(far, at) { @dictionary.find_far(label) } else { @dictionary.find(label) }
     if @reported.is_due(term, @dictionary) { return unpacked }
 
     proof sums_one_more(self, code, Code {}, found, labels, at)
@@ -609,7 +612,7 @@ inline fn pick_all(
     }
 
     term = dictionary.find_near(label) else {
-      other = try dictionary.find(label)
+      other = try dictionary.find_far(label)
       if reported.is_due(other, dictionary) { is_due = true }
       other
     }

@@ -157,6 +157,11 @@ pub spec fn Dictionary.term_for(self, label: Label) -> Term? {
   found
 }
 
+// Whether `find_near` has nothing for this label.
+pub spec fn Dictionary.is_far(self, label: Label) -> Bool {
+  not @terms.is_near(label) or (@marks.has(label.name) and @term_for(label) is none)
+}
+
 pub spec fn Dictionary.keeps_terms(self, before: Dictionary) -> Bool {
   every term, record in before.terms.contents {
     @terms.contents.get(term) == record and @name_text(term) == before.name_text(term)
@@ -274,7 +279,20 @@ inline fn Dictionary.unless_marked(self, own: Term) -> Term? {
 pub inline fn Dictionary.find(self, label: Label) -> Term? {
   claim result == @term_for(label)
 
-  if @terms.find(label) is some(own) { return @unless_marked(own) }
+  if @terms.find(label) is some(own) { @unless_marked(own) } else { @find_folded(label) }
+}
+
+// The rest of `find`, for a label that `find_near` missed.
+pub inline fn Dictionary.find_far(self, label: Label) -> Term? {
+  proved require @is_far(label)
+  claim result == @term_for(label)
+
+  if @terms.find_other(label) is some(own) { @unless_marked(own) } else { @find_folded(label) }
+}
+
+inline fn Dictionary.find_folded(self, label: Label) -> Term? {
+  proved require not @has_value(label) or @marks.has(label.name)
+  claim result == @term_for(label)
 
   proof counts_are_right(self, label.name)
   prove if @term_for(label) is some(term) {
@@ -293,7 +311,7 @@ pub inline fn Dictionary.find(self, label: Label) -> Term? {
 
 // A quicker `find` that makes no calls, and may miss a term that's there.
 pub inline fn Dictionary.find_near(self, label: Label) -> Term? {
-  claim result is none or result == @term_for(label)
+  claim if result is none { @is_far(label) } else { result == @term_for(label) }
 
   @unless_marked(try @terms.find_near(label))
 }

@@ -78,6 +78,10 @@ pub spec fn Terms.name_id_of(self, term: Term) -> Id { @contents.get(term)?.name
 
 pub spec fn Terms.code_of(self, term: Term) -> Code { @contents.get(term)?.code else Code {} }
 
+pub spec fn Terms.is_near(self, label: Label) -> Bool {
+  any term in @slots { @label_of(term) == label }
+}
+
 // Each slot that's in use has a short label's term, and no vacant one comes before it in a search.
 spec fn can_reach_all(slots: [u32], contents: SpecMap<Term, Record>, hasher: RowHasher) -> Bool {
   every at, term in slots {
@@ -135,9 +139,7 @@ pub simd fn Terms.find(self, label: Label) -> Term? {
 // Like `find`, but it only looks in the slots, so it makes no calls.
 pub inline fn Terms.find_near(self, label: Label) -> Term? {
   claim if result is some(term) { @label_of(term) == label }
-  claim if result is none {
-    every term in @slots { @label_of(term) != label }
-  }
+  claim if result is none { not @is_near(label) }
 
   if not is_short(label) { return none }
 
@@ -159,10 +161,11 @@ pub inline fn Terms.find_near(self, label: Label) -> Term? {
   none
 }
 
-fn Terms.find_other(self, label: Label) -> Term? {
+// The rest of `find`, for a label that `find_near` missed.
+pub fn Terms.find_other(self, label: Label) -> Term? {
   claim if result is some(term) { @label_of(term) == label }
-  claim if result is none {
-    every term in @others { @label_of(term) != label }
+  claim if result is none and not @is_near(label) {
+    every term: Term { @label_of(term) != label }
   }
 
   if @others.is_empty() { return none }
