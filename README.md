@@ -128,7 +128,7 @@ Each service has its own flat tables (tables/).
 - Each name owns some bits of a 128-bit code, where it says which of its terms a set has. So a set's code is exact, order doesn't affect it, and finding its stream usually reads one cache line. Twelve names always fit at the default limits. A set that doesn't fit is stored as a list of terms.
 - While entries keep coming for one service, the labels that haven't changed are only compared with a copy, and not looked up. So it's fastest to record a sender's entries together, with their labels in the same order.
 - Once it's full, a service keeps the new values from its catch-all apart from those tables, in a set for each label that has a place.
-- Marks are a set of names beside the tables. Each name in the tables also has a flag, which a lookup only reads if its service has marks.
+- Marks are a set of names beside the tables. Each name in the tables also has a flag, which a lookup only reads while a marked label still has values.
 - A stream is idle if its count is what it was at the last `retire_idle`, so an entry does no work for that. When any is, the service's tables are made afresh from the rest, which also frees their bits of the code.
 
 Every match is confirmed by comparison, so a collision costs time but can't merge two streams.

@@ -484,7 +484,14 @@ internal inline fn Service.recognize(
   claim @bears_out(result, labels)
 
   if labels.size <= steady_labels.max_labels and not @expects_unpacked {
-    code = @code_for(labels, edit steady) else return :unknown
+    // This makes two copies of the lookups, so that most services never test for a mark.
+    found = if @dictionary.hides_values {
+      @code_for(labels, edit steady, tests_marks: true)
+    } else {
+      @code_for(labels, edit steady, tests_marks: false)
+    }
+
+    code = found else return :unknown
     proof packed_lookup_is_exact(self, labels, code)
     if @packed_sets.find(code) is some(number) { return :known(StreamId(number)) }
     if code.is_packed() and @dictionary.count_names(code) == labels.size { return :new_set(code) }
@@ -496,9 +503,9 @@ internal inline fn Service.recognize(
 
 // Works out an entry's Code. It's none if some label has no term. If an alert is due for one, the
 // Code isn't packed, which leaves the entry to the general lookup.
-inline fn Service.code_for(self, labels: [Label], edit steady: Steady) -> Code? {
+inline fn Service.code_for(self, labels: [Label], edit steady: Steady, tests_marks: Bool) -> Code? {
   require labels.size <= steady_labels.max_labels
-  proved require @agrees_with(steady)
+  proved require @agrees_with(steady) and (tests_marks or not @dictionary.hides_values)
   claim @agrees_with(steady) and (result is not none) == knows_all(@dictionary, labels)
   claim if result is some(code) { code == code_of(@dictionary, terms_for(@dictionary, labels)) }
 
@@ -514,7 +521,7 @@ inline fn Service.code_for(self, labels: [Label], edit steady: Steady) -> Code? 
     }
 
     at = take_position(edit left)
-    if @dictionary.find_near(labels[at]) is some(term) {
+    if @dictionary.find_near(labels[at], tests_marks) is some(term) {
       proof sums_one_more(self, code, Code.start(labels.size), found, labels, at)
       code = code.plus(@dictionary.terms.code(term))
       spec found = with_position(found, at)

@@ -32,6 +32,8 @@ pub type Dictionary {
   pub readonly is_closed: Bool,
   // The names that are folded by hand. One isn't among `names` until it has a term.
   pub readonly marks: Set<Text>,
+  // Whether a marked name may have values. That usually ends when their streams are retired.
+  pub readonly hides_values: Bool = false,
   names: List<Name> = [],
   name_index: Index = Index.new(),
   // The names whose fields have bits, in order of their text.
@@ -40,6 +42,7 @@ pub type Dictionary {
 }
   claim every name in @names { name.value_count <= @max_values }
   claim every name in @names { name.is_marked == @marks.has(name.text) }
+  claim every name in @names { @hides_values or not name.is_marked or name.value_count == 0 }
   // Each of a Code's field bits is free, or belongs to one name.
   claim @free_bits.is_within(codes.field_bits)
   claim every name in @names {
@@ -247,7 +250,9 @@ pub fn Dictionary.mark(edit self, name: Str) {
   claim @extends(old self) and if @is_closed { (old self).extends(self) }
 
   @marks.add(name)
-  if @find_name(name) is some(id) { @names[id].is_marked = true }
+  id = @find_name(name) else return
+  @names[id].is_marked = true
+  if @names[id].value_count > 0 { @hides_values = true }
 }
 
 pub fn Dictionary.lift_mark(edit self, name: Str) {
@@ -259,6 +264,7 @@ pub fn Dictionary.lift_mark(edit self, name: Str) {
 
   @marks.swap_remove(name)
   if @find_name(name) is some(id) { @names[id].is_marked = false }
+  if @marks.is_empty() { @hides_values = false }
 }
 
 inline fn Dictionary.has_room(self, name: Name) -> Bool {
@@ -267,7 +273,7 @@ inline fn Dictionary.has_room(self, name: Name) -> Bool {
 
 // The term that stands for a value which has its own.
 inline fn Dictionary.unless_marked(self, own: Term) -> Term? {
-  if @marks.is_empty() { return own }
+  if not @hides_values { return own }
 
   name = @names[@terms.name_id(own)]
   if name.is_marked { name.folded } else { own }
@@ -309,11 +315,14 @@ inline fn Dictionary.find_folded(self, label: Label) -> Term? {
   folded
 }
 
-// A quicker `find` that makes no calls, and may miss a term that's there.
-pub inline fn Dictionary.find_near(self, label: Label) -> Term? {
+// A quicker `find` that makes no calls, and may miss a term that's there. A caller that knows that
+// no value is hidden can leave out the test for a mark.
+pub inline fn Dictionary.find_near(self, label: Label, tests_marks: Bool = true) -> Term? {
+  proved require tests_marks or not @hides_values
   claim if result is none { @is_far(label) } else { result == @term_for(label) }
 
-  @unless_marked(try @terms.find_near(label))
+  own = try @terms.find_near(label)
+  if tests_marks { @unless_marked(own) } else { own }
 }
 
 // Why values are given this term, if it's a folded one.
@@ -426,6 +435,7 @@ fn Dictionary.add_term(edit self, id: Id, label: Label?) -> Term {
   }
 
   name.value_count += 1
+  if name.is_marked { @hides_values = true }
   term = @terms.add(id, code, own)
   prove every other: Term {
     @terms.label_of(other) == if other == term { label } else { (old @terms).label_of(other) }
