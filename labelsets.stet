@@ -141,9 +141,20 @@ internal spec fn Registry.has_stream_for(self, service: ServiceId, labels: [Labe
   @services.get(Int(service)) is some(own) and not own.lacks(labels)
 }
 
-// Whether this value is one of those that its label has taken, so that it's never folded.
-internal spec fn Registry.has_value(self, service: ServiceId, label: Label) -> Bool {
-  @services.get(Int(service)) is some(own) and own.has_value(label)
+// Whether this value is one of those that its label has taken and the label isn't marked, so that
+// it isn't folded.
+internal spec fn Registry.keeps_value(self, service: ServiceId, label: Label) -> Bool {
+  @services.get(Int(service)) is some(own) and own.keeps_value(label)
+}
+
+// Whether a stream has just these labels, with none folded.
+internal spec fn Registry.has_exactly(
+  self,
+  service: ServiceId,
+  stream: StreamId,
+  labels: [Label],
+) -> Bool {
+  @services.get(Int(service)) is some(own) and own.has_exactly(u32(stream), labels)
 }
 
 // Whether a stream's labels are an entry's, without the values that are folded.
@@ -181,10 +192,23 @@ internal spec fn Registry.keeps_mark(
   }
 }
 
-// Whether the waiting alerts name each of a service's folding labels once, and no other.
+internal spec fn Registry.has_value_alert(self, service: ServiceId, label: Str) -> Bool {
+  @services.get(Int(service)) is some(own) and own.has_value_alert(label)
+}
+
+// Whether a service has no marks, and each label that's folding has as many values as its limit.
+internal spec fn Registry.has_only_full_folds(self, service: ServiceId) -> Bool {
+  @services.get(Int(service)) is some(own) and every label: Str {
+    not own.is_marked(label)
+      and (not own.is_folding(label) or own.values_taken(label) == own.limits().values_per_label)
+  }
+}
+
+// Whether the waiting value alerts name each label that a service remembers one for once, and no
+// other.
 internal spec fn Registry.has_reported(self, service: ServiceId) -> Bool {
   @services.get(Int(service)) is some(own) and every label: Str {
-    alerts.count_folding(@alerts, own.name, label) == Int(own.is_folding(label))
+    alerts.count_folding(@alerts, own.name, label) == Int(own.has_value_alert(label))
   }
 }
 
@@ -286,7 +310,7 @@ pub fn Registry.add_service(edit self, name: Str, limits: Limits = Limits {}) ->
       and added.name == name
       and added.limits() == limits
       and added.stream_count == 0
-      and not added.has_reported_catch_all()
+      and added.remembers_nothing()
   }
 
   claim if succeeds {
@@ -350,7 +374,7 @@ pub fn Registry.set_limits(edit self, service: ServiceId, limits: Limits) fails 
 
   // The service forgets its alerts only if a limit changes. No stream, count or waiting alert does.
   claim if succeeds and limits != before.limits() {
-    @services[Int(service)].forgets_being_full(before)
+    @services[Int(service)].remembers_nothing()
   } else {
     identical(@services, old @services)
   }
@@ -380,11 +404,11 @@ pub fn Registry.set_limits(edit self, service: ServiceId, limits: Limits) fails 
 pub fn Registry.mark_label(edit self, service: ServiceId, label: Str) {
   spec before = (old @services)[Int(service)]
 
-  // Only the mark changes. No alert is raised or forgotten, and no entry's stream changes.
+  // Only the mark changes. No alert is raised or forgotten, and no stream or count changes.
   claim @services[Int(service)].sets_mark(before, label, true)
     and @services[Int(service)].has_reported_the_same(before)
-  claim identical(self, Registry { ..old self, services: @services })
-  claim @changes_only(service, old self) and @keeps_homes(old self) and @keeps_streams(old self, [])
+  claim identical(self, Registry { ..old self, services: @services, batch_room: @batch_room })
+  claim @changes_only(service, old self) and @keeps_streams(old self, [])
   claim if before.is_marked(label) { identical(@services, old @services) }
 
   @services[Int(service)].mark_label(label)
@@ -402,7 +426,7 @@ pub fn Registry.lift_mark(edit self, service: ServiceId, label: Str) {
   // changes.
   claim @services[Int(service)].sets_mark(before, label, false)
   claim if before.is_marked(label) {
-    @services[Int(service)].forgets_being_full(before)
+    @services[Int(service)].remembers_nothing()
   } else {
     identical(@services, old @services)
   }
@@ -456,12 +480,12 @@ pub fn Registry.retire_idle(edit self, service: ServiceId) -> List<RetiredStream
         == if before.has(number) { 0 } else { (old @counts).recent(number) }
   }
 
-  // The service forgets its alerts only if a stream is retired, and then it keeps no value of
-  // theirs.
+  // The service always forgets its conflict alert. It forgets others only if a stream is retired,
+  // and then it keeps no value of theirs.
   claim if result.is_empty() {
-    identical(@services, old @services)
+    @services[Int(service)].forgets_only_conflict(before)
   } else {
-    @services[Int(service)].forgets_being_full(before)
+    @services[Int(service)].keeps_only_value_alerts(before)
       and @services[Int(service)].has_no_leftovers()
   }
 
@@ -477,6 +501,8 @@ pub fn Registry.retire_idle(edit self, service: ServiceId) -> List<RetiredStream
   retired = idle.map(number => @as_retired(StreamId(number)))
   if idle.is_empty() {
     @services[Int(service)].forget_conflict()
+    proof services.labels_are_kept(before, @services[Int(service)])
+    proof services.still_agrees(before, @services[Int(service)], @steady.value)
   } else {
     @vacate(service, idle)
     proof services.retiring_adds_no_value(before, @services[Int(service)], old @counts)
@@ -513,7 +539,7 @@ fn Registry.vacate(edit self, service: ServiceId, idle: [u32]) {
   }
 
   claim @services[Int(service)].retires(before, old @counts)
-  claim @services[Int(service)].forgets_being_full(before)
+  claim @services[Int(service)].keeps_only_value_alerts(before)
     and @services[Int(service)].has_no_leftovers()
   claim @changes_only(service, old self)
     and @alerts == old @alerts
@@ -572,7 +598,7 @@ pub simd fn Registry.record(edit self, service: ServiceId, labels: [Label]) -> S
     or @folds_only_full_labels(service, labels)
   claim @services[Int(service)].fills_before_folding((old @services)[Int(service)])
 
-  // A marked label takes no value, so its new ones can only be folded.
+  // A marked label takes no value.
   claim @services[Int(service)].honors_marks((old @services)[Int(service)])
 
   // The stream is one of this service's. These labels belong in it, and whatever belonged in a
@@ -583,11 +609,19 @@ pub simd fn Registry.record(edit self, service: ServiceId, labels: [Label]) -> S
   claim @keeps_streams(old self, [])
   claim @limits_of(service) == (old self).limits_of(service)
 
-  // A label gets one alert when it begins to fold, unless it's marked, and none at any other time.
-  claim @services[Int(service)].reports_folding((old @services)[Int(service)], @alerts, old @alerts)
+  // A label gets a value alert when that limit folds it, unless the service remembers one, and none
+  // at any other time.
+  claim @services[Int(service)].reports_folding(
+    (old @services)[Int(service)],
+    labels,
+    result == @catch_all(service),
+    @alerts,
+    old @alerts,
+  )
   claim @service_name(service) == (old self).service_name(service)
 
-  // An entry in the catch-all raises the alert for its own reason, and no other entry raises one.
+  // An entry in the catch-all raises the alert for its own reason, and one that's folded for lack
+  // of streams raises the stream alert. No other entry raises either.
   claim @services[Int(service)].reports_catch_all(
     (old @services)[Int(service)],
     labels,
@@ -621,7 +655,8 @@ pub simd fn Registry.record(edit self, service: ServiceId, labels: [Label]) -> S
       known
     }
     :due(known) => {
-      @services[Int(service)].report_folds(labels, edit @alerts)
+      proof services.only_a_full_label_folds(@services[Int(service)], u32(known), labels)
+      @report_folds(service, labels)
       known
     }
     :new_set(code) => @admit(service, labels, code)
@@ -664,6 +699,21 @@ fn Registry.begin_batch(edit self, service: ServiceId, labels: [Label]) {
   (@batch_service, @batch_room) = (service, max_batch_size)
 }
 
+fn Registry.report_folds(edit self, service: ServiceId, labels: [Label]) {
+  spec before = (old @services)[Int(service)]
+  proved require @has_stream_for(service, labels)
+  claim identical(self, Registry { ..old self, services: @services, alerts: @alerts })
+  claim @changes_only(service, old self)
+    and @services[Int(service)].follows(before)
+    and @services[Int(service)].stores_the_same(before)
+  claim @services[Int(service)].reports_folding(before, labels, false, @alerts, old @alerts)
+  claim @services[Int(service)].reports_catch_all(before, labels, false, @alerts, old @alerts)
+  claim @services[Int(service)].reports_runaways(before, labels, false, @alerts, old @alerts)
+
+  @services[Int(service)].report_folds(labels, edit @alerts)
+  proof services.still_agrees(before, @services[Int(service)], @steady.value)
+}
+
 fn Registry.admit(edit self, service: ServiceId, labels: [Label], code: Code?) -> StreamId {
   proved require @services.get(Int(service)) is some(own)
     and own.bears_out(if code is some(known) { :new_set(known) } else { :unknown }, labels)
@@ -683,7 +733,13 @@ fn Registry.admit(edit self, service: ServiceId, labels: [Label], code: Code?) -
     and @services[Int(service)].honors_marks((old @services)[Int(service)])
   claim every number, stream in old @streams { @streams.get(number)?.service == stream.service }
   claim @services[Int(service)].fills_before_folding((old @services)[Int(service)])
-  claim @services[Int(service)].reports_folding((old @services)[Int(service)], @alerts, old @alerts)
+  claim @services[Int(service)].reports_folding(
+    (old @services)[Int(service)],
+    labels,
+    result == @catch_all(service),
+    @alerts,
+    old @alerts,
+  )
   claim @services[Int(service)].reports_catch_all(
     (old @services)[Int(service)],
     labels,
@@ -772,10 +828,13 @@ pub fn Registry.is_vacant(self, stream: StreamId) -> Bool {
 // entries' labels did, so keep those with each entry if you need them.
 pub fn Registry.is_overflow(self, stream: StreamId) -> Bool {
   claim if @is_vacant(stream) { not result }
+  claim result
+    == (stream == @catch_all(@service_of(stream))
+      or @services[Int(@service_of(stream))].has_folded_label(u32(stream)))
   claim every id: ServiceId {
     every entry: List<Label> {
       if @is_home(id, stream, entry) {
-        result == (stream == @catch_all(id) or any label in entry { not @has_value(id, label) })
+        result == (stream == @catch_all(id) or any label in entry { not @keeps_value(id, label) })
       }
     }
   }

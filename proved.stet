@@ -15,12 +15,13 @@ pub type Call =
   | mark_label(ServiceId, Text)
   | lift_mark(ServiceId, Text)
 
-// Whether none of these calls retires this service's streams, changes its limits or lifts one of
-// its marks.
+// Whether none of these calls retires this service's streams, changes its limits, or adds or lifts
+// one of its marks.
 spec fn leave_alone(calls: [Call], service: ServiceId) -> Bool {
   every call in calls {
     call != :retire_idle(service)
       and not (call is :set_limits(own, _) and own == service)
+      and not (call is :mark_label(marked, _) and marked == service)
       and not (call is :lift_mark(lifted, _) and lifted == service)
   }
 }
@@ -78,7 +79,8 @@ fn make_call(edit registry: Registry, call: Call) -> List<StreamId> {
 }
 
 // Rules 1 and 2: the same labels get the same number, in any order, whatever happens in between,
-// short of retiring this service's streams, changing its limits or lifting one of its marks.
+// short of retiring this service's streams, changing its limits, or adding or lifting one of its
+// marks.
 pub fn number_is_kept(
   edit registry: Registry,
   service: ServiceId,
@@ -101,7 +103,7 @@ pub fn number_is_kept(
 }
 
 // Rule 2: labels that got a stream of their own go on getting it, through any calls at all, unless
-// one of those returned it as retired.
+// one of those returned it as retired, or they left one of the labels marked.
 pub fn stream_lasts_until_retired(
   edit registry: Registry,
   service: ServiceId,
@@ -116,8 +118,11 @@ pub fn stream_lasts_until_retired(
 
   spec before = registry
   if make_calls(edit registry, between).has(first) { return true }
+  marks = registry.marked_labels(service)
+  if labels.any(label => marks.has(label.name)) { return true }
 
-  proof labelsets.own_stream_stays_home(before, registry, service, first, labels)
+  proof labelsets.own_stream_keeps_labels(before, registry, service, first, labels)
+  proof labelsets.own_stream_is_home(registry, service, first, labels)
   second = registry.record(service, reordered)
   proof labelsets.has_one_home(registry, service, first, labels, second, reordered)
   first == second
@@ -140,16 +145,30 @@ pub fn streams_stay_apart(
   spec before = registry
   is_retired = make_calls(edit registry, between).has(stream)
   proof if not is_overflow and not is_retired {
-    labelsets.own_stream_stays_home(before, registry, service, stream, labels)
+    labelsets.own_stream_keeps_labels(before, registry, service, stream, labels)
   }
 
   spec after = registry
   if registry.record(other_service, others) != stream { return proof_only(true) }
   if is_overflow or is_retired { return proof_only(service == other_service) }
 
-  proof labelsets.own_stream_stays_home(after, registry, service, stream, labels)
   shown = registry.labels_of(stream)
-  prove registry.shows(service, shown, labels) and registry.shows(other_service, shown, others)
+  proof labelsets.exact_labels_last(after, registry, service, stream, labels)
+  prove every label: StreamLabel {
+    shown.has(label)
+      == (label.value is some(value) and labels.has(Label { name: label.name, value }))
+  }
+
+  prove service == other_service and registry.shows(service, shown, others)
+  prove are_exactly(shown, labels)
+  prove every label in others {
+    shown.has(StreamLabel { name: label.name, value: label.value })
+  }
+
+  prove every label in labels { others.has(label) } by {
+    prove shown.has(StreamLabel { name: label.name, value: label.value })
+  }
+
   proof_only(
     service == other_service and same_labels(labels, others) and are_exactly(shown, labels)
   )
@@ -230,8 +249,8 @@ pub fn folding_is_reported_once(
   var registry = Registry.new(seed)
   shop = registry.add_service("shop", limits)
   for entry in earlier {
-    // The alerts stay in step with the labels that are folding.
-    invariant registry.has_reported(shop)
+    // The alerts stay in step with those that are remembered, and only a full label is folding.
+    invariant registry.has_reported(shop) and registry.has_only_full_folds(shop)
     invariant Int(shop) < registry.service_count() and registry.service_name(shop) == "shop"
 
     _ = registry.record(shop, entry)
@@ -241,7 +260,10 @@ pub fn folding_is_reported_once(
   proof labelsets.overflows_for_a_reason(registry, shop, stream, labels)
   folded =
     registry.labels_of(stream).filter(label => label.value is none).map(label => Text(label.name))
-  prove every name in folded { registry.is_folding(shop, name) }
+  prove every name in folded {
+    registry.is_folding(shop, name) and registry.has_value_alert(shop, name)
+  }
+
   raised = registry.take_alerts()
   proof_only(every name in folded { count_folding(raised, "shop", name) == 1 })
 }
@@ -288,8 +310,8 @@ pub fn marked_label_gains_no_value(
   registry.marked_labels(service).has(name) and registry.value_count(service, name) <= count
 }
 
-// Rules 6 and 8: a marked label's new value is folded, unless its entry goes to the catch-all, and
-// no value alert or runaway alert names it.
+// Rules 6, 8 and 12: no entry goes to a stream that has a value for a marked label. The label is
+// folded unless its entry goes to the catch-all, and no value alert or runaway alert names it.
 pub fn marked_label_folds_quietly(
   edit registry: Registry,
   service: ServiceId,
@@ -300,14 +322,16 @@ pub fn marked_label_folds_quietly(
 
   if not registry.marked_labels(service).has(label.name) { return proof_only(true) }
 
-  spec is_new = labels.has(label) and not registry.has_value(service, label)
   _ = registry.take_alerts()
   stream = registry.record(service, labels)
-  is_folded = registry.labels_of(stream).has(StreamLabel { name: label.name, value: none })
+  shown = registry.labels_of(stream)
+  has_value = shown.any(own => own.name == label.name and own.value is not none)
+  is_folded = shown.has(StreamLabel { name: label.name, value: none })
   is_turned_away = stream == registry.catch_all(service)
   raised = registry.take_alerts()
   proof_only(
-    (is_folded or is_turned_away or not is_new)
+    not has_value
+      and (is_folded or is_turned_away or not labels.has(label))
       and count_folding(raised, registry.service_name(service), label.name) == 0
       and count_runaway(raised, label.name) == 0
   )

@@ -7,10 +7,10 @@ import ./alerts {
   Alert, Problem, adds_no_runaway, count_conflicts, count_folding, count_full, count_runaway,
   runaways_come_last,
 }
-import ./reported { Reported }
+import ./reported as reports { Reported }
 import ./tables/codes { Code, bit_count, constants_have_bits, same_bits_are_equal, unpacked }
 import ./tables/counts { Counts }
-import ./tables/dictionary as dictionaries { Dictionary, LabelUsage, names_have_one_id }
+import ./tables/dictionary as dictionaries { Cause, Dictionary, LabelUsage, names_have_one_id }
 import ./tables/entries {
   a_set_has_no_conflict, distinct_names_make_a_set, gain_no_old_term, old_set_gains_nothing,
   has_conflict, is_set_for, is_set_of_its_terms, knows_all, one_more_name, same_labels,
@@ -77,6 +77,7 @@ pub type Service {
   claim @stream_count <= @max_streams
   claim @dictionary.is_closed == (@stream_count == @max_streams)
   claim if @reported.full { @stream_count == @max_streams }
+  claim @reported.fits(@dictionary)
   // Nothing is counted before the stream alert, and no value is both counted and in a stream.
   claim @runaways.limit == min(@dictionary.max_values, @max_streams)
   claim @reported.full or @runaways.is_empty()
@@ -138,6 +139,10 @@ pub spec fn Service.has_label(self, number: u32, label: StreamLabel) -> Bool {
   opaque
   @streams.get(number) is some(stream)
     and any term in stream.terms { @term_as_shown(term) == label }
+}
+
+pub spec fn Service.has_folded_label(self, number: u32) -> Bool {
+  any label: StreamLabel { @has_label(number, label) and label.value is none }
 }
 
 // Whether it has this stream of an earlier one's, with the same labels.
@@ -245,24 +250,53 @@ pub spec fn Service.sets_mark(self, before: Service, label: Str, is_marked: Bool
     and @keeps_streams(before)
 }
 
-// Whether it has no stream alert and no runaways, but remembers an earlier one's conflict alert.
-pub spec fn Service.forgets_being_full(self, before: Service) -> Bool {
-  not @reported.full and @runaways.is_empty() and @reported.conflict == before.reported.conflict
+// Whether it remembers no alert, and has counted nothing toward a runaway alert.
+pub spec fn Service.remembers_nothing(self) -> Bool {
+  @reported.folds.is_empty()
+    and not @reported.full
+    and not @reported.conflict
+    and @runaways.is_empty()
 }
 
-pub spec fn Service.has_reported_catch_all(self) -> Bool { @reported.full or @reported.conflict }
+// Whether all that it remembers is an earlier one's value alerts, for labels that are still
+// folding.
+pub spec fn Service.keeps_only_value_alerts(self, before: Service) -> Bool {
+  not @reported.full and not @reported.conflict and @runaways.is_empty() and every label: Str {
+    @has_value_alert(label) == (before.has_value_alert(label) and @is_folding(label))
+  }
+}
+
+// Whether this is an earlier one that has only forgotten its conflict alert.
+pub spec fn Service.forgets_only_conflict(self, before: Service) -> Bool {
+  identical(self, Service { ..before, reported: Reported { ..before.reported, conflict: false } })
+}
+
+pub spec fn Service.has_value_alert(self, label: Str) -> Bool {
+  @reported.has_value_alert(label, @dictionary)
+}
+
+pub spec fn Service.has_stream_alert(self) -> Bool { @reported.full }
+
+// Whether an entry that goes to a stream with this label has to raise an alert.
+pub spec fn Service.is_due(self, label: Label) -> Bool { @reported.lacks_alert(label, @dictionary) }
+
+pub spec fn Service.has_due(self, labels: [Label]) -> Bool {
+  any label in labels { @is_due(label) }
+}
 
 pub spec fn Service.has_reported_the_same(self, before: Service) -> Bool {
   identical(@reported, before.reported) and identical(@runaways, before.runaways)
 }
 
-// Whether each label that `steady` remembers has the Code that this service gives it.
+// Whether each label that `steady` remembers has the Code that this service gives it, and no alert
+// is due for it.
 pub spec fn Service.agrees_with(self, steady: Steady) -> Bool {
   every at in 0..steady_labels.max_labels {
     every label: Label {
       if steady.remembers(at, label) {
         @dictionary.term_for(label) is some(term)
           and @dictionary.terms.code_of(term) == steady.codes[at]
+          and not @is_due(label)
       }
     }
   }
@@ -302,6 +336,7 @@ pub fn Service.new(
   claim result.limits() == limits and result.stream_count == 0 and result.catch_all == catch_all
   claim result.name == name and every label: Str { not result.is_folding(label) }
   claim every number: u32 { not result.has(number) and not result.vacancies.has(number) }
+  claim result.remembers_nothing()
   claim result.number_count() == 0 and identical(result.dictionary.marks, marks)
 
   dictionary =
@@ -321,11 +356,7 @@ pub fn Service.new(
 internal fn Service.set_limits(edit self, limits: Limits) {
   proved require @stream_count <= limits.streams
   claim @limits() == limits
-  claim if limits == (old self).limits() {
-    identical(self, old self)
-  } else {
-    @forgets_being_full(old self)
-  }
+  claim if limits == (old self).limits() { identical(self, old self) } else { @remembers_nothing() }
 
   claim identical(@streams, old @streams)
     and @stream_count == old @stream_count
@@ -353,22 +384,17 @@ pub fn Service.marked_labels(self) -> List<Text> {
 
 internal fn Service.mark_label(edit self, label: Str) {
   claim @sets_mark(old self, label, true) and @has_reported_the_same(old self)
-  claim @extends(old self) and @keeps_homes(old self)
   claim if (old self).is_marked(label) { identical(self, old self) }
 
   @dictionary.mark(label)
+  proof codes_are_kept(old self, @dictionary)
   proof labels_are_kept(old self, self)
-  proof marking_keeps_homes(old self, self)
 }
 
 // Lifts a mark if it's there, and then forgets what a change of limits does.
 internal fn Service.lift_mark(edit self, label: Str) {
   claim @sets_mark(old self, label, false)
-  claim if (old self).is_marked(label) {
-    @forgets_being_full(old self)
-  } else {
-    identical(self, old self)
-  }
+  claim if (old self).is_marked(label) { @remembers_nothing() } else { identical(self, old self) }
 
   if not @dictionary.is_marked(label) { return }
 
@@ -379,7 +405,11 @@ internal fn Service.lift_mark(edit self, label: Str) {
   proof labels_are_kept(old self, self)
 }
 
-internal fn Service.forget_conflict(edit self) { @reported.conflict = false }
+internal fn Service.forget_conflict(edit self) {
+  claim @forgets_only_conflict(old self)
+
+  @reported.conflict = false
+}
 
 pub spec fn Service.is_idle(self, number: u32, counts: Counts) -> Bool {
   @has(number) and counts.recent(number) == 0
@@ -415,7 +445,7 @@ pub fn Service.idle_numbers(self, counts: Counts) -> List<u32> {
 // Drops the idle streams, and forgets its alerts, apart from the value alerts of labels that are
 // still folding. The other streams get new bookmarks.
 internal fn Service.retire_idle(edit self, counts: Counts, hasher: Hasher) {
-  claim @retires(old self, counts) and @forgets_being_full(old self) and @has_no_leftovers()
+  claim @retires(old self, counts) and @keeps_only_value_alerts(old self) and @has_no_leftovers()
 
   active = @members.filter(member => not counts.is_idle(member.number))
   proof members_are_its_streams(self)
@@ -444,8 +474,9 @@ pub type Recognition = known(StreamId) | due(StreamId) | new_set(Code) | unknown
 
 pub spec fn Service.bears_out(self, recognition: Recognition, labels: [Label]) -> Bool {
   match recognition {
-    :known(stream) | :due(stream) => @holds(u32(stream), labels)
-    :new_set(code) => @lacks(labels) and @have_code(labels, code)
+    :known(stream) => @holds(u32(stream), labels) and not @has_due(labels)
+    :due(stream) => @holds(u32(stream), labels) and @has_due(labels)
+    :new_set(code) => @lacks(labels) and @have_code(labels, code) and not @has_due(labels)
     :unknown => @lacks(labels)
   }
 }
@@ -480,7 +511,7 @@ internal inline fn Service.recognize(
 ) -> Recognition {
   proved require @agrees_with(steady)
   claim never allocates
-  claim @stores_the_same(old self) and @agrees_with(steady)
+  claim @stores_the_same(old self) and @has_reported_the_same(old self) and @agrees_with(steady)
   claim @bears_out(result, labels)
 
   if labels.size <= steady_labels.max_labels and not @expects_unpacked {
@@ -492,7 +523,7 @@ internal inline fn Service.recognize(
     }
 
     code = found else return :unknown
-    proof packed_lookup_is_exact(self, labels, code)
+    proof if code.is_packed() { packed_lookup_is_exact(self, labels, code) }
     if @packed_sets.find(code) is some(number) { return :known(StreamId(number)) }
     if code.is_packed() and @dictionary.count_names(code) == labels.size { return :new_set(code) }
   }
@@ -506,8 +537,12 @@ internal inline fn Service.recognize(
 inline fn Service.code_for(self, labels: [Label], edit steady: Steady, tests_marks: Bool) -> Code? {
   require labels.size <= steady_labels.max_labels
   proved require @agrees_with(steady) and (tests_marks or not @dictionary.hides_values)
-  claim @agrees_with(steady) and (result is not none) == knows_all(@dictionary, labels)
-  claim if result is some(code) { code == code_of(@dictionary, terms_for(@dictionary, labels)) }
+  claim @agrees_with(steady) and if result is none { not knows_all(@dictionary, labels) }
+  claim if result is some(code) and code.is_packed() {
+    knows_all(@dictionary, labels)
+      and code == code_of(@dictionary, terms_for(@dictionary, labels))
+      and not @has_due(labels)
+  }
 
   // The lookups come first, so that the processor can compare the steady labels while it waits.
   all = all_positions(labels.size)
@@ -519,6 +554,8 @@ inline fn Service.code_for(self, labels: [Label], edit steady: Steady, tests_mar
       (has_position(found, at) or has_position(missed, at) or has_position(left, at))
         == (at < labels.size and not has_position(steady.positions, at))
     }
+
+    invariant @are_far(missed, labels)
 
     at = take_position(edit left)
     if @dictionary.find_near(labels[at], tests_marks) is some(term) {
@@ -536,7 +573,11 @@ inline fn Service.code_for(self, labels: [Label], edit steady: Steady, tests_mar
 
   // No alert is due for a steady label, or for one that `find_near` finds.
   rest = if missed == 0 { Code {} } else { try @code_at(missed, far, labels) }
-  proof parts_make_the_code(self, labels, code, found, steady.code, steady.positions, rest, missed)
+  proof constants_have_bits()
+  proof if rest != unpacked {
+    parts_make_the_code(self, labels, code, found, steady.code, steady.positions, rest, missed)
+  }
+
   code.plus(steady.code).plus(rest)
 }
 
@@ -546,8 +587,9 @@ inline fn Service.code_at(self, positions: Positions, far: Positions, labels: [L
     if has_position(positions, at) { at < labels.size }
   }
 
+  proved require @are_far(far, labels)
   claim if result is some(code) {
-    @is_sum(code, Code {}, positions, labels)
+    code == unpacked or @is_sum(code, Code {}, positions, labels)
   } else {
     not knows_all(@dictionary, labels)
   }
@@ -576,8 +618,12 @@ inline fn Service.code_at(self, positions: Positions, far: Positions, labels: [L
 // The general lookup, which copes with repeated names and with sets that aren't packed. It also
 // says whether an alert is due.
 simd fn Service.find_stream(edit self, labels: [Label]) -> (u32, Bool)? {
-  claim @stores_the_same(old self)
-  claim if result is some((number, _)) { @holds(number, labels) } else { @lacks(labels) }
+  claim @stores_the_same(old self) and @has_reported_the_same(old self)
+  claim if result is some((number, is_due)) {
+    @holds(number, labels) and is_due == @has_due(labels)
+  } else {
+    @lacks(labels)
+  }
 
   (search, terms_code, is_due) = try pick_all(@dictionary, @reported, edit @sets, labels)
   @expects_unpacked = not terms_code.is_packed()
@@ -597,7 +643,12 @@ inline fn pick_all(
   edit sets: Sets,
   labels: [Label],
 ) -> (Search, Code, Bool)? {
+  proved require reported.fits(dictionary)
   claim identical(sets.contents, old sets.contents)
+  claim if result is some((_, _, is_due)) {
+    is_due == any label in labels { reported.lacks_alert(label, dictionary) }
+  }
+
   claim if result is some((search, code, _)) {
     sets.is_current(search, labels.size)
       and has_picked(dictionary, sets, search)
@@ -611,6 +662,7 @@ inline fn pick_all(
   var search = sets.begin(labels.size), code = Code {}, is_due = false
   for position, label in labels {
     invariant has_picked(dictionary, sets, search) and is_set(dictionary, search.terms)
+    invariant is_due == any done in labels[..position] { reported.lacks_alert(done, dictionary) }
 
     invariant every name: Id {
       if sets.picked_position(search, name) is some(at) {
@@ -656,7 +708,8 @@ internal fn Service.admit(
   proved require @stream_count == @max_streams or number <= u32.max_value()
   proved require number > u32.max_value() or not @has(u32(number))
   proved require @vacancies.lowest() is not some(lowest) or lowest == number
-  proved require @lacks(labels) and if known_code is some(code) { @have_code(labels, code) }
+  proved require @lacks(labels)
+    and if known_code is some(code) { @have_code(labels, code) and not @has_due(labels) }
   claim (result is none) == (old @stream_count == @max_streams or has_conflict(labels))
   claim @stream_count == old @stream_count + Int(result is not none)
   claim @extends(old self) and @fills_before_folding(old self)
@@ -664,7 +717,7 @@ internal fn Service.admit(
     @fills_vacancy(old self, u32(number)) and @folds_only_full_labels(labels)
   }
 
-  claim @reports_folding(old self, alerts, old alerts)
+  claim @reports_folding(old self, labels, result is none, alerts, old alerts)
   claim @reports_catch_all(old self, labels, result is none, alerts, old alerts)
   claim identical(@runaways, old @runaways) and adds_no_runaway(alerts, old alerts)
   claim if result is not none { @bookmark_of(u32(number)) == result }
@@ -710,17 +763,33 @@ internal fn Service.admit(
   }
 
   terms = @intern_all(sorted)
-  @report_values(terms, edit alerts)
   proof same_labels_have_one_set(@dictionary, terms, labels, sorted)
+  proof terms_tell_the_folds(self, terms, labels)
+  proof value_alerts_are_kept(old self, self)
+  @report_values(terms, edit alerts)
+  prove @reports_folding(old self, labels, false, alerts, old alerts)
   proof still_lacks(old self, self, labels)
   proof only_full_labels_fold(self, terms, labels)
   proof is_another_set(self, terms, labels)
-  @store(set_code(@dictionary, terms), terms, u32(number), proof_only(terms))
+  spec before = self
+  bookmark = @store(set_code(@dictionary, terms), terms, u32(number), proof_only(terms))
+  proof value_alerts_are_kept(before, self)
+  proof folds_are_kept(before, self, labels)
+  bookmark
 }
 
 // Raises the alerts that are due for an entry whose stream was already there.
 internal fn Service.report_folds(edit self, labels: [Label], edit alerts: List<Alert>) {
+  proved require not @lacks(labels)
+  claim identical(self, Service { ..old self, reported: @reported })
+  claim @reports_folding(old self, labels, false, alerts, old alerts)
+  claim @reports_catch_all(old self, labels, false, alerts, old alerts)
+  claim adds_no_runaway(alerts, old alerts)
+
   terms = sorted_labels(labels).filter_map(label => @dictionary.find(label))
+  prove is_set_for(@dictionary, terms, labels)
+  proof terms_tell_the_folds(self, terms, labels)
+  proof only_full_labels_fold(self, terms, labels)
   if not @reported.full and terms.any(term => @dictionary.cause_of(term) == :stream_limit) {
     @reported.full = true
     alerts.push(@full_alert())
@@ -731,7 +800,39 @@ internal fn Service.report_folds(edit self, labels: [Label], edit alerts: List<A
 
 // Raises the value alerts that are due for an entry's terms, which are in order of name.
 fn Service.report_values(edit self, terms: [Term], edit alerts: List<Alert>) {
-  for term in terms {
+  proved require has_all(@dictionary, terms)
+  claim identical(self, Service {
+    ..old self,
+    reported: Reported { ..old @reported, folds: @reported.folds },
+  })
+
+  claim @reports_new_values(old self, alerts, old alerts)
+  claim every name: Str {
+    @has_value_alert(name)
+      == ((old self).has_value_alert(name) or @folds_term(terms, name, :value_limit))
+  }
+
+  claim count_full(alerts) == count_full(old alerts)
+    and count_conflicts(alerts) == count_conflicts(old alerts)
+    and adds_no_runaway(alerts, old alerts)
+
+  for done, term in terms {
+    invariant identical(self, Service {
+      ..old self,
+      reported: Reported { ..old @reported, folds: @reported.folds },
+    })
+
+    invariant @reported.fits(@dictionary) and @reports_new_values(old self, alerts, old alerts)
+    invariant every name: Str {
+      @has_value_alert(name)
+        == ((old self).has_value_alert(name) or @folds_term(terms[..done], name, :value_limit))
+    }
+
+    invariant count_full(alerts) == count_full(old alerts)
+      and count_conflicts(alerts) == count_conflicts(old alerts)
+      and adds_no_runaway(alerts, old alerts)
+
+    proof reports.one_term_has_the_alert(@reported, term, @dictionary)
     if @dictionary.cause_of(term) != :value_limit or @reported.folds.has(term) { continue }
 
     @reported.folds.add(term)
@@ -742,7 +843,7 @@ fn Service.report_values(edit self, terms: [Term], edit alerts: List<Alert>) {
 
 // The entry that found the service full may be innocent, so this looks at what filled it.
 fn Service.full_alert(self) -> Alert {
-  claim result.problem is :too_many_streams(_, _, _)
+  claim result.service == @name and result.problem is :too_many_streams(_, _, _)
 
   usage = @label_usage()
   problem = Problem.too_many_streams(usage.first()?.name, @max_streams, usage.size)
@@ -753,7 +854,7 @@ fn Service.full_alert(self) -> Alert {
 internal fn Service.look_for_runaways(edit self, labels: [Label], edit alerts: List<Alert>) {
   claim identical(self, Service { ..old self, runaways: @runaways })
   claim @reports_runaways(old self, labels, true, alerts, old alerts)
-  claim @reports_folding(old self, alerts, old alerts)
+  claim @reports_new_values(old self, alerts, old alerts)
   claim count_full(alerts) == count_full(old alerts)
     and count_conflicts(alerts) == count_conflicts(old alerts)
 
@@ -917,6 +1018,7 @@ fn Service.intern_all(edit self, labels: [Label]) -> List<Term> {
   claim @dictionary.extends(old @dictionary)
     and identical(@streams, old @streams)
     and @stream_count == old @stream_count
+    and @has_reported_the_same(old self)
 
   var terms = List<Term>()
   terms.reserve(labels.size)
@@ -948,6 +1050,7 @@ fn Service.intern(edit self, label: Label) -> Term {
   claim @dictionary.extends(old @dictionary)
     and identical(@streams, old @streams)
     and @stream_count == old @stream_count
+    and @has_reported_the_same(old self)
 
   (term, _) = @dictionary.find_or_add(label)
   proof codes_are_kept(old self, @dictionary)
@@ -975,8 +1078,18 @@ fn repeated_name(sorted: [Label]) -> Str? {
 
 pub spec fn Service.bookmark_of(self, number: u32) -> Bookmark? { @streams.get(number)?.bookmark }
 
-// Whether this value is one of those that its label has taken, so that it's never folded.
+// Whether this value is one of those that its label has taken.
 pub spec fn Service.has_value(self, label: Label) -> Bool { @dictionary.has_value(label) }
+
+// Whether it is, and its label isn't marked, so that it isn't folded.
+pub spec fn Service.keeps_value(self, label: Label) -> Bool { @dictionary.keeps_value(label) }
+
+// Whether an entry's stream has this label folded, for this cause.
+pub spec fn Service.folds(self, labels: [Label], name: Str, cause: Cause) -> Bool {
+  any label in labels {
+    label.name == name and @dictionary.why_folded(label) == cause
+  }
+}
 
 // Whether a stream's labels are an entry's, without the values that are folded.
 pub spec fn Service.shows(self, shown: [StreamLabel], entry: [Label]) -> Bool {
@@ -986,7 +1099,7 @@ pub spec fn Service.shows(self, shown: [StreamLabel], entry: [Label]) -> Bool {
 }
 
 pub spec fn Service.as_shown(self, label: Label) -> StreamLabel {
-  StreamLabel { name: label.name, value: if @has_value(label) { label.value } else { none } }
+  StreamLabel { name: label.name, value: if @keeps_value(label) { label.value } else { none } }
 }
 
 // The labels come in order of name.
@@ -1047,21 +1160,23 @@ pub fn Service.prefetch(self, bookmark: Bookmark) { @packed_sets.prefetch(bookma
 
 internal fn Service.is_overflow(self, stream: StreamId, bookmark: Bookmark) -> Bool {
   proved require @bookmark_of(u32(stream)) == bookmark
+  claim result == @has_folded_label(u32(stream))
   claim every entry: List<Label> {
     if @holds(u32(stream), entry) {
-      result == any label in entry { not @has_value(label) }
+      result == any label in entry { not @keeps_value(label) }
     }
   }
 
   prove every entry: List<Label> {
     if @holds(u32(stream), entry) {
-      (any label in entry { not @has_value(label) })
+      (any label in entry { not @keeps_value(label) })
         == any term in @terms_of(stream) { @term_as_shown(term).value is none }
     }
   } by {
     if @holds(u32(stream), entry) { terms_show_the_entry(self, stream, entry) }
   }
 
+  prove every term in @terms_of(stream) { @has_label(u32(stream), @term_as_shown(term)) }
   @has_folded_term(stream, bookmark)
 }
 
@@ -1152,9 +1267,9 @@ pub spec fn Service.has_just(self, number: u32, labels: [StreamLabel]) -> Bool {
   every label: StreamLabel { @has_label(number, label) == labels.has(label) }
 }
 
-// Whether there's one more alert for each label that has begun to fold without a mark, and no more
-// for any other label or service.
-pub spec fn Service.reports_folding(
+// Whether there's one more alert for each label whose value alert it has begun to remember, and no
+// more for any other label or service.
+pub spec fn Service.reports_new_values(
   self,
   before: Service,
   alerts: [Alert],
@@ -1164,13 +1279,29 @@ pub spec fn Service.reports_folding(
     and (every at in earlier.size..alerts.size { alerts[at].service == @name })
     and every label: Str {
       count_folding(alerts, @name, label)
-          == count_folding(earlier, @name, label)
-            + Int(@is_folding(label) and not before.is_folding(label) and not @is_marked(label))
-        and (@is_folding(label) or not before.is_folding(label))
+        == count_folding(earlier, @name, label)
+          + Int(@has_value_alert(label) and not before.has_value_alert(label))
     }
 }
 
-// Whether the operators hear why an entry was turned away to the catch-all, once for each reason.
+// Whether the labels that get a value alert are just those that the value limit folds in an entry's
+// stream, apart from any whose alert was remembered.
+pub spec fn Service.reports_folding(
+  self,
+  before: Service,
+  labels: [Label],
+  is_turned_away: Bool,
+  alerts: [Alert],
+  earlier: [Alert],
+) -> Bool {
+  @reports_new_values(before, alerts, earlier) and every name: Str {
+    @has_value_alert(name)
+      == (before.has_value_alert(name)
+        or (not is_turned_away and @folds(labels, name, :value_limit)))
+  }
+}
+
+// Whether the operators hear why an entry didn't get a stream that it needed, once for each reason.
 // The stream limit is never blamed for a conflict, since no limit would give that entry a stream.
 pub spec fn Service.reports_catch_all(
   self,
@@ -1180,7 +1311,8 @@ pub spec fn Service.reports_catch_all(
   alerts: [Alert],
   earlier: [Alert],
 ) -> Bool {
-  runs_out = is_turned_away and not has_conflict(labels) and not before.reported.full
+  is_folded = any label in labels { @dictionary.why_folded(label) == :stream_limit }
+  runs_out = (is_turned_away or is_folded) and not has_conflict(labels) and not before.reported.full
   conflicts = has_conflict(labels) and not before.reported.conflict and not before.reported.full
   count_full(alerts) == count_full(earlier) + Int(runs_out)
     and count_conflicts(alerts) == count_conflicts(earlier) + Int(conflicts)

@@ -14,7 +14,7 @@ internal proof fn overflows_for_a_reason(
     has_conflict(entry) or own.stream_count == own.max_streams
   } else {
     every label in entry {
-      registry.has_value(service, label) or registry.is_folding(service, label.name)
+      registry.keeps_value(service, label) or registry.is_folding(service, label.name)
     }
   }
 
@@ -37,26 +37,49 @@ internal proof fn has_one_home(
   }
 }
 
-internal proof fn own_stream_stays_home(
+internal proof fn own_stream_keeps_labels(
   before: Registry,
   now: Registry,
   service: ServiceId,
   stream: StreamId,
   entry: [Label],
 ) {
-  spec was = before.services[Int(service)]
-
   require before.is_home(service, stream, entry), stream != before.catch_all(service)
-  require every label in entry { before.has_value(service, label) }
+  require every label in entry { before.keeps_value(service, label) }
   require any retired: List<StreamId> {
     now.keeps_streams(before, retired) and not retired.has(stream)
   }
 
-  claim now.is_home(service, stream, entry) and stream != now.catch_all(service)
-  claim every label in entry { now.has_value(service, label) }
+  claim now.has_exactly(service, stream, entry)
 
-  services.exact_labels_are_held(was, u32(stream), entry)
-  services.exact_labels_are_held(now.services[Int(service)], u32(stream), entry)
+  services.exact_labels_are_held(before.services[Int(service)], u32(stream), entry)
+}
+
+internal proof fn own_stream_is_home(
+  registry: Registry,
+  service: ServiceId,
+  stream: StreamId,
+  entry: [Label],
+) {
+  require registry.has_exactly(service, stream, entry)
+  require every label in entry { not registry.is_marked(service, label.name) }
+  claim registry.is_home(service, stream, entry)
+
+  services.exact_labels_are_held(registry.services[Int(service)], u32(stream), entry)
+}
+
+internal proof fn exact_labels_last(
+  before: Registry,
+  now: Registry,
+  service: ServiceId,
+  stream: StreamId,
+  entry: [Label],
+) {
+  require before.has_exactly(service, stream, entry), now.keeps_streams(before, [])
+  claim now.has_exactly(service, stream, entry)
+  claim now.service_of(stream) == service and stream != now.catch_all(service)
+
+  prove now.services[Int(service)].keeps_stream(u32(stream), before.services[Int(service)])
 }
 
 internal proof fn shown_entry_is_home(
@@ -81,7 +104,8 @@ internal proof fn shown_entry_is_home(
 
 internal proof fn folding_is_no_runaway(registry: Registry, service: ServiceId, name: Str) {
   claim if registry.services.get(Int(service)) is some(own) {
-    not (own.is_folding(name) and own.is_runaway(name))
+    (own.is_folding(name) or not own.has_value_alert(name))
+      and not (own.is_folding(name) and own.is_runaway(name))
   }
 
   if registry.services.get(Int(service)) is some(own) { services.folding_is_no_runaway(own, name) }

@@ -22,24 +22,6 @@ pub proof fn homes_are_kept(before: Service, now: Service) {
   }
 }
 
-// A full service already folds all that it can, so a mark takes no entry from its catch-all.
-proof fn marking_keeps_homes(before: Service, now: Service) {
-  require identical(now, Service { ..before, dictionary: now.dictionary })
-  require now.dictionary.extends(before.dictionary)
-  require if before.dictionary.is_closed { before.dictionary.extends(now.dictionary) }
-  claim now.keeps_homes(before)
-
-  prove every stream: StreamId {
-    every labels: List<Label> {
-      if before.is_home(stream, labels) { now.is_home(stream, labels) }
-    }
-  } by {
-    if before.streams.get(u32(stream)) is some(own) and before.holds(u32(stream), labels) {
-      set_never_changes(before.dictionary, now.dictionary, own.terms, labels)
-    }
-  }
-}
-
 // Two entries with the same labels can't have different homes.
 pub proof fn has_one_home(
   service: Service,
@@ -105,7 +87,8 @@ proof fn packed_lookup_is_exact(service: Service, labels: [Label], code: Code) {
   }
 }
 
-// Whether `code` is `start` together with the Codes of the labels at these positions.
+// Whether `code` is `start` together with the Codes of the labels at these positions, and no alert
+// is due for those.
 spec fn Service.is_sum(
   self,
   code: Code,
@@ -116,7 +99,7 @@ spec fn Service.is_sum(
   opaque
   (every at in 0..steady_labels.max_labels {
     if has_position(positions, at) {
-      at < labels.size and @dictionary.term_for(labels[at]) is not none
+      at < labels.size and @dictionary.term_for(labels[at]) is not none and not @is_due(labels[at])
     }
   })
     and every bit in 0..bit_count {
@@ -125,6 +108,12 @@ spec fn Service.is_sum(
           has_position(positions, at) and @label_code(label).has(bit)
         })
     }
+}
+
+spec fn Service.are_far(self, positions: Positions, labels: [Label]) -> Bool {
+  every at, label in labels {
+    if has_position(positions, at) { @dictionary.is_far(label) }
+  }
 }
 
 spec fn Service.label_code(self, label: Label) -> Code {
@@ -141,7 +130,8 @@ proof fn sums_one_more(
 ) {
   require service.is_sum(code, start, positions, labels),
     at < labels.size,
-    service.dictionary.term_for(labels[at]) is not none
+    service.dictionary.term_for(labels[at]) is not none,
+    not service.is_due(labels[at])
   claim service.is_sum(
     code.plus(service.label_code(labels[at])),
     start,
@@ -181,6 +171,7 @@ proof fn parts_make_the_code(
   }
 
   claim knows_all(dictionary, labels) and a.plus(b).plus(c) == code_of(dictionary, terms)
+  claim not service.has_due(labels)
 
   constants_have_bits()
   prove every bit in 0..bit_count {
@@ -282,13 +273,72 @@ spec fn has_picked(dictionary: Dictionary, sets: Sets, search: Search) -> Bool {
 }
 
 pub proof fn still_agrees(before: Service, now: Service, steady: Steady) {
-  require now.extends(before)
+  require now.follows(before),
+    now.extends(before),
+    now.honors_marks(before),
+    now.fills_before_folding(before)
+  require every name: Str {
+    if before.has_value_alert(name) { now.has_value_alert(name) }
+  }
+
+  require now.has_stream_alert() or not before.has_stream_alert()
   claim if before.agrees_with(steady) { now.agrees_with(steady) }
+
+  prove every label: Label {
+    if before.dictionary.term_for(label) is not none and not before.is_due(label) {
+      not now.is_due(label)
+    }
+  } by {
+    dictionaries.term_tells_the_label(before.dictionary, label)
+    dictionaries.term_tells_the_label(now.dictionary, label)
+  }
 
   prove every term: Term {
     if before.dictionary.terms.has(term) {
       now.dictionary.terms.code_of(term) == before.dictionary.terms.code_of(term)
     }
+  }
+}
+
+// Whether one of these terms folds this name, for this cause.
+spec fn Service.folds_term(self, terms: [Term], name: Str, cause: Cause) -> Bool {
+  @dictionary.cause_for(name) == cause and any term in terms {
+    @dictionary.is_folded_term(term) and @dictionary.name_text(term) == name
+  }
+}
+
+proof fn terms_tell_the_folds(service: Service, terms: [Term], labels: [Label]) {
+  require is_set_for(service.dictionary, terms, labels)
+  claim has_all(service.dictionary, terms)
+  claim every name: Str {
+    service.folds_term(terms, name, :value_limit) == service.folds(labels, name, :value_limit)
+  }
+
+  claim (any label in labels { service.dictionary.why_folded(label) == :stream_limit })
+    == any term in terms {
+      service.dictionary.is_folded_term(term)
+        and service.dictionary.cause_for(service.dictionary.name_text(term)) == :stream_limit
+    }
+
+  prove every label in labels {
+    service.dictionary.term_for(label) is some(term)
+      and service.dictionary.is_folded_term(term) == not service.keeps_value(label)
+  } by {
+    dictionaries.term_tells_the_label(service.dictionary, label)
+  }
+}
+
+proof fn value_alerts_are_kept(before: Service, now: Service) {
+  require now.dictionary.keeps_terms(before.dictionary), identical(now.reported, before.reported)
+  claim every name: Str { now.has_value_alert(name) == before.has_value_alert(name) }
+}
+
+proof fn folds_are_kept(before: Service, now: Service, labels: [Label]) {
+  require now.dictionary.has_same_terms(before.dictionary),
+    now.has_same_marks(before),
+    now.limits() == before.limits()
+  claim every name: Str {
+    now.folds(labels, name, :value_limit) == before.folds(labels, name, :value_limit)
   }
 }
 
@@ -386,7 +436,7 @@ proof fn shows_every_entry(service: Service, stream: StreamId, shown: [StreamLab
 
 pub proof fn only_a_full_label_folds(service: Service, number: u32, entry: [Label]) {
   require service.holds(number, entry)
-  claim every label in entry { service.has_value(label) or service.is_folding(label.name) } by {
+  claim every label in entry { service.keeps_value(label) or service.is_folding(label.name) } by {
     dictionaries.only_a_full_name_folds(service.dictionary, label)
   }
 
@@ -406,6 +456,7 @@ pub proof fn known_code_adds_nothing(service: Service, labels: [Label], code: Co
 }
 
 pub proof fn folding_is_no_runaway(service: Service, name: Str) {
+  claim service.is_folding(name) or not service.has_value_alert(name)
   claim not (service.is_folding(name) and service.is_runaway(name))
 
   a_place_has_a_value(service.runaways, name)
@@ -563,16 +614,17 @@ proof fn other_labels_are_another_set(service: Service, terms: [Term], labels: [
   }
 }
 
-// A stream has just an entry's labels if it holds the entry and none is folded, and only then.
+// A stream holds an entry with none folded just if it has those labels and none of them is marked.
 pub proof fn exact_labels_are_held(service: Service, number: u32, entry: [Label]) {
   spec dictionary = service.dictionary
   spec terms = service.terms_of(StreamId(number))
+  spec is_unmarked = every label in entry { not service.is_marked(label.name) }
 
-  claim service.has_exactly(number, entry)
-    == (service.holds(number, entry) and every label in entry { service.has_value(label) })
+  claim (service.has_exactly(number, entry) and is_unmarked)
+    == (service.holds(number, entry) and every label in entry { service.keeps_value(label) })
 
   if service.holds(number, entry) { terms_show_the_entry(service, StreamId(number), entry) }
-  if service.has_exactly(number, entry) {
+  if service.has_exactly(number, entry) and is_unmarked {
     prove every label in entry {
       any term in terms { dictionary.terms.label_of(term) == label }
     } by {

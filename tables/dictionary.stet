@@ -98,13 +98,14 @@ spec fn Name.owns(self, term: Term, record: Record) -> Bool {
     and (record.code == codes.unpacked or @field.has(term, record.code))
 }
 
-// A label stands for its own term, or if it has none and can't get one, for its name's folded term.
+// A label stands for its own term, unless it's marked. If it is, or it has none and can't get one,
+// it stands for its name's folded term.
 spec fn Dictionary.is_term_for(self, term: Term, label: Label) -> Bool {
-  @terms.label_of(term) == label
+  (@terms.label_of(term) == label and not @marks.has(label.name))
     or (@terms.has(term)
       and @terms.label_of(term) is none
       and @name_text(term) == label.name
-      and not @has_value(label)
+      and not @keeps_value(label)
       and (@is_closed or @is_full_or_marked(label.name)))
 }
 
@@ -118,6 +119,24 @@ pub spec fn Dictionary.is_full_or_marked(self, name: Str) -> Bool {
 pub spec fn Dictionary.has_value(self, label: Label) -> Bool {
   opaque
   any term: Term { @terms.label_of(term) == label }
+}
+
+// Whether this value has been taken and its name isn't marked, so that it isn't folded.
+pub spec fn Dictionary.keeps_value(self, label: Label) -> Bool {
+  @has_value(label) and not @marks.has(label.name)
+}
+
+pub spec fn Dictionary.cause_for(self, name: Str) -> Cause {
+  if @marks.has(name) { :mark } else if @is_full(name) { :value_limit } else { :stream_limit }
+}
+
+// Why this value is folded, in a set that has its term. It's none if it isn't.
+pub spec fn Dictionary.why_folded(self, label: Label) -> Cause? {
+  if @keeps_value(label) { none } else { @cause_for(label.name) }
+}
+
+pub spec fn Dictionary.is_folded_term(self, term: Term) -> Bool {
+  @terms.has(term) and @terms.label_of(term) is none
 }
 
 // How many different values a name has taken.
@@ -245,14 +264,16 @@ pub fn Dictionary.mark(edit self, name: Str) {
     @marks.has(other) == ((old @marks).has(other) or other == name)
   }
 
-  claim identical(self, Dictionary { ..old self, marks: @marks }) and @has_same_terms(old self)
+  claim @max_values == old @max_values and @is_closed == old @is_closed
+  claim @has_same_terms(old self)
   claim if (old @marks).has(name) { identical(self, old self) }
-  claim @extends(old self) and if @is_closed { (old self).extends(self) }
+
+  if @find_name(name) is some(id) {
+    @names[id].is_marked = true
+    if @names[id].value_count > 0 { @hides_values = true }
+  }
 
   @marks.add(name)
-  id = @find_name(name) else return
-  @names[id].is_marked = true
-  if @names[id].value_count > 0 { @hides_values = true }
 }
 
 pub fn Dictionary.lift_mark(edit self, name: Str) {
@@ -260,10 +281,11 @@ pub fn Dictionary.lift_mark(edit self, name: Str) {
     @marks.has(other) == ((old @marks).has(other) and other != name)
   }
 
-  claim identical(self, Dictionary { ..old self, marks: @marks }) and @has_same_terms(old self)
+  claim @max_values == old @max_values and @is_closed == old @is_closed
+  claim @has_same_terms(old self)
 
-  @marks.swap_remove(name)
   if @find_name(name) is some(id) { @names[id].is_marked = false }
+  @marks.swap_remove(name)
   if @marks.is_empty() { @hides_values = false }
 }
 
@@ -273,6 +295,11 @@ inline fn Dictionary.has_room(self, name: Name) -> Bool {
 
 // The term that stands for a value which has its own.
 inline fn Dictionary.unless_marked(self, own: Term) -> Term? {
+  claim if @terms.label_of(own) is some(label) {
+    result == @term_for(label) and if not @marks.has(label.name) { result == own }
+  }
+
+  proof marked_value_is_hidden(self, own)
   if not @hides_values { return own }
 
   name = @names[@terms.name_id(own)]
@@ -297,7 +324,7 @@ pub inline fn Dictionary.find_far(self, label: Label) -> Term? {
 }
 
 inline fn Dictionary.find_folded(self, label: Label) -> Term? {
-  proved require not @has_value(label) or @marks.has(label.name)
+  proved require not @keeps_value(label)
   claim result == @term_for(label)
 
   proof counts_are_right(self, label.name)
@@ -319,14 +346,24 @@ inline fn Dictionary.find_folded(self, label: Label) -> Term? {
 // no value is hidden can leave out the test for a mark.
 pub inline fn Dictionary.find_near(self, label: Label, tests_marks: Bool = true) -> Term? {
   proved require tests_marks or not @hides_values
-  claim if result is none { @is_far(label) } else { result == @term_for(label) }
+  claim if result is none {
+    @is_far(label)
+  } else {
+    result == @term_for(label) and @has_value(label)
+  }
 
   own = try @terms.find_near(label)
+  proof marked_value_is_hidden(self, own)
   if tests_marks { @unless_marked(own) } else { own }
 }
 
 // Why values are given this term, if it's a folded one.
 pub inline fn Dictionary.cause_of(self, term: Term) -> Cause? {
+  claim if @terms.has(term) {
+    result == if @is_folded_term(term) { @cause_for(@name_text(term)) } else { none }
+  }
+
+  proof counts_are_right(self, @name_text(term))
   if not @terms.is_folded(term) { return none }
 
   name = @names[@terms.name_id(term)]
@@ -334,7 +371,12 @@ pub inline fn Dictionary.cause_of(self, term: Term) -> Cause? {
   if name.value_count == @max_values { :value_limit } else { :stream_limit }
 }
 
-pub fn Dictionary.folded_term(self, name: Str) -> Term? { @names[try @find_name(name)].folded }
+pub fn Dictionary.folded_term(self, name: Str) -> Term? {
+  claim (result is not none) == @is_folding(name)
+  claim if result is some(term) { @is_folded_term(term) and @name_text(term) == name }
+
+  @names[try @find_name(name)].folded
+}
 
 // Returns a label's term, and whether that's new. It's the folded term if the name is full or
 // marked.

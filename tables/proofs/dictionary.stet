@@ -35,17 +35,28 @@ proof fn one_term_for(dictionary: Dictionary, label: Label, a: Term, b: Term) {
   require dictionary.is_term_for(a, label), dictionary.is_term_for(b, label)
   claim a == b
 
-  cases dictionary.has_value(label)
+  cases dictionary.keeps_value(label)
+}
+
+proof fn marked_value_is_hidden(dictionary: Dictionary, own: Term) {
+  claim if dictionary.terms.label_of(own) is some(label) and dictionary.marks.has(label.name) {
+    dictionary.hides_values
+  }
+
+  if dictionary.terms.label_of(own) is some(label) {
+    counts_are_right(dictionary, label.name)
+    terms_are_listed(dictionary, label.name)
+  }
 }
 
 pub proof fn term_tells_the_label(dictionary: Dictionary, label: Label) {
   claim if dictionary.term_for(label) is some(term) {
-    dictionary.terms.label_of(term) == if dictionary.has_value(label) { label } else { none }
+    dictionary.terms.label_of(term) == if dictionary.keeps_value(label) { label } else { none }
   }
 }
 
 pub proof fn only_a_full_name_folds(dictionary: Dictionary, label: Label) {
-  claim if dictionary.term_for(label) is not none and not dictionary.has_value(label) {
+  claim if dictionary.term_for(label) is not none and not dictionary.keeps_value(label) {
     dictionary.is_folding(label.name)
       and (dictionary.is_closed or dictionary.is_full_or_marked(label.name))
   }
@@ -92,7 +103,7 @@ proof fn one_more_term(before: Dictionary, now: Dictionary, added: Term, label: 
       if now.terms.label_of(added) is none { label.name } else { none },
     )
 
-  prove not before.has_value(label)
+  prove not before.keeps_value(label)
   prove every other: Label {
     if now.terms.label_of(added) != other { now.has_value(other) == before.has_value(other) }
   }
@@ -182,7 +193,7 @@ pub proof fn closed_text_tells_the_term(dictionary: Dictionary, term: Term, labe
   require dictionary.is_closed, dictionary.terms.has(term)
   claim if dictionary.name_text(term) == label.name
       and dictionary.terms.label_of(term)?.value
-        == (if dictionary.has_value(label) { label.value } else { none }) {
+        == (if dictionary.keeps_value(label) { label.value } else { none }) {
     dictionary.term_for(label) == term
   }
 }
