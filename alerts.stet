@@ -59,6 +59,18 @@ pub spec fn count_full(alerts: [Alert]) -> Int {
   alerts.count(alert => alert.problem is :too_many_streams(_, _, _))
 }
 
+pub spec fn tells_of_folding(alerts: [Alert], service: Str, label: Str) -> Bool {
+  any alert in alerts {
+    alert.service == service and alert.problem is :too_many_values(name, _) and name == label
+  }
+}
+
+pub spec fn tells_of_full(alerts: [Alert], service: Str) -> Bool {
+  any alert in alerts {
+    alert.service == service and alert.problem is :too_many_streams(_, _, _)
+  }
+}
+
 pub spec fn count_conflicts(alerts: [Alert]) -> Int {
   alerts.count(alert => alert.problem is :conflicting_values(_))
 }

@@ -212,6 +212,16 @@ internal spec fn Registry.has_reported(self, service: ServiceId) -> Bool {
   }
 }
 
+internal spec fn Registry.remembers_nothing(self, service: ServiceId) -> Bool {
+  @services.get(Int(service)) is some(own) and own.remembers_nothing()
+}
+
+// Whether each value alert or stream alert that a service remembers is among those that are
+// waiting.
+internal spec fn Registry.has_waiting(self, service: ServiceId) -> Bool {
+  @services.get(Int(service)) is some(own) and own.remembers_only(@alerts)
+}
+
 // Whether the waiting runaway alerts name each of a service's runaway labels once, and no other.
 internal spec fn Registry.has_reported_runaways(self, service: ServiceId) -> Bool {
   @services.get(Int(service)) is some(own) and every label: Str {
@@ -643,6 +653,9 @@ pub simd fn Registry.record(edit self, service: ServiceId, labels: [Label]) -> S
   // An entry that already has a stream never gets as far as the code that makes one.
   claim if (old self).has_stream_for(service, labels) { Registry.admit never called }
 
+  // Nor does it reach the code that reports a fold, unless it raises an alert.
+  claim if @alerts.size == old @alerts.size { Registry.report_folds never called }
+
   // No other service's tables or allowance change.
   claim @services.size == old @services.size
   claim every number, other in @services {
@@ -701,7 +714,8 @@ fn Registry.begin_batch(edit self, service: ServiceId, labels: [Label]) {
 
 fn Registry.report_folds(edit self, service: ServiceId, labels: [Label]) {
   spec before = (old @services)[Int(service)]
-  proved require @has_stream_for(service, labels)
+  proved require @has_stream_for(service, labels) and @services[Int(service)].has_due(labels)
+  claim @alerts.size > old @alerts.size
   claim identical(self, Registry { ..old self, services: @services, alerts: @alerts })
   claim @changes_only(service, old self)
     and @services[Int(service)].follows(before)
@@ -711,6 +725,7 @@ fn Registry.report_folds(edit self, service: ServiceId, labels: [Label]) {
   claim @services[Int(service)].reports_runaways(before, labels, false, @alerts, old @alerts)
 
   @services[Int(service)].report_folds(labels, edit @alerts)
+  proof services.due_alert_is_raised(before, @services[Int(service)], labels, @alerts, old @alerts)
   proof services.still_agrees(before, @services[Int(service)], @steady.value)
 }
 

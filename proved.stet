@@ -1,7 +1,7 @@
 // The rules about several calls, each as a function that makes them. This file is only here for its
 // proofs, and the package's users can't import it.
 
-import ./alerts { count_folding, count_runaway }
+import ./alerts { count_folding, count_runaway, tells_of_folding, tells_of_full }
 import ./labelsets { Label, Limits, Registry, ServiceId, StreamId, StreamLabel }
 import ./tables/entries { has_conflict, same_labels }
 
@@ -65,9 +65,24 @@ fn make_call(edit registry: Registry, call: Call) -> List<StreamId> {
     if leave_alone([call], service) { registry.keeps_homes_in(service, old registry) }
   }
 
+  claim every service: ServiceId {
+    if call != :take_alerts and (old registry).has_waiting(service) {
+      registry.has_waiting(service)
+    }
+  }
+
   match call {
     :add_service(name, limits) => _ = registry.add_service(name, limits) catch _ { return [] }
-    :record(service, labels) => _ = registry.record(service, labels)
+    :record(service, labels) => {
+      stream = registry.record(service, labels)
+      proof labelsets.recording_keeps_alerts_waiting(
+        old registry,
+        registry,
+        service,
+        labels,
+        stream,
+      )
+    }
     :take_alerts => _ = registry.take_alerts()
     :retire_idle(service) => return registry.retire_idle(service).map(retired => retired.stream)
     :set_limits(service, limits) => registry.set_limits(service, limits) catch _ {}
@@ -266,6 +281,45 @@ pub fn folding_is_reported_once(
 
   raised = registry.take_alerts()
   proof_only(every name in folded { count_folding(raised, "shop", name) == 1 })
+}
+
+// Rule 6: when a limit folds an unmarked label's value, that limit's alert has been raised since
+// the service last remembered none, as it does when it's new, a limit changes or a mark is lifted.
+pub fn no_limit_folds_silently(
+  edit registry: Registry,
+  service: ServiceId,
+  between: [Call],
+  labels: [Label],
+  name: Str,
+) -> ProofOnly<Bool> {
+  claim if (old registry).remembers_nothing(service) { result }
+
+  _ = registry.take_alerts()
+  for call in between {
+    // Each alert that the service remembers is still waiting.
+    invariant if (old registry).remembers_nothing(service) { registry.has_waiting(service) }
+
+    if call != :take_alerts { _ = make_call(edit registry, call) }
+  }
+
+  spec before = registry
+  stream = registry.record(service, labels)
+  proof labelsets.recording_keeps_alerts_waiting(before, registry, service, labels, stream)
+  is_folded = registry.labels_of(stream).has(StreamLabel { name, value: none })
+  if not is_folded or registry.marked_labels(service).has(name) { return proof_only(true) }
+
+  is_full = registry.value_count(service, name) == registry.limits_of(service).values_per_label
+  prove stream != registry.catch_all(service)
+  prove any label in labels {
+    label.name == name and not registry.keeps_value(service, label)
+  }
+
+  prove if is_full { registry.has_value_alert(service, name) }
+  raised = registry.take_alerts()
+  sender = registry.service_name(service)
+  proof_only(
+    if is_full { tells_of_folding(raised, sender, name) } else { tells_of_full(raised, sender) }
+  )
 }
 
 // Rules 6 and 8: however long one flood lasts, the operators are never told twice that a label has

@@ -72,3 +72,17 @@ test "the rules run through a mark" {
     :lift_mark(shop, "request"),
   ])
 }
+
+test "the rules run through folds that raise alerts again" {
+  var registry = Registry.new(1)
+  shop = registry.add_service("shop", Limits { values_per_label: 1, streams: 2 })
+  pods = ["a", "b"].map(value => Label { name: "pod", value })
+  between: List<Call> = [
+    :record(shop, [pods[0]]),
+    :record(shop, [pods[1]]),
+    :take_alerts,
+    :set_limits(shop, each(Limits { values_per_label: 1 }, Limits { streams: 2 })),
+  ]
+
+  _ = no_limit_folds_silently(edit registry, shop, between, [pods[1]], "pod")
+}

@@ -5,7 +5,7 @@ part proofs/service
 import masks
 import ./alerts {
   Alert, Problem, adds_no_runaway, count_conflicts, count_folding, count_full, count_runaway,
-  runaways_come_last,
+  runaways_come_last, tells_of_folding, tells_of_full,
 }
 import ./reported as reports { Reported }
 import ./tables/codes { Code, bit_count, constants_have_bits, same_bits_are_equal, unpacked }
@@ -276,6 +276,13 @@ pub spec fn Service.has_value_alert(self, label: Str) -> Bool {
 }
 
 pub spec fn Service.has_stream_alert(self) -> Bool { @reported.full }
+
+// Whether each value alert or stream alert that it remembers is among these.
+pub spec fn Service.remembers_only(self, alerts: [Alert]) -> Bool {
+  (not @reported.full or tells_of_full(alerts, @name)) and every label: Str {
+    if @has_value_alert(label) { tells_of_folding(alerts, @name, label) }
+  }
+}
 
 // Whether an entry that goes to a stream with this label has to raise an alert.
 pub spec fn Service.is_due(self, label: Label) -> Bool { @reported.lacks_alert(label, @dictionary) }

@@ -111,6 +111,30 @@ internal proof fn folding_is_no_runaway(registry: Registry, service: ServiceId, 
   if registry.services.get(Int(service)) is some(own) { services.folding_is_no_runaway(own, name) }
 }
 
+internal proof fn recording_keeps_alerts_waiting(
+  before: Registry,
+  now: Registry,
+  service: ServiceId,
+  labels: [Label],
+  stream: StreamId,
+) {
+  spec was = before.services[Int(service)]
+  spec own = now.services[Int(service)]
+  spec is_turned_away = stream == now.catch_all(service)
+
+  require now.changes_only(service, before), own.name == was.name
+  require own.reports_folding(was, labels, is_turned_away, now.alerts, before.alerts)
+  require own.reports_catch_all(was, labels, is_turned_away, now.alerts, before.alerts)
+
+  claim every id: ServiceId {
+    if before.has_waiting(id) { now.has_waiting(id) }
+  }
+
+  if before.has_waiting(service) {
+    services.new_alerts_are_told(was, own, labels, is_turned_away, now.alerts, before.alerts)
+  }
+}
+
 spec fn Registry.changes_only(self, service: ServiceId, before: Registry) -> Bool {
   Int(service) < @services.size
     and @services.size == before.services.size

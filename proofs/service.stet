@@ -342,6 +342,54 @@ proof fn folds_are_kept(before: Service, now: Service, labels: [Label]) {
   }
 }
 
+pub proof fn due_alert_is_raised(
+  before: Service,
+  now: Service,
+  labels: [Label],
+  alerts: [Alert],
+  earlier: [Alert],
+) {
+  require before.has_due(labels), not before.lacks(labels), now.stores_the_same(before)
+  require now.reports_folding(before, labels, false, alerts, earlier)
+  require now.reports_catch_all(before, labels, false, alerts, earlier)
+  claim alerts.size > earlier.size
+
+  prove not has_conflict(labels)
+  prove count_full(alerts) > count_full(earlier) or any label in labels {
+    count_folding(alerts, now.name, label.name) > count_folding(earlier, now.name, label.name)
+  }
+
+  if alerts.size == earlier.size { prove alerts == earlier }
+}
+
+pub proof fn new_alerts_are_told(
+  before: Service,
+  now: Service,
+  labels: [Label],
+  is_turned_away: Bool,
+  alerts: [Alert],
+  earlier: [Alert],
+) {
+  require now.name == before.name, before.remembers_only(earlier)
+  require now.reports_folding(before, labels, is_turned_away, alerts, earlier)
+  require now.reports_catch_all(before, labels, is_turned_away, alerts, earlier)
+  claim now.remembers_only(alerts)
+
+  added = alerts[earlier.size..]
+  prove alerts == earlier + added
+  prove count_full(alerts) == count_full(earlier) + count_full(added)
+  prove if count_full(added) > 0 { tells_of_full(added, now.name) }
+  prove every label: Str {
+    if now.has_value_alert(label) and not before.has_value_alert(label) {
+      tells_of_folding(alerts, now.name, label)
+    }
+  } by {
+    if now.has_value_alert(label) and not before.has_value_alert(label) {
+      prove count_folding(alerts, now.name, label) > 0
+    }
+  }
+}
+
 proof fn still_lacks(before: Service, now: Service, labels: [Label]) {
   require gain_no_old_term(labels, before.dictionary, now.dictionary),
     identical(now.streams, before.streams),
