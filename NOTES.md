@@ -24,7 +24,6 @@ None.
 - A value counts toward its label's limit only while it's part of a stream, so an entry in the catch-all uses no allowance, and nor does a retired stream. Value counts, label usage and streams used tell only of what streams have.
 - Streams with a folded label count toward the stream limit. Either limit can be 0.
 - An alert is raised by the first entry that's over a limit, not by the one that exactly fills it.
-- The conflict alert is raised once for each service, until any call to retire its streams, a change of one of its limits or the lifting of one of its marks. The stream alert is raised once for each service, and the runaway alert once for each of its labels, until a call retires one of its streams, changes one of its limits or lifts one of its marks.
 - From its stream alert until it forgets that, a service raises only runaway alerts and value alerts. A conflict in that time doesn't use up the conflict alert.
 - An entry with conflicting values needs no stream, so it never raises the stream alert, even if its service is full.
 - An entry that a full service sends to a folded stream isn't counted toward a runaway alert.

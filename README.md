@@ -60,7 +60,7 @@ Of the entries that it turns away, a service keeps at most 32 names, each with a
 
 The limits count values and streams, not bytes, and the services share the program's memory. If outsiders can send very long labels or very many in one entry, limit an entry's size where you read it. The numbers last only as long as the registry does.
 
-Retiring a stream frees all that was kept for it, apart from its number and a few bytes for that. So a service's memory stays within a bound set by the largest limits that it has had, however long its streams come and go. Waiting alerts and marks are yours, and are outside that bound. Every alert is kept until it's taken, and a service that recovers can raise them again, so keep calling `take_alerts`.
+Retiring a stream frees all that was kept for it, apart from its number and a few bytes for that. So a service's memory stays within a bound set by the largest limits that it has had, however long its streams come and go. Waiting alerts and marks are yours, and are outside that bound. Every alert is kept until it's taken, and a service can raise them again once it has forgotten them, so keep calling `take_alerts`.
 
 ## Recovering
 A service that fills up stays full until you make one of these two calls. Neither affects another service.
@@ -101,7 +101,7 @@ registry.mark_label(shop, "request")
 - **In a full service, marking can send even established streams' labels to the catch-all,** since each folded stream counts toward the stream limit. That lasts until retiring or a higher stream limit makes room. The older streams are only retired once they've had no entry between two calls of `retire_idle`.
 - A marked label raises no value alert or runaway alert. Marking raises no alert and forgets none.
 - You can mark a label that the service hasn't seen. It's in `label_usage` only once a stream has it.
-- A mark lasts, through retiring and changes of limits, until you call `lift_mark(service, label)`. **That counts as changing the service's limits,** so all that's under Afterwards applies. In particular, the label raises its value alert when the limit next folds it, but no runaway alert while some stream still has it folded.
+- A mark lasts, through retiring and changes of limits, until you call `lift_mark(service, label)`. **That counts as changing the service's limits,** so all that's under Afterwards applies. In particular, the label raises its value alert when the value limit next folds it, but no runaway alert while some stream still has it folded.
 
 `marked_labels(service)` lists the marks in order of name. Marking a marked label, or lifting a mark that isn't there, changes nothing. A mark affects no other service.
 
@@ -129,6 +129,7 @@ Each service has its own flat tables (tables/).
 - While entries keep coming for one service, the labels that haven't changed are only compared with a copy, and not looked up. So it's fastest to record a sender's entries together, with their labels in the same order.
 - Once it's full, a service keeps the new values from its catch-all apart from those tables, in a set for each label that has a place.
 - Marks are a set of names beside the tables. Each name in the tables also has a flag, which a lookup only reads while a marked label still has values.
+- An entry that may owe an alert for a folded value is left to the general lookup, so the shortcuts only see entries that raise none.
 - A stream is idle if its count is what it was at the last `retire_idle`, so an entry does no work for that. When any is, the service's tables are made afresh from the rest, which also frees their bits of the code.
 
 Every match is confirmed by comparison, so a collision costs time but can't merge two streams.
@@ -150,27 +151,28 @@ In a full service's catch-all, an entry with an unknown value takes about three 
 
 ## What's proved
 These hold for every seed and any labels, however their hashes collide, and however an entry is looked up. The rules about several calls are in proved.stet, and the rest are claims in labelsets.stet, service.stet and tables/runaways.stet.
-- **The same labels get the same number** in a service, in any order and however often one is repeated, whatever calls come in between, short of retiring that service's streams, changing its limits or lifting one of its marks. That includes entries that are folded or go to the catch-all, and those that came before a label was marked.
-- **A stream lasts until it's retired.** No call changes its labels or its service. Labels that got a stream of their own go on getting it, through any calls at all, unless one of those returned it as retired.
+- **The same labels get the same number** in a service, in any order and however often one is repeated, whatever calls come in between, short of retiring that service's streams, changing its limits, or adding or lifting one of its marks. That includes entries that are folded or go to the catch-all.
+- **A stream lasts until it's retired.** No call changes its labels or its service. Labels that got a stream of their own go on getting it, through any calls at all, unless one of those returned it as retired, or one of the labels is now marked.
 - **Just the idle streams are retired.** `retire_idle` returns those that have had no entry since the last call, in order of number, with the labels and counts that they had. Their numbers become vacant, with no labels or entries. A value that only they had stops counting, and a label that only they had folded stops folding.
 - **A change of limits is refused just for the three reasons under Changing limits,** in that order, and then changes nothing. It never changes a stream or a count.
-- **A service forgets its stream alert and runaway alerts** just when a stream is retired, a limit changes or a mark is lifted. None of those touches the conflict alert, or the alerts that are waiting.
+- **A service forgets all of its alerts** when a limit changes or a mark is lifted. Every call of `retire_idle` forgets the conflict alert. One that retires a stream also forgets the stream alert, the runaway alerts, and the value alert of each label that's no longer folding. Nothing else forgets any, and none of those touches the alerts that are waiting.
 - **A mark lasts until it's lifted, and its label's value count never rises,** through any other calls. `marked_labels` gives just the marks, in order of name.
-- **A marked label's new values are folded,** unless the entry goes to the catch-all. It raises no value alert or runaway alert, and isn't given one of the 32 places.
+- **No entry goes to a stream that has a value for a marked label.** The label is folded, unless the entry goes to the catch-all. It raises no value alert or runaway alert, and isn't given one of the 32 places.
 - **Marking and lifting change no stream, count or other mark,** and raise no alert. Marking twice, or lifting a mark that isn't there, leaves the service as it was.
 - **Streams stay apart.** The stream that `record` returns belongs to the service that it was given. Two entries share a number only if they have the same labels, or `is_overflow` is true of it, or it was retired in between.
 - **A stream has its entries' labels.** Apart from a catch-all's, `labels_of` gives each of an entry's labels, without the value if that was folded, and no others.
-- **`is_overflow` is true of just the catch-alls and the streams with a folded value.** That's proved for the stream that `record` has just returned, and at any time for one with nothing folded. It's only tested that a folded stream stays overflow once its label has room again, as after a limit is raised.
+- **`is_overflow` is true of just the catch-alls and the streams with a folded value.**
 - **Nothing overflows early.** An entry goes to the catch-all only if it gives a label two values or its service is full. A value is folded only if its label is marked or has taken as many as its limit, or its service was already full. A full service doesn't turn away an entry that it can fold into one of its streams.
 - **Each entry is counted once.** `record` adds one to the `entry_count` of the stream that it returns, and changes no other. Retiring a stream moves its count to the list that's returned. Nothing else changes a count.
 - **Allowances are separate.** Recording for one service, adding one, retiring its streams, changing its limits, or marking or lifting leaves every other service's tables, marks and allowance exactly as they were. Each stream takes a number that was set aside for its service, so the numbers can't run out. `find_service` finds the service that has the name.
 - **Limits hold.** A service never has more streams than its limit, besides its catch-all, and a label never takes more values than its limit. `streams_used` gives the true number. An entry that makes no new stream, such as one that goes to the catch-all, uses no allowance.
 - **Streams are numbered as they arrive.** An entry makes at most one stream, its own, which takes its service's lowest vacant number, or else the next.
-- **An unmarked label gets exactly one value alert each time that it begins to fold,** by the time that `record` returns. It never begins to fold before it has reached the value limit.
-- **The catch-all's alerts give the right reason, once.** The first entry that's turned away for lack of streams raises the stream alert, and no other does until the service forgets it. The first with conflicting values raises the conflict alert, but none does between a stream alert and the call that forgets it. An entry never raises an alert about another service.
-- **A runaway alert is never false, repeated or missed,** by the rule under Runaway labels: which entries and values are counted, which labels get the places, which entry raises the alert, the limit that it gives, and the order of an entry's alerts. In a service that has only recorded entries, no label gets both a value alert and a runaway alert.
+- **No limit folds a value silently.** When an entry's stream has an unmarked label folded, its alert has been raised since the service was added, its limits last changed or a mark was lifted. That's the label's value alert if it has as many values as its limit, and otherwise the stream alert.
+- **A value alert comes from just the entry that Limits and overflow says,** and not again until the service forgets it. An unmarked label never begins to fold before it has reached the value limit.
+- **The stream alert and the conflict alert give the right reason, once.** The first entry that's turned away for lack of streams, or that has a value folded for that reason, raises the stream alert. The first with conflicting values raises the conflict alert, but none does between a stream alert and the call that forgets it. Neither comes again until the service forgets it. An entry never raises an alert about another service.
+- **A runaway alert is never false, repeated or missed,** by the rule under Runaway labels: which entries and values are counted, which labels get the places, which entry raises the alert, the limit that it gives, and that an entry's runaway alerts come last, in order of name. In a service that has only recorded entries, no label gets both a value alert and a runaway alert.
 - **What's turned away takes bounded memory.** A service counts for at most 32 names, and keeps at most one more value for each than the smaller of its limits. It keeps none before its stream alert, and an entry in the catch-all adds nothing to its other tables.
-- **Finding a known stream and counting its entry allocate nothing,** and that entry never reaches the code that makes a stream. That the few other lines of `record` allocate nothing is only tested, by counting bytes. The catch-all isn't a known stream, and an entry that goes there may allocate.
+- **Finding a known stream and counting its entry allocate nothing,** and that entry never reaches the code that makes a stream. It only reaches the code that reports a fold, which allocates, if it raises an alert. That the few other lines of `record` allocate nothing is only tested, by counting bytes. The catch-all isn't a known stream, and an entry that goes there may allocate.
 
 **Where the proofs stop.** The rules on value limits, folding and runaways go by `value_count`, which is proved to count the values in a service's tables. That some stream has each of those values is proved just after streams are retired, and otherwise only tested.
 
@@ -179,14 +181,14 @@ The proofs are about calls that return. Indexes and arithmetic that aren't prove
 ## What's only tested
 - Which label the stream alert and the conflict alert name, the limit that the value alert and the stream alert quote, and the text of all four.
 - That the order of an entry's labels changes no alert.
-- That a label's alert waits for a value to be folded, and doesn't come when the label is only full.
+- That an entry's value alerts come in order of name, after any stream alert.
 - `label_usage`, including that a mark alone adds nothing to it, and that `labels_of` is in order of name, with no label twice.
 - That the seed affects no number.
 - That a folded value's text isn't kept.
 - That twelve names fit in a code.
 - That memory stays level while streams come and go, and that a retired stream's labels are in order of name.
 
-The tests compare the registry with a plain model (tests/model.tests) on random traffic, on batches from pods, on sets too large to pack and on more labels than there are places, also with a hash under which everything collides, and with streams retired, limits changed and labels marked along the way. test/flood.stet runs five million runaway values, a million streams, ten million entries in a catch-all, entries with 200,000 labels, 20,000 deploys, half a million streams retired at once, a marked runaway and marked returning users on 300 pods, runaways after a raised limit and a lift, 200,000 marks, and 200,000 value alerts from one entry. test/vectors.sh checks that the compiler still makes the AVX-512 code.
+The tests compare the registry with a plain model (tests/model.tests) on random traffic, on batches from pods, on sets too large to pack and on more labels than there are places, also with a hash under which everything collides, and with streams retired, limits changed and labels marked along the way. Others draw the same calls without the model, and check that no marked value gets through and that an alert explains each overflow. test/flood.stet runs five million runaway values, a million streams, ten million entries in a catch-all, entries with 200,000 labels, 20,000 deploys, half a million streams retired at once, a marked runaway and marked returning users on 300 pods, runaways after a raised limit and a lift, 200,000 marks, and 200,000 value alerts from one entry. test/vectors.sh checks that the compiler still makes the AVX-512 code.
 
 ## Changing the proofs
 Each table claims that it finds what was added to it, and nothing else. tables/set_codes.stet proves that a set's code is exact, and service.stet that the lookups agree on the one stream that an entry belongs in, which the claims call its home. Most lemmas are in proofs/ and tables/proofs/. `stet doc FILE --code` prints a file without its proofs.

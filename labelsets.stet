@@ -802,7 +802,7 @@ fn Registry.admit(edit self, service: ServiceId, labels: [Label], code: Code?) -
 }
 
 // Returns the alerts that have been raised since the last call, oldest first. They wait until
-// they're taken, and a service that recovers can raise the same ones again.
+// they're taken, and a service can raise the same ones again once it has forgotten them.
 pub fn Registry.take_alerts(edit self) -> List<Alert> {
   claim result == old @alerts and identical(self, Registry { ..old self, alerts: [] })
 

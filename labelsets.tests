@@ -1348,6 +1348,22 @@ test "folding a marked label's value into a known stream allocates nothing" {
   expect registry.streams_used(ServiceId(0)) == 2
 }
 
+test "an alert that's due for one stream doesn't make another's entries allocate" {
+  var registry = Registry.new(1)
+  others = numbered_labels(each(0, 40, 130))
+  for name in ["0", "1"] {
+    service = registry.add_service(name, limits_for(1, 3))
+    for line in ["pod=a", "pod=b", "pod=a user=1"] { _ = registry.log(service, "{line} {others}") }
+    registry.set_limits(service, each(limits_for(1, 4), limits_for(5, 3)))
+  }
+
+  _ = registry.take_alerts()
+  expect bytes_to_record_again(edit registry, "pod=a {others}") == 0
+  expect registry.take_alerts().is_empty()
+  expect bytes_to_record_again(edit registry, "pod=c {others}") == 0
+  expect registry.take_alerts().size == 2
+}
+
 test "once a label has run away, or the places are taken, nothing more is kept" {
   var registry = Registry.new(1)
   shop = registry.add_service("shop", Limits { values_per_label: 4_000_000_000, streams: 100 })

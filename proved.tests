@@ -85,4 +85,5 @@ test "the rules run through folds that raise alerts again" {
   ]
 
   _ = no_limit_folds_silently(edit registry, shop, between, [pods[1]], "pod")
+  expect registry.entry_count(StreamId(2)) == 2
 }
