@@ -1059,7 +1059,7 @@ fn Service.intern(edit self, label: Label) -> Term {
     and @stream_count == old @stream_count
     and @has_reported_the_same(old self)
 
-  (term, _) = @dictionary.find_or_add(label)
+  term = @dictionary.find_or_add(label)
   proof codes_are_kept(old self, @dictionary)
   term
 }

@@ -151,13 +151,6 @@ pub spec fn Dictionary.is_folding(self, name: Str) -> Bool {
   any term, record in @terms.contents { record.label is none and @name_text(term) == name }
 }
 
-// Whether the names that are folding are an earlier one's, along with this one if it's given.
-pub spec fn Dictionary.starts_folding(self, before: Dictionary, added: Str?) -> Bool {
-  every name: Str {
-    @is_folding(name) == (before.is_folding(name) or added == name)
-  }
-}
-
 pub spec fn Dictionary.name_text(self, term: Term) -> Str {
   if @names.get(@terms.name_id_of(term)) is some(name) { name.text } else { "" }
 }
@@ -378,26 +371,15 @@ pub fn Dictionary.folded_term(self, name: Str) -> Term? {
   @names[try @find_name(name)].folded
 }
 
-// Returns a label's term, and whether that's new. It's the folded term if the name is full or
-// marked.
-pub fn Dictionary.find_or_add(edit self, label: Label) -> (Term, Bool) {
-  claim @term_for(label) == result.0 and @max_values == old @max_values
+// Returns a label's term, which is the folded one if the name is full or marked.
+pub fn Dictionary.find_or_add(edit self, label: Label) -> Term {
+  claim @term_for(label) == result and @extends(old self) and @max_values == old @max_values
   claim @is_closed == old @is_closed
   claim @changes_only(label.name, old self) and @fills_before_folding(old self)
   claim @honors_marks(old self)
-  claim if result.1 {
-    @extends(old self)
-      and not (old @terms).has(result.0)
-      and (@terms.label_of(result.0) is not none or not (old self).is_folding(label.name))
-      and @starts_folding(
-        old self,
-        if @terms.label_of(result.0) is none { label.name } else { none },
-      )
-  } else {
-    identical(self, old self)
-  }
+  claim identical(self, old self) or not (old @terms).has(result)
 
-  if @find(label) is some(known) { (known, false) } else { (@add(label), true) }
+  @find(label) else @add(label)
 }
 
 fn Dictionary.add(edit self, label: Label) -> Term {
@@ -406,8 +388,6 @@ fn Dictionary.add(edit self, label: Label) -> Term {
   claim @is_closed == old @is_closed and not (old @terms).has(result)
   claim @changes_only(label.name, old self) and @fills_before_folding(old self)
   claim @honors_marks(old self)
-  claim (@terms.label_of(result) is not none or not (old self).is_folding(label.name))
-    and @starts_folding(old self, if @terms.label_of(result) is none { label.name } else { none })
 
   id = @intern_name(label.name)
   proof counts_are_right(self, label.name)

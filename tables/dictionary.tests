@@ -5,15 +5,13 @@ fn either_dictionary(max_values: Size = 1_000_000) -> Dictionary {
   Dictionary.new(each(Hasher.new(1), colliding_hasher()), max_values)
 }
 
-fn Dictionary.intern(edit self, label: Label) -> Term { @find_or_add(label).0 }
-
 test "each label has a term of its own, which reads back" (pairs: List<(Text, Text)>) {
   var dictionary = either_dictionary(), seen = List<(Text, Text)>(), terms = List<Term>()
   for (name, value) in pairs + pairs {
     label = Label { name, value }
     expect (dictionary.find(label) is not none) == seen.has((name, value))
     seen.push_unique((name, value))
-    term = dictionary.intern(label)
+    term = dictionary.find_or_add(label)
     terms.push_unique(term)
     expect seen.find((name, value)) == terms.find(term)
     expect dictionary.name_of(term) == name and dictionary.terms.value_of(term) == value
@@ -45,7 +43,7 @@ test "names and values that differ in one byte, or only in size, are told apart"
 test "it matters where the name ends and the value begins" {
   var dictionary = either_dictionary()
   rest = each("", "d".repeat(100))
-  _ = dictionary.intern(Label { name: "ab", value: "c{rest}" })
+  _ = dictionary.find_or_add(Label { name: "ab", value: "c{rest}" })
   expect dictionary.find(Label { name: "a", value: "bc{rest}" }) is none
   expect dictionary.find(Label { name: "c{rest}", value: "ab" }) is none
 }
@@ -53,7 +51,7 @@ test "it matters where the name ends and the value begins" {
 test "a full name's new values share one term, and their text isn't kept" {
   var dictionary = either_dictionary(max_values: 2)
   values = ["a", "", "secret", "other secret", "", "a"]
-  terms = values.map(value => dictionary.intern(Label { name: "id", value }))
+  terms = values.map(value => dictionary.find_or_add(Label { name: "id", value }))
   expect terms.map(term => terms.find(term) else -1) == [0, 1, 2, 2, 1, 0]
   expect dictionary.terms.is_folded(terms[2]) and not dictionary.terms.is_folded(terms[1])
   expect dictionary.name_of(terms[2]) == "id" and dictionary.terms.value_of(terms[2]) is none

@@ -97,11 +97,6 @@ proof fn one_more_term(before: Dictionary, now: Dictionary, added: Term, label: 
   claim now.term_for(label) == added and now.extends(before)
   claim now.changes_only(label.name, before) and now.fills_before_folding(before)
   claim now.honors_marks(before)
-  claim (now.terms.label_of(added) is not none or not before.is_folding(label.name))
-    and now.starts_folding(
-      before,
-      if now.terms.label_of(added) is none { label.name } else { none },
-    )
 
   prove not before.keeps_value(label)
   prove every other: Label {
