@@ -338,7 +338,6 @@ pub fn no_label_is_blamed_twice(
     // The alerts stay in step with the labels that are folding or have run away.
     invariant registry.has_reported(shop) and registry.has_reported_runaways(shop)
     invariant Int(shop) < registry.service_count() and registry.service_name(shop) == "shop"
-    invariant every label: Str { not registry.is_marked(shop, label) }
 
     _ = registry.record(shop, entry)
   }

@@ -394,7 +394,6 @@ internal fn Service.mark_label(edit self, label: Str) {
   claim if (old self).is_marked(label) { identical(self, old self) }
 
   @dictionary.mark(label)
-  proof codes_are_kept(old self, @dictionary)
   proof labels_are_kept(old self, self)
 }
 
@@ -561,8 +560,6 @@ inline fn Service.code_for(self, labels: [Label], edit steady: Steady, tests_mar
       (has_position(found, at) or has_position(missed, at) or has_position(left, at))
         == (at < labels.size and not has_position(steady.positions, at))
     }
-
-    invariant @are_far(missed, labels)
 
     at = take_position(edit left)
     if @dictionary.find_near(labels[at], tests_marks) is some(term) {

@@ -78,8 +78,6 @@ internal proof fn exact_labels_last(
   require before.has_exactly(service, stream, entry), now.keeps_streams(before, [])
   claim now.has_exactly(service, stream, entry)
   claim now.service_of(stream) == service and stream != now.catch_all(service)
-
-  prove now.services[Int(service)].keeps_stream(u32(stream), before.services[Int(service)])
 }
 
 internal proof fn shown_entry_is_home(

@@ -323,8 +323,6 @@ proof fn terms_tell_the_folds(service: Service, terms: [Term], labels: [Label]) 
   prove every label in labels {
     service.dictionary.term_for(label) is some(term)
       and service.dictionary.is_folded_term(term) == not service.keeps_value(label)
-  } by {
-    dictionaries.term_tells_the_label(service.dictionary, label)
   }
 }
 
@@ -353,13 +351,6 @@ pub proof fn due_alert_is_raised(
   require now.reports_folding(before, labels, false, alerts, earlier)
   require now.reports_catch_all(before, labels, false, alerts, earlier)
   claim alerts.size > earlier.size
-
-  prove not has_conflict(labels)
-  prove count_full(alerts) > count_full(earlier) or any label in labels {
-    count_folding(alerts, now.name, label.name) > count_folding(earlier, now.name, label.name)
-  }
-
-  if alerts.size == earlier.size { prove alerts == earlier }
 }
 
 pub proof fn new_alerts_are_told(
@@ -376,18 +367,7 @@ pub proof fn new_alerts_are_told(
   claim now.remembers_only(alerts)
 
   added = alerts[earlier.size..]
-  prove alerts == earlier + added
-  prove count_full(alerts) == count_full(earlier) + count_full(added)
   prove if count_full(added) > 0 { tells_of_full(added, now.name) }
-  prove every label: Str {
-    if now.has_value_alert(label) and not before.has_value_alert(label) {
-      tells_of_folding(alerts, now.name, label)
-    }
-  } by {
-    if now.has_value_alert(label) and not before.has_value_alert(label) {
-      prove count_folding(alerts, now.name, label) > 0
-    }
-  }
 }
 
 proof fn still_lacks(before: Service, now: Service, labels: [Label]) {

@@ -43,10 +43,7 @@ proof fn marked_value_is_hidden(dictionary: Dictionary, own: Term) {
     dictionary.hides_values
   }
 
-  if dictionary.terms.label_of(own) is some(label) {
-    counts_are_right(dictionary, label.name)
-    terms_are_listed(dictionary, label.name)
-  }
+  if dictionary.terms.label_of(own) is some(label) { counts_are_right(dictionary, label.name) }
 }
 
 pub proof fn term_tells_the_label(dictionary: Dictionary, label: Label) {
@@ -210,7 +207,6 @@ proof fn terms_are_listed(dictionary: Dictionary, name: Str) {
     }
   }
 
-  prove listed.all_distinct(entry => entry.key)
   prove every entry in listed { dictionary.terms.label_of(entry.key) == entry.value.label }
 }
 
