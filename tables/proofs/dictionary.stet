@@ -179,6 +179,20 @@ proof fn takes_one_more(before: Dictionary, now: Dictionary, term: Term, name: S
     and identical(now.terms.contents, before.terms.contents.with_entry(term, record))
   claim now.values_taken(name)
     == before.values_taken(name) + Int(now.terms.label_of(term)?.name == name)
+
+  // The count is far quicker to prove on the bare contents.
+  if now.terms.contents.get(term) is some(record) {
+    names_one_more(before.terms.contents, term, record, name)
+  }
+}
+
+proof fn names_one_more(contents: SpecMap<Term, Record>, term: Term, record: Record, name: Str) {
+  require not contents.has(term)
+  claim contents.with_entry(term, record)
+      .entry_list()
+      .count(entry => entry.value.label?.name == name)
+    == contents.entry_list().count(entry => entry.value.label?.name == name)
+      + Int(record.label?.name == name)
 }
 
 pub proof fn closed_text_tells_the_term(dictionary: Dictionary, term: Term, label: Label) {
