@@ -497,16 +497,19 @@ pub simd fn Service.begin_batch(self, labels: [Label], edit steady: Steady) {
   steady.forget_all()
   for at, label in labels.first_items(steady_labels.max_labels) {
     if not is_short(label) { continue }
-    term = @find_term(label) else continue
-    if @reported.is_due(term, @dictionary) { continue }
+    term = @find_quiet_term(label) else continue
     steady.remember(at, label, terms.code(term))
   }
 }
 
-inline fn Service.find_term(self, label: Label) -> Term? {
-  claim result == @dictionary.term_for(label)
+// A label's term, unless an alert is due for it. None is due for one that `find_near` finds.
+inline fn Service.find_quiet_term(self, label: Label) -> Term? {
+  claim if result is not none { result == @dictionary.term_for(label) and not @is_due(label) }
 
-  @dictionary.find_near(label) else @dictionary.find_far(label)
+  if @dictionary.find_near(label) is some(near) { return near }
+
+  term = try @dictionary.find_far(label)
+  if @reported.is_due(term, @dictionary) { none } else { term }
 }
 
 // Finds the stream that these labels belong in, if there already is one.
