@@ -347,7 +347,7 @@ pub fn no_label_is_blamed_twice(
   proof_only(count_folding(raised, "shop", name) + count_runaway(raised, name) <= 1)
 }
 
-// Rule 12: through any calls but the one that lifts it, a mark lasts and its label's value count
+// Rule 10: through any calls but the one that lifts it, a mark lasts and its label's value count
 // never rises. The label may have been marked already, so this covers any stretch of that time.
 pub fn marked_label_gains_no_value(
   edit registry: Registry,
@@ -363,8 +363,8 @@ pub fn marked_label_gains_no_value(
   registry.marked_labels(service).has(name) and registry.value_count(service, name) <= count
 }
 
-// Rules 6, 8 and 12: no entry goes to a stream that has a value for a marked label. The label is
-// folded unless its entry goes to the catch-all, and no value alert or runaway alert names it.
+// Rule 10: no entry goes to a stream that has a value for a marked label. The label is folded
+// unless its entry goes to the catch-all, and no value alert or runaway alert names it.
 pub fn marked_label_folds_quietly(
   edit registry: Registry,
   service: ServiceId,
