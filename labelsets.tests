@@ -886,6 +886,93 @@ test "a fold's stream alert starts the count for runaways, and silences conflict
   expect registry.outcome(shop, "user=3 user=1") == (0, [:runaway_label("user", 2)])
 }
 
+test "marking a label in a full service sends even its established streams to the catch-all" {
+  var registry = Registry.new(1)
+  shop = registry.add_service("shop", limits_for(10, 2))
+  expect registry.log_all(shop, ["user=1", "user=2"]) == [1, 2]
+  registry.mark_label(shop, "user")
+  expect registry.problems().is_empty()
+  expect registry.outcome(shop, "user=3") == (0, [:too_many_streams("user", 2, 1)])
+  expect registry.log_all(shop, ["user=4", "user=1"]) == [0, 0] and registry.problems().is_empty()
+  expect registry.entry_count(StreamId(0)) == 3
+  expect registry.label_usage(shop)
+    == [LabelUsage { name: "user", value_count: 2, is_folding: false }]
+}
+
+test "changing limits, marking and lifting don't affect which streams are idle" {
+  var registry = Registry.new(1)
+  shop = registry.add_service("shop", limits_for(10, 10))
+  expect registry.log_all(shop, ["pod=a", "pod=b"]) == [1, 2] and registry.retire(shop).is_empty()
+  expect registry.log_all(shop, ["pod=b"]) == [2]
+  registry.set_limits(shop, limits_for(20, 20))
+  registry.mark_label(shop, "pod")
+  registry.lift_mark(shop, "pod")
+  expect registry.retire(shop) == [(1, "pod=a", 1)]
+  expect registry.entry_count(StreamId(2)) == 2 and registry.problems().is_empty()
+}
+
+test "a refused change of limits lets no alert come again" {
+  var registry = Registry.new(1)
+  shop = registry.add_service("shop", limits_for(1, 2))
+  expect registry.outcome(shop, "pod=a") == (1, [])
+  expect registry.outcome(shop, "pod=b") == (2, [:too_many_values("pod", 1)])
+  expect registry.outcome(shop, "pod=a level=info") == (0, [:too_many_streams("pod", 2, 1)])
+
+  expect registry.set_limits(shop, limits_for(1, 1)) fails :too_few_streams
+  expect registry.set_limits(shop, limits_for(0, 2)) fails :too_few_values("pod")
+  expect registry.outcome(shop, "pod=c") == (2, [])
+  expect registry.outcome(shop, "pod=a level=info") == (0, [])
+
+  registry.set_limits(shop, limits_for(1, 3))
+  expect registry.outcome(shop, "pod=c") == (2, [:too_many_values("pod", 1)])
+}
+
+test "only lifting a mark that's there lets the conflict alert come again" {
+  var registry = Registry.new(1)
+  shop = registry.add_service("shop", limits_for(10, 10))
+  expect registry.outcome(shop, "a=1 a=2") == (0, [:conflicting_values("a")])
+  registry.mark_label(shop, "zone")
+  expect registry.outcome(shop, "a=1 a=2") == (0, [])
+  registry.lift_mark(shop, "user")
+  expect registry.outcome(shop, "a=1 a=2") == (0, [])
+  registry.lift_mark(shop, "zone")
+  expect registry.outcome(shop, "a=1 a=2") == (0, [:conflicting_values("a")])
+}
+
+test "an empty name can be marked, and an empty value isn't a folded one" {
+  var registry = Registry.new(1)
+  shop = registry.add_service("shop", limits_for(10, 10))
+  expect registry.log_all(shop, ["=x pod="]) == [1]
+  registry.mark_label(shop, "")
+  expect registry.marked_labels(shop) == [""]
+  expect registry.log_all(shop, ["=x pod=", "=y pod="]) == [2, 2]
+
+  expect registry.retire(shop).is_empty()
+  expect registry.retire(shop) == [(1, "=x pod=", 1), (2, "=* pod=", 2)]
+  registry.lift_mark(shop, "")
+  expect registry.log_all(shop, ["=x pod="]) == [1] and registry.entry_count(StreamId(1)) == 1
+  expect registry.is_vacant(StreamId(2)) and registry.problems().is_empty()
+}
+
+test "retiring a stream restarts the runaway count" {
+  var registry = Registry.new(1)
+  shop = registry.add_service("shop", limits_for(3, 4))
+  stream_alert = Problem.too_many_streams("pod", 4, 2)
+  expect registry.log_all(shop, ["pod=a", "pod=b", "pod=c", "request=1"]) == [1, 2, 3, 4]
+  expect registry.problems().is_empty()
+  expect registry.outcome(shop, "request=2") == (0, [stream_alert])
+  expect registry.outcome(shop, "request=3") == (0, [])
+
+  expect registry.retire(shop).is_empty()
+  expect registry.log_all(shop, ["pod=a", "pod=b", "pod=c"]) == [1, 2, 3]
+  expect registry.retire(shop) == [(4, "request=1", 1)]
+
+  expect registry.outcome(shop, "request=4") == (4, [])
+  expect registry.outcome(shop, "request=5") == (0, [stream_alert])
+  expect registry.outcome(shop, "request=6") == (0, [])
+  expect registry.outcome(shop, "request=7") == (0, [:runaway_label("request", 3)])
+}
+
 // There are few of these, so that entries often overlap. The long ones differ only in the middle.
 const sample_texts: List<Text> = [
   "a", "", "é", "12345678-x-12345678", "12345678-y-12345678", "level",
