@@ -1,0 +1,384 @@
+// The terms in which a service's claims are stated. None of this runs.
+
+part of service
+
+// Streams and their labels.
+
+// Whether this is one of the service's streams, other than its catch-all.
+pub spec fn Service.has(self, number: u32) -> Bool { @streams.has(number) }
+
+pub spec fn Service.bookmark_of(self, number: u32) -> Bookmark? { @streams.get(number)?.bookmark }
+
+// Whether these list each stream once, with its bookmark.
+spec fn are_members(members: [Member], streams: SpecMap<u32, Stream>) -> Bool {
+  opaque
+  members.all_distinct(member => member.number)
+    and (every member in members { streams.get(member.number)?.bookmark == member.bookmark })
+    and every number, stream in streams {
+      members.has(Member { number, bookmark: stream.bookmark })
+    }
+}
+
+// Whether this is one of a stream's labels.
+pub spec fn Service.has_label(self, number: u32, label: StreamLabel) -> Bool {
+  opaque
+  @streams.get(number) is some(stream)
+    and any term in stream.terms { @term_as_shown(term) == label }
+}
+
+pub spec fn Service.has_folded_label(self, number: u32) -> Bool {
+  any label: StreamLabel { @has_label(number, label) and label.value is none }
+}
+
+// Whether these are all of a stream's labels.
+pub spec fn Service.has_just(self, number: u32, labels: [StreamLabel]) -> Bool {
+  every label: StreamLabel { @has_label(number, label) == labels.has(label) }
+}
+
+// Whether a stream has just these labels, with none folded.
+pub spec fn Service.has_exactly(self, number: u32, labels: [Label]) -> Bool {
+  @has(number) and every label: StreamLabel {
+    @has_label(number, label)
+      == (label.value is some(value) and labels.has(Label { name: label.name, value }))
+  }
+}
+
+// Whether a stream's labels are an entry's, without the values that are folded.
+pub spec fn Service.shows(self, shown: [StreamLabel], entry: [Label]) -> Bool {
+  (every label in entry { shown.has(@as_shown(label)) }) and every label in shown {
+    any own in entry { @as_shown(own) == label }
+  }
+}
+
+pub spec fn Service.as_shown(self, label: Label) -> StreamLabel {
+  StreamLabel { name: label.name, value: if @keeps_value(label) { label.value } else { none } }
+}
+
+// Values and marks.
+
+// Whether this value is one of those that its label has taken.
+pub spec fn Service.has_value(self, label: Label) -> Bool { @dictionary.has_value(label) }
+
+// Whether it is, and its label isn't marked, so that it isn't folded.
+pub spec fn Service.keeps_value(self, label: Label) -> Bool { @dictionary.keeps_value(label) }
+
+pub spec fn Service.values_taken(self, label: Str) -> Int { @dictionary.values_taken(label) }
+
+// Whether some stream has this label folded.
+pub spec fn Service.is_folding(self, label: Str) -> Bool { @dictionary.is_folding(label) }
+
+pub spec fn Service.is_marked(self, label: Str) -> Bool { @dictionary.marks.has(label) }
+
+// Whether an entry's stream has this label folded, for this cause.
+pub spec fn Service.folds(self, labels: [Label], name: Str, cause: Cause) -> Bool {
+  any label in labels {
+    label.name == name and @dictionary.why_folded(label) == cause
+  }
+}
+
+// Whether each of these values has been taken, unless its label is full or marked.
+pub spec fn Service.folds_only_full_labels(self, labels: [Label]) -> Bool {
+  every label in labels {
+    @has_value(label) or @dictionary.is_full_or_marked(label.name)
+  }
+}
+
+// Whether each label that was full still is, and so is each that has begun to fold without a mark.
+pub spec fn Service.fills_before_folding(self, before: Service) -> Bool {
+  @dictionary.fills_before_folding(before.dictionary)
+}
+
+pub spec fn Service.has_same_marks(self, before: Service) -> Bool {
+  identical(@dictionary.marks, before.dictionary.marks)
+}
+
+// Whether it has an earlier one's marks, and each marked label has just the values that it had.
+pub spec fn Service.honors_marks(self, before: Service) -> Bool {
+  @dictionary.honors_marks(before.dictionary)
+}
+
+// Whether this label is marked or not, as given, and it has an earlier one's other marks, limits,
+// streams and values.
+pub spec fn Service.sets_mark(self, before: Service, label: Str, is_marked: Bool) -> Bool {
+  (every name: Str {
+    @is_marked(name) == if name == label { is_marked } else { before.is_marked(name) }
+  })
+    and @limits() == before.limits()
+    and identical(@streams, before.streams)
+    and @stream_count == before.stream_count
+    and identical(@vacancies, before.vacancies)
+    and @dictionary.has_same_terms(before.dictionary)
+    and @keeps_streams(before)
+}
+
+// Where an entry belongs, and what a lookup says of that.
+
+// Whether this stream has these labels, apart from any values that are folded.
+pub spec fn Service.holds(self, number: u32, labels: [Label]) -> Bool {
+  @streams.get(number) is some(stream) and is_set_for(@dictionary, stream.terms, labels)
+}
+
+pub spec fn Service.lacks(self, labels: [Label]) -> Bool {
+  every _, stream in @streams { not is_set_for(@dictionary, stream.terms, labels) }
+}
+
+// Whether an entry with these labels belongs in this stream, and needs no new one.
+pub spec fn Service.is_home(self, stream: StreamId, labels: [Label]) -> Bool {
+  @holds(u32(stream), labels)
+    or (stream == @catch_all
+      and @lacks(labels)
+      and (@stream_count == @max_streams or has_conflict(labels)))
+}
+
+// Whether these labels repeat no name, and have this packed Code.
+pub spec fn Service.have_code(self, labels: [Label], code: Code) -> Bool {
+  terms = terms_for(@dictionary, labels)
+  knows_all(@dictionary, labels)
+    and is_set(@dictionary, terms)
+    and code_of(@dictionary, terms) == code
+    and code.is_packed()
+}
+
+// Whether each label that `steady` remembers has the Code that this service gives it, and no alert
+// is due for it.
+pub spec fn Service.agrees_with(self, steady: Steady) -> Bool {
+  every at in 0..steady_labels.max_labels {
+    every label: Label {
+      if steady.remembers(at, label) {
+        @dictionary.term_for(label) is some(term)
+          and @dictionary.terms.code_of(term) == steady.codes[at]
+          and not @is_due(label)
+      }
+    }
+  }
+}
+
+pub spec fn Service.bears_out(self, recognition: Recognition, labels: [Label]) -> Bool {
+  match recognition {
+    :known(stream) => @holds(u32(stream), labels) and not @has_due(labels)
+    :due(stream) => @holds(u32(stream), labels) and @has_due(labels)
+    :new_set(code) => @lacks(labels) and @have_code(labels, code) and not @has_due(labels)
+    :unknown => @lacks(labels)
+  }
+}
+
+// What recording an entry can change.
+
+// Whether it has the same streams and terms.
+pub spec fn Service.stores_the_same(self, before: Service) -> Bool {
+  identical(@streams, before.streams)
+    and identical(@dictionary, before.dictionary)
+    and @stream_count == before.stream_count
+    and identical(@vacancies, before.vacancies)
+}
+
+// Whether this has all of an earlier one's streams and terms.
+pub spec fn Service.extends(self, before: Service) -> Bool {
+  @dictionary.extends(before.dictionary)
+    and every number, stream in before.streams { @streams.get(number) == stream }
+}
+
+// Whether this can be what an earlier one has become. It only grows while it has room.
+pub spec fn Service.follows(self, before: Service) -> Bool {
+  @name == before.name
+    and @catch_all == before.catch_all
+    and @limits() == before.limits()
+    and (@stores_the_same(before)
+      or (before.stream_count < before.max_streams and @extends(before)))
+}
+
+// Whether it has this stream of an earlier one's, with the same labels.
+pub spec fn Service.keeps_stream(self, number: u32, before: Service) -> Bool {
+  @has(number)
+    and every label: StreamLabel { @has_label(number, label) == before.has_label(number, label) }
+}
+
+pub spec fn Service.keeps_streams(self, before: Service) -> Bool {
+  every number: u32 {
+    if before.has(number) { @keeps_stream(number, before) }
+  }
+}
+
+// Whether every entry that had a home in an earlier one has the same home here.
+pub spec fn Service.keeps_homes(self, before: Service) -> Bool {
+  opaque
+  every stream: StreamId {
+    every labels: List<Label> {
+      if before.is_home(stream, labels) { @is_home(stream, labels) }
+    }
+  }
+}
+
+// Whether this number is no longer vacant, if it was, and the other vacant ones still are.
+pub spec fn Service.fills_vacancy(self, before: Service, number: u32) -> Bool {
+  @vacancies.size() == max(before.vacancies.size() - 1, 0) and every other: u32 {
+    @vacancies.has(other) == (before.vacancies.has(other) and other != number)
+  }
+}
+
+// Retiring.
+
+pub spec fn Service.is_idle(self, number: u32, counts: Counts) -> Bool {
+  @has(number) and counts.recent(number) == 0
+}
+
+// Whether this is an earlier one without its idle streams, whose numbers are now vacant.
+pub spec fn Service.retires(self, before: Service, counts: Counts) -> Bool {
+  @name == before.name
+    and @catch_all == before.catch_all
+    and @limits() == before.limits()
+    and @has_same_marks(before)
+    and @number_count() == before.number_count()
+    and every number: u32 {
+      @has(number) == (before.has(number) and not before.is_idle(number, counts))
+        and @vacancies.has(number)
+          == (before.vacancies.has(number) or before.is_idle(number, counts))
+        and if @has(number) { @keeps_stream(number, before) }
+    }
+}
+
+// Whether each value that counts, and each label that's folding, is in some stream.
+pub spec fn Service.has_no_leftovers(self) -> Bool {
+  (every label: Label {
+    if @has_value(label) {
+      any number: u32 {
+        @has_label(number, StreamLabel { name: label.name, value: label.value })
+      }
+    }
+  })
+    and every name: Str {
+      if @is_folding(name) {
+        any number: u32 { @has_label(number, StreamLabel { name, value: none }) }
+      }
+    }
+}
+
+// The alerts that it remembers.
+
+pub spec fn Service.has_value_alert(self, label: Str) -> Bool {
+  @reported.has_value_alert(label, @dictionary)
+}
+
+pub spec fn Service.has_stream_alert(self) -> Bool { @reported.full }
+
+pub spec fn Service.is_runaway(self, label: Str) -> Bool {
+  @runaways.is_runaway(label, @dictionary)
+}
+
+// Whether an entry that goes to a stream with this label has to raise an alert.
+pub spec fn Service.is_due(self, label: Label) -> Bool { @reported.lacks_alert(label, @dictionary) }
+
+pub spec fn Service.has_due(self, labels: [Label]) -> Bool {
+  any label in labels { @is_due(label) }
+}
+
+pub spec fn Service.has_reported_the_same(self, before: Service) -> Bool {
+  identical(@reported, before.reported) and identical(@runaways, before.runaways)
+}
+
+// Whether it remembers no alert, and has counted nothing toward a runaway alert.
+pub spec fn Service.remembers_nothing(self) -> Bool {
+  @reported.folds.is_empty()
+    and not @reported.full
+    and not @reported.conflict
+    and @runaways.is_empty()
+}
+
+// Whether each value alert or stream alert that it remembers is among these.
+pub spec fn Service.remembers_only(self, alerts: [Alert]) -> Bool {
+  (not @reported.full or tells_of_full(alerts, @name)) and every label: Str {
+    if @has_value_alert(label) { tells_of_folding(alerts, @name, label) }
+  }
+}
+
+// Whether all that it remembers is an earlier one's value alerts, for labels that are still
+// folding.
+pub spec fn Service.keeps_only_value_alerts(self, before: Service) -> Bool {
+  not @reported.full and not @reported.conflict and @runaways.is_empty() and every label: Str {
+    @has_value_alert(label) == (before.has_value_alert(label) and @is_folding(label))
+  }
+}
+
+// Whether this is an earlier one that has only forgotten its conflict alert.
+pub spec fn Service.forgets_only_conflict(self, before: Service) -> Bool {
+  identical(self, Service { ..before, reported: Reported { ..before.reported, conflict: false } })
+}
+
+// The alerts that an entry raises.
+
+// Whether there's one more alert for each label whose value alert it has begun to remember, and no
+// more for any other label or service.
+pub spec fn Service.reports_new_values(
+  self,
+  before: Service,
+  alerts: [Alert],
+  earlier: [Alert],
+) -> Bool {
+  earlier.is_prefix_of(alerts)
+    and (every at in earlier.size..alerts.size { alerts[at].service == @name })
+    and every label: Str {
+      count_folding(alerts, @name, label)
+        == count_folding(earlier, @name, label)
+          + Int(@has_value_alert(label) and not before.has_value_alert(label))
+    }
+}
+
+// Whether the labels that get a value alert are just those that the value limit folds in an entry's
+// stream, apart from any whose alert was remembered.
+pub spec fn Service.reports_folding(
+  self,
+  before: Service,
+  labels: [Label],
+  is_turned_away: Bool,
+  alerts: [Alert],
+  earlier: [Alert],
+) -> Bool {
+  @reports_new_values(before, alerts, earlier) and every name: Str {
+    @has_value_alert(name)
+      == (before.has_value_alert(name)
+        or (not is_turned_away and @folds(labels, name, :value_limit)))
+  }
+}
+
+// Whether the operators hear why an entry didn't get a stream that it needed, once for each reason.
+// The stream limit is never blamed for a conflict, since no limit would give that entry a stream.
+pub spec fn Service.reports_catch_all(
+  self,
+  before: Service,
+  labels: [Label],
+  is_turned_away: Bool,
+  alerts: [Alert],
+  earlier: [Alert],
+) -> Bool {
+  is_folded = any label in labels { @dictionary.why_folded(label) == :stream_limit }
+  runs_out = (is_turned_away or is_folded) and not has_conflict(labels) and not before.reported.full
+  conflicts = has_conflict(labels) and not before.reported.conflict and not before.reported.full
+  count_full(alerts) == count_full(earlier) + Int(runs_out)
+    and count_conflicts(alerts) == count_conflicts(earlier) + Int(conflicts)
+    and @reported.full == (before.reported.full or runs_out)
+    and @reported.conflict == (before.reported.conflict or conflicts)
+}
+
+// Whether an entry's values are counted just if it's turned away to the catch-all with or after the
+// stream alert, and there's one more alert for each label that has run away, and none for any
+// other.
+pub spec fn Service.reports_runaways(
+  self,
+  before: Service,
+  labels: [Label],
+  is_turned_away: Bool,
+  alerts: [Alert],
+  earlier: [Alert],
+) -> Bool {
+  (if is_turned_away and @reported.full {
+    @runaways.adds(before.runaways, labels, @dictionary)
+  } else {
+    identical(@runaways, before.runaways)
+  })
+    and runaways_come_last(alerts, earlier.size, min(@limits().values_per_label, @limits().streams))
+    and every label: Str {
+      count_runaway(alerts, label)
+          == count_runaway(earlier, label) + Int(@is_runaway(label)) - Int(before.is_runaway(label))
+        and (@is_runaway(label) or not before.is_runaway(label))
+    }
+}
