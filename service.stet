@@ -1,5 +1,6 @@
 // One service's tables. Services share nothing but the run of stream numbers.
 
+part service/lookup, service/reading
 part service/specs, proofs/service
 
 import masks
@@ -253,224 +254,6 @@ internal fn Service.retire_idle(edit self, counts: Counts, hasher: Hasher) {
   kept.vacancies.add_all(@idle_numbers(counts))
   proof labels_are_kept(rebuilt, kept)
   self = kept
-}
-
-// - `known`: the labels belong in this stream, and raise no alert.
-// - `due`: they belong in this stream, but an alert is due for a value that it folds.
-// - `new_set`: they have this Code and no stream has it. Each has a term, no name is repeated, and
-//   no alert is due for any.
-// - `unknown`: no stream has them, for some other reason.
-pub type Recognition = known(StreamId) | due(StreamId) | new_set(Code) | unknown
-
-// Has `steady` remember the labels of an entry that begins a batch, unless an alert is due for
-// them.
-pub simd fn Service.begin_batch(self, labels: [Label], edit steady: Steady) {
-  claim never allocates
-  claim @agrees_with(steady)
-
-  terms = @dictionary.terms
-  steady.forget_all()
-  for at, label in labels.first_items(steady_labels.max_labels) {
-    if not is_short(label) { continue }
-    term = @find_quiet_term(label) else continue
-    steady.remember(at, label, terms.code(term))
-  }
-}
-
-// A label's term, unless an alert is due for it. None is due for one that `find_near` finds.
-inline fn Service.find_quiet_term(self, label: Label) -> Term? {
-  claim if result is not none { result == @dictionary.term_for(label) and not @is_due(label) }
-
-  if @dictionary.find_near(label) is some(near) { return near }
-
-  term = try @dictionary.find_far(label)
-  if @reported.is_due(term, @dictionary) { none } else { term }
-}
-
-// Finds the stream that these labels belong in, if there already is one.
-internal inline fn Service.recognize(
-  edit self,
-  labels: [Label],
-  edit steady: Steady,
-) -> Recognition {
-  proved require @agrees_with(steady)
-  claim never allocates
-  claim @stores_the_same(old self) and @has_reported_the_same(old self) and @agrees_with(steady)
-  claim @bears_out(result, labels)
-
-  if labels.size <= steady_labels.max_labels and not @expects_unpacked {
-    // This makes two copies of the lookups, so that most services never test for a mark.
-    found = if @dictionary.hides_values {
-      @code_for(labels, edit steady, tests_marks: true)
-    } else {
-      @code_for(labels, edit steady, tests_marks: false)
-    }
-
-    code = found else return :unknown
-    proof if code.is_packed() { packed_lookup_is_exact(self, labels, code) }
-    if @packed_sets.find(code) is some(number) { return :known(StreamId(number)) }
-    if code.is_packed() and @dictionary.count_names(code) == labels.size { return :new_set(code) }
-  }
-
-  (number, is_due) = @find_stream(labels) else return :unknown
-  if is_due { :due(StreamId(number)) } else { :known(StreamId(number)) }
-}
-
-// Works out an entry's Code. It's none if some label has no term. If an alert is due for one, the
-// Code isn't packed, which leaves the entry to the general lookup.
-inline fn Service.code_for(self, labels: [Label], edit steady: Steady, tests_marks: Bool) -> Code? {
-  require labels.size <= steady_labels.max_labels
-  proved require @agrees_with(steady) and (tests_marks or not @dictionary.hides_values)
-  claim @agrees_with(steady) and if result is none { not knows_all(@dictionary, labels) }
-  claim if result is some(code) and code.is_packed() {
-    knows_all(@dictionary, labels)
-      and code == code_of(@dictionary, terms_for(@dictionary, labels))
-      and not @has_due(labels)
-  }
-
-  // The lookups come first, so that the processor can compare the steady labels while it waits.
-  all = all_positions(labels.size)
-  var code = Code.start(labels.size), missed: Positions = 0, left = without(all, steady.positions)
-  spec var found: Positions = 0
-  while left != 0 {
-    invariant @is_sum(code, Code.start(labels.size), found, labels)
-    invariant every at in 0..steady_labels.max_labels {
-      (has_position(found, at) or has_position(missed, at) or has_position(left, at))
-        == (at < labels.size and not has_position(steady.positions, at))
-    }
-
-    at = take_position(edit left)
-    if @dictionary.find_near(labels[at], tests_marks) is some(term) {
-      proof sums_one_more(self, code, Code.start(labels.size), found, labels, at)
-      code = code.plus(@dictionary.terms.code(term))
-      spec found = with_position(found, at)
-    } else {
-      missed = with_position(missed, at)
-    }
-  }
-
-  far = missed
-  missed = either(missed, both(steady.forget_changed(labels), all))
-  proof steady_code_is_sum(self, steady, labels)
-
-  // No alert is due for a steady label, or for one that `find_near` finds.
-  rest = if missed == 0 { Code {} } else { try @code_at(missed, far, labels) }
-  proof constants_have_bits()
-  proof if rest != unpacked {
-    parts_make_the_code(self, labels, code, found, steady.code, steady.positions, rest, missed)
-  }
-
-  code.plus(steady.code).plus(rest)
-}
-
-// `far` has those of the positions that `find_near` has already missed.
-inline fn Service.code_at(self, positions: Positions, far: Positions, labels: [Label]) -> Code? {
-  proved require every at in 0..steady_labels.max_labels {
-    if has_position(positions, at) { at < labels.size }
-  }
-
-  proved require @are_far(far, labels)
-  claim if result is some(code) {
-    code == unpacked or @is_sum(code, Code {}, positions, labels)
-  } else {
-    not knows_all(@dictionary, labels)
-  }
-
-  var code = Code {}, left = positions
-  spec var found: Positions = 0
-  while left != 0 {
-    invariant @is_sum(code, Code {}, found, labels)
-    invariant every at in 0..steady_labels.max_labels {
-      (has_position(found, at) or has_position(left, at)) == has_position(positions, at)
-    }
-
-    at = take_position(edit left)
-    label = labels[at]
-    term = try if is_among(far, at) { @dictionary.find_far(label) } else { @dictionary.find(label) }
-    if @reported.is_due(term, @dictionary) { return unpacked }
-
-    proof sums_one_more(self, code, Code {}, found, labels, at)
-    code = code.plus(@dictionary.terms.code(term))
-    spec found = with_position(found, at)
-  }
-
-  code
-}
-
-// The general lookup, which copes with repeated names and with sets that aren't packed. It also
-// says whether an alert is due.
-simd fn Service.find_stream(edit self, labels: [Label]) -> (u32, Bool)? {
-  claim @stores_the_same(old self) and @has_reported_the_same(old self)
-  claim if result is some((number, is_due)) {
-    @holds(number, labels) and is_due == @has_due(labels)
-  } else {
-    @lacks(labels)
-  }
-
-  (search, terms_code, is_due) = try pick_all(@dictionary, @reported, edit @sets, labels)
-  @expects_unpacked = not terms_code.is_packed()
-  code = terms_code.plus(Code.start(search.size))
-  proof same_bits_are_equal(code, code_of(@dictionary, search.terms))
-  proof finds_its_set(self, search.terms, labels)
-  if code.is_packed() { return (try @packed_sets.find(code), is_due) }
-  proof list_lookup_is_exact(self, search, labels)
-  (try @sets.find(search, @dictionary.terms), is_due)
-}
-
-// Picks each label's term, adds up their Codes, and says whether an alert is due. It's none if one
-// has no term, or two conflict.
-inline fn pick_all(
-  dictionary: Dictionary,
-  reported: Reported,
-  edit sets: Sets,
-  labels: [Label],
-) -> (Search, Code, Bool)? {
-  proved require reported.fits(dictionary)
-  claim identical(sets.contents, old sets.contents)
-  claim if result is some((_, _, is_due)) {
-    is_due == any label in labels { reported.lacks_alert(label, dictionary) }
-  }
-
-  claim if result is some((search, code, _)) {
-    sets.is_current(search, labels.size)
-      and has_picked(dictionary, sets, search)
-      and is_set(dictionary, search.terms)
-      and is_set_for(dictionary, search.terms, labels)
-      and every bit in 0..bit_count { code.has(bit) == any_has_bit(dictionary, search.terms, bit) }
-  } else {
-    has_conflict(labels) or not knows_all(dictionary, labels)
-  }
-
-  var search = sets.begin(labels.size), code = Code {}, is_due = false
-  for position, label in labels {
-    invariant has_picked(dictionary, sets, search) and is_set(dictionary, search.terms)
-    invariant is_due == any done in labels[..position] { reported.lacks_alert(done, dictionary) }
-
-    invariant every name: Id {
-      if sets.picked_position(search, name) is some(at) {
-        0 <= at < position and dictionary.term_for(labels[at]) == sets.picked_term(search, name)
-      }
-    }
-
-    term = dictionary.find_near(label) else {
-      other = try dictionary.find_far(label)
-      if reported.is_due(other, dictionary) { is_due = true }
-      other
-    }
-
-    spec picked = search.terms
-    if sets.pick(edit search, dictionary.terms.name_id(term), term, position) is some(earlier) {
-      // Two values are a conflict, even if they fold into the same term.
-      proof names_have_one_id(dictionary, term, dictionary.term_for(labels[earlier]) else term)
-      if labels[earlier].value != label.value { return none }
-      proof same_labels_have_one_set(dictionary, picked, labels[..position], labels[..position + 1])
-    } else {
-      code = code.plus(dictionary.terms.code(term))
-      proof one_more_name(dictionary, picked, labels[..position], label, term)
-    }
-  }
-
-  (search, code, is_due)
 }
 
 // Finds a stream's set again, given its number too. It's the hash of a packed set, and the Id of
@@ -850,145 +633,6 @@ fn repeated_name(sorted: [Label]) -> Str? {
   }
 
   none
-}
-
-// The labels come in order of name.
-internal fn Service.labels_of(self, stream: StreamId, bookmark: Bookmark) -> List<StreamLabel> {
-  proved require @bookmark_of(u32(stream)) == bookmark
-  claim every entry: List<Label> {
-    if @holds(u32(stream), entry) { @shows(result, entry) }
-  }
-
-  claim @has_just(u32(stream), result) and result.all_distinct(label => label.name)
-
-  spec terms = @terms_of(stream)
-  proof shown_names_differ(self, terms)
-  var labels = List<StreamLabel>()
-  labels.reserve(min(@dictionary.name_count(), 16))
-  if @packed_code(stream, bookmark) is some(code) {
-    for done, name in @dictionary.packed_names {
-      invariant every term in terms {
-        if @dictionary.packed_names[..done].has(@dictionary.terms.name_id_of(term)) {
-          labels.has(@term_as_shown(term))
-        }
-      }
-
-      invariant every label in labels {
-        any term in terms {
-          @term_as_shown(term) == label
-            and @dictionary.packed_names[..done].has(@dictionary.terms.name_id_of(term))
-        }
-      }
-
-      invariant labels.all_distinct(label => label.name)
-
-      if term_in(@dictionary, code, name, proof_only(terms)) is some(term) {
-        labels.push(@label_of(term))
-      }
-    }
-  } else {
-    for done, term in @sets.terms_of(bookmark) {
-      invariant labels.size == done
-        and every at in 0..done { labels[at] == @term_as_shown(terms[at]) }
-
-      labels.push(@label_of(term))
-    }
-  }
-
-  proof shows_every_entry(self, stream, labels)
-  labels
-}
-
-inline fn Service.label_of(self, term: Term) -> StreamLabel {
-  claim if @dictionary.terms.has(term) { result == @term_as_shown(term) }
-
-  StreamLabel { name: @dictionary.name_of(term), value: @dictionary.terms.value_of(term) }
-}
-
-// Makes a later `labels_of` quicker.
-pub fn Service.prefetch(self, bookmark: Bookmark) { @packed_sets.prefetch(bookmark) }
-
-internal fn Service.is_overflow(self, stream: StreamId, bookmark: Bookmark) -> Bool {
-  proved require @bookmark_of(u32(stream)) == bookmark
-  claim result == @has_folded_label(u32(stream))
-  claim every entry: List<Label> {
-    if @holds(u32(stream), entry) {
-      result == any label in entry { not @keeps_value(label) }
-    }
-  }
-
-  prove every entry: List<Label> {
-    if @holds(u32(stream), entry) {
-      (any label in entry { not @keeps_value(label) })
-        == any term in @terms_of(stream) { @term_as_shown(term).value is none }
-    }
-  } by {
-    if @holds(u32(stream), entry) { terms_show_the_entry(self, stream, entry) }
-  }
-
-  prove every term in @terms_of(stream) { @has_label(u32(stream), @term_as_shown(term)) }
-  @has_folded_term(stream, bookmark)
-}
-
-inline fn Service.has_folded_term(self, stream: StreamId, bookmark: Bookmark) -> Bool {
-  spec terms = @terms_of(stream)
-  proved require @bookmark_of(u32(stream)) == bookmark
-  claim result == any term in terms { @term_as_shown(term).value is none }
-
-  code = @packed_code(stream, bookmark)
-    else return @sets.terms_of(bookmark).any(term => @dictionary.terms.is_folded(term))
-
-  for done, name in @dictionary.packed_names {
-    invariant every term in terms {
-      if @dictionary.packed_names[..done].has(@dictionary.terms.name_id_of(term)) {
-        @term_as_shown(term).value is not none
-      }
-    }
-
-    if term_in(@dictionary, code, name, proof_only(terms)) is some(term)
-        and @dictionary.terms.is_folded(term) {
-      return true
-    }
-  }
-
-  false
-}
-
-// Returns a stream's Code, or none if its set is stored as a list.
-inline fn Service.packed_code(self, stream: StreamId, bookmark: Bookmark) -> Code? {
-  spec terms = @terms_of(stream)
-  proved require @bookmark_of(u32(stream)) == bookmark
-  claim is_set(@dictionary, terms)
-  claim if result is some(code) {
-    code == code_of(@dictionary, terms) and code.is_packed() and every term in terms {
-      @dictionary.packed_names.has(@dictionary.terms.name_id_of(term))
-    }
-  } else {
-    @sets.contents.get(bookmark)?.terms == terms
-  }
-
-  proof if code_of(@dictionary, terms).is_packed() {
-    set_codes.names_are_packed(@dictionary, terms)
-  }
-
-  @packed_sets.code_of(u32(stream), bookmark)
-}
-
-// Returns the term that a packed set has for this name.
-inline fn term_in(
-  dictionary: Dictionary,
-  code: Code,
-  name: Id,
-  set: ProofOnly<List<Term>>,
-) -> Term? {
-  proved require is_set(dictionary, set) and code == code_of(dictionary, set) and code.is_packed()
-  claim if result is some(term) { set.has(term) and dictionary.terms.name_id_of(term) == name }
-  claim every term in set {
-    if dictionary.terms.name_id_of(term) == name { result == term }
-  }
-
-  proof set_codes.field_tells_the_term(dictionary, set, name)
-  dictionary.term_in(code, name)
 }
 
 pub fn Service.value_count(self, label: Str) -> Size {
