@@ -1,0 +1,208 @@
+// Makes a stream for an entry that has none, or else turns the entry away to the catch-all.
+
+part of service
+
+// Makes a stream for labels that weren't recognized, whose Code may be known. Returns none, and
+// stores nothing, if they belong in the catch-all.
+internal fn Service.admit(
+  edit self,
+  labels: [Label],
+  known_code: Code?,
+  number: Size,
+  edit alerts: List<Alert>,
+) -> Bookmark? {
+  // Once every service is full, there may be no number left.
+  proved require @stream_count == @max_streams or number <= u32.max_value()
+  proved require number > u32.max_value() or not @has(u32(number))
+  proved require @vacancies.lowest() is not some(lowest) or lowest == number
+  proved require @lacks(labels)
+    and if known_code is some(code) { @have_code(labels, code) and not @has_due(labels) }
+  claim (result is none) == (old @stream_count == @max_streams or has_conflict(labels))
+  claim @stream_count == old @stream_count + Int(result is not none)
+  claim @extends(old self) and @fills_before_folding(old self)
+  claim if result is not none {
+    @fills_vacancy(old self, u32(number)) and @folds_only_full_labels(labels)
+  }
+
+  claim @reports_folding(old self, labels, result is none, alerts, old alerts)
+  claim @reports_catch_all(old self, labels, result is none, alerts, old alerts)
+  claim identical(@runaways, old @runaways) and adds_no_runaway(alerts, old alerts)
+  claim if result is not none { @bookmark_of(u32(number)) == result }
+  claim if result is none { @stores_the_same(old self) } else { @holds(u32(number), labels) }
+  claim every other: u32 {
+    @has(other) == ((old self).has(other) or (result is not none and other == number))
+  }
+
+  claim if result is none {
+    identical(@dictionary, old @dictionary)
+      and identical(@packed_sets, old @packed_sets)
+      and identical(@sets, old @sets)
+  }
+
+  // A service that has run out reports no conflicts, so its entries needn't be sorted.
+  if @reported.full { return none }
+
+  is_full = @stream_count >= @max_streams
+  if not is_full and known_code is some(code) {
+    spec terms = terms_for(@dictionary, labels)
+    proof a_set_has_no_conflict(@dictionary, labels)
+    proof is_set_of_its_terms(@dictionary, terms, labels)
+    proof is_another_set(self, terms, labels)
+    proof only_full_labels_fold(self, terms, labels)
+    return @store(code, [], u32(number), proof_only(terms))
+  }
+
+  sorted = sorted_labels(labels)
+  proof same_labels_have_one_set(@dictionary, [], labels, sorted)
+  if repeated_name(sorted) is some(name) {
+    // Keeping either the first value or the last would let the order of labels choose the stream.
+    if not replace(edit @reported.conflict, true) {
+      alerts.push(Alert { service: @name, problem: :conflicting_values(name) })
+    }
+
+    return none
+  }
+
+  if is_full {
+    @reported.full = true
+    alerts.push(@full_alert())
+    return none
+  }
+
+  terms = @intern_all(sorted)
+  proof same_labels_have_one_set(@dictionary, terms, labels, sorted)
+  proof terms_tell_the_folds(self, terms, labels)
+  proof value_alerts_are_kept(old self, self)
+  @report_values(terms, edit alerts)
+  prove @reports_folding(old self, labels, false, alerts, old alerts)
+  proof still_lacks(old self, self, labels)
+  proof only_full_labels_fold(self, terms, labels)
+  proof is_another_set(self, terms, labels)
+  spec before = self
+  bookmark = @store(set_code(@dictionary, terms), terms, u32(number), proof_only(terms))
+  proof value_alerts_are_kept(before, self)
+  proof folds_are_kept(before, self, labels)
+  bookmark
+}
+
+fn sorted_labels(labels: [Label]) -> List<Label> {
+  claim same_labels(labels, result) and is_in_order(result)
+
+  var sorted = labels.sorted_by(label => (label.name, label.value))
+  sorted.dedup()
+  sorted
+}
+
+fn repeated_name(sorted: [Label]) -> Str? {
+  proved require is_in_order(sorted)
+  claim if result is none { sorted.all_distinct(label => label.name) } else { has_conflict(sorted) }
+
+  for at in 1..sorted.size {
+    if sorted[at].name == sorted[at - 1].name { return sorted[at].name }
+  }
+
+  none
+}
+
+fn Service.intern_all(edit self, labels: [Label]) -> List<Term> {
+  proved require not @reported.full
+  proved require labels.all_distinct(label => label.name)
+  claim is_set(@dictionary, result) and is_set_for(@dictionary, result, labels)
+  claim gain_no_old_term(labels, old @dictionary, @dictionary) and @fills_before_folding(old self)
+  claim @dictionary.extends(old @dictionary)
+    and identical(@streams, old @streams)
+    and @stream_count == old @stream_count
+    and @has_reported_the_same(old self)
+
+  var terms = List<Term>()
+  terms.reserve(labels.size)
+  for done, label in labels {
+    invariant @dictionary.extends(old @dictionary)
+      and identical(@streams, old @streams)
+      and @stream_count == old @stream_count
+    invariant terms.size == done
+      and every at in 0..done { @dictionary.term_for(labels[at]) == terms[at] }
+
+    // The names differ, so filling one up can't make a later label fold into an old stream's term.
+    invariant every at in done..labels.size {
+      @dictionary.term_for(labels[at]) == (old @dictionary).term_for(labels[at])
+    }
+
+    terms.push(@intern(label))
+  }
+
+  @sets.allow_names(@dictionary.name_count())
+  proof distinct_names_make_a_set(@dictionary, terms, labels)
+  terms
+}
+
+fn Service.intern(edit self, label: Label) -> Term {
+  proved require not @reported.full
+  claim @dictionary.term_for(label) == result
+  claim (old @dictionary).term_for(label) == result or not (old @dictionary).terms.has(result)
+  claim @dictionary.changes_only(label.name, old @dictionary) and @fills_before_folding(old self)
+  claim @dictionary.extends(old @dictionary)
+    and identical(@streams, old @streams)
+    and @stream_count == old @stream_count
+    and @has_reported_the_same(old self)
+
+  term = @dictionary.find_or_add(label)
+  proof codes_are_kept(old self, @dictionary)
+  term
+}
+
+fn set_code(dictionary: Dictionary, terms: [Term]) -> Code {
+  proved require has_all(dictionary, terms)
+  claim result == code_of(dictionary, terms)
+
+  var code = Code.start(terms.size)
+  for done, term in terms {
+    invariant every bit in 0..bit_count {
+      code.has(bit) == (start_of(terms).has(bit) or any_has_bit(dictionary, terms[..done], bit))
+    }
+
+    code = code.plus(dictionary.terms.code(term))
+  }
+
+  proof same_bits_are_equal(code, code_of(dictionary, terms))
+  code
+}
+
+// Stores a new set, under the lowest vacant number if there is one. A set that isn't packed needs
+// its terms in `listed`.
+fn Service.store(
+  edit self,
+  code: Code,
+  listed: [Term],
+  number: u32,
+  terms: ProofOnly<List<Term>>,
+) -> Bookmark {
+  proved require @is_new(number, terms) and code == code_of(@dictionary, terms)
+  proved require code.is_packed() or listed == terms
+  proved require @vacancies.lowest() is not some(lowest) or lowest == number
+  claim @adds(old self, number, Stream { terms, bookmark: result })
+    and @fills_vacancy(old self, number)
+  claim @has_reported_the_same(old self)
+
+  bookmark = if code.is_packed() {
+    @packed_sets.add(code, number)
+  } else {
+    @sets.add(listed, number)
+  }
+
+  @streams = proof_only(@streams.with_entry(number, Stream { terms, bookmark }))
+  @members.push(Member { number, bookmark })
+  @vacancies.fill_lowest()
+  @stream_count += 1
+
+  // Once the service is full, the lookups fold every unknown value of a label that's folding.
+  if @stream_count == @max_streams { @dictionary.close() }
+  prove every _, stream in @streams {
+    is_set(@dictionary, stream.terms)
+      and code_of(@dictionary, stream.terms) == code_of(old @dictionary, stream.terms)
+  } by {
+    code_never_changes(old @dictionary, @dictionary, stream.terms)
+  }
+
+  bookmark
+}

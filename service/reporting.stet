@@ -1,0 +1,108 @@
+// Raises a service's alerts. reported.stet remembers them, so that each comes once.
+
+part of service
+
+// Raises the alerts that are due for an entry whose stream was already there.
+internal fn Service.report_folds(edit self, labels: [Label], edit alerts: List<Alert>) {
+  proved require not @lacks(labels)
+  claim identical(self, Service { ..old self, reported: @reported })
+  claim @reports_folding(old self, labels, false, alerts, old alerts)
+  claim @reports_catch_all(old self, labels, false, alerts, old alerts)
+  claim adds_no_runaway(alerts, old alerts)
+
+  terms = sorted_labels(labels).filter_map(label => @dictionary.find(label))
+  prove is_set_for(@dictionary, terms, labels)
+  proof terms_tell_the_folds(self, terms, labels)
+  proof only_full_labels_fold(self, terms, labels)
+  if not @reported.full and terms.any(term => @dictionary.cause_of(term) == :stream_limit) {
+    @reported.full = true
+    alerts.push(@full_alert())
+  }
+
+  @report_values(terms, edit alerts)
+}
+
+// Raises the value alerts that are due for an entry's terms, which are in order of name.
+fn Service.report_values(edit self, terms: [Term], edit alerts: List<Alert>) {
+  proved require has_all(@dictionary, terms)
+  claim identical(self, Service {
+    ..old self,
+    reported: Reported { ..old @reported, folds: @reported.folds },
+  })
+
+  claim @reports_new_values(old self, alerts, old alerts)
+  claim every name: Str {
+    @has_value_alert(name)
+      == ((old self).has_value_alert(name) or @folds_term(terms, name, :value_limit))
+  }
+
+  claim count_full(alerts) == count_full(old alerts)
+    and count_conflicts(alerts) == count_conflicts(old alerts)
+    and adds_no_runaway(alerts, old alerts)
+
+  for done, term in terms {
+    invariant identical(self, Service {
+      ..old self,
+      reported: Reported { ..old @reported, folds: @reported.folds },
+    })
+
+    invariant @reported.fits(@dictionary) and @reports_new_values(old self, alerts, old alerts)
+    invariant every name: Str {
+      @has_value_alert(name)
+        == ((old self).has_value_alert(name) or @folds_term(terms[..done], name, :value_limit))
+    }
+
+    invariant count_full(alerts) == count_full(old alerts)
+      and count_conflicts(alerts) == count_conflicts(old alerts)
+      and adds_no_runaway(alerts, old alerts)
+
+    proof reports.one_term_has_the_alert(@reported, term, @dictionary)
+    if @dictionary.cause_of(term) != :value_limit or @reported.folds.has(term) { continue }
+
+    @reported.folds.add(term)
+    problem = Problem.too_many_values(@dictionary.name_of(term), @dictionary.max_values)
+    alerts.push(Alert { service: @name, problem })
+  }
+}
+
+// The entry that found the service full may be innocent, so this looks at what filled it.
+fn Service.full_alert(self) -> Alert {
+  claim result.service == @name and result.problem is :too_many_streams(_, _, _)
+
+  usage = @label_usage()
+  problem = Problem.too_many_streams(usage.first()?.name, @max_streams, usage.size)
+  Alert { service: @name, problem }
+}
+
+// Counts the values of an entry that went to the catch-all, if the stream alert has been raised.
+internal fn Service.look_for_runaways(edit self, labels: [Label], edit alerts: List<Alert>) {
+  claim identical(self, Service { ..old self, runaways: @runaways })
+  claim @reports_runaways(old self, labels, true, alerts, old alerts)
+  claim @reports_new_values(old self, alerts, old alerts)
+  claim count_full(alerts) == count_full(old alerts)
+    and count_conflicts(alerts) == count_conflicts(old alerts)
+
+  if not @reported.full { return }
+
+  names = @runaways.count(labels, @dictionary)
+  for done, name in names {
+    invariant alerts.size == old alerts.size + done and every at in old alerts.size..alerts.size {
+      alerts[at].problem is :runaway_label(label, limit)
+        and label == names[at - old alerts.size]
+        and limit == @runaways.limit
+    }
+
+    invariant every label: Str {
+      count_runaway(alerts, label)
+        == count_runaway(old alerts, label) + Int(names[..done].has(label))
+    }
+
+    alerts.push(Alert { service: @name, problem: :runaway_label(name, @runaways.limit) })
+  }
+}
+
+internal fn Service.forget_conflict(edit self) {
+  claim @forgets_only_conflict(old self)
+
+  @reported.conflict = false
+}
