@@ -23,7 +23,7 @@ import ./tables/index { Id }
 import ./tables/members { fills_exactly, has_no_repeats, same_members }
 import ./tables/packed_sets { PackedSets }
 import ./tables/rows { Label, is_short }
-import ./tables/runaways { Runaways, a_place_has_a_value, is_new_value, known_labels_add_nothing }
+import ./tables/runaways { a_place_has_a_value, is_new_value, known_labels_add_nothing }
 import ./tables/set_codes {
   any_has_bit, code_is_exact, code_never_changes, code_of, count_shows_a_set, has_all, is_set,
   order_is_ignored, start_of,
@@ -49,6 +49,9 @@ pub data Limits {
   // How many streams it can have, besides its catch-all. Streams with folded labels count too.
   streams: Size = 10_000,
 }
+
+// A label has run away once it has had more values than this.
+fn runaway_limit(limits: Limits) -> Size { min(limits.values_per_label, limits.streams) }
 
 // Finds a stream's set again, given its number too. It's the hash of a packed set, and the Id of
 // any other.
@@ -77,18 +80,16 @@ pub type Service {
   pub readonly vacancies: Vacancies = Vacancies.new(),
   // An entry whose set isn't packed is usually followed by more, so they skip the packed lookup.
   expects_unpacked: Bool = false,
-  reported: Reported = Reported {},
-  runaways: Runaways,
+  reported: Reported,
 }
   claim @stream_count <= @max_streams
   claim @dictionary.is_closed == (@stream_count == @max_streams)
-  claim if @reported.full { @stream_count == @max_streams }
+  claim if @reported.has_stream_alert { @stream_count == @max_streams }
   claim @reported.fits(@dictionary)
-  // Nothing is counted before the stream alert, and no value is both counted and in a stream.
-  claim @runaways.limit == min(@dictionary.max_values, @max_streams)
-  claim @reported.full or @runaways.is_empty()
+  claim @reported.runaways.limit == min(@dictionary.max_values, @max_streams)
+  // No value is both counted toward a runaway alert and in a stream.
   claim every label: Label {
-    if @runaways.has_counted(label) { is_new_value(label, @dictionary) }
+    if @reported.runaways.has_counted(label) { is_new_value(label, @dictionary) }
   }
   claim every method { @catch_all == old @catch_all and @name == old @name }
   claim every method except [set_limits] { @limits() == (old self).limits() }
@@ -149,7 +150,7 @@ pub fn Service.new(
     packed_sets: PackedSets.new(hasher),
     sets: Sets.new(hasher),
     max_streams: limits.streams,
-    runaways: Runaways.new(min(limits.values_per_label, limits.streams)),
+    reported: Reported.new(runaway_limit(limits)),
   }
 }
 
@@ -184,8 +185,7 @@ internal fn Service.set_limits(edit self, limits: Limits) {
   // allow(slow-guard): it's one more pass over the names, in a call that's seldom made.
   @dictionary.set_room(limits.values_per_label, is_closed: @stream_count == limits.streams)
   @max_streams = limits.streams
-  @reported = Reported {}
-  @runaways = Runaways.new(min(limits.values_per_label, limits.streams))
+  @reported.forget_all(runaway_limit(limits))
   proof labels_are_kept(old self, self)
 }
 
@@ -213,9 +213,8 @@ internal fn Service.lift_mark(edit self, label: Str) {
 
   if not @dictionary.is_marked(label) { return }
 
+  @reported.forget_all(runaway_limit(@limits()))
   @dictionary.lift_mark(label)
-  @reported = Reported {}
-  @runaways = Runaways.new(@runaways.limit)
   proof codes_are_kept(old self, @dictionary)
   proof labels_are_kept(old self, self)
 }

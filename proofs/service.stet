@@ -480,14 +480,14 @@ pub proof fn known_code_adds_nothing(service: Service, labels: [Label], code: Co
   require service.have_code(labels, code)
   claim service.reports_runaways(service, labels, true, [], [])
 
-  known_labels_add_nothing(service.runaways, labels, service.dictionary)
+  known_labels_add_nothing(service.reported.runaways, labels, service.dictionary)
 }
 
 pub proof fn folding_is_no_runaway(service: Service, name: Str) {
   claim service.is_folding(name) or not service.has_value_alert(name)
   claim not (service.is_folding(name) and service.is_runaway(name))
 
-  a_place_has_a_value(service.runaways, name)
+  a_place_has_a_value(service.reported.runaways, name)
 }
 
 proof fn codes_are_kept(before: Service, now: Dictionary) {
@@ -529,7 +529,7 @@ spec fn Service.has_only(self, members: [Member], other: Service) -> Bool {
     and @has_same_marks(other)
     and @stream_count == members.size
     and @vacancies.size() == 0
-    and not @reported.full
+    and not @reported.has_stream_alert
     and (every number: u32 {
       @has(number) == any member in members { member.number == number }
     })

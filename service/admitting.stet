@@ -26,7 +26,8 @@ internal fn Service.admit(
 
   claim @reports_folding(old self, labels, result is none, alerts, old alerts)
   claim @reports_catch_all(old self, labels, result is none, alerts, old alerts)
-  claim identical(@runaways, old @runaways) and adds_no_runaway(alerts, old alerts)
+  claim identical(@reported.runaways, (old @reported).runaways)
+    and adds_no_runaway(alerts, old alerts)
   claim if result is not none { @bookmark_of(u32(number)) == result }
   claim if result is none { @stores_the_same(old self) } else { @holds(u32(number), labels) }
   claim every other: u32 {
@@ -40,7 +41,7 @@ internal fn Service.admit(
   }
 
   // A service that has run out reports no conflicts, so its entries needn't be sorted.
-  if @reported.full { return none }
+  if @reported.has_stream_alert { return none }
 
   is_full = @stream_count >= @max_streams
   if not is_full and known_code is some(code) {
@@ -56,16 +57,12 @@ internal fn Service.admit(
   proof same_labels_have_one_set(@dictionary, [], labels, sorted)
   if repeated_name(sorted) is some(name) {
     // Keeping either the first value or the last would let the order of labels choose the stream.
-    if not replace(edit @reported.conflict, true) {
-      alerts.push(Alert { service: @name, problem: :conflicting_values(name) })
-    }
-
+    @report_conflict(name, edit alerts)
     return none
   }
 
   if is_full {
-    @reported.full = true
-    alerts.push(@full_alert())
+    @report_stream_limit(edit alerts)
     return none
   }
 
@@ -105,7 +102,7 @@ fn repeated_name(sorted: [Label]) -> Str? {
 }
 
 fn Service.intern_all(edit self, labels: [Label]) -> List<Term> {
-  proved require not @reported.full
+  proved require not @reported.has_stream_alert
   proved require labels.all_distinct(label => label.name)
   claim is_set(@dictionary, result) and is_set_for(@dictionary, result, labels)
   claim gain_no_old_term(labels, old @dictionary, @dictionary) and @fills_before_folding(old self)
@@ -137,7 +134,7 @@ fn Service.intern_all(edit self, labels: [Label]) -> List<Term> {
 }
 
 fn Service.intern(edit self, label: Label) -> Term {
-  proved require not @reported.full
+  proved require not @reported.has_stream_alert
   claim @dictionary.term_for(label) == result
   claim (old @dictionary).term_for(label) == result or not (old @dictionary).terms.has(result)
   claim @dictionary.changes_only(label.name, old @dictionary) and @fills_before_folding(old self)

@@ -5,7 +5,7 @@ part of service
 // Raises the alerts that are due for an entry whose stream was already there.
 internal fn Service.report_folds(edit self, labels: [Label], edit alerts: List<Alert>) {
   proved require not @lacks(labels)
-  claim identical(self, Service { ..old self, reported: @reported })
+  claim @changes_only_reported(old self) and identical(@reported.runaways, (old @reported).runaways)
   claim @reports_folding(old self, labels, false, alerts, old alerts)
   claim @reports_catch_all(old self, labels, false, alerts, old alerts)
   claim adds_no_runaway(alerts, old alerts)
@@ -14,9 +14,8 @@ internal fn Service.report_folds(edit self, labels: [Label], edit alerts: List<A
   prove is_set_for(@dictionary, terms, labels)
   proof terms_tell_the_folds(self, terms, labels)
   proof only_full_labels_fold(self, terms, labels)
-  if not @reported.full and terms.any(term => @dictionary.cause_of(term) == :stream_limit) {
-    @reported.full = true
-    alerts.push(@full_alert())
+  if terms.any(term => @dictionary.cause_of(term) == :stream_limit) {
+    @report_stream_limit(edit alerts)
   }
 
   @report_values(terms, edit alerts)
@@ -25,11 +24,7 @@ internal fn Service.report_folds(edit self, labels: [Label], edit alerts: List<A
 // Raises the value alerts that are due for an entry's terms, which are in order of name.
 fn Service.report_values(edit self, terms: [Term], edit alerts: List<Alert>) {
   proved require has_all(@dictionary, terms)
-  claim identical(self, Service {
-    ..old self,
-    reported: Reported { ..old @reported, folds: @reported.folds },
-  })
-
+  claim @changes_only_reported(old self) and @reported.changes_only_value_alerts(old @reported)
   claim @reports_new_values(old self, alerts, old alerts)
   claim every name: Str {
     @has_value_alert(name)
@@ -41,11 +36,8 @@ fn Service.report_values(edit self, terms: [Term], edit alerts: List<Alert>) {
     and adds_no_runaway(alerts, old alerts)
 
   for done, term in terms {
-    invariant identical(self, Service {
-      ..old self,
-      reported: Reported { ..old @reported, folds: @reported.folds },
-    })
-
+    invariant @changes_only_reported(old self)
+      and @reported.changes_only_value_alerts(old @reported)
     invariant @reported.fits(@dictionary) and @reports_new_values(old self, alerts, old alerts)
     invariant every name: Str {
       @has_value_alert(name)
@@ -57,16 +49,23 @@ fn Service.report_values(edit self, terms: [Term], edit alerts: List<Alert>) {
       and adds_no_runaway(alerts, old alerts)
 
     proof reports.one_term_has_the_alert(@reported, term, @dictionary)
-    if @dictionary.cause_of(term) != :value_limit or @reported.folds.has(term) { continue }
+    if @dictionary.cause_of(term) != :value_limit { continue }
+    if not @reported.note_value_limit(term) { continue }
 
-    @reported.folds.add(term)
     problem = Problem.too_many_values(@dictionary.name_of(term), @dictionary.max_values)
     alerts.push(Alert { service: @name, problem })
   }
 }
 
+// Raises the stream alert, unless the service remembers it.
+inline fn Service.report_stream_limit(edit self, edit alerts: List<Alert>) {
+  proved require @stream_count == @max_streams
+
+  if @reported.note_stream_limit() { alerts.push(@stream_alert()) }
+}
+
 // The entry that found the service full may be innocent, so this looks at what filled it.
-fn Service.full_alert(self) -> Alert {
+fn Service.stream_alert(self) -> Alert {
   claim result.service == @name and result.problem is :too_many_streams(_, _, _)
 
   usage = @label_usage()
@@ -74,22 +73,28 @@ fn Service.full_alert(self) -> Alert {
   Alert { service: @name, problem }
 }
 
+// Raises the conflict alert, unless the service remembers it or the stream alert.
+fn Service.report_conflict(edit self, name: Str, edit alerts: List<Alert>) {
+  if @reported.note_conflict() {
+    alerts.push(Alert { service: @name, problem: :conflicting_values(name) })
+  }
+}
+
 // Counts the values of an entry that went to the catch-all, if the stream alert has been raised.
 internal fn Service.look_for_runaways(edit self, labels: [Label], edit alerts: List<Alert>) {
-  claim identical(self, Service { ..old self, runaways: @runaways })
+  claim @changes_only_reported(old self) and @reported.changes_only_runaways(old @reported)
   claim @reports_runaways(old self, labels, true, alerts, old alerts)
   claim @reports_new_values(old self, alerts, old alerts)
   claim count_full(alerts) == count_full(old alerts)
     and count_conflicts(alerts) == count_conflicts(old alerts)
 
-  if not @reported.full { return }
-
-  names = @runaways.count(labels, @dictionary)
+  names = @reported.note_turned_away(labels, @dictionary)
+  limit = @reported.runaways.limit
   for done, name in names {
     invariant alerts.size == old alerts.size + done and every at in old alerts.size..alerts.size {
-      alerts[at].problem is :runaway_label(label, limit)
+      alerts[at].problem is :runaway_label(label, given)
         and label == names[at - old alerts.size]
-        and limit == @runaways.limit
+        and given == limit
     }
 
     invariant every label: Str {
@@ -97,12 +102,12 @@ internal fn Service.look_for_runaways(edit self, labels: [Label], edit alerts: L
         == count_runaway(old alerts, label) + Int(names[..done].has(label))
     }
 
-    alerts.push(Alert { service: @name, problem: :runaway_label(name, @runaways.limit) })
+    alerts.push(Alert { service: @name, problem: :runaway_label(name, limit) })
   }
 }
 
 internal fn Service.forget_conflict(edit self) {
   claim @forgets_only_conflict(old self)
 
-  @reported.conflict = false
+  @reported.forget_conflict()
 }

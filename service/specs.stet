@@ -259,10 +259,10 @@ pub spec fn Service.has_value_alert(self, label: Str) -> Bool {
   @reported.has_value_alert(label, @dictionary)
 }
 
-pub spec fn Service.has_stream_alert(self) -> Bool { @reported.full }
+pub spec fn Service.has_stream_alert(self) -> Bool { @reported.has_stream_alert }
 
 pub spec fn Service.is_runaway(self, label: Str) -> Bool {
-  @runaways.is_runaway(label, @dictionary)
+  @reported.runaways.is_runaway(label, @dictionary)
 }
 
 // Whether an entry that goes to a stream with this label has to raise an alert.
@@ -273,20 +273,19 @@ pub spec fn Service.has_due(self, labels: [Label]) -> Bool {
 }
 
 pub spec fn Service.has_reported_the_same(self, before: Service) -> Bool {
-  identical(@reported, before.reported) and identical(@runaways, before.runaways)
+  identical(@reported, before.reported)
+}
+
+pub spec fn Service.changes_only_reported(self, before: Service) -> Bool {
+  identical(self, Service { ..before, reported: @reported })
 }
 
 // Whether it remembers no alert, and has counted nothing toward a runaway alert.
-pub spec fn Service.remembers_nothing(self) -> Bool {
-  @reported.folds.is_empty()
-    and not @reported.full
-    and not @reported.conflict
-    and @runaways.is_empty()
-}
+pub spec fn Service.remembers_nothing(self) -> Bool { @reported.is_empty() }
 
 // Whether each value alert or stream alert that it remembers is among these.
 pub spec fn Service.remembers_only(self, alerts: [Alert]) -> Bool {
-  (not @reported.full or tells_of_full(alerts, @name)) and every label: Str {
+  (not @reported.has_stream_alert or tells_of_full(alerts, @name)) and every label: Str {
     if @has_value_alert(label) { tells_of_folding(alerts, @name, label) }
   }
 }
@@ -294,14 +293,14 @@ pub spec fn Service.remembers_only(self, alerts: [Alert]) -> Bool {
 // Whether all that it remembers is an earlier one's value alerts, for labels that are still
 // folding.
 pub spec fn Service.keeps_only_value_alerts(self, before: Service) -> Bool {
-  not @reported.full and not @reported.conflict and @runaways.is_empty() and every label: Str {
+  @reported.has_only_value_alerts() and every label: Str {
     @has_value_alert(label) == (before.has_value_alert(label) and @is_folding(label))
   }
 }
 
 // Whether this is an earlier one that has only forgotten its conflict alert.
 pub spec fn Service.forgets_only_conflict(self, before: Service) -> Bool {
-  identical(self, Service { ..before, reported: Reported { ..before.reported, conflict: false } })
+  @changes_only_reported(before) and @reported.forgets_only_conflict(before.reported)
 }
 
 // The alerts that an entry raises.
@@ -351,12 +350,16 @@ pub spec fn Service.reports_catch_all(
   earlier: [Alert],
 ) -> Bool {
   is_folded = any label in labels { @dictionary.why_folded(label) == :stream_limit }
-  runs_out = (is_turned_away or is_folded) and not has_conflict(labels) and not before.reported.full
-  conflicts = has_conflict(labels) and not before.reported.conflict and not before.reported.full
+  runs_out = (is_turned_away or is_folded)
+    and not has_conflict(labels)
+    and not before.reported.has_stream_alert
+  conflicts = has_conflict(labels)
+    and not before.reported.has_conflict_alert
+    and not before.reported.has_stream_alert
   count_full(alerts) == count_full(earlier) + Int(runs_out)
     and count_conflicts(alerts) == count_conflicts(earlier) + Int(conflicts)
-    and @reported.full == (before.reported.full or runs_out)
-    and @reported.conflict == (before.reported.conflict or conflicts)
+    and @reported.has_stream_alert == (before.reported.has_stream_alert or runs_out)
+    and @reported.has_conflict_alert == (before.reported.has_conflict_alert or conflicts)
 }
 
 // Whether an entry's values are counted just if it's turned away to the catch-all with or after the
@@ -370,10 +373,10 @@ pub spec fn Service.reports_runaways(
   alerts: [Alert],
   earlier: [Alert],
 ) -> Bool {
-  (if is_turned_away and @reported.full {
-    @runaways.adds(before.runaways, labels, @dictionary)
+  (if is_turned_away and @reported.has_stream_alert {
+    @reported.runaways.adds(before.reported.runaways, labels, @dictionary)
   } else {
-    identical(@runaways, before.runaways)
+    identical(@reported.runaways, before.reported.runaways)
   })
     and runaways_come_last(alerts, earlier.size, min(@limits().values_per_label, @limits().streams))
     and every label: Str {
