@@ -624,9 +624,9 @@ pub simd fn Registry.record(edit self, service: ServiceId, labels: [Label]) -> S
   claim @services[Int(service)].reports_folding(
     (old @services)[Int(service)],
     labels,
-    result == @catch_all(service),
     @alerts,
     old @alerts,
+    result == @catch_all(service),
   )
   claim @service_name(service) == (old self).service_name(service)
 
@@ -635,9 +635,9 @@ pub simd fn Registry.record(edit self, service: ServiceId, labels: [Label]) -> S
   claim @services[Int(service)].reports_catch_all(
     (old @services)[Int(service)],
     labels,
-    result == @catch_all(service),
     @alerts,
     old @alerts,
+    result == @catch_all(service),
   )
 
   // From the stream alert on, the catch-all's new values are counted. A label gets one runaway
@@ -645,9 +645,9 @@ pub simd fn Registry.record(edit self, service: ServiceId, labels: [Label]) -> S
   claim @services[Int(service)].reports_runaways(
     (old @services)[Int(service)],
     labels,
-    result == @catch_all(service),
     @alerts,
     old @alerts,
+    result == @catch_all(service),
   )
 
   // An entry that already has a stream never gets as far as the code that makes one.
@@ -720,9 +720,27 @@ fn Registry.report_folds(edit self, service: ServiceId, labels: [Label]) {
   claim @changes_only(service, old self)
     and @services[Int(service)].follows(before)
     and @services[Int(service)].stores_the_same(before)
-  claim @services[Int(service)].reports_folding(before, labels, false, @alerts, old @alerts)
-  claim @services[Int(service)].reports_catch_all(before, labels, false, @alerts, old @alerts)
-  claim @services[Int(service)].reports_runaways(before, labels, false, @alerts, old @alerts)
+  claim @services[Int(service)].reports_folding(
+    before,
+    labels,
+    @alerts,
+    old @alerts,
+    is_turned_away: false,
+  )
+  claim @services[Int(service)].reports_catch_all(
+    before,
+    labels,
+    @alerts,
+    old @alerts,
+    is_turned_away: false,
+  )
+  claim @services[Int(service)].reports_runaways(
+    before,
+    labels,
+    @alerts,
+    old @alerts,
+    is_turned_away: false,
+  )
 
   @services[Int(service)].report_folds(labels, edit @alerts)
   proof services.due_alert_is_raised(before, @services[Int(service)], labels, @alerts, old @alerts)
@@ -751,23 +769,23 @@ fn Registry.admit(edit self, service: ServiceId, labels: [Label], code: Code?) -
   claim @services[Int(service)].reports_folding(
     (old @services)[Int(service)],
     labels,
-    result == @catch_all(service),
     @alerts,
     old @alerts,
+    result == @catch_all(service),
   )
   claim @services[Int(service)].reports_catch_all(
     (old @services)[Int(service)],
     labels,
-    result == @catch_all(service),
     @alerts,
     old @alerts,
+    result == @catch_all(service),
   )
   claim @services[Int(service)].reports_runaways(
     (old @services)[Int(service)],
     labels,
-    result == @catch_all(service),
     @alerts,
     old @alerts,
+    result == @catch_all(service),
   )
   claim @is_home(service, result, labels)
     and @services[Int(service)].follows((old @services)[Int(service)])
@@ -776,19 +794,7 @@ fn Registry.admit(edit self, service: ServiceId, labels: [Label], code: Code?) -
   number = if vacant is some(lowest) { Size(lowest) } else { @streams.size }
   admitted = @services[Int(service)].admit(labels, code, number, edit @alerts)
   proof services.still_agrees((old @services)[Int(service)], @services[Int(service)], @steady.value)
-  bookmark = admitted else {
-    proof if code is some(known) {
-      services.known_code_adds_nothing(@services[Int(service)], labels, known)
-    }
-
-    // Labels that have a Code bring no new value.
-    if code is none {
-      @services[Int(service)].look_for_runaways(labels, edit @alerts)
-    }
-
-    return @catch_all(service)
-  }
-
+  bookmark = admitted else return @catch_all(service)
   if vacant is not none {
     @streams[number].bookmark = bookmark
     return StreamId(number)

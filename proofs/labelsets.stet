@@ -121,15 +121,15 @@ internal proof fn recording_keeps_alerts_waiting(
   spec is_turned_away = stream == now.catch_all(service)
 
   require now.changes_only(service, before), own.name == was.name
-  require own.reports_folding(was, labels, is_turned_away, now.alerts, before.alerts)
-  require own.reports_catch_all(was, labels, is_turned_away, now.alerts, before.alerts)
+  require own.reports_folding(was, labels, now.alerts, before.alerts, is_turned_away)
+  require own.reports_catch_all(was, labels, now.alerts, before.alerts, is_turned_away)
 
   claim every id: ServiceId {
     if before.has_waiting(id) { now.has_waiting(id) }
   }
 
   if before.has_waiting(service) {
-    services.new_alerts_are_told(was, own, labels, is_turned_away, now.alerts, before.alerts)
+    services.new_alerts_are_told(was, own, labels, now.alerts, before.alerts, is_turned_away)
   }
 }
 

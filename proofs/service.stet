@@ -331,15 +331,6 @@ proof fn value_alerts_are_kept(before: Service, now: Service) {
   claim every name: Str { now.has_value_alert(name) == before.has_value_alert(name) }
 }
 
-proof fn folds_are_kept(before: Service, now: Service, labels: [Label]) {
-  require now.dictionary.has_same_terms(before.dictionary),
-    now.has_same_marks(before),
-    now.limits() == before.limits()
-  claim every name: Str {
-    now.folds(labels, name, :value_limit) == before.folds(labels, name, :value_limit)
-  }
-}
-
 pub proof fn due_alert_is_raised(
   before: Service,
   now: Service,
@@ -348,8 +339,8 @@ pub proof fn due_alert_is_raised(
   earlier: [Alert],
 ) {
   require before.has_due(labels), not before.lacks(labels), now.stores_the_same(before)
-  require now.reports_folding(before, labels, false, alerts, earlier)
-  require now.reports_catch_all(before, labels, false, alerts, earlier)
+  require now.reports_folding(before, labels, alerts, earlier, is_turned_away: false)
+  require now.reports_catch_all(before, labels, alerts, earlier, is_turned_away: false)
   claim alerts.size > earlier.size
 }
 
@@ -357,13 +348,13 @@ pub proof fn new_alerts_are_told(
   before: Service,
   now: Service,
   labels: [Label],
-  is_turned_away: Bool,
   alerts: [Alert],
   earlier: [Alert],
+  is_turned_away: Bool,
 ) {
   require now.name == before.name, before.remembers_only(earlier)
-  require now.reports_folding(before, labels, is_turned_away, alerts, earlier)
-  require now.reports_catch_all(before, labels, is_turned_away, alerts, earlier)
+  require now.reports_folding(before, labels, alerts, earlier, is_turned_away)
+  require now.reports_catch_all(before, labels, alerts, earlier, is_turned_away)
   claim now.remembers_only(alerts)
 
   added = alerts[earlier.size..]
@@ -476,9 +467,9 @@ proof fn only_full_labels_fold(service: Service, set: [Term], entry: [Label]) {
   claim service.stream_count == service.max_streams or service.folds_only_full_labels(entry)
 }
 
-pub proof fn known_code_adds_nothing(service: Service, labels: [Label], code: Code) {
+proof fn known_code_adds_nothing(service: Service, labels: [Label], code: Code) {
   require service.have_code(labels, code)
-  claim service.reports_runaways(service, labels, true, [], [])
+  claim service.reports_runaways(service, labels, [], [], is_turned_away: true)
 
   known_labels_add_nothing(service.reported.runaways, labels, service.dictionary)
 }

@@ -2,8 +2,19 @@
 
 part of service
 
-// Makes a stream for labels that weren't recognized, whose Code may be known. Returns none, and
-// stores nothing, if they belong in the catch-all.
+// What becomes of an entry that no stream has.
+type Fate =
+  // It gets a stream with this Code, and needs no new term.
+  | stream_with_code(Code)
+  // It gets a stream with these labels, which are in order of name, with none repeated.
+  | stream_with_labels(List<Label>)
+  // It goes to the catch-all, since it gives this label two values.
+  | conflict(Str)
+  // It goes to the catch-all, since the service is full.
+  | no_room
+
+// Makes a stream for labels that weren't recognized, whose Code may be known, and raises their
+// alerts. Returns none, and stores nothing, if they belong in the catch-all.
 internal fn Service.admit(
   edit self,
   labels: [Label],
@@ -18,68 +29,84 @@ internal fn Service.admit(
   proved require @lacks(labels)
     and if known_code is some(code) { @have_code(labels, code) and not @has_due(labels) }
   claim (result is none) == (old @stream_count == @max_streams or has_conflict(labels))
-  claim @stream_count == old @stream_count + Int(result is not none)
   claim @extends(old self) and @fills_before_folding(old self)
-  claim if result is not none {
-    @fills_vacancy(old self, u32(number)) and @folds_only_full_labels(labels)
+  claim if result is some(bookmark) {
+    @gives_stream(old self, labels, u32(number), bookmark)
+  } else {
+    @changes_only_reported(old self)
   }
 
-  claim @reports_folding(old self, labels, result is none, alerts, old alerts)
-  claim @reports_catch_all(old self, labels, result is none, alerts, old alerts)
-  claim identical(@reported.runaways, (old @reported).runaways)
-    and adds_no_runaway(alerts, old alerts)
-  claim if result is not none { @bookmark_of(u32(number)) == result }
-  claim if result is none { @stores_the_same(old self) } else { @holds(u32(number), labels) }
-  claim every other: u32 {
-    @has(other) == ((old self).has(other) or (result is not none and other == number))
+  claim @reports_entry(old self, labels, alerts, old alerts, is_turned_away: result is none)
+
+  match @fate_of(labels, known_code) {
+    :stream_with_code(code) => return @add_with_code(labels, code, u32(number))
+    :stream_with_labels(sorted) => {
+      stream = @add_with_labels(sorted, u32(number))
+      proof same_labels_have_one_set(@dictionary, stream.terms, labels, sorted)
+      proof terms_tell_the_folds(self, stream.terms, labels)
+      @report_values(stream.terms, edit alerts)
+      return stream.bookmark
+    }
+    :conflict(name) => @report_conflict(name, edit alerts)
+    :no_room => @report_stream_limit(edit alerts)
   }
 
-  claim if result is none {
-    identical(@dictionary, old @dictionary)
-      and identical(@packed_sets, old @packed_sets)
-      and identical(@sets, old @sets)
-  }
+  // Labels that have a Code bring no new value, so they needn't be looked up again to be counted.
+  proof if known_code is some(code) { known_code_adds_nothing(self, labels, code) }
+  if known_code is none { @report_runaways(labels, edit alerts) }
+  none
+}
 
-  // A service that has run out reports no conflicts, so its entries needn't be sorted.
-  if @reported.has_stream_alert { return none }
+inline fn Service.fate_of(self, labels: [Label], known_code: Code?) -> Fate {
+  from labels
+  proved require if known_code is some(code) { @have_code(labels, code) }
+  claim @allows(result, labels, known_code)
 
-  is_full = @stream_count >= @max_streams
-  if not is_full and known_code is some(code) {
-    spec terms = terms_for(@dictionary, labels)
+  // The stream alert silences conflicts, so from then on an entry needn't be sorted to find one.
+  if @reported.has_stream_alert { return :no_room }
+
+  is_full = @stream_count == @max_streams
+  if known_code is some(code) {
     proof a_set_has_no_conflict(@dictionary, labels)
-    proof is_set_of_its_terms(@dictionary, terms, labels)
-    proof is_another_set(self, terms, labels)
-    proof only_full_labels_fold(self, terms, labels)
-    return @store(code, [], u32(number), proof_only(terms))
+    return if is_full { :no_room } else { :stream_with_code(code) }
   }
 
   sorted = sorted_labels(labels)
   proof same_labels_have_one_set(@dictionary, [], labels, sorted)
-  if repeated_name(sorted) is some(name) {
-    // Keeping either the first value or the last would let the order of labels choose the stream.
-    @report_conflict(name, edit alerts)
-    return none
-  }
 
-  if is_full {
-    @report_stream_limit(edit alerts)
-    return none
-  }
+  // Keeping either the first value or the last would let the order of labels choose the stream.
+  if repeated_name(sorted) is some(name) { return :conflict(name) }
+  if is_full { :no_room } else { :stream_with_labels(sorted) }
+}
 
-  terms = @intern_all(sorted)
-  proof same_labels_have_one_set(@dictionary, terms, labels, sorted)
-  proof terms_tell_the_folds(self, terms, labels)
-  proof value_alerts_are_kept(old self, self)
-  @report_values(terms, edit alerts)
-  prove @reports_folding(old self, labels, false, alerts, old alerts)
+inline fn Service.add_with_code(edit self, labels: [Label], code: Code, number: u32) -> Bookmark {
+  proved require @can_add(labels, number) and @have_code(labels, code)
+  claim @gives_stream(old self, labels, number, result) and @has_reported_the_same(old self)
+  claim @dictionary.has_same_terms(old @dictionary)
+
+  spec terms = terms_for(@dictionary, labels)
+  proof a_set_has_no_conflict(@dictionary, labels)
+  proof is_set_of_its_terms(@dictionary, terms, labels)
+  proof is_another_set(self, terms, labels)
+  proof only_full_labels_fold(self, terms, labels)
+  @store(code, [], number, proof_only(terms))
+}
+
+// The stream's terms are in the order of the labels.
+inline fn Service.add_with_labels(edit self, labels: [Label], number: u32) -> Stream {
+  proved require @can_add(labels, number) and labels.all_distinct(label => label.name)
+  claim @gives_stream(old self, labels, number, result.bookmark)
+    and @has_reported_the_same(old self)
+  claim is_set_for(@dictionary, result.terms, labels)
+  claim every name: Str { @has_value_alert(name) == (old self).has_value_alert(name) }
+
+  terms = @intern_all(labels)
   proof still_lacks(old self, self, labels)
   proof only_full_labels_fold(self, terms, labels)
   proof is_another_set(self, terms, labels)
-  spec before = self
-  bookmark = @store(set_code(@dictionary, terms), terms, u32(number), proof_only(terms))
-  proof value_alerts_are_kept(before, self)
-  proof folds_are_kept(before, self, labels)
-  bookmark
+  bookmark = @store(set_code(@dictionary, terms), terms, number, proof_only(terms))
+  proof value_alerts_are_kept(old self, self)
+  Stream { terms, bookmark }
 }
 
 fn sorted_labels(labels: [Label]) -> List<Label> {

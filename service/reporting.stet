@@ -5,10 +5,8 @@ part of service
 // Raises the alerts that are due for an entry whose stream was already there.
 internal fn Service.report_folds(edit self, labels: [Label], edit alerts: List<Alert>) {
   proved require not @lacks(labels)
-  claim @changes_only_reported(old self) and identical(@reported.runaways, (old @reported).runaways)
-  claim @reports_folding(old self, labels, false, alerts, old alerts)
-  claim @reports_catch_all(old self, labels, false, alerts, old alerts)
-  claim adds_no_runaway(alerts, old alerts)
+  claim @changes_only_reported(old self)
+  claim @reports_entry(old self, labels, alerts, old alerts, is_turned_away: false)
 
   terms = sorted_labels(labels).filter_map(label => @dictionary.find(label))
   prove is_set_for(@dictionary, terms, labels)
@@ -81,9 +79,9 @@ fn Service.report_conflict(edit self, name: Str, edit alerts: List<Alert>) {
 }
 
 // Counts the values of an entry that went to the catch-all, if the stream alert has been raised.
-internal fn Service.look_for_runaways(edit self, labels: [Label], edit alerts: List<Alert>) {
+fn Service.report_runaways(edit self, labels: [Label], edit alerts: List<Alert>) {
   claim @changes_only_reported(old self) and @reported.changes_only_runaways(old @reported)
-  claim @reports_runaways(old self, labels, true, alerts, old alerts)
+  claim @reports_runaways(old self, labels, alerts, old alerts, is_turned_away: true)
   claim @reports_new_values(old self, alerts, old alerts)
   claim count_full(alerts) == count_full(old alerts)
     and count_conflicts(alerts) == count_conflicts(old alerts)

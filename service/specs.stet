@@ -216,6 +216,45 @@ pub spec fn Service.fills_vacancy(self, before: Service, number: u32) -> Bool {
   }
 }
 
+// Whether there's room for a stream with these labels, none has them, and it can take this number.
+spec fn Service.can_add(self, labels: [Label], number: u32) -> Bool {
+  @stream_count < @max_streams
+    and @lacks(labels)
+    and not @has(number)
+    and (@vacancies.lowest() is not some(lowest) or lowest == number)
+}
+
+// Whether an entry that no stream has can have this fate.
+spec fn Service.allows(self, fate: Fate, labels: [Label], known_code: Code?) -> Bool {
+  gets_stream = @stream_count < @max_streams and not has_conflict(labels)
+  match fate {
+    :stream_with_code(code) => gets_stream and known_code == code
+    :stream_with_labels(sorted) =>
+      gets_stream and same_labels(labels, sorted) and sorted.all_distinct(label => label.name)
+    :conflict(_) => has_conflict(labels)
+    :no_room =>
+      @stream_count == @max_streams and (@reported.has_stream_alert or not has_conflict(labels))
+  }
+}
+
+// Whether this is an earlier one with one more stream, which holds these labels.
+pub spec fn Service.gives_stream(
+  self,
+  before: Service,
+  labels: [Label],
+  number: u32,
+  bookmark: Bookmark,
+) -> Bool {
+  @stream_count == before.stream_count + 1
+    and @extends(before)
+    and @fills_vacancy(before, number)
+    and @bookmark_of(number) == bookmark
+    and @holds(number, labels)
+    and @folds_only_full_labels(labels)
+    and @fills_before_folding(before)
+    and every other: u32 { @has(other) == (before.has(other) or other == number) }
+}
+
 // Retiring.
 
 pub spec fn Service.is_idle(self, number: u32, counts: Counts) -> Bool {
@@ -305,6 +344,21 @@ pub spec fn Service.forgets_only_conflict(self, before: Service) -> Bool {
 
 // The alerts that an entry raises.
 
+// Whether an entry has raised just the alerts that it should, and the service remembers them.
+// `alerts` has those after the `earlier` ones.
+pub spec fn Service.reports_entry(
+  self,
+  before: Service,
+  labels: [Label],
+  alerts: [Alert],
+  earlier: [Alert],
+  is_turned_away: Bool,
+) -> Bool {
+  @reports_folding(before, labels, alerts, earlier, is_turned_away)
+    and @reports_catch_all(before, labels, alerts, earlier, is_turned_away)
+    and @reports_runaways(before, labels, alerts, earlier, is_turned_away)
+}
+
 // Whether there's one more alert for each label whose value alert it has begun to remember, and no
 // more for any other label or service.
 pub spec fn Service.reports_new_values(
@@ -328,9 +382,9 @@ pub spec fn Service.reports_folding(
   self,
   before: Service,
   labels: [Label],
-  is_turned_away: Bool,
   alerts: [Alert],
   earlier: [Alert],
+  is_turned_away: Bool,
 ) -> Bool {
   @reports_new_values(before, alerts, earlier) and every name: Str {
     @has_value_alert(name)
@@ -345,9 +399,9 @@ pub spec fn Service.reports_catch_all(
   self,
   before: Service,
   labels: [Label],
-  is_turned_away: Bool,
   alerts: [Alert],
   earlier: [Alert],
+  is_turned_away: Bool,
 ) -> Bool {
   is_folded = any label in labels { @dictionary.why_folded(label) == :stream_limit }
   runs_out = (is_turned_away or is_folded)
@@ -369,9 +423,9 @@ pub spec fn Service.reports_runaways(
   self,
   before: Service,
   labels: [Label],
-  is_turned_away: Bool,
   alerts: [Alert],
   earlier: [Alert],
+  is_turned_away: Bool,
 ) -> Bool {
   (if is_turned_away and @reported.has_stream_alert {
     @reported.runaways.adds(before.reported.runaways, labels, @dictionary)
