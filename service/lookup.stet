@@ -20,19 +20,9 @@ pub simd fn Service.begin_batch(self, labels: [Label], edit steady: Steady) {
   steady.forget_all()
   for at, label in labels.first_items(steady_labels.max_labels) {
     if not is_short(label) { continue }
-    term = @find_quiet_term(label) else continue
-    steady.remember(at, label, terms.code(term))
+    found = find_term(@dictionary, @reported, label) else continue
+    if not found.is_due { steady.remember(at, label, terms.code(found.term)) }
   }
-}
-
-// A label's term, unless an alert is due for it. None is due for one that `find_near` finds.
-inline fn Service.find_quiet_term(self, label: Label) -> Term? {
-  claim if result is not none { result == @dictionary.term_for(label) and not @is_due(label) }
-
-  if @dictionary.find_near(label) is some(near) { return near }
-
-  term = try @dictionary.find_far(label)
-  if @reported.is_due(term, @dictionary) { none } else { term }
 }
 
 // Finds the stream that these labels belong in, if there already is one.
@@ -60,8 +50,7 @@ internal inline fn Service.recognize(
     if code.is_packed() and @dictionary.count_names(code) == labels.size { return :new_set(code) }
   }
 
-  (number, is_due) = @find_stream(labels) else return :unknown
-  if is_due { :due(StreamId(number)) } else { :known(StreamId(number)) }
+  @find_stream(labels)
 }
 
 // Works out an entry's Code. It's none if some label has no term. If an alert is due for one, the
@@ -134,8 +123,8 @@ inline fn Service.code_at(self, positions: Positions, far: Positions, labels: [L
 
     at = take_position(edit left)
     label = labels[at]
-    term = try if is_among(far, at) { @dictionary.find_far(label) } else { @dictionary.find(label) }
-    if @reported.is_due(term, @dictionary) { return unpacked }
+    Found { term, is_due } = try find_term(@dictionary, @reported, label, is_among(far, at))
+    if is_due { return unpacked }
 
     proof sums_one_more(self, code, Code {}, found, labels, at)
     code = code.plus(@dictionary.terms.code(term))
@@ -145,41 +134,46 @@ inline fn Service.code_at(self, positions: Positions, far: Positions, labels: [L
   code
 }
 
-// The general lookup, which copes with repeated names and with sets that aren't packed. It also
-// says whether an alert is due.
-simd fn Service.find_stream(edit self, labels: [Label]) -> (u32, Bool)? {
+// The general lookup, which copes with repeated names, sets that aren't packed and alerts that are
+// due.
+simd fn Service.find_stream(edit self, labels: [Label]) -> Recognition {
   claim @stores_the_same(old self) and @has_reported_the_same(old self)
-  claim if result is some((number, is_due)) {
-    @holds(number, labels) and is_due == @has_due(labels)
-  } else {
-    @lacks(labels)
-  }
+  claim @bears_out(result, labels)
 
-  (search, terms_code, is_due) = try pick_all(@dictionary, @reported, edit @sets, labels)
-  @expects_unpacked = not terms_code.is_packed()
-  code = terms_code.plus(Code.start(search.size))
+  picked = pick_all(@dictionary, @reported, edit @sets, labels) else return :unknown
+  search = picked.search
+  @expects_unpacked = not picked.code.is_packed()
+  code = picked.code.plus(Code.start(search.size))
   proof same_bits_are_equal(code, code_of(@dictionary, search.terms))
   proof finds_its_set(self, search.terms, labels)
-  if code.is_packed() { return (try @packed_sets.find(code), is_due) }
-  proof list_lookup_is_exact(self, search, labels)
-  (try @sets.find(search, @dictionary.terms), is_due)
+  proof if not code.is_packed() { list_lookup_is_exact(self, search, labels) }
+  found = if code.is_packed() {
+    @packed_sets.find(code)
+  } else {
+    @sets.find(search, @dictionary.terms)
+  }
+
+  stream = StreamId(found else return :unknown)
+  if picked.is_due { :due(stream) } else { :known(stream) }
 }
 
-// Picks each label's term, adds up their Codes, and says whether an alert is due. It's none if one
-// has no term, or two conflict.
+// An entry's terms, their Codes together, and whether an alert is due for any.
+data Picked { search: Search, code: Code, is_due: Bool }
+
+// Picks each label's term. It's none if one has no term, or two conflict.
 inline fn pick_all(
   dictionary: Dictionary,
   reported: Reported,
   edit sets: Sets,
   labels: [Label],
-) -> (Search, Code, Bool)? {
+) -> Picked? {
   proved require reported.fits(dictionary)
   claim identical(sets.contents, old sets.contents)
-  claim if result is some((_, _, is_due)) {
-    is_due == any label in labels { reported.lacks_alert(label, dictionary) }
+  claim if result is some(picked) {
+    picked.is_due == any label in labels { reported.lacks_alert(label, dictionary) }
   }
 
-  claim if result is some((search, code, _)) {
+  claim if result is some(Picked { search, code, .. }) {
     sets.is_current(search, labels.size)
       and has_picked(dictionary, sets, search)
       and is_set(dictionary, search.terms)
@@ -200,23 +194,44 @@ inline fn pick_all(
       }
     }
 
-    term = dictionary.find_near(label) else {
-      other = try dictionary.find_far(label)
-      if reported.is_due(other, dictionary) { is_due = true }
-      other
-    }
+    found = try find_term(dictionary, reported, label)
+    if found.is_due { is_due = true }
 
-    spec picked = search.terms
+    term = found.term
+    spec terms = search.terms
     if sets.pick(edit search, dictionary.terms.name_id(term), term, position) is some(earlier) {
       // Two values are a conflict, even if they fold into the same term.
       proof names_have_one_id(dictionary, term, dictionary.term_for(labels[earlier]) else term)
       if labels[earlier].value != label.value { return none }
-      proof same_labels_have_one_set(dictionary, picked, labels[..position], labels[..position + 1])
+      proof same_labels_have_one_set(dictionary, terms, labels[..position], labels[..position + 1])
     } else {
       code = code.plus(dictionary.terms.code(term))
-      proof one_more_name(dictionary, picked, labels[..position], label, term)
+      proof one_more_name(dictionary, terms, labels[..position], label, term)
     }
   }
 
-  (search, code, is_due)
+  Picked { search, code, is_due }
+}
+
+// A label's term, and whether an entry that goes to a stream with it has to raise an alert.
+data Found { term: Term, is_due: Bool }
+
+// `is_far` says that `find_near` has already missed this label, which saves trying that again.
+inline fn find_term(
+  dictionary: Dictionary,
+  reported: Reported,
+  label: Label,
+  is_far: Bool = false,
+) -> Found? {
+  proved require reported.fits(dictionary) and (dictionary.is_far(label) or not is_far)
+  claim result?.term == dictionary.term_for(label)
+  claim if result is some(found) { found.is_due == reported.lacks_alert(label, dictionary) }
+
+  // No limit folds a value that `find_near` finds, so the usual label isn't slowed by asking.
+  if not is_far and dictionary.find_near(label) is some(term) {
+    return Found { term, is_due: false }
+  }
+
+  term = try dictionary.find_far(label)
+  Found { term, is_due: reported.is_due(term, dictionary) }
 }
