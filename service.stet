@@ -10,7 +10,7 @@ import ./alerts {
   runaways_come_last, tells_of_folding, tells_of_full,
 }
 import ./reported as reports { Reported }
-import ./tables/codes { Code, bit_count, constants_have_bits, same_bits_are_equal, unpacked }
+import ./tables/codes { Code, bit_count, constants_have_bits, same_bits_are_equal }
 import ./tables/counts { Counts }
 import ./tables/dictionary as dictionaries { Cause, Dictionary, LabelUsage, names_have_one_id }
 import ./tables/entries {

@@ -110,6 +110,12 @@ spec fn Service.is_sum(
     }
 }
 
+spec fn are_within(positions: Positions, labels: [Label]) -> Bool {
+  every at in 0..steady_labels.max_labels {
+    if has_position(positions, at) { at < labels.size }
+  }
+}
+
 spec fn Service.are_far(self, positions: Positions, labels: [Label]) -> Bool {
   every at, label in labels {
     if has_position(positions, at) { @dictionary.is_far(label) }

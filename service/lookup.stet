@@ -37,43 +37,89 @@ internal inline fn Service.recognize(
   claim @bears_out(result, labels)
 
   if labels.size <= steady_labels.max_labels and not @expects_unpacked {
-    // This makes two copies of the lookups, so that most services never test for a mark.
-    found = if @dictionary.hides_values {
+    // For speed, this makes two copies of the lookups, so that most services never test for a mark.
+    sum = if @dictionary.hides_values {
       @code_for(labels, edit steady, tests_marks: true)
     } else {
       @code_for(labels, edit steady, tests_marks: false)
     }
 
-    code = found else return :unknown
-    proof if code.is_packed() { packed_lookup_is_exact(self, labels, code) }
-    if @packed_sets.find(code) is some(number) { return :known(StreamId(number)) }
-    if code.is_packed() and @dictionary.count_names(code) == labels.size { return :new_set(code) }
+    match sum {
+      :code(code) => {
+        proof if code.is_packed() { packed_lookup_is_exact(self, labels, code) }
+        if @packed_sets.find(code) is some(number) { return :known(StreamId(number)) }
+        if code.is_packed() and @dictionary.count_names(code) == labels.size {
+          return :new_set(code)
+        }
+      }
+      :no_term => return :unknown
+      :alert_due => {}  // That's rare, so it's left to the general lookup.
+    }
   }
 
   @find_stream(labels)
 }
 
-// Works out an entry's Code. It's none if some label has no term. If an alert is due for one, the
-// Code isn't packed, which leaves the entry to the general lookup.
-inline fn Service.code_for(self, labels: [Label], edit steady: Steady, tests_marks: Bool) -> Code? {
+// The Codes of some labels together, or why they weren't added up: one of the labels has no term,
+// or an alert is due for one.
+type Sum = code(Code) | no_term | alert_due
+
+// Works out an entry's Code, from its steady labels, the others that `find_near` finds, and the
+// rest. No alert is due for the first two kinds, and most entries have no others.
+inline fn Service.code_for(self, labels: [Label], edit steady: Steady, tests_marks: Bool) -> Sum {
   require labels.size <= steady_labels.max_labels
   proved require @agrees_with(steady) and (tests_marks or not @dictionary.hides_values)
-  claim @agrees_with(steady) and if result is none { not knows_all(@dictionary, labels) }
-  claim if result is some(code) and code.is_packed() {
+  claim @agrees_with(steady) and if result is :no_term { not knows_all(@dictionary, labels) }
+  claim if result is :code(code) and code.is_packed() {
     knows_all(@dictionary, labels)
       and code == code_of(@dictionary, terms_for(@dictionary, labels))
       and not @has_due(labels)
   }
 
-  // The lookups come first, so that the processor can compare the steady labels while it waits.
+  // For speed, the lookups come first, so that the processor can compare the steady labels while it
+  // waits for them. That leaves any which have changed to be looked up with the rest.
   all = all_positions(labels.size)
-  var code = Code.start(labels.size), missed: Positions = 0, left = without(all, steady.positions)
+  near = @sum_near(without(all, steady.positions), labels, tests_marks)
+  changed = both(steady.forget_changed(labels), all)
+  proof steady_code_is_sum(self, steady, labels)
+
+  // `sum_rest` would give the same for no labels, but skipping it saves the usual entry about 3%.
+  rest = either(near.missed, changed)
+  sum: Sum = if rest == 0 { :code(Code {}) } else { @sum_rest(rest, near.missed, labels) }
+  :code(code) = sum else return sum
+  proof parts_make_the_code(
+    self, labels, near.code, near.found, steady.code, steady.positions, code, rest,
+  )
+
+  :code(near.code.plus(steady.code).plus(code))
+}
+
+// `code` has the entry's number of labels, and the Codes of those that were found.
+data NearSum { code: Code, found: ProofOnly<Positions>, missed: Positions }
+
+// Adds up the labels at these positions that `find_near` finds. It doesn't use `find_term`, since a
+// loop that makes no calls is quicker.
+inline fn Service.sum_near(
+  self,
+  positions: Positions,
+  labels: [Label],
+  tests_marks: Bool,
+) -> NearSum {
+  proved require are_within(positions, labels) and (tests_marks or not @dictionary.hides_values)
+  claim @is_sum(result.code, Code.start(labels.size), result.found, labels)
+    and @are_far(result.missed, labels)
+  claim every at in 0..steady_labels.max_labels {
+    (has_position(result.found, at) or has_position(result.missed, at))
+      == has_position(positions, at)
+  }
+
+  var code = Code.start(labels.size), missed: Positions = 0, left = positions
   spec var found: Positions = 0
   while left != 0 {
-    invariant @is_sum(code, Code.start(labels.size), found, labels)
+    invariant @is_sum(code, Code.start(labels.size), found, labels) and @are_far(missed, labels)
     invariant every at in 0..steady_labels.max_labels {
       (has_position(found, at) or has_position(missed, at) or has_position(left, at))
-        == (at < labels.size and not has_position(steady.positions, at))
+        == has_position(positions, at)
     }
 
     at = take_position(edit left)
@@ -86,52 +132,33 @@ inline fn Service.code_for(self, labels: [Label], edit steady: Steady, tests_mar
     }
   }
 
-  far = missed
-  missed = either(missed, both(steady.forget_changed(labels), all))
-  proof steady_code_is_sum(self, steady, labels)
-
-  // No alert is due for a steady label, or for one that `find_near` finds.
-  rest = if missed == 0 { Code {} } else { try @code_at(missed, far, labels) }
-  proof constants_have_bits()
-  proof if rest != unpacked {
-    parts_make_the_code(self, labels, code, found, steady.code, steady.positions, rest, missed)
-  }
-
-  code.plus(steady.code).plus(rest)
+  NearSum { code, found: proof_only(found), missed }
 }
 
-// `far` has those of the positions that `find_near` has already missed.
-inline fn Service.code_at(self, positions: Positions, far: Positions, labels: [Label]) -> Code? {
-  proved require every at in 0..steady_labels.max_labels {
-    if has_position(positions, at) { at < labels.size }
-  }
-
-  proved require @are_far(far, labels)
-  claim if result is some(code) {
-    code == unpacked or @is_sum(code, Code {}, positions, labels)
-  } else {
-    not knows_all(@dictionary, labels)
-  }
+// Adds up the labels at these positions. `far` has those that `find_near` has already missed.
+inline fn Service.sum_rest(self, positions: Positions, far: Positions, labels: [Label]) -> Sum {
+  proved require are_within(positions, labels) and @are_far(far, labels)
+  claim if result is :code(code) { @is_sum(code, Code {}, positions, labels) }
+  claim if result is :no_term { not knows_all(@dictionary, labels) }
 
   var code = Code {}, left = positions
-  spec var found: Positions = 0
+  spec var done: Positions = 0
   while left != 0 {
-    invariant @is_sum(code, Code {}, found, labels)
+    invariant @is_sum(code, Code {}, done, labels)
     invariant every at in 0..steady_labels.max_labels {
-      (has_position(found, at) or has_position(left, at)) == has_position(positions, at)
+      (has_position(done, at) or has_position(left, at)) == has_position(positions, at)
     }
 
     at = take_position(edit left)
-    label = labels[at]
-    Found { term, is_due } = try find_term(@dictionary, @reported, label, is_among(far, at))
-    if is_due { return unpacked }
+    found = find_term(@dictionary, @reported, labels[at], is_among(far, at)) else return :no_term
+    if found.is_due { return :alert_due }
 
-    proof sums_one_more(self, code, Code {}, found, labels, at)
-    code = code.plus(@dictionary.terms.code(term))
-    spec found = with_position(found, at)
+    proof sums_one_more(self, code, Code {}, done, labels, at)
+    code = code.plus(@dictionary.terms.code(found.term))
+    spec done = with_position(done, at)
   }
 
-  code
+  :code(code)
 }
 
 // The general lookup, which copes with repeated names, sets that aren't packed and alerts that are
