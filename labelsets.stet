@@ -2,7 +2,8 @@
 
 pub module
 
-part proofs/labelsets
+part registry/recording, registry/retiring
+part registry/specs, proofs/labelsets
 
 import ./alerts
 import ./service as services { Bookmark, Member, Recognition, Service }
@@ -125,180 +126,6 @@ pub type Registry {
   // The steady labels are those of the batch's service.
   claim @batch_room == 0
     or (@services.get(Int(@batch_service)) is some(service) and service.agrees_with(@steady.value))
-
-// Whether an entry with these labels belongs in this stream, and needs no new one.
-internal spec fn Registry.is_home(
-  self,
-  service: ServiceId,
-  stream: StreamId,
-  labels: [Label],
-) -> Bool {
-  @services.get(Int(service)) is some(own) and own.is_home(stream, labels)
-}
-
-// Whether these labels have a stream, other than the catch-all.
-internal spec fn Registry.has_stream_for(self, service: ServiceId, labels: [Label]) -> Bool {
-  @services.get(Int(service)) is some(own) and not own.lacks(labels)
-}
-
-// Whether this value is one of those that its label has taken and the label isn't marked, so that
-// it isn't folded.
-internal spec fn Registry.keeps_value(self, service: ServiceId, label: Label) -> Bool {
-  @services.get(Int(service)) is some(own) and own.keeps_value(label)
-}
-
-// Whether a stream has just these labels, with none folded.
-internal spec fn Registry.has_exactly(
-  self,
-  service: ServiceId,
-  stream: StreamId,
-  labels: [Label],
-) -> Bool {
-  @services.get(Int(service)) is some(own) and own.has_exactly(u32(stream), labels)
-}
-
-// Whether a stream's labels are an entry's, without the values that are folded.
-internal spec fn Registry.shows(
-  self,
-  service: ServiceId,
-  shown: [StreamLabel],
-  entry: [Label],
-) -> Bool {
-  @services.get(Int(service)) is some(own) and own.shows(shown, entry)
-}
-
-// Whether some stream has this label folded.
-internal spec fn Registry.is_folding(self, service: ServiceId, label: Str) -> Bool {
-  @services.get(Int(service)) is some(own) and own.is_folding(label)
-}
-
-internal spec fn Registry.is_marked(self, service: ServiceId, label: Str) -> Bool {
-  @services.get(Int(service)) is some(own) and own.is_marked(label)
-}
-
-// Whether a label that an earlier registry had marked still is, and has no more values than it had.
-internal spec fn Registry.keeps_mark(
-  self,
-  service: ServiceId,
-  label: Str,
-  before: Registry,
-) -> Bool {
-  if before.services.get(Int(service)) is some(was) and was.is_marked(label) {
-    @services.get(Int(service)) is some(own)
-      and own.is_marked(label)
-      and own.values_taken(label) <= was.values_taken(label)
-  } else {
-    true
-  }
-}
-
-internal spec fn Registry.has_value_alert(self, service: ServiceId, label: Str) -> Bool {
-  @services.get(Int(service)) is some(own) and own.has_value_alert(label)
-}
-
-// Whether a service has no marks, and each label that's folding has as many values as its limit.
-internal spec fn Registry.has_only_full_folds(self, service: ServiceId) -> Bool {
-  @services.get(Int(service)) is some(own) and every label: Str {
-    not own.is_marked(label)
-      and (not own.is_folding(label) or own.values_taken(label) == own.limits().values_per_label)
-  }
-}
-
-// Whether the waiting value alerts name each label that a service remembers one for once, and no
-// other.
-internal spec fn Registry.has_reported(self, service: ServiceId) -> Bool {
-  @services.get(Int(service)) is some(own) and every label: Str {
-    alerts.count_folding(@alerts, own.name, label) == Int(own.has_value_alert(label))
-  }
-}
-
-internal spec fn Registry.remembers_nothing(self, service: ServiceId) -> Bool {
-  @services.get(Int(service)) is some(own) and own.remembers_nothing()
-}
-
-// Whether each value alert or stream alert that a service remembers is among those that are
-// waiting.
-internal spec fn Registry.has_waiting(self, service: ServiceId) -> Bool {
-  @services.get(Int(service)) is some(own) and own.remembers_only(@alerts)
-}
-
-// Whether the waiting runaway alerts name each of a service's runaway labels once, and no other.
-internal spec fn Registry.has_reported_runaways(self, service: ServiceId) -> Bool {
-  @services.get(Int(service)) is some(own) and every label: Str {
-    alerts.count_runaway(@alerts, label) == Int(own.is_runaway(label))
-  }
-}
-
-// Whether every entry that belonged in a stream of an earlier registry still does.
-internal spec fn Registry.keeps_homes(self, before: Registry) -> Bool {
-  every service: ServiceId { @keeps_homes_in(service, before) }
-}
-
-internal spec fn Registry.keeps_homes_in(self, service: ServiceId, before: Registry) -> Bool {
-  every stream: StreamId {
-    every labels: List<Label> {
-      if before.is_home(service, stream, labels) { @is_home(service, stream, labels) }
-    }
-  }
-}
-
-// Whether each number of an earlier registry's has the same service, and each of its streams but
-// these is still there, with the same labels.
-internal spec fn Registry.keeps_streams(self, before: Registry, retired: [StreamId]) -> Bool {
-  before.services.size <= @services.size
-    and (every number, stream in before.streams { @streams.get(number)?.service == stream.service })
-    and every id, service in before.services {
-      every number: u32 {
-        if service.has(number) and not retired.has(StreamId(number)) {
-          @services[id].keeps_stream(number, service)
-        }
-      }
-    }
-}
-
-// Whether a stream of this service's has these labels and this count.
-spec fn Registry.is_described_by(self, service: ServiceId, retired: RetiredStream) -> Bool {
-  retired.entry_count == @counts.exact(Int(retired.stream))
-    and @services.get(Int(service)) is some(own)
-    and every label: StreamLabel {
-      own.has_label(u32(retired.stream), label)
-        == any kept in retired.labels { kept.name == label.name and kept.value == label.value }
-    }
-}
-
-// The number that a service's next stream will take.
-spec fn Registry.next_number(self, service: ServiceId) -> Int {
-  if @services.get(Int(service)) is some(own) and own.vacancies.lowest() is some(lowest) {
-    lowest
-  } else {
-    @streams.size
-  }
-}
-
-// Whether a service has one more stream than it had, whose number is no longer vacant or is new.
-spec fn Registry.adds_stream(self, service: ServiceId, stream: StreamId, before: Registry) -> Bool {
-  @streams.size == max(before.streams.size, Int(stream) + 1)
-    and @services.get(Int(service)) is some(own)
-    and before.services.get(Int(service)) is some(was)
-    and own.stream_count == was.stream_count + 1
-    and own.fills_vacancy(was, u32(stream))
-}
-
-spec fn Registry.keeps_counts(self, before: Registry) -> Bool {
-  every number in 0..@streams.size {
-    @counts.exact(number) == before.counts.exact(number)
-      and @counts.recent(number) == before.counts.recent(number)
-  }
-}
-
-// Whether each of these values has been taken, unless its label is full or marked.
-internal spec fn Registry.folds_only_full_labels(
-  self,
-  service: ServiceId,
-  labels: [Label],
-) -> Bool {
-  @services.get(Int(service)) is some(own) and own.folds_only_full_labels(labels)
-}
 
 // The seed keys the hash tables, so that outsiders can't choose labels that collide. Make it random
 // and keep it secret. It never affects a stream's number.
@@ -533,56 +360,6 @@ pub fn Registry.retire_idle(edit self, service: ServiceId) -> List<RetiredStream
   retired
 }
 
-fn Registry.as_retired(self, stream: StreamId) -> RetiredStream {
-  claim result.stream == stream and @is_described_by(@service_of(stream), result)
-
-  labels = @labels_of(stream)
-    .map(label => RetiredLabel { name: label.name, value: label.value.map(value => Text(value)) })
-
-  RetiredStream { stream, labels, entry_count: @entry_count(stream) }
-}
-
-fn Registry.vacate(edit self, service: ServiceId, idle: [u32]) {
-  spec before = (old @services)[Int(service)]
-  proved require Int(service) < @services.size and every number: u32 {
-    idle.has(number) == @services[Int(service)].is_idle(number, @counts)
-  }
-
-  claim @services[Int(service)].retires(before, old @counts)
-  claim @services[Int(service)].keeps_only_value_alerts(before)
-    and @services[Int(service)].has_no_leftovers()
-  claim @changes_only(service, old self)
-    and @alerts == old @alerts
-    and @promised_streams == old @promised_streams
-  claim have_same_services(@streams, old @streams) and are_cleared(@counts, old @counts, idle)
-
-  @services[Int(service)].retire_idle(@counts, @hasher)
-  proof services.members_are_its_streams(@services[Int(service)])
-  update_bookmarks(edit @streams, @services[Int(service)].members, idle)
-  for number in idle { @counts.clear(number) }
-
-  // The Codes that the batch remembers are those of the old tables.
-  @batch_room = 0
-}
-
-fn update_bookmarks(edit streams: [Stream], members: [Member], idle: [u32]) {
-  proved require members.all_distinct(member => member.number)
-  claim have_same_services(streams, old streams)
-  claim every member in members { streams.get(member.number)?.bookmark == member.bookmark }
-  claim every number, stream in streams {
-    (any member in members { member.number == number })
-      or stream.bookmark
-        == if any vacant in idle { vacant == number } {
-          none
-        } else {
-          (old streams)[number].bookmark
-        }
-  }
-
-  for number in idle { streams[number].bookmark = none }
-  for member in members { streams[member.number].bookmark = member.bookmark }
-}
-
 // Counts one log entry, and returns its stream. The labels can be in any order.
 pub simd fn Registry.record(edit self, service: ServiceId, labels: [Label]) -> StreamId {
   // The entry is counted in the stream that's returned, and in no other.
@@ -683,128 +460,6 @@ pub simd fn Registry.record(edit self, service: ServiceId, labels: [Label]) -> S
   proof services.labels_are_kept((old @services)[Int(service)], @services[Int(service)])
   @counts.add_entry(u32(stream))
   stream
-}
-
-inline fn Registry.recognize(edit self, service: ServiceId, labels: [Label]) -> Recognition {
-  claim never allocates
-  claim identical(self, Registry {
-    ..old self,
-    services: @services,
-    batch_service: service,
-    batch_room: @batch_room,
-    steady: @steady,
-  })
-
-  claim @changes_only(service, old self)
-    and @services[Int(service)].stores_the_same((old @services)[Int(service)])
-  claim @services[Int(service)].follows((old @services)[Int(service)])
-  claim @services[Int(service)].has_reported_the_same((old @services)[Int(service)])
-  claim @services[Int(service)].bears_out(result, labels)
-
-  if service != @batch_service or @batch_room == 0 { @begin_batch(service, labels) }
-
-  @batch_room -= 1
-  @services[Int(service)].recognize(labels, edit @steady.value)
-}
-
-fn Registry.begin_batch(edit self, service: ServiceId, labels: [Label]) {
-  @services[Int(service)].begin_batch(labels, edit @steady.value)
-  (@batch_service, @batch_room) = (service, max_batch_size)
-}
-
-fn Registry.report_folds(edit self, service: ServiceId, labels: [Label]) {
-  spec before = (old @services)[Int(service)]
-  proved require @has_stream_for(service, labels) and @services[Int(service)].has_due(labels)
-  claim @alerts.size > old @alerts.size
-  claim identical(self, Registry { ..old self, services: @services, alerts: @alerts })
-  claim @changes_only(service, old self)
-    and @services[Int(service)].follows(before)
-    and @services[Int(service)].stores_the_same(before)
-  claim @services[Int(service)].reports_folding(
-    before,
-    labels,
-    @alerts,
-    old @alerts,
-    is_turned_away: false,
-  )
-  claim @services[Int(service)].reports_catch_all(
-    before,
-    labels,
-    @alerts,
-    old @alerts,
-    is_turned_away: false,
-  )
-  claim @services[Int(service)].reports_runaways(
-    before,
-    labels,
-    @alerts,
-    old @alerts,
-    is_turned_away: false,
-  )
-
-  @services[Int(service)].report_folds(labels, edit @alerts)
-  proof services.due_alert_is_raised(before, @services[Int(service)], labels, @alerts, old @alerts)
-  proof services.still_agrees(before, @services[Int(service)], @steady.value)
-}
-
-fn Registry.admit(edit self, service: ServiceId, labels: [Label], code: Code?) -> StreamId {
-  proved require @services.get(Int(service)) is some(own)
-    and own.bears_out(if code is some(known) { :new_set(known) } else { :unknown }, labels)
-  claim Int(result) < @stream_count()
-    and @service_of(result) == service
-    and @changes_only(service, old self)
-  claim if result == @catch_all(service) {
-    @stream_count() == (old self).stream_count()
-      and @services[Int(service)].stores_the_same((old @services)[Int(service)])
-  } else {
-    Int(result) == (old self).next_number(service)
-      and @adds_stream(service, result, old self)
-      and @folds_only_full_labels(service, labels)
-  }
-
-  claim @keeps_counts(old self)
-    and @services[Int(service)].honors_marks((old @services)[Int(service)])
-  claim every number, stream in old @streams { @streams.get(number)?.service == stream.service }
-  claim @services[Int(service)].fills_before_folding((old @services)[Int(service)])
-  claim @services[Int(service)].reports_folding(
-    (old @services)[Int(service)],
-    labels,
-    @alerts,
-    old @alerts,
-    result == @catch_all(service),
-  )
-  claim @services[Int(service)].reports_catch_all(
-    (old @services)[Int(service)],
-    labels,
-    @alerts,
-    old @alerts,
-    result == @catch_all(service),
-  )
-  claim @services[Int(service)].reports_runaways(
-    (old @services)[Int(service)],
-    labels,
-    @alerts,
-    old @alerts,
-    result == @catch_all(service),
-  )
-  claim @is_home(service, result, labels)
-    and @services[Int(service)].follows((old @services)[Int(service)])
-
-  vacant = @services[Int(service)].vacancies.lowest()
-  number = if vacant is some(lowest) { Size(lowest) } else { @streams.size }
-  admitted = @services[Int(service)].admit(labels, code, number, edit @alerts)
-  proof services.still_agrees((old @services)[Int(service)], @services[Int(service)], @steady.value)
-  bookmark = admitted else return @catch_all(service)
-  if vacant is not none {
-    @streams[number].bookmark = bookmark
-    return StreamId(number)
-  }
-
-  // No service has used more than it was promised, so the new stream's number was promised too.
-  proof sum_le(@services, own => own.number_count() + 1, own => own.numbers_needed(own.max_streams))
-  @streams.push(Stream { service, bookmark })
-  @counts.add_stream()
-  StreamId(number)
 }
 
 // Returns the alerts that have been raised since the last call, oldest first. They wait until

@@ -133,12 +133,6 @@ internal proof fn recording_keeps_alerts_waiting(
   }
 }
 
-spec fn Registry.changes_only(self, service: ServiceId, before: Registry) -> Bool {
-  Int(service) < @services.size
-    and @services.size == before.services.size
-    and every id, other in @services { id == Int(service) or identical(other, before.services[id]) }
-}
-
 spec fn have_same_services(streams: [Stream], earlier: [Stream]) -> Bool {
   streams.size == earlier.size
     and every number, stream in streams { stream.service == earlier[number].service }

@@ -1,0 +1,125 @@
+// The steps by which `record` finds an entry's stream, or makes one.
+
+part of labelsets
+
+inline fn Registry.recognize(edit self, service: ServiceId, labels: [Label]) -> Recognition {
+  claim never allocates
+  claim identical(self, Registry {
+    ..old self,
+    services: @services,
+    batch_service: service,
+    batch_room: @batch_room,
+    steady: @steady,
+  })
+
+  claim @changes_only(service, old self)
+    and @services[Int(service)].stores_the_same((old @services)[Int(service)])
+  claim @services[Int(service)].follows((old @services)[Int(service)])
+  claim @services[Int(service)].has_reported_the_same((old @services)[Int(service)])
+  claim @services[Int(service)].bears_out(result, labels)
+
+  if service != @batch_service or @batch_room == 0 { @begin_batch(service, labels) }
+
+  @batch_room -= 1
+  @services[Int(service)].recognize(labels, edit @steady.value)
+}
+
+fn Registry.begin_batch(edit self, service: ServiceId, labels: [Label]) {
+  @services[Int(service)].begin_batch(labels, edit @steady.value)
+  (@batch_service, @batch_room) = (service, max_batch_size)
+}
+
+fn Registry.report_folds(edit self, service: ServiceId, labels: [Label]) {
+  spec before = (old @services)[Int(service)]
+  proved require @has_stream_for(service, labels) and @services[Int(service)].has_due(labels)
+  claim @alerts.size > old @alerts.size
+  claim identical(self, Registry { ..old self, services: @services, alerts: @alerts })
+  claim @changes_only(service, old self)
+    and @services[Int(service)].follows(before)
+    and @services[Int(service)].stores_the_same(before)
+  claim @services[Int(service)].reports_folding(
+    before,
+    labels,
+    @alerts,
+    old @alerts,
+    is_turned_away: false,
+  )
+  claim @services[Int(service)].reports_catch_all(
+    before,
+    labels,
+    @alerts,
+    old @alerts,
+    is_turned_away: false,
+  )
+  claim @services[Int(service)].reports_runaways(
+    before,
+    labels,
+    @alerts,
+    old @alerts,
+    is_turned_away: false,
+  )
+
+  @services[Int(service)].report_folds(labels, edit @alerts)
+  proof services.due_alert_is_raised(before, @services[Int(service)], labels, @alerts, old @alerts)
+  proof services.still_agrees(before, @services[Int(service)], @steady.value)
+}
+
+fn Registry.admit(edit self, service: ServiceId, labels: [Label], code: Code?) -> StreamId {
+  proved require @services.get(Int(service)) is some(own)
+    and own.bears_out(if code is some(known) { :new_set(known) } else { :unknown }, labels)
+  claim Int(result) < @stream_count()
+    and @service_of(result) == service
+    and @changes_only(service, old self)
+  claim if result == @catch_all(service) {
+    @stream_count() == (old self).stream_count()
+      and @services[Int(service)].stores_the_same((old @services)[Int(service)])
+  } else {
+    Int(result) == (old self).next_number(service)
+      and @adds_stream(service, result, old self)
+      and @folds_only_full_labels(service, labels)
+  }
+
+  claim @keeps_counts(old self)
+    and @services[Int(service)].honors_marks((old @services)[Int(service)])
+  claim every number, stream in old @streams { @streams.get(number)?.service == stream.service }
+  claim @services[Int(service)].fills_before_folding((old @services)[Int(service)])
+  claim @services[Int(service)].reports_folding(
+    (old @services)[Int(service)],
+    labels,
+    @alerts,
+    old @alerts,
+    result == @catch_all(service),
+  )
+  claim @services[Int(service)].reports_catch_all(
+    (old @services)[Int(service)],
+    labels,
+    @alerts,
+    old @alerts,
+    result == @catch_all(service),
+  )
+  claim @services[Int(service)].reports_runaways(
+    (old @services)[Int(service)],
+    labels,
+    @alerts,
+    old @alerts,
+    result == @catch_all(service),
+  )
+  claim @is_home(service, result, labels)
+    and @services[Int(service)].follows((old @services)[Int(service)])
+
+  vacant = @services[Int(service)].vacancies.lowest()
+  number = if vacant is some(lowest) { Size(lowest) } else { @streams.size }
+  admitted = @services[Int(service)].admit(labels, code, number, edit @alerts)
+  proof services.still_agrees((old @services)[Int(service)], @services[Int(service)], @steady.value)
+  bookmark = admitted else return @catch_all(service)
+  if vacant is not none {
+    @streams[number].bookmark = bookmark
+    return StreamId(number)
+  }
+
+  // No service has used more than it was promised, so the new stream's number was promised too.
+  proof sum_le(@services, own => own.number_count() + 1, own => own.numbers_needed(own.max_streams))
+  @streams.push(Stream { service, bookmark })
+  @counts.add_stream()
+  StreamId(number)
+}

@@ -1,0 +1,53 @@
+// The steps by which `retire_idle` gives up streams.
+
+part of labelsets
+
+fn Registry.as_retired(self, stream: StreamId) -> RetiredStream {
+  claim result.stream == stream and @is_described_by(@service_of(stream), result)
+
+  labels = @labels_of(stream)
+    .map(label => RetiredLabel { name: label.name, value: label.value.map(value => Text(value)) })
+
+  RetiredStream { stream, labels, entry_count: @entry_count(stream) }
+}
+
+fn Registry.vacate(edit self, service: ServiceId, idle: [u32]) {
+  spec before = (old @services)[Int(service)]
+  proved require Int(service) < @services.size and every number: u32 {
+    idle.has(number) == @services[Int(service)].is_idle(number, @counts)
+  }
+
+  claim @services[Int(service)].retires(before, old @counts)
+  claim @services[Int(service)].keeps_only_value_alerts(before)
+    and @services[Int(service)].has_no_leftovers()
+  claim @changes_only(service, old self)
+    and @alerts == old @alerts
+    and @promised_streams == old @promised_streams
+  claim have_same_services(@streams, old @streams) and are_cleared(@counts, old @counts, idle)
+
+  @services[Int(service)].retire_idle(@counts, @hasher)
+  proof services.members_are_its_streams(@services[Int(service)])
+  update_bookmarks(edit @streams, @services[Int(service)].members, idle)
+  for number in idle { @counts.clear(number) }
+
+  // The Codes that the batch remembers are those of the old tables.
+  @batch_room = 0
+}
+
+fn update_bookmarks(edit streams: [Stream], members: [Member], idle: [u32]) {
+  proved require members.all_distinct(member => member.number)
+  claim have_same_services(streams, old streams)
+  claim every member in members { streams.get(member.number)?.bookmark == member.bookmark }
+  claim every number, stream in streams {
+    (any member in members { member.number == number })
+      or stream.bookmark
+        == if any vacant in idle { vacant == number } {
+          none
+        } else {
+          (old streams)[number].bookmark
+        }
+  }
+
+  for number in idle { streams[number].bookmark = none }
+  for member in members { streams[member.number].bookmark = member.bookmark }
+}
