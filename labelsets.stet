@@ -68,7 +68,6 @@ SetLimitsError is Shown {
 }
 
 const stream_numbers = 1 << 32
-const max_batch_size = 256
 
 // Where a stream's labels are stored. A catch-all has none, and nor does a vacant number.
 type Stream { service: ServiceId, bookmark: Bookmark? }
@@ -82,11 +81,7 @@ pub type Registry {
   streams: List<Stream> = [],
   counts: Counts = Counts.new(),
   alerts: List<Alert> = [],
-  // A batch is a run of entries for one service. It's cut off after a while, in case the sender
-  // has changed.
-  batch_service: ServiceId = ServiceId(0),
-  batch_room: Size = 0,
-  steady: Box<Steady> = Box.of(Steady.new()),
+  batch: Batch = Batch {},
 }
   claim @counts.stream_count() == @streams.size
   claim every stream in @streams { Int(stream.service) < @services.size }
@@ -124,8 +119,9 @@ pub type Registry {
     @service_ids.get(service.name) is some(own) and Int(own) == id
   }
   // The steady labels are those of the batch's service.
-  claim @batch_room == 0
-    or (@services.get(Int(@batch_service)) is some(service) and service.agrees_with(@steady.value))
+  claim @batch.room == 0
+    or (@services.get(Int(@batch.service)) is some(service)
+      and service.agrees_with(@batch.steady.value))
 
 // The seed keys the hash tables, so that outsiders can't choose labels that collide. Make it random
 // and keep it secret. It never affects a stream's number.
@@ -233,7 +229,7 @@ pub fn Registry.set_limits(edit self, service: ServiceId, limits: Limits) fails 
   @services[Int(service)].set_limits(limits)
 
   // A value that the batch remembers as folded may now have room.
-  @batch_room = 0
+  @batch.end()
 }
 
 // Folds every value of a label from now on, with no alert. A stream that has one of its values
@@ -244,14 +240,19 @@ pub fn Registry.mark_label(edit self, service: ServiceId, label: Str) {
   // Only the mark changes. No alert is raised or forgotten, and no stream or count changes.
   claim @services[Int(service)].sets_mark(before, label, true)
     and @services[Int(service)].has_reported_the_same(before)
-  claim identical(self, Registry { ..old self, services: @services, batch_room: @batch_room })
+  claim identical(self, Registry {
+    ..old self,
+    services: @services,
+    batch: Batch { ..old @batch, room: 0 },
+  })
+
   claim @changes_only(service, old self) and @keeps_streams(old self, [])
   claim if before.is_marked(label) { identical(@services, old @services) }
 
   @services[Int(service)].mark_label(label)
 
   // A value that the batch remembers may now be folded.
-  @batch_room = 0
+  @batch.end()
 }
 
 // Lets a marked label take new values again. The service forgets all of its alerts, as when its
@@ -268,13 +269,18 @@ pub fn Registry.lift_mark(edit self, service: ServiceId, label: Str) {
     identical(@services, old @services)
   }
 
-  claim identical(self, Registry { ..old self, services: @services, batch_room: @batch_room })
+  claim identical(self, Registry {
+    ..old self,
+    services: @services,
+    batch: Batch { ..old @batch, room: 0 },
+  })
+
   claim @changes_only(service, old self) and @keeps_streams(old self, [])
 
   @services[Int(service)].lift_mark(label)
 
   // A value that the batch remembers as folded may now have room.
-  @batch_room = 0
+  @batch.end()
 }
 
 // A service's marked labels, in order of name.
@@ -339,7 +345,7 @@ pub fn Registry.retire_idle(edit self, service: ServiceId) -> List<RetiredStream
   if idle.is_empty() {
     @services[Int(service)].forget_conflict()
     proof services.labels_are_kept(before, @services[Int(service)])
-    proof services.still_agrees(before, @services[Int(service)], @steady.value)
+    proof services.still_agrees(before, @services[Int(service)], @batch.steady.value)
   } else {
     @vacate(service, idle)
     proof services.retiring_adds_no_value(before, @services[Int(service)], old @counts)

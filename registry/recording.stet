@@ -2,31 +2,40 @@
 
 part of labelsets
 
+// A batch is cut off after this many entries, in case the sender has changed.
+const max_batch_size = 256
+
+// A run of entries for one service, and the labels that they have all shared.
+type Batch {
+  service: ServiceId = ServiceId(0),
+  // How many more entries it can take.
+  room: Size = 0,
+  steady: Box<Steady> = Box.of(Steady.new()),
+}
+
+// Has the next entry begin a new batch. Call this whenever a label may come to have another Code,
+// or an alert that's due, since the batch would go on using what it remembers.
+fn Batch.end(edit self) { @room = 0 }
+
 inline fn Registry.recognize(edit self, service: ServiceId, labels: [Label]) -> Recognition {
   claim never allocates
-  claim identical(self, Registry {
-    ..old self,
-    services: @services,
-    batch_service: service,
-    batch_room: @batch_room,
-    steady: @steady,
-  })
-
+  claim identical(self, Registry { ..old self, services: @services, batch: @batch })
+  claim @batch.service == service
   claim @changes_only(service, old self)
     and @services[Int(service)].stores_the_same((old @services)[Int(service)])
   claim @services[Int(service)].follows((old @services)[Int(service)])
   claim @services[Int(service)].has_reported_the_same((old @services)[Int(service)])
   claim @services[Int(service)].bears_out(result, labels)
 
-  if service != @batch_service or @batch_room == 0 { @begin_batch(service, labels) }
+  if service != @batch.service or @batch.room == 0 { @begin_batch(service, labels) }
 
-  @batch_room -= 1
-  @services[Int(service)].recognize(labels, edit @steady.value)
+  @batch.room -= 1
+  @services[Int(service)].recognize(labels, edit @batch.steady.value)
 }
 
 fn Registry.begin_batch(edit self, service: ServiceId, labels: [Label]) {
-  @services[Int(service)].begin_batch(labels, edit @steady.value)
-  (@batch_service, @batch_room) = (service, max_batch_size)
+  @services[Int(service)].begin_batch(labels, edit @batch.steady.value)
+  (@batch.service, @batch.room) = (service, max_batch_size)
 }
 
 fn Registry.report_folds(edit self, service: ServiceId, labels: [Label]) {
@@ -61,7 +70,7 @@ fn Registry.report_folds(edit self, service: ServiceId, labels: [Label]) {
 
   @services[Int(service)].report_folds(labels, edit @alerts)
   proof services.due_alert_is_raised(before, @services[Int(service)], labels, @alerts, old @alerts)
-  proof services.still_agrees(before, @services[Int(service)], @steady.value)
+  proof services.still_agrees(before, @services[Int(service)], @batch.steady.value)
 }
 
 fn Registry.admit(edit self, service: ServiceId, labels: [Label], code: Code?) -> StreamId {
@@ -110,7 +119,11 @@ fn Registry.admit(edit self, service: ServiceId, labels: [Label], code: Code?) -
   vacant = @services[Int(service)].vacancies.lowest()
   number = if vacant is some(lowest) { Size(lowest) } else { @streams.size }
   admitted = @services[Int(service)].admit(labels, code, number, edit @alerts)
-  proof services.still_agrees((old @services)[Int(service)], @services[Int(service)], @steady.value)
+  proof services.still_agrees(
+    (old @services)[Int(service)],
+    @services[Int(service)],
+    @batch.steady.value,
+  )
   bookmark = admitted else return @catch_all(service)
   if vacant is not none {
     @streams[number].bookmark = bookmark

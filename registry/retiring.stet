@@ -31,7 +31,7 @@ fn Registry.vacate(edit self, service: ServiceId, idle: [u32]) {
   for number in idle { @counts.clear(number) }
 
   // The Codes that the batch remembers are those of the old tables.
-  @batch_room = 0
+  @batch.end()
 }
 
 fn update_bookmarks(edit streams: [Stream], members: [Member], idle: [u32]) {
