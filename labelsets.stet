@@ -401,37 +401,10 @@ pub simd fn Registry.record(edit self, service: ServiceId, labels: [Label]) -> S
     and @keeps_homes(old self)
   claim @keeps_streams(old self, [])
   claim @limits_of(service) == (old self).limits_of(service)
-
-  // A label gets a value alert when that limit folds it, unless the service remembers one, and none
-  // at any other time.
-  claim @services[Int(service)].reports_folding(
-    (old @services)[Int(service)],
-    labels,
-    @alerts,
-    old @alerts,
-    result == @catch_all(service),
-  )
   claim @service_name(service) == (old self).service_name(service)
 
-  // An entry in the catch-all raises the alert for its own reason, and one that's folded for lack
-  // of streams raises the stream alert. No other entry raises either.
-  claim @services[Int(service)].reports_catch_all(
-    (old @services)[Int(service)],
-    labels,
-    @alerts,
-    old @alerts,
-    result == @catch_all(service),
-  )
-
-  // From the stream alert on, the catch-all's new values are counted. A label gets one runaway
-  // alert when they take it over the limit, and none at any other time.
-  claim @services[Int(service)].reports_runaways(
-    (old @services)[Int(service)],
-    labels,
-    @alerts,
-    old @alerts,
-    result == @catch_all(service),
-  )
+  // It raises each alert that's due for it, and no other.
+  claim @reports_entry(service, result, labels, old self)
 
   // An entry that already has a stream never gets as far as the code that makes one.
   claim if (old self).has_stream_for(service, labels) { Registry.admit never called }
@@ -440,10 +413,7 @@ pub simd fn Registry.record(edit self, service: ServiceId, labels: [Label]) -> S
   claim if @alerts.size == old @alerts.size { Registry.report_folds never called }
 
   // No other service's tables or allowance change.
-  claim @services.size == old @services.size
-  claim every number, other in @services {
-    number == Int(service) or identical(other, (old @services)[number])
-  }
+  claim @changes_only(service, old self)
 
   stream = match @recognize(service, labels) {
     :known(known) => {
@@ -452,7 +422,7 @@ pub simd fn Registry.record(edit self, service: ServiceId, labels: [Label]) -> S
     }
     :due(known) => {
       proof services.only_a_full_label_folds(@services[Int(service)], u32(known), labels)
-      @report_folds(service, labels)
+      @report_folds(service, known, labels)
       known
     }
     :new_set(code) => @admit(service, labels, code)

@@ -121,8 +121,7 @@ internal proof fn recording_keeps_alerts_waiting(
   spec is_turned_away = stream == now.catch_all(service)
 
   require now.changes_only(service, before), own.name == was.name
-  require own.reports_folding(was, labels, now.alerts, before.alerts, is_turned_away)
-  require own.reports_catch_all(was, labels, now.alerts, before.alerts, is_turned_away)
+  require now.reports_entry(service, stream, labels, before)
 
   claim every id: ServiceId {
     if before.has_waiting(id) { now.has_waiting(id) }

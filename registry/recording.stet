@@ -38,41 +38,23 @@ fn Registry.begin_batch(edit self, service: ServiceId, labels: [Label]) {
   (@batch.service, @batch.room) = (service, max_batch_size)
 }
 
-fn Registry.report_folds(edit self, service: ServiceId, labels: [Label]) {
+// Raises the alerts that are due for an entry in a stream that was already there.
+fn Registry.report_folds(edit self, service: ServiceId, stream: StreamId, labels: [Label]) {
   spec before = (old @services)[Int(service)]
-  proved require @has_stream_for(service, labels) and @services[Int(service)].has_due(labels)
+  proved require @services.get(Int(service)) is some(own) and own.bears_out(:due(stream), labels)
   claim @alerts.size > old @alerts.size
   claim identical(self, Registry { ..old self, services: @services, alerts: @alerts })
   claim @changes_only(service, old self)
     and @services[Int(service)].follows(before)
     and @services[Int(service)].stores_the_same(before)
-  claim @services[Int(service)].reports_folding(
-    before,
-    labels,
-    @alerts,
-    old @alerts,
-    is_turned_away: false,
-  )
-  claim @services[Int(service)].reports_catch_all(
-    before,
-    labels,
-    @alerts,
-    old @alerts,
-    is_turned_away: false,
-  )
-  claim @services[Int(service)].reports_runaways(
-    before,
-    labels,
-    @alerts,
-    old @alerts,
-    is_turned_away: false,
-  )
+  claim @reports_entry(service, stream, labels, old self)
 
   @services[Int(service)].report_folds(labels, edit @alerts)
   proof services.due_alert_is_raised(before, @services[Int(service)], labels, @alerts, old @alerts)
   proof services.still_agrees(before, @services[Int(service)], @batch.steady.value)
 }
 
+// Returns a new stream for labels that weren't recognized, or else the catch-all.
 fn Registry.admit(edit self, service: ServiceId, labels: [Label], code: Code?) -> StreamId {
   proved require @services.get(Int(service)) is some(own)
     and own.bears_out(if code is some(known) { :new_set(known) } else { :unknown }, labels)
@@ -92,27 +74,7 @@ fn Registry.admit(edit self, service: ServiceId, labels: [Label], code: Code?) -
     and @services[Int(service)].honors_marks((old @services)[Int(service)])
   claim every number, stream in old @streams { @streams.get(number)?.service == stream.service }
   claim @services[Int(service)].fills_before_folding((old @services)[Int(service)])
-  claim @services[Int(service)].reports_folding(
-    (old @services)[Int(service)],
-    labels,
-    @alerts,
-    old @alerts,
-    result == @catch_all(service),
-  )
-  claim @services[Int(service)].reports_catch_all(
-    (old @services)[Int(service)],
-    labels,
-    @alerts,
-    old @alerts,
-    result == @catch_all(service),
-  )
-  claim @services[Int(service)].reports_runaways(
-    (old @services)[Int(service)],
-    labels,
-    @alerts,
-    old @alerts,
-    result == @catch_all(service),
-  )
+  claim @reports_entry(service, result, labels, old self)
   claim @is_home(service, result, labels)
     and @services[Int(service)].follows((old @services)[Int(service)])
 

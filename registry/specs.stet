@@ -162,6 +162,24 @@ spec fn Registry.adds_stream(self, service: ServiceId, stream: StreamId, before:
 
 // Alerts.
 
+// Whether an entry that went to this stream has raised just the alerts that it should:
+// - A label gets a value alert when that limit folds it, unless the service remembers one.
+// - An entry in the catch-all raises the alert for its own reason, and one that's folded for lack
+//   of streams raises the stream alert, unless the service remembers it.
+// - From the stream alert on, the catch-all's new values are counted, and a label gets one runaway
+//   alert when they take it over the limit.
+internal spec fn Registry.reports_entry(
+  self,
+  service: ServiceId,
+  stream: StreamId,
+  labels: [Label],
+  before: Registry,
+) -> Bool {
+  @services.get(Int(service)) is some(own)
+    and before.services.get(Int(service)) is some(was)
+    and own.reports_entry(was, labels, @alerts, before.alerts, stream == own.catch_all)
+}
+
 internal spec fn Registry.has_value_alert(self, service: ServiceId, label: Str) -> Bool {
   @services.get(Int(service)) is some(own) and own.has_value_alert(label)
 }
