@@ -180,12 +180,12 @@ pub fn Registry.find_service(self, name: Str) -> ServiceId? {
   @service_ids.get(name)
 }
 
-pub fn Registry.limits_of(self, service: ServiceId) -> Limits { @services[Int(service)].limits() }
+pub fn Registry.limits_of(self, service: ServiceId) -> Limits { @state_of(service).limits() }
 
 // Replaces a service's limits. If that changes one, the service forgets all of its alerts, so they
 // can come again. A refusal changes nothing.
 pub fn Registry.set_limits(edit self, service: ServiceId, limits: Limits) fails SetLimitsError {
-  spec before = (old @services)[Int(service)]
+  spec before = (old self).state_of(service)
   spec has_streams = before.stream_count <= limits.streams
   spec has_values = every label: Str { before.values_taken(label) <= limits.values_per_label }
   spec has_numbers = (old @promised_streams)
@@ -207,7 +207,7 @@ pub fn Registry.set_limits(edit self, service: ServiceId, limits: Limits) fails 
 
   // The service forgets its alerts only if a limit changes. No stream, count or waiting alert does.
   claim if succeeds and limits != before.limits() {
-    @services[Int(service)].remembers_nothing()
+    @remembers_nothing(service)
   } else {
     identical(@services, old @services)
   }
@@ -216,9 +216,9 @@ pub fn Registry.set_limits(edit self, service: ServiceId, limits: Limits) fails 
   claim identical(@streams, old @streams)
     and identical(@counts, old @counts)
     and @alerts == old @alerts
-  claim @services[Int(service)].honors_marks(before)
+  claim @state_of(service).honors_marks(before)
 
-  own = @services[Int(service)]
+  own = @state_of(service)
   if limits.streams < own.stream_count { fail :too_few_streams }
   if own.first_label_over(limits.values_per_label) is some(label) { fail :too_few_values(label) }
   promised =
@@ -226,7 +226,7 @@ pub fn Registry.set_limits(edit self, service: ServiceId, limits: Limits) fails 
   if promised > stream_numbers { fail :out_of_stream_numbers }
 
   @promised_streams = promised
-  @services[Int(service)].set_limits(limits)
+  @state_of(service).set_limits(limits)
 
   // A value that the batch remembers as folded may now have room.
   @batch.end()
@@ -235,21 +235,14 @@ pub fn Registry.set_limits(edit self, service: ServiceId, limits: Limits) fails 
 // Folds every value of a label from now on, with no alert. A stream that has one of its values
 // stays until it's retired, but gets no entries while the label is marked.
 pub fn Registry.mark_label(edit self, service: ServiceId, label: Str) {
-  spec before = (old @services)[Int(service)]
+  spec before = (old self).state_of(service)
 
   // Only the mark changes. No alert is raised or forgotten, and no stream or count changes.
-  claim @services[Int(service)].sets_mark(before, label, true)
-    and @services[Int(service)].has_reported_the_same(before)
-  claim identical(self, Registry {
-    ..old self,
-    services: @services,
-    batch: Batch { ..old @batch, room: 0 },
-  })
-
-  claim @changes_only(service, old self) and @keeps_streams(old self, [])
+  claim @sets_mark(service, label, old self, is_marked: true)
+    and @state_of(service).has_reported_the_same(before)
   claim if before.is_marked(label) { identical(@services, old @services) }
 
-  @services[Int(service)].mark_label(label)
+  @state_of(service).mark_label(label)
 
   // A value that the batch remembers may now be folded.
   @batch.end()
@@ -258,26 +251,18 @@ pub fn Registry.mark_label(edit self, service: ServiceId, label: Str) {
 // Lets a marked label take new values again. The service forgets all of its alerts, as when its
 // limits change. If the label isn't marked, nothing changes.
 pub fn Registry.lift_mark(edit self, service: ServiceId, label: Str) {
-  spec before = (old @services)[Int(service)]
+  spec before = (old self).state_of(service)
 
   // The service forgets its alerts only if the mark was there. No stream, count or waiting alert
   // changes.
-  claim @services[Int(service)].sets_mark(before, label, false)
+  claim @sets_mark(service, label, old self, is_marked: false)
   claim if before.is_marked(label) {
-    @services[Int(service)].remembers_nothing()
+    @remembers_nothing(service)
   } else {
     identical(@services, old @services)
   }
 
-  claim identical(self, Registry {
-    ..old self,
-    services: @services,
-    batch: Batch { ..old @batch, room: 0 },
-  })
-
-  claim @changes_only(service, old self) and @keeps_streams(old self, [])
-
-  @services[Int(service)].lift_mark(label)
+  @state_of(service).lift_mark(label)
 
   // A value that the batch remembers as folded may now have room.
   @batch.end()
@@ -290,14 +275,14 @@ pub fn Registry.marked_labels(self, service: ServiceId) -> List<Text> {
     every i in 0..j { result[i] < result[j] }
   }
 
-  @services[Int(service)].marked_labels()
+  @state_of(service).marked_labels()
 }
 
 // Retires each of a service's streams that has had no entry since the last such call, and returns
 // them in order of number. The service forgets its conflict alert. If any stream is retired, it
 // also forgets its stream alert and its runaway alerts, and later streams will reuse those numbers.
 pub fn Registry.retire_idle(edit self, service: ServiceId) -> List<RetiredStream> {
-  spec before = (old @services)[Int(service)]
+  spec before = (old self).state_of(service)
   spec numbers = result.map(retired => retired.stream)
 
   // It returns just the streams that have had no entry since their checkpoint, in order of number,
@@ -314,7 +299,7 @@ pub fn Registry.retire_idle(edit self, service: ServiceId) -> List<RetiredStream
 
   // Those numbers are vacant, with no entries. Every other stream keeps its labels and its count,
   // and this service's get a new checkpoint.
-  claim @services[Int(service)].retires(before, old @counts) and @keeps_streams(old self, numbers)
+  claim @state_of(service).retires(before, old @counts) and @keeps_streams(old self, numbers)
   claim @stream_count() == (old self).stream_count()
   claim every number: u32 {
     @counts.exact(number)
@@ -326,33 +311,32 @@ pub fn Registry.retire_idle(edit self, service: ServiceId) -> List<RetiredStream
   // The service always forgets its conflict alert. It forgets others only if a stream is retired,
   // and then it keeps no value of theirs.
   claim if result.is_empty() {
-    @services[Int(service)].forgets_only_conflict(before)
+    @state_of(service).forgets_only_conflict(before)
   } else {
-    @services[Int(service)].keeps_only_value_alerts(before)
-      and @services[Int(service)].has_no_leftovers()
+    @state_of(service).keeps_only_value_alerts(before) and @state_of(service).has_no_leftovers()
   }
 
   claim every label: Str {
-    @services[Int(service)].values_taken(label) <= before.values_taken(label)
+    @state_of(service).values_taken(label) <= before.values_taken(label)
   }
 
   claim @changes_only(service, old self)
     and @alerts == old @alerts
     and @promised_streams == old @promised_streams
 
-  idle = @services[Int(service)].idle_numbers(@counts)
+  idle = @state_of(service).idle_numbers(@counts)
   retired = idle.map(number => @as_retired(StreamId(number)))
   if idle.is_empty() {
-    @services[Int(service)].forget_conflict()
-    proof services.labels_are_kept(before, @services[Int(service)])
-    proof services.still_agrees(before, @services[Int(service)], @batch.steady.value)
+    @state_of(service).forget_conflict()
+    proof services.labels_are_kept(before, @state_of(service))
+    proof services.still_agrees(before, @state_of(service), @batch.steady.value)
   } else {
     @vacate(service, idle)
-    proof services.retiring_adds_no_value(before, @services[Int(service)], old @counts)
+    proof services.retiring_adds_no_value(before, @state_of(service), old @counts)
   }
 
-  proof services.members_are_its_streams(@services[Int(service)])
-  members = @services[Int(service)].members
+  proof services.members_are_its_streams(@state_of(service))
+  members = @state_of(service).members
   spec earlier = @counts
   for done, member in members {
     invariant every number: u32 {
@@ -368,6 +352,8 @@ pub fn Registry.retire_idle(edit self, service: ServiceId) -> List<RetiredStream
 
 // Counts one log entry, and returns its stream. The labels can be in any order.
 pub simd fn Registry.record(edit self, service: ServiceId, labels: [Label]) -> StreamId {
+  spec before = (old self).state_of(service)
+
   // The entry is counted in the stream that's returned, and in no other.
   claim Int(result) < @stream_count()
   claim every number in 0..@stream_count() {
@@ -380,19 +366,18 @@ pub simd fn Registry.record(edit self, service: ServiceId, labels: [Label]) -> S
   claim if Int(result) == (old self).next_number(service) {
     @adds_stream(service, result, old self)
   } else {
-    @stream_count() == (old self).stream_count()
-      and @services[Int(service)].stores_the_same((old @services)[Int(service)])
+    @stream_count() == (old self).stream_count() and @state_of(service).stores_the_same(before)
   }
 
   // Unless the service was full, a value is only folded if its label is full or marked. None
   // begins to fold sooner.
   claim has_conflict(labels)
-    or (old @services)[Int(service)].stream_count == @services[Int(service)].max_streams
+    or before.stream_count == @state_of(service).max_streams
     or @folds_only_full_labels(service, labels)
-  claim @services[Int(service)].fills_before_folding((old @services)[Int(service)])
+  claim @state_of(service).fills_before_folding(before)
 
   // A marked label takes no value.
-  claim @services[Int(service)].honors_marks((old @services)[Int(service)])
+  claim @state_of(service).honors_marks(before)
 
   // The stream is one of this service's. These labels belong in it, and whatever belonged in a
   // stream before still does. proved.stet draws the conclusions.
@@ -417,11 +402,11 @@ pub simd fn Registry.record(edit self, service: ServiceId, labels: [Label]) -> S
 
   stream = match @recognize(service, labels) {
     :known(known) => {
-      proof services.only_a_full_label_folds(@services[Int(service)], u32(known), labels)
+      proof services.only_a_full_label_folds(@state_of(service), u32(known), labels)
       known
     }
     :due(known) => {
-      proof services.only_a_full_label_folds(@services[Int(service)], u32(known), labels)
+      proof services.only_a_full_label_folds(@state_of(service), u32(known), labels)
       @report_folds(service, known, labels)
       known
     }
@@ -429,11 +414,11 @@ pub simd fn Registry.record(edit self, service: ServiceId, labels: [Label]) -> S
     :unknown => @admit(service, labels, none)
   }
 
-  prove every id, before in old @services { @services[id].keeps_homes(before) } by {
-    services.homes_are_kept(before, @services[id])
+  prove every id, was in old @services { @services[id].keeps_homes(was) } by {
+    services.homes_are_kept(was, @services[id])
   }
 
-  proof services.labels_are_kept((old @services)[Int(service)], @services[Int(service)])
+  proof services.labels_are_kept(before, @state_of(service))
   @counts.add_entry(u32(stream))
   stream
 }
@@ -447,11 +432,9 @@ pub fn Registry.take_alerts(edit self) -> List<Alert> {
 }
 
 // The overflow stream that takes a service's entries when they can't have any other.
-pub fn Registry.catch_all(self, service: ServiceId) -> StreamId {
-  @services[Int(service)].catch_all
-}
+pub fn Registry.catch_all(self, service: ServiceId) -> StreamId { @state_of(service).catch_all }
 
-pub fn Registry.service_name(self, service: ServiceId) -> Str { @services[Int(service)].name }
+pub fn Registry.service_name(self, service: ServiceId) -> Str { @state_of(service).name }
 
 // How many services there are.
 pub fn Registry.service_count(self) -> Size { @services.size }
@@ -470,7 +453,7 @@ pub fn Registry.service_of(self, stream: StreamId) -> ServiceId { @streams[Int(s
 
 // Whether a number's stream has been retired, and no other has taken it yet.
 pub fn Registry.is_vacant(self, stream: StreamId) -> Bool {
-  claim result == @services[Int(@service_of(stream))].vacancies.has(u32(stream))
+  claim result == @state_of(@service_of(stream)).vacancies.has(u32(stream))
 
   Stream { service, bookmark } = @streams[Int(stream)]
   bookmark is none and stream != @catch_all(service)
@@ -482,7 +465,7 @@ pub fn Registry.is_overflow(self, stream: StreamId) -> Bool {
   claim if @is_vacant(stream) { not result }
   claim result
     == (stream == @catch_all(@service_of(stream))
-      or @services[Int(@service_of(stream))].has_folded_label(u32(stream)))
+      or @state_of(@service_of(stream)).has_folded_label(u32(stream)))
   claim every id: ServiceId {
     every entry: List<Label> {
       if @is_home(id, stream, entry) {
@@ -492,12 +475,12 @@ pub fn Registry.is_overflow(self, stream: StreamId) -> Bool {
   }
 
   Stream { service, bookmark } = @streams[Int(stream)]
-  @services[Int(service)].is_overflow(stream, bookmark else return stream == @catch_all(service))
+  @state_of(service).is_overflow(stream, bookmark else return stream == @catch_all(service))
 }
 
 // A stream's labels, sorted by name. A catch-all has none, and nor does a vacant number.
 pub fn Registry.labels_of(self, stream: StreamId) -> List<StreamLabel> {
-  claim @services[Int(@service_of(stream))].has_just(u32(stream), result)
+  claim @state_of(@service_of(stream)).has_just(u32(stream), result)
   claim if @is_vacant(stream) { result.is_empty() }
   claim every id: ServiceId {
     every entry: List<Label> {
@@ -509,31 +492,34 @@ pub fn Registry.labels_of(self, stream: StreamId) -> List<StreamLabel> {
 
   // Callers mostly read the streams in order.
   if @streams.get(Int(stream) + 4) is some(later) and later.bookmark is some(ahead) {
-    @services[Int(later.service)].prefetch(ahead)
+    @state_of(later.service).prefetch(ahead)
   }
 
   Stream { service, bookmark } = @streams[Int(stream)]
-  @services[Int(service)].labels_of(stream, bookmark else return [])
+  @state_of(service).labels_of(stream, bookmark else return [])
 }
 
 // How many values a label has taken in a service. Those that were folded aren't counted.
 pub fn Registry.value_count(self, service: ServiceId, label: Str) -> Size {
-  claim result == @services[Int(service)].values_taken(label)
+  claim result == @state_of(service).values_taken(label)
   claim result <= @limits_of(service).values_per_label
 
-  @services[Int(service)].value_count(label)
+  @state_of(service).value_count(label)
 }
 
 // Each of a service's labels, starting with the one that has the most values.
 pub fn Registry.label_usage(self, service: ServiceId) -> List<LabelUsage> {
-  @services[Int(service)].label_usage()
+  @state_of(service).label_usage()
 }
 
 // How much of its stream limit a service has used.
 pub fn Registry.streams_used(self, service: ServiceId) -> Size {
-  claim result + @services[Int(service)].vacancies.size() + 1
+  claim result + @state_of(service).vacancies.size() + 1
     == @streams.count(stream => Int(stream.service) == Int(service))
   claim result <= @limits_of(service).streams
 
-  @services[Int(service)].stream_count
+  @state_of(service).stream_count
 }
+
+// All that's kept for one service. An id that this registry never gave out is a panic.
+inline fn Registry.state_of(self, service: ServiceId) -> edit Service { @services[Int(service)] }

@@ -12,22 +12,21 @@ fn Registry.as_retired(self, stream: StreamId) -> RetiredStream {
 }
 
 fn Registry.vacate(edit self, service: ServiceId, idle: [u32]) {
-  spec before = (old @services)[Int(service)]
+  spec before = (old self).state_of(service)
   proved require Int(service) < @services.size and every number: u32 {
-    idle.has(number) == @services[Int(service)].is_idle(number, @counts)
+    idle.has(number) == @state_of(service).is_idle(number, @counts)
   }
 
-  claim @services[Int(service)].retires(before, old @counts)
-  claim @services[Int(service)].keeps_only_value_alerts(before)
-    and @services[Int(service)].has_no_leftovers()
+  claim @state_of(service).retires(before, old @counts)
+  claim @state_of(service).keeps_only_value_alerts(before) and @state_of(service).has_no_leftovers()
   claim @changes_only(service, old self)
     and @alerts == old @alerts
     and @promised_streams == old @promised_streams
   claim have_same_services(@streams, old @streams) and are_cleared(@counts, old @counts, idle)
 
-  @services[Int(service)].retire_idle(@counts, @hasher)
-  proof services.members_are_its_streams(@services[Int(service)])
-  update_bookmarks(edit @streams, @services[Int(service)].members, idle)
+  @state_of(service).retire_idle(@counts, @hasher)
+  proof services.members_are_its_streams(@state_of(service))
+  update_bookmarks(edit @streams, @state_of(service).members, idle)
   for number in idle { @counts.clear(number) }
 
   // The Codes that the batch remembers are those of the old tables.

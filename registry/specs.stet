@@ -160,6 +160,25 @@ spec fn Registry.adds_stream(self, service: ServiceId, stream: StreamId, before:
     and own.fills_vacancy(was, u32(stream))
 }
 
+// Whether this label is marked or not, as given, the batch has ended, and nothing else has changed,
+// unless it's the alerts that this service remembers.
+spec fn Registry.sets_mark(
+  self,
+  service: ServiceId,
+  label: Str,
+  before: Registry,
+  is_marked: Bool,
+) -> Bool {
+  identical(self, Registry {
+    ..before,
+    services: @services,
+    batch: Batch { ..before.batch, room: 0 },
+  })
+    and @changes_only(service, before)
+    and @keeps_streams(before, [])
+    and @services[Int(service)].sets_mark(before.services[Int(service)], label, is_marked)
+}
+
 // Alerts.
 
 // Whether an entry that went to this stream has raised just the alerts that it should:
