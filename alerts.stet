@@ -2,7 +2,7 @@
 
 pub type Problem =
   // This label was given one value more than its limit. Its new values are folded while it stays
-  // full.
+  // at that limit.
   | too_many_values(label: Text, limit: Size)
   // The service needed one stream more than its limit. While it stays full, new label sets are
   // folded into a stream that it has, or else go to its catch-all. `label` is the one with the most
@@ -47,7 +47,7 @@ Alert is Shown {
 pub fn quoted(name: Str) -> LogLine { "{name}" }
 
 // How many of these alerts say that this label of this service is being folded.
-pub spec fn count_folding(alerts: [Alert], service: Str, label: Str) -> Int {
+pub spec fn count_value_alerts(alerts: [Alert], service: Str, label: Str) -> Int {
   alerts.count(
     alert => alert.service == service
       and alert.problem is :too_many_values(name, _)
@@ -55,28 +55,28 @@ pub spec fn count_folding(alerts: [Alert], service: Str, label: Str) -> Int {
   )
 }
 
-pub spec fn count_full(alerts: [Alert]) -> Int {
+pub spec fn count_stream_alerts(alerts: [Alert]) -> Int {
   alerts.count(alert => alert.problem is :too_many_streams(_, _, _))
 }
 
-pub spec fn tells_of_folding(alerts: [Alert], service: Str, label: Str) -> Bool {
+pub spec fn tells_of_value_limit(alerts: [Alert], service: Str, label: Str) -> Bool {
   any alert in alerts {
     alert.service == service and alert.problem is :too_many_values(name, _) and name == label
   }
 }
 
-pub spec fn tells_of_full(alerts: [Alert], service: Str) -> Bool {
+pub spec fn tells_of_stream_limit(alerts: [Alert], service: Str) -> Bool {
   any alert in alerts {
     alert.service == service and alert.problem is :too_many_streams(_, _, _)
   }
 }
 
-pub spec fn count_conflicts(alerts: [Alert]) -> Int {
+pub spec fn count_conflict_alerts(alerts: [Alert]) -> Int {
   alerts.count(alert => alert.problem is :conflicting_values(_))
 }
 
 // How many of these alerts say that this label has run away.
-pub spec fn count_runaway(alerts: [Alert], label: Str) -> Int {
+pub spec fn count_runaway_alerts(alerts: [Alert], label: Str) -> Int {
   alerts.count(alert => alert.problem is :runaway_label(name, _) and name == label)
 }
 
@@ -95,6 +95,6 @@ pub spec fn runaways_come_last(alerts: [Alert], from: Int, limit: Int) -> Bool {
 // Whether these have no runaway alerts besides those of some earlier ones.
 pub spec fn adds_no_runaway(alerts: [Alert], earlier: [Alert]) -> Bool {
   (every label: Str {
-    count_runaway(alerts, label) == count_runaway(earlier, label)
+    count_runaway_alerts(alerts, label) == count_runaway_alerts(earlier, label)
   }) and every at in earlier.size..alerts.size { alerts[at].problem is not :runaway_label(_, _) }
 }

@@ -369,12 +369,12 @@ pub simd fn Registry.record(edit self, service: ServiceId, labels: [Label]) -> S
     @stream_count() == (old self).stream_count() and @state_of(service).stores_the_same(before)
   }
 
-  // Unless the service was full, a value is only folded if its label is full or marked. None
-  // begins to fold sooner.
+  // Unless the service was full, a value is only folded if its label is at its limit or marked.
+  // None begins to fold sooner.
   claim has_conflict(labels)
     or before.stream_count == @state_of(service).max_streams
-    or @folds_only_full_labels(service, labels)
-  claim @state_of(service).fills_before_folding(before)
+    or @takes_values_with_room(service, labels)
+  claim @state_of(service).reaches_limit_before_folding(before)
 
   // A marked label takes no value.
   claim @state_of(service).honors_marks(before)
@@ -402,11 +402,11 @@ pub simd fn Registry.record(edit self, service: ServiceId, labels: [Label]) -> S
 
   stream = match @recognize(service, labels) {
     :known(known) => {
-      proof services.only_a_full_label_folds(@state_of(service), u32(known), labels)
+      proof services.stream_explains_its_folds(@state_of(service), u32(known), labels)
       known
     }
     :due(known) => {
-      proof services.only_a_full_label_folds(@state_of(service), u32(known), labels)
+      proof services.stream_explains_its_folds(@state_of(service), u32(known), labels)
       @report_folds(service, known, labels)
       known
     }

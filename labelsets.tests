@@ -152,7 +152,7 @@ test "a runaway label is folded, and established streams keep their numbers" {
     == [`service "shop": label "request" has reached its limit of 3 values, so new ones are folded`]
 }
 
-test "other labels, and a full label's old values, still make new streams" {
+test "other labels, and the old values of one at its limit, still make new streams" {
   var registry = Registry.new(1)
   shop = registry.add_service("shop", Limits { values_per_label: 2 })
   for n in 0..5 { _ = registry.log(shop, "level=info request={n}") }

@@ -1,7 +1,9 @@
 // The rules about several calls, each as a function that makes them. This file is only here for its
 // proofs, and the package's users can't import it.
 
-import ./alerts { count_folding, count_runaway, tells_of_folding, tells_of_full }
+import ./alerts {
+  count_value_alerts, count_runaway_alerts, tells_of_value_limit, tells_of_stream_limit,
+}
 import ./labelsets { Label, Limits, Registry, ServiceId, StreamId, StreamLabel }
 import ./tables/entries { has_conflict, same_labels }
 
@@ -200,7 +202,7 @@ spec fn are_exactly(shown: [StreamLabel], labels: [Label]) -> Bool {
 
 // A registry that sent everything to overflow would keep the rules above. This says that an entry
 // only goes there if it gives a label two values, or its service is full, or one of its labels is
-// full or marked.
+// at its limit or marked.
 pub fn overflow_has_a_reason(
   edit registry: Registry,
   service: ServiceId,
@@ -264,8 +266,9 @@ pub fn folding_is_reported_once(
   var registry = Registry.new(seed)
   shop = registry.add_service("shop", limits)
   for entry in earlier {
-    // The alerts stay in step with those that are remembered, and only a full label is folding.
-    invariant registry.has_reported(shop) and registry.has_only_full_folds(shop)
+    // The alerts stay in step with those that are remembered, and only a label that's at its limit
+    // is folding.
+    invariant registry.has_reported(shop) and registry.folds_only_at_limit(shop)
     invariant Int(shop) < registry.service_count() and registry.service_name(shop) == "shop"
 
     _ = registry.record(shop, entry)
@@ -280,7 +283,7 @@ pub fn folding_is_reported_once(
   }
 
   raised = registry.take_alerts()
-  proof_only(every name in folded { count_folding(raised, "shop", name) == 1 })
+  proof_only(every name in folded { count_value_alerts(raised, "shop", name) == 1 })
 }
 
 // Rule 6: when a limit folds an unmarked label's value, that limit's alert has been raised since
@@ -308,17 +311,21 @@ pub fn no_limit_folds_silently(
   is_folded = registry.labels_of(stream).has(StreamLabel { name, value: none })
   if not is_folded or registry.marked_labels(service).has(name) { return proof_only(true) }
 
-  is_full = registry.value_count(service, name) == registry.limits_of(service).values_per_label
+  is_at_limit = registry.value_count(service, name) == registry.limits_of(service).values_per_label
   prove stream != registry.catch_all(service)
   prove any label in labels {
     label.name == name and not registry.keeps_value(service, label)
   }
 
-  prove if is_full { registry.has_value_alert(service, name) }
+  prove if is_at_limit { registry.has_value_alert(service, name) }
   raised = registry.take_alerts()
   sender = registry.service_name(service)
   proof_only(
-    if is_full { tells_of_folding(raised, sender, name) } else { tells_of_full(raised, sender) }
+    if is_at_limit {
+      tells_of_value_limit(raised, sender, name)
+    } else {
+      tells_of_stream_limit(raised, sender)
+    }
   )
 }
 
@@ -344,7 +351,7 @@ pub fn no_label_is_blamed_twice(
 
   proof labelsets.folding_is_no_runaway(registry, shop, name)
   raised = registry.take_alerts()
-  proof_only(count_folding(raised, "shop", name) + count_runaway(raised, name) <= 1)
+  proof_only(count_value_alerts(raised, "shop", name) + count_runaway_alerts(raised, name) <= 1)
 }
 
 // Rule 10: through any calls but the one that lifts it, a mark lasts and its label's value count
@@ -385,7 +392,7 @@ pub fn marked_label_folds_quietly(
   proof_only(
     not has_value
       and (is_folded or is_turned_away or not labels.has(label))
-      and count_folding(raised, registry.service_name(service), label.name) == 0
-      and count_runaway(raised, label.name) == 0
+      and count_value_alerts(raised, registry.service_name(service), label.name) == 0
+      and count_runaway_alerts(raised, label.name) == 0
   )
 }

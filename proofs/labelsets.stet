@@ -18,7 +18,7 @@ internal proof fn overflows_for_a_reason(
     }
   }
 
-  if stream != own.catch_all { services.only_a_full_label_folds(own, u32(stream), entry) }
+  if stream != own.catch_all { services.stream_explains_its_folds(own, u32(stream), entry) }
 }
 
 internal proof fn has_one_home(

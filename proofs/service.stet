@@ -282,7 +282,7 @@ pub proof fn still_agrees(before: Service, now: Service, steady: Steady) {
   require now.follows(before),
     now.extends(before),
     now.honors_marks(before),
-    now.fills_before_folding(before)
+    now.reaches_limit_before_folding(before)
   require every name: Str {
     if before.has_value_alert(name) { now.has_value_alert(name) }
   }
@@ -345,8 +345,8 @@ pub proof fn due_alert_is_raised(
   earlier: [Alert],
 ) {
   require before.has_due(labels), not before.lacks(labels), now.stores_the_same(before)
-  require now.reports_folding(before, labels, alerts, earlier, is_turned_away: false)
-  require now.reports_catch_all(before, labels, alerts, earlier, is_turned_away: false)
+  require now.reports_value_limits(before, labels, alerts, earlier, is_turned_away: false)
+  require now.reports_streams_and_conflicts(before, labels, alerts, earlier, is_turned_away: false)
   claim alerts.size > earlier.size
 }
 
@@ -359,12 +359,12 @@ pub proof fn new_alerts_are_told(
   is_turned_away: Bool,
 ) {
   require now.name == before.name, before.remembers_only(earlier)
-  require now.reports_folding(before, labels, alerts, earlier, is_turned_away)
-  require now.reports_catch_all(before, labels, alerts, earlier, is_turned_away)
+  require now.reports_value_limits(before, labels, alerts, earlier, is_turned_away)
+  require now.reports_streams_and_conflicts(before, labels, alerts, earlier, is_turned_away)
   claim now.remembers_only(alerts)
 
   added = alerts[earlier.size..]
-  prove if count_full(added) > 0 { tells_of_full(added, now.name) }
+  prove if count_stream_alerts(added) > 0 { tells_of_stream_limit(added, now.name) }
 }
 
 proof fn still_lacks(before: Service, now: Service, labels: [Label]) {
@@ -459,18 +459,18 @@ proof fn shows_every_entry(service: Service, stream: StreamId, shown: [StreamLab
   }
 }
 
-pub proof fn only_a_full_label_folds(service: Service, number: u32, entry: [Label]) {
+pub proof fn stream_explains_its_folds(service: Service, number: u32, entry: [Label]) {
   require service.holds(number, entry)
   claim every label in entry { service.keeps_value(label) or service.is_folding(label.name) } by {
-    dictionaries.only_a_full_name_folds(service.dictionary, label)
+    dictionaries.folded_value_has_a_cause(service.dictionary, label)
   }
 
-  claim service.stream_count == service.max_streams or service.folds_only_full_labels(entry)
+  claim service.stream_count == service.max_streams or service.takes_values_with_room(entry)
 }
 
-proof fn only_full_labels_fold(service: Service, set: [Term], entry: [Label]) {
+proof fn set_leaves_no_room_unused(service: Service, set: [Term], entry: [Label]) {
   require is_set_for(service.dictionary, set, entry)
-  claim service.stream_count == service.max_streams or service.folds_only_full_labels(entry)
+  claim service.stream_count == service.max_streams or service.takes_values_with_room(entry)
 }
 
 proof fn known_code_adds_nothing(service: Service, labels: [Label], code: Code) {

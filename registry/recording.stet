@@ -67,12 +67,12 @@ fn Registry.admit(edit self, service: ServiceId, labels: [Label], code: Code?) -
   } else {
     Int(result) == (old self).next_number(service)
       and @adds_stream(service, result, old self)
-      and @folds_only_full_labels(service, labels)
+      and @takes_values_with_room(service, labels)
   }
 
   claim @keeps_counts(old self) and @state_of(service).honors_marks(before)
   claim every number, stream in old @streams { @streams.get(number)?.service == stream.service }
-  claim @state_of(service).fills_before_folding(before)
+  claim @state_of(service).reaches_limit_before_folding(before)
   claim @reports_entry(service, result, labels, old self)
   claim @is_home(service, result, labels) and @state_of(service).follows(before)
 

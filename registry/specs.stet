@@ -75,17 +75,17 @@ internal spec fn Registry.is_marked(self, service: ServiceId, label: Str) -> Boo
   @services.get(Int(service)) is some(own) and own.is_marked(label)
 }
 
-// Whether each of these values has been taken, unless its label is full or marked.
-internal spec fn Registry.folds_only_full_labels(
+// Whether each of these values has been taken, unless its label is at its limit or marked.
+internal spec fn Registry.takes_values_with_room(
   self,
   service: ServiceId,
   labels: [Label],
 ) -> Bool {
-  @services.get(Int(service)) is some(own) and own.folds_only_full_labels(labels)
+  @services.get(Int(service)) is some(own) and own.takes_values_with_room(labels)
 }
 
 // Whether a service has no marks, and each label that's folding has as many values as its limit.
-internal spec fn Registry.has_only_full_folds(self, service: ServiceId) -> Bool {
+internal spec fn Registry.folds_only_at_limit(self, service: ServiceId) -> Bool {
   @services.get(Int(service)) is some(own) and every label: Str {
     not own.is_marked(label)
       and (not own.is_folding(label) or own.values_taken(label) == own.limits().values_per_label)
@@ -217,13 +217,13 @@ internal spec fn Registry.has_waiting(self, service: ServiceId) -> Bool {
 // other.
 internal spec fn Registry.has_reported(self, service: ServiceId) -> Bool {
   @services.get(Int(service)) is some(own) and every label: Str {
-    alerts.count_folding(@alerts, own.name, label) == Int(own.has_value_alert(label))
+    alerts.count_value_alerts(@alerts, own.name, label) == Int(own.has_value_alert(label))
   }
 }
 
 // Whether the waiting runaway alerts name each of a service's runaway labels once, and no other.
 internal spec fn Registry.has_reported_runaways(self, service: ServiceId) -> Bool {
   @services.get(Int(service)) is some(own) and every label: Str {
-    alerts.count_runaway(@alerts, label) == Int(own.is_runaway(label))
+    alerts.count_runaway_alerts(@alerts, label) == Int(own.is_runaway(label))
   }
 }

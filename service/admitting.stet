@@ -29,7 +29,7 @@ internal fn Service.admit(
   proved require @lacks(labels)
     and if known_code is some(code) { @have_code(labels, code) and not @has_due(labels) }
   claim (result is none) == (old @stream_count == @max_streams or has_conflict(labels))
-  claim @extends(old self) and @fills_before_folding(old self)
+  claim @extends(old self) and @reaches_limit_before_folding(old self)
   claim if result is some(bookmark) {
     @gives_stream(old self, labels, u32(number), bookmark)
   } else {
@@ -88,7 +88,7 @@ inline fn Service.add_with_code(edit self, labels: [Label], code: Code, number: 
   proof a_set_has_no_conflict(@dictionary, labels)
   proof is_set_of_its_terms(@dictionary, terms, labels)
   proof is_another_set(self, terms, labels)
-  proof only_full_labels_fold(self, terms, labels)
+  proof set_leaves_no_room_unused(self, terms, labels)
   @store(code, [], number, proof_only(terms))
 }
 
@@ -102,7 +102,7 @@ inline fn Service.add_with_labels(edit self, labels: [Label], number: u32) -> St
 
   terms = @intern_all(labels)
   proof still_lacks(old self, self, labels)
-  proof only_full_labels_fold(self, terms, labels)
+  proof set_leaves_no_room_unused(self, terms, labels)
   proof is_another_set(self, terms, labels)
   bookmark = @store(set_code(@dictionary, terms), terms, number, proof_only(terms))
   proof value_alerts_are_kept(old self, self)
@@ -132,7 +132,8 @@ fn Service.intern_all(edit self, labels: [Label]) -> List<Term> {
   proved require not @reported.has_stream_alert
   proved require labels.all_distinct(label => label.name)
   claim is_set(@dictionary, result) and is_set_for(@dictionary, result, labels)
-  claim gain_no_old_term(labels, old @dictionary, @dictionary) and @fills_before_folding(old self)
+  claim gain_no_old_term(labels, old @dictionary, @dictionary)
+    and @reaches_limit_before_folding(old self)
   claim @dictionary.extends(old @dictionary)
     and identical(@streams, old @streams)
     and @stream_count == old @stream_count
@@ -164,7 +165,8 @@ fn Service.intern(edit self, label: Label) -> Term {
   proved require not @reported.has_stream_alert
   claim @dictionary.term_for(label) == result
   claim (old @dictionary).term_for(label) == result or not (old @dictionary).terms.has(result)
-  claim @dictionary.changes_only(label.name, old @dictionary) and @fills_before_folding(old self)
+  claim @dictionary.changes_only(label.name, old @dictionary)
+    and @reaches_limit_before_folding(old self)
   claim @dictionary.extends(old @dictionary)
     and identical(@streams, old @streams)
     and @stream_count == old @stream_count

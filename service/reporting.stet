@@ -11,7 +11,7 @@ internal fn Service.report_folds(edit self, labels: [Label], edit alerts: List<A
   terms = sorted_labels(labels).filter_map(label => @dictionary.find(label))
   prove is_set_for(@dictionary, terms, labels)
   proof terms_tell_the_folds(self, terms, labels)
-  proof only_full_labels_fold(self, terms, labels)
+  proof set_leaves_no_room_unused(self, terms, labels)
   if terms.any(term => @dictionary.cause_of(term) == :stream_limit) {
     @report_stream_limit(edit alerts)
   }
@@ -29,8 +29,8 @@ fn Service.report_values(edit self, terms: [Term], edit alerts: List<Alert>) {
       == ((old self).has_value_alert(name) or @folds_term(terms, name, :value_limit))
   }
 
-  claim count_full(alerts) == count_full(old alerts)
-    and count_conflicts(alerts) == count_conflicts(old alerts)
+  claim count_stream_alerts(alerts) == count_stream_alerts(old alerts)
+    and count_conflict_alerts(alerts) == count_conflict_alerts(old alerts)
     and adds_no_runaway(alerts, old alerts)
 
   for done, term in terms {
@@ -42,8 +42,8 @@ fn Service.report_values(edit self, terms: [Term], edit alerts: List<Alert>) {
         == ((old self).has_value_alert(name) or @folds_term(terms[..done], name, :value_limit))
     }
 
-    invariant count_full(alerts) == count_full(old alerts)
-      and count_conflicts(alerts) == count_conflicts(old alerts)
+    invariant count_stream_alerts(alerts) == count_stream_alerts(old alerts)
+      and count_conflict_alerts(alerts) == count_conflict_alerts(old alerts)
       and adds_no_runaway(alerts, old alerts)
 
     proof reports.one_term_has_the_alert(@reported, term, @dictionary)
@@ -83,8 +83,8 @@ fn Service.report_runaways(edit self, labels: [Label], edit alerts: List<Alert>)
   claim @changes_only_reported(old self) and @reported.changes_only_runaways(old @reported)
   claim @reports_runaways(old self, labels, alerts, old alerts, is_turned_away: true)
   claim @reports_new_values(old self, alerts, old alerts)
-  claim count_full(alerts) == count_full(old alerts)
-    and count_conflicts(alerts) == count_conflicts(old alerts)
+  claim count_stream_alerts(alerts) == count_stream_alerts(old alerts)
+    and count_conflict_alerts(alerts) == count_conflict_alerts(old alerts)
 
   names = @reported.note_turned_away(labels, @dictionary)
   limit = @reported.runaways.limit
@@ -96,8 +96,8 @@ fn Service.report_runaways(edit self, labels: [Label], edit alerts: List<Alert>)
     }
 
     invariant every label: Str {
-      count_runaway(alerts, label)
-        == count_runaway(old alerts, label) + Int(names[..done].has(label))
+      count_runaway_alerts(alerts, label)
+        == count_runaway_alerts(old alerts, label) + Int(names[..done].has(label))
     }
 
     alerts.push(Alert { service: @name, problem: :runaway_label(name, limit) })

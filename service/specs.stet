@@ -76,16 +76,17 @@ pub spec fn Service.folds(self, labels: [Label], name: Str, cause: Cause) -> Boo
   }
 }
 
-// Whether each of these values has been taken, unless its label is full or marked.
-pub spec fn Service.folds_only_full_labels(self, labels: [Label]) -> Bool {
+// Whether each of these values has been taken, unless its label is at its limit or marked.
+pub spec fn Service.takes_values_with_room(self, labels: [Label]) -> Bool {
   every label in labels {
-    @has_value(label) or @dictionary.is_full_or_marked(label.name)
+    @has_value(label) or @dictionary.is_at_limit_or_marked(label.name)
   }
 }
 
-// Whether each label that was full still is, and so is each that has begun to fold without a mark.
-pub spec fn Service.fills_before_folding(self, before: Service) -> Bool {
-  @dictionary.fills_before_folding(before.dictionary)
+// Whether each label that was at its limit still is, and so is each that has begun to fold without
+// a mark.
+pub spec fn Service.reaches_limit_before_folding(self, before: Service) -> Bool {
+  @dictionary.reaches_limit_before_folding(before.dictionary)
 }
 
 pub spec fn Service.has_same_marks(self, before: Service) -> Bool {
@@ -250,8 +251,8 @@ pub spec fn Service.gives_stream(
     and @fills_vacancy(before, number)
     and @bookmark_of(number) == bookmark
     and @holds(number, labels)
-    and @folds_only_full_labels(labels)
-    and @fills_before_folding(before)
+    and @takes_values_with_room(labels)
+    and @reaches_limit_before_folding(before)
     and every other: u32 { @has(other) == (before.has(other) or other == number) }
 }
 
@@ -324,8 +325,8 @@ pub spec fn Service.remembers_nothing(self) -> Bool { @reported.is_empty() }
 
 // Whether each value alert or stream alert that it remembers is among these.
 pub spec fn Service.remembers_only(self, alerts: [Alert]) -> Bool {
-  (not @reported.has_stream_alert or tells_of_full(alerts, @name)) and every label: Str {
-    if @has_value_alert(label) { tells_of_folding(alerts, @name, label) }
+  (not @reported.has_stream_alert or tells_of_stream_limit(alerts, @name)) and every label: Str {
+    if @has_value_alert(label) { tells_of_value_limit(alerts, @name, label) }
   }
 }
 
@@ -354,8 +355,8 @@ pub spec fn Service.reports_entry(
   earlier: [Alert],
   is_turned_away: Bool,
 ) -> Bool {
-  @reports_folding(before, labels, alerts, earlier, is_turned_away)
-    and @reports_catch_all(before, labels, alerts, earlier, is_turned_away)
+  @reports_value_limits(before, labels, alerts, earlier, is_turned_away)
+    and @reports_streams_and_conflicts(before, labels, alerts, earlier, is_turned_away)
     and @reports_runaways(before, labels, alerts, earlier, is_turned_away)
 }
 
@@ -370,15 +371,15 @@ pub spec fn Service.reports_new_values(
   earlier.is_prefix_of(alerts)
     and (every at in earlier.size..alerts.size { alerts[at].service == @name })
     and every label: Str {
-      count_folding(alerts, @name, label)
-        == count_folding(earlier, @name, label)
+      count_value_alerts(alerts, @name, label)
+        == count_value_alerts(earlier, @name, label)
           + Int(@has_value_alert(label) and not before.has_value_alert(label))
     }
 }
 
 // Whether the labels that get a value alert are just those that the value limit folds in an entry's
 // stream, apart from any whose alert was remembered.
-pub spec fn Service.reports_folding(
+pub spec fn Service.reports_value_limits(
   self,
   before: Service,
   labels: [Label],
@@ -393,9 +394,10 @@ pub spec fn Service.reports_folding(
   }
 }
 
-// Whether the operators hear why an entry didn't get a stream that it needed, once for each reason.
-// The stream limit is never blamed for a conflict, since no limit would give that entry a stream.
-pub spec fn Service.reports_catch_all(
+// Whether the operators hear, once for each reason, why an entry went to the catch-all or was
+// folded for lack of streams. The stream limit is never blamed for a conflict, since no limit would
+// give that entry a stream.
+pub spec fn Service.reports_streams_and_conflicts(
   self,
   before: Service,
   labels: [Label],
@@ -410,8 +412,8 @@ pub spec fn Service.reports_catch_all(
   conflicts = has_conflict(labels)
     and not before.reported.has_conflict_alert
     and not before.reported.has_stream_alert
-  count_full(alerts) == count_full(earlier) + Int(runs_out)
-    and count_conflicts(alerts) == count_conflicts(earlier) + Int(conflicts)
+  count_stream_alerts(alerts) == count_stream_alerts(earlier) + Int(runs_out)
+    and count_conflict_alerts(alerts) == count_conflict_alerts(earlier) + Int(conflicts)
     and @reported.has_stream_alert == (before.reported.has_stream_alert or runs_out)
     and @reported.has_conflict_alert == (before.reported.has_conflict_alert or conflicts)
 }
@@ -434,8 +436,10 @@ pub spec fn Service.reports_runaways(
   })
     and runaways_come_last(alerts, earlier.size, min(@limits().values_per_label, @limits().streams))
     and every label: Str {
-      count_runaway(alerts, label)
-          == count_runaway(earlier, label) + Int(@is_runaway(label)) - Int(before.is_runaway(label))
+      count_runaway_alerts(alerts, label)
+          == count_runaway_alerts(earlier, label)
+            + Int(@is_runaway(label))
+            - Int(before.is_runaway(label))
         and (@is_runaway(label) or not before.is_runaway(label))
     }
 }

@@ -106,14 +106,14 @@ spec fn Dictionary.is_term_for(self, term: Term, label: Label) -> Bool {
       and @terms.label_of(term) is none
       and @name_text(term) == label.name
       and not @keeps_value(label)
-      and (@is_closed or @is_full_or_marked(label.name)))
+      and (@is_closed or @is_at_limit_or_marked(label.name)))
 }
 
 // Whether a name has taken as many values as it can.
-pub spec fn Dictionary.is_full(self, name: Str) -> Bool { @values_taken(name) == @max_values }
+pub spec fn Dictionary.is_at_limit(self, name: Str) -> Bool { @values_taken(name) == @max_values }
 
-pub spec fn Dictionary.is_full_or_marked(self, name: Str) -> Bool {
-  @is_full(name) or @marks.has(name)
+pub spec fn Dictionary.is_at_limit_or_marked(self, name: Str) -> Bool {
+  @is_at_limit(name) or @marks.has(name)
 }
 
 pub spec fn Dictionary.has_value(self, label: Label) -> Bool {
@@ -127,7 +127,7 @@ pub spec fn Dictionary.keeps_value(self, label: Label) -> Bool {
 }
 
 pub spec fn Dictionary.cause_for(self, name: Str) -> Cause {
-  if @marks.has(name) { :mark } else if @is_full(name) { :value_limit } else { :stream_limit }
+  if @marks.has(name) { :mark } else if @is_at_limit(name) { :value_limit } else { :stream_limit }
 }
 
 // Why this value is folded, in a set that has its term. It's none if it isn't.
@@ -199,12 +199,13 @@ pub spec fn Dictionary.has_same_terms(self, before: Dictionary) -> Bool {
     and every name: Str { @is_folding(name) == before.is_folding(name) }
 }
 
-// Whether each name that was full still is, and so is each that has begun to fold without a mark.
-pub spec fn Dictionary.fills_before_folding(self, before: Dictionary) -> Bool {
+// Whether each name that was at its limit still is, and so is each that has begun to fold without a
+// mark.
+pub spec fn Dictionary.reaches_limit_before_folding(self, before: Dictionary) -> Bool {
   every name: Str {
-    if before.is_full(name)
+    if before.is_at_limit(name)
         or (@is_folding(name) and not before.is_folding(name) and not @marks.has(name)) {
-      @is_full(name)
+      @is_at_limit(name)
     }
   }
 }
@@ -371,11 +372,11 @@ pub fn Dictionary.folded_term(self, name: Str) -> Term? {
   @names[try @find_name(name)].folded
 }
 
-// Returns a label's term, which is the folded one if the name is full or marked.
+// Returns a label's term, which is the folded one if the name is at its limit or marked.
 pub fn Dictionary.find_or_add(edit self, label: Label) -> Term {
   claim @term_for(label) == result and @extends(old self) and @max_values == old @max_values
   claim @is_closed == old @is_closed
-  claim @changes_only(label.name, old self) and @fills_before_folding(old self)
+  claim @changes_only(label.name, old self) and @reaches_limit_before_folding(old self)
   claim @honors_marks(old self)
   claim identical(self, old self) or not (old @terms).has(result)
 
@@ -386,7 +387,7 @@ fn Dictionary.add(edit self, label: Label) -> Term {
   proved require @term_for(label) is none
   claim @term_for(label) == result and @extends(old self) and @max_values == old @max_values
   claim @is_closed == old @is_closed and not (old @terms).has(result)
-  claim @changes_only(label.name, old self) and @fills_before_folding(old self)
+  claim @changes_only(label.name, old self) and @reaches_limit_before_folding(old self)
   claim @honors_marks(old self)
 
   id = @intern_name(label.name)

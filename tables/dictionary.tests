@@ -48,7 +48,7 @@ test "it matters where the name ends and the value begins" {
   expect dictionary.find(Label { name: "c{rest}", value: "ab" }) is none
 }
 
-test "a full name's new values share one term, and their text isn't kept" {
+test "at its limit, a name's new values share one term, and their text isn't kept" {
   var dictionary = either_dictionary(max_values: 2)
   values = ["a", "", "secret", "other secret", "", "a"]
   terms = values.map(value => dictionary.find_or_add(Label { name: "id", value }))

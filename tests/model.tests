@@ -112,8 +112,10 @@ fn Model.warn_of_folds(edit self, service: Int, labels: [(Text, Text?)]) {
   }
 
   for (name, _) in folded {
-    is_full = @values(service, name).size == @limits[service].0
-    if is_full and not @remembered.has((service, :values(name))) { @warn(service, :values(name)) }
+    is_at_limit = @values(service, name).size == @limits[service].0
+    if is_at_limit and not @remembered.has((service, :values(name))) {
+      @warn(service, :values(name))
+    }
   }
 }
 

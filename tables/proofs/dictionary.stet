@@ -52,10 +52,10 @@ pub proof fn term_tells_the_label(dictionary: Dictionary, label: Label) {
   }
 }
 
-pub proof fn only_a_full_name_folds(dictionary: Dictionary, label: Label) {
+pub proof fn folded_value_has_a_cause(dictionary: Dictionary, label: Label) {
   claim if dictionary.term_for(label) is not none and not dictionary.keeps_value(label) {
     dictionary.is_folding(label.name)
-      and (dictionary.is_closed or dictionary.is_full_or_marked(label.name))
+      and (dictionary.is_closed or dictionary.is_at_limit_or_marked(label.name))
   }
 }
 
@@ -85,14 +85,14 @@ proof fn one_more_term(before: Dictionary, now: Dictionary, added: Term, label: 
     now.is_closed == before.is_closed,
     identical(now.marks, before.marks)
   require now.terms.label_of(added)
-    == if before.is_full_or_marked(label.name) { none } else { label }
+    == if before.is_at_limit_or_marked(label.name) { none } else { label }
   require every name: Str {
     now.values_taken(name)
       == before.values_taken(name) + Int(now.terms.label_of(added)?.name == name)
   }
 
   claim now.term_for(label) == added and now.extends(before)
-  claim now.changes_only(label.name, before) and now.fills_before_folding(before)
+  claim now.changes_only(label.name, before) and now.reaches_limit_before_folding(before)
   claim now.honors_marks(before)
 
   prove not before.keeps_value(label)
