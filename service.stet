@@ -29,9 +29,9 @@ import ./tables/set_codes {
   order_is_ignored, start_of,
 }
 import ./tables/sets { Search, Sets }
-import ./tables/steady as steady_labels {
-  Positions, Steady, all_positions, both, either, has_position, is_among, take_position,
-  with_position, without,
+import ./tables/steady {
+  Positions, Steady, all_positions, both, either, has_position, is_among, max_positions,
+  take_position, with_position, without,
 }
 import ./tables/terms { Term }
 import ./vacancies { Vacancies }

@@ -97,7 +97,7 @@ spec fn Service.is_sum(
   labels: [Label],
 ) -> Bool {
   opaque
-  (every at in 0..steady_labels.max_labels {
+  (every at in 0..max_positions {
     if has_position(positions, at) {
       at < labels.size and @dictionary.term_for(labels[at]) is not none and not @is_due(labels[at])
     }
@@ -111,7 +111,7 @@ spec fn Service.is_sum(
 }
 
 spec fn are_within(positions: Positions, labels: [Label]) -> Bool {
-  every at in 0..steady_labels.max_labels {
+  every at in 0..max_positions {
     if has_position(positions, at) { at < labels.size }
   }
 }
@@ -148,7 +148,7 @@ proof fn sums_one_more(
 
 proof fn steady_code_is_sum(service: Service, steady: Steady, labels: [Label]) {
   require service.agrees_with(steady)
-  require every at in 0..steady_labels.max_labels {
+  require every at in 0..max_positions {
     if has_position(steady.positions, at) { at < labels.size and steady.remembers(at, labels[at]) }
   }
 
@@ -168,7 +168,7 @@ proof fn parts_make_the_code(
   spec dictionary = service.dictionary
   spec terms = terms_for(dictionary, labels)
 
-  require labels.size <= steady_labels.max_labels
+  require labels.size <= max_positions
   require service.is_sum(a, Code.start(labels.size), in_a, labels),
     service.is_sum(b, Code {}, in_b, labels),
     service.is_sum(c, Code {}, in_c, labels)

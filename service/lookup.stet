@@ -18,7 +18,7 @@ pub simd fn Service.begin_batch(self, labels: [Label], edit steady: Steady) {
 
   terms = @dictionary.terms
   steady.forget_all()
-  for at, label in labels.first_items(steady_labels.max_labels) {
+  for at, label in labels.first_items(max_positions) {
     if not is_short(label) { continue }
     found = find_term(@dictionary, @reported, label) else continue
     if not found.is_due { steady.remember(at, label, terms.code(found.term)) }
@@ -36,7 +36,7 @@ internal inline fn Service.recognize(
   claim @stores_the_same(old self) and @has_reported_the_same(old self) and @agrees_with(steady)
   claim @bears_out(result, labels)
 
-  if labels.size <= steady_labels.max_labels and not @expects_unpacked {
+  if labels.size <= max_positions and not @expects_unpacked {
     // For speed, this makes two copies of the lookups, so that most services never test for a mark.
     sum = if @dictionary.hides_values {
       @code_for(labels, edit steady, tests_marks: true)
@@ -67,7 +67,7 @@ type Sum = code(Code) | no_term | alert_due
 // Works out an entry's Code, from its steady labels, the others that `find_near` finds, and the
 // rest. No alert is due for the first two kinds, and most entries have no others.
 inline fn Service.code_for(self, labels: [Label], edit steady: Steady, tests_marks: Bool) -> Sum {
-  require labels.size <= steady_labels.max_labels
+  require labels.size <= max_positions
   proved require @agrees_with(steady) and (tests_marks or not @dictionary.hides_values)
   claim @agrees_with(steady) and if result is :no_term { not knows_all(@dictionary, labels) }
   claim if result is :code(code) and code.is_packed() {
@@ -108,7 +108,7 @@ inline fn Service.sum_near(
   proved require are_within(positions, labels) and (tests_marks or not @dictionary.hides_values)
   claim @is_sum(result.code, Code.start(labels.size), result.found, labels)
     and @are_far(result.missed, labels)
-  claim every at in 0..steady_labels.max_labels {
+  claim every at in 0..max_positions {
     (has_position(result.found, at) or has_position(result.missed, at))
       == has_position(positions, at)
   }
@@ -117,7 +117,7 @@ inline fn Service.sum_near(
   spec var found: Positions = 0
   while left != 0 {
     invariant @is_sum(code, Code.start(labels.size), found, labels) and @are_far(missed, labels)
-    invariant every at in 0..steady_labels.max_labels {
+    invariant every at in 0..max_positions {
       (has_position(found, at) or has_position(missed, at) or has_position(left, at))
         == has_position(positions, at)
     }
@@ -145,7 +145,7 @@ inline fn Service.sum_rest(self, positions: Positions, far: Positions, labels: [
   spec var done: Positions = 0
   while left != 0 {
     invariant @is_sum(code, Code {}, done, labels)
-    invariant every at in 0..steady_labels.max_labels {
+    invariant every at in 0..max_positions {
       (has_position(done, at) or has_position(left, at)) == has_position(positions, at)
     }
 

@@ -143,7 +143,7 @@ pub spec fn Service.have_code(self, labels: [Label], code: Code) -> Bool {
 // Whether each label that `steady` remembers has the Code that this service gives it, and no alert
 // is due for it.
 pub spec fn Service.agrees_with(self, steady: Steady) -> Bool {
-  every at in 0..steady_labels.max_labels {
+  every at in 0..max_positions {
     every label: Label {
       if steady.remembers(at, label) {
         @dictionary.term_for(label) is some(term)

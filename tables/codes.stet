@@ -24,7 +24,7 @@ pub const unpacked = Code { low: unpacked_bit }
 pub const field_bits = Code { low: ~(count_bits | unpacked_bit), high: u64.max_value() }
 
 // The most fields that there can be.
-pub const max_labels = 120
+pub const max_packed_labels = 120
 
 pub const bit_count = 128
 
@@ -60,7 +60,7 @@ pub spec fn Code.is_below(self, other: Code) -> Bool {
 pub inline fn Code.start(label_count: Size) -> Code {
   claim result.is_apart_from(field_bits) and result.low != 0
 
-  if label_count <= max_labels { Code { low: u64(label_count) + 1 } } else { unpacked }
+  if label_count <= max_packed_labels { Code { low: u64(label_count) + 1 } } else { unpacked }
 }
 
 pub inline fn Code.plus(self, other: Code) -> Code {

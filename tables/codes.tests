@@ -41,4 +41,5 @@ test "a field that can't get another bit still fills the ones that it has" {
   expect codes == [Code { high: 1 }, Code { high: 4 }, Code { high: 5 }, unpacked, unpacked]
 }
 
-expect Code.start(max_labels).is_packed() and not Code.start(max_labels + 1).is_packed()
+expect Code.start(max_packed_labels).is_packed()
+  and not Code.start(max_packed_labels + 1).is_packed()

@@ -5,7 +5,7 @@ part proofs/packed_sets
 
 import ./codes { Code }
 import ./hash { Hasher }
-import ./probing { distance }
+import ./probing { after, distance }
 
 const bucket_size = 5
 const numbers_at = 8 * bucket_size
@@ -126,7 +126,7 @@ pub inline fn PackedSets.find(self, code: Code) -> u32? {
 
     prove every k in 0..bucket_size { not has_bit32(matches, k) } by bits
     if low_at(bucket, bucket_size - 1) == 0 { break }
-    at = @after(at)
+    at = after(at, @buckets.size)
   }
 
   none
@@ -182,7 +182,7 @@ pub fn PackedSets.code_of(self, number: u32, hash: u32) -> Code? {
       if number_at(@buckets[at], place) == number { return Code { low, high: @high_at(at, place) } }
     }
 
-    at = @after(at)
+    at = after(at, @buckets.size)
   }
 
   none
@@ -247,7 +247,7 @@ fn PackedSets.insert(edit self, code: Code, number: u32) {
   while low_at(@buckets[at], bucket_size - 1) != 0 {
     invariant at < @buckets.size and @reaches(@hash(code), at)
 
-    at = @after(at)
+    at = after(at, @buckets.size)
   }
 
   place = append(edit @buckets[at], code.low, number)
@@ -322,10 +322,6 @@ inline fn home_of(hash: u32, bucket_count: Size) -> Size {
   claim bucket_count == 0 or result < bucket_count
 
   Size((u64(hash) << 32).mul_high(u64(bucket_count)))
-}
-
-inline fn PackedSets.after(self, at: Size) -> Size {
-  if at + 1 < @buckets.size { at + 1 } else { 0 }
 }
 
 inline fn PackedSets.high_at(self, at: Size, place: Place) -> u64 {

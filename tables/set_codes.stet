@@ -42,7 +42,7 @@ spec fn sum_codes(dictionary: Dictionary, start: Code, terms: [Term]) -> Code {
 }
 
 pub spec fn start_of(terms: [Term]) -> Code {
-  Code.start(Size(min(terms.size, codes.max_labels + 1)))
+  Code.start(Size(min(terms.size, codes.max_packed_labels + 1)))
 }
 
 // The Code of an entry with these terms, which may repeat a name.
@@ -54,7 +54,7 @@ pub spec fn code_of(dictionary: Dictionary, terms: [Term]) -> Code {
   }
 
   claim result.low != 0
-  claim if result.is_packed() { terms.size <= codes.max_labels }
+  claim if result.is_packed() { terms.size <= codes.max_packed_labels }
 
   code = sum_codes(dictionary, start_of(terms), terms)
   proof codes.low_bits_stay(start_of(terms), code)

@@ -8,31 +8,32 @@ import masks
 import ./codes { Code, bit_count, constants_have_bits }
 import ./rows { Label, Rows, is_blank, is_short, rows_are_exact, rows_are_fixed }
 
-// Longer entries can't use this.
-pub const max_labels = 32
+// An entry with more labels than this can't use a Steady.
+pub const max_positions = 32
 
 // A bit for each position in an entry.
 pub type Positions = u32
 
 pub type Steady {
-  rows: [Rows; max_labels] = [Rows { name: [0; 64], value: [0; 64] }; max_labels],
-  pub readonly codes: [Code; max_labels] = [Code {}; max_labels],
+  rows: [Rows; max_positions] = [Rows { name: [0; 64], value: [0; 64] }; max_positions],
+  pub readonly codes: [Code; max_positions] = [Code {}; max_positions],
   pub readonly positions: Positions = 0,
   pub readonly code: Code = Code {},
 }
   // `code` is the Codes at those positions, together.
   claim is_sum(@code, @codes, @positions)
 
-spec fn is_sum(code: Code, codes: [Code; max_labels], positions: Positions) -> Bool {
+spec fn is_sum(code: Code, codes: [Code; max_positions], positions: Positions) -> Bool {
   every bit in 0..bit_count {
-    code.has(bit) == any at in 0..max_labels { has_position(positions, at) and codes[at].has(bit) }
+    code.has(bit)
+      == any at in 0..max_positions { has_position(positions, at) and codes[at].has(bit) }
   }
 }
 
 pub spec fn has_position(positions: Positions, at: Int) -> Bool {
   opaque
 
-  claim if result { 0 <= at < max_labels and positions != 0 }
+  claim if result { 0 <= at < max_positions and positions != 0 }
 
   has_bit32(positions, at)
 }
@@ -45,8 +46,8 @@ pub spec fn Steady.remembers(self, at: Int, label: Label) -> Bool {
 pub fn Steady.new() -> Steady { Steady {} }
 
 pub inline fn all_positions(count: Size) -> Positions {
-  require count <= max_labels
-  claim every at in 0..max_labels { has_position(result, at) == (at < count) }
+  require count <= max_positions
+  claim every at in 0..max_positions { has_position(result, at) == (at < count) }
 
   u32((1 << count) - 1)
 }
@@ -56,7 +57,7 @@ pub inline fn with_position(
   at: masks.Lane32,
   is_wanted: Bool = true,
 ) -> Positions {
-  claim every other in 0..max_labels {
+  claim every other in 0..max_positions {
     has_position(result, other) == (has_position(positions, other) or (is_wanted and other == at))
   }
 
@@ -70,7 +71,7 @@ pub inline fn is_among(positions: Positions, at: masks.Lane32) -> Bool {
 }
 
 pub inline fn either(a: Positions, b: Positions) -> Positions {
-  claim every at in 0..max_labels {
+  claim every at in 0..max_positions {
     has_position(result, at) == (has_position(a, at) or has_position(b, at))
   }
 
@@ -78,7 +79,7 @@ pub inline fn either(a: Positions, b: Positions) -> Positions {
 }
 
 pub inline fn both(a: Positions, b: Positions) -> Positions {
-  claim every at in 0..max_labels {
+  claim every at in 0..max_positions {
     has_position(result, at) == (has_position(a, at) and has_position(b, at))
   }
 
@@ -86,7 +87,7 @@ pub inline fn both(a: Positions, b: Positions) -> Positions {
 }
 
 pub inline fn without(positions: Positions, others: Positions) -> Positions {
-  claim every at in 0..max_labels {
+  claim every at in 0..max_positions {
     has_position(result, at) == (has_position(positions, at) and not has_position(others, at))
   }
 
@@ -97,7 +98,7 @@ pub inline fn without(positions: Positions, others: Positions) -> Positions {
 pub inline fn take_position(edit positions: Positions) -> masks.Lane32 {
   require positions != 0
   claim has_position(old positions, result)
-  claim every at in 0..max_labels {
+  claim every at in 0..max_positions {
     has_position(positions, at) == (has_position(old positions, at) and at != result)
   }
 
@@ -117,7 +118,7 @@ pub inline fn Steady.remember(edit self, at: masks.Lane32, label: Label, code: C
   require ((@positions >> at) & 1) == 0
   claim @positions == with_position(old @positions, at)
     and @codes == (old @codes).with_item_at(at, code)
-  claim every other_at in 0..max_labels {
+  claim every other_at in 0..max_positions {
     every other: Label {
       @remembers(other_at, other)
         == if other_at == at { other == label } else { (old self).remembers(other_at, other) }
@@ -143,13 +144,13 @@ spec fn Steady.finds_at(self, at: Int, labels: [Label]) -> Bool {
 pub spec fn Steady.keeps_unchanged(self, before: Steady, labels: [Label]) -> Bool {
   @rows == before.rows
     and @codes == before.codes
-    and every at in 0..max_labels { has_position(@positions, at) == before.finds_at(at, labels) }
+    and every at in 0..max_positions { has_position(@positions, at) == before.finds_at(at, labels) }
 }
 
 // Forgets the labels that this entry doesn't have in the same positions, and returns those.
 pub inline fn Steady.forget_changed(edit self, labels: [Label]) -> Positions {
   claim @keeps_unchanged(old self, labels)
-  claim every at in 0..max_labels {
+  claim every at in 0..max_positions {
     has_position(result, at)
       == (has_position(old @positions, at) and not has_position(@positions, at))
   }
@@ -159,14 +160,14 @@ pub inline fn Steady.forget_changed(edit self, labels: [Label]) -> Positions {
 
 inline fn Steady.are_all_in(self, labels: [Label]) -> Bool {
   claim if result {
-    every at in 0..max_labels {
+    every at in 0..max_positions {
       if has_position(@positions, at) { @finds_at(at, labels) }
     }
   }
 
   var left = @positions, differences = [u8(0); 64]
   while left != 0 {
-    invariant every at in 0..max_labels {
+    invariant every at in 0..max_positions {
       if has_position(@positions, at) and is_blank(differences) {
         has_position(left, at) or @finds_at(at, labels)
       }
@@ -183,14 +184,14 @@ inline fn Steady.are_all_in(self, labels: [Label]) -> Bool {
 
 simd fn Steady.forget_each_changed(edit self, labels: [Label]) -> Positions {
   claim @keeps_unchanged(old self, labels)
-  claim every at in 0..max_labels {
+  claim every at in 0..max_positions {
     has_position(result, at)
       == (has_position(old @positions, at) and not has_position(@positions, at))
   }
 
   var changed: Positions = 0, left = @positions
   while left != 0 {
-    invariant every at in 0..max_labels {
+    invariant every at in 0..max_positions {
       (has_position(@positions, at) or not has_position(left, at))
         and has_position(changed, at)
           == (has_position(@positions, at)
@@ -215,17 +216,17 @@ simd fn Steady.forget_each_changed(edit self, labels: [Label]) -> Positions {
   changed
 }
 
-inline fn sum_at(codes: [Code; max_labels], positions: Positions) -> Code {
+inline fn sum_at(codes: [Code; max_positions], positions: Positions) -> Code {
   claim is_sum(result, codes, positions)
 
   var code = Code {}, left = positions
   while left != 0 {
-    invariant every at in 0..max_labels {
+    invariant every at in 0..max_positions {
       has_position(positions, at) or not has_position(left, at)
     }
 
     invariant every bit in 0..bit_count {
-      code.has(bit) == any at in 0..max_labels {
+      code.has(bit) == any at in 0..max_positions {
         has_position(positions, at) and not has_position(left, at) and codes[at].has(bit)
       }
     }
