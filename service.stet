@@ -30,8 +30,8 @@ import ./tables/set_codes {
 }
 import ./tables/sets { Search, Sets }
 import ./tables/steady {
-  Positions, Steady, all_positions, both, either, has_position, is_among, max_positions,
-  take_position, with_position, without,
+  Positions, Steady, all_positions, both, either, has_position, max_positions, take_position,
+  with_position, without,
 }
 import ./tables/terms { Term }
 import ./vacancies { Vacancies }

@@ -116,10 +116,35 @@ spec fn are_within(positions: Positions, labels: [Label]) -> Bool {
   }
 }
 
-spec fn Service.are_far(self, positions: Positions, labels: [Label]) -> Bool {
-  every at, label in labels {
-    if has_position(positions, at) { @dictionary.is_far(label) }
+// Whether its Code is that of the labels that it has added, and `find_near` misses its far ones.
+spec fn Service.is_partial_sum(self, sum: PartialSum, labels: [Label]) -> Bool {
+  @is_sum(sum.code, Code.start(labels.size), sum.added, labels) and every at in 0..max_positions {
+    if has_position(sum.far, at) { at < labels.size and @dictionary.is_far(labels[at]) }
   }
+}
+
+spec fn PartialSum.covers(self, at: Int) -> Bool {
+  has_position(@added, at) or has_position(@far, at)
+}
+
+spec fn Service.is_right_sum(self, sum: Sum, labels: [Label]) -> Bool {
+  match sum {
+    :code(code) => knows_all(@dictionary, labels)
+      and code == code_of(@dictionary, terms_for(@dictionary, labels))
+      and not @has_due(labels)
+    :no_term => not knows_all(@dictionary, labels)
+    :alert_due => @has_due(labels)
+  }
+}
+
+spec fn is_found_for(
+  found: Found?,
+  dictionary: Dictionary,
+  reported: Reported,
+  label: Label,
+) -> Bool {
+  found?.term == dictionary.term_for(label)
+    and if found is some(own) { own.is_due == reported.lacks_alert(label, dictionary) }
 }
 
 spec fn Service.label_code(self, label: Label) -> Code {
@@ -155,29 +180,29 @@ proof fn steady_code_is_sum(service: Service, steady: Steady, labels: [Label]) {
   claim service.is_sum(steady.code, Code {}, steady.positions, labels)
 }
 
-proof fn parts_make_the_code(
+proof fn sums_add_up(
   service: Service,
   labels: [Label],
   a: Code,
   in_a: Positions,
   b: Code,
   in_b: Positions,
-  c: Code,
-  in_c: Positions,
 ) {
+  require service.is_sum(a, Code.start(labels.size), in_a, labels),
+    service.is_sum(b, Code {}, in_b, labels)
+  claim service.is_sum(a.plus(b), Code.start(labels.size), either(in_a, in_b), labels)
+
+  constants_have_bits()
+}
+
+proof fn whole_sum_is_the_code(service: Service, labels: [Label], code: Code, added: Positions) {
   spec dictionary = service.dictionary
   spec terms = terms_for(dictionary, labels)
 
-  require labels.size <= max_positions
-  require service.is_sum(a, Code.start(labels.size), in_a, labels),
-    service.is_sum(b, Code {}, in_b, labels),
-    service.is_sum(c, Code {}, in_c, labels)
-  require every at in 0..labels.size {
-    has_position(in_a, at) or has_position(in_b, at) or has_position(in_c, at)
-  }
+  require labels.size <= max_positions, service.is_sum(code, Code.start(labels.size), added, labels)
+  require every at in 0..labels.size { has_position(added, at) }
 
-  claim knows_all(dictionary, labels) and a.plus(b).plus(c) == code_of(dictionary, terms)
-  claim not service.has_due(labels)
+  claim service.is_right_sum(:code(code), labels)
 
   constants_have_bits()
   prove every bit in 0..bit_count {
@@ -190,7 +215,7 @@ proof fn parts_make_the_code(
   }
 
   prove start_of(terms) == Code.start(labels.size)
-  same_bits_are_equal(a.plus(b).plus(c), code_of(dictionary, terms))
+  same_bits_are_equal(code, code_of(dictionary, terms))
 }
 
 proof fn list_lookup_is_exact(service: Service, search: Search, labels: [Label]) {

@@ -64,100 +64,95 @@ internal inline fn Service.recognize(
 // or an alert is due for one.
 type Sum = code(Code) | no_term | alert_due
 
-// Works out an entry's Code, from its steady labels, the others that `find_near` finds, and the
-// rest. No alert is due for the first two kinds, and most entries have no others.
+// Works out an entry's Code, from its steady labels, the others that `find_near` finds, and the far
+// ones that it misses. An alert can only be due for a far one, and most entries have none.
 inline fn Service.code_for(self, labels: [Label], edit steady: Steady, tests_marks: Bool) -> Sum {
   require labels.size <= max_positions
   proved require @agrees_with(steady) and (tests_marks or not @dictionary.hides_values)
-  claim @agrees_with(steady) and if result is :no_term { not knows_all(@dictionary, labels) }
-  claim if result is :code(code) and code.is_packed() {
-    knows_all(@dictionary, labels)
-      and code == code_of(@dictionary, terms_for(@dictionary, labels))
-      and not @has_due(labels)
-  }
+  claim @agrees_with(steady) and @is_right_sum(result, labels)
 
   // For speed, the lookups come first, so that the processor can compare the steady labels while it
-  // waits for them. That leaves any which have changed to be looked up with the rest.
+  // waits for them. That leaves any which have changed to be looked up afterwards.
   all = all_positions(labels.size)
-  near = @sum_near(without(all, steady.positions), labels, tests_marks)
+  var sum = PartialSum { code: Code.start(labels.size) }
+  @add_near(edit sum, without(all, steady.positions), labels, tests_marks)
   changed = both(steady.forget_changed(labels), all)
+  if changed != 0 { @add_near(edit sum, changed, labels, tests_marks) }
+
   proof steady_code_is_sum(self, steady, labels)
+  proof sums_add_up(self, labels, sum.code, sum.added, steady.code, steady.positions)
+  sum.code = sum.code.plus(steady.code)
+  sum.added = proof_only(either(sum.added, steady.positions))
+  proof if sum.far == 0 { whole_sum_is_the_code(self, labels, sum.code, sum.added) }
 
-  // `sum_rest` would give the same for no labels, but skipping it saves the usual entry about 3%.
-  rest = either(near.missed, changed)
-  sum: Sum = if rest == 0 { :code(Code {}) } else { @sum_rest(rest, near.missed, labels) }
-  :code(code) = sum else return sum
-  proof parts_make_the_code(
-    self, labels, near.code, near.found, steady.code, steady.positions, code, rest,
-  )
-
-  :code(near.code.plus(steady.code).plus(code))
+  // `add_far` would give the same for no labels, but skipping it saves the usual entry about 3%.
+  if sum.far == 0 { :code(sum.code) } else { @add_far(sum, labels) }
 }
 
-// `code` has the entry's number of labels, and the Codes of those that were found.
-data NearSum { code: Code, found: ProofOnly<Positions>, missed: Positions }
+// An entry's number of labels with the Codes of those that have been added, and the labels that
+// `find_near` has missed.
+data PartialSum { code: Code, added: ProofOnly<Positions> = proof_only(0), far: Positions = 0 }
 
-// Adds up the labels at these positions that `find_near` finds. It doesn't use `find_term`, since a
+// Adds the labels at these positions that `find_near` finds. It doesn't use `find_term`, since a
 // loop that makes no calls is quicker.
-inline fn Service.sum_near(
+inline fn Service.add_near(
   self,
+  edit sum: PartialSum,
   positions: Positions,
   labels: [Label],
   tests_marks: Bool,
-) -> NearSum {
-  proved require are_within(positions, labels) and (tests_marks or not @dictionary.hides_values)
-  claim @is_sum(result.code, Code.start(labels.size), result.found, labels)
-    and @are_far(result.missed, labels)
+) {
+  proved require @is_partial_sum(sum, labels) and are_within(positions, labels)
+  proved require tests_marks or not @dictionary.hides_values
+  claim @is_partial_sum(sum, labels)
   claim every at in 0..max_positions {
-    (has_position(result.found, at) or has_position(result.missed, at))
-      == has_position(positions, at)
+    sum.covers(at) == ((old sum).covers(at) or has_position(positions, at))
   }
 
-  var code = Code.start(labels.size), missed: Positions = 0, left = positions
-  spec var found: Positions = 0
+  var left = positions
   while left != 0 {
-    invariant @is_sum(code, Code.start(labels.size), found, labels) and @are_far(missed, labels)
+    invariant @is_partial_sum(sum, labels)
     invariant every at in 0..max_positions {
-      (has_position(found, at) or has_position(missed, at) or has_position(left, at))
-        == has_position(positions, at)
+      (sum.covers(at) or has_position(left, at))
+        == ((old sum).covers(at) or has_position(positions, at))
     }
 
     at = take_position(edit left)
     if @dictionary.find_near(labels[at], tests_marks) is some(term) {
-      proof sums_one_more(self, code, Code.start(labels.size), found, labels, at)
-      code = code.plus(@dictionary.terms.code(term))
-      spec found = with_position(found, at)
+      proof sums_one_more(self, sum.code, Code.start(labels.size), sum.added, labels, at)
+      sum.code = sum.code.plus(@dictionary.terms.code(term))
+      sum.added = proof_only(with_position(sum.added, at))
     } else {
-      missed = with_position(missed, at)
+      sum.far = with_position(sum.far, at)
     }
   }
-
-  NearSum { code, found: proof_only(found), missed }
 }
 
-// Adds up the labels at these positions. `far` has those that `find_near` has already missed.
-inline fn Service.sum_rest(self, positions: Positions, far: Positions, labels: [Label]) -> Sum {
-  proved require are_within(positions, labels) and @are_far(far, labels)
-  claim if result is :code(code) { @is_sum(code, Code {}, positions, labels) }
-  claim if result is :no_term { not knows_all(@dictionary, labels) }
+// Finishes a sum, by adding its far labels.
+inline fn Service.add_far(self, sum: PartialSum, labels: [Label]) -> Sum {
+  proved require labels.size <= max_positions and @is_partial_sum(sum, labels)
+  proved require every at in 0..labels.size { sum.covers(at) }
+  claim @is_right_sum(result, labels)
 
-  var code = Code {}, left = positions
-  spec var done: Positions = 0
+  var code = sum.code, left = sum.far
+  spec var added: Positions = sum.added
   while left != 0 {
-    invariant @is_sum(code, Code {}, done, labels)
+    invariant @is_sum(code, Code.start(labels.size), added, labels)
+    invariant every at in 0..labels.size { has_position(added, at) or has_position(left, at) }
     invariant every at in 0..max_positions {
-      (has_position(done, at) or has_position(left, at)) == has_position(positions, at)
+      has_position(sum.far, at) or not has_position(left, at)
     }
 
     at = take_position(edit left)
-    found = find_term(@dictionary, @reported, labels[at], is_among(far, at)) else return :no_term
+    found = find_far_term(@dictionary, @reported, labels[at]) else return :no_term
     if found.is_due { return :alert_due }
 
-    proof sums_one_more(self, code, Code {}, done, labels, at)
+    proof sums_one_more(self, code, Code.start(labels.size), added, labels, at)
     code = code.plus(@dictionary.terms.code(found.term))
-    spec done = with_position(done, at)
+    spec added = with_position(added, at)
   }
 
+  proof whole_sum_is_the_code(self, labels, code, added)
   :code(code)
 }
 
@@ -243,21 +238,19 @@ inline fn pick_all(
 // A label's term, and whether an entry that goes to a stream with it has to raise an alert.
 data Found { term: Term, is_due: Bool }
 
-// `is_far` says that `find_near` has already missed this label, which saves trying that again.
-inline fn find_term(
-  dictionary: Dictionary,
-  reported: Reported,
-  label: Label,
-  is_far: Bool = false,
-) -> Found? {
-  proved require reported.fits(dictionary) and (dictionary.is_far(label) or not is_far)
-  claim result?.term == dictionary.term_for(label)
-  claim if result is some(found) { found.is_due == reported.lacks_alert(label, dictionary) }
+inline fn find_term(dictionary: Dictionary, reported: Reported, label: Label) -> Found? {
+  proved require reported.fits(dictionary)
+  claim is_found_for(result, dictionary, reported, label)
 
   // No limit folds a value that `find_near` finds, so the usual label isn't slowed by asking.
-  if not is_far and dictionary.find_near(label) is some(term) {
-    return Found { term, is_due: false }
-  }
+  term = dictionary.find_near(label) else return find_far_term(dictionary, reported, label)
+  Found { term, is_due: false }
+}
+
+// The rest of `find_term`, for a label that `find_near` missed.
+inline fn find_far_term(dictionary: Dictionary, reported: Reported, label: Label) -> Found? {
+  proved require reported.fits(dictionary) and dictionary.is_far(label)
+  claim is_found_for(result, dictionary, reported, label)
 
   term = try dictionary.find_far(label)
   Found { term, is_due: reported.is_due(term, dictionary) }

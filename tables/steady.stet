@@ -64,12 +64,6 @@ pub inline fn with_position(
   positions | (u32(Int(is_wanted)) << at)
 }
 
-pub inline fn is_among(positions: Positions, at: masks.Lane32) -> Bool {
-  claim result == has_position(positions, at)
-
-  ((positions >> at) & 1) == 1
-}
-
 pub inline fn either(a: Positions, b: Positions) -> Positions {
   claim every at in 0..max_positions {
     has_position(result, at) == (has_position(a, at) or has_position(b, at))
