@@ -403,6 +403,7 @@ pub simd fn Registry.record(edit self, service: ServiceId, labels: [Label]) -> S
   stream = match @recognize(service, labels) {
     :known(known) => {
       proof services.stream_explains_its_folds(@state_of(service), u32(known), labels)
+      proof services.known_entry_raises_nothing(before, @state_of(service), labels, @alerts)
       known
     }
     :due(known) => {

@@ -86,9 +86,16 @@ fn make_call(edit registry: Registry, call: Call) -> List<StreamId> {
       )
     }
     :take_alerts => _ = registry.take_alerts()
-    :retire_idle(service) => return registry.retire_idle(service).map(retired => retired.stream)
+    :retire_idle(service) => {
+      retired = registry.retire_idle(service)
+      prove if (old registry).has_waiting(service) { registry.has_waiting(service) }
+      return retired.map(one => one.stream)
+    }
     :set_limits(service, limits) => registry.set_limits(service, limits) catch _ {}
-    :mark_label(service, label) => registry.mark_label(service, label)
+    :mark_label(service, label) => {
+      registry.mark_label(service, label)
+      proof labelsets.marking_keeps_alerts_waiting(old registry, registry, service, label)
+    }
     :lift_mark(service, label) => registry.lift_mark(service, label)
   }
 
@@ -274,7 +281,9 @@ pub fn folding_is_reported_once(
     _ = registry.record(shop, entry)
   }
 
+  spec before = registry
   stream = registry.record(shop, labels)
+  proof labelsets.folds_have_their_alerts(before, registry, shop, labels, stream)
   proof labelsets.overflows_for_a_reason(registry, shop, stream, labels)
   folded =
     registry.labels_of(stream).filter(label => label.value is none).map(label => Text(label.name))
@@ -308,6 +317,7 @@ pub fn no_limit_folds_silently(
   spec before = registry
   stream = registry.record(service, labels)
   proof labelsets.recording_keeps_alerts_waiting(before, registry, service, labels, stream)
+  proof labelsets.folds_have_their_alerts(before, registry, service, labels, stream)
   is_folded = registry.labels_of(stream).has(StreamLabel { name, value: none })
   if not is_folded or registry.marked_labels(service).has(name) { return proof_only(true) }
 
@@ -318,8 +328,17 @@ pub fn no_limit_folds_silently(
   }
 
   prove if is_at_limit { registry.has_value_alert(service, name) }
+  prove if (old registry).remembers_nothing(service) { registry.has_waiting(service) }
   raised = registry.take_alerts()
   sender = registry.service_name(service)
+  prove if (old registry).remembers_nothing(service) and is_at_limit {
+    tells_of_value_limit(raised, sender, name)
+  }
+
+  prove if (old registry).remembers_nothing(service) and not is_at_limit {
+    tells_of_stream_limit(raised, sender)
+  }
+
   proof_only(
     if is_at_limit {
       tells_of_value_limit(raised, sender, name)

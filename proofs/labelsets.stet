@@ -132,6 +132,43 @@ internal proof fn recording_keeps_alerts_waiting(
   }
 }
 
+internal proof fn folds_have_their_alerts(
+  before: Registry,
+  now: Registry,
+  service: ServiceId,
+  labels: [Label],
+  stream: StreamId,
+) {
+  spec own = now.services[Int(service)]
+
+  require now.reports_entry(service, stream, labels, before), now.is_home(service, stream, labels)
+
+  claim stream == own.catch_all or every label in labels {
+    own.keeps_value(label)
+      or own.is_marked(label.name)
+      or if own.values_taken(label.name) == own.limits().values_per_label {
+        own.has_value_alert(label.name)
+      } else {
+        own.has_stream_alert()
+      }
+  }
+}
+
+internal proof fn marking_keeps_alerts_waiting(
+  before: Registry,
+  now: Registry,
+  service: ServiceId,
+  label: Str,
+) {
+  require now.sets_mark(service, label, before, is_marked: true)
+  require now.services[Int(service)].has_reported_the_same(before.services[Int(service)])
+  claim every id: ServiceId {
+    if before.has_waiting(id) { now.has_waiting(id) }
+  }
+
+  services.value_alerts_are_kept(before.services[Int(service)], now.services[Int(service)])
+}
+
 spec fn have_same_services(streams: [Stream], earlier: [Stream]) -> Bool {
   streams.size == earlier.size
     and every number, stream in streams { stream.service == earlier[number].service }

@@ -357,9 +357,20 @@ proof fn terms_tell_the_folds(service: Service, terms: [Term], labels: [Label]) 
   }
 }
 
-proof fn value_alerts_are_kept(before: Service, now: Service) {
+pub proof fn value_alerts_are_kept(before: Service, now: Service) {
   require now.dictionary.keeps_terms(before.dictionary), identical(now.reported, before.reported)
   claim every name: Str { now.has_value_alert(name) == before.has_value_alert(name) }
+}
+
+pub proof fn known_entry_raises_nothing(
+  before: Service,
+  now: Service,
+  labels: [Label],
+  alerts: [Alert],
+) {
+  require now.stores_the_same(before), now.has_reported_the_same(before)
+  require not now.lacks(labels), not now.has_due(labels)
+  claim now.reports_entry(before, labels, alerts, alerts, is_turned_away: false)
 }
 
 pub proof fn due_alert_is_raised(

@@ -17,6 +17,9 @@ internal fn Service.report_folds(edit self, labels: [Label], edit alerts: List<A
   }
 
   @report_values(terms, edit alerts)
+  prove @reports_value_limits(old self, labels, alerts, old alerts, is_turned_away: false)
+  prove @reports_streams_and_conflicts(old self, labels, alerts, old alerts, is_turned_away: false)
+  prove adds_no_runaway(alerts, old alerts)
 }
 
 // Raises the value alerts that are due for an entry's terms, which are in order of name.
