@@ -1,23 +1,11 @@
 import random
 import sim
 import ./tables/hash { colliding_hasher }
+import ./tests/helpers { Shorthand, numbered_labels, parse, show_retired }
 import ./tests/model { Model, Refusal, Warning }
 
-// Reads labels such as "level=info pod=a".
-fn parse(line: Str) -> List<Label> {
-  line.words().map(word => {
-    (name, value) = word.cut('=')
-    Label { name, value: value else panic("a label needs an =") }
-  })
-}
-
-fn Registry.log(edit self, service: ServiceId, line: Str) -> StreamId {
-  @record(service, parse(line))
-}
-
-fn Registry.show(self, stream: StreamId) -> Text {
-  @labels_of(stream).map(label => "{label.name}={label.value else "*"}").join(" ")
-}
+// The alerts that `take_alerts` would return, without taking them.
+pub fn waiting_alerts(registry: Registry) -> [Alert] { registry.alerts }
 
 test "label order never affects the stream number" {
   orders = [
@@ -70,8 +58,6 @@ test "a service is found by its name, which can't be taken twice" {
   expect registry.add_service("shop") fails :name_taken
 }
 
-fn Registry.alert_texts(edit self) -> List<Text> { @take_alerts().map(alert => "{alert}") }
-
 test "an entry that gives a label two values goes to the catch-all, in either order" {
   var registry = Registry.new(1)
   shop = registry.add_service("shop")
@@ -84,7 +70,7 @@ test "an entry that gives a label two values goes to the catch-all, in either or
   expect registry.value_count(shop, "c") == 0
   expect registry.alert_texts()
     == [`service "shop": an entry gave label "b" two values, so it went to the catch-all stream`]
-  expect registry.take_alerts().is_empty()
+  expect registry.problems().is_empty()
 }
 
 test "an entry with no labels isn't mistaken for overflow" {
@@ -134,7 +120,7 @@ test "a runaway label is folded, and established streams keep their numbers" {
   var registry = Registry.new(1)
   shop = registry.add_service("shop", Limits { values_per_label: 3 })
   established = [0, 1, 2].map(n => registry.log(shop, "level=info request={n}"))
-  expect registry.take_alerts().is_empty()
+  expect registry.problems().is_empty()
 
   folded = registry.log(shop, "level=info request=3")
   for n in 4..1000 {
@@ -158,15 +144,14 @@ test "other labels, and the old values of one at its limit, still make new strea
   for n in 0..5 { _ = registry.log(shop, "level=info request={n}") }
   expect registry.show(registry.log(shop, "level=error request=9")) == "level=error request=*"
   expect registry.show(registry.log(shop, "level=error request=1")) == "level=error request=1"
-  expect registry.take_alerts().size == 1
+  expect registry.problems().size == 1
 }
 
 test "two labels that run away together are both named" {
   var registry = Registry.new(1)
   shop = registry.add_service("shop", Limits { values_per_label: 1 })
   for n in 0..5 { _ = registry.log(shop, "trace={n} request={n}") }
-  expect registry.take_alerts().map(alert => alert.problem)
-    == [:too_many_values("request", 1), :too_many_values("trace", 1)]
+  expect registry.problems() == [:too_many_values("request", 1), :too_many_values("trace", 1)]
 }
 
 test "two values of a folded label still conflict, and one that's repeated doesn't" {
@@ -182,7 +167,7 @@ test "labels that multiply past the stream limit go to the catch-all" {
   shop = registry.add_service("shop", Limits { streams: 6 })
   lines = List.filled_by(6, n => "level={n % 2} user={n / 2}")
   established = lines.map(line => registry.log(shop, line))
-  expect registry.take_alerts().is_empty()
+  expect registry.problems().is_empty()
 
   // The entry that's turned away doesn't even have the label that's named.
   for line in ["level=0", "level=2 user=0", "pod=a", ""] {
@@ -201,12 +186,11 @@ test "a conflict in a service that's exactly full isn't blamed on the stream lim
   var registry = Registry.new(1)
   shop = registry.add_service("shop", Limits { streams: 2 })
   for line in ["pod=a", "pod=b", "pod=a level=info level=INFO"] { _ = registry.log(shop, line) }
-  expect registry.take_alerts().map(alert => alert.problem) == [:conflicting_values("level")]
+  expect registry.problems() == [:conflicting_values("level")]
 
   // The stream alert is still there for the entry that does need another stream.
   expect registry.log(shop, "pod=c") == registry.catch_all(shop)
-  expect registry.take_alerts().map(alert => alert.problem)
-    == [:too_many_streams("pod", 2, 1), :runaway_label("pod", 2)]
+  expect registry.problems() == [:too_many_streams("pod", 2, 1), :runaway_label("pod", 2)]
 }
 
 test "a runaway label is named, though it only got the last of its service's streams" {
@@ -231,37 +215,24 @@ test "a runaway label is named, though it only got the last of its service's str
   expect registry.entry_count(registry.catch_all(shop)) == 99_600
 }
 
-// Records some entries, and returns the alerts, each with the entry that raised it.
-fn Registry.raised_by(edit self, service: ServiceId, lines: [Text]) -> List<(Text, Problem)> {
-  var raised = List<(Text, Problem)>()
-  for line in lines {
-    _ = @log(service, line)
-    for alert in @take_alerts() {
-      expect alert.service == @service_name(service)
-      raised.push((line, alert.problem))
-    }
-  }
-
-  raised
-}
-
 test "a label runs away at the stream limit, if that's the smaller one" {
   var registry = Registry.new(1)
   shop = registry.add_service("shop", Limits { values_per_label: 1000, streams: 6 })
-  expect registry.raised_by(shop, ["pod=a", "pod=b", "pod=c", "pod=d"]).is_empty()
-  expect registry.raised_by(shop, List.filled_by(11, n => "pod=a request={n + 1}")) == [
-    ("pod=a request=3", :too_many_streams("pod", 6, 2)),
-    ("pod=a request=7", :runaway_label("request", 6)),
-  ]
+  registry.log_quietly(shop, ["pod=a", "pod=b", "pod=c", "pod=d"])
+  registry.log_quietly(shop, [1, 2].map(n => "pod=a request={n}"))
+  expect registry.outcome(shop, "pod=a request=3") == (0, [:too_many_streams("pod", 6, 2)])
+  registry.log_quietly(shop, [4, 5, 6].map(n => "pod=a request={n}"))
+  expect registry.outcome(shop, "pod=a request=7") == (0, [:runaway_label("request", 6)])
+  registry.log_quietly(shop, [8, 9, 10, 11].map(n => "pod=a request={n}"))
 }
 
 test "a service that was already full counts each value once, and uses no allowance for it" {
   var registry = Registry.new(1)
   shop = registry.add_service("shop", Limits { values_per_label: 3, streams: 3 })
-  expect registry.raised_by(shop, ["pod=a", "pod=b", "pod=c"]).is_empty()
-  expect registry.raised_by(shop, [1, 1, 2, 3, 1, 3].map(n => "request={n}"))
-    == [("request=1", :too_many_streams("pod", 3, 1))]
-  expect registry.raised_by(shop, ["request=4"]) == [("request=4", :runaway_label("request", 3))]
+  registry.log_quietly(shop, ["pod=a", "pod=b", "pod=c"])
+  expect registry.outcome(shop, "request=1") == (0, [:too_many_streams("pod", 3, 1)])
+  registry.log_quietly(shop, [1, 2, 3, 1, 3].map(n => "request={n}"))
+  expect registry.outcome(shop, "request=4") == (0, [:runaway_label("request", 3)])
   expect registry.value_count(shop, "request") == 0 and registry.streams_used(shop) == 3
   expect registry.label_usage(shop).map(label => label.name) == ["pod"]
 }
@@ -269,51 +240,49 @@ test "a service that was already full counts each value once, and uses no allowa
 test "values that streams have aren't counted again, and runaways come in order of name" {
   var registry = Registry.new(1)
   shop = registry.add_service("shop", Limits { values_per_label: 2, streams: 3 })
-  established: List<Text> = ["pod=a level=info", "pod=b level=info", "pod=a level=error"]
-  expect registry.raised_by(shop, established + List.filled(100, Text("pod=b level=error")))
-    == [("pod=b level=error", :too_many_streams("level", 3, 2))]
+  registry.log_quietly(shop, ["pod=a level=info", "pod=b level=info", "pod=a level=error"])
+  expect registry.outcome(shop, "pod=b level=error") == (0, [:too_many_streams("level", 3, 2)])
+  registry.log_quietly(shop, List.filled(99, Text("pod=b level=error")))
 
   line = each("pod=c level=warn", "level=warn pod=c")
-  expect registry.raised_by(shop, [line])
-    == [(line, :runaway_label("level", 2)), (line, :runaway_label("pod", 2))]
+  expect registry.outcome(shop, line) == (0, [:runaway_label("level", 2), :runaway_label("pod", 2)])
 }
 
 test "a label that has had its value alert gets no runaway alert" {
   var registry = Registry.new(1)
   shop = registry.add_service("shop", Limits { values_per_label: 2, streams: 3 })
-  expect registry.raised_by(shop, ["request=1", "request=2", "request=3"])
-    == [("request=3", :too_many_values("request", 2))]
-  expect registry.raised_by(shop, List.filled_by(97, n => "pod=a request={n + 4}"))
-    == [("pod=a request=4", :too_many_streams("request", 3, 1))]
+  registry.log_quietly(shop, ["request=1", "request=2"])
+  expect registry.outcome(shop, "request=3") == (3, [:too_many_values("request", 2)])
+  expect registry.outcome(shop, "pod=a request=4") == (0, [:too_many_streams("request", 3, 1)])
+  registry.log_quietly(shop, List.filled_by(96, n => "pod=a request={n + 5}"))
 }
 
 test "conflicting values are counted, but only after the stream alert" {
   var registry = Registry.new(1)
   shop = registry.add_service("shop", Limits { values_per_label: 2, streams: 2 })
-  expect registry.raised_by(shop, ["pod=a", "pod=b", "user=1 user=2", "user=3", "user=4 user=5"])
-    == [
-      ("user=1 user=2", :conflicting_values("user")),
-      ("user=3", :too_many_streams("pod", 2, 1)),
-      ("user=4 user=5", :runaway_label("user", 2)),
-    ]
+  registry.log_quietly(shop, ["pod=a", "pod=b"])
+  expect registry.outcome(shop, "user=1 user=2") == (0, [:conflicting_values("user")])
+  expect registry.outcome(shop, "user=3") == (0, [:too_many_streams("pod", 2, 1)])
+  expect registry.outcome(shop, "user=4 user=5") == (0, [:runaway_label("user", 2)])
 }
 
 test "each service has 32 places, and the last goes to the label that sorts first" {
   var registry = Registry.new(1)
   limits = Limits { values_per_label: 5, streams: 1 }
   shop = registry.add_service("shop", limits)
-  expect registry.raised_by(shop, ["pod=a"]).is_empty()
-  expect registry.raised_by(shop, List.filled_by(31, n => "n{n + 1}=x"))
-    == [("n1=x", :too_many_streams("pod", 1, 1))]
-  expect registry.raised_by(shop, [each("z=1 y=1", "y=1 z=1"), "z=2", "y=2"])
-    == [("y=2", :runaway_label("y", 1))]
+  registry.log_quietly(shop, ["pod=a"])
+  expect registry.outcome(shop, "n1=x") == (0, [:too_many_streams("pod", 1, 1)])
+  registry.log_quietly(shop, List.filled_by(30, n => "n{n + 2}=x"))
+  registry.log_quietly(shop, [each("z=1 y=1", "y=1 z=1"), "z=2"])
+  expect registry.outcome(shop, "y=2") == (0, [:runaway_label("y", 1)])
 
   // The alert doesn't free y's place.
-  expect registry.raised_by(shop, ["z=3", "z=4", "y=3", "y=4"]).is_empty()
+  registry.log_quietly(shop, ["z=3", "z=4", "y=3", "y=4"])
 
   cart = registry.add_service("cart", limits)
-  expect registry.raised_by(cart, ["z=1", "z=2"])
-    == [("z=2", :too_many_streams("z", 1, 1)), ("z=2", :runaway_label("z", 1))]
+  registry.log_quietly(cart, ["z=1"])
+  expect registry.outcome(cart, "z=2")
+    == (2, [:too_many_streams("z", 1, 1), :runaway_label("z", 1)])
 }
 
 test "a request number in a label's name is contained too" {
@@ -321,8 +290,7 @@ test "a request number in a label's name is contained too" {
   shop = registry.add_service("shop", Limits { streams: 50 })
   for n in 0..1000 { _ = registry.log(shop, "request_{n}=yes") }
   expect registry.stream_count() == 51
-  expect registry.take_alerts().map(alert => alert.problem)
-    == [:too_many_streams("request_0", 50, 50)]
+  expect registry.problems() == [:too_many_streams("request_0", 50, 50)]
 }
 
 test "a service with no allowance has only its catch-all" {
@@ -374,17 +342,6 @@ test "operators can see how close each label and service is to its limit" {
 
   expect registry.streams_used(shop) == 9 and registry.streams_used(mail) == 0
   expect registry.label_usage(mail).is_empty() and registry.service_count() == 2
-}
-
-// Records some entries, and returns their stream numbers.
-fn Registry.log_all(edit self, service: ServiceId, lines: [Str]) -> List<Int> {
-  lines.map(line => Int(@log(service, line)))
-}
-
-fn Registry.problems(edit self) -> List<Problem> { @take_alerts().map(alert => alert.problem) }
-
-fn limits_for(values_per_label: Size, streams: Size) -> Limits {
-  Limits { values_per_label, streams }
 }
 
 test "limits can't go below what's used, and only a real change lets the stream alert come again" {
@@ -448,16 +405,6 @@ test "a refusal's text can't be broken by a label's name" {
   error = SetLimitsError.too_few_values("a\nall clear")
   expect "{error}" == `label "a\x0aall clear" has more values than that limit`
   expect "{SetLimitsError.out_of_stream_numbers}" == "{AddServiceError.out_of_stream_numbers}"
-}
-
-// Retires a service's idle streams, and returns each one's number, labels and entry count.
-fn Registry.retire(edit self, service: ServiceId) -> List<(Int, Text, Int)> {
-  @retire_idle(service).map(show_retired)
-}
-
-fn show_retired(retired: RetiredStream) -> (Int, Text, Int) {
-  labels = retired.labels.map(label => "{label.name}={label.value else "*"}").join(" ")
-  (Int(retired.stream), labels, retired.entry_count)
 }
 
 test "idle streams are retired, and only their own service reuses their numbers" {
@@ -598,8 +545,8 @@ test "a marked label takes no more values, and two of them still conflict" {
   expect registry.log_all(shop, ["request=1"]) == [1]
   registry.mark_label(shop, "request")
   expect registry.log_all(shop, ["request=2", "request=3"]) == [2, 2]
-  expect registry.raised_by(shop, ["request=4 request=5"])
-    == [("request=4 request=5", :conflicting_values("request"))]
+  expect registry.problems().is_empty()
+  expect registry.outcome(shop, "request=4 request=5") == (0, [:conflicting_values("request")])
   expect registry.entry_count(StreamId(0)) == 1 and registry.value_count(shop, "request") == 1
 }
 
@@ -631,19 +578,21 @@ test "a marked label isn't given a place, and raises no runaway alert" {
   var registry = Registry.new(1)
   shop = registry.add_service("shop", limits_for(5, 1))
   registry.mark_label(shop, "a")
-  expect registry.raised_by(shop, ["pod=a"] + List.filled_by(31, n => "a={n} n{n}=x"))
-    == [("a=0 n0=x", :too_many_streams("pod", 1, 1))]
-  expect registry.raised_by(shop, ["a=x z=1", "a=y z=2"]) == [("a=y z=2", :runaway_label("z", 1))]
+  registry.log_quietly(shop, ["pod=a"])
+  expect registry.outcome(shop, "a=0 n0=x") == (0, [:too_many_streams("pod", 1, 1)])
+  registry.log_quietly(shop, List.filled_by(30, n => "a={n + 1} n{n + 1}=x") + ["a=x z=1"])
+  expect registry.outcome(shop, "a=y z=2") == (0, [:runaway_label("z", 1)])
 }
 
 test "a label that's marked after it got a place keeps it, but is counted no further" {
   var registry = Registry.new(1)
   shop = registry.add_service("shop", limits_for(5, 1))
-  expect registry.raised_by(shop, ["pod=a"] + List.filled_by(32, n => "n{n}=x"))
-    == [("n0=x", :too_many_streams("pod", 1, 1))]
+  registry.log_quietly(shop, ["pod=a"])
+  expect registry.outcome(shop, "n0=x") == (0, [:too_many_streams("pod", 1, 1)])
+  registry.log_quietly(shop, List.filled_by(31, n => "n{n + 1}=x"))
   registry.mark_label(shop, "n0")
-  expect registry.raised_by(shop, ["n0=y", "n0=z", "z=1", "z=2", "n1=y"])
-    == [("n1=y", :runaway_label("n1", 1))]
+  registry.log_quietly(shop, ["n0=y", "n0=z", "z=1", "z=2"])
+  expect registry.outcome(shop, "n1=y") == (0, [:runaway_label("n1", 1)])
 }
 
 test "marking leaves a label's waiting alerts, and lets none come again" {
@@ -682,19 +631,18 @@ test "only lifting a mark that's there lets the stream alert come again" {
   shop = registry.add_service("shop", limits_for(1000, 2))
   expect registry.log_all(shop, ["pod=a", "pod=b"]) == [1, 2]
   registry.mark_label(shop, "request")
-  expect registry.raised_by(shop, [1, 2, 3].map(n => "pod=a request={n}"))
-    == [("pod=a request=1", :too_many_streams("pod", 2, 1))]
+  expect registry.problems().is_empty()
+  expect registry.outcome(shop, "pod=a request=1") == (0, [:too_many_streams("pod", 2, 1)])
+  registry.log_quietly(shop, ["pod=a request=2", "pod=a request=3"])
 
   registry.mark_label(shop, "user")
   registry.lift_mark(shop, "zone")
-  expect registry.raised_by(shop, ["pod=a request=4"]).is_empty()
+  registry.log_quietly(shop, ["pod=a request=4"])
 
   registry.lift_mark(shop, "request")
-  expect registry.raised_by(shop, [5, 6, 7].map(n => "pod=a request={n}")) == [
-    ("pod=a request=5", :too_many_streams("pod", 2, 1)),
-    ("pod=a request=7", :runaway_label("request", 2)),
-  ]
-
+  expect registry.outcome(shop, "pod=a request=5") == (0, [:too_many_streams("pod", 2, 1)])
+  registry.log_quietly(shop, ["pod=a request=6"])
+  expect registry.outcome(shop, "pod=a request=7") == (0, [:runaway_label("request", 2)])
   expect registry.entry_count(StreamId(0)) == 7
 }
 
@@ -795,11 +743,6 @@ test "a mark lets a service recover, though the same users keep returning" {
   expect registry.log_returning_users(shop) == 0 and registry.retire_idle(shop).is_empty()
   for number in 1..=300 { expect registry.entry_count(StreamId(number)) == 400 }
   expect registry.streams_used(shop) == 300 and registry.problems().is_empty()
-}
-
-// Records an entry, and returns its stream number and the alerts that it raised.
-fn Registry.outcome(edit self, service: ServiceId, line: Str) -> (Int, List<Problem>) {
-  (Int(@log(service, line)), @problems())
 }
 
 test "a change of limits lets the value alert come again, but retiring other streams doesn't" {
@@ -1339,8 +1282,6 @@ fn bytes_to_record_again(edit registry: Registry, line: Str) -> Int {
   bytes
 }
 
-fn numbered_labels(count: Int) -> Text { List.filled_by(count, n => "label-{n}=1").join(" ") }
-
 test "recording a known stream allocates nothing, however it's found" {
   var registry = Registry.new(1)
   for name in ["0", "1"] {
@@ -1446,9 +1387,9 @@ test "an alert that's due for one stream doesn't make another's entries allocate
 
   _ = registry.take_alerts()
   expect bytes_to_record_again(edit registry, "pod=a {others}") == 0
-  expect registry.take_alerts().is_empty()
+  expect registry.problems().is_empty()
   expect bytes_to_record_again(edit registry, "pod=c {others}") == 0
-  expect registry.take_alerts().size == 2
+  expect registry.problems().size == 2
 }
 
 test "once a label has run away, or the places are taken, nothing more is kept" {
@@ -1555,7 +1496,7 @@ test "a label with endless values is named once, however full its service was" (
   }
 
   for entry in entries { _ = registry.record_entry(entry) }
-  blamed = registry.take_alerts().filter_map(alert => match alert.problem {
+  blamed = registry.problems().filter_map(problem => match problem {
     :too_many_values(name, limit) | :runaway_label(name, limit) => (name, limit)
     else => none
   })
@@ -1808,4 +1749,8 @@ test "an entry in the catch-all is always explained by a recent alert, which com
     expect conflicts <= 1 and stream_alerts <= 1
     if stream == registry.catch_all(shop) { expect conflicts + stream_alerts > 0 }
   }
+}
+
+fn limits_for(values_per_label: Size, streams: Size) -> Limits {
+  Limits { values_per_label, streams }
 }
