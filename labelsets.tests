@@ -2,7 +2,11 @@ import random
 import sim
 import ./tables/hash { colliding_hasher }
 import ./tests/helpers { Shorthand, numbered_labels, parse, show_retired }
-import ./tests/model { Model, Refusal, Warning }
+import ./tests/model { Model, Warning }
+import ./tests/traffic {
+  Entry, Mix, crowded_labels, make_call, occasional_calls, random_call, random_entry, random_limits,
+  record_entry, recurring_entries, sample_names, sample_values,
+}
 
 // The alerts that `take_alerts` would return, without taking them.
 pub fn waiting_alerts(registry: Registry) -> [Alert] { registry.alerts }
@@ -916,29 +920,6 @@ test "retiring a stream restarts the runaway count" {
   expect registry.outcome(shop, "request=7") == (0, [:runaway_label("request", 3)])
 }
 
-// There are few of these, so that entries often overlap. The long ones differ only in the middle.
-const sample_texts: List<Text> = [
-  "a", "", "é", "12345678-x-12345678", "12345678-y-12345678", "level",
-]
-
-data Entry { service: Int, labels: List<(Text, Text)> }
-
-fn random_entry(edit rng: random.Rng, service_count: Int) -> Entry {
-  var labels = List<(Text, Text)>()
-  for _ in 0..rng.below(4) {
-    labels.push((sample_texts[rng.below(5)], sample_texts[rng.below(1 + rng.below(6))]))
-  }
-
-  Entry { service: rng.below(service_count), labels }
-}
-
-fn Registry.record_entry(edit self, entry: Entry) -> StreamId {
-  @record(
-    ServiceId(entry.service),
-    entry.labels.map(label => Label { name: label.0, value: label.1 }),
-  )
-}
-
 fn as_warning(alert: Alert) -> (Int, Warning) {
   warning: Warning = match alert.problem {
     :too_many_values(label, _) => :values(label)
@@ -952,7 +933,7 @@ fn as_warning(alert: Alert) -> (Int, Warning) {
 
 // The alerts are compared at the end, so this checks that the right entry raised each.
 fn expect_same_answer(edit registry: Registry, edit plain: Model, entry: Entry) {
-  expect Int(registry.record_entry(entry)) == plain.record(entry.service, entry.labels)
+  expect Int(record_entry(edit registry, entry)) == plain.record(entry.service, entry.labels)
   expect registry.alerts.size == plain.warnings.size
 }
 
@@ -975,7 +956,7 @@ fn expect_same_state(edit registry: Registry, plain: Model) {
   for service in 0..plain.limits.size {
     usage = registry.label_usage(ServiceId(service))
     used = usage.map(label => Text(label.name))
-    for name in sample_texts + used {
+    for name in sample_values + used {
       expect registry.value_count(ServiceId(service), name) == plain.values(service, name).size
     }
 
@@ -996,7 +977,7 @@ test "it agrees with the plain model, even if every hash collides" (seed: u64, c
   var registry = Registry { hasher: if collides { colliding_hasher() } else { Hasher.new(seed) } }
   for step in 0..180 {
     if step % 40 == 0 and step < 120 {
-      limits = Limits { values_per_label: rng.below(6), streams: rng.below(40) }
+      limits = random_limits(edit rng, values_below: 6, streams_below: 40)
       _ = registry.add_service("{plain.limits.size}", limits)
       plain.add_service(limits.values_per_label, limits.streams)
     }
@@ -1008,45 +989,48 @@ test "it agrees with the plain model, even if every hash collides" (seed: u64, c
   expect_same_state(edit registry, plain)
 }
 
-fn refusal_of(edit registry: Registry, service: Int, limits: Limits) -> Refusal? {
-  registry.set_limits(ServiceId(service), limits) catch error {
-    return match error {
-      :too_few_streams => :streams
-      :too_few_values(label) => :values(label)
-      :out_of_stream_numbers => panic("these limits are small")
+const recoveries: Mix = [(:retire, 1), (:tight_limits, 1)]
+const markings: Mix = [(:mark, 1), (:lift, 1)]
+
+// Draws a call, and makes it on both.
+fn expect_same_call(
+  edit registry: Registry,
+  edit plain: Model,
+  edit rng: random.Rng,
+  mix: Mix,
+  service: Int,
+  names: [Text] = sample_names,
+) {
+  call = random_call(edit rng, mix, registry, ServiceId(service), names)
+  effect = make_call(edit registry, ServiceId(service), call)
+  match call {
+    :retire_idle => {
+      :retired(retired) = effect else panic("retiring returns a list")
+      expected = plain.retire_idle(service)
+      expect retired.map(one => Int(one.stream)) == expected.map(one => one.0)
+      for at, (_, stream) in expected {
+        expect retired[at].labels.map(label => (label.name, label.value)) == stream.labels
+        expect retired[at].entry_count == stream.entries
+      }
     }
+    :set_limits(limits) => match plain.set_limits(
+      service, limits.values_per_label, limits.streams,
+    ) {
+      some(:streams) => expect effect == :refused(:too_few_streams)
+      some(:values(label)) => expect effect == :refused(:too_few_values(label))
+      none => expect effect is not :refused(_)
+    }
+    :mark_label(name) => plain.mark_label(service, name)
+    :lift_mark(name) => plain.lift_mark(service, name)
+    :nothing => {}
   }
-
-  none
-}
-
-fn expect_same_retired(edit registry: Registry, edit plain: Model, service: Int) {
-  retired = registry.retire_idle(ServiceId(service))
-  expected = plain.retire_idle(service)
-  expect retired.map(one => Int(one.stream)) == expected.map(one => one.0)
-  for at, (_, stream) in expected {
-    expect retired[at].labels.map(label => (label.name, label.value)) == stream.labels
-    expect retired[at].entry_count == stream.entries
-  }
-}
-
-// Makes one of the calls that let a service recover. The new limits are close to what it has used.
-fn expect_same_recovery(edit registry: Registry, edit plain: Model, edit rng: random.Rng) {
-  service = rng.below(plain.limits.size)
-  if rng.below(2) == 0 {
-    return expect_same_retired(edit registry, edit plain, service)
-  }
-
-  limits = limits_for(rng.below(5), max(plain.streams_used(service) + rng.below(6) - 1, 0))
-  expect refusal_of(edit registry, service, limits)
-    == plain.set_limits(service, limits.values_per_label, limits.streams)
 }
 
 test "it agrees with the plain model while services recover" (seed: u64, collides: Bool) {
   var rng = random.new(seed), plain = Model {}
   var registry = Registry { hasher: if collides { colliding_hasher() } else { Hasher.new(seed) } }
   for name in ["0", "1"] {
-    limits = limits_for(rng.below(4), rng.below(12))
+    limits = random_limits(edit rng, values_below: 4, streams_below: 12)
     _ = registry.add_service(name, limits)
     plain.add_service(limits.values_per_label, limits.streams)
   }
@@ -1055,7 +1039,7 @@ test "it agrees with the plain model while services recover" (seed: u64, collide
     // An entry is often sent again just after the call, in what would have been the same batch.
     entries = List.filled_by(rng.below(6), _ => random_entry(edit rng, 2))
     for entry in entries { expect_same_answer(edit registry, edit plain, entry) }
-    expect_same_recovery(edit registry, edit plain, edit rng)
+    expect_same_call(edit registry, edit plain, edit rng, recoveries, rng.below(2))
     for entry in entries.last_items(rng.below(3)).reversed() {
       expect_same_answer(edit registry, edit plain, entry)
     }
@@ -1064,23 +1048,11 @@ test "it agrees with the plain model while services recover" (seed: u64, collide
   expect_same_state(edit registry, plain)
 }
 
-// Marks one of an entry's labels, or lifts its mark, whether or not it has one.
-fn mark_or_lift(edit registry: Registry, edit plain: Model, edit rng: random.Rng, entry: Entry) {
-  (name, _) = rng.choice(entry.labels) else return
-  if rng.below(2) == 0 {
-    registry.mark_label(ServiceId(entry.service), name)
-    plain.mark_label(entry.service, name)
-  } else {
-    registry.lift_mark(ServiceId(entry.service), name)
-    plain.lift_mark(entry.service, name)
-  }
-}
-
 test "it agrees with the plain model while marks come and go" (seed: u64, collides: Bool) {
   var rng = random.new(seed), plain = Model {}
   var registry = Registry { hasher: if collides { colliding_hasher() } else { Hasher.new(seed) } }
   for name in ["0", "1"] {
-    limits = limits_for(rng.below(5), rng.below(12))
+    limits = random_limits(edit rng)
     _ = registry.add_service(name, limits)
     plain.add_service(limits.values_per_label, limits.streams)
   }
@@ -1089,8 +1061,15 @@ test "it agrees with the plain model while marks come and go" (seed: u64, collid
     entry = random_entry(edit rng, 2)
     if rng.below(2) == 0 { expect_same_answer(edit registry, edit plain, entry) }
     match rng.below(8) {
-      0 => expect_same_recovery(edit registry, edit plain, edit rng)
-      1..=3 => mark_or_lift(edit registry, edit plain, edit rng, entry)
+      0 => expect_same_call(edit registry, edit plain, edit rng, recoveries, rng.below(2))
+      1..=3 => expect_same_call(
+        edit registry,
+        edit plain,
+        edit rng,
+        markings,
+        entry.service,
+        entry.names(),
+      )
       else => continue
     }
 
@@ -1137,7 +1116,7 @@ fn expect_batches_agree(
   var rng = random.new(seed), plain = Model {}
   var registry = Registry { hasher: if collides { colliding_hasher() } else { Hasher.new(seed) } }
   for name in ["0", "1"] {
-    limits = Limits { values_per_label: rng.below(9), streams: rng.below(50) }
+    limits = random_limits(edit rng, values_below: 9, streams_below: 50)
     _ = registry.add_service(name, limits)
     plain.add_service(limits.values_per_label, limits.streams)
   }
@@ -1152,10 +1131,20 @@ fn expect_batches_agree(
     for _ in 0..rng.below(10) {
       expect_same_answer(edit registry, edit plain, entry)
       if recovers and rng.below(4) == 0 {
-        expect_same_recovery(edit registry, edit plain, edit rng)
+        expect_same_call(edit registry, edit plain, edit rng, recoveries, rng.below(2))
       }
 
-      if marks and rng.below(2) == 0 { mark_or_lift(edit registry, edit plain, edit rng, entry) }
+      if marks and rng.below(2) == 0 {
+        expect_same_call(
+          edit registry,
+          edit plain,
+          edit rng,
+          markings,
+          entry.service,
+          entry.names(),
+        )
+      }
+
       next_entry(edit rng, edit entry, values)
     }
   }
@@ -1451,11 +1440,6 @@ test "it agrees with the plain model when some of those many labels are marked" 
   expect_batches_agree(seed, false, max_labels: 140, batch_count: 7, recovers: true, marks: true)
 }
 
-// These have more names than a service has places.
-fn crowded_labels(edit rng: random.Rng) -> List<(Text, Text)> {
-  List.filled_by(rng.below(8), _ => ("label-{rng.below(45)}", "{rng.below(4)}"))
-}
-
 test "it agrees with the plain model when there are more labels than places" (seed: u64) {
   expect_crowds_agree(seed, marks: false)
 }
@@ -1467,7 +1451,7 @@ test "it agrees with the plain model when some of those labels are marked" (seed
 fn expect_crowds_agree(seed: u64, marks: Bool) {
   var rng = random.new(seed), plain = Model {}, registry = Registry.new(seed)
   for name in ["0", "1"] {
-    limits = Limits { values_per_label: rng.below(4), streams: rng.below(6) }
+    limits = random_limits(edit rng, values_below: 4, streams_below: 6)
     _ = registry.add_service(name, limits)
     plain.add_service(limits.values_per_label, limits.streams)
   }
@@ -1475,7 +1459,10 @@ fn expect_crowds_agree(seed: u64, marks: Bool) {
   for _ in 0..70 {
     labels = crowded_labels(edit rng)
     entry = Entry { service: rng.below(2), labels }
-    if marks and rng.below(4) == 0 { mark_or_lift(edit registry, edit plain, edit rng, entry) }
+    if marks and rng.below(4) == 0 {
+      expect_same_call(edit registry, edit plain, edit rng, markings, entry.service, entry.names())
+    }
+
     expect_same_answer(edit registry, edit plain, entry)
   }
 
@@ -1486,7 +1473,7 @@ fn expect_crowds_agree(seed: u64, marks: Bool) {
 
 test "a label with endless values is named once, however full its service was" (seed: u64) {
   var rng = random.new(seed), registry = Registry.new(seed)
-  limits = Limits { values_per_label: rng.below(12), streams: rng.below(25) }
+  limits = random_limits(edit rng, values_below: 12, streams_below: 25)
   _ = registry.add_service("0", limits)
   var entries = List.filled_by(rng.below(40), _ => random_entry(edit rng, 1))
   for n in 0..100 {
@@ -1495,7 +1482,7 @@ test "a label with endless values is named once, however full its service was" (
     entries.push(entry)
   }
 
-  for entry in entries { _ = registry.record_entry(entry) }
+  for entry in entries { _ = record_entry(edit registry, entry) }
   blamed = registry.problems().filter_map(problem => match problem {
     :too_many_values(name, limit) | :runaway_label(name, limit) => (name, limit)
     else => none
@@ -1513,12 +1500,12 @@ test "a label with endless values is named once, however full its service was" (
 
 test "an entry that's sent again, shuffled, gets its old number" (seed: u64) {
   var rng = random.new(seed), registry = Registry.new(seed)
-  _ = registry.add_service("0", Limits { values_per_label: rng.below(6), streams: rng.below(60) })
+  _ = registry.add_service("0", random_limits(edit rng, values_below: 6, streams_below: 60))
   var entries = List.filled_by(100, _ => random_entry(edit rng, 1))
-  streams = entries.map(entry => registry.record_entry(entry))
+  streams = entries.map(entry => record_entry(edit registry, entry))
   for at, edit entry in entries {
     rng.shuffle(edit entry.labels)
-    expect registry.record_entry(entry) == streams[at]
+    expect record_entry(edit registry, entry) == streams[at]
   }
 
   expect List.filled_by(registry.stream_count(), n => registry.entry_count(StreamId(n))).sum()
@@ -1527,54 +1514,45 @@ test "an entry that's sent again, shuffled, gets its old number" (seed: u64) {
 
 test "the order of an entry's labels changes no alert" (seed: u64) {
   var rng = random.new(seed), registry = Registry.new(seed)
-  _ = registry.add_service("0", Limits { values_per_label: rng.below(4), streams: rng.below(6) })
+  _ = registry.add_service("0", random_limits(edit rng, values_below: 4, streams_below: 6))
   var twin = copy registry
   for _ in 0..40 {
     var entry = Entry { service: 0, labels: crowded_labels(edit rng) }
-    _ = registry.record_entry(entry)
+    _ = record_entry(edit registry, entry)
     rng.shuffle(edit entry.labels)
-    _ = twin.record_entry(entry)
+    _ = record_entry(edit twin, entry)
     expect twin.take_alerts() == registry.take_alerts()
   }
 }
 
 test "a service's entries land as they would if it were alone" (seed: u64) {
   var rng = random.new(seed), crowded = Registry.new(seed)
-  limits = Limits { values_per_label: rng.below(6), streams: rng.below(40) }
+  limits = random_limits(edit rng, values_below: 6, streams_below: 40)
   for name in ["0", "1", "2"] { _ = crowded.add_service(name, limits) }
   var alone = Registry.new(0)
   _ = alone.add_service("0", limits)
   for _ in 0..150 {
     entry = random_entry(edit rng, 3)
-    stream = crowded.record_entry(entry)
+    stream = record_entry(edit crowded, entry)
     if entry.service == 0 {
-      twin = alone.record_entry(entry)
+      twin = record_entry(edit alone, entry)
       expect crowded.labels_of(stream) == alone.labels_of(twin)
       expect crowded.entry_count(stream) == alone.entry_count(twin)
     }
   }
 }
 
-// Retires a service's idle streams or changes its limits, and returns any that were retired.
-fn Registry.recover(edit self, service: ServiceId, edit rng: random.Rng) -> List<RetiredStream> {
-  if rng.below(2) == 0 { return @retire_idle(service) }
-
-  @set_limits(service, limits_for(rng.below(5), rng.below(12))) catch _ {}
-  []
-}
-
 test "no entry is lost, and no stream changes or is retired while it's in use" (seed: u64) {
   var rng = random.new(seed), registry = Registry.new(seed)
-  shop = registry.add_service("0", limits_for(rng.below(5), rng.below(12)))
+  shop = registry.add_service("0", random_limits(edit rng))
   var live = Map<StreamId, Text>(), uncounted = 0
   for _ in 0..20 {
     var in_use = Set<StreamId>()
     for _ in 0..rng.below(8) {
-      if rng.below(6) == 0 {
-        registry.set_limits(shop, limits_for(rng.below(5), rng.below(12))) catch _ {}
-      }
+      call = random_call(edit rng, [(:any_limits, 1), (:nothing, 5)], registry, shop)
+      _ = make_call(edit registry, shop, call)
 
-      stream = registry.record_entry(random_entry(edit rng, 1))
+      stream = record_entry(edit registry, random_entry(edit rng, 1))
       expect live.get_or_insert(stream, registry.show(stream)) == registry.show(stream)
       in_use.add(stream)
       uncounted += 1
@@ -1596,37 +1574,36 @@ test "after a service recovers, the same labels get the same number until its ne
   seed: u64,
 ) {
   var rng = random.new(seed), registry = Registry.new(seed)
-  for name in ["0", "1"] {
-    _ = registry.add_service(name, limits_for(rng.below(5), rng.below(12)))
-  }
-
+  shop = registry.add_service("0", random_limits(edit rng))
+  mail = registry.add_service("1", random_limits(edit rng))
+  mix: Mix = [(:retire, 1), (:any_limits, 1)]
   for _ in 0..10 {
-    _ = registry.recover(ServiceId(0), edit rng)
+    _ = make_call(edit registry, shop, random_call(edit rng, mix, registry, shop))
     var entries = List.filled_by(rng.below(15), _ => random_entry(edit rng, 1))
-    streams = entries.map(entry => registry.record_entry(entry))
+    streams = entries.map(entry => record_entry(edit registry, entry))
     for at, edit entry in entries {
-      _ = registry.record_entry(Entry { ..entry, service: 1 })
-      _ = registry.recover(ServiceId(1), edit rng)
+      _ = record_entry(edit registry, Entry { ..entry, service: 1 })
+      _ = make_call(edit registry, mail, random_call(edit rng, mix, registry, mail))
       rng.shuffle(edit entry.labels)
-      expect registry.record_entry(entry) == streams[at]
+      expect record_entry(edit registry, entry) == streams[at]
     }
   }
 }
 
 test "marking only moves the entries that have its label" (seed: u64) {
   var rng = random.new(seed), registry = Registry.new(seed), sent = List<(Entry, StreamId)>()
-  shop = registry.add_service("0", limits_for(rng.below(6), rng.below(30)))
+  shop = registry.add_service("0", random_limits(edit rng, values_below: 6, streams_below: 30))
   for _ in 0..4 {
     for _ in 0..rng.below(15) {
       entry = random_entry(edit rng, 1)
-      sent.push((entry, registry.record_entry(entry)))
+      sent.push((entry, record_entry(edit registry, entry)))
     }
 
-    name = sample_texts[rng.below(5)]
+    name = sample_names[rng.below(sample_names.size)]
     registry.mark_label(shop, name)
     for edit (entry, stream) in sent {
-      given = registry.record_entry(entry)
-      expect given == stream or entry.labels.any(label => label.0 == name)
+      given = record_entry(edit registry, entry)
+      expect given == stream or entry.names().has(name)
       stream = given
     }
   }
@@ -1634,18 +1611,17 @@ test "marking only moves the entries that have its label" (seed: u64) {
 
 test "whatever else is done, a marked label gains no value and is never blamed" (seed: u64) {
   var rng = random.new(seed), registry = Registry.new(seed)
-  shop = registry.add_service("0", limits_for(rng.below(5), rng.below(12)))
-  for _ in 0..rng.below(20) { _ = registry.record_entry(random_entry(edit rng, 1)) }
+  shop = registry.add_service("0", random_limits(edit rng))
+  for _ in 0..rng.below(20) { _ = record_entry(edit registry, random_entry(edit rng, 1)) }
   _ = registry.take_alerts()
 
   registry.mark_label(shop, "a")
+  mix: Mix = [(:retire, 2), (:any_limits, 2), (:mark, 4), (:lift, 5), (:nothing, 27)]
   for _ in 0..100 {
     count = registry.value_count(shop, "a")
-    match rng.below(10) {
-      0 => { _ = registry.recover(shop, edit rng) }
-      1 => registry.mark_label(shop, sample_texts[rng.below(5)])
-      2 => registry.lift_mark(shop, sample_texts[1 + rng.below(4)])
-      else => { _ = registry.record_entry(random_entry(edit rng, 1)) }
+    match random_call(edit rng, mix, registry, shop) {
+      :nothing | :lift_mark("a") => { _ = record_entry(edit registry, random_entry(edit rng, 1)) }
+      call => { _ = make_call(edit registry, shop, call) }
     }
 
     expect registry.value_count(shop, "a") <= count and registry.marked_labels(shop).has("a")
@@ -1656,43 +1632,12 @@ test "whatever else is done, a marked label gains no value and is never blamed" 
   }
 }
 
-// What a call did. Lifting a mark counts as changing the limits.
-type Change = unchanged | retired_none | retired_some | new_limits
-
-// Sometimes retires a service's streams, changes its limits, or adds or lifts a mark.
-fn Registry.meddle(edit self, service: ServiceId, edit rng: random.Rng) -> Change {
-  (limits, mark_count) = (@limits_of(service), @marked_labels(service).size)
-  match rng.below(32) {
-    0..=2 => return if @retire_idle(service).is_empty() { :retired_none } else { :retired_some }
-    3..=5 => @set_limits(service, limits_for(rng.below(5), rng.below(12))) catch _ {}
-    6 | 7 => @mark_label(service, sample_texts[rng.below(5)])
-    8..=11 => @lift_mark(service, sample_texts[rng.below(5)])
-    else => {}
-  }
-
-  is_changed = @limits_of(service) != limits or @marked_labels(service).size < mark_count
-  if is_changed { :new_limits } else { :unchanged }
-}
-
-// Half of the entries repeat the one before, so that values return, often within a batch.
-fn recurring_entries(edit rng: random.Rng, count: Int) -> List<Entry> {
-  var entries = List<Entry>()
-  for _ in 0..count {
-    is_repeated = rng.below(2) == 0
-    entries.push(
-      if is_repeated and entries.last() is some(last) { last } else { random_entry(edit rng, 1) }
-    )
-  }
-
-  entries
-}
-
 test "no entry goes to a stream that has a value for a marked label" (seed: u64) {
   var rng = random.new(seed), registry = Registry.new(seed)
-  shop = registry.add_service("0", limits_for(rng.below(5), rng.below(12)))
+  shop = registry.add_service("0", random_limits(edit rng))
   for entry in recurring_entries(edit rng, 150) {
-    _ = registry.meddle(shop, edit rng)
-    stream = registry.record_entry(entry)
+    _ = make_call(edit registry, shop, random_call(edit rng, occasional_calls, registry, shop))
+    stream = record_entry(edit registry, entry)
     for label in registry.labels_of(stream) {
       expect label.value is none or not registry.marked_labels(shop).has(label.name)
     }
@@ -1709,11 +1654,12 @@ fn Registry.folded_by_limits(self, stream: StreamId) -> List<Text> {
 
 test "when a limit folds a value, its alert has come since the limits last changed" (seed: u64) {
   var rng = random.new(seed), registry = Registry.new(seed), heard = List<Problem>()
-  shop = registry.add_service("0", limits_for(rng.below(5), rng.below(12)))
+  shop = registry.add_service("0", random_limits(edit rng))
   for entry in recurring_entries(edit rng, 150) {
-    if registry.meddle(shop, edit rng) == :new_limits { heard.clear() }
+    call = random_call(edit rng, occasional_calls, registry, shop)
+    if make_call(edit registry, shop, call) == :new_limits { heard.clear() }
     limits = registry.limits_of(shop)
-    stream = registry.record_entry(entry)
+    stream = record_entry(edit registry, entry)
     heard.append(registry.problems())
     for name in registry.folded_by_limits(stream) {
       if registry.value_count(shop, name) == limits.values_per_label {
@@ -1731,13 +1677,15 @@ test "an entry in the catch-all is always explained by a recent alert, which com
   seed: u64,
 ) {
   var rng = random.new(seed), registry = Registry.new(seed), conflicts = 0, stream_alerts = 0
-  shop = registry.add_service("0", limits_for(rng.below(5), rng.below(12)))
+  shop = registry.add_service("0", random_limits(edit rng))
   for entry in recurring_entries(edit rng, 150) {
-    change = registry.meddle(shop, edit rng)
-    if change != :unchanged { conflicts = 0 }
-    if change is :retired_some | :new_limits { stream_alerts = 0 }
+    match make_call(edit registry, shop, random_call(edit rng, occasional_calls, registry, shop)) {
+      :retired([]) => conflicts = 0
+      :retired(_) | :new_limits => (conflicts, stream_alerts) = (0, 0)
+      :refused(_) | :same_limits => {}
+    }
 
-    stream = registry.record_entry(entry)
+    stream = record_entry(edit registry, entry)
     for problem in registry.problems() {
       if problem is :too_many_streams(_, _, _) { stream_alerts += 1 }
       if problem is :conflicting_values(_) {
