@@ -2,11 +2,14 @@ import random
 import sim
 import ./tables/hash { colliding_hasher }
 import ./tests/helpers { Shorthand, numbered_labels, parse, show_retired }
-import ./tests/model { Model, Warning }
 import ./tests/traffic {
   Entry, Mix, crowded_labels, make_call, occasional_calls, random_call, random_entry, random_limits,
-  record_entry, recurring_entries, sample_names, sample_values,
+  record_entry, recurring_entries, sample_names,
 }
+import ./tests/twins as side_by_side { Twins }
+
+// A registry in which every hash collides.
+pub fn colliding_registry() -> Registry { Registry { hasher: colliding_hasher() } }
 
 // The alerts that `take_alerts` would return, without taking them.
 pub fn waiting_alerts(registry: Registry) -> [Alert] { registry.alerts }
@@ -920,163 +923,51 @@ test "retiring a stream restarts the runaway count" {
   expect registry.outcome(shop, "request=7") == (0, [:runaway_label("request", 3)])
 }
 
-fn as_warning(alert: Alert) -> (Int, Warning) {
-  warning: Warning = match alert.problem {
-    :too_many_values(label, _) => :values(label)
-    :too_many_streams(label, _, _) => :streams(label)
-    :conflicting_values(label) => :conflict(label)
-    :runaway_label(label, limit) => :runaway(label, limit)
-  }
-
-  (alert.service.to_int() else panic("these services are named by number"), warning)
-}
-
-// The alerts are compared at the end, so this checks that the right entry raised each.
-fn expect_same_answer(edit registry: Registry, edit plain: Model, entry: Entry) {
-  expect Int(record_entry(edit registry, entry)) == plain.record(entry.service, entry.labels)
-  expect registry.alerts.size == plain.warnings.size
-}
-
-fn expect_same_state(edit registry: Registry, plain: Model) {
-  expect registry.take_alerts().map(as_warning) == plain.warnings
-  expect registry.stream_count() == plain.streams.size
-  for number, expected in plain.streams {
-    stream = StreamId(number)
-    labels =
-      registry.labels_of(stream).map(label => (Text(label.name), label.value.map(v => Text(v))))
-    expect labels == (expected.labels else [])
-    expect registry.is_overflow(stream)
-      == ((expected.labels is none and not expected.is_vacant)
-        or labels.any(label => label.1 is none))
-    expect registry.is_vacant(stream) == expected.is_vacant
-    expect registry.entry_count(stream) == expected.entries
-    expect Int(registry.service_of(stream)) == expected.service
-  }
-
-  for service in 0..plain.limits.size {
-    usage = registry.label_usage(ServiceId(service))
-    used = usage.map(label => Text(label.name))
-    for name in sample_values + used {
-      expect registry.value_count(ServiceId(service), name) == plain.values(service, name).size
-    }
-
-    expect used.sorted() == plain.names(service)
-    for label in usage {
-      expect label.is_folding == plain.is_folding(service, label.name)
-    }
-
-    expect registry.streams_used(ServiceId(service)) == plain.streams_used(service)
-    expect registry.marked_labels(ServiceId(service)) == plain.marked_labels(service)
-    limits = registry.limits_of(ServiceId(service))
-    expect (Int(limits.values_per_label), Int(limits.streams)) == plain.limits[service]
-  }
-}
-
 test "it agrees with the plain model, even if every hash collides" (seed: u64, collides: Bool) {
-  var rng = random.new(seed), plain = Model {}
-  var registry = Registry { hasher: if collides { colliding_hasher() } else { Hasher.new(seed) } }
+  var rng = random.new(seed), twins = Twins.new(seed, [], collides)
   for step in 0..180 {
     if step % 40 == 0 and step < 120 {
-      limits = random_limits(edit rng, values_below: 6, streams_below: 40)
-      _ = registry.add_service("{plain.limits.size}", limits)
-      plain.add_service(limits.values_per_label, limits.streams)
+      twins.add_service(random_limits(edit rng, values_below: 6, streams_below: 40))
     }
 
-    entry = random_entry(edit rng, plain.limits.size)
-    expect_same_answer(edit registry, edit plain, entry)
+    twins.record(random_entry(edit rng, twins.service_count()))
   }
 
-  expect_same_state(edit registry, plain)
-}
-
-const recoveries: Mix = [(:retire, 1), (:tight_limits, 1)]
-const markings: Mix = [(:mark, 1), (:lift, 1)]
-
-// Draws a call, and makes it on both.
-fn expect_same_call(
-  edit registry: Registry,
-  edit plain: Model,
-  edit rng: random.Rng,
-  mix: Mix,
-  service: Int,
-  names: [Text] = sample_names,
-) {
-  call = random_call(edit rng, mix, registry, ServiceId(service), names)
-  effect = make_call(edit registry, ServiceId(service), call)
-  match call {
-    :retire_idle => {
-      :retired(retired) = effect else panic("retiring returns a list")
-      expected = plain.retire_idle(service)
-      expect retired.map(one => Int(one.stream)) == expected.map(one => one.0)
-      for at, (_, stream) in expected {
-        expect retired[at].labels.map(label => (label.name, label.value)) == stream.labels
-        expect retired[at].entry_count == stream.entries
-      }
-    }
-    :set_limits(limits) => match plain.set_limits(
-      service, limits.values_per_label, limits.streams,
-    ) {
-      some(:streams) => expect effect == :refused(:too_few_streams)
-      some(:values(label)) => expect effect == :refused(:too_few_values(label))
-      none => expect effect is not :refused(_)
-    }
-    :mark_label(name) => plain.mark_label(service, name)
-    :lift_mark(name) => plain.lift_mark(service, name)
-    :nothing => {}
-  }
+  twins.expect_same_state()
 }
 
 test "it agrees with the plain model while services recover" (seed: u64, collides: Bool) {
-  var rng = random.new(seed), plain = Model {}
-  var registry = Registry { hasher: if collides { colliding_hasher() } else { Hasher.new(seed) } }
-  for name in ["0", "1"] {
-    limits = random_limits(edit rng, values_below: 4, streams_below: 12)
-    _ = registry.add_service(name, limits)
-    plain.add_service(limits.values_per_label, limits.streams)
-  }
-
+  var rng = random.new(seed)
+  services = List.filled_by(2, _ => random_limits(edit rng, values_below: 4, streams_below: 12))
+  var twins = Twins.new(seed, services, collides)
   for _ in 0..30 {
     // An entry is often sent again just after the call, in what would have been the same batch.
     entries = List.filled_by(rng.below(6), _ => random_entry(edit rng, 2))
-    for entry in entries { expect_same_answer(edit registry, edit plain, entry) }
-    expect_same_call(edit registry, edit plain, edit rng, recoveries, rng.below(2))
-    for entry in entries.last_items(rng.below(3)).reversed() {
-      expect_same_answer(edit registry, edit plain, entry)
-    }
+    for entry in entries { twins.record(entry) }
+    twins.recover(edit rng)
+    for entry in entries.last_items(rng.below(3)).reversed() { twins.record(entry) }
   }
 
-  expect_same_state(edit registry, plain)
+  twins.expect_same_state()
 }
 
 test "it agrees with the plain model while marks come and go" (seed: u64, collides: Bool) {
-  var rng = random.new(seed), plain = Model {}
-  var registry = Registry { hasher: if collides { colliding_hasher() } else { Hasher.new(seed) } }
-  for name in ["0", "1"] {
-    limits = random_limits(edit rng)
-    _ = registry.add_service(name, limits)
-    plain.add_service(limits.values_per_label, limits.streams)
-  }
-
+  var rng = random.new(seed)
+  services = List.filled_by(2, _ => random_limits(edit rng))
+  var twins = Twins.new(seed, services, collides)
   for _ in 0..100 {
     entry = random_entry(edit rng, 2)
-    if rng.below(2) == 0 { expect_same_answer(edit registry, edit plain, entry) }
+    if rng.below(2) == 0 { twins.record(entry) }
     match rng.below(8) {
-      0 => expect_same_call(edit registry, edit plain, edit rng, recoveries, rng.below(2))
-      1..=3 => expect_same_call(
-        edit registry,
-        edit plain,
-        edit rng,
-        markings,
-        entry.service,
-        entry.names(),
-      )
+      0 => twins.recover(edit rng)
+      1..=3 => twins.mark_or_lift(edit rng, entry)
       else => continue
     }
 
-    expect_same_answer(edit registry, edit plain, entry)
+    twins.record(entry)
   }
 
-  expect_same_state(edit registry, plain)
+  twins.expect_same_state()
 }
 
 // Texts of every size that a lookup might treat differently. Some differ only in one byte, or in a
@@ -1113,14 +1004,9 @@ fn expect_batches_agree(
   recovers: Bool = false,
   marks: Bool = false,
 ) {
-  var rng = random.new(seed), plain = Model {}
-  var registry = Registry { hasher: if collides { colliding_hasher() } else { Hasher.new(seed) } }
-  for name in ["0", "1"] {
-    limits = random_limits(edit rng, values_below: 9, streams_below: 50)
-    _ = registry.add_service(name, limits)
-    plain.add_service(limits.values_per_label, limits.streams)
-  }
-
+  var rng = random.new(seed)
+  services = List.filled_by(2, _ => random_limits(edit rng, values_below: 9, streams_below: 50))
+  var twins = Twins.new(seed, services, collides)
   values = List.filled_by(6, _ => awkward_text(edit rng))
   senders = List.filled_by(3, _ => {
     List.filled_by(rng.below(max_labels + 1), n => ("label-{n}", values[rng.below(values.size)]))
@@ -1129,27 +1015,16 @@ fn expect_batches_agree(
   for _ in 0..batch_count {
     var entry = Entry { service: rng.below(2), labels: senders[rng.below(senders.size)] }
     for _ in 0..rng.below(10) {
-      expect_same_answer(edit registry, edit plain, entry)
-      if recovers and rng.below(4) == 0 {
-        expect_same_call(edit registry, edit plain, edit rng, recoveries, rng.below(2))
-      }
+      twins.record(entry)
+      if recovers and rng.below(4) == 0 { twins.recover(edit rng) }
 
-      if marks and rng.below(2) == 0 {
-        expect_same_call(
-          edit registry,
-          edit plain,
-          edit rng,
-          markings,
-          entry.service,
-          entry.names(),
-        )
-      }
+      if marks and rng.below(2) == 0 { twins.mark_or_lift(edit rng, entry) }
 
       next_entry(edit rng, edit entry, values)
     }
   }
 
-  expect_same_state(edit registry, plain)
+  twins.expect_same_state()
 }
 
 test "it agrees with the plain model on batches of similar entries" (seed: u64, collides: Bool) {
@@ -1183,22 +1058,19 @@ fn pod_entry(edit rng: random.Rng, pod: Int, request: Int?) -> Entry {
 }
 
 test "it agrees with the plain model on an ingester's traffic" {
-  var rng = random.new(1), plain = Model {}, registry = Registry.new(1)
-  for streams in [20, 40] {
-    _ = registry.add_service("{plain.limits.size}", Limits { values_per_label: 5, streams })
-    plain.add_service(5, streams)
-  }
+  var rng = random.new(1)
+  var twins = Twins.new(1, [20, 40].map(streams => Limits { values_per_label: 5, streams }))
 
   // One batch is longer than the registry's own. The last ones have a runaway label.
   for batch, size in [1, 30, 5, max_batch_size + 10, 20, 20, 2, 40, 40, 40, 40] {
     for _ in 0..size {
       entry = pod_entry(edit rng, batch % 5, if batch >= 7 { rng.below(1_000_000) } else { none })
-      expect_same_answer(edit registry, edit plain, entry)
+      twins.record(entry)
     }
   }
 
-  expect plain.warnings.size == 3
-  expect_same_state(edit registry, plain)
+  expect twins.plain.warnings.size == 3
+  twins.expect_same_state()
 }
 
 test "what's remembered of one service's batch isn't used for another's" {
@@ -1402,17 +1274,15 @@ test "once a label has run away, or the places are taken, nothing more is kept" 
 
 // Each new value takes one of the bits that sets are packed into, so these run out of them.
 test "it agrees with the plain model on short entries from a service with many names" {
-  var rng = random.new(u64(each(0..4))), plain = Model {}
-  var registry = Registry { hasher: each(Hasher.new(1), colliding_hasher()) }
-  _ = registry.add_service("0", Limits { values_per_label: 2, streams: 90 })
-  plain.add_service(2, 90)
+  var rng = random.new(u64(each(0..4)))
+  var twins = Twins.new(1, [Limits { values_per_label: 2, streams: 90 }], each(false, true))
   var entries = List<Entry>()
   for _ in 0..100 {
     labels = List.filled_by(3, _ => ("label-{rng.below(110)}", "{rng.below(4)}"))
     entries.push(Entry { service: 0, labels })
     var entry = entries[rng.below(entries.size)]
     for _ in 0..2 {
-      expect_same_answer(edit registry, edit plain, entry)
+      twins.record(entry)
       entry = entries[entries.size - 1]
     }
   }
@@ -1420,10 +1290,10 @@ test "it agrees with the plain model on short entries from a service with many n
   for edit entry in entries {
     rng.shuffle(edit entry.labels)
     entry.labels.push(entry.labels[0])
-    expect_same_answer(edit registry, edit plain, entry)
+    twins.record(entry)
   }
 
-  expect_same_state(edit registry, plain)
+  twins.expect_same_state()
 }
 
 test "it agrees with the plain model on entries with many labels" {
@@ -1449,24 +1319,18 @@ test "it agrees with the plain model when some of those labels are marked" (seed
 }
 
 fn expect_crowds_agree(seed: u64, marks: Bool) {
-  var rng = random.new(seed), plain = Model {}, registry = Registry.new(seed)
-  for name in ["0", "1"] {
-    limits = random_limits(edit rng, values_below: 4, streams_below: 6)
-    _ = registry.add_service(name, limits)
-    plain.add_service(limits.values_per_label, limits.streams)
-  }
-
+  var rng = random.new(seed)
+  services = List.filled_by(2, _ => random_limits(edit rng, values_below: 4, streams_below: 6))
+  var twins = Twins.new(seed, services)
   for _ in 0..70 {
     labels = crowded_labels(edit rng)
     entry = Entry { service: rng.below(2), labels }
-    if marks and rng.below(4) == 0 {
-      expect_same_call(edit registry, edit plain, edit rng, markings, entry.service, entry.names())
-    }
+    if marks and rng.below(4) == 0 { twins.mark_or_lift(edit rng, entry) }
 
-    expect_same_answer(edit registry, edit plain, entry)
+    twins.record(entry)
   }
 
-  expect_same_state(edit registry, plain)
+  twins.expect_same_state()
 }
 
 // The rest don't use the model, so they don't share its reading of the rules.
