@@ -1,7 +1,7 @@
 import random
 import sim
 import ./tables/hash { colliding_hasher }
-import ./tests/helpers { Shorthand, numbered_labels, parse, show_retired }
+import ./tests/helpers { Shorthand, limits_for, numbered_labels, parse, show_retired }
 import ./tests/traffic {
   Entry, Mix, crowded_labels, make_call, occasional_calls, random_call, random_entry, random_limits,
   record_entry, recurring_entries, sample_names,
@@ -125,7 +125,7 @@ test "an alert or an error reads the same in a log as anywhere else" {
 
 test "a runaway label is folded, and established streams keep their numbers" {
   var registry = Registry.new(1)
-  shop = registry.add_service("shop", Limits { values_per_label: 3 })
+  shop = registry.add_service("shop", limits_for(values: 3))
   established = [0, 1, 2].map(n => registry.log(shop, "level=info request={n}"))
   expect registry.problems().is_empty()
 
@@ -147,7 +147,7 @@ test "a runaway label is folded, and established streams keep their numbers" {
 
 test "other labels, and the old values of one at its limit, still make new streams" {
   var registry = Registry.new(1)
-  shop = registry.add_service("shop", Limits { values_per_label: 2 })
+  shop = registry.add_service("shop", limits_for(values: 2))
   for n in 0..5 { _ = registry.log(shop, "level=info request={n}") }
   expect registry.show(registry.log(shop, "level=error request=9")) == "level=error request=*"
   expect registry.show(registry.log(shop, "level=error request=1")) == "level=error request=1"
@@ -156,14 +156,14 @@ test "other labels, and the old values of one at its limit, still make new strea
 
 test "two labels that run away together are both named" {
   var registry = Registry.new(1)
-  shop = registry.add_service("shop", Limits { values_per_label: 1 })
+  shop = registry.add_service("shop", limits_for(values: 1))
   for n in 0..5 { _ = registry.log(shop, "trace={n} request={n}") }
   expect registry.problems() == [:too_many_values("request", 1), :too_many_values("trace", 1)]
 }
 
 test "two values of a folded label still conflict, and one that's repeated doesn't" {
   var registry = Registry.new(1)
-  shop = registry.add_service("shop", Limits { values_per_label: 0 })
+  shop = registry.add_service("shop", limits_for(values: 0))
   folded = registry.log(shop, "a=1")
   expect registry.log(shop, "a=2 a=2") == folded
   expect registry.log(shop, "a=2 a=3") == registry.catch_all(shop)
@@ -171,7 +171,7 @@ test "two values of a folded label still conflict, and one that's repeated doesn
 
 test "labels that multiply past the stream limit go to the catch-all" {
   var registry = Registry.new(1)
-  shop = registry.add_service("shop", Limits { streams: 6 })
+  shop = registry.add_service("shop", limits_for(streams: 6))
   lines = List.filled_by(6, n => "level={n % 2} user={n / 2}")
   established = lines.map(line => registry.log(shop, line))
   expect registry.problems().is_empty()
@@ -191,7 +191,7 @@ test "labels that multiply past the stream limit go to the catch-all" {
 
 test "a conflict in a service that's exactly full isn't blamed on the stream limit" {
   var registry = Registry.new(1)
-  shop = registry.add_service("shop", Limits { streams: 2 })
+  shop = registry.add_service("shop", limits_for(streams: 2))
   for line in ["pod=a", "pod=b", "pod=a level=info level=INFO"] { _ = registry.log(shop, line) }
   expect registry.problems() == [:conflicting_values("level")]
 
@@ -224,7 +224,7 @@ test "a runaway label is named, though it only got the last of its service's str
 
 test "a label runs away at the stream limit, if that's the smaller one" {
   var registry = Registry.new(1)
-  shop = registry.add_service("shop", Limits { values_per_label: 1000, streams: 6 })
+  shop = registry.add_service("shop", limits_for(1000, 6))
   registry.log_quietly(shop, ["pod=a", "pod=b", "pod=c", "pod=d"])
   registry.log_quietly(shop, [1, 2].map(n => "pod=a request={n}"))
   expect registry.outcome(shop, "pod=a request=3") == (0, [:too_many_streams("pod", 6, 2)])
@@ -235,7 +235,7 @@ test "a label runs away at the stream limit, if that's the smaller one" {
 
 test "a service that was already full counts each value once, and uses no allowance for it" {
   var registry = Registry.new(1)
-  shop = registry.add_service("shop", Limits { values_per_label: 3, streams: 3 })
+  shop = registry.add_service("shop", limits_for(3, 3))
   registry.log_quietly(shop, ["pod=a", "pod=b", "pod=c"])
   expect registry.outcome(shop, "request=1") == (0, [:too_many_streams("pod", 3, 1)])
   registry.log_quietly(shop, [1, 2, 3, 1, 3].map(n => "request={n}"))
@@ -246,7 +246,7 @@ test "a service that was already full counts each value once, and uses no allowa
 
 test "values that streams have aren't counted again, and runaways come in order of name" {
   var registry = Registry.new(1)
-  shop = registry.add_service("shop", Limits { values_per_label: 2, streams: 3 })
+  shop = registry.add_service("shop", limits_for(2, 3))
   registry.log_quietly(shop, ["pod=a level=info", "pod=b level=info", "pod=a level=error"])
   expect registry.outcome(shop, "pod=b level=error") == (0, [:too_many_streams("level", 3, 2)])
   registry.log_quietly(shop, List.filled(99, Text("pod=b level=error")))
@@ -257,7 +257,7 @@ test "values that streams have aren't counted again, and runaways come in order 
 
 test "a label that has had its value alert gets no runaway alert" {
   var registry = Registry.new(1)
-  shop = registry.add_service("shop", Limits { values_per_label: 2, streams: 3 })
+  shop = registry.add_service("shop", limits_for(2, 3))
   registry.log_quietly(shop, ["request=1", "request=2"])
   expect registry.outcome(shop, "request=3") == (3, [:too_many_values("request", 2)])
   expect registry.outcome(shop, "pod=a request=4") == (0, [:too_many_streams("request", 3, 1)])
@@ -266,7 +266,7 @@ test "a label that has had its value alert gets no runaway alert" {
 
 test "conflicting values are counted, but only after the stream alert" {
   var registry = Registry.new(1)
-  shop = registry.add_service("shop", Limits { values_per_label: 2, streams: 2 })
+  shop = registry.add_service("shop", limits_for(2, 2))
   registry.log_quietly(shop, ["pod=a", "pod=b"])
   expect registry.outcome(shop, "user=1 user=2") == (0, [:conflicting_values("user")])
   expect registry.outcome(shop, "user=3") == (0, [:too_many_streams("pod", 2, 1)])
@@ -275,7 +275,7 @@ test "conflicting values are counted, but only after the stream alert" {
 
 test "each service has 32 places, and the last goes to the label that sorts first" {
   var registry = Registry.new(1)
-  limits = Limits { values_per_label: 5, streams: 1 }
+  limits = limits_for(5, 1)
   shop = registry.add_service("shop", limits)
   registry.log_quietly(shop, ["pod=a"])
   expect registry.outcome(shop, "n1=x") == (0, [:too_many_streams("pod", 1, 1)])
@@ -294,7 +294,7 @@ test "each service has 32 places, and the last goes to the label that sorts firs
 
 test "a request number in a label's name is contained too" {
   var registry = Registry.new(1)
-  shop = registry.add_service("shop", Limits { streams: 50 })
+  shop = registry.add_service("shop", limits_for(streams: 50))
   for n in 0..1000 { _ = registry.log(shop, "request_{n}=yes") }
   expect registry.stream_count() == 51
   expect registry.problems() == [:too_many_streams("request_0", 50, 50)]
@@ -302,7 +302,7 @@ test "a request number in a label's name is contained too" {
 
 test "a service with no allowance has only its catch-all" {
   var registry = Registry.new(1)
-  shop = registry.add_service("shop", Limits { streams: 0 })
+  shop = registry.add_service("shop", limits_for(streams: 0))
   expect registry.log(shop, "a=1") == registry.catch_all(shop)
   expect registry.alert_texts() == [
     `service "shop": it has reached its limit of 0 streams, so new ones go to the catch-all stream`,
@@ -313,7 +313,7 @@ test "a service with no allowance has only its catch-all" {
 
 test "a service that has used up its allowance leaves all of another's" {
   var registry = Registry.new(1)
-  limits = Limits { values_per_label: 5, streams: 5 }
+  limits = limits_for(5, 5)
   shop = registry.add_service("shop", limits)
   mail = registry.add_service("mail", limits)
   for n in 0..100 { _ = registry.log(shop, "request={n}") }
@@ -326,16 +326,16 @@ test "a service that has used up its allowance leaves all of another's" {
 
 test "a service is refused unless there are numbers for all of its allowance" {
   var registry = Registry.new(1)
-  _ = registry.add_service("shop", Limits { streams: (1 << 32) - 11 })
-  expect registry.add_service("mail", Limits { streams: 10 }) fails :out_of_stream_numbers
+  _ = registry.add_service("shop", limits_for(streams: (1 << 32) - 11))
+  expect registry.add_service("mail", limits_for(streams: 10)) fails :out_of_stream_numbers
   expect registry.find_service("mail") is none and registry.stream_count() == 1
-  expect registry.add_service("mail", Limits { streams: 9 }) succeeds
-  expect registry.add_service("post", Limits { streams: 0 }) fails :out_of_stream_numbers
+  expect registry.add_service("mail", limits_for(streams: 9)) succeeds
+  expect registry.add_service("post", limits_for(streams: 0)) fails :out_of_stream_numbers
 }
 
 test "operators can see how close each label and service is to its limit" {
   var registry = Registry.new(1)
-  shop = registry.add_service("shop", Limits { values_per_label: 3 })
+  shop = registry.add_service("shop", limits_for(values: 3))
   mail = registry.add_service("mail")
   for n in 0..9 {
     _ = registry.log(shop, "request={n} level={n % 2} pod={n % 3}")
@@ -1059,7 +1059,7 @@ fn pod_entry(edit rng: random.Rng, pod: Int, request: Int?) -> Entry {
 
 test "it agrees with the plain model on an ingester's traffic" {
   var rng = random.new(1)
-  var twins = Twins.new(1, [20, 40].map(streams => Limits { values_per_label: 5, streams }))
+  var twins = Twins.new(1, [20, 40].map(streams => limits_for(5, streams)))
 
   // One batch is longer than the registry's own. The last ones have a runaway label.
   for batch, size in [1, 30, 5, max_batch_size + 10, 20, 20, 2, 40, 40, 40, 40] {
@@ -1146,7 +1146,7 @@ fn bytes_to_record_again(edit registry: Registry, line: Str) -> Int {
 test "recording a known stream allocates nothing, however it's found" {
   var registry = Registry.new(1)
   for name in ["0", "1"] {
-    service = registry.add_service(name, Limits { values_per_label: 1, streams: 2 })
+    service = registry.add_service(name, limits_for(1, 2))
     _ = registry.log(service, "request=1")
   }
 
@@ -1255,7 +1255,7 @@ test "an alert that's due for one stream doesn't make another's entries allocate
 
 test "once a label has run away, or the places are taken, nothing more is kept" {
   var registry = Registry.new(1)
-  shop = registry.add_service("shop", Limits { values_per_label: 4_000_000_000, streams: 100 })
+  shop = registry.add_service("shop", limits_for(4_000_000_000, 100))
   texts = List.filled_by(20_000, n => "{n}")
   requests = texts.map(value => Label { name: "request", value })
   names = texts.map(name => Label { name, value: "x" })
@@ -1275,7 +1275,7 @@ test "once a label has run away, or the places are taken, nothing more is kept" 
 // Each new value takes one of the bits that sets are packed into, so these run out of them.
 test "it agrees with the plain model on short entries from a service with many names" {
   var rng = random.new(u64(each(0..4)))
-  var twins = Twins.new(1, [Limits { values_per_label: 2, streams: 90 }], each(false, true))
+  var twins = Twins.new(1, [limits_for(2, 90)], each(false, true))
   var entries = List<Entry>()
   for _ in 0..100 {
     labels = List.filled_by(3, _ => ("label-{rng.below(110)}", "{rng.below(4)}"))
@@ -1561,8 +1561,4 @@ test "an entry in the catch-all is always explained by a recent alert, which com
     expect conflicts <= 1 and stream_alerts <= 1
     if stream == registry.catch_all(shop) { expect conflicts + stream_alerts > 0 }
   }
-}
-
-fn limits_for(values_per_label: Size, streams: Size) -> Limits {
-  Limits { values_per_label, streams }
 }

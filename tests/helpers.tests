@@ -1,13 +1,25 @@
 // What the tests of the public calls share. They write an entry as a line, such as "pod=a zone=x",
 // and a folded value as *.
 
-import ../labelsets { Label, Problem, Registry, RetiredStream, ServiceId, StreamId, waiting_alerts }
+import ../labelsets {
+  Label, Limits, Problem, Registry, RetiredStream, ServiceId, StreamId, waiting_alerts,
+}
 
 pub fn parse(line: Str) -> List<Label> {
   line.words().map(word => {
     (name, value) = word.cut('=')
     Label { name, value: value else panic("a label needs an =") }
   })
+}
+
+const defaults = Limits {}
+
+// The tests write all limits this way: values, and then streams.
+pub fn limits_for(
+  values: Size = defaults.values_per_label,
+  streams: Size = defaults.streams,
+) -> Limits {
+  Limits { values_per_label: values, streams }
 }
 
 pub fn numbered_labels(count: Int) -> Text { List.filled_by(count, n => "label-{n}=1").join(" ") }

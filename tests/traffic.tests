@@ -2,6 +2,7 @@
 
 import random { Rng }
 import ../labelsets { Label, Limits, Registry, RetiredStream, ServiceId, SetLimitsError, StreamId }
+import ./helpers { limits_for }
 
 // There are few of these, so that entries often overlap. The long ones differ only in the middle.
 pub const sample_names: List<Text> = ["a", "", "é", "12345678-x-12345678", "12345678-y-12345678"]
@@ -44,7 +45,7 @@ pub fn crowded_labels(edit rng: Rng) -> List<(Text, Text)> {
 }
 
 pub fn random_limits(edit rng: Rng, values_below: Int = 5, streams_below: Int = 12) -> Limits {
-  Limits { values_per_label: rng.below(values_below), streams: rng.below(streams_below) }
+  limits_for(rng.below(values_below), rng.below(streams_below))
 }
 
 // The calls that change a service between its entries.
@@ -79,7 +80,7 @@ pub fn random_call(
     :any_limits => :set_limits(random_limits(edit rng))
     :tight_limits => {
       streams = max(registry.streams_used(service) + rng.below(6) - 1, 0)
-      :set_limits(Limits { values_per_label: rng.below(5), streams })
+      :set_limits(limits_for(rng.below(5), streams))
     }
     :mark => :mark_label(rng.choice(names) else return :nothing)
     :lift => :lift_mark(rng.choice(names) else return :nothing)
