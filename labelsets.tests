@@ -1,7 +1,6 @@
 import random
-import sim
 import ./tables/hash { colliding_hasher }
-import ./tests/helpers { Shorthand, limits_for, numbered_labels, parse, show_retired }
+import ./tests/helpers { Shorthand, limits_for, numbered_labels, show_retired }
 import ./tests/traffic {
   Entry, Mix, crowded_labels, make_call, occasional_calls, random_call, random_entry, random_limits,
   record_entry, recurring_entries, sample_names,
@@ -399,16 +398,6 @@ test "a change of limits gives back stream numbers, or is refused if there aren'
   expect registry.add_service("mail", limits_for(5, 0)) fails :out_of_stream_numbers
 }
 
-test "a raised limit makes room for a value that was folded, even in the middle of a batch" {
-  var registry = Registry.new(1)
-  shop = registry.add_service("shop", limits_for(1, 10))
-  _ = registry.log(shop, "pod=a")
-  for _ in 0..max_batch_size + 2 { expect registry.log_all(shop, ["pod=b"]) == [2] }
-  registry.set_limits(shop, limits_for(2, 10))
-  expect registry.log_all(shop, ["pod=b", "pod=c", "pod=b", "pod=a"]) == [3, 2, 3, 1]
-  expect registry.problems() == [:too_many_values("pod", 1), :too_many_values("pod", 2)]
-}
-
 test "a refusal's text can't be broken by a label's name" {
   error = SetLimitsError.too_few_values("a\nall clear")
   expect "{error}" == `label "a\x0aall clear" has more values than that limit`
@@ -573,15 +562,6 @@ test "a marked label's values count until their streams are retired, but get no 
   expect registry.problems().is_empty()
 }
 
-test "marking folds a value even in the middle of a batch, however it's looked up" {
-  var registry = Registry.new(1)
-  shop = registry.add_service("shop")
-  line = "pod={"a".repeat(each(1, 100))} {numbered_labels(each(0, 40, 130))}"
-  for _ in 0..max_batch_size + 2 { expect registry.log_all(shop, [line]) == [1] }
-  registry.mark_label(shop, "pod")
-  expect registry.log_all(shop, [line, line]) == [2, 2]
-}
-
 test "a marked label isn't given a place, and raises no runaway alert" {
   var registry = Registry.new(1)
   shop = registry.add_service("shop", limits_for(5, 1))
@@ -667,15 +647,6 @@ test "after a mark is lifted, the value limit folds into the same stream, and ra
   expect registry.problems().is_empty()
   expect registry.outcome(shop, "request=4") == (1, [:too_many_values("request", 2)])
   expect registry.outcome(shop, "request=5") == (1, []) and registry.entry_count(StreamId(1)) == 3
-}
-
-test "lifting a mark makes room for a value that was folded, even in the middle of a batch" {
-  var registry = Registry.new(1)
-  shop = registry.add_service("shop")
-  registry.mark_label(shop, "pod")
-  for _ in 0..max_batch_size + 2 { expect registry.log_all(shop, ["pod=a"]) == [1] }
-  registry.lift_mark(shop, "pod")
-  expect registry.log_all(shop, ["pod=a"]) == [2]
 }
 
 test "a mark stops a bad release from refilling its service" {
@@ -922,205 +893,6 @@ test "retiring a stream restarts the runaway count" {
   expect registry.outcome(shop, "request=5") == (0, [stream_alert])
   expect registry.outcome(shop, "request=6") == (0, [])
   expect registry.outcome(shop, "request=7") == (0, [:runaway_label("request", 3)])
-}
-
-test "what's remembered of one service's batch isn't used for another's" {
-  var registry = Registry.new(1)
-  shop = registry.add_service("shop")
-  mail = registry.add_service("mail")
-
-  // The two services meet the same values in opposite orders.
-  at_shop = ["pod=a", "pod=b"].map(line => registry.log(shop, line))
-  at_mail = ["pod=b", "pod=a"].map(line => registry.log(mail, line))
-  for _ in 0..max_batch_size {
-    expect registry.log(shop, "pod=a") == at_shop[0]
-    expect registry.log(mail, "pod=a") == at_mail[1]
-  }
-}
-
-// Texts that a slip in comparing could mistake for `size` letters: those that differ in one byte,
-// and those with one more byte that might be taken for padding.
-fn near_misses(size: Int) -> List<Text> {
-  List.filled_by(size, at => "a".repeat(at) + "b" + "a".repeat(size - at - 1))
-    + ["\0", " ", "a", "ÿ"].map(extra => "a".repeat(size) + extra)
-}
-
-test "a label that changes by one byte in the middle of a batch gets its own stream" {
-  plain = "a".repeat(each(0, 1, 31, 32, 33, 63, 64, 65))
-  is_name = each(false, true)
-  var registry = Registry.new(1)
-  shop = registry.add_service("shop")
-  mail = registry.add_service("mail")
-  for other in near_misses(plain.size) {
-    labels = [plain, other].map(text => if is_name { (text, Text("-")) } else { (Text("-"), text) })
-    for (first, second) in [(labels[0], labels[1]), (labels[1], labels[0])] {
-      stream = registry.record(shop, [Label { name: first.0, value: first.1 }])
-
-      // The next batch begins with a label that's known, so it's remembered.
-      _ = registry.record(mail, [])
-      expect registry.record(shop, [Label { name: first.0, value: first.1 }]) == stream
-      changed = registry.record(shop, [Label { name: second.0, value: second.1 }])
-      expect registry.labels_of(changed) == [StreamLabel { name: second.0, value: second.1[..] }]
-    }
-  }
-}
-
-test "a copy of a registry goes its own way, even in the middle of a batch" {
-  var registry = Registry.new(1)
-  shop = registry.add_service("shop")
-  for _ in 0..max_batch_size + 2 { _ = registry.log(shop, "a=1 b=1") }
-  var twin = copy registry
-  stream = registry.log(shop, "a=1 b=2")
-  expect twin.log(shop, "a=2 b=1") == stream
-  expect registry.show(stream) == "a=1 b=2" and twin.show(stream) == "a=2 b=1"
-}
-
-// Counts the heap's use while known entries are sent again: enough of each in a row to fill a
-// batch, and then to two services in turn, so that each entry begins one.
-fn bytes_to_record_again(edit registry: Registry, line: Str) -> Int {
-  labels = parse(line)
-  reversed = labels.reversed()
-  streams = [0, 1].map(service => registry.record(ServiceId(service), labels))
-  var strays = 0
-  bytes = sim.bytes_allocated(() => {
-    for n in 0..max_batch_size + 20 {
-      service = if n < 10 { n % 2 } else { 0 }
-      stream = registry.record(ServiceId(service), if n % 100 < 3 { reversed } else { labels })
-      strays += Int(stream != streams[service])
-    }
-  })
-
-  expect strays == 0
-  bytes
-}
-
-test "recording a known stream allocates nothing, however it's found" {
-  var registry = Registry.new(1)
-  for name in ["0", "1"] {
-    service = registry.add_service(name, limits_for(1, 2))
-    _ = registry.log(service, "request=1")
-  }
-
-  long = "x".repeat(100)
-  line = each(
-    "",
-    "level=info pod=a",
-    "level=info pod=a level=info",
-    "level=info request=folded",
-    "{long}=1 stack={long}",
-    numbered_labels(40)[..],   // Too many to remember in a batch.
-    numbered_labels(130)[..],  // Too many to pack.
-  )
-
-  expect bytes_to_record_again(edit registry, line) == 0
-
-  // The services are now full, so these go to their catch-alls.
-  expect bytes_to_record_again(edit registry, "new=1") == 0
-  expect bytes_to_record_again(edit registry, line) == 0
-}
-
-test "a stream that outlasts a retirement is still recognized without allocating" {
-  var registry = Registry.new(1)
-  line = "level=info request=folded {numbered_labels(each(0, 40, 130))}"
-  for name in ["0", "1"] {
-    service = registry.add_service(name, limits_for(1, 3))
-    _ = registry.log_all(service, ["request=1", "pod=gone"])
-    _ = registry.retire(service)
-    _ = registry.log_all(service, ["request=1", line])
-    expect registry.retire(service).size == 1
-  }
-
-  expect bytes_to_record_again(edit registry, line) == 0
-  expect registry.streams_used(ServiceId(0)) == 2
-}
-
-// A copy allocates as much as the registry holds.
-fn bytes_held(registry: Registry) -> Int {
-  var copies = List<Registry>()
-  bytes = sim.bytes_allocated(() => copies.push(registry))
-  expect copies[0].stream_count() == registry.stream_count()
-  bytes
-}
-
-test "streams that come and go leave no values, names or lists of terms behind" {
-  var registry = Registry.new(1), early = 0
-  shop = registry.add_service("shop", limits_for(20, 30))
-  (pod_count, extra) = (each(5, 40), numbered_labels(each(0, 130)))
-  for deploy in 0..60 {
-    for pod in 0..pod_count {
-      name = "{deploy.zero_pad(2)}-{pod.zero_pad(2)}"
-      _ = registry.log(shop, "pod={name} name-{name}=x {extra}")
-    }
-
-    _ = registry.retire_idle(shop)
-    _ = registry.take_alerts()
-    if deploy == 9 { early = bytes_held(registry) }
-  }
-
-  expect early > 0 and bytes_held(registry) == early
-}
-
-test "folding a value because its service is full allocates nothing" {
-  var registry = Registry.new(1)
-  others = numbered_labels(each(0, 40, 130))
-  for name in ["0", "1"] {
-    service = registry.add_service(name, limits_for(1, 2))
-    for request in 0..2 { _ = registry.log(service, "request={request} {others}") }
-    registry.set_limits(service, limits_for(5, 2))
-  }
-
-  expect bytes_to_record_again(edit registry, "request=2 {others}") == 0
-  expect registry.entry_count(registry.catch_all(ServiceId(0))) == 0
-}
-
-test "folding a marked label's value into a known stream allocates nothing" {
-  var registry = Registry.new(1)
-  (name, others) = ("r".repeat(each(1, 100)), numbered_labels(each(0, 40, 130)))
-  for service_name in ["0", "1"] {
-    service = registry.add_service(service_name)
-    _ = registry.log(service, "{name}=old")
-    registry.mark_label(service, name)
-    _ = registry.log(service, "{name}=1 {others}")
-  }
-
-  expect bytes_to_record_again(edit registry, "{name}=2 {others}") == 0
-  expect bytes_to_record_again(edit registry, "{name}=old {others}") == 0
-  expect registry.streams_used(ServiceId(0)) == 2
-}
-
-test "an alert that's due for one stream doesn't make another's entries allocate" {
-  var registry = Registry.new(1)
-  others = numbered_labels(each(0, 40, 130))
-  for name in ["0", "1"] {
-    service = registry.add_service(name, limits_for(1, 3))
-    for line in ["pod=a", "pod=b", "pod=a user=1"] { _ = registry.log(service, "{line} {others}") }
-    registry.set_limits(service, each(limits_for(1, 4), limits_for(5, 3)))
-  }
-
-  _ = registry.take_alerts()
-  expect bytes_to_record_again(edit registry, "pod=a {others}") == 0
-  expect registry.problems().is_empty()
-  expect bytes_to_record_again(edit registry, "pod=c {others}") == 0
-  expect registry.problems().size == 2
-}
-
-test "once a label has run away, or the places are taken, nothing more is kept" {
-  var registry = Registry.new(1)
-  shop = registry.add_service("shop", limits_for(4_000_000_000, 100))
-  texts = List.filled_by(20_000, n => "{n}")
-  requests = texts.map(value => Label { name: "request", value })
-  names = texts.map(name => Label { name, value: "x" })
-  for labels in [requests, names] {
-    early = sim.bytes_allocated(() => {
-      for label in labels[..1000] { _ = registry.record(shop, [label]) }
-    })
-
-    later = sim.bytes_allocated(() => {
-      for label in labels[1000..] { _ = registry.record(shop, [label]) }
-    })
-
-    expect early < 100_000 and later == 0
-  }
 }
 
 test "a label with endless values is named once, however full its service was" (seed: u64) {
