@@ -17,8 +17,14 @@
 - An entry with no labels has an ordinary stream of its own.
 - A label that's repeated with the same value counts once.
 - Either limit can be 0.
-- An entry with conflicting values needs no stream, so it never raises the stream alert, even if its service is full.
+- A new stream takes the registry's next number if its service has no vacant one. A vacant number still belongs to its service and is included in `stream_count`, but has no labels or entries, and isn't overflow.
+- `label_usage` lists just the labels that some stream has, and calls one folding while some stream has it folded.
+- A label can be marked before its service has seen it. Marking a marked label, or lifting a mark that isn't there, does nothing. `marked_labels` is in order of name.
+- A label's value alert is raised by the first entry that goes to a stream, new or existing, with that label folded while it's unmarked and at its limit, even after the stream alert. An entry that goes to the catch-all raises none.
+- When a full service folds an entry into a stream that it has, that raises the stream alert only if a folded label is unmarked and under its limit.
+- An entry with conflicting values goes to the catch-all even if that label is folded. It never raises the stream alert, but after that alert its values are counted toward runaway alerts.
 - A conflict that the stream alert silences doesn't use up the conflict alert.
-- A label that had one of the 32 places before it was marked keeps it until the service forgets its places, but no more of its values are counted.
+- An entry's stream alert comes before its value alerts or runaway alerts, which are in order of name.
+- Within one entry, the labels that sort first get the last of the 32 places. A label keeps its place until the service forgets its places, even once it has run away or been marked.
+- If several labels could be named in one alert or refusal, it names the one that sorts first.
 - An alert's text escapes quotes, backslashes and control characters in a name, and cuts it at 1,000 bytes. The alert's fields have the whole name. A refused change of limits names its label in the same way.
-- If several labels could be named in one alert, it names the one that sorts first.
