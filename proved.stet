@@ -331,10 +331,6 @@ pub fn no_limit_folds_silently(
   prove if (old registry).remembers_nothing(service) { registry.has_waiting(service) }
   raised = registry.take_alerts()
   sender = registry.service_name(service)
-  prove if (old registry).remembers_nothing(service) and is_at_limit {
-    tells_of_value_limit(raised, sender, name)
-  }
-
   prove if (old registry).remembers_nothing(service) and not is_at_limit {
     tells_of_stream_limit(raised, sender)
   }

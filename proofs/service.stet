@@ -204,14 +204,9 @@ proof fn whole_sum_is_the_code(service: Service, labels: [Label], code: Code, ad
 
   claim service.is_right_sum(:code(code), labels)
 
-  constants_have_bits()
   prove every bit in 0..bit_count {
     any_has_bit(dictionary, terms, bit)
       == any label in labels { service.label_code(label).has(bit) }
-  } by {
-    prove every at, term in terms {
-      dictionary.terms.code_of(term) == service.label_code(labels[at])
-    }
   }
 
   prove start_of(terms) == Code.start(labels.size)

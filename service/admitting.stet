@@ -72,7 +72,6 @@ inline fn Service.fate_of(self, labels: [Label], known_code: Code?) -> Fate {
   }
 
   sorted = sorted_labels(labels)
-  proof same_labels_have_one_set(@dictionary, [], labels, sorted)
 
   // Keeping either the first value or the last would let the order of labels choose the stream.
   if repeated_name(sorted) is some(name) { return :conflict(name) }

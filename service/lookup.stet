@@ -208,6 +208,8 @@ inline fn pick_all(
   var search = sets.begin(labels.size), code = Code {}, is_due = false
   for position, label in labels {
     invariant has_picked(dictionary, sets, search) and is_set(dictionary, search.terms)
+
+    // One label's due alert is enough, whichever labels follow it.
     invariant is_due == any done in labels[..position] { reported.lacks_alert(done, dictionary) }
 
     invariant every name: Id {
