@@ -6,8 +6,8 @@ part service/specs, proofs/service
 
 import masks
 import ./alerts {
-  Alert, Problem, adds_no_runaway, count_conflict_alerts, count_value_alerts, count_stream_alerts,
-  count_runaway_alerts, runaways_come_last, tells_of_value_limit, tells_of_stream_limit,
+  Alert, Problem, adds_no_runaway, count_conflict_alerts, count_runaway_alerts, count_stream_alerts,
+  count_value_alerts, runaways_come_last, tells_of_stream_limit, tells_of_value_limit,
 }
 import ./reported as reports { Reported }
 import ./tables/codes { Code, bit_count, constants_have_bits, same_bits_are_equal }

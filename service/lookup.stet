@@ -60,8 +60,7 @@ internal inline fn Service.recognize(
   @find_stream(labels)
 }
 
-// The Codes of some labels together, or why they weren't added up: one of the labels has no term,
-// or an alert is due for one.
+// An entry's Code, or why its labels weren't added up: one has no term, or an alert is due for one.
 type Sum = code(Code) | no_term | alert_due
 
 // Works out an entry's Code, from its steady labels, the others that `find_near` finds, and the far
@@ -85,7 +84,7 @@ inline fn Service.code_for(self, labels: [Label], edit steady: Steady, tests_mar
   sum.added = proof_only(either(sum.added, steady.positions))
   proof if sum.far == 0 { whole_sum_is_the_code(self, labels, sum.code, sum.added) }
 
-  // `add_far` would give the same for no labels, but skipping it saves the usual entry about 3%.
+  // `add_far` would give the same for no labels, but the usual entry is quicker if it's skipped.
   if sum.far == 0 { :code(sum.code) } else { @add_far(sum, labels) }
 }
 
